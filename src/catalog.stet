@@ -1,0 +1,151 @@
+// What's in the store, and which glyphs are wanted.
+//
+// This is the mark phase of a collector that runs beside its mutators. `mark_afresh` marks what the
+// fonts and drafts lead to. After that, each file that's recorded only adds marks, so a save costs
+// just the glyphs that it newly reaches, and a font that's gone for an instant frees nothing.
+import ./glyphs { Glyph, Reading }
+
+pub type Catalog {
+  // By path. A flawed manifest is in `flawed_fonts` too.
+  pub readonly fonts: Map<Text, Reading> = Map(),
+  pub readonly flawed_fonts: Set<Text> = Set(),
+  pub readonly glyphs: Map<Text, Glyph> = Map(),
+  // It may have names that have no file, and names that a font has dropped since `mark_afresh`.
+  pub readonly wanted: Set<Text> = Set(),
+  // The wanted glyphs that are in quarantine or flawed.
+  pub readonly unready: Set<Text> = Set(),
+  pub readonly drafts_since: Moment,
+}
+  claim every path, font in @fonts { font.flaw is none or @flawed_fonts.has(path) }
+  claim every _, font in @fonts { refers_within(font, @wanted) }
+  claim every name, glyph in @glyphs {
+    if glyph.is_draft(@drafts_since) { @wanted.has(name) }
+  }
+  claim is_closed(@glyphs, @wanted, @unready, [])
+
+spec fn refers_within(font: Reading, wanted: Set<Text>) -> Bool {
+  every reference in font.references { wanted.has(reference.name) }
+}
+
+// What a wanted glyph refers to is wanted too, unless it's still `pending`.
+spec fn is_closed(
+  glyphs: Map<Text, Glyph>,
+  wanted: Set<Text>,
+  unready: Set<Text>,
+  pending: [Text],
+) -> Bool {
+  every name, glyph in glyphs {
+    if wanted.has(name) {
+      (glyph.is_ready() or unready.has(name)) and every reference in glyph.references() {
+        wanted.has(reference.name) or pending.has(reference.name)
+      }
+    }
+  }
+}
+
+// Marks `starts`, and all that they lead to.
+fn mark(glyphs: Map<Text, Glyph>, edit wanted: Set<Text>, edit unready: Set<Text>, starts: [Text]) {
+  proved require is_closed(glyphs, wanted, unready, starts)
+  claim is_closed(glyphs, wanted, unready, [])
+  claim every name in starts { wanted.has(name) }
+  claim every name in old wanted { wanted.has(name) }
+
+  var pending = copy starts
+  while pending.pop() is some(name) {
+    invariant is_closed(glyphs, wanted, unready, pending)
+    invariant every start in starts { wanted.has(start) or pending.has(start) }
+    invariant every earlier in old wanted { wanted.has(earlier) }
+
+    if not wanted.add(name) { continue }
+    glyph = glyphs.get(name) else continue
+    if not glyph.is_ready() { unready.add(name) }
+    pending.append(glyph.references().map(reference => copy reference.name))
+  }
+}
+
+pub fn Catalog.new(drafts_since: Moment) -> Catalog { Catalog { drafts_since } }
+
+// Records a manifest, or that it's gone.
+pub fn Catalog.set_font(edit self, path: Str, take font: Reading?) {
+  claim @fonts.get(path) == old font
+
+  @flawed_fonts.swap_remove(path)
+  some(found) = take font else {
+    _ = @fonts.swap_remove(path)
+    return
+  }
+
+  if found.flaw is not none { @flawed_fonts.add(path) }
+  mark(@glyphs, edit @wanted, edit @unready, found.references.map(reference => copy reference.name))
+  @fonts[path] = found
+}
+
+// Records all of a glyph's drawings.
+pub fn Catalog.set_glyph(edit self, name: Str, take glyph: Glyph) {
+  claim (old glyph).is_empty() or @glyphs.get(name) == old glyph
+
+  // The mark is taken off and put on again, so that it spreads along the new references.
+  is_wanted = @wanted.swap_remove(name) or glyph.is_draft(@drafts_since)
+  @unready.swap_remove(name)
+  if glyph.is_empty() { _ = @glyphs.swap_remove(name) } else { @glyphs[name] = glyph }
+  if is_wanted { mark(@glyphs, edit @wanted, edit @unready, [copy name]) }
+}
+
+// Forgets the glyphs that are no longer wanted. A drawing that was saved after `drafts_since`
+// counts as a draft from now on.
+pub fn Catalog.mark_afresh(edit self, drafts_since: Moment) {
+  (@wanted, @unready, @drafts_since) = (Set(), Set(), drafts_since)
+  for _, font in @fonts {
+    mark(
+      @glyphs,
+      edit @wanted,
+      edit @unready,
+      font.references.map(reference => copy reference.name),
+    )
+  }
+
+  for name, glyph in @glyphs {
+    if glyph.is_draft(drafts_since) { mark(@glyphs, edit @wanted, edit @unready, [copy name]) }
+  }
+}
+
+// Whether every reference that matters is known, and no rescue is outstanding. A store with no
+// fonts is likelier to be in the middle of a restore than to need emptying.
+pub fn Catalog.is_settled(self) -> Bool {
+  @flawed_fonts.is_empty() and @unready.is_empty() and not @fonts.is_empty()
+}
+
+pub fn Catalog.is_surely_unused(self, name: Str) -> Bool { @is_settled() and not @wanted.has(name) }
+
+// The first glyph of `chain` is in a font, and each of the others is a component or an alternate of
+// the one before it.
+pub spec fn Catalog.is_chain(self, chain: [Text]) -> Bool {
+  chain.size > 0
+    and (any _, font in @fonts {
+      any reference in font.references { reference.name == chain[0] }
+    })
+    and every at in 1..chain.size {
+      @glyphs.get(chain[at - 1]) is some(glyph)
+        and any reference in glyph.references() { reference.name == chain[at] }
+    }
+}
+
+// However long the chain, the glyph at its end is never taken for unused. And while that glyph is
+// in quarantine or flawed, it's listed for attention, and no other is taken for unused either.
+pub proof fn what_a_font_reaches_is_kept(catalog: Catalog, chain: [Text], other: Text) {
+  require catalog.is_chain(chain)
+  claim catalog.wanted.has(chain[chain.size - 1])
+  claim not catalog.is_surely_unused(chain[chain.size - 1])
+  claim if catalog.glyphs.get(chain[chain.size - 1]) is some(glyph) and not glyph.is_ready() {
+    catalog.unready.has(chain[chain.size - 1]) and not catalog.is_surely_unused(other)
+  }
+
+  if chain.size > 1 {
+    what_a_font_reaches_is_kept(catalog, chain[..chain.size - 1], other)
+  }
+}
+
+pub proof fn a_flawed_manifest_suspends_sweeping(catalog: Catalog, path: Text, name: Text) {
+  require catalog.fonts.get(path) is some(font) and font.flaw is not none
+  claim not catalog.is_surely_unused(name)
+}

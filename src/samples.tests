@@ -1,0 +1,28 @@
+// Small catalogs for tests. Times are in seconds since 1970.
+import ./catalog { Catalog }
+import ./formats { Reference, Relation }
+import ./glyphs { Glyph, Quarantined, Reading }
+
+pub fn at(seconds: u16) -> Moment { Moment.from_seconds(seconds) }
+
+pub fn reading(relation: Relation, names: Str, modified: u16 = 0) -> Reading {
+  references = names.words().map(name => Reference { relation, name })
+  Reading { references, modified: at(modified) }
+}
+
+pub fn live(components: Str, modified: u16 = 0) -> Glyph {
+  Glyph { live: reading(:component, components, modified) }
+}
+
+pub fn quarantined(components: Str, since: u16) -> Glyph {
+  drawing = reading(:component, components)
+  Glyph { quarantined: [Quarantined { since: at(since), drawing }] }
+}
+
+// It has one font, and a drawing is a draft if it was modified after 100.
+pub fn catalog_of(font: Str, all: [(Str, Glyph)]) -> Catalog {
+  var sample = Catalog.new(at(100))
+  sample.set_font("sans.font", reading(:glyph, font))
+  for (name, glyph) in all { sample.set_glyph(name, glyph) }
+  sample
+}
