@@ -1,0 +1,105 @@
+// Which files may be moved or deleted, and in what order.
+import graph
+import ./catalog { Catalog }
+import ./glyphs { Glyph, Reading }
+
+pub type Action = quarantine | rescue | delete
+
+// `since` is when the drawing entered quarantine, which also tells it from others of its name.
+pub data Move { action: Action, name: Text, since: Moment }
+
+pub fn has_expired(since: Moment, now: Moment, grace: Duration) -> Bool { now - since >= grace }
+
+// Links and files that can't be read are left to a person.
+fn is_sweepable(drawing: Reading) -> Bool { drawing.flaw is none | some(:syntax(_)) }
+
+pub fn may_quarantine(catalog: Catalog, name: Str) -> Bool {
+  claim if result { catalog.is_surely_unused(name) }
+
+  catalog.is_surely_unused(name)
+    and catalog.glyphs.get(name) is some(glyph)
+    and glyph.live is some(drawing)
+    and is_sweepable(drawing)
+}
+
+pub fn may_delete(catalog: Catalog, move: Move, now: Moment, grace: Duration) -> Bool {
+  claim if result { catalog.is_surely_unused(move.name) }
+  claim if result { now.micros() >= move.since.micros() + grace.micros() }
+
+  catalog.is_surely_unused(move.name)
+    and has_expired(move.since, now, grace)
+    and catalog.glyphs.get(move.name) is some(glyph)
+    and glyph.quarantined.any(held => held.since == move.since and is_sweepable(held.drawing))
+}
+
+// The time is after that of the name's other drawings, even if the clock has been set back.
+pub fn quarantine_of(catalog: Catalog, name: Str, now: Moment) -> Move {
+  var since = now.round_up(1ms)
+  if catalog.glyphs.get(name) is some(glyph) and glyph.newest_quarantined() is some(newest) {
+    since = max(since, newest.since + 1ms)
+  }
+
+  Move { action: :quarantine, name, since }
+}
+
+// Returns none if there's nothing to bring back, or a newer drawing has taken the name.
+pub fn rescue_of(catalog: Catalog, name: Str) -> Move? {
+  glyph = try catalog.glyphs.get(name)
+  if glyph.live is not none { return none }
+  Move { action: :rescue, name, since: (try glyph.newest_quarantined()).since }
+}
+
+// What a sweep proposes. Each move is checked again just before it's made.
+pub data Plan { deletions: List<Move>, unused: List<Text> }
+
+pub fn plan(catalog: Catalog, now: Moment, grace: Duration) -> Plan {
+  Plan {
+    deletions: deletions(catalog, now, grace),
+    unused: catalog.glyphs.keys().filter(name => may_quarantine(catalog, name)).sorted(),
+  }
+}
+
+// A drawing that's rescued needs its components, so they mustn't go before it does. That spares
+// those of the drawings that stay, and puts the rest after the drawings that use them, in case the
+// sweep is interrupted.
+fn deletions(catalog: Catalog, now: Moment, grace: Duration) -> List<Move> {
+  var expired = List<Text>(), used_by_survivors = List<Text>()
+  for name, glyph in catalog.glyphs {
+    if catalog.wanted.has(name) { continue }
+    if glyph.quarantined.any(held => has_expired(held.since, now, grace)) { expired.push(name) }
+    if survives(glyph, now, grace) { used_by_survivors.append(targets(catalog, name)) }
+  }
+
+  spared = graph.reachable(used_by_survivors, name => targets(catalog, name))
+  var ordered = List<Move>()
+  for name in users_first(catalog, expired.filter(name => not spared.has(name))) {
+    glyph = catalog.glyphs.get(name) else panic("an expired glyph is in the catalog")
+    for since in glyph.quarantined.map(held => held.since).sorted() {
+      move = Move { action: :delete, name, since }
+      if may_delete(catalog, move, now, grace) { ordered.push(move) }
+    }
+  }
+
+  ordered
+}
+
+fn survives(glyph: Glyph, now: Moment, grace: Duration) -> Bool {
+  glyph.live is not none or glyph.quarantined.any(held => not has_expired(held.since, now, grace))
+}
+
+fn targets(catalog: Catalog, name: Str) -> List<Text> {
+  glyph = catalog.glyphs.get(name) else return []
+  glyph.references().map(reference => copy reference.name)
+}
+
+fn users_first(catalog: Catalog, names: [Text]) -> List<Text> {
+  members = Set.of(names)
+  var edges = List<(Text, Text)>()
+  for name in names {
+    for target in targets(catalog, name) {
+      if members.has(target) { edges.push((name, target)) }
+    }
+  }
+
+  graph.strongly_connected_components(names, edges).flat_map(group => copy group).reversed()
+}

@@ -1,0 +1,59 @@
+import ./samples { at, catalog_of, live, quarantined, reading }
+
+fn deleted_at(sample: Catalog, now: u16) -> Text {
+  plan(sample, at(now), 50s).deletions.map(move => copy move.name).join(" ")
+}
+
+test "only unused live drawings are quarantined" {
+  link = Glyph { live: Reading { flaw: :not_a_file, modified: at(0) } }
+  torn = Glyph { live: Reading { flaw: :syntax(:no_end), modified: at(0) } }
+  sample = catalog_of("a", [
+    ("a", live("")),
+    ("torn", torn),
+    ("b", live("")),
+    ("link", link),
+    ("draft", live("", modified: 101)),
+    ("held", quarantined("", since: 1)),
+  ])
+  expect plan(sample, at(200), 50s).unused == ["b", "torn"]
+}
+
+test "a drawing is deleted once its grace period is over" {
+  sample = catalog_of("a", [("b", quarantined("", since: 10))])
+  expect deleted_at(sample, 0) == "" and deleted_at(sample, 59) == ""
+  expect deleted_at(sample, 60) == "b"
+}
+
+test "components outlast the drawings that use them" {
+  sample = catalog_of("a", [
+    ("acute", quarantined("stroke", since: 10)),
+    ("eacute", quarantined("acute a", since: 20)),
+    ("stroke", quarantined("", since: 10)),
+  ])
+  expect deleted_at(sample, 60) == ""
+  expect deleted_at(sample, 70) == "eacute acute stroke"
+}
+
+test "alternates that name each other are deleted together" {
+  sample = catalog_of("a", [("x", quarantined("y", since: 10)), ("y", quarantined("x", since: 20))])
+  expect deleted_at(sample, 60) == "" and deleted_at(sample, 70) is "x y" | "y x"
+}
+
+test "an older drawing of a wanted name is neither rescued nor deleted" {
+  sample = catalog_of("a", [("a", Glyph { ..quarantined("", since: 10), live: live("").live })])
+  expect rescue_of(sample, "a") is none and deleted_at(sample, 1000) == ""
+}
+
+test "the last drawing to be quarantined is rescued, even if the clock was set back" {
+  var glyph = quarantined("", since: 500)
+  move = quarantine_of(catalog_of("", [("a", glyph)]), "a", now: at(200))
+  expect move.since == at(500) + 1ms
+  glyph.set_quarantined(move.since, reading(:component, ""))
+  expect rescue_of(catalog_of("a", [("a", glyph)]), "a") == Move { ..move, action: :rescue }
+}
+
+test "nothing is planned while a manifest is flawed" {
+  var sample = catalog_of("a", [("b", live("")), ("c", quarantined("", since: 1))])
+  sample.set_font("serif.font", Reading { flaw: :syntax(:no_end), modified: at(0) })
+  expect plan(sample, at(1000), 50s) == Plan { deletions: [], unused: [] }
+}
