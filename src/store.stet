@@ -1,0 +1,99 @@
+// The designers' files. Everything goes through one open folder, so no link is followed.
+import io
+import ./formats { Format }
+import ./glyphs { Flaw, Reading }
+import ./moves { Move }
+import ./places { Place, fonts_folder, glyphs_folder, own_folder, quarantine_folder }
+
+// Far more than any real drawing or manifest. It keeps a stray file from using up the memory.
+const max_file_bytes = 64 << 20
+
+pub type Store { pub readonly path: Path, pub readonly top: io.Folder }
+
+// Fails unless the folder looks like a store.
+pub fn Store.open(path: Path) -> Store {
+  top = io.Folder.open_to_edit(path)
+  _ = top.subfolder(fonts_folder)
+  _ = top.subfolder(glyphs_folder)
+  Store { path, top }
+}
+
+pub fn Store.make_own_folders(self) {
+  @top.make_folders(quarantine_folder)
+  @top.make_folders(own_folder)
+}
+
+// A subfolder that we may not read is listed too, and `read` finds the flaw in it. Any other
+// failure might have passed by then, and left the folder's manifests unseen.
+pub fn Store.list_fonts(self) -> List<Place> {
+  entries = @top.walk(
+    fonts_folder,
+    below => not places.is_hidden(below),
+    (below, error) => {
+      if below.is_empty() or error.reason is not :denied { fail error }
+    },
+  )
+
+  entries.filter_map(entry => places.place_of("{fonts_folder}/{entry.name}"))
+}
+
+pub fn Store.list_drawings(self, folder: Str) -> List<Place> {
+  @top.list_names(folder).filter_map(name => places.place_of("{folder}/{name}"))
+}
+
+// Returns none only if there's surely no manifest or drawing there. Any doubt is a flaw.
+pub fn Store.read(self, place: Place) -> Reading? {
+  path = place.path()
+  stat = try (@top.stat(path) catch e { return unreadable(e, Moment.epoch()) })
+  modified = stat.modified.moment()
+  is_font = place is :font(_)
+  if is_font and stat.kind is :folder {
+    _ = @top.list(path) catch e { return unreadable(e, modified) }
+    return none
+  }
+
+  if is_font and stat.kind is not :link and not places.is_manifest(path) { return none }
+  if stat.kind is not :file { return Reading { flaw: :not_a_file, modified } }
+  @read_file(path, if is_font { :manifest } else { :drawing }, modified) catch e {
+    unreadable(e, modified)
+  }
+}
+
+fn Store.read_file(self, path: Str, format: Format, modified: Moment) -> Reading {
+  // A file that's being overwritten in place can have its new beginning and its old `end`.
+  if @top.is_open_for_writing(path) is some(true) {
+    return Reading { flaw: :open_for_writing, modified }
+  }
+
+  contents = @top.read(path, max_file_bytes)
+  references = formats.parse(format, contents) catch e {
+    return Reading { flaw: :syntax(e), modified }
+  }
+
+  Reading { references, modified }
+}
+
+fn unreadable(error: io.Error, modified: Moment) -> Reading? {
+  if error.reason is :missing | :not_folder { return none }
+  Reading { flaw: Flaw.unreadable(error.reason), modified }
+}
+
+pub fn live_path(move: Move) -> Text { Place.live(move.name).path() }
+pub fn quarantined_path(move: Move) -> Text { Place.quarantined(move.name, move.since).path() }
+
+// Neither of these renames replaces a file. The kernel tests the name and moves in one step, so
+// that holds even for a save that comes at the same instant. They're durable after `sync`.
+pub fn Store.quarantine(self, move: Move) {
+  @top.rename_new(live_path(move), quarantined_path(move), durable: false)
+}
+
+pub fn Store.rescue(self, move: Move) {
+  @top.rename_new(quarantined_path(move), live_path(move), durable: false)
+}
+
+// The folder that gained names goes first, so that a power failure can't leave a file with none.
+pub fn Store.sync(self, action: moves.Action) {
+  if action is :rescue { @top.sync(glyphs_folder) }
+  @top.sync(quarantine_folder)
+  if action is :quarantine { @top.sync(glyphs_folder) }
+}

@@ -1,0 +1,66 @@
+import file_details
+import system { FakeDisk }
+
+fn sample_disk() -> FakeDisk {
+  var disk = FakeDisk.new()
+  for path in ["fonts/sans.font", "fonts/old/SERIF.FONT", "fonts/.git/x.font", "fonts/README"] {
+    disk.files["store/{path}"] = copy "glyph a\nend\n".bytes
+  }
+
+  disk.files["store/glyphs/a.glyph"] = copy "width 1\nend\n".bytes
+  disk
+}
+
+with Fs, Disk, FileInfo, FileControl = sample_disk()
+
+fn Store.flaw_at(self, path: Str) -> Flaw? {
+  (@read(places.place_of(path) else panic("no place")) else panic("no file")).flaw
+}
+
+test "manifests are found in subfolders, but not in hidden ones" {
+  store = Store.open("store")
+  found = store.list_fonts().filter(place => store.read(place) is not none)
+  expect found.map(place => place.path()) == ["fonts/old/SERIF.FONT", "fonts/sans.font"]
+}
+
+test "a folder that isn't a store is refused" {
+  expect Store.open("store/fonts") fails io.Error { reason: :missing, .. }
+}
+
+test "a manifest that's still open is flawed, even if it looks whole" {
+  store = Store.open("store")
+  file = io.open_to_write("store/fonts/sans.font")
+  expect store.flaw_at("fonts/sans.font") == :open_for_writing
+  file.close()
+  expect store.flaw_at("fonts/sans.font") is none
+}
+
+test "whatever could hide a manifest is flawed" {
+  store = Store.open("store")
+  file_details.make_symlink("elsewhere", "store/fonts/more")
+  file_details.chmod("store/fonts/old", each(0o000, 0o600))
+  file_details.chmod("store/fonts/sans.font", 0o000)
+  expect store.list_fonts().has(:font("fonts/old"))
+  expect store.flaw_at("fonts/more") == :not_a_file
+  expect store.flaw_at("fonts/old") == :unreadable(:denied)
+  expect store.flaw_at("fonts/sans.font") == :unreadable(:denied)
+}
+
+test "a rescue fails if the name has been taken" {
+  store = Store.open("store")
+  store.make_own_folders()
+  move = Move { action: :quarantine, name: "a", since: Moment.from_ms(7) }
+  store.quarantine(move)
+  expect store.list_drawings("quarantine") == [:quarantined("a", Moment.from_ms(7))]
+  io.save("store/glyphs/a.glyph", "newer")
+  expect store.rescue(move) fails io.Error { reason: :exists, .. }
+  expect io.read_text("store/glyphs/a.glyph") == "newer"
+  expect io.read_text("store/quarantine/a.glyph.7") == "width 1\nend\n"
+}
+
+test "a listing that fails once doesn't lose a manifest silently" {
+  store = Store.open("store")
+  Fs.failing_calls = [each(0..30)]
+  found = store.list_fonts() catch _ { return }
+  expect found.has(:font("fonts/old/SERIF.FONT")) and found.has(:font("fonts/sans.font"))
+}
