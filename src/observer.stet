@@ -1,0 +1,177 @@
+// Keeps a catalog in step with the disk, by watching the store and by rescanning it.
+import error
+import file_watch
+import system
+import tasks
+import unix
+import ./catalog { Catalog }
+import ./glyphs { Flaw, Glyph }
+import ./places { Place, fonts_folder, glyphs_folder, own_folder, quarantine_folder }
+import ./store { Store }
+
+// A rescan reads this many files at a time, so that rescues and questions don't wait for all of it.
+const files_per_step = 500
+
+// How many times `catch_up` reads new changes, in search of an instant when there are none.
+const max_passes = 8
+
+const marker_prefix = "marker."
+const marker_timeout = 30s
+const watched_folders: [Str] = [fonts_folder, glyphs_folder, quarantine_folder, own_folder]
+
+// The store's folder was moved or removed.
+pub data StoreGone {}
+
+pub type Observer {
+  pub readonly catalog: Catalog,
+  // It's true at the start and after lost events, until a whole rescan has finished.
+  pub readonly may_have_missed_changes: Bool = true,
+  watch: file_watch.TreeWatch,
+  marker: u32,
+  changed: Set<Place> = Set(),
+  must_list_fonts: Bool = false,
+  must_list_store: Bool = true,
+  left_to_rescan: List<Place> = [],
+}
+
+// The watch begins before the first listing, so that no change can fall between the two.
+pub fn Observer.start(store: Store, drafts_since: Moment) -> Observer {
+  store.make_own_folders()
+  marker = find_marker(store)
+  watch = file_watch.watch_tree_filtered(store.path, [], is_unwatched)
+  Observer { catalog: Catalog.new(drafts_since), watch, marker }
+}
+
+fn is_unwatched(raw_path: [u8], _is_folder: Bool) -> Bool {
+  path = system.decode_file_name(raw_path)
+  (folder, rest) = path.cut('/')
+  below = rest else return not watched_folders.has(folder)
+  if folder == fonts_folder { places.is_hidden(below) } else { below.contains("/") }
+}
+
+// Waits until something changes, or the task is canceled.
+pub fn Observer.wait(edit self) {
+  for change in @watch.next_skipping(is_unwatched) else [] { @note(change) }
+}
+
+fn Observer.note(edit self, change: unix.Change) {
+  path = system.decode_file_name(change.name)
+  if change.kind is :watch_ended { fail StoreGone {} }
+  if change.kind is :events_lost or watched_folders.has(path) {
+    if not @may_have_missed_changes { Log.line("changes may have been missed, so rescanning") }
+    (@may_have_missed_changes, @must_list_store) = (true, true)
+  } else if places.place_of(path) is some(place) {
+    // One event stands for all that's in a folder.
+    if place is :font(_) and change.is_folder { @must_list_fonts = true }
+    @changed.add(place)
+  }
+}
+
+// Reads what has changed. Returns true if the catalog is then the whole store as it was at one
+// instant during this call. Files that are read at different times aren't enough, since a glyph
+// that's moving from one font to another could be seen in neither.
+pub fn Observer.catch_up(edit self, store: Store) -> Bool {
+  claim if succeeds and result { not @may_have_missed_changes }
+
+  for _ in 0..max_passes {
+    @drain_events(store)
+    if @changed.is_empty() { return not @may_have_missed_changes }
+    if replace(edit @must_list_fonts, false) { @changed.extend(@fonts_to_read(store)) }
+    for place in replace(edit @changed, Set()) { @read(store, place) }
+  }
+
+  false
+}
+
+// Events arrive in order, so once our own rename of the marker has been reported, every earlier
+// change has been too. A timeout couldn't show that, least of all at a low priority. A rename needs
+// no free space, so this works on a full disk.
+fn Observer.drain_events(edit self, store: Store) {
+  next = @marker +% 1
+  target = marker_path(next)
+  store.top.rename_new(marker_path(@marker), target, durable: false)
+  @marker = next
+
+  var is_drained = false
+  while not is_drained {
+    changes = tasks.limit_waits(marker_timeout, () => @watch.next_skipping(is_unwatched))
+    for change in changes else fail error.other("the watch has stopped reporting changes") {
+      @note(change)
+      if change.kind is :events_lost or change.name == target.bytes { is_drained = true }
+    }
+  }
+}
+
+fn marker_path(number: u32) -> Text { "{own_folder}/{marker_prefix}{number}" }
+
+fn find_marker(store: Store) -> u32 {
+  names = store.top.list_names(own_folder)
+  numbers = names.filter_map(name => u32.of(try (try name.strip_prefix(marker_prefix)).to_int()))
+  if numbers.max() is some(number) { return number }
+  store.top.create_new(marker_path(0), replacing: none).close()
+  0
+}
+
+// Begins a sweep's fresh check, which trusts nothing that was read before.
+pub fn Observer.start_afresh(edit self, drafts_since: Moment) {
+  @catalog.mark_afresh(drafts_since)
+  @must_list_store = true
+}
+
+pub fn Observer.is_rescanning(self) -> Bool { @must_list_store or not @left_to_rescan.is_empty() }
+
+pub fn Observer.continue_rescan(edit self, store: Store) {
+  if @must_list_store {
+    @left_to_rescan = @everything_to_read(store)
+    @must_list_store = false
+  }
+
+  for _ in 0..files_per_step { @read(store, @left_to_rescan.pop() else break) }
+  if @left_to_rescan.is_empty() { @may_have_missed_changes = false }
+}
+
+// These include the files that we know of, in order to find those that are gone.
+fn Observer.fonts_to_read(self, store: Store) -> List<Place> {
+  store.list_fonts() + @catalog.fonts.map((path, _) => Place.font(path))
+}
+
+fn Observer.everything_to_read(self, store: Store) -> List<Place> {
+  var all = Set.of(@fonts_to_read(store))
+  all.extend(store.list_drawings(glyphs_folder))
+  all.extend(store.list_drawings(quarantine_folder))
+  for name, glyph in @catalog.glyphs {
+    if glyph.live is not none { all.add(:live(name)) }
+    for held in glyph.quarantined { all.add(:quarantined(name, held.since)) }
+  }
+
+  all.keys()
+}
+
+// Has `catch_up` read again the files whose flaws may pass with no event. Linux reports a close
+// just before the file stops counting as open, for one.
+pub fn Observer.retry_flawed(edit self) {
+  for path in @catalog.flawed_fonts {
+    if may_pass(@catalog.fonts.get(path)?.flaw) { @changed.add(:font(path)) }
+  }
+
+  for name in @catalog.unready {
+    if may_pass(@catalog.glyphs.get(name)?.live?.flaw) { @changed.add(:live(name)) }
+  }
+}
+
+fn may_pass(flaw: Flaw?) -> Bool { flaw is some(:open_for_writing | :unreadable(_)) }
+
+fn Observer.read(edit self, store: Store, place: Place) {
+  reading = store.read(place)
+  match place {
+    :font(path) => @catalog.set_font(path, reading)
+    :live(name) => @catalog.set_glyph(name, Glyph { ..@glyph(name), live: reading })
+    :quarantined(name, since) => {
+      var glyph = @glyph(name)
+      glyph.set_quarantined(since, reading)
+      @catalog.set_glyph(name, glyph)
+    }
+  }
+}
+
+fn Observer.glyph(self, name: Str) -> Glyph { copy @catalog.glyphs.get(name) else Glyph {} }

@@ -1,0 +1,77 @@
+import io
+import system { Disks, FakeDisk, FakeLog }
+import unix { FakeWatch }
+
+fn sample_disk() -> FakeDisk {
+  var disk = FakeDisk.new()
+  disk.files["store/fonts/old/sans.font"] = copy "glyph a\nend\n".bytes
+  disk.files["store/glyphs/a.glyph"] = copy "component stem\nend\n".bytes
+  disk.files["store/glyphs/stem.glyph"] = copy "end\n".bytes
+  disk.files["store/glyphs/b.glyph"] = copy "end\n".bytes
+  disk
+}
+
+with Fs, Disk, Disks, FileInfo, FileControl = sample_disk(),
+  Watch = FakeWatch.new(),
+  Log = FakeLog.new()
+
+fn scanned(store: Store) -> Observer {
+  var observer = Observer.start(store, Clock.now() + 1h)
+  expect not observer.catch_up(store)
+  observer.continue_rescan(store)
+  expect observer.catch_up(store)
+  observer
+}
+
+test "a save is seen as soon as it has returned" {
+  store = Store.open("store")
+  var observer = scanned(store)
+  expect observer.catalog.is_surely_unused("b") and observer.catalog.wanted.has("stem")
+  io.save("store/glyphs/stem.glyph", "alternate b\nend\n")
+  expect observer.catch_up(store) and observer.catalog.wanted.has("b")
+}
+
+test "a half-written manifest is a doubt until it's whole" {
+  store = Store.open("store")
+  var observer = scanned(store)
+  file = io.open_to_write("store/fonts/serif.font")
+  file.add("glyph a\n")
+  expect observer.catch_up(store) and not observer.catalog.is_settled()
+  file.add("end\n")
+  file.close()
+  expect observer.catch_up(store) and observer.catalog.is_settled()
+}
+
+test "after lost events, nothing is trusted until a rescan has finished" {
+  store = Store.open("store")
+  var observer = scanned(store)
+  Fs.files["store/fonts/unseen.font"] = copy "glyph b\nend\n".bytes
+  Watch.emit(-1, :events_lost, false, 0, [])
+  expect not observer.catch_up(store) and not observer.catch_up(store)
+  observer.continue_rescan(store)
+  expect observer.catch_up(store) and observer.catalog.wanted.has("b")
+}
+
+test "a folder of manifests is followed when it's renamed" {
+  store = Store.open("store")
+  var observer = scanned(store)
+  io.rename("store/fonts/old", "store/fonts/new")
+  expect observer.catch_up(store) and observer.catalog.fonts.keys() == ["fonts/new/sans.font"]
+  io.save("store/fonts/new/sans.font", "glyph b\nend\n")
+  expect observer.catch_up(store) and observer.catalog.wanted.has("b")
+}
+
+test "a rescan that takes several steps forgets files that are gone" {
+  for number in 0..files_per_step { Fs.files["store/glyphs/n{number}.glyph"] = [] }
+  store = Store.open("store")
+  var observer = Observer.start(store, Clock.now() + 1h)
+  observer.continue_rescan(store)
+  expect observer.is_rescanning() and not observer.catch_up(store)
+  observer.continue_rescan(store)
+  expect observer.catch_up(store) and observer.catalog.glyphs.has("b")
+
+  _ = Fs.files.swap_remove("store/glyphs/b.glyph")
+  observer.start_afresh(Clock.now())
+  while observer.is_rescanning() { observer.continue_rescan(store) }
+  expect not observer.catalog.glyphs.has("b")
+}
