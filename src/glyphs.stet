@@ -27,7 +27,9 @@ pub data Glyph { live: Reading? = none, quarantined: List<Quarantined> = [] }
 
 pub fn Glyph.newest_quarantined(self) -> read Quarantined? {
   claim (result is none) == @quarantined.is_empty()
-  claim if result is some(newest) { every held in @quarantined { held.since <= newest.since } }
+  claim if result is some(newest) {
+    every held in @quarantined { held.since <= newest.since }
+  }
 
   @quarantined.max_by(held => held.since)
 }

@@ -50,15 +50,17 @@ test "a place is found again from its path" {
 }
 
 test "other files have no place" {
-  expect place_of(each(
-    "fonts",
-    "fonts/.git/x.font",
-    "fonts/old/._x.font",
-    "glyphs/a.glyph~",
-    "glyphs/old/a.glyph",
-    "quarantine/a.glyph",
-    "quarantine/a.glyph.007",
-    "quarantine/a.glyph.999999999999999999",
-    "notes/a.glyph",
-  )) is none
+  expect place_of(
+    each(
+      "fonts",
+      "fonts/.git/x.font",
+      "fonts/old/._x.font",
+      "glyphs/a.glyph~",
+      "glyphs/old/a.glyph",
+      "quarantine/a.glyph",
+      "quarantine/a.glyph.007",
+      "quarantine/a.glyph.999999999999999999",
+      "notes/a.glyph",
+    )
+  ) is none
 }

@@ -1,0 +1,119 @@
+import ./scenes {
+  as_designer, drawing_of, everything, live_names, quarantined_files, quarantined_names, save_font,
+  save_glyph, start_daemon, unused, used, with_store,
+}
+import server/scenarios { main_host, read_file, run_command, wait }
+
+with scenarios
+
+test "unused drawings are quarantined, and come back with their components" {
+  with_store(() => {
+    _ = start_daemon()
+    wait(9s)
+    expect live_names() == everything
+    wait(3s)
+    expect live_names() == used and quarantined_names() == unused
+
+    save_font("serif", "glyph ntilde\nend\n")
+    wait(500ms)
+    expect live_names() == everything and quarantined_names() == ""
+    expect drawing_of("tilde") == "width 4\nend\n"
+  })
+}
+
+test "what was wanted while the daemon was stopped comes back when it starts" {
+  with_store(() => {
+    first = start_daemon()
+    wait(12s)
+    first.signal(:term)
+    expect first.wait_for_exit(1s) == 0
+    save_glyph("e", "alternate n\nend\n")
+    _ = start_daemon()
+    wait(1s)
+    expect live_names() == "acute e eacute n"
+  })
+}
+
+test "a rescue leaves a newer drawing alone, and follows its components" {
+  with_store(() => {
+    _ = start_daemon()
+    wait(12s)
+    save_glyph("ntilde", "component n\nend\n")
+    save_font("serif", "glyph ntilde\nend\n")
+    wait(1s)
+    expect drawing_of("ntilde") == "component n\nend\n"
+    expect live_names() == "acute e eacute n ntilde" and quarantined_names() == "ntilde tilde"
+  })
+}
+
+test "a half-written manifest suspends sweeping until it's whole" {
+  with_store(() => {
+    save_font("serif", "glyph n\ngly")
+    _ = start_daemon()
+    wait(35s)
+    expect live_names() == everything
+    save_font("serif", "glyph n\nglyph tilde\nend\n")
+    wait(2s)
+    expect quarantined_names() == "ntilde"
+  })
+}
+
+test "rescues go on while sweeping is suspended" {
+  with_store(() => {
+    _ = start_daemon()
+    wait(12s)
+    save_font("broken", "gly")
+    save_font("serif", "glyph n\nend\n")
+    wait(1s)
+    expect live_names() == "acute e eacute n"
+  })
+}
+
+test "a font that's moved aside during a save keeps its glyphs" {
+  with_store(() => {
+    save_font("serif", "glyph ntilde\nend\n")
+    daemon = start_daemon()
+    wait(9.7s)
+    as_designer(() => io.rename("store/fonts/serif.font", "store/fonts/serif.font~"))
+    wait(800ms)
+    expect live_names() == everything
+    save_font("serif", "glyph ntilde\nend\n")
+    wait(5s)
+    expect live_names() == everything and daemon.stderr() == ""
+  })
+}
+
+test "a draft stays until it's old" {
+  with_store(() => {
+    save_glyph("ntilde", "component n\nend\n")
+    _ = start_daemon("--interval 10s --draft-age 30s")
+    wait(25s)
+    expect quarantined_names() == "tilde"
+    wait(20s)
+    expect quarantined_names() == unused
+  })
+}
+
+test "sweeping waits while the fonts folder is away" {
+  with_store(() => {
+    daemon = start_daemon()
+    wait(1s)
+    as_designer(() => io.rename("store/fonts", "store/moved"))
+    wait(30s)
+    expect live_names() == everything and daemon.stderr().contains("suspended")
+    as_designer(() => io.rename("store/moved", "store/fonts"))
+    wait(20s)
+    expect live_names() == used
+  })
+}
+
+test "the daemon refuses a store that's in use, or isn't one" {
+  with_store(() => {
+    _ = start_daemon()
+    wait(1s)
+    second = run_command("serve store")
+    expect second.exit_code == 1 and second.stderr.contains("another sweeper")
+    expect run_command("serve store/glyphs").exit_code == 1
+    expect run_command("serve store --interval 0s").exit_code == 2
+  })
+}

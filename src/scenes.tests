@@ -1,0 +1,56 @@
+// Steps for tests that run the real daemon on a simulated machine.
+import io
+import server/scenarios { HostProcess, main_host, read_file, start_command, wait }
+import ./main
+
+// Sans uses eacute, which is made of e and acute. Nothing uses ntilde or its parts.
+pub const sample_files: [(Str, [u8])] = [
+  ("store/fonts/sans.font", "name Sans\nglyph eacute\nend\n"),
+  ("store/glyphs/eacute.glyph", "component e\ncomponent acute\nend\n"),
+  ("store/glyphs/e.glyph", "width 1\nend\n"),
+  ("store/glyphs/acute.glyph", "width 2\nend\n"),
+  ("store/glyphs/ntilde.glyph", "component n\ncomponent tilde\nend\n"),
+  ("store/glyphs/n.glyph", "width 3\nend\n"),
+  ("store/glyphs/tilde.glyph", "width 4\nend\n"),
+]
+
+pub const used = "acute e eacute"
+pub const unused = "n ntilde tilde"
+pub const everything = "acute e eacute n ntilde tilde"
+
+// The files are a minute old when the scene begins.
+pub fn with_store(scene: fn()) {
+  scenarios.run(main.main, autostart: false, files: sample_files, () => {
+    wait(1m)
+    scene()
+  })
+}
+
+pub fn start_daemon(options: Str = "--interval 10s --draft-age 0s") -> HostProcess {
+  start_command("serve store {options}")
+}
+
+// Runs `steps` as another program on the daemon's machine.
+pub fn as_designer<R: Owned>(steps: fn() -> R fails io.Error) -> R {
+  main_host().run_function(() => steps() catch e { panic("a designer's step failed: {e}") })
+}
+
+pub fn save_font(name: Str, contents: Str) {
+  as_designer(() => io.save("store/fonts/{name}.font", contents))
+}
+
+pub fn save_glyph(name: Str, contents: Str) {
+  as_designer(() => io.save("store/glyphs/{name}.glyph", contents))
+}
+
+pub fn drawing_of(name: Str) -> Text? { read_file("store/glyphs/{name}.glyph") }
+
+pub fn live_names() -> Text {
+  glyph_names(as_designer(() => io.list_names("store/glyphs")))
+}
+
+pub fn quarantined_names() -> Text { glyph_names(quarantined_files()) }
+
+pub fn quarantined_files() -> List<Text> { as_designer(() => io.list_names("store/quarantine")) }
+
+fn glyph_names(files: [Text]) -> Text { files.map(file => copy file.cut('.').0).join(" ") }
