@@ -2,8 +2,9 @@
 import error
 import io
 import tasks
+import ./grace_clock { GraceClock }
 import ./observer { StoreGone }
-import ./store { Store }
+import ./store { Backup, Store }
 import ./sweeper { Policy, Sweeper }
 
 const lowest_priority = 19
@@ -17,12 +18,16 @@ pub fn run(path: Path, policy: Policy) {
   }
 
   // The system releases the lock however this process ends.
-  _lock = Store.open(path).top.lock(0s) catch io.Error { reason: :busy, .. } {
+  store = Store.open(path)
+  _lock = store.top.lock(0s) catch io.Error { reason: :busy, .. } {
     fail error.other("another sweeper is using this store")
   }
 
+  clock = GraceClock.start()
+  var undo: Backup? = none
   while not tasks.is_canceled() {
-    sweep(path, policy) catch e {
+    sweep(path, policy, clock, edit undo) catch e {
+      restore(store, undo.take())
       if tasks.is_canceled() { return }
       if e is StoreGone(_) { fail error.other("the store was moved or removed") }
 
@@ -33,10 +38,30 @@ pub fn run(path: Path, policy: Policy) {
   }
 }
 
-fn sweep(path: Path, policy: Policy) {
-  var sweeper = Sweeper.start(path, policy)
+fn sweep(path: Path, policy: Policy, clock: GraceClock, edit undo: Backup?) {
+  var sweeper = Sweeper.start(path, policy, clock)
   while not tasks.is_canceled() {
-    pause = sweeper.do_round()
+    pause = sweeper.do_round(edit undo)
     tasks.cancel_when(() => sweeper.wait(), () => { _ = tasks.sleep(pause) })
   }
+}
+
+// The backup may be the only copy of a drawing that a font uses, so nothing else matters until
+// it's on the disk.
+fn restore(store: Store, undo: Backup?) {
+  backup = undo else return
+  tasks.uncanceled(
+    forever,
+    () => loop {
+      {
+        store.make_own_folders()
+        store.restore(backup)
+        return
+      } catch e {
+        Log.line("can't restore a drawing yet: {e}")
+      }
+
+      _ = tasks.sleep(1s)
+    },
+  )
 }

@@ -2,7 +2,7 @@ import ./scenes {
   as_designer, drawing_of, everything, live_names, quarantined_files, quarantined_names, save_font,
   save_glyph, start_daemon, unused, used, with_store,
 }
-import server/scenarios { main_host, read_file, run_command, wait }
+import server/scenarios { main_host, move_clock, read_file, run_command, wait }
 
 with scenarios
 
@@ -115,5 +115,60 @@ test "the daemon refuses a store that's in use, or isn't one" {
     expect second.exit_code == 1 and second.stderr.contains("another sweeper")
     expect run_command("serve store/glyphs").exit_code == 1
     expect run_command("serve store --interval 0s").exit_code == 2
+  })
+}
+
+test "a drawing is deleted only after its whole grace period, even across a restart" {
+  with_store(() => {
+    first = start_daemon()
+    wait(12s)
+    first.signal(:kill)
+    _ = start_daemon()
+    wait(28s)
+    expect quarantined_names() == unused
+    wait(12s)
+    expect quarantined_names() == "" and live_names() == used
+  })
+}
+
+test "setting the clock doesn't shorten a grace period" {
+  with_store(() => {
+    _ = start_daemon("--interval 10s --grace 1m --draft-age 0s")
+    wait(1s)
+    move_clock(-45s)
+    wait(11s)
+    move_clock(48h)
+    wait(55s)
+    expect quarantined_names() == unused
+    wait(20s)
+    expect quarantined_names() == ""
+  })
+}
+
+test "the fresh check finds a font that the watch never reported" {
+  with_store(() => {
+    _ = start_daemon()
+    wait(40s)
+    main_host().edit_disk(disk => {
+      disk.files["store/fonts/serif.font"] = copy "glyph ntilde\nend\n".bytes
+    })
+
+    wait(1s)
+    expect quarantined_names() == unused
+    wait(10s)
+    expect live_names() == everything
+  })
+}
+
+test "a half-written manifest holds back deletions" {
+  with_store(() => {
+    _ = start_daemon()
+    wait(12s)
+    save_font("serif", "glyph nti")
+    wait(1m)
+    expect quarantined_names() == unused
+    save_font("serif", "glyph ntilde\nend\n")
+    wait(1s)
+    expect live_names() == everything
   })
 }

@@ -18,6 +18,7 @@ type Command =
 
 data Serve {
   interval: Interval = 1h,  // the time before each sweep
+  grace: Age = 168h,        // keep a drawing in quarantine for this long
   draft_age: Age = 24h,     // keep a drawing for this long after it's saved
 }
 
@@ -28,7 +29,7 @@ Command is cli.Cli
 Serve is cli.Cli
 
 fn serve(store: Path, options: Serve) {
-  policy = Policy { interval: options.interval, draft_age: options.draft_age }
+  policy = Policy { interval: options.interval, grace: options.grace, draft_age: options.draft_age }
   _ = sockets.until_signal([:int, :term, :hup], shutdown_time, () => daemon.run(store, policy))
 }
 

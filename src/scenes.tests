@@ -26,7 +26,7 @@ pub fn with_store(scene: fn()) {
   })
 }
 
-pub fn start_daemon(options: Str = "--interval 10s --draft-age 0s") -> HostProcess {
+pub fn start_daemon(options: Str = "--interval 10s --grace 30s --draft-age 0s") -> HostProcess {
   start_command("serve store {options}")
 }
 

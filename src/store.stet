@@ -1,5 +1,7 @@
 // The designers' files. Everything goes through one open folder, so no link is followed.
+import file_details
 import io
+import unix
 import ./formats { Format }
 import ./glyphs { Flaw, Reading }
 import ./moves { Move }
@@ -89,6 +91,33 @@ pub fn Store.quarantine(self, move: Move) {
 
 pub fn Store.rescue(self, move: Move) {
   @top.rename_new(quarantined_path(move), live_path(move), durable: false)
+}
+
+// All that's needed to undo a deletion.
+pub type Backup { path: Text, contents: List<u8>, metadata: unix.Metadata }
+
+pub fn Store.back_up(self, move: Move) -> Backup {
+  path = quarantined_path(move)
+  file = @top.open(path)
+  Backup { path, contents: file.read_all(max_file_bytes), metadata: file_details.metadata_of(file) }
+}
+
+pub fn Store.delete(self, move: Move) { @top.remove(quarantined_path(move), durable: false) }
+
+// Puts a drawing back in quarantine, unless it's still there.
+pub fn Store.restore(self, backup: Backup) {
+  Backup { path, contents, metadata } = backup
+  if @top.exists(path) { return }
+  @top.save_new(path, contents, mode: 0o600)
+
+  // Only root can give a file to another user, so that goes last. The drawing is safe by now.
+  {
+    file_details.set_metadata(@top, path, mode: metadata.mode, modified: metadata.modified)
+    file_details.set_metadata(@top, path, group: metadata.group)
+    file_details.set_metadata(@top, path, user: metadata.user)
+  } catch e {
+    Log.line("restored a drawing, but not all of its ownership and permissions: {e}")
+  }
 }
 
 // The folder that gained names goes first, so that a power failure can't leave a file with none.

@@ -64,3 +64,20 @@ test "a listing that fails once doesn't lose a manifest silently" {
   found = store.list_fonts() catch _ { return }
   expect found.has(:font("fonts/old/SERIF.FONT")) and found.has(:font("fonts/sans.font"))
 }
+
+test "a deletion is undone with the file's owner, mode and time" {
+  store = Store.open("store")
+  store.make_own_folders()
+  file_details.set_metadata(store.top, "glyphs/a.glyph", mode: 0o664, user: 7, group: 8)
+  before = file_details.metadata_in(store.top, "glyphs/a.glyph") else panic("no file")
+  move = Move { action: :delete, name: "a", since: Moment.from_ms(7) }
+  store.quarantine(move)
+  backup = store.back_up(move)
+  store.delete(move)
+  expect store.list_drawings("quarantine").is_empty()
+
+  store.restore(backup)
+  after = file_details.metadata_in(store.top, "quarantine/a.glyph.7") else panic("not restored")
+  expect (after.mode, after.user, after.group, after.modified) == (0o664, 7, 8, before.modified)
+  expect io.read_text("store/quarantine/a.glyph.7") == "width 1\nend\n"
+}

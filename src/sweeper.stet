@@ -1,10 +1,11 @@
 // The daemon's work, in short rounds: catch up with the disk, rescue, and advance the sweep.
 import tasks
+import ./grace_clock { GraceClock }
 import ./moves { Move }
 import ./observer { Observer }
-import ./store { Store }
+import ./store { Backup, Store }
 
-pub data Policy { interval: Duration, draft_age: Duration }
+pub data Policy { interval: Duration, grace: Duration, draft_age: Duration }
 
 // Moves are made in batches, which share their syncs.
 const moves_per_batch = 200
@@ -26,31 +27,43 @@ type Phase =
 pub type Sweeper {
   store: Store,
   policy: Policy,
+  clock: GraceClock,
   observer: Observer,
   phase: Phase = :idle,
-  unused: Deque<Text> = Deque(),
+  // What's left of the plan, each with its next item last.
+  deletions: List<Move> = [],
+  unused: List<Text> = [],
   next_sweep: MonotonicTime,
   next_flaw_retry: MonotonicTime,
   rescue_retries: Map<Text, MonotonicTime> = Map(),
 }
 
 // The first sweep comes after one interval, but rescues begin as soon as the store has been read.
-pub fn Sweeper.start(path: Path, policy: Policy) -> Sweeper {
+pub fn Sweeper.start(path: Path, policy: Policy, clock: GraceClock) -> Sweeper {
   store = Store.open(path)
   observer = Observer.start(store, Clock.now() - policy.draft_age)
   now = Clock.monotonic()
-  Sweeper { store, policy, observer, next_sweep: now + policy.interval, next_flaw_retry: now }
+  Sweeper {
+    store,
+    policy,
+    clock,
+    observer,
+    next_sweep: now + policy.interval,
+    next_flaw_retry: now,
+  }
 }
 
 // Does a little of each kind of work, and returns how long the next round can wait if nothing
 // changes. It isn't canceled halfway, so a signal leaves no batch unfinished.
-pub fn Sweeper.do_round(edit self) -> Duration {
+//
+// If it fails, `undo` may hold a drawing that the caller has to restore.
+pub fn Sweeper.do_round(edit self, edit undo: Backup?) -> Duration {
   is_current = tasks.uncanceled(forever, () => {
     @follow_schedule(Clock.monotonic())
     if @observer.is_rescanning() { @observer.continue_rescan(@store) }
     has_caught_up = @observer.catch_up(@store)
     if not @observer.may_have_missed_changes { @rescue_batch() }
-    if has_caught_up and @observer.catalog.is_settled() { @advance_sweep() }
+    if has_caught_up and @observer.catalog.is_settled() { @advance_sweep(edit undo) }
     has_caught_up
   })
 
@@ -111,17 +124,23 @@ fn Sweeper.rescue_batch(edit self) {
   @store.sync(:rescue)
 }
 
-fn Sweeper.advance_sweep(edit self) {
+fn Sweeper.advance_sweep(edit self, edit undo: Backup?) {
   if @phase is :due {
-    plan = moves.plan(@observer.catalog, Clock.now(), forever)
-    @unused = Deque()
-    for name in plan.unused { @unused.push_back(name) }
-    @phase = :moving
-    if not @unused.is_empty() { Log.line("sweeping: {@unused.size} to quarantine") }
+    plan = moves.plan(@observer.catalog, @clock.earliest(), @policy.grace)
+    (@deletions, @unused, @phase) = (plan.deletions.reversed(), plan.unused.reversed(), :moving)
+    if @deletions.size + @unused.size > 0 {
+      Log.line("sweeping: {@deletions.size} to delete, {@unused.size} to quarantine")
+    }
   }
 
   if @phase is not :moving { return }
-  if @unused.is_empty() { @phase = :idle } else { @quarantine_batch() }
+  if not @deletions.is_empty() {
+    @delete_batch(edit undo)
+  } else if not @unused.is_empty() {
+    @quarantine_batch()
+  } else {
+    @phase = :idle
+  }
 }
 
 // Whether sweeping may go on, after reading all that has been saved so far.
@@ -132,14 +151,57 @@ fn Sweeper.has_no_doubt(edit self) -> Bool {
 fn Sweeper.quarantine_batch(edit self) {
   for _ in 0..moves_per_batch {
     if not @has_no_doubt() { break }
-    name = @unused.pop_front() else break
+    name = @unused.pop() else break
     if not moves.may_quarantine(@observer.catalog, name) { continue }
 
     // A save can still come before this rename. Its events then lead to a rescue.
-    @store.quarantine(moves.quarantine_of(@observer.catalog, name, Clock.now())) catch e {
+    @store.quarantine(moves.quarantine_of(@observer.catalog, name, @clock.latest())) catch e {
       Log.line("can't quarantine {name}: {e}")
     }
   }
 
   @store.sync(:quarantine)
+}
+
+fn Sweeper.delete_batch(edit self, edit undo: Backup?) {
+  for _ in 0..moves_per_batch {
+    move = copy (@deletions.last() else break)
+    if @try_to_delete(move, edit undo) is :in_doubt { break }
+    _ = @deletions.pop()
+  }
+
+  @store.sync(:delete)
+}
+
+type Deletion = deleted | kept | in_doubt
+
+// Designers take no lock, so a save can always come between the last check and the deletion. So we
+// check once more afterward, and put the drawing back unless it was still surely unused.
+fn Sweeper.try_to_delete(edit self, move: Move, edit undo: Backup?) -> Deletion {
+  backup = @store.back_up(move) catch e {
+    if e.reason is not :missing { Log.line("can't delete {move.name}: {e}") }
+    return :kept
+  }
+
+  if not @has_no_doubt() { return :in_doubt }
+  if not moves.may_delete(@observer.catalog, move, @clock.earliest(), @policy.grace) {
+    return :kept
+  }
+
+  undo = backup
+  var outcome = Deletion.deleted
+  @store.delete(move) catch e {
+    Log.line("can't delete {move.name}: {e}")
+    outcome = :kept
+  }
+
+  if not @has_no_doubt() {
+    outcome = :in_doubt
+  } else if not @observer.catalog.is_surely_unused(move.name) {
+    outcome = :kept
+  }
+
+  if outcome is not :deleted { @store.restore(backup) }
+  undo = none
+  outcome
 }

@@ -1,0 +1,71 @@
+// Each test pauses the daemon before each of its file operations in turn, while a designer saves.
+import io
+import sim
+import ./scenes {
+  as_designer, drawing_of, everything, live_names, quarantined_files, quarantined_names, save_font,
+  save_glyph, start_daemon, unused, with_store,
+}
+import server/scenarios { read_file, wait }
+
+with scenarios
+
+// Runs `save` just before one of the file operations in the next `time`.
+fn interrupt(operations: Int, time: Duration, save: concurrent fn()) {
+  operation = each(1..=operations)
+  (_, saved) = sim.pause_at_file_operation(operation, 1m, () => wait(time), _ => save())
+  if operation == operations { expect saved is none }  // So no operation was left out.
+  if saved is none { save() }
+}
+
+test "a font that's saved while its glyphs are being quarantined gets them back" {
+  with_store(() => {
+    _ = start_daemon()
+    wait(10.7s)
+    interrupt(80, 1s, () => save_font("serif", "glyph ntilde\nend\n"))
+    wait(2s)
+    expect live_names() == everything and quarantined_names() == ""
+  })
+}
+
+test "a font that's saved while a glyph is still on the disk gets it back, with its components" {
+  with_store(() => {
+    _ = start_daemon("--interval 3s --grace 1s --draft-age 0s")
+    wait(7.7s)
+    expect quarantined_names() == unused
+    interrupt(120, 1s, () => {
+      save_font("serif", "glyph ntilde\nend\n")
+      if quarantined_names().contains("ntilde") { as_designer(() => io.save("in_time", "")) }
+    })
+
+    wait(2s)
+    if read_file("in_time") is not none {
+      expect live_names() == everything
+      expect drawing_of("ntilde") == "component n\ncomponent tilde\nend\n"
+    }
+  })
+}
+
+test "a drawing that's saved during its name's rescue isn't overwritten" {
+  with_store(() => {
+    first = start_daemon()
+    wait(12s)
+    first.signal(:kill)
+    save_font("serif", "glyph n\nend\n")
+    _ = start_daemon()
+    interrupt(200, 1s, () => save_glyph("n", "width 99\nend\n"))
+    wait(2s)
+    expect drawing_of("n") == "width 99\nend\n"
+  })
+}
+
+test "a drawing that's saved as its old version is being quarantined is the one that a font gets" {
+  with_store(() => {
+    _ = start_daemon()
+    wait(10.7s)
+    interrupt(80, 1s, () => save_glyph("n", "width 99\nend\n"))
+    wait(15s)
+    save_font("serif", "glyph n\nend\n")
+    wait(1s)
+    expect drawing_of("n") == "width 99\nend\n"
+  })
+}
