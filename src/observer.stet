@@ -36,7 +36,6 @@ pub type Observer {
 
 // The watch begins before the first listing, so that no change can fall between the two.
 pub fn Observer.start(store: Store, drafts_since: Moment) -> Observer {
-  store.make_own_folders()
   marker = find_marker(store)
   watch = file_watch.watch_tree_filtered(store.path, [], is_unwatched)
   Observer { catalog: Catalog.new(drafts_since), watch, marker }

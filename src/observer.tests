@@ -8,6 +8,7 @@ fn sample_disk() -> FakeDisk {
   disk.files["store/glyphs/a.glyph"] = copy "component stem\nend\n".bytes
   disk.files["store/glyphs/stem.glyph"] = copy "end\n".bytes
   disk.files["store/glyphs/b.glyph"] = copy "end\n".bytes
+  for folder in ["quarantine", ".sweeper"] { disk.folders["store/{folder}"] = true }
   disk
 }
 

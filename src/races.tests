@@ -21,7 +21,7 @@ test "a font that's saved while its glyphs are being quarantined gets them back"
   with_store(() => {
     _ = start_daemon()
     wait(10.7s)
-    interrupt(80, 1s, () => save_font("serif", "glyph ntilde\nend\n"))
+    interrupt(120, 1s, () => save_font("serif", "glyph ntilde\nend\n"))
     wait(2s)
     expect live_names() == everything and quarantined_names() == ""
   })
@@ -62,7 +62,7 @@ test "a drawing that's saved as its old version is being quarantined is the one 
   with_store(() => {
     _ = start_daemon()
     wait(10.7s)
-    interrupt(80, 1s, () => save_glyph("n", "width 99\nend\n"))
+    interrupt(120, 1s, () => save_glyph("n", "width 99\nend\n"))
     wait(15s)
     save_font("serif", "glyph n\nend\n")
     wait(1s)

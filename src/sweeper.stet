@@ -1,6 +1,7 @@
 // The daemon's work, in short rounds: catch up with the disk, rescue, and advance the sweep.
 import tasks
 import ./grace_clock { GraceClock }
+import ./journal
 import ./moves { Move }
 import ./observer { Observer }
 import ./store { Backup, Store }
@@ -41,6 +42,8 @@ pub type Sweeper {
 // The first sweep comes after one interval, but rescues begin as soon as the store has been read.
 pub fn Sweeper.start(path: Path, policy: Policy, clock: GraceClock) -> Sweeper {
   store = Store.open(path)
+  store.make_own_folders()
+  journal.recover(store)
   observer = Observer.start(store, Clock.now() - policy.draft_age)
   now = Clock.monotonic()
   Sweeper {
@@ -110,6 +113,8 @@ fn Sweeper.rescue_batch(edit self) {
   }
 
   if batch.is_empty() { return }
+  journal.begin(@store, batch)
+  var made = List<Move>()
   for move in batch {
     @store.rescue(move) catch e {
       // If a designer took the name first, the watch is about to say so.
@@ -119,9 +124,10 @@ fn Sweeper.rescue_batch(edit self) {
     }
 
     Log.line("rescued {move.name}")
+    made.push(move)
   }
 
-  @store.sync(:rescue)
+  journal.finish(@store, :rescue, made)
 }
 
 fn Sweeper.advance_sweep(edit self, edit undo: Backup?) {
@@ -149,28 +155,44 @@ fn Sweeper.has_no_doubt(edit self) -> Bool {
 }
 
 fn Sweeper.quarantine_batch(edit self) {
-  for _ in 0..moves_per_batch {
+  now = @clock.earliest()
+  batch = @unused.last_items(moves_per_batch)
+    .map(name => moves.quarantine_of(@observer.catalog, name, now))
+  journal.begin(@store, batch)
+  var made = List<Move>()
+  for _ in batch {
     if not @has_no_doubt() { break }
     name = @unused.pop() else break
     if not moves.may_quarantine(@observer.catalog, name) { continue }
 
     // A save can still come before this rename. Its events then lead to a rescue.
-    @store.quarantine(moves.quarantine_of(@observer.catalog, name, @clock.latest())) catch e {
+    move = moves.quarantine_of(@observer.catalog, name, @clock.latest())
+    @store.quarantine(move) catch e {
       Log.line("can't quarantine {name}: {e}")
+      continue
     }
+
+    made.push(move)
   }
 
-  @store.sync(:quarantine)
+  journal.finish(@store, :quarantine, made)
 }
 
 fn Sweeper.delete_batch(edit self, edit undo: Backup?) {
-  for _ in 0..moves_per_batch {
-    move = copy (@deletions.last() else break)
-    if @try_to_delete(move, edit undo) is :in_doubt { break }
+  batch = @deletions.last_items(moves_per_batch).reversed()
+  journal.begin(@store, batch)
+  var made = List<Move>()
+  for move in batch {
+    match @try_to_delete(move, edit undo) {
+      :deleted => made.push(move)
+      :kept => {}
+      :in_doubt => break
+    }
+
     _ = @deletions.pop()
   }
 
-  @store.sync(:delete)
+  journal.finish(@store, :delete, made)
 }
 
 type Deletion = deleted | kept | in_doubt

@@ -1,0 +1,126 @@
+// Each test kills the daemon, cuts the power or breaks the disk at many points in its work.
+import file_details
+import ./journal
+import ./moves { Move }
+import ./store { Store }
+import ./scenes {
+  as_designer, drawing_of, everything, live_names, quarantined_files, quarantined_names,
+  sample_files, save_font, start_daemon, unused, used, with_store,
+}
+import server/scenarios {
+  HostProcess, kill, main_host, power_loss, read_file, set_disk_fault, wait, write_file,
+}
+
+with scenarios
+
+const quick = "--interval 2s --grace 1h --draft-age 0s"
+const quick_to_delete = "--interval 2s --grace 1s --draft-age 0s"
+
+fn history() -> Text { read_file("store/.sweeper/history") else "" }
+
+fn restart(options: Str) {
+  kill()
+  _ = start_daemon(options)
+  wait(1s)
+  expect read_file("store/.sweeper/pending") is none
+}
+
+// What a full disk keeps out of the history goes to the log.
+fn account(daemon: HostProcess) -> Text { history() + daemon.stderr() }
+
+fn expect_sample_intact() {
+  for (path, contents) in sample_files { expect read_file(path)?.bytes == contents }
+}
+
+test "whatever interrupts a quarantine, each drawing is accounted for and can come back" {
+  with_store(() => {
+    daemon = start_daemon(quick)
+    wait(2.5s)
+    simulate(() => wait(1s))
+    restart(quick)
+    for file in quarantined_files() { expect account(daemon).contains("quarantine/{file}") }
+
+    save_font("serif", "glyph ntilde\nend\n")
+    wait(1s)
+    expect_sample_intact()
+  })
+}
+
+test "whatever interrupts a rescue, the next run finishes it" {
+  with_store(() => {
+    _ = start_daemon(quick)
+    wait(4s)
+    kill()
+    save_font("serif", "glyph ntilde\nend\n")
+    daemon = simulate(() => {
+      started = start_daemon(quick)
+      wait(1s)
+      started
+    })
+
+    restart(quick)
+    expect_sample_intact()
+    for name in unused.words() {
+      expect account(daemon).contains("as glyphs/{name}.glyph")
+        or account(daemon).contains("rescue of {name}:")
+    }
+  })
+}
+
+test "whatever interrupts a deletion, each drawing is accounted for" {
+  with_store(() => {
+    daemon = start_daemon(quick_to_delete)
+    wait(5.5s)
+    expect quarantined_names() == unused
+    simulate(() => wait(1s))
+    restart(quick_to_delete)
+    wait(3s)
+    expect live_names() == used and quarantined_names() == ""
+    for name in unused.words() {
+      expect account(daemon).contains("deleted quarantine/{name}.glyph.")
+        or account(daemon).contains("delete of {name}: it was deleted")
+    }
+  })
+}
+
+test "a drawing that a power failure left with both names is reported, and expires" {
+  with_store(() => {
+    _ = start_daemon(quick)
+    wait(1s)
+    kill()
+    as_designer(() => {
+      opened = Store.open("store")
+      journal.begin(opened, [Move { action: :quarantine, name: "n", since: Moment.from_ms(5) }])
+      file_details.make_hard_link("store/glyphs/n.glyph", "store/quarantine/n.glyph.6")
+    })
+
+    restart(quick_to_delete)
+    expect history().contains("it's at both glyphs/n.glyph and quarantine/n.glyph.6")
+    wait(10s)
+    expect live_names() == used and quarantined_names() == ""
+  })
+}
+
+test "a damaged record of pending moves doesn't stop the work" {
+  with_store(() => {
+    write_file("store/.sweeper/pending", "nonsense")
+    restart(quick)
+    wait(3s)
+    expect history().contains("was damaged") and quarantined_names() == unused
+  })
+}
+
+test "a full disk stops neither rescues nor deletions, and the log has the account" {
+  with_store(() => {
+    daemon = start_daemon(quick_to_delete)
+    wait(4s)
+    main_host().edit_disk(disk => {
+      disk.files["store/fonts/serif.font"] = copy "glyph n\nend\n".bytes
+      disk.fullness = :full
+    })
+
+    wait(4s)
+    expect live_names() == "acute e eacute n" and quarantined_names() == ""
+    expect daemon.stderr().contains("deleted quarantine/tilde.glyph.")
+  })
+}

@@ -1,0 +1,85 @@
+// The account of every move.
+//
+// A batch is written to .sweeper/pending before it's begun, and what came of it goes in
+// .sweeper/history. No drawing's safety depends on either file, since each move is one rename. So
+// the sweeper works on when the disk is too full for them, which is when it's needed most.
+import bytes { Bytes }
+import io
+import ./moves { Action, Move }
+import ./places { Place }
+import ./store { Store, live_path, quarantined_path }
+
+const pending_path = ".sweeper/pending"
+const history_path = ".sweeper/history"
+
+// A move into quarantine gets its real time as it's made. The one here is no later than that.
+data Pending { moves: List<Move> }
+
+Pending is Bytes { is_saved = true }
+
+pub fn begin(store: Store, planned: [Move]) {
+  pending = Pending { moves: planned }
+  store.top.save(pending_path, bytes.encode(pending)) catch io.Error { reason: :full, .. } {
+    Log.line("the disk is full, so moving files with no record of what's pending")
+  }
+}
+
+// Makes a batch's moves durable, and records them.
+pub fn finish(store: Store, action: Action, made: [Move]) {
+  store.sync(action)
+  close(store, made.map(move => match move.action {
+    :quarantine => "quarantined {live_path(move)} as {quarantined_path(move)}"
+    :rescue => "rescued {quarantined_path(move)} as {live_path(move)}"
+    :delete => "deleted {quarantined_path(move)}"
+  }))
+}
+
+// Finds each file of a batch that was interrupted, and records where it is. Nothing has to be moved
+// here, since the catalog is built from where the files really are.
+pub fn recover(store: Store) {
+  saved = store.top.read(pending_path) catch io.Error { reason: :missing, .. } { return }
+  pending = bytes.try_decode<Pending>(saved) else {
+    Log.line("{pending_path} is damaged, so the history may lack the last run's final moves")
+    return close(store, ["recovered from an interruption, but {pending_path} was damaged"])
+  }
+
+  if pending.moves.first() is some(move) { store.sync(move.action) }
+  quarantine = store.list_drawings(places.quarantine_folder)
+  close(store, pending.moves.map(move => {
+    "recovered the interrupted {move.action} of {move.name}: {whereabouts(store, move, quarantine)}"
+  }))
+
+  Log.line("accounted for {pending.moves.size} interrupted moves in {history_path}")
+}
+
+fn whereabouts(store: Store, move: Move, quarantine: [Place]) -> Text {
+  live = store.top.stat(live_path(move))
+  if quarantine.first_where(place => is_quarantined_by(move, place)) is some(place) {
+    path = place.path()
+
+    // A power failure can keep half of a rename. The spare name expires like any other.
+    is_both = live is some(one) and store.top.stat(path) is some(other) and one.is_same_file(other)
+    return if is_both { "it's at both {live_path(move)} and {path}" } else { "it's at {path}" }
+  }
+
+  if move.action is :delete { return "it was deleted" }
+  if live is none { "someone else has removed it" } else { "it's at {live_path(move)}" }
+}
+
+fn is_quarantined_by(move: Move, place: Place) -> Bool {
+  :quarantined(name, since) = place else return false
+  name == move.name
+    and if move.action is :quarantine { since >= move.since } else { since == move.since }
+}
+
+// A crash between these two steps has the next run account for the same moves again.
+fn close(store: Store, entries: [Text]) {
+  now = Clock.now()
+  lines = entries.map(entry => "{now} {entry}\n").join("")
+  store.top.append_lines(history_path, lines) catch e {
+    Log.line("can't add to the history, so its entries follow: {e}")
+    for entry in entries { Log.line("{entry}") }
+  }
+
+  store.top.remove(pending_path)
+}
