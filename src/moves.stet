@@ -11,7 +11,7 @@ pub data Move { action: Action, name: Text, since: Moment }
 pub fn has_expired(since: Moment, now: Moment, grace: Duration) -> Bool { now - since >= grace }
 
 // Links and files that can't be read are left to a person.
-fn is_sweepable(drawing: Reading) -> Bool { drawing.flaw is none | some(:syntax(_)) }
+pub fn is_sweepable(drawing: Reading) -> Bool { drawing.flaw is none | some(:syntax(_)) }
 
 pub fn may_quarantine(catalog: Catalog, name: Str) -> Bool {
   claim if result { catalog.is_surely_unused(name) }
@@ -63,16 +63,14 @@ pub fn plan(catalog: Catalog, now: Moment, grace: Duration) -> Plan {
 // those of the drawings that stay, and puts the rest after the drawings that use them, in case the
 // sweep is interrupted.
 fn deletions(catalog: Catalog, now: Moment, grace: Duration) -> List<Move> {
-  var expired = List<Text>(), used_by_survivors = List<Text>()
-  for name, glyph in catalog.glyphs {
-    if catalog.wanted.has(name) { continue }
-    if glyph.quarantined.any(held => has_expired(held.since, now, grace)) { expired.push(name) }
-    if survives(glyph, now, grace) { used_by_survivors.append(targets(catalog, name)) }
-  }
+  spared = used_by_survivors(catalog, now, grace)
+  expired = catalog.glyphs.filter_map((name, glyph) => {
+    is_due = glyph.quarantined.any(held => has_expired(held.since, now, grace))
+    if is_due and not spared.has(name) { copy name } else { none }
+  })
 
-  spared = graph.reachable(used_by_survivors, name => targets(catalog, name))
   var ordered = List<Move>()
-  for name in users_first(catalog, expired.filter(name => not spared.has(name))) {
+  for name in users_first(catalog, expired) {
     glyph = catalog.glyphs.get(name) else panic("an expired glyph is in the catalog")
     for since in glyph.quarantined.map(held => held.since).sorted() {
       move = Move { action: :delete, name, since }
@@ -81,6 +79,18 @@ fn deletions(catalog: Catalog, now: Moment, grace: Duration) -> List<Move> {
   }
 
   ordered
+}
+
+// Returns all that's led to by the unwanted drawings which a sweep wouldn't delete yet.
+pub fn used_by_survivors(catalog: Catalog, now: Moment, grace: Duration) -> Set<Text> {
+  var starts = List<Text>()
+  for name, glyph in catalog.glyphs {
+    if not catalog.wanted.has(name) and survives(glyph, now, grace) {
+      starts.append(targets(catalog, name))
+    }
+  }
+
+  graph.reachable(starts, name => targets(catalog, name))
 }
 
 fn survives(glyph: Glyph, now: Moment, grace: Duration) -> Bool {

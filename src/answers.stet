@@ -1,0 +1,170 @@
+// What staff can ask, and the answers, each as a list of lines.
+import ./catalog { Catalog }
+import ./formats { Relation }
+import ./glyphs { Glyph }
+import ./moves
+import ./places { Place }
+
+pub type Question = status | preview | why(name: Text)
+
+pub fn Question.line(self) -> Text {
+  match self {
+    :status => "status"
+    :preview => "preview"
+    :why(name) => "why {name}"
+  }
+}
+
+pub fn parse_question(line: Str) -> Question? {
+  match line.words().list()[..] {
+    ["status"] => :status
+    ["preview"] => :preview
+    ["why", name] if formats.is_glyph_name(name) => :why(name)
+    else => none
+  }
+}
+
+// The terms of a sweep that began now.
+pub data Terms { now: Moment, grace: Duration, drafts_since: Moment }
+
+pub fn answer(catalog: Catalog, question: Question, terms: Terms) -> List<Text> {
+  match question {
+    :status => doubts(catalog) + totals(catalog)
+    :preview => preview(marked_afresh(catalog, terms), terms)
+    :why(name) => why(marked_afresh(catalog, terms), name, terms)
+  }
+}
+
+// It's a copy, since a sweep that's under way relies on no mark being taken off.
+fn marked_afresh(catalog: Catalog, terms: Terms) -> Catalog {
+  var fresh = copy catalog
+  fresh.mark_afresh(terms.drafts_since)
+  fresh
+}
+
+fn doubts(catalog: Catalog) -> List<Text> {
+  var lines = List<Text>()
+  if catalog.fonts.is_empty() { lines.push("there are no fonts") }
+  for path, font in catalog.fonts {
+    if font.flaw is some(flaw) { lines.push("{path} {flaw}") }
+  }
+
+  for name in catalog.unready {
+    lines.push(match catalog.glyphs.get(name)?.live?.flaw {
+      some(flaw) => "{Place.live(name).path()} {flaw}"
+      none => "{name} is waiting to be rescued"
+    })
+  }
+
+  lines.sorted().map(line => "suspended: {line}")
+}
+
+fn totals(catalog: Catalog) -> List<Text> {
+  var quarantined = 0
+  for _, glyph in catalog.glyphs { quarantined += glyph.quarantined.size }
+  [
+    "fonts: {catalog.fonts.size}",
+    "drawings: {catalog.glyphs.count((_, glyph) => glyph.live is not none)}",
+    "quarantined: {quarantined}",
+  ]
+}
+
+fn preview(catalog: Catalog, terms: Terms) -> List<Text> {
+  if not catalog.is_settled() { return doubts(catalog) }
+  plan = moves.plan(catalog, terms.now, terms.grace)
+  plan.deletions.map(move => "delete {Place.quarantined(move.name, move.since).path()}")
+    + plan.unused.map(name => "quarantine {Place.live(name).path()}")
+    + ["{plan.deletions.size} to delete, {plan.unused.size} to quarantine"]
+}
+
+fn why(catalog: Catalog, name: Str, terms: Terms) -> List<Text> {
+  reasons = reasons_to_keep(catalog, name)
+  some(glyph) = catalog.glyphs.get(name) else {
+    if reasons.is_empty() { return ["there's no drawing of {name}"] }
+    return ["there's no drawing of {name}, but it's wanted:"] + reasons
+  }
+
+  if not reasons.is_empty() {
+    return ["{name} is kept:"] + reasons + glyph.quarantined.map(held => {
+      "the drawing that was quarantined at {held.since} won't be deleted while it's wanted"
+    })
+  }
+
+  ["no font or draft is known to use {name}"] + fate(catalog, name, glyph, terms) + doubts(catalog)
+}
+
+fn fate(catalog: Catalog, name: Str, glyph: Glyph, terms: Terms) -> List<Text> {
+  var lines = List<Text>()
+  if glyph.live is some(drawing) {
+    lines.push(match drawing.flaw {
+      some(flaw) if not moves.is_sweepable(drawing) => "it's left alone, because it {flaw}"
+      else => "the next sweep will quarantine it"
+    })
+  }
+
+  is_spared = moves.used_by_survivors(catalog, terms.now, terms.grace).has(name)
+  for held in glyph.quarantined {
+    outlook: Text = match held.drawing.flaw {
+      some(flaw) if not moves.is_sweepable(held.drawing) => "is left alone, because it {flaw}"
+      _ if not moves.has_expired(held.since, terms.now, terms.grace) =>
+        "can be deleted after {held.since + terms.grace}"
+      _ if is_spared => "stays until the unused drawings that refer to it have expired"
+      else => "the next sweep will delete it"
+    }
+
+    lines.push("it was quarantined at {held.since}, and {outlook}")
+  }
+
+  lines
+}
+
+// How a glyph was first reached.
+type Link = font(path: Text) | draft | glyph(user: Text, Relation)
+
+// Returns a shortest chain to the glyph from a font, or else from a draft. It's empty if there's
+// neither.
+fn reasons_to_keep(catalog: Catalog, name: Str) -> List<Text> {
+  var links = Map<Text, Link>()
+  for path in catalog.fonts.keys().sorted() {
+    for reference in catalog.fonts[path].references {
+      _ = links.get_or_insert(reference.name, :font(path))
+    }
+  }
+
+  follow_links(catalog, edit links)
+  if not links.has(name) {
+    for draft, glyph in catalog.glyphs {
+      if glyph.is_draft(catalog.drafts_since) { _ = links.get_or_insert(draft, :draft) }
+    }
+
+    follow_links(catalog, edit links)
+  }
+
+  var lines = List<Text>(), next: Text? = copy name
+  while next.take() is some(current) and links.get(current) is some(link) {
+    lines.push(match link {
+      :font(path) => "  {path} has the glyph {current}"
+      :draft => "  {current} is a draft, which is open or was saved recently"
+      :glyph(user, relation) => "  {user} has the {relation.name} {current}"
+    })
+
+    if link is :glyph(user, _) { next = user }
+  }
+
+  lines.reversed()
+}
+
+// Adds all that the glyphs in `links` lead to, nearest first.
+fn follow_links(catalog: Catalog, edit links: Map<Text, Link>) {
+  var queue = links.keys(), at = 0
+  while at < queue.size {
+    user = copy queue[at]
+    at += 1
+    glyph = catalog.glyphs.get(user) else continue
+    for reference in glyph.references() {
+      if links.has(reference.name) { continue }
+      links[reference.name] = :glyph(user, reference.relation)
+      queue.push(reference.name)
+    }
+  }
+}

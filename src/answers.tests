@@ -1,0 +1,76 @@
+import ./glyphs { Reading }
+import ./samples { at, catalog_of, live, quarantined, reading }
+
+fn sample() -> Catalog {
+  catalog_of("eacute lost", [
+    ("eacute", live("e acute")),
+    ("acute", Glyph { ..quarantined("", since: 1), live: live("").live }),
+    ("e", live("eacute")),
+    ("sketch", live("stem", modified: 150)),
+    ("stem", live("")),
+    ("old", live("")),
+    ("link", Glyph { live: Reading { flaw: :not_a_file, modified: at(0) } }),
+    ("gone", quarantined("", since: 60)),
+    ("ntilde", quarantined("tilde", since: 180)),
+    ("tilde", quarantined("", since: 60)),
+  ])
+}
+
+fn ask(catalog: Catalog, line: Str) -> Text {
+  question = parse_question(line) else panic("not a question")
+  expect question.line() == line
+  answer(catalog, question, Terms { now: at(200), grace: 1m, drafts_since: at(100) }).join("\n")
+}
+
+test "a preview lists what a sweep would do" {
+  expect ask(sample(), "preview") == """
+    delete quarantine/gone.glyph.60000
+    quarantine glyphs/old.glyph
+    1 to delete, 1 to quarantine
+    """
+}
+
+test "a preview leaves out what only a font's earlier version used" {
+  var catalog = catalog_of("a b", [("b", live(""))])
+  catalog.set_font("sans.font", reading(:glyph, "a"))
+  expect ask(catalog, "preview").starts_with("quarantine glyphs/b.glyph")
+}
+
+test "why gives the chain from a font or a draft" {
+  expect ask(sample(), "why acute") == """
+    acute is kept:
+      sans.font has the glyph eacute
+      eacute has the component acute
+    the drawing that was quarantined at 1970-01-01T00:00:01.000Z won't be deleted while it's wanted
+    """
+  expect ask(sample(), "why stem") == """
+    stem is kept:
+      sketch is a draft, which is open or was saved recently
+      sketch has the component stem
+    """
+}
+
+test "why says what will become of an unused glyph" {
+  expect ask(sample(), "why old").ends_with("use old\nthe next sweep will quarantine it")
+  expect ask(sample(), "why link").ends_with("it's left alone, because it isn't a regular file")
+  expect ask(sample(), "why gone").ends_with("00:01:00.000Z, and the next sweep will delete it")
+  expect ask(sample(), "why ntilde").ends_with("can be deleted after 1970-01-01T00:04:00.000Z")
+  expect ask(sample(), "why tilde").ends_with("drawings that refer to it have expired")
+}
+
+test "why tells a missing glyph from an unknown one" {
+  expect ask(sample(), "why lost").ends_with("it's wanted:\n  sans.font has the glyph lost")
+  expect ask(sample(), "why other") == "there's no drawing of other"
+}
+
+test "each answer says why sweeping is suspended" {
+  var catalog = sample()
+  catalog.set_font("serif.font", Reading { flaw: :syntax(:no_end), modified: at(0) })
+  doubt = "suspended: serif.font is half written"
+  expect ask(catalog, "preview") == doubt and ask(catalog, "why old").ends_with(doubt)
+  expect ask(catalog, "status") == "{doubt}\nfonts: 2\ndrawings: 7\nquarantined: 4"
+}
+
+test "other lines aren't questions" {
+  expect parse_question(each("", "sweep", "why", "why a b", "why ../a", "status now")) is none
+}
