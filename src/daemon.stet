@@ -2,6 +2,9 @@
 import error
 import io
 import tasks
+import server/mailbox
+import ./answers { Question }
+import ./control { Questions }
 import ./grace_clock { GraceClock }
 import ./observer { StoreGone }
 import ./store { Backup, Store }
@@ -23,27 +26,58 @@ pub fn run(path: Path, policy: Policy) {
     fail error.other("another sweeper is using this store")
   }
 
+  store.make_own_folders()
+  listener = control.listen(path)
+  with Questions = mailbox.new() {
+    tasks.cancel_when(() => keep_sweeping(store, policy), () => control.serve(listener))
+  }
+}
+
+fn keep_sweeping(store: Store, policy: Policy) {
   clock = GraceClock.start()
   var undo: Backup? = none
   while not tasks.is_canceled() {
-    sweep(path, policy, clock, edit undo) catch e {
+    sweep(store.path, policy, clock, edit undo) catch e {
       restore(store, undo.take())
       if tasks.is_canceled() { return }
       if e is StoreGone(_) { fail error.other("the store was moved or removed") }
 
       // After a failure, what we knew may be wrong, so begin again as we would after a crash.
       Log.line("suspended, and starting over in {restart_delay}: {e}")
-      _ = tasks.sleep(restart_delay)
+      answer_all_for(restart_delay, "suspended: {e}")
     }
   }
 }
 
 fn sweep(path: Path, policy: Policy, clock: GraceClock, edit undo: Backup?) {
   var sweeper = Sweeper.start(path, policy, clock)
+  var pause = 0s
   while not tasks.is_canceled() {
-    pause = sweeper.do_round(edit undo)
-    tasks.cancel_when(() => sweeper.wait(), () => { _ = tasks.sleep(pause) })
+    var call: (mailbox.Ticket, Question)? = none
+    {
+      tasks.cancel_when_with(
+        edit call,
+        () => sweeper.wait(),
+        (edit received) => {
+          received = tasks.limit_waits(pause, () => mailbox.receive(Questions))
+        },
+      )
+
+      // The round comes before the answer, so that it covers every save before the question.
+      pause = sweeper.do_round(edit undo)
+    } catch e {
+      if call is some((ticket, _)) { Questions.reply(ticket, ["suspended: {e}"]) }
+      fail e
+    }
+
+    if call is some((ticket, question)) { Questions.reply(ticket, sweeper.answer(question)) }
   }
+}
+
+fn answer_all_for(time: Duration, answer: Str) {
+  tasks.limit_waits(time, () => {
+    while mailbox.receive(Questions) is some((ticket, _)) { Questions.reply(ticket, [copy answer]) }
+  })
 }
 
 // The backup may be the only copy of a drawing that a font uses, so nothing else matters until

@@ -4,7 +4,10 @@
 import cli
 import io
 import sockets
+import ./answers { Question }
+import ./control
 import ./daemon
+import ./formats
 import ./sweeper { Policy }
 
 const program = "glyph-sweeper"
@@ -14,7 +17,10 @@ const shutdown_time = 30s
 
 // Clears unreferenced glyphs from a store.
 type Command =
-  | serve(store: cli.File, Serve)  // watch the store, and sweep it until stopped
+  | serve(store: cli.File, Serve)           // watch the store, and sweep it until stopped
+  | status(store: cli.File)                 // ask the daemon what it's doing
+  | preview(store: cli.File)                // ask what a sweep would do now
+  | why(store: cli.File, glyph: GlyphName)  // ask why a glyph is kept
 
 data Serve {
   interval: Interval = 1h,  // the time before each sweep
@@ -22,6 +28,7 @@ data Serve {
   draft_age: Age = 24h,     // keep a drawing for this long after it's saved
 }
 
+type GlyphName = Text where formats.is_glyph_name(it), "isn't a glyph's name"
 type Interval = Duration where it > 0s, "has to be more than 0s"
 type Age = Duration where it >= 0s, "can't be negative"
 
@@ -33,9 +40,14 @@ fn serve(store: Path, options: Serve) {
   _ = sockets.until_signal([:int, :term, :hup], shutdown_time, () => daemon.run(store, policy))
 }
 
+fn ask(store: cli.File, question: Question) { io.write_stdout(control.ask(store.path(), question)) }
+
 fn run(command: Command) {
   match command {
     :serve(store, options) => serve(store.path(), options)
+    :status(store) => ask(store, :status)
+    :preview(store) => ask(store, :preview)
+    :why(store, glyph) => ask(store, :why(glyph))
   }
 }
 

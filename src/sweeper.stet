@@ -1,5 +1,6 @@
 // The daemon's work, in short rounds: catch up with the disk, rescue, and advance the sweep.
 import tasks
+import ./answers { Question }
 import ./grace_clock { GraceClock }
 import ./journal
 import ./moves { Move }
@@ -75,6 +76,27 @@ pub fn Sweeper.do_round(edit self, edit undo: Backup?) -> Duration {
 
 // Waits until something in the store changes, or the task is canceled.
 pub fn Sweeper.wait(edit self) { @observer.wait() }
+
+pub fn Sweeper.answer(self, question: Question) -> List<Text> {
+  if @observer.may_have_missed_changes { return ["suspended: the store is being rescanned"] }
+  terms = answers.Terms {
+    now: @clock.earliest(),
+    grace: @policy.grace,
+    drafts_since: Clock.now() - @policy.draft_age,
+  }
+
+  lines = answers.answer(@observer.catalog, question, terms)
+  if question is :status { lines + [@schedule_line()] } else { lines }
+}
+
+fn Sweeper.schedule_line(self) -> Text {
+  match @phase {
+    :idle => "sweep: next in {(@next_sweep - Clock.monotonic()).round_up(1s)}"
+    :checking(_) => "sweep: checking the store"
+    :due => "sweep: waiting to begin"
+    :moving => "sweep: {@deletions.size} left to delete, {@unused.size} to quarantine"
+  }
+}
 
 fn Sweeper.time_to_next_round(self, is_current: Bool) -> Duration {
   if not is_current or @observer.is_rescanning() { return rest_between_rounds }

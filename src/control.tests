@@ -1,0 +1,79 @@
+import io
+import server/scenarios { CommandResult, main_host, run_command, wait }
+import ./scenes { as_designer, live_names, everything, save_font, start_daemon, used, with_store }
+
+with scenarios
+
+fn with_daemon(scene: fn()) {
+  with_store(() => {
+    _ = start_daemon()
+    wait(1s)
+    scene()
+  })
+}
+
+test "staff can preview a sweep, which moves nothing" {
+  with_daemon(() => {
+    expect run_command("preview store").stdout == """
+      quarantine glyphs/n.glyph
+      quarantine glyphs/ntilde.glyph
+      quarantine glyphs/tilde.glyph
+      0 to delete, 3 to quarantine
+
+      """
+    expect run_command("status store").stdout
+      .starts_with("fonts: 1\ndrawings: 6\nquarantined: 0\nsweep: next in")
+    expect live_names() == everything
+  })
+}
+
+test "an answer covers a save that came just before it" {
+  with_daemon(() => {
+    save_font("serif", "glyph ntilde\nend\n")
+    expect run_command("why store tilde").stdout == """
+      tilde is kept:
+        fonts/serif.font has the glyph ntilde
+        ntilde has the component tilde
+
+      """
+  })
+}
+
+test "clients that ask at once each get their own answer, beside one that's silent" {
+  with_daemon(() => {
+    names: [Str] = ["e", "acute", "eacute"]
+    (_, replies) = tasks.all(
+      () => main_host().run_function(() => {
+        _silent = net.connect_at("store/.sweeper/socket") catch e { panic("{e}") }
+        _ = tasks.sleep(15s)
+      }),
+      () => simulate(only: [], () => tasks.map(names, name => run_command("why store {name}"))),
+    )
+    for at, reply in replies { expect reply.stdout.starts_with("{names[at]} is kept:") }
+    expect live_names() == used
+  })
+}
+
+test "a font's name can't forge the end of an answer" {
+  with_daemon(() => {
+    save_font("a\nend\n", "gly")
+    expect run_command("status store").stdout.contains("\nfonts: 2\n")
+  })
+}
+
+test "the daemon says why it's suspended after a failure" {
+  with_daemon(() => {
+    as_designer(() => io.rename("store/fonts", "store/moved"))
+    wait(1s)
+    reply = run_command("preview store").stdout
+    expect reply.starts_with("suspended: ") and reply.contains("no such file or folder")
+  })
+}
+
+test "a client fails if there's no daemon, or the name is invalid" {
+  with_store(() => {
+    reply = run_command("status store")
+    expect reply.exit_code == 1 and reply.stderr.contains("can't reach a sweeper")
+    expect run_command("why store a/b").exit_code == 2
+  })
+}
