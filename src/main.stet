@@ -7,6 +7,7 @@ import sockets
 import ./answers { Question }
 import ./control
 import ./daemon
+import ./designers
 import ./formats
 import ./sweeper { Policy }
 
@@ -21,6 +22,7 @@ type Command =
   | status(store: cli.File)                 // ask the daemon what it's doing
   | preview(store: cli.File)                // ask what a sweep would do now
   | why(store: cli.File, glyph: GlyphName)  // ask why a glyph is kept
+  | simulate(store: cli.File, Simulate)     // have simulated designers race the daemon
 
 data Serve {
   interval: Interval = 1h,  // the time before each sweep
@@ -28,12 +30,21 @@ data Serve {
   draft_age: Age = 24h,     // keep a drawing for this long after it's saved
 }
 
+data Simulate {
+  designers: DesignerCount = 4,  // how many work at once
+  duration: Interval = 10s,      // how long they work for
+  seed: u64 = 1,                 // chooses what they do
+}
+
+// Each designer may have a file open.
+type DesignerCount = Int where 1 <= it <= 1000
 type GlyphName = Text where formats.is_glyph_name(it), "isn't a glyph's name"
 type Interval = Duration where it > 0s, "has to be more than 0s"
 type Age = Duration where it >= 0s, "can't be negative"
 
 Command is cli.Cli
 Serve is cli.Cli
+Simulate is cli.Cli
 
 fn serve(store: Path, options: Serve) {
   policy = Policy { interval: options.interval, grace: options.grace, draft_age: options.draft_age }
@@ -42,12 +53,21 @@ fn serve(store: Path, options: Serve) {
 
 fn ask(store: cli.File, question: Question) { io.write_stdout(control.ask(store.path(), question)) }
 
+fn simulate_designers(store: Path, options: Simulate) {
+  tally = designers.run(store, options.designers, options.duration, options.seed)
+  Console.print("saves: {tally.saves}")
+  Console.print("wanted again, and back from quarantine: {tally.reused}")
+  Console.print("wanted again, but already deleted: {tally.redrawn}")
+  Console.print("no drawing that was in use was lost")
+}
+
 fn run(command: Command) {
   match command {
     :serve(store, options) => serve(store.path(), options)
     :status(store) => ask(store, :status)
     :preview(store) => ask(store, :preview)
     :why(store, glyph) => ask(store, :why(glyph))
+    :simulate(store, options) => simulate_designers(store.path(), options)
   }
 }
 
