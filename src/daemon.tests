@@ -2,7 +2,9 @@ import ./scenes {
   as_designer, drawing_of, everything, live_names, quarantined_files, quarantined_names, save_font,
   save_glyph, start_daemon, unused, used, with_store,
 }
-import server/scenarios { main_host, move_clock, read_file, run_command, wait }
+import server/scenarios {
+  becomes_true, main_host, move_clock, read_file, run_command, set_disk_fault, wait, write_file,
+}
 
 with scenarios
 
@@ -170,5 +172,17 @@ test "a half-written manifest holds back deletions" {
     save_font("serif", "glyph ntilde\nend\n")
     wait(1s)
     expect live_names() == everything
+  })
+}
+
+test "a sweep that takes longer than the interval runs to its end" {
+  with_store(() => {
+    for number in 0..450 { write_file("store/glyphs/n{number}.glyph", "end\n") }
+    wait(1s)
+    daemon = start_daemon("--interval 100ms --draft-age 0s")
+    wait(1s)
+    set_disk_fault(:slow(200ms))
+    expect becomes_true(1m, () => live_names() == used)
+    expect daemon.stderr() == "sweeping: 0 to delete, 453 to quarantine\n"
   })
 }

@@ -25,7 +25,7 @@ type Command =
   | simulate(store: cli.File, Simulate)     // have simulated designers race the daemon
 
 data Serve {
-  interval: Interval = 1h,  // the time before each sweep
+  interval: Interval = 1h,  // the pause before each sweep
   grace: Age = 168h,        // keep a drawing in quarantine for this long
   draft_age: Age = 24h,     // keep a drawing for this long after it's saved
 }

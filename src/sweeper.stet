@@ -117,7 +117,7 @@ fn Sweeper.follow_schedule(edit self, now: MonotonicTime) {
       (@phase, @next_sweep) = (:due, now + @policy.interval)
     }
   } else if now >= @next_sweep {
-    // This replaces a sweep that hasn't finished, whose check is no longer fresh.
+    // This also replaces a sweep that's been suspended for so long that its check isn't fresh.
     @observer.start_afresh(Clock.now() - @policy.draft_age)
     @phase = :checking(now + min_check_time)
   }
@@ -169,6 +169,9 @@ fn Sweeper.advance_sweep(edit self, edit undo: Backup?) {
   } else {
     @phase = :idle
   }
+
+  // A long sweep isn't cut short by the next one, for as long as it's getting somewhere.
+  @next_sweep = Clock.monotonic() + @policy.interval
 }
 
 // Whether sweeping may go on, after reading all that has been saved so far.
