@@ -37,7 +37,7 @@ fn keep_sweeping(store: Store, policy: Policy) {
   clock = GraceClock.start()
   var undo: Backup? = none
   while not tasks.is_canceled() {
-    sweep(store.path, policy, clock, edit undo) catch e {
+    sweep(store, policy, clock, edit undo) catch e {
       restore(store, undo.take())
       if tasks.is_canceled() { return }
       if e is StoreGone(_) { fail error.other("the store was moved or removed") }
@@ -49,8 +49,10 @@ fn keep_sweeping(store: Store, policy: Policy) {
   }
 }
 
-fn sweep(path: Path, policy: Policy, clock: GraceClock, edit undo: Backup?) {
-  var sweeper = Sweeper.start(path, policy, clock)
+fn sweep(store: Store, policy: Policy, clock: GraceClock, edit undo: Backup?) {
+  // Nothing was watching since the last failure, and our lock wouldn't cover another folder.
+  if not store.is_in_place() { fail StoreGone {} }
+  var sweeper = Sweeper.start(store.path, policy, clock)
   var pause = 0s
   while not tasks.is_canceled() {
     var call: (mailbox.Ticket, Question)? = none

@@ -186,3 +186,14 @@ test "a sweep that takes longer than the interval runs to its end" {
     expect daemon.stderr() == "sweeping: 0 to delete, 453 to quarantine\n"
   })
 }
+
+test "the daemon exits if the store is moved, even while it's suspended" {
+  with_store(() => {
+    daemon = start_daemon()
+    wait(1s)
+    if each(false, true) { as_designer(() => io.rename("store/fonts", "store/moved")) }
+    wait(1s)
+    as_designer(() => io.rename("store", "elsewhere"))
+    expect daemon.wait_for_exit(10s) == 1 and daemon.stderr().contains("moved or removed")
+  })
+}

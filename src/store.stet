@@ -20,6 +20,11 @@ pub fn Store.open(path: Path) -> Store {
   Store { path, top }
 }
 
+// Whether the path still leads to the folder that was opened.
+pub fn Store.is_in_place(self) -> Bool {
+  io.stat(@path) is some(found) and @top.stat() is some(opened) and found.is_same_file(opened)
+}
+
 pub fn Store.make_own_folders(self) {
   @top.make_folders(quarantine_folder)
   @top.make_folders(own_folder)
