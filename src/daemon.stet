@@ -1,12 +1,15 @@
 // The event loop, and what happens when it fails.
 import error
+import file_details
 import io
 import tasks
 import server/mailbox
 import ./answers { Question }
 import ./control { Questions }
 import ./grace_clock { GraceClock }
-import ./observer { StoreGone }
+import ./journal
+import ./moves
+import ./observer { Observer, StoreGone }
 import ./store { Backup, Store }
 import ./sweeper { Policy, Sweeper }
 
@@ -15,6 +18,40 @@ const restart_delay = 5s
 
 // Sweeps the store until the task is canceled.
 pub fn run(path: Path, policy: Policy) {
+  // A drawing moves or goes only if the latest look at the disk left no doubt, and it passed the
+  // rule.
+  claim before Store.delete(_, deleted) {
+    last Observer.catch_up returned true
+      and last moves.may_delete(_, checked, _, grace) returned true
+      and checked == deleted
+      and grace == policy.grace
+  }
+
+  claim before Store.quarantine(_, moved) {
+    last Observer.catch_up returned true
+      and last moves.may_quarantine(_, checked) returned true
+      and checked == moved.name
+  }
+
+  // There's no other way for it to remove or replace a file, apart from the journal's own.
+  claim never uses files except [
+    files.read,
+    Store.delete,
+    io.Folder.rename_new,
+    io.Folder.save_new,
+    io.Folder.create_new,
+    io.Folder.make_folders,
+    io.Folder.open_to_edit,
+    io.Folder.subfolder,
+    io.Folder.lock,
+    io.Folder.sync,
+    io.File.close,
+    file_details.set_metadata,
+    file_details.chmod,
+    journal.begin,
+    journal.close,
+  ]
+
   // Linux derives a thread's disk priority from this too.
   if ProcessControl.nice(lowest_priority) is :failed(e) {
     Log.line("can't lower the priority: {e}")

@@ -107,7 +107,12 @@ pub fn Store.back_up(self, move: Move) -> Backup {
   Backup { path, contents: file.read_all(max_file_bytes), metadata: file_details.metadata_of(file) }
 }
 
-pub fn Store.delete(self, move: Move) { @top.remove(quarantined_path(move), durable: false) }
+pub fn Store.delete(self, move: Move) {
+  claim before io.Folder.remove(_, path, _) { path == quarantined_path(move) }
+  claim never uses files except [io.Folder.remove]
+
+  @top.remove(quarantined_path(move), durable: false)
+}
 
 // Puts a drawing back in quarantine, unless it's still there.
 pub fn Store.restore(self, backup: Backup) {
