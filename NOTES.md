@@ -3,7 +3,9 @@
 ## Open questions
 - **When is a save too late?** Designers take no lock, so a font can name a glyph at the instant
   that it's deleted. We hold the drawing in memory across the deletion, look again, and put it back
-  if it's wanted. A font that's saved after that has a missing glyph.
+  if it's wanted. A font that's saved after that has a missing glyph. So does one that's saved at
+  that instant, if the daemon also crashes before it has put the drawing back. Only a lock that
+  every editor took could rule that out.
 - **What becomes of a quarantined drawing whose name was reused?** The font may have meant either
   one, so the older one stays in quarantine for as long as the name is wanted.
 - **How much has to be rescanned to settle a doubt?** After lost events, the whole store. After a
@@ -19,3 +21,27 @@
 4. If I save a font that needs a quarantined glyph, it comes back, and so do its components.
 5. A rescue never overwrites a drawing that I saved under the same name.
 6. A crash loses no drawing, and the next run says where each one that was being moved ended up.
+
+## Other rules
+- A manifest is flawed if it has no `end`, has a line that isn't in the format, is open for writing,
+  can't be read or isn't a regular file. Any of those suspends sweeping, and `status` names the file.
+- A flawed drawing suspends sweeping only if a font or a draft leads to it, or it's a draft itself.
+  A drawing that's open for writing counts as a draft.
+- Linux only says that a file is open to its owner and to root. For other files, `end` decides.
+- Sweeping is also suspended while there are no fonts, while a rescue is outstanding, and while
+  fonts/ has a symbolic link or a folder that can't be read.
+- Rescues go on during those suspensions, but wait for the rescan at the start or after lost events.
+  A flawed manifest's own glyphs come back once it's whole. A rescue that fails is retried every 10 s.
+- Hidden names in fonts/ are ignored, and so are files there that don't end in .font, in any case.
+- Subfolders, links, unreadable files and other names in glyphs/ and quarantine/ are never swept.
+- A reference to a glyph that has no drawing isn't an error. `why` reports it.
+- If a name has several drawings in quarantine, a rescue brings the last one to arrive.
+- An unused drawing's components stay in quarantine until it can be deleted too, and go after it.
+- Each sweep first reads every file again, and watches for at least a second.
+- Setting the clock while the daemon runs can lengthen a grace period, but never shortens one. It
+  trusts the date that it starts with.
+- On a full disk it still rescues and deletes, and the history's lines go to standard error.
+- After any other failure it suspends, and starts over 5 s later. It exits if the store is moved.
+- It runs at niceness 19, and only one runs on a store. The socket is for its user and group, and
+  no question changes anything.
+- The history is never trimmed. It can be moved or removed at any time.
