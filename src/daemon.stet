@@ -22,10 +22,11 @@ pub fn run(path: Path, policy: Policy) {
   // rule.
   claim before Store.delete(_, deleted) {
     last Observer.catch_up returned true
-      and last moves.may_delete(_, checked, _, grace) returned true
+      and last moves.may_delete(_, checked, _, _) returned true
       and checked == deleted
-      and grace == policy.grace
   }
+
+  claim before moves.may_delete(_, _, _, grace) { grace == policy.grace }
 
   claim before Store.quarantine(_, moved) {
     last Observer.catch_up returned true

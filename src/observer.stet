@@ -54,6 +54,9 @@ pub fn Observer.wait(edit self) {
 }
 
 fn Observer.note(edit self, change: unix.Change) {
+  claim if old @may_have_missed_changes or change.kind is :events_lost { @may_have_missed_changes }
+  claim if old @must_list_store or change.kind is :events_lost { @must_list_store }
+
   path = system.decode_file_name(change.name)
   if change.kind is :watch_ended { fail StoreGone {} }
   if change.kind is :events_lost or watched_folders.has(path) {
@@ -70,22 +73,42 @@ fn Observer.note(edit self, change: unix.Change) {
 // instant during this call. Files that are read at different times aren't enough, since a glyph
 // that's moving from one font to another could be seen in neither.
 pub fn Observer.catch_up(edit self, store: Store) -> Bool {
-  claim if succeeds and result { not @may_have_missed_changes }
+  claim if succeeds and result { not @may_have_missed_changes and @changed.is_empty() }
+
+  // The watch was drained after the last file was read, so a save during the reading isn't missed.
+  claim if succeeds and result {
+    Observer.drain_events returned _
+      and after Observer.read returned _ { Observer.drain_events returned _ }
+  }
+
+  // Only a rescan settles lost events.
+  claim if old @may_have_missed_changes { @may_have_missed_changes }
 
   for _ in 0..max_passes {
     @drain_events(store)
     if @changed.is_empty() { return not @may_have_missed_changes }
-    if replace(edit @must_list_fonts, false) { @changed.extend(@fonts_to_read(store)) }
-    for place in replace(edit @changed, Set()) { @read(store, place) }
+    @read_changed(store)
   }
 
   false
+}
+
+fn Observer.read_changed(edit self, store: Store) {
+  // No change is dropped without reading its file.
+  claim if succeeds {
+    every reported in old @changed { Observer.read(place: reported) returned _ }
+  }
+
+  if replace(edit @must_list_fonts, false) { @changed.extend(@fonts_to_read(store)) }
+  for place in replace(edit @changed, Set()) { @read(store, place) }
 }
 
 // Events arrive in order, so once our own rename of the marker has been reported, every earlier
 // change has been too. A timeout couldn't show that, least of all at a low priority. A rename needs
 // no free space, so this works on a full disk.
 fn Observer.drain_events(edit self, store: Store) {
+  claim if old @may_have_missed_changes { @may_have_missed_changes }
+
   next = @marker +% 1
   target = marker_path(next)
   store.top.rename_new(marker_path(@marker), target, durable: false)
@@ -120,6 +143,10 @@ pub fn Observer.start_afresh(edit self, drafts_since: Moment) {
 pub fn Observer.is_rescanning(self) -> Bool { @must_list_store or not @left_to_rescan.is_empty() }
 
 pub fn Observer.continue_rescan(edit self, store: Store) {
+  // Lost events are settled only when the store has been listed again, and nothing is left to read.
+  claim if old @may_have_missed_changes and not @may_have_missed_changes { not @is_rescanning() }
+  claim if old @must_list_store and not @must_list_store { Observer.everything_to_read returned _ }
+
   if @must_list_store {
     @left_to_rescan = @everything_to_read(store)
     @must_list_store = false

@@ -76,3 +76,30 @@ test "a rescan that takes several steps forgets files that are gone" {
   while observer.is_rescanning() { observer.continue_rescan(store) }
   expect not observer.catalog.glyphs.has("b")
 }
+
+// Saves a font just before each look at the watch, and names b in the last of those saves.
+type BusyDesigner { saves_left: Int }
+
+BusyDesigner is Watch {
+  forward open, add, add_tree, remove, close
+
+  fn read(edit self, watcher: unix.Watcher) -> Watch.read {
+    if @saves_left > 0 {
+      @saves_left -= 1
+      contents = if @saves_left == 0 { "glyph b\nend\n" } else { "end\n" }
+      io.save("store/fonts/busy.font", contents) catch e { panic("{e}") }
+    }
+
+    Watch.read(watcher)
+  }
+}
+
+test "it hasn't caught up until a pass finds that nothing more was saved" {
+  store = Store.open("store")
+  var observer = scanned(store)
+  saves = each(1, max_passes - 1, max_passes, max_passes + 1)
+  with Watch = BusyDesigner { saves_left: saves } {
+    expect observer.catch_up(store) == (saves < max_passes)
+    expect observer.catch_up(store) and observer.catalog.wanted.has("b")
+  }
+}

@@ -62,6 +62,9 @@ pub fn Sweeper.start(path: Path, policy: Policy, clock: GraceClock) -> Sweeper {
 //
 // If it fails, `undo` may hold a drawing that the caller has to restore.
 pub fn Sweeper.do_round(edit self, edit undo: Backup?) -> Duration {
+  claim @policy == old @policy
+  claim before moves.may_delete(_, _, _, grace) { grace == old @policy.grace }
+
   is_current = tasks.uncanceled(forever, () => {
     @follow_schedule(Clock.monotonic())
     if @observer.is_rescanning() { @observer.continue_rescan(@store) }
