@@ -18,20 +18,35 @@ const restart_delay = 5s
 
 // Sweeps the store until the task is canceled.
 pub fn run(path: Path, policy: Policy) {
-  // A drawing moves or goes only if the latest look at the disk left no doubt, and it passed the
-  // rule.
+  // A drawing goes only if the latest look at the disk left no doubt, and the catalog from that
+  // look then passed the rule, at a time that the grace clock gave after the look.
   claim before Store.delete(_, deleted) {
-    last Observer.catch_up returned true
-      and last moves.may_delete(_, checked, _, _) returned true
+    last Observer.catch_up(looked, _) returned true
+      and last moves.may_delete(catalog, checked, now, _) returned true
+      and last GraceClock.earliest returned time
+      and identical(catalog, looked.catalog)
       and checked == deleted
+      and now == time
+  }
+
+  claim before Store.delete(_, _) {
+    after Observer.catch_up returned _ { GraceClock.earliest called and moves.may_delete called }
   }
 
   claim before moves.may_delete(_, _, _, grace) { grace == policy.grace }
 
+  // The same goes for a quarantine, whose grace period doesn't begin before that look.
   claim before Store.quarantine(_, moved) {
-    last Observer.catch_up returned true
-      and last moves.may_quarantine(_, checked) returned true
+    last Observer.catch_up(looked, _) returned true
+      and last moves.may_quarantine(catalog, checked) returned true
+      and last GraceClock.latest returned time
+      and identical(catalog, looked.catalog)
       and checked == moved.name
+      and moved.since >= time
+  }
+
+  claim before Store.quarantine(_, _) {
+    after Observer.catch_up returned _ { GraceClock.latest called and moves.may_quarantine called }
   }
 
   // There's no other way for it to remove or replace a file, apart from the journal's own.

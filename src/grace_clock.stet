@@ -10,9 +10,32 @@ pub fn GraceClock.start() -> GraceClock {
 }
 
 // For when a grace period begins.
-pub fn GraceClock.latest(self) -> Moment { max(Clock.now(), @steady_date()) }
+pub fn GraceClock.latest(self) -> Moment {
+  claim last Clock.now returned date and result >= date
+  claim last Clock.monotonic returned time and result >= @steady_date(time)
+
+  max(Clock.now(), @steady_date(Clock.monotonic()))
+}
 
 // For whether one has ended.
-pub fn GraceClock.earliest(self) -> Moment { min(Clock.now(), @steady_date()) }
+pub fn GraceClock.earliest(self) -> Moment {
+  claim last Clock.now returned date and result <= date
+  claim last Clock.monotonic returned time and result <= @steady_date(time)
 
-fn GraceClock.steady_date(self) -> Moment { @date_at_start + (Clock.monotonic() - @start) }
+  min(Clock.now(), @steady_date(Clock.monotonic()))
+}
+
+fn GraceClock.steady_date(self, time: MonotonicTime) -> Moment { @date_at_start + (time - @start) }
+
+// However the date is set in between, a grace period that's over by this clock has really passed.
+pub proof fn setting_the_date_shortens_nothing(
+  clock: GraceClock,
+  began: MonotonicTime,
+  since: Moment,
+  checked: MonotonicTime,
+  now: Moment,
+) {
+  require clock.start <= began <= checked
+  require since >= clock.steady_date(began), now <= clock.steady_date(checked)
+  claim now - since <= checked - began
+}
