@@ -11,7 +11,7 @@ import ./journal
 import ./moves
 import ./observer { Observer, StoreGone }
 import ./store { Backup, Store }
-import ./sweeper { Policy, Sweeper }
+import ./sweeper { Policy, Sweeper, deletions_are_safe }
 
 const lowest_priority = 19
 const restart_delay = 5s
@@ -87,6 +87,11 @@ pub fn run(path: Path, policy: Policy) {
 }
 
 fn keep_sweeping(store: Store, policy: Policy) {
+  // Each deletion is confirmed by a later look or undone, before we pause, start over or exit.
+  claim before answer_all_for(_, _) { deletions_are_safe(none) }
+  claim before Sweeper.do_round(_, _) { deletions_are_safe(none) }
+  claim deletions_are_safe(none)
+
   clock = GraceClock.start()
   var undo: Backup? = none
   while not tasks.is_canceled() {
@@ -103,6 +108,8 @@ fn keep_sweeping(store: Store, policy: Policy) {
 }
 
 fn sweep(store: Store, policy: Policy, clock: GraceClock, edit undo: Backup?) {
+  claim if succeeds { deletions_are_safe(none) } else { deletions_are_safe(undo) }
+
   // Nothing was watching since the last failure, and our lock wouldn't cover another folder.
   if not store.is_in_place() { fail StoreGone {} }
   var sweeper = Sweeper.start(store.path, policy, clock)

@@ -5,7 +5,7 @@ import ./scenes {
   as_designer, drawing_of, everything, live_names, quarantined_files, quarantined_names, save_font,
   save_glyph, start_daemon, unused, with_store,
 }
-import server/scenarios { read_file, wait }
+import server/scenarios { main_host, read_file, wait }
 
 with scenarios
 
@@ -42,6 +42,46 @@ test "a font that's saved while a glyph is still on the disk gets it back, with 
       expect live_names() == everything
       expect drawing_of("ntilde") == "component n\ncomponent tilde\nend\n"
     }
+  })
+}
+
+type Mishap = failed_look | failed_look_and_full_disk | failed_look_and_signal
+
+// Without its marker, the daemon's next look at the disk fails.
+fn remove_marker() {
+  as_designer(() => {
+    for name in io.list_names("store/.sweeper") {
+      if name.starts_with("marker.") { io.remove("store/.sweeper/{name}") }
+    }
+  })
+}
+
+test "a deletion that a save raced is undone, even if the daemon then fails" {
+  with_store(() => {
+    daemon = start_daemon("--interval 3s --grace 1s --draft-age 0s")
+    wait(7.7s)
+    mishap = each(Mishap.all)
+    interrupt(120, 1s, () => {
+      if not quarantined_names().contains("ntilde") { return }
+      save_font("serif", "glyph ntilde\nend\n")
+      remove_marker()
+      match mishap {
+        :failed_look => {}
+        :failed_look_and_full_disk => main_host().edit_disk(disk => { disk.fullness = :full })
+        :failed_look_and_signal => daemon.signal(:term)
+      }
+    })
+
+    if read_file("store/fonts/serif.font") is none { return }
+    wait(1s)
+    main_host().edit_disk(disk => { disk.fullness = :not_full })
+    wait(1.5s)
+    expect quarantined_names() == unused  // It hasn't started over yet.
+
+    if mishap is :failed_look_and_signal { _ = start_daemon() }
+    wait(5s)
+    expect live_names() == everything
+    expect drawing_of("ntilde") == "component n\ncomponent tilde\nend\n"
   })
 }
 

@@ -99,9 +99,11 @@ pub fn Store.rescue(self, move: Move) {
 }
 
 // All that's needed to undo a deletion.
-pub type Backup { path: Text, contents: List<u8>, metadata: unix.Metadata }
+pub type Backup { pub readonly path: Text, contents: List<u8>, metadata: unix.Metadata }
 
 pub fn Store.back_up(self, move: Move) -> Backup {
+  claim if succeeds { result.path == quarantined_path(move) }
+
   path = quarantined_path(move)
   file = @top.open(path)
   Backup { path, contents: file.read_all(max_file_bytes), metadata: file_details.metadata_of(file) }
@@ -116,6 +118,13 @@ pub fn Store.delete(self, move: Move) {
 
 // Puts a drawing back in quarantine, unless it's still there.
 pub fn Store.restore(self, backup: Backup) {
+  claim if succeeds {
+    (any io.Folder.exists(_, found) returned true { found == backup.path })
+      or any io.Folder.save_new(_, saved, written, _, durable) returned _ {
+        saved == backup.path and written == backup.contents and durable
+      }
+  }
+
   Backup { path, contents, metadata } = backup
   if @top.exists(path) { return }
   @top.save_new(path, contents, mode: 0o600)

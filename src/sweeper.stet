@@ -1,11 +1,12 @@
 // The daemon's work, in short rounds: catch up with the disk, rescue, and advance the sweep.
 import tasks
 import ./answers { Question }
+import ./catalog { Catalog }
 import ./grace_clock { GraceClock }
 import ./journal
 import ./moves { Move }
 import ./observer { Observer }
-import ./store { Backup, Store }
+import ./store { Backup, Store, quarantined_path }
 
 pub data Policy { interval: Duration, grace: Duration, draft_age: Duration }
 
@@ -63,6 +64,7 @@ pub fn Sweeper.start(path: Path, policy: Policy, clock: GraceClock) -> Sweeper {
 // If it fails, `undo` may hold a drawing that the caller has to restore.
 pub fn Sweeper.do_round(edit self, edit undo: Backup?) -> Duration {
   claim @policy == old @policy
+  claim if succeeds { deletions_are_safe(none) } else { deletions_are_safe(undo) }
   claim before moves.may_delete(_, _, _, grace) { grace == old @policy.grace }
 
   is_current = tasks.uncanceled(forever, () => {
@@ -207,6 +209,8 @@ fn Sweeper.quarantine_batch(edit self) {
 }
 
 fn Sweeper.delete_batch(edit self, edit undo: Backup?) {
+  claim if succeeds { deletions_are_safe(none) } else { deletions_are_safe(undo) }
+
   batch = @deletions.last_items(moves_per_batch).reversed()
   journal.begin(@store, batch)
   var made = List<Move>()
@@ -225,9 +229,26 @@ fn Sweeper.delete_batch(edit self, edit undo: Backup?) {
 
 type Deletion = deleted | kept | in_doubt
 
+// Whether every drawing that we tried to delete is held in `undo`, or else needs nothing more.
+pub spec fn deletions_are_safe(undo: Backup?) -> Bool {
+  (after Store.delete(_, move) returned _ { is_confirmed(move) or is_undone(move, undo) })
+    and after Store.delete(_, move) failed _ { is_undone(move, undo) }
+}
+
+spec fn is_confirmed(move: Move) -> Bool {
+  any Observer.catch_up(looked, _) returned true { looked.catalog.is_surely_unused(move.name) }
+}
+
+spec fn is_undone(move: Move, undo: Backup?) -> Bool {
+  (undo is some(held) and held.path == quarantined_path(move))
+    or any Store.restore(_, backup) returned _ { backup.path == quarantined_path(move) }
+}
+
 // Designers take no lock, so a save can always come between the last check and the deletion. So we
 // check once more afterward, and put the drawing back unless it was still surely unused.
 fn Sweeper.try_to_delete(edit self, move: Move, edit undo: Backup?) -> Deletion {
+  claim if succeeds { deletions_are_safe(none) } else { deletions_are_safe(undo) }
+
   backup = @store.back_up(move) catch e {
     if e.reason is not :missing { Log.line("can't delete {move.name}: {e}") }
     return :kept
