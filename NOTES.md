@@ -7,7 +7,7 @@
   that instant, if the daemon also crashes before it has put the drawing back. Only a lock that
   every editor took could rule that out.
 - **What becomes of a quarantined drawing whose name was reused?** The font may have meant either
-  one, so the older one stays in quarantine for as long as the name is wanted.
+  one, so the older one stays in quarantine for as long as the name is wanted, with its components.
 - **How much has to be rescanned to settle a doubt?** After lost events, the whole store. After a
   half-written file, just that file, since otherwise busy designers would stop every sweep.
 

@@ -108,7 +108,7 @@ fn fate(catalog: Catalog, name: Str, glyph: Glyph, terms: Terms) -> List<Text> {
       some(flaw) if not moves.is_sweepable(held.drawing) => "is left alone, because it {flaw}"
       _ if not moves.has_expired(held.since, terms.now, terms.grace) =>
         "can be deleted after {held.since + terms.grace}"
-      _ if is_spared => "stays until the unused drawings that refer to it have expired"
+      _ if is_spared => "stays until the unused drawings that refer to it can go too"
       else => "the next sweep will delete it"
     }
 

@@ -55,7 +55,7 @@ test "why says what will become of an unused glyph" {
   expect ask(sample(), "why link").ends_with("it's left alone, because it isn't a regular file")
   expect ask(sample(), "why gone").ends_with("00:01:00.000Z, and the next sweep will delete it")
   expect ask(sample(), "why ntilde").ends_with("can be deleted after 1970-01-01T00:04:00.000Z")
-  expect ask(sample(), "why tilde").ends_with("drawings that refer to it have expired")
+  expect ask(sample(), "why tilde").ends_with("drawings that refer to it can go too")
 }
 
 test "why tells a missing glyph from an unknown one" {

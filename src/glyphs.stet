@@ -20,6 +20,8 @@ pub Flaw is Shown {
 // A manifest or a drawing, as it was last read.
 pub data Reading { references: List<Reference> = [], flaw: Flaw? = none, modified: Moment }
 
+pub fn Reading.targets(self) -> List<Text> { @references.map(reference => copy reference.name) }
+
 pub data Quarantined { since: Moment, drawing: Reading }
 
 // A name can be drawn again after it's quarantined, so it may have several drawings there.

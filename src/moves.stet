@@ -1,7 +1,7 @@
 // Which files may be moved or deleted, and in what order.
 import graph
 import ./catalog { Catalog }
-import ./glyphs { Glyph, Reading }
+import ./glyphs { Reading }
 
 pub type Action = quarantine | rescue | delete
 
@@ -81,25 +81,30 @@ fn deletions(catalog: Catalog, now: Moment, grace: Duration) -> List<Move> {
   ordered
 }
 
-// Returns all that's led to by the unwanted drawings which a sweep wouldn't delete yet.
+// Returns all that's led to by the unused drawings which a sweep wouldn't delete yet. A wanted
+// name's drawings in quarantine are among those, since one is rescued if the live drawing is
+// removed.
 pub fn used_by_survivors(catalog: Catalog, now: Moment, grace: Duration) -> Set<Text> {
   var starts = List<Text>()
   for name, glyph in catalog.glyphs {
-    if not catalog.wanted.has(name) and survives(glyph, now, grace) {
-      starts.append(targets(catalog, name))
+    is_wanted = catalog.wanted.has(name)
+    if not is_wanted and glyph.live is some(drawing) { starts.append(drawing.targets()) }
+    for held in glyph.quarantined {
+      if is_wanted or not has_expired(held.since, now, grace) {
+        starts.append(held.drawing.targets())
+      }
     }
   }
 
   graph.reachable(starts, name => targets(catalog, name))
 }
 
-fn survives(glyph: Glyph, now: Moment, grace: Duration) -> Bool {
-  glyph.live is not none or glyph.quarantined.any(held => not has_expired(held.since, now, grace))
-}
-
+// Returns the glyphs that any drawing of this name refers to.
 fn targets(catalog: Catalog, name: Str) -> List<Text> {
   glyph = catalog.glyphs.get(name) else return []
-  glyph.references().map(reference => copy reference.name)
+  var found = glyph.quarantined.flat_map(held => held.drawing.targets())
+  if glyph.live is some(drawing) { found.append(drawing.targets()) }
+  found
 }
 
 fn users_first(catalog: Catalog, names: [Text]) -> List<Text> {

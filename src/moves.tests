@@ -1,3 +1,4 @@
+import ./glyphs { Glyph }
 import ./samples { at, catalog_of, live, quarantined, reading }
 
 fn deleted_at(sample: Catalog, now: u16) -> Text {
@@ -32,6 +33,23 @@ test "components outlast the drawings that use them" {
   ])
   expect deleted_at(sample, 60) == ""
   expect deleted_at(sample, 70) == "eacute acute stroke"
+}
+
+test "an older drawing keeps its components for as long as it stays" {
+  var ntilde = quarantined("tilde", since: 20)
+  if each(true, false) {
+    ntilde.live = reading(:component, "")
+  } else {
+    ntilde.set_quarantined(at(30), reading(:component, ""))
+  }
+
+  tilde = quarantined("", since: 10)
+  expect deleted_at(catalog_of("a", [("ntilde", ntilde), ("tilde", tilde)]), 60) == ""
+  expect deleted_at(catalog_of("a", [("ntilde", ntilde), ("tilde", tilde)]), 70) == "ntilde tilde"
+  expect deleted_at(catalog_of("a", [("tilde", tilde), ("ntilde", ntilde)]), 70) == "ntilde tilde"
+
+  ntilde.live = reading(:component, "")
+  expect deleted_at(catalog_of("ntilde", [("ntilde", ntilde), ("tilde", tilde)]), 1000) == ""
 }
 
 test "alternates that name each other are deleted together" {
