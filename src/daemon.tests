@@ -197,3 +197,21 @@ test "the daemon exits if the store is moved, even while it's suspended" {
     expect daemon.wait_for_exit(10s) == 1 and daemon.stderr().contains("moved or removed")
   })
 }
+
+test "a drawing that can't be deleted keeps its components, and theirs" {
+  with_store(() => {
+    save_glyph("tilde", "component wave\nend\n")
+    save_glyph("wave", "end\n")
+    daemon = start_daemon("--interval 3s --grace 1s --draft-age 0s")
+    wait(7.7s)
+    ntilde = quarantined_files()[1]
+    main_host().edit_disk(disk => { disk.denied = ["store/quarantine/{ntilde}"] })
+    wait(1s)
+    expect daemon.stderr().contains("can't delete ntilde")
+    expect quarantined_names() == "n ntilde tilde wave"
+
+    main_host().edit_disk(disk => { disk.denied = [] })
+    wait(5s)
+    expect quarantined_names() == ""
+  })
+}

@@ -100,7 +100,7 @@ pub fn used_by_survivors(catalog: Catalog, now: Moment, grace: Duration) -> Set<
 }
 
 // Returns the glyphs that any drawing of this name refers to.
-fn targets(catalog: Catalog, name: Str) -> List<Text> {
+pub fn targets(catalog: Catalog, name: Str) -> List<Text> {
   glyph = catalog.glyphs.get(name) else return []
   var found = glyph.quarantined.flat_map(held => held.drawing.targets())
   if glyph.live is some(drawing) { found.append(drawing.targets()) }

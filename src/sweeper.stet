@@ -36,6 +36,8 @@ pub type Sweeper {
   // What's left of the plan, each with its next item last.
   deletions: List<Move> = [],
   unused: List<Text> = [],
+  // What's referred to by the drawings that this sweep planned to delete, and then kept.
+  spared: Set<Text> = Set(),
   next_sweep: MonotonicTime,
   next_flaw_retry: MonotonicTime,
   rescue_retries: Map<Text, MonotonicTime> = Map(),
@@ -161,6 +163,7 @@ fn Sweeper.advance_sweep(edit self, edit undo: Backup?) {
   if @phase is :due {
     plan = moves.plan(@observer.catalog, @clock.earliest(), @policy.grace)
     (@deletions, @unused, @phase) = (plan.deletions.reversed(), plan.unused.reversed(), :moving)
+    @spared = Set()
     if @deletions.size + @unused.size > 0 {
       Log.line("sweeping: {@deletions.size} to delete, {@unused.size} to quarantine")
     }
@@ -215,9 +218,12 @@ fn Sweeper.delete_batch(edit self, edit undo: Backup?) {
   journal.begin(@store, batch)
   var made = List<Move>()
   for move in batch {
-    match @try_to_delete(move, edit undo) {
+    // These are looked up first, since the catalog forgets a drawing while its deletion is undone.
+    targets = moves.targets(@observer.catalog, move.name)
+    outcome = if @spared.has(move.name) { :kept } else { @try_to_delete(move, edit undo) }
+    match outcome {
       :deleted => made.push(move)
-      :kept => {}
+      :kept => @spared.extend(targets)
       :in_doubt => break
     }
 
