@@ -36,6 +36,8 @@
 - Subfolders, links, unreadable files and other names in glyphs/ and quarantine/ are never swept.
 - A reference to a glyph that has no drawing isn't an error. `why` reports it.
 - If a name has several drawings in quarantine, a rescue brings the last one to arrive.
+- A rescue may also bring what an older drawing of a wanted name refers to, or what a font has
+  dropped since the last sweep began. The next sweep quarantines that again.
 - An unused drawing's components stay in quarantine until it can be deleted too, and go after it.
 - Each sweep first reads every file again, and watches for at least a second.
 - Setting the clock while the daemon runs can lengthen a grace period, but never shortens one. It

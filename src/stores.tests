@@ -1,0 +1,258 @@
+// Draws whole stores and designers' edits, and compares what the running daemon leaves on the disk
+// with a plain model of the rules in NOTES.md. The model shares no code with the daemon.
+import io
+import random
+import server/scenarios { kill, read_file, remove_file, run_command, wait, write_file }
+import ./scenes { as_designer, start_daemon }
+import ./main
+
+with scenarios
+
+// A round takes about 11 s, and ends with a sweep. So a drawing is a draft for the sweep of the
+// round that it's saved in, and can be deleted by the second sweep after the one that quarantined
+// it.
+const options = "--interval 10s --grace 15s --draft-age 15s"
+const rounds = 6
+const long_ago = -9
+
+const names: [Str] = ["a", "b", "c", "d", "e", "f", "g"]
+const font_paths: [Str] = ["store/fonts/sans.font", "store/fonts/old/serif.font"]
+
+// Nothing is known of what a torn file refers to, so it has no `uses`.
+data File { contents: Text, uses: List<Text>, is_torn: Bool }
+
+// Its times are rounds. It's live if it has no `quarantined_in`.
+data Drawing { name: Text, file: File, saved_in: Int, quarantined_in: Int? = none }
+
+type Model {
+  rng: random.Rng,
+  round: Int = 0,
+  saves: Int = 0,
+  fonts: Map<Text, File> = Map(),
+  // A name's drawings are in the order that they were made, so a live one is last.
+  drawings: List<Drawing> = [],
+  // Marks are only taken off as a sweep begins, so these may be rescued though they aren't wanted.
+  maybe_marked: Set<Text> = Set(),
+}
+
+// The rules
+
+fn Model.newest(self, name: Str) -> read Drawing? {
+  @drawings.last_where(drawing => drawing.name == name)
+}
+
+// Returns what's led to by the fonts and by the drawings saved since `drafts_from`.
+fn Model.reached(self, drafts_from: Int, through_older_drawings: Bool = false) -> Set<Text> {
+  var reached = Set.of(@fonts.values().flat_map(font => copy font.uses))
+  for _ in 0..=names.size {
+    for drawing in @drawings {
+      if not through_older_drawings and @newest(drawing.name) != drawing { continue }
+      if drawing.saved_in >= drafts_from { reached.add(drawing.name) }
+      if reached.has(drawing.name) { reached.extend(drawing.file.uses) }
+    }
+  }
+
+  reached
+}
+
+fn Model.is_suspended(self) -> Bool {
+  @fonts.is_empty()
+    or @fonts.any((_, font) => font.is_torn)
+    or @reached(@round).any(name => @newest(name)?.file.is_torn else false)
+}
+
+fn Model.rescue(edit self, name: Str) {
+  if edit @drawings.last_where(drawing => drawing.name == name) is some(newest) {
+    newest.quarantined_in = none
+  }
+}
+
+// Returns how many drawings it deleted, and how many it quarantined.
+fn Model.sweep(edit self) -> (Int, Int) {
+  wanted = @reached(@round)
+  var doomed = @drawings.filter(drawing => {
+    drawing.quarantined_in is some(round) and round <= @round - 2 and not wanted.has(drawing.name)
+  })
+
+  for _ in 0..@drawings.size {
+    for drawing in @drawings {
+      if not doomed.has(drawing) {
+        doomed.retain(other => not drawing.file.uses.has(other.name))
+      }
+    }
+  }
+
+  @drawings.retain(drawing => not doomed.has(drawing))
+  var quarantined = 0
+  for edit drawing in @drawings {
+    if drawing.quarantined_in is none and not wanted.has(drawing.name) {
+      drawing.quarantined_in = @round
+      quarantined += 1
+    }
+  }
+
+  (doomed.size, quarantined)
+}
+
+// The designers
+
+fn live_path(name: Str) -> Text { "store/glyphs/{name}.glyph" }
+
+fn Model.any_name(edit self) -> Str { names[@rng.below(names.size)] }
+
+// The comment tells each file from all the others.
+fn Model.any_file(edit self, keywords: [Str]) -> File {
+  @saves += 1
+  var contents = "# {@saves}\n", uses = List<Text>()
+  for _ in 0..@rng.below(3) {
+    name = @any_name()
+    contents.add("{keywords[@rng.below(keywords.size)]} {name}\n")
+    uses.push(name)
+  }
+
+  if @rng.chance(0.06) { return File { contents, uses: [], is_torn: true } }
+  File { contents: contents + "end\n", uses, is_torn: false }
+}
+
+fn Model.save_font(edit self, path: Str) {
+  @fonts[path] = @any_file(["glyph"])
+  write_file(path, @fonts[path].contents)
+}
+
+fn Model.add_drawing(edit self, name: Str, path: Str, saved_in: Int, quarantined_in: Int?) {
+  file = @any_file(["component", "alternate"])
+  write_file(path, file.contents)
+  @drawings.push(Drawing { name, file, saved_in, quarantined_in })
+}
+
+fn Model.remove_drawing(edit self, name: Str) {
+  @drawings.retain(drawing => drawing.name != name or drawing.quarantined_in is not none)
+}
+
+// A name has up to three drawings: one that has expired, one that has just arrived, and a live one.
+fn Model.fill_store(edit self) {
+  as_designer(() => {
+    for folder in ["glyphs", "quarantine"] { io.make_folders("store/{folder}") }
+  })
+
+  start = as_designer(() => Clock.now()) + 1m
+  for path in font_paths { @save_font(path) }
+  for name in names {
+    for (round, since) in [(long_ago, start - 1h), (-1, start)] {
+      path = "store/quarantine/{name}.glyph.{since.ms()}"
+      if @rng.chance(0.4) { @add_drawing(name, path, long_ago, round) }
+    }
+
+    if @rng.chance(0.5) { @add_drawing(name, live_path(name), long_ago, none) }
+  }
+
+  wait(1m)
+}
+
+fn Model.make_an_edit(edit self) {
+  path = font_paths[@rng.below(font_paths.size)]
+  name = @any_name()
+  match @rng.below(8) {
+    0..=3 => @save_font(path)
+    4 => {
+      _ = @fonts.swap_remove(path)
+      remove_file(path)
+    }
+    5 | 6 => {
+      @remove_drawing(name)
+      @add_drawing(name, live_path(name), @round, none)
+    }
+    else => {
+      @remove_drawing(name)
+      remove_file(live_path(name))
+    }
+  }
+}
+
+// The comparison
+
+// Returns each file's glyph and contents, with a name's files in the order that they arrived.
+fn drawings_on_disk(folder: Str) -> List<(Text, Text)> {
+  as_designer(() => io.list_names("store/{folder}").map(file => {
+    (copy file.cut('.').0, io.read_text("store/{folder}/{file}"))
+  }))
+}
+
+fn Model.expect_same_disk(self) {
+  for (folder, is_live) in [("glyphs", true), ("quarantine", false)] {
+    expected = @drawings
+      .filter(drawing => (drawing.quarantined_in is none) == is_live)
+      .map(drawing => (copy drawing.name, copy drawing.file.contents))
+    expect drawings_on_disk(folder) == expected.sorted_by(((name, _)) => copy name)
+  }
+
+  for path, font in @fonts { expect read_file(path) == font.contents }
+}
+
+// The last round's drafts count until this round's sweep begins.
+fn Model.expect_rescues(edit self) {
+  wait(500ms)
+  @maybe_marked.add_all(@reached(@round - 1, through_older_drawings: true))
+  for _ in names {
+    for drawing in @drawings {
+      if @maybe_marked.has(drawing.name) { @maybe_marked.extend(drawing.file.uses) }
+    }
+  }
+
+  wanted = @reached(@round - 1)
+  for name in names {
+    is_spare = @maybe_marked.has(name) and read_file(live_path(name)) is not none
+    if wanted.has(name) or is_spare { @rescue(name) }
+  }
+
+  @expect_same_disk()
+}
+
+// It begins as the daemon starts, or half a second after a sweep.
+fn Model.play_round(edit self) {
+  @expect_rescues()
+  edits = @rng.below(4)
+  for _ in 0..edits {
+    @make_an_edit()
+    @expect_rescues()
+  }
+
+  wait(8.5s - 500ms * edits)
+  preview = run_command("preview store").stdout
+  @expect_same_disk()
+  if @is_suspended() {
+    expect preview.starts_with("suspended: ")
+  } else {
+    (deleted, quarantined) = @sweep()
+    expect preview.ends_with("{deleted} to delete, {quarantined} to quarantine\n")
+  }
+
+  wait(2s)
+  @expect_same_disk()
+}
+
+fn play(seed: u64) {
+  scenarios.run(main.main, autostart: false, () => {
+    var model = Model { rng: random.new(seed) }, must_start = true
+    model.fill_store()
+    for round in 0..rounds {
+      model.round = round
+      model.maybe_marked = Set()
+      if must_start {
+        kill()
+        if model.rng.chance(0.5) { model.make_an_edit() }
+        _ = start_daemon(options)
+        wait(500ms)
+      }
+
+      model.play_round()
+
+      // A suspended sweep would go on in the middle of the next round, as soon as it could.
+      must_start = model.is_suspended() or model.rng.chance(0.2)
+    }
+  })
+}
+
+test "the daemon rescues, keeps and deletes what the rules say" { play(u64(each(0..200))) }
+
+test "it does so on other stores too" (seed: u64) { play(seed) }
