@@ -68,6 +68,12 @@ pub fn Catalog.new(drafts_since: Moment) -> Catalog { Catalog { drafts_since } }
 // Records a manifest, or that it's gone.
 pub fn Catalog.set_font(edit self, path: Str, take font: Reading?) {
   claim @fonts.get(path) == old font
+  claim every other: Text {
+    other == path or @fonts.get(other) == (old @fonts).get(other)
+  }
+
+  claim identical(@glyphs, old @glyphs)
+  claim every marked in old @wanted { @wanted.has(marked) }
 
   @flawed_fonts.swap_remove(path)
   some(found) = take font else {
@@ -82,7 +88,13 @@ pub fn Catalog.set_font(edit self, path: Str, take font: Reading?) {
 
 // Records all of a glyph's drawings.
 pub fn Catalog.set_glyph(edit self, name: Str, take glyph: Glyph) {
-  claim (old glyph).is_empty() or @glyphs.get(name) == old glyph
+  claim if (old glyph).is_empty() { not @glyphs.has(name) } else { @glyphs.get(name) == old glyph }
+  claim every other: Text {
+    other == name or @glyphs.get(other) == (old @glyphs).get(other)
+  }
+
+  claim identical(@fonts, old @fonts)
+  claim every marked in old @wanted { @wanted.has(marked) }
 
   // The mark is taken off and put on again, so that it spreads along the new references.
   is_wanted = @wanted.swap_remove(name) or glyph.is_draft(@drafts_since)
@@ -94,6 +106,8 @@ pub fn Catalog.set_glyph(edit self, name: Str, take glyph: Glyph) {
 // Forgets the glyphs that are no longer wanted. A drawing that was saved after `drafts_since`
 // counts as a draft from now on.
 pub fn Catalog.mark_afresh(edit self, drafts_since: Moment) {
+  claim identical(@fonts, old @fonts) and identical(@glyphs, old @glyphs)
+
   (@wanted, @unready, @drafts_since) = (Set(), Set(), drafts_since)
   for _, font in @fonts {
     mark(

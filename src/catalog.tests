@@ -1,3 +1,4 @@
+import ./glyphs { Flaw }
 import ./samples { at, catalog_of, live, quarantined, reading }
 
 fn Catalog.wanted_names(self) -> Text { @wanted.keys().sorted().join(" ") }
@@ -38,9 +39,16 @@ test "references lead through the newest quarantined drawing, unless there's a l
 }
 
 test "a flawed drawing casts doubt only if it's wanted" {
-  flawed = Glyph { live: Reading { flaw: :syntax(:no_end), modified: at(0) } }
+  flaw = each(Flaw.syntax(:no_end), Flaw.not_a_file, Flaw.unreadable(:denied))
+  flawed = Glyph { live: Reading { flaw, modified: at(0) } }
   expect catalog_of("a", [("b", flawed)]).is_surely_unused("b")
   expect not catalog_of("a", [("a", flawed)]).is_surely_unused("b")
+}
+
+test "a drawing that's open for writing is a draft, however old it is" {
+  open = Glyph { live: Reading { flaw: :open_for_writing, modified: at(0) } }
+  sample = catalog_of("a", [("b", open)])
+  expect sample.wanted_names() == "a b" and not sample.is_settled()
 }
 
 test "nothing is unused in a store with no fonts" {

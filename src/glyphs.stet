@@ -52,13 +52,25 @@ pub fn Glyph.references(self) -> [Reference] {
   drawing.references
 }
 
-pub fn Glyph.is_empty(self) -> Bool { @live is none and @quarantined.is_empty() }
+pub fn Glyph.is_empty(self) -> Bool {
+  claim if result { @live is none and @quarantined.size == 0 }
+
+  @live is none and @quarantined.is_empty()
+}
 
 // Whether a font could use the glyph as it is, with no rescue and no doubt about its references.
-pub fn Glyph.is_ready(self) -> Bool { @live is some(drawing) and drawing.flaw is none }
+pub fn Glyph.is_ready(self) -> Bool {
+  claim if result { @live is some(drawing) and drawing.flaw is none }
+
+  @live is some(drawing) and drawing.flaw is none
+}
 
 // A draft is work in progress, which its designer may not have added to a font yet.
 pub fn Glyph.is_draft(self, drafts_since: Moment) -> Bool {
+  claim if @live is some(drawing) {
+    result == (drawing.modified > drafts_since or drawing.flaw is some(:open_for_writing))
+  }
+
   drawing = @current() else return false
   drawing.modified > drafts_since or drawing.flaw is some(:open_for_writing)
 }

@@ -1,4 +1,4 @@
-import ./glyphs { Glyph }
+import ./glyphs { Flaw, Glyph, Quarantined }
 import ./samples { at, catalog_of, live, quarantined, reading }
 
 fn deleted_at(sample: Catalog, now: u16) -> Text {
@@ -17,6 +17,12 @@ test "only unused live drawings are quarantined" {
     ("held", quarantined("", since: 1)),
   ])
   expect plan(sample, at(200), 50s).unused == ["b", "torn"]
+}
+
+test "links and files that can't be read are left alone, in either folder" {
+  drawing = Reading { flaw: each(Flaw.not_a_file, Flaw.unreadable(:denied)), modified: at(0) }
+  glyph = Glyph { live: drawing, quarantined: [Quarantined { since: at(1), drawing }] }
+  expect plan(catalog_of("a", [("b", glyph)]), at(1000), 50s) == Plan { deletions: [], unused: [] }
 }
 
 test "a drawing is deleted once its grace period is over" {

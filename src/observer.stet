@@ -5,7 +5,7 @@ import system
 import tasks
 import unix
 import ./catalog { Catalog }
-import ./glyphs { Flaw, Glyph }
+import ./glyphs { Flaw, Glyph, Quarantined }
 import ./places { Place, fonts_folder, glyphs_folder, own_folder, quarantine_folder }
 import ./store { Store }
 
@@ -188,6 +188,16 @@ pub fn Observer.retry_flawed(edit self) {
 fn may_pass(flaw: Flaw?) -> Bool { flaw is some(:open_for_writing | :unreadable(_)) }
 
 fn Observer.read(edit self, store: Store, place: Place) {
+  // The catalog then has what was read.
+  claim last Store.read(_, asked) returned found and asked == place and match place {
+    :font(path) => @catalog.fonts.get(path) == found
+    :live(name) => @catalog.glyphs.get(name)?.live == found
+    :quarantined(name, since) => if found is some(drawing) {
+      @catalog.glyphs.get(name) is some(glyph)
+        and glyph.quarantined.has(Quarantined { since, drawing })
+    }
+  }
+
   reading = store.read(place)
   match place {
     :font(path) => @catalog.set_font(path, reading)

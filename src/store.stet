@@ -50,6 +50,19 @@ pub fn Store.list_drawings(self, folder: Str) -> List<Place> {
 
 // Returns none only if there's surely no manifest or drawing there. Any doubt is a flaw.
 pub fn Store.read(self, place: Place) -> Reading? {
+  // A failure is never taken for a missing file, or for one that refers to nothing.
+  claim every io.Folder.stat failed error { is_absent(error) or is_flawed(result) }
+  claim every io.Folder.list failed error { is_absent(error) or is_flawed(result) }
+  claim every io.Folder.is_open_for_writing failed error { is_absent(error) or is_flawed(result) }
+  claim every io.Folder.read failed error { is_absent(error) or is_flawed(result) }
+  claim if formats.parse failed _ or io.Folder.is_open_for_writing returned some(true) {
+    is_flawed(result)
+  }
+
+  claim every formats.parse returned references {
+    result is some(reading) and reading.references == references
+  }
+
   path = place.path()
   stat = try (@top.stat(path) catch e { return unreadable(e, Moment.epoch()) })
   modified = stat.modified.moment()
@@ -65,6 +78,9 @@ pub fn Store.read(self, place: Place) -> Reading? {
     unreadable(e, modified)
   }
 }
+
+spec fn is_absent(error: io.Error) -> Bool { error.reason is :missing | :not_folder }
+spec fn is_flawed(reading: Reading?) -> Bool { reading is some(found) and found.flaw is not none }
 
 fn Store.read_file(self, path: Str, format: Format, modified: Moment) -> Reading {
   // A file that's being overwritten in place can have its new beginning and its old `end`.

@@ -65,6 +65,13 @@ test "a listing that fails once doesn't lose a manifest silently" {
   expect found.has(:font("fonts/old/SERIF.FONT")) and found.has(:font("fonts/sans.font"))
 }
 
+test "a file that can't be read this time is flawed, and isn't taken for missing or empty" {
+  store = Store.open("store")
+  Fs.failing_calls = [each(0..30)]
+  reading = store.read(:font("fonts/old/SERIF.FONT")) else panic("it was taken for missing")
+  expect reading.flaw is some(:unreadable(_)) or reading.targets() == ["a"]
+}
+
 test "a deletion is undone with the file's owner, mode and time" {
   store = Store.open("store")
   store.make_own_folders()
