@@ -1,6 +1,7 @@
 // The event loop, and what happens when it fails.
 import error
 import file_details
+import file_watch
 import io
 import tasks
 import server/mailbox
@@ -48,6 +49,9 @@ pub fn run(path: Path, policy: Policy) {
   claim before Store.quarantine(_, _) {
     after Observer.catch_up returned _ { GraceClock.latest called and moves.may_quarantine called }
   }
+
+  // No change is taken from the watch without being noted.
+  claim never uses file_watch.TreeWatch.next_skipping except [Observer.note_next_changes]
 
   // There's no other way for it to remove or replace a file, apart from the journal's own.
   claim never uses files except [

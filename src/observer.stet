@@ -1,6 +1,7 @@
 // Keeps a catalog in step with the disk, by watching the store and by rescanning it.
 import error
 import file_watch
+import io
 import system
 import tasks
 import unix
@@ -49,13 +50,29 @@ fn is_unwatched(raw_path: [u8], _is_folder: Bool) -> Bool {
 }
 
 // Waits until something changes, or the task is canceled.
-pub fn Observer.wait(edit self) {
-  for change in @watch.next_skipping(is_unwatched) else [] { @note(change) }
+pub fn Observer.wait(edit self) { _ = @note_next_changes() }
+
+// Returns none if the task is canceled or its time runs out first.
+fn Observer.note_next_changes(edit self) -> List<unix.Change>? {
+  claim if old @may_have_missed_changes { @may_have_missed_changes }
+  claim if succeeds {
+    last file_watch.TreeWatch.next_skipping returned changes
+      and result == changes
+      and every reported in changes else [] { Observer.note(change: reported) returned _ }
+  }
+
+  next = try @watch.next_skipping(is_unwatched)
+  for change in next { @note(change) }
+  next
 }
 
 fn Observer.note(edit self, change: unix.Change) {
   claim if old @may_have_missed_changes or change.kind is :events_lost { @may_have_missed_changes }
   claim if old @must_list_store or change.kind is :events_lost { @must_list_store }
+  claim every place in old @changed { @changed.has(place) }
+  claim if succeeds and places.place_of(system.decode_file_name(change.name)) is some(place) {
+    @changed.has(place) or @may_have_missed_changes
+  }
 
   path = system.decode_file_name(change.name)
   if change.kind is :watch_ended { fail StoreGone {} }
@@ -108,19 +125,23 @@ fn Observer.read_changed(edit self, store: Store) {
 // no free space, so this works on a full disk.
 fn Observer.drain_events(edit self, store: Store) {
   claim if old @may_have_missed_changes { @may_have_missed_changes }
+  claim if succeeds {
+    last io.Folder.rename_new(_, _, renamed_to) returned _
+      and last Observer.note_next_changes returned some(reported)
+      and any change in reported {
+        change.kind is :events_lost or change.name == renamed_to.bytes
+      }
+  }
 
   next = @marker +% 1
   target = marker_path(next)
   store.top.rename_new(marker_path(@marker), target, durable: false)
   @marker = next
 
-  var is_drained = false
-  while not is_drained {
-    changes = tasks.limit_waits(marker_timeout, () => @watch.next_skipping(is_unwatched))
-    for change in changes else fail error.other("the watch has stopped reporting changes") {
-      @note(change)
-      if change.kind is :events_lost or change.name == target.bytes { is_drained = true }
-    }
+  loop {
+    changes = tasks.limit_waits(marker_timeout, () => @note_next_changes())
+      else fail error.other("the watch has stopped reporting changes")
+    if changes.any(change => change.kind is :events_lost or change.name == target.bytes) { return }
   }
 }
 

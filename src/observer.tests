@@ -63,6 +63,7 @@ test "a folder of manifests is followed when it's renamed" {
 }
 
 test "a rescan that takes several steps forgets files that are gone" {
+  Fs.files["store/quarantine/b.glyph.7"] = []
   for number in 0..files_per_step { Fs.files["store/glyphs/n{number}.glyph"] = [] }
   store = Store.open("store")
   var observer = Observer.start(store, Clock.now() + 1h)
@@ -72,6 +73,7 @@ test "a rescan that takes several steps forgets files that are gone" {
   expect observer.catch_up(store) and observer.catalog.glyphs.has("b")
 
   _ = Fs.files.swap_remove("store/glyphs/b.glyph")
+  _ = Fs.files.swap_remove("store/quarantine/b.glyph.7")
   observer.start_afresh(Clock.now())
   while observer.is_rescanning() { observer.continue_rescan(store) }
   expect not observer.catalog.glyphs.has("b")
@@ -102,4 +104,48 @@ test "it hasn't caught up until a pass finds that nothing more was saved" {
     expect observer.catch_up(store) == (saves < max_passes)
     expect observer.catch_up(store) and observer.catalog.wanted.has("b")
   }
+}
+
+// Reports one change at a time, as Linux may split a long queue anywhere.
+type Trickle { queue: List<unix.Change> = [] }
+
+Trickle is Watch {
+  forward open, add, add_tree, remove, close
+
+  fn read(edit self, watcher: unix.Watcher) -> Watch.read {
+    if @queue.is_empty() {
+      answer = Watch.read(watcher)
+      :ok(changes) = answer else return answer
+      @queue = changes
+    }
+
+    :ok([@queue.remove(0)])
+  }
+}
+
+test "a save is seen, however many other changes are queued before it" {
+  store = Store.open("store")
+  var observer = scanned(store)
+  for number in 0..20 { io.save("store/glyphs/notes{number}.txt", "") }
+  io.save("store/fonts/serif.font", "glyph b\nend\n")
+  with Watch = Trickle {} {
+    expect observer.catch_up(store) and observer.catalog.wanted.has("b")
+  }
+}
+
+test "lost events count even if they're reported between rounds" {
+  store = Store.open("store")
+  var observer = scanned(store)
+  Watch.emit(-1, :events_lost, false, 0, [])
+  observer.wait()
+  expect not observer.catch_up(store) and observer.is_rescanning()
+}
+
+test "a manifest is watched however deep its folder is" {
+  store = Store.open("store")
+  var observer = scanned(store)
+  io.make_folders("store/fonts/_client/2027/final")
+  expect observer.catch_up(store)
+  io.save("store/fonts/_client/2027/final/serif.font", "glyph b\nend\n")
+  expect observer.catch_up(store) and observer.catalog.wanted.has("b")
 }
