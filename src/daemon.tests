@@ -162,6 +162,41 @@ test "the fresh check finds a font that the watch never reported" {
   })
 }
 
+test "a sweep that was suspended for longer than the interval checks again" {
+  with_store(() => {
+    save_font("broken", "gly")
+    _ = start_daemon()
+    wait(15s)
+    main_host().edit_disk(disk => {
+      disk.files["store/fonts/serif.font"] = copy "glyph ntilde\nend\n".bytes
+    })
+
+    wait(10s)
+    save_font("broken", "end\n")
+    wait(1s)
+    expect live_names() == everything
+  })
+}
+
+test "sweeping goes on soon after a file can be read again, though no event says so" {
+  with_store(() => {
+    is_font = each(true, false)
+    path = if is_font { "store/fonts/sans.font" } else { "store/glyphs/e.glyph" }
+    daemon = start_daemon()
+    wait(10.5s)
+    daemon.signal(:stop)
+    if is_font { save_font("sans", "glyph eacute\nend\n") } else { save_glyph("e", "end\n") }
+    main_host().edit_disk(disk => { disk.denied = [copy path] })
+    daemon.signal(:cont)
+    wait(3s)
+    expect live_names() == everything
+    expect run_command("status store").stdout.contains("can't be read")
+    main_host().edit_disk(disk => { disk.denied = [] })
+    wait(2s)
+    expect live_names() == used
+  })
+}
+
 test "a half-written manifest holds back deletions" {
   with_store(() => {
     _ = start_daemon()

@@ -5,7 +5,7 @@ import ./scenes {
   as_designer, drawing_of, everything, live_names, quarantined_files, quarantined_names, save_font,
   save_glyph, start_daemon, unused, with_store,
 }
-import server/scenarios { main_host, read_file, wait }
+import server/scenarios { main_host, read_file, wait, write_file }
 
 with scenarios
 
@@ -107,5 +107,20 @@ test "a drawing that's saved as its old version is being quarantined is the one 
     save_font("serif", "glyph n\nend\n")
     wait(1s)
     expect drawing_of("n") == "width 99\nend\n"
+  })
+}
+
+test "a sweep waits for its rescan, however long that takes" {
+  with_store(() => {
+    for number in 0..1200 { write_file("store/glyphs/notes{number}.glyph", "end\n") }
+    daemon = start_daemon("--interval 3s --draft-age 1m")
+    wait(2.5s)
+    main_host().edit_disk(disk => {
+      disk.files["store/fonts/unreported.font"] = copy "glyph ntilde\nend\n".bytes
+    })
+
+    (_, stalled) = sim.pause_at_file_operation(100, 1m, () => wait(5s), _ => wait(1.5s))
+    expect stalled is not none
+    expect live_names().contains("ntilde") and daemon.stderr() == ""
   })
 }

@@ -114,6 +114,15 @@ fn Sweeper.time_to_next_round(self, is_current: Bool) -> Duration {
 }
 
 fn Sweeper.follow_schedule(edit self, now: MonotonicTime) {
+  // Each sweep begins a rescan, and can't plan until that has finished and watched for long enough.
+  claim if @phase != old @phase {
+    match @phase {
+      :checking(until) => until == now + min_check_time and @observer.is_rescanning()
+      :due => old @phase is :checking(until) and now >= until and not @observer.is_rescanning()
+      :idle | :moving => false
+    }
+  }
+
   if now >= @next_flaw_retry {
     @observer.retry_flawed()
     @next_flaw_retry = now + flaw_retry_time
@@ -160,6 +169,10 @@ fn Sweeper.rescue_batch(edit self) {
 }
 
 fn Sweeper.advance_sweep(edit self, edit undo: Backup?) {
+  claim if old @phase is :idle | :checking(_) {
+    @phase == old @phase and Store.quarantine never called and Store.delete never called
+  }
+
   if @phase is :due {
     plan = moves.plan(@observer.catalog, @clock.earliest(), @policy.grace)
     (@deletions, @unused, @phase) = (plan.deletions.reversed(), plan.unused.reversed(), :moving)
