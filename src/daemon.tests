@@ -1,3 +1,4 @@
+import file_details
 import ./scenes {
   as_designer, drawing_of, everything, live_names, quarantined_files, quarantined_names, save_font,
   save_glyph, start_daemon, unused, used, with_store,
@@ -68,6 +69,23 @@ test "rescues go on while sweeping is suspended" {
     save_font("serif", "glyph n\nend\n")
     wait(1s)
     expect live_names() == "acute e eacute n"
+  })
+}
+
+test "a rescue that fails is tried again, and is only recorded once it's made" {
+  with_store(() => {
+    daemon = start_daemon("--interval 1m --draft-age 0s")
+    wait(62s)
+    as_designer(() => file_details.chmod("store/glyphs", 0o555))
+    save_font("serif", "glyph n\nend\n")
+    wait(1s)
+    expect daemon.stderr().contains("can't rescue n")
+    expect run_command("status store").stdout.starts_with("suspended: n is waiting to be rescued")
+
+    as_designer(() => file_details.chmod("store/glyphs", 0o755))
+    wait(11s)
+    expect live_names() == "acute e eacute n"
+    expect read_file("store/.sweeper/history")?.count("rescued") == 1
   })
 }
 

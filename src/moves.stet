@@ -44,6 +44,17 @@ pub fn quarantine_of(catalog: Catalog, name: Str, now: Moment) -> Move {
 
 // Returns none if there's nothing to bring back, or a newer drawing has taken the name.
 pub fn rescue_of(catalog: Catalog, name: Str) -> Move? {
+  claim if catalog.glyphs.get(name) is some(held)
+      and held.live is none
+      and held.quarantined.size > 0 {
+    result is some(move)
+      and move.name == name
+      and (any drawing in held.quarantined { drawing.since == move.since })
+      and every drawing in held.quarantined { drawing.since <= move.since }
+  } else {
+    result is none
+  }
+
   glyph = try catalog.glyphs.get(name)
   if glyph.live is not none { return none }
   Move { action: :rescue, name, since: (try glyph.newest_quarantined()).since }

@@ -69,6 +69,10 @@ pub fn Sweeper.do_round(edit self, edit undo: Backup?) -> Duration {
   claim if succeeds { deletions_are_safe(none) } else { deletions_are_safe(undo) }
   claim before moves.may_delete(_, _, _, grace) { grace == old @policy.grace }
 
+  // Rescues wait for the rescan after lost events, and for nothing else.
+  claim if succeeds and not @observer.may_have_missed_changes { Sweeper.rescue_batch returned _ }
+  claim before Sweeper.rescue_batch(sweeper) { not sweeper.observer.may_have_missed_changes }
+
   is_current = tasks.uncanceled(forever, () => {
     @follow_schedule(Clock.monotonic())
     if @observer.is_rescanning() { @observer.continue_rescan(@store) }
@@ -141,15 +145,14 @@ fn Sweeper.follow_schedule(edit self, now: MonotonicTime) {
 
 // Rescues go on while sweeping is suspended, since they can lose nothing.
 fn Sweeper.rescue_batch(edit self) {
-  now = Clock.monotonic()
-  @rescue_retries.retain((name, at) => now < at and @observer.catalog.unready.has(name))
-  var batch = List<Move>()
-  for name in @observer.catalog.unready {
-    if batch.size == moves_per_batch { break }
-    if @rescue_retries.has(name) { continue }
-    if moves.rescue_of(@observer.catalog, name) is some(move) { batch.push(move) }
+  claim if succeeds {
+    last Sweeper.due_rescues returned due
+      and every wanted in due { Store.rescue(move: wanted) called }
   }
 
+  now = Clock.monotonic()
+  @rescue_retries.retain((name, at) => now < at and @observer.catalog.unready.has(name))
+  batch = @due_rescues()
   if batch.is_empty() { return }
   journal.begin(@store, batch)
   var made = List<Move>()
@@ -166,6 +169,25 @@ fn Sweeper.rescue_batch(edit self) {
   }
 
   journal.finish(@store, :rescue, made)
+}
+
+fn Sweeper.due_rescues(self) -> List<Move> {
+  // Unless the batch is full, it has each wanted glyph in quarantine that isn't waiting for a
+  // retry.
+  claim result.size == moves_per_batch or every name in @observer.catalog.unready {
+    if moves.rescue_of(@observer.catalog, name) is some(move) {
+      result.has(move) or @rescue_retries.has(name)
+    }
+  }
+
+  var batch = List<Move>()
+  for name in @observer.catalog.unready {
+    if batch.size == moves_per_batch { break }
+    if @rescue_retries.has(name) { continue }
+    if moves.rescue_of(@observer.catalog, name) is some(move) { batch.push(move) }
+  }
+
+  batch
 }
 
 fn Sweeper.advance_sweep(edit self, edit undo: Backup?) {
