@@ -1,7 +1,7 @@
 // Each test kills the daemon, cuts the power or breaks the disk at many points in its work.
 import file_details
 import ./journal
-import ./moves { Move }
+import ./moves { Action, Move }
 import ./store { Store }
 import ./scenes {
   as_designer, drawing_of, everything, live_names, quarantined_files, quarantined_names,
@@ -98,6 +98,31 @@ test "a drawing that a power failure left with both names is reported, and expir
     expect history().contains("it's at both glyphs/n.glyph and quarantine/n.glyph.6")
     wait(10s)
     expect live_names() == used and quarantined_names() == ""
+  })
+}
+
+test "the next run tells a drawing that was being moved from the others of its name" {
+  with_store(() => {
+    write_file("store/quarantine/n.glyph.3", "end\n")
+    write_file("store/quarantine/n.glyph.9", "end\n")
+    (action, name, since, expected) = each(
+      (Action.quarantine, "n", 5, "it's at quarantine/n.glyph.9"),
+      (Action.quarantine, "n", 10, "it's at glyphs/n.glyph"),
+      (Action.quarantine, "gone", 5, "someone else has removed it"),
+      (Action.rescue, "n", 9, "it's at quarantine/n.glyph.9"),
+      (Action.rescue, "n", 5, "it's at glyphs/n.glyph"),
+      (Action.delete, "n", 3, "it's at quarantine/n.glyph.3"),
+      (Action.delete, "n", 5, "it was deleted"),
+    )
+
+    as_designer(() => {
+      opened = Store.open("store")
+      opened.make_own_folders()
+      journal.begin(opened, [Move { action, name, since: Moment.from_ms(since) }])
+    })
+
+    restart(quick)
+    expect history().ends_with(" recovered the interrupted {action} of {name}: {expected}\n")
   })
 }
 

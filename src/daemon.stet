@@ -50,6 +50,20 @@ pub fn run(path: Path, policy: Policy) {
     after Observer.catch_up returned _ { GraceClock.latest called and moves.may_quarantine called }
   }
 
+  // Each move is in the batch that the journal was last given.
+  claim before Store.rescue(_, moved) {
+    last journal.begin(_, planned) returned _ and planned.has(moved)
+  }
+
+  claim before Store.delete(_, moved) {
+    last journal.begin(_, planned) returned _ and planned.has(moved)
+  }
+
+  claim before Store.quarantine(_, moved) {
+    last journal.begin(_, planned) returned _
+      and any move in planned { move.action is :quarantine and move.name == moved.name }
+  }
+
   // No change is taken from the watch without being noted.
   claim never uses file_watch.TreeWatch.next_skipping except [Observer.note_next_changes]
 

@@ -18,6 +18,11 @@ data Pending { moves: List<Move> }
 Pending is Bytes { is_saved = true }
 
 pub fn begin(store: Store, planned: [Move]) {
+  claim if succeeds {
+    (any io.Folder.save(_, _, _, _, durable) returned _ { durable })
+      or any io.Folder.save failed error { error.reason is :full }
+  }
+
   pending = Pending { moves: planned }
   store.top.save(pending_path, bytes.encode(pending)) catch io.Error { reason: :full, .. } {
     Log.line("the disk is full, so moving files with no record of what's pending")
@@ -37,6 +42,9 @@ pub fn finish(store: Store, action: Action, made: [Move]) {
 // Finds each file of a batch that was interrupted, and records where it is. Nothing has to be moved
 // here, since the catalog is built from where the files really are.
 pub fn recover(store: Store) {
+  // What the history says of a move can't be undone by a power failure.
+  claim before whereabouts(_, _, _) { Store.sync returned _ }
+
   saved = store.top.read(pending_path) catch io.Error { reason: :missing, .. } { return }
   pending = bytes.try_decode<Pending>(saved) else {
     Log.line("{pending_path} is damaged, so the history may lack the last run's final moves")
@@ -74,6 +82,8 @@ fn is_quarantined_by(move: Move, place: Place) -> Bool {
 
 // A crash between these two steps has the next run account for the same moves again.
 fn close(store: Store, entries: [Text]) {
+  claim before io.Folder.remove(_, _, _) { io.Folder.append_lines called }
+
   now = Clock.now()
   lines = entries.map(entry => "{now} {entry}\n").join("")
   store.top.append_lines(history_path, lines) catch e {

@@ -34,6 +34,8 @@ pub fn may_delete(catalog: Catalog, move: Move, now: Moment, grace: Duration) ->
 
 // The time is after that of the name's other drawings, even if the clock has been set back.
 pub fn quarantine_of(catalog: Catalog, name: Str, now: Moment) -> Move {
+  claim result.action is :quarantine and result.name == name and result.since >= now
+
   var since = now.round_up(1ms)
   if catalog.glyphs.get(name) is some(glyph) and glyph.newest_quarantined() is some(newest) {
     since = max(since, newest.since + 1ms)

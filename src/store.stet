@@ -157,7 +157,21 @@ pub fn Store.restore(self, backup: Backup) {
 
 // The folder that gained names goes first, so that a power failure can't leave a file with none.
 pub fn Store.sync(self, action: moves.Action) {
+  claim before io.Folder.sync(_, folder) {
+    if action is :rescue and folder != glyphs_folder { is_synced(glyphs_folder) }
+  }
+
+  claim before io.Folder.sync(_, folder) {
+    if action is :quarantine and folder != quarantine_folder { is_synced(quarantine_folder) }
+  }
+
+  claim if succeeds {
+    is_synced(quarantine_folder) and (action is :delete or is_synced(glyphs_folder))
+  }
+
   if action is :rescue { @top.sync(glyphs_folder) }
   @top.sync(quarantine_folder)
   if action is :quarantine { @top.sync(glyphs_folder) }
 }
+
+spec fn is_synced(folder: Str) -> Bool { io.Folder.sync(_, folder) returned _ }

@@ -223,14 +223,20 @@ fn Sweeper.has_no_doubt(edit self) -> Bool {
 }
 
 fn Sweeper.quarantine_batch(edit self) {
+  claim before journal.finish(_, _, recorded) {
+    (every move in recorded { Store.quarantine(move: move) returned _ })
+      and every Store.quarantine(_, move) returned _ { recorded.has(move) }
+  }
+
   now = @clock.earliest()
   batch = @unused.last_items(moves_per_batch)
     .map(name => moves.quarantine_of(@observer.catalog, name, now))
   journal.begin(@store, batch)
   var made = List<Move>()
-  for _ in batch {
+  for planned in reverse batch {
     if not @has_no_doubt() { break }
-    name = @unused.pop() else break
+    _ = @unused.pop()
+    name = planned.name
     if not moves.may_quarantine(@observer.catalog, name) { continue }
 
     // A save can still come before this rename. Its events then lead to a rescue.
