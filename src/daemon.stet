@@ -67,11 +67,14 @@ pub fn run(path: Path, policy: Policy) {
   // No change is taken from the watch without being noted.
   claim never uses file_watch.TreeWatch.next_skipping except [Observer.note_next_changes]
 
-  // There's no other way for it to remove or replace a file, apart from the journal's own.
+  // There's no other way for it to move, remove or replace a file. Those that do have claims of
+  // their own.
   claim never uses files except [
     files.read,
     Store.delete,
-    io.Folder.rename_new,
+    Store.quarantine,
+    Store.rescue,
+    Observer.move_marker,
     io.Folder.save_new,
     io.Folder.create_new,
     io.Folder.make_folders,

@@ -18,6 +18,8 @@ data Pending { moves: List<Move> }
 Pending is Bytes { is_saved = true }
 
 pub fn begin(store: Store, planned: [Move]) {
+  claim before io.Folder.save(_, path, _) { path.starts_with(".sweeper/") }
+  claim never uses files except [io.Folder.save]
   claim if succeeds {
     (any io.Folder.save(_, _, _, _, durable) returned _ { durable })
       or any io.Folder.save failed error { error.reason is :full }
@@ -82,7 +84,12 @@ fn is_quarantined_by(move: Move, place: Place) -> Bool {
 
 // A crash between these two steps has the next run account for the same moves again.
 fn close(store: Store, entries: [Text]) {
-  claim before io.Folder.remove(_, _, _) { io.Folder.append_lines called }
+  claim before io.Folder.append_lines(_, path, _) { path.starts_with(".sweeper/") }
+  claim before io.Folder.remove(_, path, _) {
+    path.starts_with(".sweeper/") and io.Folder.append_lines called
+  }
+
+  claim never uses files except [io.Folder.append_lines, io.Folder.remove]
 
   now = Clock.now()
   lines = entries.map(entry => "{now} {entry}\n").join("")

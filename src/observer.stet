@@ -133,16 +133,24 @@ fn Observer.drain_events(edit self, store: Store) {
       }
   }
 
-  next = @marker +% 1
-  target = marker_path(next)
-  store.top.rename_new(marker_path(@marker), target, durable: false)
-  @marker = next
-
+  target = @move_marker(store)
   loop {
     changes = tasks.limit_waits(marker_timeout, () => @note_next_changes())
       else fail error.other("the watch has stopped reporting changes")
     if changes.any(change => change.kind is :events_lost or change.name == target.bytes) { return }
   }
+}
+
+// Returns its new path.
+fn Observer.move_marker(edit self, store: Store) -> Text {
+  claim before io.Folder.rename_new(_, source, _) { source.starts_with(".sweeper/") }
+  claim never uses files except [io.Folder.rename_new]
+
+  next = @marker +% 1
+  target = marker_path(next)
+  store.top.rename_new(marker_path(@marker), target, durable: false)
+  @marker = next
+  target
 }
 
 fn marker_path(number: u32) -> Text { "{own_folder}/{marker_prefix}{number}" }

@@ -101,16 +101,37 @@ fn unreadable(error: io.Error, modified: Moment) -> Reading? {
   Reading { flaw: Flaw.unreadable(error.reason), modified }
 }
 
-pub fn live_path(move: Move) -> Text { Place.live(move.name).path() }
-pub fn quarantined_path(move: Move) -> Text { Place.quarantined(move.name, move.since).path() }
+pub fn live_path(move: Move) -> Text {
+  claim result == "glyphs/{move.name}.glyph"
+
+  Place.live(move.name).path()
+}
+
+pub fn quarantined_path(move: Move) -> Text {
+  claim result == "quarantine/{move.name}.glyph.{move.since.ms()}"
+
+  Place.quarantined(move.name, move.since).path()
+}
 
 // Neither of these renames replaces a file. The kernel tests the name and moves in one step, so
 // that holds even for a save that comes at the same instant. They're durable after `sync`.
 pub fn Store.quarantine(self, move: Move) {
+  claim before io.Folder.rename_new(_, source, target) {
+    source == live_path(move) and target == quarantined_path(move)
+  }
+
+  claim never uses files except [io.Folder.rename_new]
+
   @top.rename_new(live_path(move), quarantined_path(move), durable: false)
 }
 
 pub fn Store.rescue(self, move: Move) {
+  claim before io.Folder.rename_new(_, source, target) {
+    source == quarantined_path(move) and target == live_path(move)
+  }
+
+  claim never uses files except [io.Folder.rename_new]
+
   @top.rename_new(quarantined_path(move), live_path(move), durable: false)
 }
 
