@@ -1,3 +1,4 @@
+import file_details
 import io
 import server/scenarios { CommandResult, main_host, run_command, wait }
 import ./scenes { as_designer, live_names, everything, save_font, start_daemon, used, with_store }
@@ -67,6 +68,12 @@ test "the daemon says why it's suspended after a failure" {
     wait(1s)
     reply = run_command("preview store").stdout
     expect reply.starts_with("suspended: ") and reply.contains("no such file or folder")
+  })
+}
+
+test "the socket is only for the daemon's user and group" {
+  with_daemon(() => {
+    expect as_designer(() => file_details.metadata("store/.sweeper/socket", false))?.mode == 0o660
   })
 }
 

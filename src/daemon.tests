@@ -165,6 +165,33 @@ test "setting the clock doesn't shorten a grace period" {
   })
 }
 
+test "nor does it if the daemon then starts over after a failure" {
+  with_store(() => {
+    _ = start_daemon("--interval 10s --grace 1h --draft-age 0s")
+    wait(12s)
+    move_clock(48h)
+    as_designer(() => io.rename("store/fonts", "store/moved"))
+    wait(1s)
+    as_designer(() => io.rename("store/moved", "store/fonts"))
+    wait(1m)
+    expect quarantined_names() == unused
+  })
+}
+
+test "by default a drawing is a draft for a day, and then stays in quarantine for a week" {
+  with_store(() => {
+    _ = start_daemon("")
+    wait(23.9h)
+    expect live_names() == everything
+    wait(1.2h)
+    expect quarantined_names() == unused
+    wait(166.8h)
+    expect quarantined_names() == unused
+    wait(2.2h)
+    expect quarantined_names() == "" and live_names() == used
+  })
+}
+
 test "the fresh check finds a font that the watch never reported" {
   with_store(() => {
     _ = start_daemon()

@@ -57,3 +57,30 @@ test "a damaged file is refused, or names only valid glyphs" (position: u8, byte
   references = parse(:drawing, damaged) catch _ { return }
   expect references.all(reference => is_glyph_name(reference.name))
 }
+
+type Filler = nothing | blank | comment | detail
+data Mention { is_alternate: Bool, name_size: u8, filler: Filler, has_comment: Bool }
+
+test "every reference that's written is read back" (mentions: List<Mention>, has_cr: Bool) {
+  format = each(Format.manifest, Format.drawing)
+  var lines = List<Text>(), expected = List<Reference>()
+  for mention in mentions {
+    name = "endZ9_.-".repeat(25).first_bytes(Int(mention.name_size) % 200 + 1)
+    relation: Relation = match format {
+      :manifest => :glyph
+      :drawing => if mention.is_alternate { :alternate } else { :component }
+    }
+
+    expected.push(Reference { relation, name })
+    lines.push(if mention.has_comment { "\t{relation} {name}# end" } else { "{relation} {name}" })
+    match mention.filler {
+      :nothing => {}
+      :blank => lines.push("")
+      :comment => lines.push("# {relation} other")
+      :detail => lines.push(if format is :manifest { "name The end" } else { "contour 1,2" })
+    }
+  }
+
+  lines.push("end")
+  expect parse(format, lines.join(if has_cr { "\r\n" } else { "\n" })) == expected
+}

@@ -45,6 +45,27 @@ test "a font that's saved while a glyph is still on the disk gets it back, with 
   })
 }
 
+test "a manifest that's begun during the deletions holds up the rest of them until it's whole" {
+  with_store(() => {
+    _ = start_daemon("--interval 3s --grace 1s --draft-age 0s")
+    wait(7.7s)
+    interrupt(120, 1s, () => {
+      save_font("serif", "gly")
+      write_file("left", quarantined_names())
+    })
+
+    // The last deletion is undone too, if the save came before the look that confirms it.
+    left = read_file("left") else panic("nothing was saved")
+    kept = quarantined_names()
+    expect left.words().all(name => kept.words().has(name))
+    expect kept.words().count() <= left.words().count() + 1
+
+    save_font("serif", "end\n")
+    wait(500ms)
+    expect quarantined_names() == ""
+  })
+}
+
 type Mishap = failed_look | failed_look_and_full_disk | failed_look_and_signal
 
 // Without its marker, the daemon's next look at the disk fails.
