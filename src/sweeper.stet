@@ -45,6 +45,8 @@ pub type Sweeper {
 
 // The first sweep comes after one interval, but rescues begin as soon as the store has been read.
 pub fn Sweeper.start(path: Path, policy: Policy, clock: GraceClock) -> Sweeper {
+  claim if succeeds { result.policy == policy and result.clock == clock }
+
   store = Store.open(path)
   store.make_own_folders()
   journal.recover(store)
@@ -89,6 +91,9 @@ pub fn Sweeper.do_round(edit self, edit undo: Backup?) -> Duration {
 pub fn Sweeper.wait(edit self) { @observer.wait() }
 
 pub fn Sweeper.answer(self, question: Question) -> List<Text> {
+  // Part of a catalog would show glyphs as unused that aren't.
+  claim if @observer.may_have_missed_changes { answers.answer never called }
+
   if @observer.may_have_missed_changes { return ["suspended: the store is being rescanned"] }
   terms = answers.Terms {
     now: @clock.earliest(),
