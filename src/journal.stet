@@ -18,7 +18,10 @@ data Pending { moves: List<Move> }
 Pending is Bytes { is_saved = true }
 
 pub fn begin(store: Store, planned: [Move]) {
-  claim before io.Folder.save(_, path, _) { path.starts_with(".sweeper/") }
+  claim before io.Folder.save(_, path, saved) {
+    path == ".sweeper/pending" and saved == bytes.encode(Pending { moves: planned })
+  }
+
   claim never uses files except [io.Folder.save]
   claim if succeeds {
     (any io.Folder.save(_, _, _, _, durable) returned _ { durable })

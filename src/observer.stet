@@ -94,7 +94,8 @@ pub fn Observer.catch_up(edit self, store: Store) -> Bool {
 
   // The watch was drained after the last file was read, so a save during the reading isn't missed.
   claim if succeeds and result {
-    Observer.drain_events returned _
+    last Observer.drain_events(drained, _) returned _
+      and drained.changed.is_empty()
       and after Observer.read returned _ { Observer.drain_events returned _ }
   }
 
