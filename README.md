@@ -49,23 +49,50 @@ a comment. A glyph's name is 1 to 200 ASCII letters, digits, `_`, `.` or `-`, an
 64 MiB.
 
 ## What's proved
-These are about the daemon's catalog, which is the store as it last read it.
+Most of these are about the daemon's catalog, which is the store as it last read it. That unused
+drawings do get swept is only tested.
+
+**What a font uses is kept.**
 - A glyph that a font reaches, by any chain of components and alternates, is never judged unused.
 - No glyph is judged unused while a manifest is flawed, or while a glyph that a font reaches is
   flawed or still in quarantine.
-- The daemon quarantines or deletes a drawing only if its latest check judged that glyph unused, and
-  its latest look at the disk had no rescan outstanding for lost events. The check for a deletion
-  also requires that the grace period is over, by the time that it's given.
-- Apart from its journal's files, it removes only files in quarantine, and it moves and creates
-  files only by calls that refuse to replace one. So a rescue never overwrites a drawing.
+- Updating one font or glyph in the catalog drops no other. If reading a file fails for any reason
+  but its absence, or Linux says that it's open for writing, it counts as flawed.
+
+**Each check is fresh.**
+- A drawing is quarantined or deleted only if the catalog from the latest look at the disk judged
+  that glyph unused, after that look.
+- That look had no rescan outstanding for lost events. It ended by draining the watch, after the
+  last file that it read, and no file was then listed as changed.
+- A deletion also needs the grace period to be over, by a time that was read after that look. A
+  grace period begins no earlier than the look before the drawing's move, and setting the date can't
+  speed up the clock that measures it.
+
+**A raced deletion is undone.** After each deletion, either a later look finds that the glyph is
+still unused, or the drawing is put back. That's so before the daemon goes on to another round,
+pauses after a failure or exits, unless it's killed or panics. What the backup holds is only tested.
+
+**Rescues.**
+- Unless a rescan is outstanding for lost events, each round that doesn't fail tries to rescue the
+  last drawing to arrive of every wanted glyph that has no live one. It leaves those beyond a batch
+  of 200, and those that failed and are waiting for a retry. That rounds keep coming, and that the
+  rescues succeed, is only tested.
+- Outside .sweeper/, it removes only files in quarantine, and it moves and creates files only by
+  calls that refuse to replace one. So a rescue never overwrites a drawing.
+
+**Crashes.** Each move is in a batch that was durably saved first, unless the disk was full. What
+the next run makes of that record is only tested.
 
 ## What's only tested
-That the catalog matches the disk is only tested: parsing, the watch, rescans and the clock. So are
-rescues, that unused drawings do get swept, the undoing of a raced deletion, recovery and the
-answers on the socket.
-- On a simulated machine, a designer saves before each of the daemon's file operations in turn, and
-  the daemon is killed, loses power or meets a failing disk in each kind of move.
+That the catalog matches the disk is only tested: parsing, which paths count and are watched, and
+that each sweep's rescan reads every file. So are drafts, that an unused drawing's components
+outlast it, the history, recovery, the options and the answers on the socket.
+- The running daemon is compared with a plain model of NOTES.md, on drawn stores with chains,
+  cycles, drafts, torn files and several drawings of one name, through edits, sweeps and restarts.
+- On a simulated machine, a designer saves before each of the daemon's file operations in turn, also
+  with a failure, a full disk or a signal just after. And the daemon is killed, loses power or meets
+  a failing disk in each kind of move.
 - The scripts in test/ run the real program against simulated designers, overflow the kernel's watch
-  queue, and kill it in the middle of moving 20,000 drawings.
+  queue, give it a manifest of 64 MiB, and kill it in the middle of moving 20,000 drawings.
 
 By hand, a store of 300,000 drawings took 13 s to read and 220 MB of memory, and a rescue took 6 ms.
