@@ -106,6 +106,27 @@ test "a deletion that a save raced is undone, even if the daemon then fails" {
   })
 }
 
+test "a raced deletion is undone, even if the daemon has to exit while the disk is full" {
+  with_store(() => {
+    daemon = start_daemon("--interval 3s --grace 1s --draft-age 0s")
+    wait(7.7s)
+    interrupt(120, 1s, () => {
+      if not quarantined_names().contains("ntilde") { return }
+      save_font("serif", "glyph ntilde\nend\n")
+      remove_marker()
+      main_host().edit_disk(disk => { disk.fullness = :full })
+      daemon.signal(:term)
+    })
+
+    if read_file("store/fonts/serif.font") is none { return }
+    wait(1m)
+    main_host().edit_disk(disk => { disk.fullness = :not_full })
+    _ = start_daemon()
+    wait(1s)
+    expect live_names() == everything
+  })
+}
+
 test "a drawing that's saved during its name's rescue isn't overwritten" {
   with_store(() => {
     first = start_daemon()
