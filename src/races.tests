@@ -5,7 +5,7 @@ import ./scenes {
   as_designer, drawing_of, everything, live_names, quarantined_files, quarantined_names, save_font,
   save_glyph, start_daemon, unused, with_store,
 }
-import server/scenarios { main_host, read_file, wait, write_file }
+import server/scenarios { kill, main_host, power_loss, read_file, set_disk_fault, wait, write_file }
 
 with scenarios
 
@@ -124,6 +124,38 @@ test "a raced deletion is undone, even if the daemon has to exit while the disk 
     _ = start_daemon()
     wait(1s)
     expect live_names() == everything
+  })
+}
+
+test "a drawing that was there when its font was saved survives a crash in the next steps" {
+  set_time_limit(120s)
+  with_store(() => {
+    _ = start_daemon("--interval 3s --grace 1s --draft-age 0s")
+    wait(7.7s)
+    interrupt(120, 1s, () => {
+      if not quarantined_names().contains("ntilde") { return }
+      save_font("serif", each("glyph ntilde\nend\n", "glyph nti"))
+      set_disk_fault(:stalled("store"))
+    })
+
+    if read_file("store/fonts/serif.font") is none { return }
+    is_power_loss = each(false, true)
+    (_, crashed) = sim.pause_at_file_operation(
+      each(1..=20),
+      1m,
+      () => {
+        set_disk_fault(:ok)
+        wait(5s)
+      },
+      _ => if is_power_loss { power_loss() } else { kill() },
+    )
+
+    expect crashed is not none
+    save_font("serif", "glyph ntilde\nend\n")
+    _ = start_daemon()
+    wait(1s)
+    expect live_names() == everything
+    expect drawing_of("ntilde") == "component n\ncomponent tilde\nend\n"
   })
 }
 
