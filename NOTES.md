@@ -2,10 +2,8 @@
 
 ## Open questions
 - **When is a save too late?** Designers take no lock, so a font can name a glyph at the instant
-  that it's deleted. We hold the drawing in memory across the deletion, look again, and put it back
-  if it's wanted. A font that's saved after that has a missing glyph. So does one that's saved at
-  that instant, if the daemon also crashes before it has put the drawing back. Only a lock that
-  every editor took could rule that out.
+  that it's deleted. We hide the drawing, look again, and put it back if it's wanted. A font that's
+  saved after that look has a missing glyph. Only a lock that every editor took could rule that out.
 - **What becomes of a quarantined drawing whose name was reused?** The font may have meant either
   one, so the older one stays in quarantine for as long as the name is wanted, with its components.
 - **How much has to be rescanned to settle a doubt?** After lost events, the whole store. After a

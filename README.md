@@ -38,6 +38,7 @@ command exits with 1 on a failure, and 2 for a wrong command line.
 | fonts/\*\*/NAME.font | Manifests, in any subfolders |
 | glyphs/NAME.glyph | Drawings |
 | quarantine/NAME.glyph.TIME | Unused drawings, with when each arrived, in milliseconds since 1970 |
+| quarantine/.NAME.glyph.TIME.deleting | A drawing whose deletion is being confirmed. After a crash, the next run puts it back |
 | .sweeper/history | A line for each move and deletion, and for each one that a crash interrupted |
 | .sweeper/socket | Send `status`, `preview` or `why NAME` as a line, and read lines up to `end` |
 
@@ -68,9 +69,9 @@ drawings do get swept is only tested.
   grace period begins no earlier than the look before the drawing's move, and setting the date can't
   speed up the clock that measures it.
 
-**A raced deletion is undone.** After each deletion, either a later look finds that the glyph is
-still unused, or the drawing is put back. That's so before the daemon goes on to another round,
-pauses after a failure or exits, unless it's killed or panics. What the backup holds is only tested.
+**A raced deletion is undone.** A drawing is first hidden, by a rename, and its file is removed only
+if a later look finds that the glyph is still unused. Otherwise it's put back before the round ends,
+unless that round fails. That it's put back after a failure or a crash is only tested.
 
 **Rescues.**
 - Unless a rescan is outstanding for lost events, each round that doesn't fail tries to rescue the
@@ -90,7 +91,7 @@ outlast it, the history, recovery, the options and the answers on the socket.
 - The running daemon is compared with a plain model of NOTES.md, on drawn stores with chains,
   cycles, drafts, torn files and several drawings of one name, through edits, sweeps and restarts.
 - On a simulated machine, a designer saves before each of the daemon's file operations in turn, also
-  with a failure, a full disk or a signal just after. And the daemon is killed, loses power or meets
+  with a failure, a full disk, a signal or a crash just after. And the daemon is killed, loses power or meets
   a failing disk in each kind of move.
 - The scripts in test/ run the real program against simulated designers, overflow the kernel's watch
   queue, give it a manifest of 64 MiB, and kill it in the middle of moving 20,000 drawings.

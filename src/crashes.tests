@@ -1,5 +1,6 @@
 // Each test kills the daemon, cuts the power or breaks the disk at many points in its work.
 import file_details
+import io
 import ./journal
 import ./moves { Action, Move }
 import ./store { Store }
@@ -75,7 +76,8 @@ test "whatever interrupts a deletion, each drawing is accounted for" {
     simulate(() => wait(1s))
     restart(quick_to_delete)
     wait(3s)
-    expect live_names() == used and quarantined_names() == ""
+    expect live_names() == used
+    expect as_designer(() => io.list_names("store/quarantine")).is_empty()
     for name in unused.words() {
       expect account(daemon).contains("deleted quarantine/{name}.glyph.")
         or account(daemon).contains("delete of {name}: it was deleted")

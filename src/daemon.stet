@@ -11,17 +11,17 @@ import ./grace_clock { GraceClock }
 import ./journal
 import ./moves
 import ./observer { Observer, StoreGone }
-import ./store { Backup, Store }
-import ./sweeper { Policy, Sweeper, deletions_are_safe }
+import ./store { Store }
+import ./sweeper { Policy, Sweeper }
 
 const lowest_priority = 19
 const restart_delay = 5s
 
 // Sweeps the store until the task is canceled.
 pub fn run(path: Path, policy: Policy) {
-  // A drawing goes only if the latest look at the disk left no doubt, and the catalog from that
+  // A deletion begins only if the latest look at the disk left no doubt, and the catalog from that
   // look then passed the rule, at a time that the grace clock gave after the look.
-  claim before Store.delete(_, deleted) {
+  claim before Store.hide(_, deleted) {
     last Observer.catch_up(looked, _) returned true
       and last moves.may_delete(catalog, checked, now, _) returned true
       and last GraceClock.earliest returned time
@@ -30,8 +30,20 @@ pub fn run(path: Path, policy: Policy) {
       and now == time
   }
 
-  claim before Store.delete(_, _) {
+  claim before Store.hide(_, _) {
     after Observer.catch_up returned _ { GraceClock.earliest called and moves.may_delete called }
+  }
+
+  // Its file is removed only if another look, after it was hidden, still found it surely unused.
+  claim before Store.delete(_, deleted) {
+    last Store.hide(_, hidden) returned _
+      and last Observer.catch_up(looked, _) returned true
+      and hidden == deleted
+      and looked.catalog.is_surely_unused(deleted.name)
+  }
+
+  claim before Store.delete(_, _) {
+    after Store.hide returned _ { Observer.catch_up called }
   }
 
   claim before moves.may_delete(_, _, _, grace) { grace == policy.grace }
@@ -55,7 +67,7 @@ pub fn run(path: Path, policy: Policy) {
     last journal.begin(_, planned) returned _ and planned.has(moved)
   }
 
-  claim before Store.delete(_, moved) {
+  claim before Store.hide(_, moved) {
     last journal.begin(_, planned) returned _ and planned.has(moved)
   }
 
@@ -71,11 +83,12 @@ pub fn run(path: Path, policy: Policy) {
   // their own.
   claim never uses files except [
     files.read,
+    Store.hide,
+    Store.unhide,
     Store.delete,
     Store.quarantine,
     Store.rescue,
     Observer.move_marker,
-    io.Folder.save_new,
     io.Folder.create_new,
     io.Folder.make_folders,
     io.Folder.open_to_edit,
@@ -83,7 +96,6 @@ pub fn run(path: Path, policy: Policy) {
     io.Folder.lock,
     io.Folder.sync,
     io.File.close,
-    file_details.set_metadata,
     file_details.chmod,
     journal.begin,
     journal.close,
@@ -108,16 +120,9 @@ pub fn run(path: Path, policy: Policy) {
 }
 
 fn keep_sweeping(store: Store, policy: Policy) {
-  // Each deletion is confirmed by a later look or undone, before we pause, start over or exit.
-  claim before answer_all_for(_, _) { deletions_are_safe(none) }
-  claim before Sweeper.do_round(_, _) { deletions_are_safe(none) }
-  claim deletions_are_safe(none)
-
   clock = GraceClock.start()
-  var undo: Backup? = none
   while not tasks.is_canceled() {
-    sweep(store, policy, clock, edit undo) catch e {
-      restore(store, undo.take())
+    sweep(store, policy, clock) catch e {
       if tasks.is_canceled() { return }
       if e is StoreGone(_) { fail error.other("the store was moved or removed") }
 
@@ -128,9 +133,7 @@ fn keep_sweeping(store: Store, policy: Policy) {
   }
 }
 
-fn sweep(store: Store, policy: Policy, clock: GraceClock, edit undo: Backup?) {
-  claim if succeeds { deletions_are_safe(none) } else { deletions_are_safe(undo) }
-
+fn sweep(store: Store, policy: Policy, clock: GraceClock) {
   // Nothing was watching since the last failure, and our lock wouldn't cover another folder.
   if not store.is_in_place() { fail StoreGone {} }
   var sweeper = Sweeper.start(store.path, policy, clock)
@@ -147,7 +150,7 @@ fn sweep(store: Store, policy: Policy, clock: GraceClock, edit undo: Backup?) {
       )
 
       // The round comes before the answer, so that it covers every save before the question.
-      pause = sweeper.do_round(edit undo)
+      pause = sweeper.do_round()
     } catch e {
       if call is some((ticket, _)) { Questions.reply(ticket, ["suspended: {e}"]) }
       fail e
@@ -161,24 +164,4 @@ fn answer_all_for(time: Duration, answer: Str) {
   tasks.limit_waits(time, () => {
     while mailbox.receive(Questions) is some((ticket, _)) { Questions.reply(ticket, [copy answer]) }
   })
-}
-
-// The backup may be the only copy of a drawing that a font uses, so nothing else matters until
-// it's on the disk.
-fn restore(store: Store, undo: Backup?) {
-  backup = undo else return
-  tasks.uncanceled(
-    forever,
-    () => loop {
-      {
-        store.make_own_folders()
-        store.restore(backup)
-        return
-      } catch e {
-        Log.line("can't restore a drawing yet: {e}")
-      }
-
-      _ = tasks.sleep(1s)
-    },
-  )
 }

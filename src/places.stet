@@ -7,6 +7,7 @@ pub const quarantine_folder = "quarantine"
 pub const own_folder = ".sweeper"
 
 const glyph_suffix = ".glyph"
+const deleting_suffix = ".deleting"
 
 // A quarantined drawing's time is in its name, so that one rename both moves it and starts its
 // grace period, and no crash can separate the two.
@@ -34,6 +35,18 @@ pub fn place_of(path: Str) -> Place? {
   if place.path() == path { place } else { none }  // It may have spelled the time as 007.
 }
 
+// Where a quarantined drawing is hidden while its deletion is confirmed. It's not a Place, so the
+// catalog takes the drawing for gone.
+pub fn hiding_path(name: Str, since: Moment) -> Text {
+  "{quarantine_folder}/.{name}{glyph_suffix}.{since.ms()}{deleting_suffix}"
+}
+
+// Returns where a file in quarantine/ came from, if it's at a `hiding_path`.
+pub fn place_before_hiding(file_name: Str) -> Place? {
+  original = try (try file_name.strip_prefix(".")).strip_suffix(deleting_suffix)
+  place_of("{quarantine_folder}/{original}")
+}
+
 pub fn is_hidden(path: Str) -> Bool { path.starts_with(".") or path.contains("/.") }
 
 pub fn is_manifest(path: Str) -> Bool { path.lower_ascii().ends_with(".font") }
@@ -47,6 +60,14 @@ test "a place is found again from its path" {
   name = each("a", ".notdef", "a.glyph.7")
   place = each(Place.live(name), Place.quarantined(name, Moment.from_ms(5)))
   expect place_of(place.path()) == place
+}
+
+test "a drawing that's hidden has no place, but its old one is found again" {
+  name = each("a", ".notdef", "a.glyph.7", "a.deleting")
+  path = hiding_path(name, Moment.from_ms(5))
+  expect place_of(path) is none
+  expect place_before_hiding(path.trim_prefix("quarantine/"))
+    == Place.quarantined(name, Moment.from_ms(5))
 }
 
 test "other files have no place" {

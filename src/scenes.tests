@@ -51,6 +51,9 @@ pub fn live_names() -> Text {
 
 pub fn quarantined_names() -> Text { glyph_names(quarantined_files()) }
 
-pub fn quarantined_files() -> List<Text> { as_designer(() => io.list_names("store/quarantine")) }
+// Like `ls`, it leaves out a drawing that's hidden for its deletion.
+pub fn quarantined_files() -> List<Text> {
+  as_designer(() => io.list_names("store/quarantine")).filter(file => not file.starts_with("."))
+}
 
 fn glyph_names(files: [Text]) -> Text { files.map(file => copy file.cut('.').0).join(" ") }

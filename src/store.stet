@@ -1,7 +1,5 @@
 // The designers' files. Everything goes through one open folder, so no link is followed.
-import file_details
 import io
-import unix
 import ./formats { Format }
 import ./glyphs { Flaw, Reading }
 import ./moves { Move }
@@ -113,7 +111,13 @@ pub fn quarantined_path(move: Move) -> Text {
   Place.quarantined(move.name, move.since).path()
 }
 
-// Neither of these renames replaces a file. The kernel tests the name and moves in one step, so
+pub fn hiding_path(move: Move) -> Text {
+  claim result == "quarantine/.{move.name}.glyph.{move.since.ms()}.deleting"
+
+  places.hiding_path(move.name, move.since)
+}
+
+// None of these renames replaces a file. The kernel tests the name and moves in one step, so
 // that holds even for a save that comes at the same instant. They're durable after `sync`.
 pub fn Store.quarantine(self, move: Move) {
   claim before io.Folder.rename_new(_, source, target) {
@@ -135,44 +139,47 @@ pub fn Store.rescue(self, move: Move) {
   @top.rename_new(quarantined_path(move), live_path(move), durable: false)
 }
 
-// All that's needed to undo a deletion.
-pub type Backup { pub readonly path: Text, contents: List<u8>, metadata: unix.Metadata }
+// The first step of a deletion, which `unhide` can undo, even in a later run or on a full disk.
+pub fn Store.hide(self, move: Move) {
+  claim before io.Folder.rename_new(_, source, target) {
+    source == quarantined_path(move) and target == hiding_path(move)
+  }
 
-pub fn Store.back_up(self, move: Move) -> Backup {
-  claim if succeeds { result.path == quarantined_path(move) }
+  claim never uses files except [io.Folder.rename_new]
 
-  path = quarantined_path(move)
-  file = @top.open(path)
-  Backup { path, contents: file.read_all(max_file_bytes), metadata: file_details.metadata_of(file) }
+  @top.rename_new(quarantined_path(move), hiding_path(move), durable: false)
 }
 
 pub fn Store.delete(self, move: Move) {
-  claim before io.Folder.remove(_, path, _) { path == quarantined_path(move) }
+  claim before io.Folder.remove(_, path, _) { path == hiding_path(move) }
   claim never uses files except [io.Folder.remove]
 
-  @top.remove(quarantined_path(move), durable: false)
+  @top.remove(hiding_path(move), durable: false)
 }
 
-// Puts a drawing back in quarantine, unless it's still there.
-pub fn Store.restore(self, backup: Backup) {
+// Puts a drawing back in quarantine, if it's hidden.
+pub fn Store.unhide(self, move: Move) {
+  claim before io.Folder.rename_new(_, source, _) { source == hiding_path(move) }
   claim if succeeds {
-    (any io.Folder.exists(_, found) returned true { found == backup.path })
-      or any io.Folder.save_new(_, saved, written, _, durable) returned _ {
-        saved == backup.path and written == backup.contents and durable
-      }
+    io.Folder.exists returned false or io.Folder.rename_new returned _
   }
 
-  Backup { path, contents, metadata } = backup
-  if @top.exists(path) { return }
-  @top.save_new(path, contents, mode: 0o600)
+  claim never uses files except [io.Folder.exists, io.Folder.rename_new]
 
-  // Only root can give a file to another user, so that goes last. The drawing is safe by now.
-  {
-    file_details.set_metadata(@top, path, mode: metadata.mode, modified: metadata.modified)
-    file_details.set_metadata(@top, path, group: metadata.group)
-    file_details.set_metadata(@top, path, user: metadata.user)
-  } catch e {
-    Log.line("restored a drawing, but not all of its ownership and permissions: {e}")
+  if not @top.exists(hiding_path(move)) { return }
+
+  // A power failure can leave it with both names. The spare one then counts as an older drawing.
+  var free = move
+  while @top.exists(quarantined_path(free)) { free.since -= 1ms }
+  @top.rename_new(hiding_path(move), quarantined_path(free), durable: false)
+}
+
+// Undoes the deletions that were left unconfirmed. It needs no record of them.
+pub fn Store.unhide_all(self) {
+  for file_name in @top.list_names(quarantine_folder) {
+    some(:quarantined(name, since)) = places.place_before_hiding(file_name) else continue
+    @unhide(Move { action: :delete, name, since })
+    Log.line("put {name} back in quarantine, since its deletion was interrupted")
   }
 }
 

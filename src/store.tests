@@ -1,5 +1,5 @@
 import file_details
-import system { FakeDisk }
+import system { FakeDisk, FakeLog }
 
 fn sample_disk() -> FakeDisk {
   var disk = FakeDisk.new()
@@ -11,7 +11,7 @@ fn sample_disk() -> FakeDisk {
   disk
 }
 
-with Fs, Disk, FileInfo, FileControl = sample_disk()
+with Fs, Disk, FileInfo, FileControl = sample_disk(), Log = FakeLog.new()
 
 fn Store.flaw_at(self, path: Str) -> Flaw? {
   (@read(places.place_of(path) else panic("no place")) else panic("no file")).flaw
@@ -79,12 +79,23 @@ test "a deletion is undone with the file's owner, mode and time" {
   before = file_details.metadata_in(store.top, "glyphs/a.glyph") else panic("no file")
   move = Move { action: :delete, name: "a", since: Moment.from_ms(7) }
   store.quarantine(move)
-  backup = store.back_up(move)
-  store.delete(move)
+  store.hide(move)
   expect store.list_drawings("quarantine").is_empty()
 
-  store.restore(backup)
+  if each(true, false) { store.unhide(move) } else { store.unhide_all() }
   after = file_details.metadata_in(store.top, "quarantine/a.glyph.7") else panic("not restored")
   expect (after.mode, after.user, after.group, after.modified) == (0o664, 7, 8, before.modified)
   expect io.read_text("store/quarantine/a.glyph.7") == "width 1\nend\n"
+}
+
+test "a hidden drawing whose name is taken comes back as an older one" {
+  store = Store.open("store")
+  store.make_own_folders()
+  for name in [".a.glyph.7.deleting", "a.glyph.7", "a.glyph.6"] {
+    io.save("store/quarantine/{name}", name)
+  }
+
+  store.unhide_all()
+  expect io.list_names("store/quarantine") == ["a.glyph.5", "a.glyph.6", "a.glyph.7"]
+  expect io.read_text("store/quarantine/a.glyph.5") == ".a.glyph.7.deleting"
 }

@@ -6,7 +6,7 @@ import ./grace_clock { GraceClock }
 import ./journal
 import ./moves { Move }
 import ./observer { Observer }
-import ./store { Backup, Store, quarantined_path }
+import ./store { Store }
 
 pub data Policy { interval: Duration, grace: Duration, draft_age: Duration }
 
@@ -46,9 +46,11 @@ pub type Sweeper {
 // The first sweep comes after one interval, but rescues begin as soon as the store has been read.
 pub fn Sweeper.start(path: Path, policy: Policy, clock: GraceClock) -> Sweeper {
   claim if succeeds { result.policy == policy and result.clock == clock }
+  claim if succeeds { Store.unhide_all returned _ }
 
   store = Store.open(path)
   store.make_own_folders()
+  store.unhide_all()
   journal.recover(store)
   observer = Observer.start(store, Clock.now() - policy.draft_age)
   now = Clock.monotonic()
@@ -64,12 +66,16 @@ pub fn Sweeper.start(path: Path, policy: Policy, clock: GraceClock) -> Sweeper {
 
 // Does a little of each kind of work, and returns how long the next round can wait if nothing
 // changes. It isn't canceled halfway, so a signal leaves no batch unfinished.
-//
-// If it fails, `undo` may hold a drawing that the caller has to restore.
-pub fn Sweeper.do_round(edit self, edit undo: Backup?) -> Duration {
+pub fn Sweeper.do_round(edit self) -> Duration {
   claim @policy == old @policy
-  claim if succeeds { deletions_are_safe(none) } else { deletions_are_safe(undo) }
   claim before moves.may_delete(_, _, _, grace) { grace == old @policy.grace }
+
+  // No drawing is left hidden, where a rescue wouldn't find it.
+  claim if succeeds {
+    (after Store.hide(_, hidden) returned _ {
+      Store.delete(move: hidden) returned _ or Store.unhide(move: hidden) returned _
+    }) and after Store.hide(_, hidden) failed _ { Store.unhide(move: hidden) returned _ }
+  }
 
   // Rescues wait for the rescan after lost events, and for nothing else.
   claim if succeeds and not @observer.may_have_missed_changes { Sweeper.rescue_batch returned _ }
@@ -80,7 +86,7 @@ pub fn Sweeper.do_round(edit self, edit undo: Backup?) -> Duration {
     if @observer.is_rescanning() { @observer.continue_rescan(@store) }
     has_caught_up = @observer.catch_up(@store)
     if not @observer.may_have_missed_changes { @rescue_batch() }
-    if has_caught_up and @observer.catalog.is_settled() { @advance_sweep(edit undo) }
+    if has_caught_up and @observer.catalog.is_settled() { @advance_sweep() }
     has_caught_up
   })
 
@@ -195,7 +201,7 @@ fn Sweeper.due_rescues(self) -> List<Move> {
   batch
 }
 
-fn Sweeper.advance_sweep(edit self, edit undo: Backup?) {
+fn Sweeper.advance_sweep(edit self) {
   claim if old @phase is :idle | :checking(_) {
     @phase == old @phase and Store.quarantine never called and Store.delete never called
   }
@@ -211,7 +217,7 @@ fn Sweeper.advance_sweep(edit self, edit undo: Backup?) {
 
   if @phase is not :moving { return }
   if not @deletions.is_empty() {
-    @delete_batch(edit undo)
+    @delete_batch()
   } else if not @unused.is_empty() {
     @quarantine_batch()
   } else {
@@ -257,16 +263,14 @@ fn Sweeper.quarantine_batch(edit self) {
   journal.finish(@store, :quarantine, made)
 }
 
-fn Sweeper.delete_batch(edit self, edit undo: Backup?) {
-  claim if succeeds { deletions_are_safe(none) } else { deletions_are_safe(undo) }
-
+fn Sweeper.delete_batch(edit self) {
   batch = @deletions.last_items(moves_per_batch).reversed()
   journal.begin(@store, batch)
   var made = List<Move>()
   for move in batch {
     // These are looked up first, since the catalog forgets a drawing while its deletion is undone.
     targets = moves.targets(@observer.catalog, move.name)
-    outcome = if @spared.has(move.name) { :kept } else { @try_to_delete(move, edit undo) }
+    outcome = if @spared.has(move.name) { :kept } else { @try_to_delete(move) }
     match outcome {
       :deleted => made.push(move)
       :kept => @spared.extend(targets)
@@ -281,50 +285,32 @@ fn Sweeper.delete_batch(edit self, edit undo: Backup?) {
 
 type Deletion = deleted | kept | in_doubt
 
-// Whether every drawing that we tried to delete is held in `undo`, or else needs nothing more.
-pub spec fn deletions_are_safe(undo: Backup?) -> Bool {
-  (after Store.delete(_, move) returned _ { is_confirmed(move) or is_undone(move, undo) })
-    and after Store.delete(_, move) failed _ { is_undone(move, undo) }
-}
-
-spec fn is_confirmed(move: Move) -> Bool {
-  any Observer.catch_up(looked, _) returned true { looked.catalog.is_surely_unused(move.name) }
-}
-
-spec fn is_undone(move: Move, undo: Backup?) -> Bool {
-  (undo is some(held) and held.path == quarantined_path(move))
-    or any Store.restore(_, backup) returned _ { backup.path == quarantined_path(move) }
-}
-
 // Designers take no lock, so a save can always come between the last check and the deletion. So we
-// check once more afterward, and put the drawing back unless it was still surely unused.
-fn Sweeper.try_to_delete(edit self, move: Move, edit undo: Backup?) -> Deletion {
-  claim if succeeds { deletions_are_safe(none) } else { deletions_are_safe(undo) }
-
-  backup = @store.back_up(move) catch e {
-    if e.reason is not :missing { Log.line("can't delete {move.name}: {e}") }
-    return :kept
-  }
-
+// only hide the drawing at first, and put it back unless one more check finds it surely unused.
+fn Sweeper.try_to_delete(edit self, move: Move) -> Deletion {
   if not @has_no_doubt() { return :in_doubt }
   if not moves.may_delete(@observer.catalog, move, @clock.earliest(), @policy.grace) {
     return :kept
   }
 
-  undo = backup
-  var outcome = Deletion.deleted
-  @store.delete(move) catch e {
-    Log.line("can't delete {move.name}: {e}")
-    outcome = :kept
+  @store.hide(move) catch e {
+    if e.reason is not :missing { Log.line("can't delete {move.name}: {e}") }
+    @store.unhide(move)  // A rename that fails may still have been made.
+    return :kept
   }
 
-  if not @has_no_doubt() {
-    outcome = :in_doubt
-  } else if not @observer.catalog.is_surely_unused(move.name) {
-    outcome = :kept
+  outcome = @delete_if_still_unused(move) catch e {
+    @store.unhide(move)
+    fail e
   }
 
-  if outcome is not :deleted { @store.restore(backup) }
-  undo = none
+  if outcome is not :deleted { @store.unhide(move) }
   outcome
+}
+
+fn Sweeper.delete_if_still_unused(edit self, move: Move) -> Deletion {
+  if not @has_no_doubt() { return :in_doubt }
+  if not @observer.catalog.is_surely_unused(move.name) { return :kept }
+  @store.delete(move)
+  :deleted
 }
