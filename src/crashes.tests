@@ -1,6 +1,7 @@
 // Each test kills the daemon, cuts the power or breaks the disk at many points in its work.
 import file_details
 import io
+import sim
 import ./journal
 import ./moves { Action, Move }
 import ./store { Store }
@@ -149,5 +150,17 @@ test "a full disk stops neither rescues nor deletions, and the log has the accou
     wait(4s)
     expect live_names() == "acute e eacute n" and quarantined_names() == ""
     expect daemon.stderr().contains("deleted quarantine/tilde.glyph.")
+  })
+}
+
+test "a drawing that's quarantined on a full disk just before a kill is accounted for" {
+  with_store(() => {
+    daemon = start_daemon(quick)
+    wait(2.5s)
+    main_host().edit_disk(disk => { disk.fullness = :full })
+    _ = sim.pause_at_file_operation(20, 1m, () => wait(1s), _ => kill())
+    restart(quick)
+    expect quarantined_names() == "n"
+    expect account(daemon).contains("quarantine/n.glyph.")
   })
 }
