@@ -164,3 +164,44 @@ test "a drawing that's quarantined on a full disk just before a kill is accounte
     expect account(daemon).contains("quarantine/n.glyph.")
   })
 }
+
+test "wherever a kill comes, each file that entered or left quarantine is named, on any disk" {
+  with_store(() => {
+    write_file("store/quarantine/old.glyph.5", "end\n")
+    write_file("store/quarantine/back.glyph.5", "end\n")
+    write_file("store/serif.font", "glyph back\nend\n")
+    first = start_daemon(quick)
+    wait(2.9s)
+    before = quarantined_files()
+    is_full = each(false, true)
+    operation = each(1..=250)
+    (_, killed) = sim.pause_at_file_operation(
+      operation,
+      1m,
+      () => {
+        if is_full {
+          main_host().edit_disk(disk => { disk.fullness = :full })
+        }
+
+        as_designer(() => io.rename("store/serif.font", "store/fonts/serif.font"))
+        wait(1s)
+      },
+      _ => kill(),
+    )
+
+    // So no operation was left out, and there was a move of each kind.
+    if operation == 250 {
+      expect killed is none and quarantined_names() == unused and live_names().contains("back")
+    }
+
+    kill()
+    second = start_daemon(quick)
+    wait(1s)
+    after = quarantined_files()
+    account = history() + first.stderr() + second.stderr()
+    for file in after.filter(file => not before.has(file)) { expect account.contains(file) }
+    for file in before.filter(file => not after.has(file)) {
+      expect account.contains(file) or account.contains("of {file.cut('.').0}:")
+    }
+  })
+}
