@@ -42,7 +42,8 @@
 - Each sweep first reads every file again, and watches for at least a second.
 - Setting the clock while the daemon runs can lengthen a grace period, but never shortens one. It
   trusts the date that it starts with.
-- On a full disk it still rescues and deletes, and the history's lines go to standard error.
+- On a full disk it still moves and deletes, and the history's lines go to standard error. Each move
+  is also named there just before it's made, and after a crash that's the only account of it.
 - After any other failure it suspends, and starts over 5 s later. It exits if the store is moved.
 - It runs at niceness 19, and only one runs on a store. The socket is for its user and group, and
   no question changes anything.

@@ -81,8 +81,9 @@ unless that round fails. That it's put back after a failure or a crash is only t
 - Outside .sweeper/, it removes only files in quarantine, and it moves and creates files only by
   calls that refuse to replace one. So a rescue never overwrites a drawing.
 
-**Crashes.** Each move is in a batch that was durably saved first, unless the disk was full. What
-the next run makes of that record is only tested.
+**Crashes.** Each move is in a batch that was durably saved first. If the disk was too full for
+that, a line is logged first. What the line says, and what the next run makes of a saved batch, is
+only tested.
 
 ## What's only tested
 That the catalog matches the disk is only tested: parsing, which paths count and are watched, and

@@ -82,6 +82,7 @@ test "whatever interrupts a deletion, each drawing is accounted for" {
     for name in unused.words() {
       expect account(daemon).contains("deleted quarantine/{name}.glyph.")
         or account(daemon).contains("delete of {name}: it was deleted")
+        or daemon.stderr().contains("about to delete quarantine/{name}.glyph.")
     }
   })
 }
@@ -93,7 +94,7 @@ test "a drawing that a power failure left with both names is reported, and expir
     kill()
     as_designer(() => {
       opened = Store.open("store")
-      journal.begin(opened, [Move { action: :quarantine, name: "n", since: Moment.from_ms(5) }])
+      _ = journal.begin(opened, [Move { action: :quarantine, name: "n", since: Moment.from_ms(5) }])
       file_details.make_hard_link("store/glyphs/n.glyph", "store/quarantine/n.glyph.6")
     })
 
@@ -121,7 +122,7 @@ test "the next run tells a drawing that was being moved from the others of its n
     as_designer(() => {
       opened = Store.open("store")
       opened.make_own_folders()
-      journal.begin(opened, [Move { action, name, since: Moment.from_ms(since) }])
+      _ = journal.begin(opened, [Move { action, name, since: Moment.from_ms(since) }])
     })
 
     restart(quick)

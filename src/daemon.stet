@@ -76,6 +76,11 @@ pub fn run(path: Path, policy: Policy) {
       and any move in planned { move.action is :quarantine and move.name == moved.name }
   }
 
+  // If that batch couldn't be saved, the move is logged first.
+  claim before Store.rescue(_, moved) { is_announced(moved) }
+  claim before Store.hide(_, moved) { is_announced(moved) }
+  claim before Store.quarantine(_, moved) { is_announced(moved) }
+
   // No change is taken from the watch without being noted.
   claim never uses file_watch.TreeWatch.next_skipping except [Observer.note_next_changes]
 
@@ -117,6 +122,13 @@ pub fn run(path: Path, policy: Policy) {
   with Questions = mailbox.new() {
     tasks.cancel_when(() => keep_sweeping(store, policy), () => control.serve(listener))
   }
+}
+
+spec fn is_announced(move: moves.Move) -> Bool {
+  last journal.begin returned begun
+    and last journal.Batch.announce(batch, announced) returned _
+    and batch == begun
+    and announced == move
 }
 
 fn keep_sweeping(store: Store, policy: Policy) {

@@ -2,7 +2,8 @@
 //
 // A batch is written to .sweeper/pending before it's begun, and what came of it goes in
 // .sweeper/history. No drawing's safety depends on either file, since each move is one rename. So
-// the sweeper works on when the disk is too full for them, which is when it's needed most.
+// the sweeper works on when the disk is too full for them, which is when it's needed most, and
+// gives its account in the log.
 import bytes { Bytes }
 import io
 import ./moves { Action, Move }
@@ -17,20 +18,43 @@ data Pending { moves: List<Move> }
 
 Pending is Bytes { is_saved = true }
 
-pub fn begin(store: Store, planned: [Move]) {
+pub type Batch { pub readonly is_saved: Bool }
+
+pub fn begin(store: Store, planned: [Move]) -> Batch {
   claim before io.Folder.save(_, path, saved) {
     path == ".sweeper/pending" and saved == bytes.encode(Pending { moves: planned })
   }
 
   claim never uses files except [io.Folder.save]
   claim if succeeds {
-    (any io.Folder.save(_, _, _, _, durable) returned _ { durable })
-      or any io.Folder.save failed error { error.reason is :full }
+    if result.is_saved {
+      any io.Folder.save(_, _, _, _, durable) returned _ { durable }
+    } else {
+      any io.Folder.save failed error { error.reason is :full }
+    }
   }
 
   pending = Pending { moves: planned }
   store.top.save(pending_path, bytes.encode(pending)) catch io.Error { reason: :full, .. } {
-    Log.line("the disk is full, so moving files with no record of what's pending")
+    Log.line("the disk is full, so the record of each pending move follows")
+    return Batch { is_saved: false }
+  }
+
+  Batch { is_saved: true }
+}
+
+// Comes before each move, so that a crash can't leave one with no record.
+pub fn Batch.announce(self, move: Move) {
+  claim @is_saved or Log.line called
+
+  if not @is_saved { Log.line("about to {move.action} {files_of(move)}") }
+}
+
+fn files_of(move: Move) -> Text {
+  match move.action {
+    :quarantine => "{live_path(move)} as {quarantined_path(move)}"
+    :rescue => "{quarantined_path(move)} as {live_path(move)}"
+    :delete => quarantined_path(move)
   }
 }
 
@@ -38,9 +62,9 @@ pub fn begin(store: Store, planned: [Move]) {
 pub fn finish(store: Store, action: Action, made: [Move]) {
   store.sync(action)
   close(store, made.map(move => match move.action {
-    :quarantine => "quarantined {live_path(move)} as {quarantined_path(move)}"
-    :rescue => "rescued {quarantined_path(move)} as {live_path(move)}"
-    :delete => "deleted {quarantined_path(move)}"
+    :quarantine => "quarantined {files_of(move)}"
+    :rescue => "rescued {files_of(move)}"
+    :delete => "deleted {files_of(move)}"
   }))
 }
 

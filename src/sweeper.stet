@@ -165,9 +165,10 @@ fn Sweeper.rescue_batch(edit self) {
   @rescue_retries.retain((name, at) => now < at and @observer.catalog.unready.has(name))
   batch = @due_rescues()
   if batch.is_empty() { return }
-  journal.begin(@store, batch)
+  record = journal.begin(@store, batch)
   var made = List<Move>()
   for move in batch {
+    record.announce(move)
     @store.rescue(move) catch e {
       // If a designer took the name first, the watch is about to say so.
       if e.reason is not :exists { Log.line("can't rescue {move.name}: {e}") }
@@ -242,7 +243,7 @@ fn Sweeper.quarantine_batch(edit self) {
   now = @clock.earliest()
   batch = @unused.last_items(moves_per_batch)
     .map(name => moves.quarantine_of(@observer.catalog, name, now))
-  journal.begin(@store, batch)
+  record = journal.begin(@store, batch)
   var made = List<Move>()
   for planned in reverse batch {
     if not @has_no_doubt() { break }
@@ -252,6 +253,7 @@ fn Sweeper.quarantine_batch(edit self) {
 
     // A save can still come before this rename. Its events then lead to a rescue.
     move = moves.quarantine_of(@observer.catalog, name, @clock.latest())
+    record.announce(move)
     @store.quarantine(move) catch e {
       Log.line("can't quarantine {name}: {e}")
       continue
@@ -265,12 +267,12 @@ fn Sweeper.quarantine_batch(edit self) {
 
 fn Sweeper.delete_batch(edit self) {
   batch = @deletions.last_items(moves_per_batch).reversed()
-  journal.begin(@store, batch)
+  record = journal.begin(@store, batch)
   var made = List<Move>()
   for move in batch {
     // These are looked up first, since the catalog forgets a drawing while its deletion is undone.
     targets = moves.targets(@observer.catalog, move.name)
-    outcome = if @spared.has(move.name) { :kept } else { @try_to_delete(move) }
+    outcome = if @spared.has(move.name) { :kept } else { @try_to_delete(move, record) }
     match outcome {
       :deleted => made.push(move)
       :kept => @spared.extend(targets)
@@ -287,12 +289,13 @@ type Deletion = deleted | kept | in_doubt
 
 // Designers take no lock, so a save can always come between the last check and the deletion. So we
 // only hide the drawing at first, and put it back unless one more check finds it surely unused.
-fn Sweeper.try_to_delete(edit self, move: Move) -> Deletion {
+fn Sweeper.try_to_delete(edit self, move: Move, record: journal.Batch) -> Deletion {
   if not @has_no_doubt() { return :in_doubt }
   if not moves.may_delete(@observer.catalog, move, @clock.earliest(), @policy.grace) {
     return :kept
   }
 
+  record.announce(move)
   @store.hide(move) catch e {
     if e.reason is not :missing { Log.line("can't delete {move.name}: {e}") }
     @store.unhide(move)  // A rename that fails may still have been made.
