@@ -103,6 +103,37 @@ test "a font that's moved aside during a save keeps its glyphs" {
   })
 }
 
+test "a drawing that's moved aside during a save doesn't get an older one in its place" {
+  with_store(() => {
+    write_file("store/quarantine/e.glyph.5", "width 99\nend\n")
+    wait(1s)
+    _ = start_daemon()
+    wait(1s)
+    as_designer(() => io.rename("store/glyphs/e.glyph", "store/glyphs/e.glyph~"))
+    wait(50ms)
+    expect drawing_of("e") is none
+    save_glyph("e", "width 2\nend\n")
+    wait(5s)
+    expect read_file("store/quarantine/e.glyph.5") == "width 99\nend\n"
+  })
+}
+
+test "a font that's moved aside before the daemon has read its last save keeps its glyphs" {
+  with_store(() => {
+    daemon = start_daemon("--interval 3s --grace 1s --draft-age 0s")
+    wait(7.7s)
+    daemon.signal(:stop)
+    save_font("serif", "glyph ntilde\nend\n")
+    wait(2s)
+    as_designer(() => io.rename("store/fonts/serif.font", "store/fonts/serif.font~"))
+    daemon.signal(:cont)
+    wait(50ms)
+    save_font("serif", "glyph ntilde\nend\n")
+    wait(1s)
+    expect live_names() == everything
+  })
+}
+
 test "a draft stays until it's old" {
   with_store(() => {
     save_glyph("ntilde", "component n\nend\n")
