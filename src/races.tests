@@ -184,6 +184,40 @@ test "a drawing that's saved as its old version is being quarantined is the one 
   })
 }
 
+test "a file or folder that's away for under a second loses nothing, and its name stays free" {
+  with_store(() => {
+    write_file("store/quarantine/e.glyph.5", "width 99\nend\n")
+    write_file("store/fonts/old/serif.font", "end\n")
+    wait(1s)
+    _ = start_daemon("--interval 3s --grace 1s --draft-age 0s")
+    wait(7.7s)
+    (saved, contents, away): (Path, Str, Path) = each(
+      ("store/glyphs/e.glyph", "alternate ntilde\nend\n", "store/glyphs/e.glyph"),
+      ("store/fonts/old/serif.font", "glyph ntilde\nend\n", "store/fonts/old/serif.font"),
+      ("store/fonts/old/serif.font", "glyph ntilde\nend\n", "store/fonts/old"),
+    )
+
+    is_moved = each(true, false)
+    interrupt(120, 1s, () => {
+      if not quarantined_names().contains("ntilde") { return }
+      as_designer(() => {
+        io.save(saved, contents)
+        if is_moved { io.rename(away, "aside") } else { io.remove_tree(away) }
+        io.save("in_time", "")
+      })
+    })
+
+    if read_file("in_time") is none { return }
+    as_designer(() => {
+      io.make_folders("store/fonts/old")
+      io.save_new(saved, contents)
+    })
+
+    wait(3s)
+    expect live_names() == everything and quarantined_files() == ["e.glyph.5"]
+  })
+}
+
 test "a sweep waits for its rescan, however long that takes" {
   with_store(() => {
     for number in 0..1200 { write_file("store/glyphs/notes{number}.glyph", "end\n") }
