@@ -23,6 +23,9 @@
 ## Other rules
 - A manifest is flawed if it has no `end`, has a line that isn't in the format, is open for writing,
   can't be read or isn't a regular file. Any of those suspends sweeping, and `status` names the file.
+- A manifest, a folder of them or a drawing that's moved away or removed counts as flawed for a
+  second, in case an editor is saving it. So an older drawing isn't rescued in its place until then.
+  That needs the watch to have reported it, so not at the start or among lost events.
 - A flawed drawing suspends sweeping only if a font or a draft leads to it, or it's a draft itself.
   A drawing that's open for writing counts as a draft.
 - Linux only says that a file is open to its owner and to root. For other files, `end` decides.

@@ -76,8 +76,8 @@ unless that round fails. That it's put back after a failure or a crash is only t
 **Rescues.**
 - Unless a rescan is outstanding for lost events, each round that doesn't fail tries to rescue the
   last drawing to arrive of every wanted glyph that has no live one. It leaves those beyond a batch
-  of 200, and those that failed and are waiting for a retry. That rounds keep coming, and that the
-  rescues succeed, is only tested.
+  of 200, those whose live drawing has only just gone, and those that failed and are waiting for a
+  retry. That rounds keep coming, and that the rescues succeed, is only tested.
 - Outside .sweeper/, it removes only files in quarantine, and it moves and creates files only by
   calls that refuse to replace one. So a rescue never overwrites a drawing.
 

@@ -3,7 +3,12 @@ import system
 import ./formats { Reference, SyntaxError }
 
 // Why a file's references aren't known.
-pub type Flaw = syntax(SyntaxError) | open_for_writing | not_a_file | unreadable(system.FsError)
+pub type Flaw =
+  | syntax(SyntaxError)
+  | open_for_writing
+  | just_gone
+  | not_a_file
+  | unreadable(system.FsError)
 
 pub Flaw is Shown {
   fn text(self) -> LogLine {
@@ -11,6 +16,7 @@ pub Flaw is Shown {
       :syntax(:no_end) => "is half written"
       :syntax(:bad_line(number)) => "is half written or has a mistake, at line {number}"
       :open_for_writing => "is open for writing"
+      :just_gone => "has only just gone, and may be in the middle of a save"
       :not_a_file => "isn't a regular file"
       :unreadable(reason) => "can't be read ({reason})"
     }

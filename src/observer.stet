@@ -6,7 +6,8 @@ import system
 import tasks
 import unix
 import ./catalog { Catalog }
-import ./glyphs { Flaw, Glyph, Quarantined }
+import ./gaps { Gaps }
+import ./glyphs { Flaw, Glyph, Quarantined, Reading }
 import ./places { Place, fonts_folder, glyphs_folder, own_folder, quarantine_folder }
 import ./store { Store }
 
@@ -30,6 +31,7 @@ pub type Observer {
   watch: file_watch.TreeWatch,
   marker: u32,
   changed: Set<Place> = Set(),
+  gaps: Gaps = Gaps.new(),
   must_list_fonts: Bool = false,
   must_list_store: Bool = true,
   left_to_rescan: List<Place> = [],
@@ -82,6 +84,7 @@ fn Observer.note(edit self, change: unix.Change) {
   } else if places.place_of(path) is some(place) {
     // One event stands for all that's in a folder.
     if place is :font(_) and change.is_folder { @must_list_fonts = true }
+    if @gaps.note(place, change, Clock.monotonic()) is some(closed) { @changed.add(closed) }
     @changed.add(place)
   }
 }
@@ -215,20 +218,20 @@ pub fn Observer.retry_flawed(edit self) {
   }
 }
 
+// Has `catch_up` read again the files that have been gone for too long to be in a save.
+pub fn Observer.close_gaps(edit self, now: MonotonicTime) {
+  @changed.extend(@gaps.close_expired(now))
+}
+
 fn may_pass(flaw: Flaw?) -> Bool { flaw is some(:open_for_writing | :unreadable(_)) }
 
 fn Observer.read(edit self, store: Store, place: Place) {
-  // The catalog then has what was read.
-  claim last Store.read(_, asked) returned found and asked == place and match place {
-    :font(path) => @catalog.fonts.get(path) == found
-    :live(name) => @catalog.glyphs.get(name)?.live == found
-    :quarantined(name, since) => if found is some(drawing) {
-      @catalog.glyphs.get(name) is some(glyph)
-        and glyph.quarantined.has(Quarantined { since, drawing })
-    }
-  }
+  // The catalog then has what was read, or a flaw if the file has only just gone.
+  claim last Store.read(_, asked) returned found
+    and asked == place
+    and @has_recorded(place, @gaps.fill(place, found))
 
-  reading = store.read(place)
+  reading = @gaps.fill(place, store.read(place))
   match place {
     :font(path) => @catalog.set_font(path, reading)
     :live(name) => @catalog.set_glyph(name, Glyph { ..@glyph(name), live: reading })
@@ -236,6 +239,17 @@ fn Observer.read(edit self, store: Store, place: Place) {
       var glyph = @glyph(name)
       glyph.set_quarantined(since, reading)
       @catalog.set_glyph(name, glyph)
+    }
+  }
+}
+
+spec fn Observer.has_recorded(self, place: Place, reading: Reading?) -> Bool {
+  match place {
+    :font(path) => @catalog.fonts.get(path) == reading
+    :live(name) => @catalog.glyphs.get(name)?.live == reading
+    :quarantined(name, since) => if reading is some(drawing) {
+      @catalog.glyphs.get(name) is some(glyph)
+        and glyph.quarantined.has(Quarantined { since, drawing })
     }
   }
 }

@@ -57,9 +57,39 @@ test "a folder of manifests is followed when it's renamed" {
   store = Store.open("store")
   var observer = scanned(store)
   io.rename("store/fonts/old", "store/fonts/new")
+  expect observer.catch_up(store) and not observer.catalog.is_settled()
+  observer.close_gaps(Clock.monotonic() + 1s)
   expect observer.catch_up(store) and observer.catalog.fonts.keys() == ["fonts/new/sans.font"]
   io.save("store/fonts/new/sans.font", "glyph b\nend\n")
   expect observer.catch_up(store) and observer.catalog.wanted.has("b")
+}
+
+test "a file that's gone is a doubt for a second, if it's a manifest or a wanted drawing" {
+  Fs.files["store/fonts/notes.txt"] = []
+  Fs.files["store/fonts/serif.font"] = copy "end\n".bytes
+  store = Store.open("store")
+  var observer = scanned(store)
+  (path, matters) = each(
+    ("fonts/serif.font", true),
+    ("glyphs/stem.glyph", true),
+    ("fonts/notes.txt", false),
+    ("glyphs/b.glyph", false),
+  )
+
+  store.top.remove(path)
+  removed = Clock.monotonic()
+  expect observer.catch_up(store)
+  observer.close_gaps(removed + 999ms)
+  expect observer.catch_up(store) and observer.catalog.is_settled() != matters
+  observer.close_gaps(Clock.monotonic() + 1s)
+  expect observer.catch_up(store) and observer.catalog.is_settled()
+}
+
+test "a drawing that has just been quarantined can be rescued at once" {
+  store = Store.open("store")
+  var observer = scanned(store)
+  io.rename("store/glyphs/b.glyph", "store/quarantine/b.glyph.7")
+  expect observer.catch_up(store) and observer.catalog.glyphs["b"].live is none
 }
 
 test "a rescan that takes several steps forgets files that are gone" {

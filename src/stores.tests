@@ -149,7 +149,8 @@ fn Model.fill_store(edit self) {
   wait(1m)
 }
 
-fn Model.make_an_edit(edit self) {
+// Returns how long the daemon has to allow for the edit to be part of a save.
+fn Model.make_an_edit(edit self) -> Duration {
   path = font_paths[@rng.below(font_paths.size)]
   name = @any_name()
   match @rng.below(8) {
@@ -165,8 +166,11 @@ fn Model.make_an_edit(edit self) {
     else => {
       @remove_drawing(name)
       remove_file(live_path(name))
+      return 1s
     }
   }
+
+  0s
 }
 
 // The comparison
@@ -211,13 +215,15 @@ fn Model.expect_rescues(edit self) {
 // It begins as the daemon starts, or half a second after a sweep.
 fn Model.play_round(edit self) {
   @expect_rescues()
-  edits = @rng.below(4)
-  for _ in 0..edits {
-    @make_an_edit()
+  var time_left = 8.5s
+  for _ in 0..@rng.below(4) {
+    gap = @make_an_edit()
+    wait(gap)
     @expect_rescues()
+    time_left -= gap + 500ms
   }
 
-  wait(8.5s - 500ms * edits)
+  wait(time_left)
   preview = run_command("preview store").stdout
   @expect_same_disk()
   if @is_suspended() {
@@ -240,7 +246,7 @@ fn play(seed: u64) {
       model.maybe_marked = Set()
       if must_start {
         kill()
-        if model.rng.chance(0.5) { model.make_an_edit() }
+        if model.rng.chance(0.5) { _ = model.make_an_edit() }
         _ = start_daemon(options)
         wait(500ms)
       }

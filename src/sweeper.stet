@@ -2,6 +2,7 @@
 import tasks
 import ./answers { Question }
 import ./catalog { Catalog }
+import ./gaps
 import ./grace_clock { GraceClock }
 import ./journal
 import ./moves { Move }
@@ -13,9 +14,9 @@ pub data Policy { interval: Duration, grace: Duration, draft_age: Duration }
 // Moves are made in batches, which share their syncs.
 const moves_per_batch = 200
 
-// Some editors move a file aside while they write its next version. Marks are only added after a
-// sweep begins, so one that watches for this long before it plans sees such a file come back.
-const min_check_time = 1s
+// Marks are only added after a sweep begins, so one that watches for this long before it plans sees
+// the return of a file that an editor had moved aside, even if the watch never reported that.
+const min_check_time = gaps.max_gap
 
 const rest_between_rounds = 2ms
 const flaw_retry_time = 1s
@@ -138,6 +139,7 @@ fn Sweeper.follow_schedule(edit self, now: MonotonicTime) {
     }
   }
 
+  @observer.close_gaps(now)
   if now >= @next_flaw_retry {
     @observer.retry_flawed()
     @next_flaw_retry = now + flaw_retry_time
