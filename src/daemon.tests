@@ -326,3 +326,20 @@ test "a drawing that can't be deleted keeps its components, and theirs" {
     expect quarantined_names() == ""
   })
 }
+
+test "an alternate that's made from its base keeps it, if its own deletion fails" {
+  with_store(() => {
+    write_file("store/quarantine/a.glyph.5", "alternate swash\nend\n")
+    write_file("store/quarantine/swash.glyph.5", "component a\nend\n")
+    wait(1s)
+    daemon = start_daemon("--interval 3s --draft-age 0s")
+    wait(3.7s)
+    main_host().edit_disk(disk => { disk.denied = ["store/quarantine/swash.glyph.5"] })
+    wait(1s)
+    expect daemon.stderr().contains("can't delete swash")
+    main_host().edit_disk(disk => { disk.denied = [] })
+    save_font("serif", "glyph swash\nend\n")
+    wait(1s)
+    expect live_names() == "a acute e eacute swash"
+  })
+}
