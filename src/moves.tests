@@ -1,3 +1,4 @@
+import ./formats { Reference }
 import ./glyphs { Flaw, Glyph, Quarantined }
 import ./samples { at, catalog_of, live, quarantined, reading }
 
@@ -80,4 +81,44 @@ test "nothing is planned while a manifest is flawed" {
   var sample = catalog_of("a", [("b", live("")), ("c", quarantined("", since: 1))])
   sample.set_font("serif.font", Reading { flaw: :syntax(:no_end), modified: at(0) })
   expect plan(sample, at(1000), 50s) == Plan { deletions: [], unused: [] }
+}
+
+type Name = a | b | c | d | e
+data Link { user: Name, target: Name, is_component: Bool }
+
+fn leads_to(links: [Link], from: Name, to: Name) -> Bool {
+  var reached = Set.of([from])
+  for _ in Name.all {
+    for link in links {
+      if reached.has(link.user) { reached.add(link.target) }
+    }
+  }
+
+  reached.has(to)
+}
+
+test "wherever a sweep stops, the drawings that are left have their components" (
+  links: List<Link>,
+) {
+  var sample = catalog_of("", [])
+  for name in Name.all {
+    references = links.filter(link => link.user == name).map(link => Reference {
+      relation: if link.is_component { :component } else { :alternate },
+      name: link.target.name,
+    })
+
+    drawing = Reading { references, modified: at(0) }
+    sample.set_glyph(name.name, Glyph { quarantined: [Quarantined { since: at(1), drawing }] })
+  }
+
+  order = deleted_at(sample, 1000)
+  expect order.words().count() == Name.all.size
+
+  // In a cycle something has to go first, and an alternate is the lesser loss.
+  components = links.filter(link => link.is_component)
+  for link in links {
+    is_in_cycle =
+      leads_to(if link.is_component { components } else { links }, link.target, link.user)
+    expect is_in_cycle or order.cut_text(link.user.name).1?.contains(link.target.name) == true
+  }
 }
