@@ -39,9 +39,10 @@
 - If a name has several drawings in quarantine, a rescue brings the last one to arrive.
 - A rescue may also bring what an older drawing of a wanted name refers to, or what a font has
   dropped since the last sweep began. The next sweep quarantines that again.
-- An unused drawing's components stay in quarantine until it can be deleted too, and go after it.
-  That goes for each drawing of a name, and for one whose deletion fails, but not for one that's
-  flawed, or that arrives after the sweep was planned.
+- An unused drawing's components and alternates stay in quarantine until it can be deleted too, and
+  go after it. That goes for each drawing of a name, and for one whose deletion fails, but not for
+  one that's flawed, or that arrives after the sweep was planned. Where glyphs lead to each other,
+  an alternate may go first, but a component only if they do so by components alone.
 - Each sweep first reads every file again, and watches for at least a second.
 - Setting the clock while the daemon runs can lengthen a grace period, but never shortens one. It
   trusts the date that it starts with.

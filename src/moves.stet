@@ -1,6 +1,7 @@
 // Which files may be moved or deleted, and in what order.
 import graph
 import ./catalog { Catalog }
+import ./formats { Reference }
 import ./glyphs { Reading }
 
 pub type Action = quarantine | rescue | delete
@@ -114,20 +115,39 @@ pub fn used_by_survivors(catalog: Catalog, now: Moment, grace: Duration) -> Set<
 
 // Returns the glyphs that any drawing of this name refers to.
 pub fn targets(catalog: Catalog, name: Str) -> List<Text> {
+  references(catalog, name).map(reference => copy reference.name)
+}
+
+fn references(catalog: Catalog, name: Str) -> List<Reference> {
   glyph = catalog.glyphs.get(name) else return []
-  var found = glyph.quarantined.flat_map(held => held.drawing.targets())
-  if glyph.live is some(drawing) { found.append(drawing.targets()) }
+  var found = glyph.quarantined.flat_map(held => copy held.drawing.references)
+  if glyph.live is some(drawing) { found.extend(drawing.references) }
   found
 }
 
+// An alternate is often made from its base, so the two refer to each other. One of such a cycle has
+// to go first, and it's better that a drawing lacks an alternate than a component.
 fn users_first(catalog: Catalog, names: [Text]) -> List<Text> {
+  cycles_in_order(catalog, names, _ => true).flat_map(cycle => {
+    cycles_in_order(catalog, cycle, reference => reference.relation is :component)
+      .flat_map(group => copy group)
+  })
+}
+
+// Groups the names that lead to each other by the references that count, and puts each group before
+// those that it leads to.
+fn cycles_in_order(
+  catalog: Catalog,
+  names: [Text],
+  counts: fn(Reference) -> Bool,
+) -> List<List<Text>> {
   members = Set.of(names)
   var edges = List<(Text, Text)>()
   for name in names {
-    for target in targets(catalog, name) {
-      if members.has(target) { edges.push((name, target)) }
+    for reference in references(catalog, name) {
+      if counts(reference) and members.has(reference.name) { edges.push((name, reference.name)) }
     }
   }
 
-  graph.strongly_connected_components(names, edges).flat_map(group => copy group).reversed()
+  graph.strongly_connected_components(names, edges).reversed()
 }
