@@ -1,0 +1,17 @@
+#!/bin/sh
+# Linux doesn't tell a folder's watch of a write through another name, which the fake disk does.
+set -eu
+. "$(dirname "$0")/common"
+
+mkdir store/quarantine
+printf 'end\n' > store/quarantine/a.glyph.5
+printf 'end\n' > store/fonts/sans.font
+ln store/fonts/sans.font mine.font
+
+# The save comes after the first sweep has read the font, and before it deletes.
+start_daemon 1s
+wait_for status_has 'sweep: checking'
+printf 'glyph a\nend\n' > mine.font
+wait_for has_files quarantine 0
+test -e store/glyphs/a.glyph
+stop_daemon
