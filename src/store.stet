@@ -1,4 +1,5 @@
 // The designers' files. Everything goes through one open folder, so no link is followed.
+import file_details
 import io
 import ./formats { Format }
 import ./glyphs { Flaw, Reading }
@@ -55,6 +56,13 @@ pub fn Store.read(self, place: Place) -> Reading? {
   claim every io.Folder.read failed error { is_absent(error) or is_flawed(result) }
   claim if formats.parse failed _ or io.Folder.is_open_for_writing returned some(true) {
     is_flawed(result)
+  }
+
+  // A manifest is trusted only if it has one name, since the watch misses a save under another.
+  claim if place is :font(_) and result is some(reading) and reading.flaw is none {
+    any file_details.metadata_in(_, asked) returned some(metadata) {
+      asked == place.path() and metadata.links <= 1
+    }
   }
 
   claim every formats.parse returned references {
