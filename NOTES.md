@@ -22,7 +22,8 @@
 
 ## Other rules
 - A manifest is flawed if it has no `end`, has a line that isn't in the format, is open for writing,
-  can't be read or isn't a regular file. Any of those suspends sweeping, and `status` names the file.
+  can't be read, isn't a regular file or has a hard link. Any of those suspends sweeping, and
+  `status` names the file.
 - A manifest, a folder of them or a drawing that's moved away or removed counts as flawed for a
   second, in case an editor is saving it. So an older drawing isn't rescued in its place until then.
   That needs the watch to have reported it, so not at the start or among lost events.
@@ -32,7 +33,8 @@
 - Sweeping is also suspended while there are no fonts, while a rescue is outstanding, and while
   fonts/ has a symbolic link or a folder that can't be read.
 - Rescues go on during those suspensions, but wait for the rescan at the start or after lost events.
-  A flawed manifest's own glyphs come back once it's whole. A rescue that fails is retried every 10 s.
+  A flawed manifest's own glyphs come back once it's whole, and one with a hard link is read every
+  second. A rescue that fails is retried every 10 s.
 - Hidden names in fonts/ are ignored, and so are files there that don't end in .font, in any case.
 - Subfolders, links, unreadable files and other names in glyphs/ and quarantine/ are never swept.
 - A reference to a glyph that has no drawing isn't an error. `why` reports it.

@@ -58,7 +58,8 @@ drawings do get swept is only tested.
 - No glyph is judged unused while a manifest is flawed, or while a glyph that a font reaches is
   flawed or still in quarantine.
 - Updating one font or glyph in the catalog drops no other. If reading a file fails for any reason
-  but its absence, or Linux says that it's open for writing, it counts as flawed.
+  but its absence, or Linux says that it's open for writing, it counts as flawed. So does a manifest
+  that has a hard link when it's read.
 
 **Each check is fresh.**
 - A drawing is quarantined or deleted only if the catalog from the latest look at the disk judged

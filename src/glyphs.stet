@@ -2,11 +2,12 @@
 import system
 import ./formats { Reference, SyntaxError }
 
-// Why a file's references aren't known.
+// Why a file's references aren't known for sure.
 pub type Flaw =
   | syntax(SyntaxError)
   | open_for_writing
   | just_gone
+  | hard_linked
   | not_a_file
   | unreadable(system.FsError)
 
@@ -17,6 +18,7 @@ pub Flaw is Shown {
       :syntax(:bad_line(number)) => "is half written or has a mistake, at line {number}"
       :open_for_writing => "is open for writing"
       :just_gone => "has only just gone, and may be in the middle of a save"
+      :hard_linked => "has another name, a hard link, so a save could go unnoticed"
       :not_a_file => "isn't a regular file"
       :unreadable(reason) => "can't be read ({reason})"
     }

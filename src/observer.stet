@@ -223,7 +223,9 @@ pub fn Observer.close_gaps(edit self, now: MonotonicTime) {
   @changed.extend(@gaps.close_expired(now))
 }
 
-fn may_pass(flaw: Flaw?) -> Bool { flaw is some(:open_for_writing | :unreadable(_)) }
+fn may_pass(flaw: Flaw?) -> Bool {
+  flaw is some(:open_for_writing | :hard_linked | :unreadable(_))
+}
 
 fn Observer.read(edit self, store: Store, place: Place) {
   // The catalog then has what was read, or a flaw if the file has only just gone.

@@ -54,6 +54,7 @@ pub fn Store.read(self, place: Place) -> Reading? {
   claim every io.Folder.list failed error { is_absent(error) or is_flawed(result) }
   claim every io.Folder.is_open_for_writing failed error { is_absent(error) or is_flawed(result) }
   claim every io.Folder.read failed error { is_absent(error) or is_flawed(result) }
+  claim every file_details.metadata_in failed error { is_absent(error) or is_flawed(result) }
   claim if formats.parse failed _ or io.Folder.is_open_for_writing returned some(true) {
     is_flawed(result)
   }
@@ -94,12 +95,18 @@ fn Store.read_file(self, path: Str, format: Format, modified: Moment) -> Reading
     return Reading { flaw: :open_for_writing, modified }
   }
 
+  is_linked = format is :manifest and @count_names(path) > 1
   contents = @top.read(path, max_file_bytes)
   references = formats.parse(format, contents) catch e {
     return Reading { flaw: :syntax(e), modified }
   }
 
-  Reading { references, modified }
+  // A linked manifest's references are kept, so that its glyphs are still rescued.
+  Reading { references, modified, flaw: if is_linked { :hard_linked } else { none } }
+}
+
+fn Store.count_names(self, path: Str) -> Int {
+  (file_details.metadata_in(@top, path) else fail @top.error(path, :missing)).links
 }
 
 fn unreadable(error: io.Error, modified: Moment) -> Reading? {

@@ -46,6 +46,13 @@ test "whatever could hide a manifest is flawed" {
   expect store.flaw_at("fonts/sans.font") == :unreadable(:denied)
 }
 
+test "a manifest with a hard link is flawed, but still names its glyphs" {
+  store = Store.open("store")
+  file_details.make_hard_link("store/fonts/sans.font", "mine.font")
+  reading = store.read(:font("fonts/sans.font")) else panic("no file")
+  expect reading.flaw == :hard_linked and reading.targets() == ["a"]
+}
+
 test "a rescue fails if the name has been taken" {
   store = Store.open("store")
   store.make_own_folders()

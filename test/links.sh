@@ -14,4 +14,9 @@ wait_for status_has 'sweep: checking'
 printf 'glyph a\nend\n' > mine.font
 wait_for has_files quarantine 0
 test -e store/glyphs/a.glyph
+status_has 'suspended: fonts/sans.font has another name'
+
+rm mine.font
+printf 'end\n' > store/glyphs/unused.glyph
+wait_for grep -qs 'quarantined glyphs/unused.glyph' store/.sweeper/history
 stop_daemon
