@@ -218,6 +218,17 @@ test "a file or folder that's away for under a second loses nothing, and its nam
   })
 }
 
+test "a signal leaves no batch unfinished, and no drawing hidden" {
+  with_store(() => {
+    daemon = start_daemon("--interval 3s --grace 1s --draft-age 0s")
+    wait(each(3.7s, 7.7s))
+    interrupt(120, 1s, () => daemon.signal(:term))
+    expect daemon.wait_for_exit(1s) == 0 and read_file("store/.sweeper/pending") is none
+    expect as_designer(() => io.list_names("store/quarantine")) == quarantined_files()
+    expect quarantined_names() == unused or quarantined_names() == ""
+  })
+}
+
 test "a sweep waits for its rescan, however long that takes" {
   with_store(() => {
     for number in 0..1200 { write_file("store/glyphs/notes{number}.glyph", "end\n") }
