@@ -174,9 +174,13 @@ pub fn Store.delete(self, move: Move) {
 
 // Puts a drawing back in quarantine, if it's hidden.
 pub fn Store.unhide(self, move: Move) {
-  claim before io.Folder.rename_new(_, source, _) { source == hiding_path(move) }
+  claim before io.Folder.rename_new(_, source, target) {
+    source == hiding_path(move) and target.starts_with("quarantine/{move.name}.glyph.")
+  }
+
   claim if succeeds {
-    io.Folder.exists returned false or io.Folder.rename_new returned _
+    (any io.Folder.exists(_, path) returned false { path == hiding_path(move) })
+      or io.Folder.rename_new returned _
   }
 
   claim never uses files except [io.Folder.exists, io.Folder.rename_new]
@@ -184,9 +188,9 @@ pub fn Store.unhide(self, move: Move) {
   if not @top.exists(hiding_path(move)) { return }
 
   // A power failure can leave it with both names. The spare one then counts as an older drawing.
-  var free = move
-  while @top.exists(quarantined_path(free)) { free.since -= 1ms }
-  @top.rename_new(hiding_path(move), quarantined_path(free), durable: false)
+  var since = move.since
+  while @top.exists(quarantined_path(Move { ..move, since })) { since -= 1ms }
+  @top.rename_new(hiding_path(move), quarantined_path(Move { ..move, since }), durable: false)
 }
 
 // Undoes the deletions that were left unconfirmed. It needs no record of them.
