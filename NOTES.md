@@ -1,6 +1,17 @@
 # Notes
 
 ## Open questions
+- **Should hard links stop a sweep?** Linux doesn't report a save under a file's other name. A linked
+  manifest suspends sweeping, so a `cp -al` snapshot of the store does too. A linked drawing doesn't,
+  since a power failure or a tool that merges duplicates can leave one. So if it gains a component
+  under its other name, that isn't rescued until the next sweep, and one that's under way can delete
+  it. Suspending for those too would close that.
+- **Should an unused drawing that can't be read hold back deletions?** It doesn't, so its components
+  can be deleted while it stays. The same goes for a symbolic link, and for a drawing with a mistake
+  in it. Otherwise one stray file would stop every deletion.
+- **Is a drawing that's copied in with its old date a draft?** It isn't, since we go by when it was
+  modified. So the next sweep quarantines it, and one that's under way can delete its components if
+  their grace period is over.
 - **When is a save too late?** Designers take no lock, so a font can name a glyph at the instant
   that it's deleted. We hide the drawing, look again, and put it back if it's wanted. A font that's
   saved after that look has a missing glyph. Only a lock that every editor took could rule that out.
@@ -30,13 +41,15 @@
 - A flawed drawing suspends sweeping only if a font or a draft leads to it, or it's a draft itself.
   A drawing that's open for writing counts as a draft.
 - Linux only says that a file is open to its owner and to root. For other files, `end` decides.
+  At the instant that the daemon asks, another program's non-blocking open for writing can fail.
 - Sweeping is also suspended while there are no fonts, while a rescue is outstanding, and while
   fonts/ has a symbolic link or a folder that can't be read.
 - Rescues go on during those suspensions, but wait for the rescan at the start or after lost events.
   A flawed manifest's own glyphs come back once it's whole, and one with a hard link is read every
   second. A rescue that fails is retried every 10 s.
 - Hidden names in fonts/ are ignored, and so are files there that don't end in .font, in any case.
-- Subfolders, links, unreadable files and other names in glyphs/ and quarantine/ are never swept.
+- Subfolders, symbolic links, unreadable files and other names in glyphs/ and quarantine/ are never
+  swept.
 - A reference to a glyph that has no drawing isn't an error. `why` reports it.
 - If a name has several drawings in quarantine, a rescue brings the last one to arrive.
 - A rescue may also bring what an older drawing of a wanted name refers to, or what a font has
@@ -52,5 +65,5 @@
   is also named there just before it's made, and after a crash that's the only account of it.
 - After any other failure it suspends, and starts over 5 s later. It exits if the store is moved.
 - It runs at niceness 19, and only one runs on a store. The socket is for its user and group, and
-  no question changes anything.
+  no question changes anything. If the socket is removed, it's gone until the daemon is restarted.
 - The history is never trimmed. It can be moved or removed at any time.

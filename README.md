@@ -42,7 +42,9 @@ command exits with 1 on a failure, and 2 for a wrong command line.
 | .sweeper/history | A line for each move and deletion, and for each one that a crash interrupted |
 | .sweeper/socket | Send `status`, `preview` or `why NAME` as a line, and read lines up to `end` |
 
-It has to be on one local file system, since Linux doesn't report other machines' writes.
+It has to be on one local file system, since Linux doesn't report other machines' writes. Nor does it
+report a save through a hard link from elsewhere (see NOTES.md). If the store's path is over 80
+bytes, give it from /, or it may be too long for the socket.
 
 A manifest has the lines `name TITLE` and `glyph NAME`. A drawing has `width N`, `contour X,Y …`,
 `component NAME`, `component NAME X,Y` and `alternate NAME`. Both finish with `end`, and `#` begins
@@ -88,14 +90,16 @@ only tested.
 
 ## What's only tested
 That the catalog matches the disk is only tested: parsing, which paths count and are watched, and
-that each sweep's rescan reads every file. So are drafts, that an unused drawing's components
-outlast it, the history, recovery, the options and the answers on the socket.
+that each sweep's rescan reads every file. So are drafts, waiting for a file that an editor has moved
+aside, that an unused drawing's components outlast it, the history, recovery, the options and the
+answers on the socket.
 - The running daemon is compared with a plain model of NOTES.md, on drawn stores with chains,
   cycles, drafts, torn files and several drawings of one name, through edits, sweeps and restarts.
 - On a simulated machine, a designer saves before each of the daemon's file operations in turn, also
-  with a failure, a full disk, a signal or a crash just after. And the daemon is killed, loses power or meets
-  a failing disk in each kind of move.
+  with a failure, a full disk, a signal or a crash just after. And the daemon is killed, loses power
+  or meets a failing disk in each kind of move.
 - The scripts in test/ run the real program against simulated designers, overflow the kernel's watch
-  queue, give it a manifest of 64 MiB, and kill it in the middle of moving 20,000 drawings.
+  queue, give it a manifest of 64 MiB and one with a hard link, and kill it in the middle of moving
+  20,000 drawings.
 
 By hand, a store of 300,000 drawings took 13 s to read and 220 MB of memory, and a rescue took 6 ms.
