@@ -1,5 +1,7 @@
 // Steps for tests that run the real daemon on a simulated machine.
+import file_details
 import io
+import system
 import server/scenarios { HostProcess, main_host, read_file, start_command, wait }
 import ./main
 
@@ -26,6 +28,24 @@ pub fn with_store(scene: fn()) {
   })
 }
 
+// It has one font, a.font, whose only glyph is z.
+pub fn with_small_store(scene: fn()) {
+  scenarios.run(main.main, autostart: false, () => {
+    as_designer(() => {
+      for folder in ["fonts", "glyphs", "quarantine"] { io.make_folders("store/{folder}") }
+    })
+
+    save_old("store/fonts/a.font", "glyph z\nend\n")
+    save_old("store/glyphs/z.glyph", "end\n")
+    scene()
+  })
+}
+
+// Its sweeps come every 3 s, and each reads the store 1 s before it moves anything.
+pub fn start_brisk_daemon() -> HostProcess {
+  start_daemon("--interval 2s --grace 1h --draft-age 20s")
+}
+
 pub fn start_daemon(options: Str = "--interval 10s --grace 30s --draft-age 0s") -> HostProcess {
   start_command("serve store {options}")
 }
@@ -41,6 +61,24 @@ pub fn save_font(name: Str, contents: Str) {
 
 pub fn save_glyph(name: Str, contents: Str) {
   as_designer(() => io.save("store/glyphs/{name}.glyph", contents))
+}
+
+// Saves a file, and dates it a year ago.
+pub fn save_old(path: Path, contents: Str) {
+  as_designer(() => {
+    io.save(path, contents)
+    date_a_year_ago(path)
+  })
+}
+
+pub fn date_a_year_ago(path: Path) {
+  date = system.FileTime.of(Clock.now() - 24h * 365)
+  file_details.set_times(path, date, date)
+}
+
+pub fn save_quarantined(name: Str, contents: Str, ago: Duration) {
+  since = as_designer(() => Clock.now()) - ago
+  save_old("store/quarantine/{name}.glyph.{since.ms()}", contents)
 }
 
 pub fn drawing_of(name: Str) -> Text? { read_file("store/glyphs/{name}.glyph") }

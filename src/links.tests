@@ -1,0 +1,58 @@
+// Drawings that have another name, a hard link.
+import file_details
+import io
+import ./scenes {
+  as_designer, live_names, quarantined_names, save_old, save_quarantined, start_brisk_daemon,
+  with_small_store,
+}
+import server/scenarios { main_host, run_command, wait }
+
+with scenarios
+
+fn link(name: Str, other_name: Path) {
+  as_designer(() => file_details.make_hard_link("store/glyphs/{name}.glyph", other_name))
+}
+
+// Linux doesn't report a save under another name, but the fake disk would.
+fn save_unreported(name: Str, contents: Str) {
+  main_host().edit_disk(disk => {
+    disk.files["store/glyphs/{name}.glyph"] = copy contents.bytes
+  })
+}
+
+fn status() -> Text { run_command("status store").stdout }
+
+test "a component that's added under a drawing's other name is kept" {
+  with_small_store(() => {
+    save_old("store/fonts/a.font", "glyph z\nglyph aring\nend\n")
+    for name in ["aring", "u"] { save_old("store/glyphs/{name}.glyph", "end\n") }
+    save_quarantined("ring", "end\n", ago: 2h)
+    link("aring", "mine.glyph")
+    _ = start_brisk_daemon()
+    wait(2.5s)
+    save_unreported("aring", "component ring\nend\n")
+    expect as_designer(() => io.read_text("mine.glyph")) == "component ring\nend\n"
+    wait(10s)
+    expect live_names() == "aring ring u z"
+    expect status().starts_with("suspended: glyphs/aring.glyph has another name")
+
+    as_designer(() => io.remove("mine.glyph"))
+    wait(10s)
+    expect not status().contains("suspended") and quarantined_names() == "u"
+  })
+}
+
+test "an unused drawing with a hard link is swept, and its other name is left alone" {
+  with_small_store(() => {
+    save_old("store/glyphs/u.glyph", "width 1\nend\n")
+    link("u", "mine.glyph")
+    _ = start_brisk_daemon()
+    wait(1s)
+    expect not status().contains("suspended")
+    wait(2.5s)
+    expect quarantined_names() == "u" and not status().contains("suspended")
+    wait(61m)
+    expect quarantined_names() == ""
+      and as_designer(() => io.read_text("mine.glyph")) == "width 1\nend\n"
+  })
+}
