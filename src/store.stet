@@ -59,8 +59,8 @@ pub fn Store.read(self, place: Place) -> Reading? {
     is_flawed(result)
   }
 
-  // A manifest is trusted only if it has one name, since the watch misses a save under another.
-  claim if place is :font(_) and result is some(reading) and reading.flaw is none {
+  // A file is trusted only if it has one name, since the watch misses a save under another.
+  claim if result is some(reading) and reading.flaw is none {
     any file_details.metadata_in(_, asked) returned some(metadata) {
       asked == place.path() and metadata.links <= 1
     }

@@ -1,5 +1,6 @@
 // Draws whole stores and designers' edits, and compares what the running daemon leaves on the disk
 // with a plain model of the rules in NOTES.md. The model shares no code with the daemon.
+import file_details
 import io
 import random
 import server/scenarios { kill, read_file, remove_file, run_command, wait, write_file }
@@ -22,7 +23,7 @@ const font_paths: [Str] = ["store/fonts/sans.font", "store/fonts/old/serif.font"
 data File { contents: Text, uses: List<Text>, is_torn: Bool }
 
 // Its times are rounds. It's live if it has no `quarantined_in`.
-data Drawing { name: Text, file: File, saved_in: Int, quarantined_in: Int? = none }
+data Drawing { name: Text, file: File, saved_in: Int, quarantined_in: Int?, is_linked: Bool }
 
 type Model {
   rng: random.Rng,
@@ -56,9 +57,9 @@ fn Model.reached(self, drafts_from: Int, through_older_drawings: Bool = false) -
 }
 
 fn Model.is_suspended(self) -> Bool {
-  @fonts.is_empty()
-    or @fonts.any((_, font) => font.is_torn)
-    or @reached(@round).any(name => @newest(name)?.file.is_torn else false)
+  @fonts.is_empty() or @fonts.any((_, font) => font.is_torn) or @reached(@round).any(name => {
+    @newest(name) is some(drawing) and (drawing.file.is_torn or drawing.is_linked)
+  })
 }
 
 fn Model.rescue(edit self, name: Str) {
@@ -119,10 +120,24 @@ fn Model.save_font(edit self, path: Str) {
   write_file(path, @fonts[path].contents)
 }
 
-fn Model.add_drawing(edit self, name: Str, path: Str, saved_in: Int, quarantined_in: Int?) {
+// It replaces any live drawing of the name.
+fn Model.add_drawing(edit self, name: Str, path: Path, saved_in: Int, quarantined_in: Int?) {
   file = @any_file(["component", "alternate"])
-  write_file(path, file.contents)
-  @drawings.push(Drawing { name, file, saved_in, quarantined_in })
+  var is_linked = @rng.chance(0.08)
+  if is_linked {
+    write_file("incoming", file.contents)
+    as_designer(() => {
+      file_details.make_hard_link("incoming", "./link{@saves}")
+      io.rename("incoming", path)
+    })
+  } else {
+    // A save in place keeps the file's other name.
+    is_linked = @newest(name) is some(last) and last.quarantined_in is none and last.is_linked
+    write_file("{path}", file.contents)
+  }
+
+  @remove_drawing(name)
+  @drawings.push(Drawing { name, file, saved_in, quarantined_in, is_linked })
 }
 
 fn Model.remove_drawing(edit self, name: Str) {
@@ -139,11 +154,13 @@ fn Model.fill_store(edit self) {
   for path in font_paths { @save_font(path) }
   for name in names {
     for (round, since) in [(long_ago, start - 1h), (-1, start)] {
-      path = "store/quarantine/{name}.glyph.{since.ms()}"
+      path: Path = "store/quarantine/{name}.glyph.{since.ms()}"
       if @rng.chance(0.4) { @add_drawing(name, path, long_ago, round) }
     }
 
-    if @rng.chance(0.5) { @add_drawing(name, live_path(name), long_ago, none) }
+    if @rng.chance(0.5) {
+      @add_drawing(name, "store/glyphs/{name}.glyph", long_ago, none)
+    }
   }
 
   wait(1m)
@@ -159,10 +176,7 @@ fn Model.make_an_edit(edit self) -> Duration {
       _ = @fonts.swap_remove(path)
       remove_file(path)
     }
-    5 | 6 => {
-      @remove_drawing(name)
-      @add_drawing(name, live_path(name), @round, none)
-    }
+    5 | 6 => @add_drawing(name, "store/glyphs/{name}.glyph", @round, none)
     else => {
       @remove_drawing(name)
       remove_file(live_path(name))
