@@ -1,11 +1,6 @@
 # Notes
 
 ## Open questions
-- **Should hard links stop a sweep?** Linux doesn't report a save under a file's other name. A linked
-  manifest suspends sweeping, so a `cp -al` snapshot of the store does too. A linked drawing doesn't,
-  since a power failure or a tool that merges duplicates can leave one. So if it gains a component
-  under its other name, that isn't rescued until the next sweep, and one that's under way can delete
-  it. Suspending for those too would close that.
 - **Should an unused drawing that can't be read hold back deletions?** It doesn't, so its components
   can be deleted while it stays. The same goes for a symbolic link, and for a drawing with a mistake
   in it. Otherwise one stray file would stop every deletion.
@@ -30,6 +25,7 @@
 4. If I save a font that needs a quarantined glyph, it comes back, and so do its components.
 5. A rescue never overwrites a drawing that I saved under the same name.
 6. A crash loses no drawing, and the next run says where each one that was being moved ended up.
+7. Nothing is quarantined or deleted while a drawing in use is known to have a hard link.
 
 ## Other rules
 - A manifest is flawed if it has no `end`, has a line that isn't in the format, is open for writing,
@@ -40,6 +36,9 @@
   That needs the watch to have reported it, so not at the start or among lost events.
 - A flawed drawing suspends sweeping only if a font or a draft leads to it, or it's a draft itself.
   A drawing that's open for writing counts as a draft.
+- A hard link is such a flaw, whatever made it, even a power failure. What the drawing refers to is
+  still kept and rescued. A save under its other name, or that name's removal, is noticed by the next
+  sweep at the latest. An unused drawing with a hard link is swept like any other.
 - Linux only says that a file is open to its owner and to root. For other files, `end` decides.
   At the instant that the daemon asks, another program's non-blocking open for writing can fail.
 - Sweeping is also suspended while there are no fonts, while a rescue is outstanding, and while

@@ -49,7 +49,7 @@ fn doubts(catalog: Catalog) -> List<Text> {
     if font.flaw is some(flaw) { lines.push("{path} {flaw}") }
   }
 
-  for name in catalog.unready {
+  for name in catalog.unready.union(catalog.linked) {
     lines.push(match catalog.glyphs.get(name)?.live?.flaw {
       some(flaw) => "{Place.live(name).path()} {flaw}"
       none => "{name} is waiting to be rescued"

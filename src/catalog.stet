@@ -12,8 +12,11 @@ pub type Catalog {
   pub readonly glyphs: Map<Text, Glyph> = Map(),
   // It may have names that have no file, and names that a font has dropped since `mark_afresh`.
   pub readonly wanted: Set<Text> = Set(),
-  // The wanted glyphs that are in quarantine or flawed.
+  // The wanted glyphs that are in quarantine or flawed, other than by a hard link.
   pub readonly unready: Set<Text> = Set(),
+  // Those with a hard link. They're apart since each round goes through `unready`, and a snapshot
+  // links the whole store.
+  pub readonly linked: Set<Text> = Set(),
   pub readonly drafts_since: Moment,
 }
   claim every path, font in @fonts { font.flaw is none or @flawed_fonts.has(path) }
@@ -21,7 +24,7 @@ pub type Catalog {
   claim every name, glyph in @glyphs {
     if glyph.is_draft(@drafts_since) { @wanted.has(name) }
   }
-  claim is_closed(@glyphs, @wanted, @unready, [])
+  claim is_closed(@glyphs, @wanted, @unready, @linked, [])
 
 spec fn refers_within(font: Reading, wanted: Set<Text>) -> Bool {
   every reference in font.references { wanted.has(reference.name) }
@@ -32,33 +35,44 @@ spec fn is_closed(
   glyphs: Map<Text, Glyph>,
   wanted: Set<Text>,
   unready: Set<Text>,
+  linked: Set<Text>,
   pending: [Text],
 ) -> Bool {
   every name, glyph in glyphs {
     if wanted.has(name) {
-      (glyph.is_ready() or unready.has(name)) and every reference in glyph.references() {
+      is_listed(name, glyph, unready, linked) and every reference in glyph.references() {
         wanted.has(reference.name) or pending.has(reference.name)
       }
     }
   }
 }
 
+spec fn is_listed(name: Text, glyph: Glyph, unready: Set<Text>, linked: Set<Text>) -> Bool {
+  if glyph.is_linked() { linked.has(name) } else { glyph.is_ready() or unready.has(name) }
+}
+
 // Marks `starts`, and all that they lead to.
-fn mark(glyphs: Map<Text, Glyph>, edit wanted: Set<Text>, edit unready: Set<Text>, starts: [Text]) {
-  proved require is_closed(glyphs, wanted, unready, starts)
-  claim is_closed(glyphs, wanted, unready, [])
+fn mark(
+  glyphs: Map<Text, Glyph>,
+  edit wanted: Set<Text>,
+  edit unready: Set<Text>,
+  edit linked: Set<Text>,
+  starts: [Text],
+) {
+  proved require is_closed(glyphs, wanted, unready, linked, starts)
+  claim is_closed(glyphs, wanted, unready, linked, [])
   claim every name in starts { wanted.has(name) }
   claim every name in old wanted { wanted.has(name) }
 
   var pending = copy starts
   while pending.pop() is some(name) {
-    invariant is_closed(glyphs, wanted, unready, pending)
+    invariant is_closed(glyphs, wanted, unready, linked, pending)
     invariant every start in starts { wanted.has(start) or pending.has(start) }
     invariant every earlier in old wanted { wanted.has(earlier) }
 
     if not wanted.add(name) { continue }
     glyph = glyphs.get(name) else continue
-    if not glyph.is_ready() { unready.add(name) }
+    if glyph.is_linked() { linked.add(name) } else if not glyph.is_ready() { unready.add(name) }
     pending.append(glyph.references().map(reference => copy reference.name))
   }
 }
@@ -82,7 +96,13 @@ pub fn Catalog.set_font(edit self, path: Str, take font: Reading?) {
   }
 
   if found.flaw is not none { @flawed_fonts.add(path) }
-  mark(@glyphs, edit @wanted, edit @unready, found.references.map(reference => copy reference.name))
+  mark(
+    @glyphs,
+    edit @wanted,
+    edit @unready,
+    edit @linked,
+    found.references.map(reference => copy reference.name),
+  )
   @fonts[path] = found
 }
 
@@ -99,8 +119,11 @@ pub fn Catalog.set_glyph(edit self, name: Str, take glyph: Glyph) {
   // The mark is taken off and put on again, so that it spreads along the new references.
   is_wanted = @wanted.swap_remove(name) or glyph.is_draft(@drafts_since)
   @unready.swap_remove(name)
+  @linked.swap_remove(name)
   if glyph.is_empty() { _ = @glyphs.swap_remove(name) } else { @glyphs[name] = glyph }
-  if is_wanted { mark(@glyphs, edit @wanted, edit @unready, [copy name]) }
+  if is_wanted {
+    mark(@glyphs, edit @wanted, edit @unready, edit @linked, [copy name])
+  }
 }
 
 // Forgets the glyphs that are no longer wanted. A drawing that was saved after `drafts_since`
@@ -108,55 +131,73 @@ pub fn Catalog.set_glyph(edit self, name: Str, take glyph: Glyph) {
 pub fn Catalog.mark_afresh(edit self, drafts_since: Moment) {
   claim identical(@fonts, old @fonts) and identical(@glyphs, old @glyphs)
 
-  (@wanted, @unready, @drafts_since) = (Set(), Set(), drafts_since)
+  (@wanted, @unready, @linked, @drafts_since) = (Set(), Set(), Set(), drafts_since)
   for _, font in @fonts {
     mark(
       @glyphs,
       edit @wanted,
       edit @unready,
+      edit @linked,
       font.references.map(reference => copy reference.name),
     )
   }
 
   for name, glyph in @glyphs {
-    if glyph.is_draft(drafts_since) { mark(@glyphs, edit @wanted, edit @unready, [copy name]) }
+    if glyph.is_draft(drafts_since) {
+      mark(@glyphs, edit @wanted, edit @unready, edit @linked, [copy name])
+    }
   }
 }
 
 // Whether every reference that matters is known, and no rescue is outstanding. A store with no
 // fonts is likelier to be in the middle of a restore than to need emptying.
 pub fn Catalog.is_settled(self) -> Bool {
-  @flawed_fonts.is_empty() and @unready.is_empty() and not @fonts.is_empty()
+  @flawed_fonts.is_empty() and @unready.is_empty() and @linked.is_empty() and not @fonts.is_empty()
 }
 
 pub fn Catalog.is_surely_unused(self, name: Str) -> Bool { @is_settled() and not @wanted.has(name) }
 
-// The first glyph of `chain` is in a font, and each of the others is a component or an alternate of
-// the one before it.
+// The first glyph of `chain` is in a font or is a draft, and each of the others is a component or
+// an alternate of the one before it.
 pub spec fn Catalog.is_chain(self, chain: [Text]) -> Bool {
-  chain.size > 0
-    and (any _, font in @fonts {
-      any reference in font.references { reference.name == chain[0] }
-    })
-    and every at in 1..chain.size {
-      @glyphs.get(chain[at - 1]) is some(glyph)
-        and any reference in glyph.references() { reference.name == chain[at] }
-    }
+  chain.size > 0 and @is_root(chain[0]) and every at in 1..chain.size {
+    @glyphs.get(chain[at - 1]) is some(glyph)
+      and any reference in glyph.references() { reference.name == chain[at] }
+  }
+}
+
+spec fn Catalog.is_root(self, name: Text) -> Bool {
+  (any _, font in @fonts {
+    any reference in font.references { reference.name == name }
+  }) or (@glyphs.get(name) is some(glyph) and glyph.is_draft(@drafts_since))
 }
 
 // However long the chain, the glyph at its end is never taken for unused. And while that glyph is
 // in quarantine or flawed, it's listed for attention, and no other is taken for unused either.
-pub proof fn what_a_font_reaches_is_kept(catalog: Catalog, chain: [Text], other: Text) {
+pub proof fn what_is_in_use_is_kept(catalog: Catalog, chain: [Text], other: Text) {
   require catalog.is_chain(chain)
   claim catalog.wanted.has(chain[chain.size - 1])
   claim not catalog.is_surely_unused(chain[chain.size - 1])
   claim if catalog.glyphs.get(chain[chain.size - 1]) is some(glyph) and not glyph.is_ready() {
-    catalog.unready.has(chain[chain.size - 1]) and not catalog.is_surely_unused(other)
+    is_listed(chain[chain.size - 1], glyph, catalog.unready, catalog.linked)
+      and not catalog.is_surely_unused(other)
   }
 
   if chain.size > 1 {
-    what_a_font_reaches_is_kept(catalog, chain[..chain.size - 1], other)
+    what_is_in_use_is_kept(catalog, chain[..chain.size - 1], other)
   }
+}
+
+pub proof fn a_linked_drawing_in_use_suspends_sweeping(
+  catalog: Catalog,
+  chain: [Text],
+  name: Text,
+) {
+  require catalog.is_chain(chain)
+  require catalog.glyphs.get(chain[chain.size - 1])?.live?.flaw is some(:hard_linked)
+  claim not catalog.is_surely_unused(name)
+
+  what_is_in_use_is_kept(catalog, chain, name)
 }
 
 pub proof fn a_flawed_manifest_suspends_sweeping(catalog: Catalog, path: Text, name: Text) {

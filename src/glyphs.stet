@@ -73,6 +73,12 @@ pub fn Glyph.is_ready(self) -> Bool {
   @live is some(drawing) and drawing.flaw is none
 }
 
+pub fn Glyph.is_linked(self) -> Bool {
+  claim result == (@live is some(drawing) and drawing.flaw is some(:hard_linked))
+
+  @live?.flaw is some(:hard_linked)
+}
+
 // A draft is work in progress, which its designer may not have added to a font yet.
 pub fn Glyph.is_draft(self, drafts_since: Moment) -> Bool {
   claim if @live is some(drawing) {

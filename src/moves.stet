@@ -11,8 +11,10 @@ pub data Move { action: Action, name: Text, since: Moment }
 
 pub fn has_expired(since: Moment, now: Moment, grace: Duration) -> Bool { now - since >= grace }
 
-// Links and files that can't be read are left to a person.
-pub fn is_sweepable(drawing: Reading) -> Bool { drawing.flaw is none | some(:syntax(_)) }
+// Symbolic links and files that can't be read are left to a person.
+pub fn is_sweepable(drawing: Reading) -> Bool {
+  drawing.flaw is none | some(:syntax(_) | :hard_linked)
+}
 
 pub fn may_quarantine(catalog: Catalog, name: Str) -> Bool {
   claim if result { catalog.is_surely_unused(name) }

@@ -207,7 +207,7 @@ fn Observer.everything_to_read(self, store: Store) -> List<Place> {
 }
 
 // Has `catch_up` read again the files whose flaws may pass with no event. Linux reports a close
-// just before the file stops counting as open, for one.
+// just before the file stops counting as open, for one. A linked drawing waits for the next sweep.
 pub fn Observer.retry_flawed(edit self) {
   for path in @catalog.flawed_fonts {
     if may_pass(@catalog.fonts.get(path)?.flaw) { @changed.add(:font(path)) }

@@ -1,6 +1,7 @@
 // The designers' files. Everything goes through one open folder, so no link is followed.
 import file_details
 import io
+import unix
 import ./formats { Format }
 import ./glyphs { Flaw, Reading }
 import ./moves { Move }
@@ -50,7 +51,6 @@ pub fn Store.list_drawings(self, folder: Str) -> List<Place> {
 // Returns none only if there's surely no manifest or drawing there. Any doubt is a flaw.
 pub fn Store.read(self, place: Place) -> Reading? {
   // A failure is never taken for a missing file, or for one that refers to nothing.
-  claim every io.Folder.stat failed error { is_absent(error) or is_flawed(result) }
   claim every io.Folder.list failed error { is_absent(error) or is_flawed(result) }
   claim every io.Folder.is_open_for_writing failed error { is_absent(error) or is_flawed(result) }
   claim every io.Folder.read failed error { is_absent(error) or is_flawed(result) }
@@ -71,7 +71,7 @@ pub fn Store.read(self, place: Place) -> Reading? {
   }
 
   path = place.path()
-  stat = try (@top.stat(path) catch e { return unreadable(e, Moment.epoch()) })
+  stat = try (file_details.metadata_in(@top, path) catch e { return unreadable(e, Moment.epoch()) })
   modified = stat.modified.moment()
   is_font = place is :font(_)
   if is_font and stat.kind is :folder {
@@ -81,7 +81,7 @@ pub fn Store.read(self, place: Place) -> Reading? {
 
   if is_font and stat.kind is not :link and not places.is_manifest(path) { return none }
   if stat.kind is not :file { return Reading { flaw: :not_a_file, modified } }
-  @read_file(path, if is_font { :manifest } else { :drawing }, modified) catch e {
+  @read_file(path, if is_font { :manifest } else { :drawing }, stat) catch e {
     unreadable(e, modified)
   }
 }
@@ -89,24 +89,21 @@ pub fn Store.read(self, place: Place) -> Reading? {
 spec fn is_absent(error: io.Error) -> Bool { error.reason is :missing | :not_folder }
 spec fn is_flawed(reading: Reading?) -> Bool { reading is some(found) and found.flaw is not none }
 
-fn Store.read_file(self, path: Str, format: Format, modified: Moment) -> Reading {
+fn Store.read_file(self, path: Str, format: Format, stat: unix.Metadata) -> Reading {
+  modified = stat.modified.moment()
+
   // A file that's being overwritten in place can have its new beginning and its old `end`.
   if @top.is_open_for_writing(path) is some(true) {
     return Reading { flaw: :open_for_writing, modified }
   }
 
-  is_linked = format is :manifest and @count_names(path) > 1
   contents = @top.read(path, max_file_bytes)
   references = formats.parse(format, contents) catch e {
     return Reading { flaw: :syntax(e), modified }
   }
 
-  // A linked manifest's references are kept, so that its glyphs are still rescued.
-  Reading { references, modified, flaw: if is_linked { :hard_linked } else { none } }
-}
-
-fn Store.count_names(self, path: Str) -> Int {
-  (file_details.metadata_in(@top, path) else fail @top.error(path, :missing)).links
+  // A linked file's references are kept, so that those glyphs are still rescued.
+  Reading { references, modified, flaw: if stat.links > 1 { :hard_linked } else { none } }
 }
 
 fn unreadable(error: io.Error, modified: Moment) -> Reading? {

@@ -97,7 +97,8 @@ fn Model.sweep(edit self) -> (Int, Int) {
 
 // The designers
 
-fn live_path(name: Str) -> Text { "store/glyphs/{name}.glyph" }
+// The fake disk's `files` has a linked file under just one name, so drawings are reached by `io`.
+fn live_path(name: Str) -> Path { "store/glyphs/{name}.glyph" }
 
 fn Model.any_name(edit self) -> Str { names[@rng.below(names.size)] }
 
@@ -123,16 +124,16 @@ fn Model.save_font(edit self, path: Str) {
 // It replaces any live drawing of the name.
 fn Model.add_drawing(edit self, name: Str, path: Path, saved_in: Int, quarantined_in: Int?) {
   file = @any_file(["component", "alternate"])
-  var is_linked = @rng.chance(0.08)
-  if is_linked {
+  is_linked = @rng.chance(0.08)
+
+  // The fake disk may report a save in place under the file's other name, so that one is replaced.
+  if is_linked or @newest(name)?.is_linked == true {
     write_file("incoming", file.contents)
     as_designer(() => {
-      file_details.make_hard_link("incoming", "./link{@saves}")
+      if is_linked { file_details.make_hard_link("incoming", "./link{@saves}") }
       io.rename("incoming", path)
     })
   } else {
-    // A save in place keeps the file's other name.
-    is_linked = @newest(name) is some(last) and last.quarantined_in is none and last.is_linked
     write_file("{path}", file.contents)
   }
 
@@ -158,9 +159,7 @@ fn Model.fill_store(edit self) {
       if @rng.chance(0.4) { @add_drawing(name, path, long_ago, round) }
     }
 
-    if @rng.chance(0.5) {
-      @add_drawing(name, "store/glyphs/{name}.glyph", long_ago, none)
-    }
+    if @rng.chance(0.5) { @add_drawing(name, live_path(name), long_ago, none) }
   }
 
   wait(1m)
@@ -176,10 +175,10 @@ fn Model.make_an_edit(edit self) -> Duration {
       _ = @fonts.swap_remove(path)
       remove_file(path)
     }
-    5 | 6 => @add_drawing(name, "store/glyphs/{name}.glyph", @round, none)
+    5 | 6 => @add_drawing(name, live_path(name), @round, none)
     else => {
       @remove_drawing(name)
-      remove_file(live_path(name))
+      as_designer(() => io.remove(live_path(name)))
       return 1s
     }
   }
@@ -219,7 +218,7 @@ fn Model.expect_rescues(edit self) {
 
   wanted = @reached(@round - 1)
   for name in names {
-    is_spare = @maybe_marked.has(name) and read_file(live_path(name)) is not none
+    is_spare = @maybe_marked.has(name) and as_designer(() => io.exists(live_path(name)))
     if wanted.has(name) or is_spare { @rescue(name) }
   }
 

@@ -20,3 +20,18 @@ rm mine.font
 printf 'end\n' > store/glyphs/unused.glyph
 wait_for grep -qs 'quarantined glyphs/unused.glyph' store/.sweeper/history
 stop_daemon
+
+# The same goes for a drawing that the font uses.
+printf 'end\n' > store/quarantine/ring.glyph.5
+printf 'end\n' > store/glyphs/u.glyph
+ln store/glyphs/a.glyph mine.glyph
+start_daemon 1h
+wait_for status_has 'sweep: checking'
+printf 'component ring\nend\n' > mine.glyph
+wait_for test -e store/glyphs/ring.glyph
+test -e store/glyphs/u.glyph
+status_has 'suspended: glyphs/a.glyph has another name'
+
+rm mine.glyph
+wait_for is_quarantined u
+stop_daemon
