@@ -5,6 +5,8 @@ import ./glyphs { Glyph }
 import ./moves
 import ./places { Place }
 
+const max_doubts_listed = 20
+
 pub type Question = status | preview | why(name: Text)
 
 pub fn Question.line(self) -> Text {
@@ -56,7 +58,11 @@ fn doubts(catalog: Catalog) -> List<Text> {
     })
   }
 
-  lines.sorted().map(line => "suspended: {line}")
+  lines.sort()
+  left_out = lines.size - max_doubts_listed
+  lines.truncate(max_doubts_listed)
+  if left_out > 0 { lines.push("and {left_out} more") }
+  lines.map(line => "suspended: {line}")
 }
 
 fn totals(catalog: Catalog) -> List<Text> {

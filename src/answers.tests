@@ -71,6 +71,30 @@ test "each answer says why sweeping is suspended" {
   expect ask(catalog, "status") == "{doubt}\nfonts: 2\ndrawings: 7\nquarantined: 4"
 }
 
+test "each answer gives the first 20 reasons for a suspension, of any kind, and counts the rest" {
+  count = each(19, 20, 21, 30)
+  var catalog = catalog_of("held linked", [
+    ("held", quarantined("", since: 1)),
+    ("linked", Glyph { live: Reading { flaw: :hard_linked, modified: at(0) } }),
+  ])
+  for number in reverse 3..=count {
+    catalog.set_font("x{number.zero_pad(2)}", Reading { flaw: :syntax(:no_end), modified: at(0) })
+  }
+
+  catalog.set_glyph("old", live(""))
+  var expected: List<Text> = [
+    "suspended: glyphs/linked.glyph has another name, a hard link, so a save could go unnoticed",
+    "suspended: held is waiting to be rescued",
+  ]
+  for number in 3..=min(count, 20) {
+    expected.push("suspended: x{number.zero_pad(2)} is half written")
+  }
+
+  if count > 20 { expected.push("suspended: and {count - 20} more") }
+  lines = ask(catalog, each("status", "preview", "why old")).lines()
+  expect lines.filter(line => line.starts_with("suspended")).join("\n") == expected.join("\n")
+}
+
 test "other lines aren't questions" {
   expect parse_question(each("", "sweep", "why", "why a b", "why ../a", "status now")) is none
 }

@@ -56,3 +56,26 @@ test "an unused drawing with a hard link is swept, and its other name is left al
       and as_designer(() => io.read_text("mine.glyph")) == "width 1\nend\n"
   })
 }
+
+test "no more than 20 linked drawings are named" {
+  with_small_store(() => {
+    linked = each(20, 25)
+    var font = "glyph z\n", reasons = ""
+    for number in 1..=25 {
+      name = "g{number.zero_pad(2)}"
+      font.add("glyph {name}\n")
+      save_old("store/glyphs/{name}.glyph", "end\n")
+      if number <= linked { link(name, "./{name}") }
+      if number > 20 { continue }
+      reasons.add("suspended: glyphs/{name}.glyph ")
+      reasons.add("has another name, a hard link, so a save could go unnoticed\n")
+    }
+
+    if linked == 25 { reasons.add("suspended: and 5 more\n") }
+    save_old("store/fonts/a.font", "{font}end\n")
+    _ = start_brisk_daemon()
+    wait(1.5s)
+    expect run_command("preview store").stdout == reasons
+    expect status() == "{reasons}fonts: 1\ndrawings: 26\nquarantined: 0\nsweep: next in 1s\n"
+  })
+}
