@@ -1,9 +1,9 @@
-// Drawings that have another name, a hard link.
+// Files that have another name, a hard link.
 import file_details
 import io
 import ./scenes {
-  as_designer, live_names, quarantined_names, save_old, save_quarantined, start_brisk_daemon,
-  with_small_store,
+  as_designer, date_a_year_ago, start_daemon, live_names, quarantined_names, save_old,
+  save_quarantined, start_brisk_daemon, with_small_store,
 }
 import server/scenarios { main_host, run_command, wait }
 
@@ -77,5 +77,29 @@ test "no more than 20 linked drawings are named" {
     wait(1.5s)
     expect run_command("preview store").stdout == reasons
     expect status() == "{reasons}fonts: 1\ndrawings: 26\nquarantined: 0\nsweep: next in 1s\n"
+  })
+}
+
+test "a linked manifest is followed between sweeps, however long it has been left alone" {
+  with_small_store(() => {
+    save_quarantined("q", "end\n", ago: 1m)
+    as_designer(() => {
+      io.rename("store/fonts/a.font", "mine.font")
+      file_details.make_hard_link("mine.font", "store/fonts/a.font")
+    })
+
+    _ = start_daemon("--interval 1h")
+    wait(each(500ms, 2.5s, 1m))
+    as_designer(() => {
+      io.open_to_write("mine.font").write_at(0, "glyph q")
+      date_a_year_ago("mine.font")
+    })
+
+    wait(1.1s)
+    expect live_names() == "q z" and status().starts_with("suspended: fonts/a.font has another")
+    wait(each(0s, 1m))
+    as_designer(() => io.remove("mine.font"))
+    wait(1.1s)
+    expect not status().contains("suspended")
   })
 }

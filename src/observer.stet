@@ -32,6 +32,8 @@ pub type Observer {
   marker: u32,
   changed: Set<Place> = Set(),
   gaps: Gaps = Gaps.new(),
+  // By path, when each manifest with a hard link had last changed, as of the last retry.
+  linked_fonts: Map<Text, system.FileTime> = Map(),
   must_list_fonts: Bool = false,
   must_list_store: Bool = true,
   left_to_rescan: List<Place> = [],
@@ -208,9 +210,18 @@ fn Observer.everything_to_read(self, store: Store) -> List<Place> {
 
 // Has `catch_up` read again the files whose flaws may pass with no event. Linux reports a close
 // just before the file stops counting as open, for one. A linked drawing waits for the next sweep.
-pub fn Observer.retry_flawed(edit self) {
+pub fn Observer.retry_flawed(edit self, store: Store) {
+  earlier = replace(edit @linked_fonts, Map())
   for path in @catalog.flawed_fonts {
-    if may_pass(@catalog.fonts.get(path)?.flaw) { @changed.add(:font(path)) }
+    flaw = @catalog.fonts.get(path)?.flaw
+
+    // A snapshot links every manifest, and reading them all each time would leave no rest.
+    if flaw is some(:hard_linked) and store.last_change(path) is some(time) {
+      @linked_fonts[path] = time
+      if earlier.get(path) == time { continue }
+    }
+
+    if may_pass(flaw) { @changed.add(:font(path)) }
   }
 
   for name in @catalog.unready {

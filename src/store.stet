@@ -1,6 +1,7 @@
 // The designers' files. Everything goes through one open folder, so no link is followed.
 import file_details
 import io
+import system { FileTime }
 import unix
 import ./formats { Format }
 import ./glyphs { Flaw, Reading }
@@ -9,6 +10,9 @@ import ./places { Place, fonts_folder, glyphs_folder, own_folder, quarantine_fol
 
 // Far more than any real drawing or manifest. It keeps a stray file from using up the memory.
 const max_file_bytes = 64 << 20
+
+// The coarsest that a file system's times are.
+const max_tick = 2s
 
 pub type Store { pub readonly path: Path, pub readonly top: io.Folder }
 
@@ -109,6 +113,13 @@ fn Store.read_file(self, path: Str, format: Format, stat: unix.Metadata) -> Read
 fn unreadable(error: io.Error, modified: Moment) -> Reading? {
   if error.reason is :missing | :not_folder { return none }
   Reading { flaw: Flaw.unreadable(error.reason), modified }
+}
+
+// Returns when a file or its count of names last changed, which no program can set back. It's none
+// if that's unknown, or so recent that another change could get the same time.
+pub fn Store.last_change(self, path: Str) -> FileTime? {
+  changed = (try (file_details.metadata_in(@top, path) catch _ { none })).changed
+  if Clock.now() - changed.moment() > max_tick { changed } else { none }
 }
 
 pub fn live_path(move: Move) -> Text {

@@ -141,7 +141,7 @@ fn Sweeper.follow_schedule(edit self, now: MonotonicTime) {
 
   @observer.close_gaps(now)
   if now >= @next_flaw_retry {
-    @observer.retry_flawed()
+    @observer.retry_flawed(@store)
     @next_flaw_retry = now + flaw_retry_time
   }
 

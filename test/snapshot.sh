@@ -1,0 +1,49 @@
+#!/bin/sh
+# A snapshot links every file of a large store, and the daemon stays mostly idle and quick to act.
+set -eu
+. "$(dirname "$0")/common"
+
+# Of 100,000 drawings, 60,000 are in use, and each of 100 fonts has 10,000 of those.
+awk 'BEGIN {
+  for (i = 0; i < 100000; i++) {
+    file = "store/glyphs/g" i ".glyph"
+    print "component g" int(i / 2) "\nend" > file
+    close(file)
+  }
+  for (font = 0; font < 100; font++) {
+    file = "store/fonts/f" font ".font"
+    for (i = 0; i < 10000; i++) print "glyph g" (font * 10000 + i) % 60000 > file
+    print "end" > file
+    close(file)
+  }
+}'
+mkdir store/quarantine
+printf 'end\n' > store/quarantine/q.glyph.5
+cp -al store snapshot
+
+start_daemon 1h 1h
+wait_for status_has 'suspended: and 60080 more'
+sleep 3
+
+# expect_work_under MS COMMAND...: this goes by the daemon's own processor time, since other tests
+# keep the machine busy.
+work_ms() { awk -v hz="$(getconf CLK_TCK)" '{ print int(($14 + $15) * 1000 / hz) }' /proc/$daemon/stat; }
+expect_work_under() {
+  limit=$1 before=$(work_ms)
+  shift
+  "$@" > /dev/null
+  used=$(($(work_ms) - before))
+  echo "$used ms for $*"
+  test $used -lt "$limit"
+}
+
+rescue_q() {
+  printf 'glyph q\nend\n' > snapshot/fonts/f0.font
+  wait_for test -e store/glyphs/q.glyph
+}
+
+expect_work_under 100 sleep 5
+expect_work_under 1000 "$PROGRAM" status store
+expect_work_under 1000 "$PROGRAM" preview store
+expect_work_under 1000 rescue_q
+stop_daemon
