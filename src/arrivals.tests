@@ -1,0 +1,92 @@
+// Drawings that come into glyphs/ with an old date.
+import file_details
+import io
+import ./scenes {
+  as_designer, date_a_year_ago, live_names, quarantined_files, quarantined_names, save_font,
+  save_old, save_quarantined, start_brisk_daemon, with_small_store,
+}
+import server/scenarios { run_command, wait }
+
+with scenarios
+
+type Way = moved | copied | copied_in_place
+
+// aring has the component ring.
+fn bring_aring(way: Way) {
+  save_old("laptop.glyph", "component ring\nend\n")
+  as_designer(() => match way {
+    :moved => io.rename("laptop.glyph", "store/glyphs/aring.glyph")
+    :copied => file_details.copy_with_times("laptop.glyph", "store/glyphs/aring.glyph")
+    :copied_in_place => {
+      file = io.open_to_write("store/glyphs/aring.glyph")
+      file.add(io.read("laptop.glyph"))
+      date_a_year_ago("store/glyphs/aring.glyph")
+    }
+  })
+}
+
+fn date_of_aring() -> Moment? {
+  as_designer(() => io.stat("store/glyphs/aring.glyph"))?.modified.moment()
+}
+
+test "a drawing that's brought in with an old date is a draft, and keeps that date" {
+  with_small_store(() => {
+    save_quarantined("ring", "end\n", ago: 1m)
+    _ = start_brisk_daemon()
+    wait(1s)
+    bring_aring(each(Way.all))
+    date = date_of_aring() else panic("it didn't arrive")
+    wait(2s)
+    expect live_names() == "aring ring z"
+    expect run_command("why store aring").stdout.contains("aring is a draft")
+    wait(13s)
+    expect live_names() == "aring ring z" and date_of_aring() == date
+    wait(20s)
+    expect quarantined_names() == "aring ring"
+  })
+}
+
+test "a sweep that's under way keeps the components of a drawing that's brought in" {
+  with_small_store(() => {
+    save_quarantined("ring", "end\n", ago: 2h)
+    for number in 0..450 {
+      save_quarantined("u{number}", "component ring\nend\n", ago: 2h)
+    }
+
+    daemon = start_brisk_daemon()
+    while not daemon.stderr().contains("sweeping: 451 to delete") { wait(1ms) }
+    bring_aring(:moved)
+    expect 1 < quarantined_files().size < 451
+    wait(1s)
+    expect live_names() == "aring ring z" and quarantined_names() == ""
+  })
+}
+
+test "a rescue makes no draft, and nor does a change of permissions or owner" {
+  with_small_store(() => {
+    save_quarantined("q", "end\n", ago: 1m)
+    save_old("store/glyphs/u.glyph", "end\n")
+    _ = start_brisk_daemon()
+    wait(500ms)
+    save_font("b", "glyph q\nend\n")
+    wait(500ms)
+    expect live_names() == "q u z"
+    save_font("b", "end\n")
+    as_designer(() => {
+      file_details.chmod("store/glyphs/u.glyph", 0o664)
+      file_details.chown("store/glyphs/u.glyph", 7, 8)
+    })
+
+    wait(10s)
+    expect quarantined_names() == "q u"
+  })
+}
+
+test "the date decides for a drawing that's brought in while the daemon is stopped" {
+  with_small_store(() => {
+    bring_aring(:moved)
+    _ = start_brisk_daemon()
+    wait(3.5s)
+    expect quarantined_names() == "aring"
+  })
+}
