@@ -3,7 +3,7 @@ import io
 import sim
 import ./scenes {
   as_designer, drawing_of, everything, live_names, quarantined_files, quarantined_names, save_font,
-  save_glyph, start_daemon, unused, with_store,
+  save_glyph, save_old, start_daemon, unused, used, with_store,
 }
 import server/scenarios { kill, main_host, power_loss, read_file, set_disk_fault, wait, write_file }
 
@@ -181,6 +181,53 @@ test "a drawing that's saved as its old version is being quarantined is the one 
     save_font("serif", "glyph n\nend\n")
     wait(1s)
     expect drawing_of("n") == "width 99\nend\n"
+  })
+}
+
+// It has an old date, and the component ntilde.
+fn bring_in(name: Str) {
+  save_old("laptop.glyph", "component ntilde\nend\n")
+  as_designer(() => io.rename("laptop.glyph", "store/glyphs/{name}.glyph"))
+}
+
+test "a drawing that's brought in at any step of a sweep stays, with all that it uses" {
+  with_store(() => {
+    save_old("store/glyphs/sketch.glyph", "end\n")
+    wait(1m)
+    _ = start_daemon("--interval 3s --grace 1s --draft-age 1m")
+    wait(each(3.7s, 7.7s))
+    interrupt(150, 1s, () => {
+      bring_in("sketch")
+      if live_names().contains("ntilde") or quarantined_names().contains("ntilde") {
+        write_file("in_time", "")
+      }
+    })
+
+    wait(58s)
+    expect drawing_of("sketch") == "component ntilde\nend\n"
+    if read_file("in_time") is not none {
+      expect live_names() == "acute e eacute n ntilde sketch tilde"
+    }
+
+    wait(12s)
+    expect live_names() == used
+  })
+}
+
+test "a drawing that's brought in at any step of its name's rescue is a draft" {
+  with_store(() => {
+    write_file("store/quarantine/sketch.glyph.5", "end\n")
+    wait(1m)
+    daemon = start_daemon("--interval 3s --draft-age 1m")
+    wait(1s)
+    daemon.signal(:stop)
+    save_font("serif", "glyph sketch\nend\n")
+    daemon.signal(:cont)
+    interrupt(120, 500ms, () => bring_in("sketch"))
+    save_font("serif", "end\n")
+    wait(10s)
+    expect drawing_of("sketch") == "component ntilde\nend\n"
+      and quarantined_names() is "" | "sketch"
   })
 }
 

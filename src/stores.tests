@@ -4,7 +4,7 @@ import file_details
 import io
 import random
 import server/scenarios { kill, read_file, remove_file, run_command, wait, write_file }
-import ./scenes { as_designer, start_daemon }
+import ./scenes { as_designer, date_a_year_ago, start_daemon }
 import ./main
 
 with scenarios
@@ -23,7 +23,14 @@ const font_paths: [Str] = ["store/fonts/sans.font", "store/fonts/old/serif.font"
 data File { contents: Text, uses: List<Text>, is_torn: Bool }
 
 // Its times are rounds. It's live if it has no `quarantined_in`.
-data Drawing { name: Text, file: File, saved_in: Int, quarantined_in: Int?, is_linked: Bool }
+data Drawing {
+  name: Text,
+  file: File,
+  saved_in: Int,
+  dated_in: Int,
+  quarantined_in: Int?,
+  is_linked: Bool,
+}
 
 type Model {
   rng: random.Rng,
@@ -66,6 +73,11 @@ fn Model.rescue(edit self, name: Str) {
   if edit @drawings.last_where(drawing => drawing.name == name) is some(newest) {
     newest.quarantined_in = none
   }
+}
+
+// A daemon that has just started knows only the files' dates.
+fn Model.forget_arrivals(edit self) {
+  for edit drawing in @drawings { drawing.saved_in = drawing.dated_in }
 }
 
 // Returns how many drawings it deleted, and how many it quarantined.
@@ -125,20 +137,24 @@ fn Model.save_font(edit self, path: Str) {
 fn Model.add_drawing(edit self, name: Str, path: Path, saved_in: Int, quarantined_in: Int?) {
   file = @any_file(["component", "alternate"])
   is_linked = @rng.chance(0.08)
+  is_backdated = @rng.chance(0.5)
 
   // The fake disk may report a save in place under the file's other name, so that one is replaced.
-  if is_linked or @newest(name)?.is_linked == true {
+  if is_linked or @newest(name)?.is_linked == true or @rng.chance(0.5) {
     write_file("incoming", file.contents)
     as_designer(() => {
+      if is_backdated { date_a_year_ago("incoming") }
       if is_linked { file_details.make_hard_link("incoming", "./link{@saves}") }
       io.rename("incoming", path)
     })
   } else {
     write_file("{path}", file.contents)
+    if is_backdated { as_designer(() => date_a_year_ago(path)) }
   }
 
   @remove_drawing(name)
-  @drawings.push(Drawing { name, file, saved_in, quarantined_in, is_linked })
+  dated_in = if is_backdated { long_ago } else { saved_in }
+  @drawings.push(Drawing { name, file, saved_in, dated_in, quarantined_in, is_linked })
 }
 
 fn Model.remove_drawing(edit self, name: Str) {
@@ -169,13 +185,16 @@ fn Model.fill_store(edit self) {
 fn Model.make_an_edit(edit self) -> Duration {
   path = font_paths[@rng.below(font_paths.size)]
   name = @any_name()
-  match @rng.below(8) {
+  match @rng.below(10) {
     0..=3 => @save_font(path)
     4 => {
       _ = @fonts.swap_remove(path)
       remove_file(path)
     }
-    5 | 6 => @add_drawing(name, live_path(name), @round, none)
+    5..=7 => @add_drawing(name, live_path(name), @round, none)
+    8 => as_designer(() => {
+      if io.exists(live_path(name)) { file_details.chmod(live_path(name), 0o664) }
+    })
     else => {
       @remove_drawing(name)
       as_designer(() => io.remove(live_path(name)))
@@ -260,6 +279,7 @@ fn play(seed: u64) {
       if must_start {
         kill()
         if model.rng.chance(0.5) { _ = model.make_an_edit() }
+        model.forget_arrivals()
         _ = start_daemon(options)
         wait(500ms)
       }
