@@ -4,9 +4,6 @@
 - **Should an unused drawing that can't be read hold back deletions?** It doesn't, so its components
   can be deleted while it stays. The same goes for a symbolic link, and for a drawing with a mistake
   in it. Otherwise one stray file would stop every deletion.
-- **Is a drawing that's copied in with its old date a draft?** It isn't, since we go by when it was
-  modified. So the next sweep quarantines it, and one that's under way can delete its components if
-  their grace period is over.
 - **When is a save too late?** Designers take no lock, so a font can name a glyph at the instant
   that it's deleted. We hide the drawing, look again, and put it back if it's wanted. A font that's
   saved after that look has a missing glyph. Only a lock that every editor took could rule that out.
@@ -26,6 +23,8 @@
 5. A rescue never overwrites a drawing that I saved under the same name.
 6. A crash loses no drawing, and the next run says where each one that was being moved ended up.
 7. Nothing is quarantined or deleted while a drawing in use is known to have a hard link.
+8. A drawing that the daemon saw me bring in is kept, with all that it uses, for the whole draft age,
+   whatever its date, unless the daemon has since stopped or started over.
 
 ## Other rules
 - A manifest is flawed if it has no `end`, has a line that isn't in the format, is open for writing,
@@ -39,6 +38,12 @@
 - A hard link is such a flaw, whatever made it, even a power failure. What the drawing refers to is
   still kept and rescued. A save under its other name, or that name's removal, is noticed by the next
   sweep at the latest. An unused drawing with a hard link is swept like any other.
+- A drawing that's seen to arrive in glyphs/, or to be written there, is a draft for the draft age
+  from then, even if the clock is set. Its date is left alone, and a later one still counts. Moving
+  one out of quarantine by hand is an arrival. The daemon's own rescues aren't, and nor is a change
+  of permissions or owner, or opening the file without writing to it.
+- The date alone decides for a drawing that came while the daemon was stopped, among lost events or
+  with a whole new glyphs/ folder, and for every drawing once the daemon has started over.
 - Linux only says that a file is open to its owner and to root. For other files, `end` decides.
   At the instant that the daemon asks, another program's non-blocking open for writing can fail.
 - Sweeping is also suspended while there are no fonts, while a rescue is outstanding, and while

@@ -1,7 +1,7 @@
 // What staff can ask, and the answers, each as a list of lines.
 import ./catalog { Catalog }
 import ./formats { Relation }
-import ./glyphs { Glyph }
+import ./glyphs { DraftCutoff, Glyph }
 import ./moves
 import ./places { Place }
 
@@ -27,7 +27,7 @@ pub fn parse_question(line: Str) -> Question? {
 }
 
 // The terms of a sweep that began now.
-pub data Terms { now: Moment, grace: Duration, drafts_since: Moment }
+pub data Terms { now: Moment, grace: Duration, drafts_since: DraftCutoff }
 
 pub fn answer(catalog: Catalog, question: Question, terms: Terms) -> List<Text> {
   match question {

@@ -1,5 +1,5 @@
 import ./glyphs { Reading }
-import ./samples { at, catalog_of, live, quarantined, reading }
+import ./samples { at, catalog_of, cutoff, live, quarantined, reading }
 
 fn sample() -> Catalog {
   catalog_of("eacute lost", [
@@ -19,7 +19,7 @@ fn sample() -> Catalog {
 fn ask(catalog: Catalog, line: Str) -> Text {
   question = parse_question(line) else panic("not a question")
   expect question.line() == line
-  answer(catalog, question, Terms { now: at(200), grace: 1m, drafts_since: at(100) }).join("\n")
+  answer(catalog, question, Terms { now: at(200), grace: 1m, drafts_since: cutoff(100) }).join("\n")
 }
 
 test "a preview lists what a sweep would do" {

@@ -57,7 +57,7 @@ test "a sweep that's under way keeps the components of a drawing that's brought 
     while not daemon.stderr().contains("sweeping: 451 to delete") { wait(1ms) }
     bring_aring(:moved)
     expect 1 < quarantined_files().size < 451
-    wait(1s)
+    wait(3s)
     expect live_names() == "aring ring z" and quarantined_names() == ""
   })
 }

@@ -3,7 +3,7 @@
 // This is the mark phase of a collector that runs beside its mutators. `mark_afresh` marks what the
 // fonts and drafts lead to. After that, each file that's recorded only adds marks, so a save costs
 // just the glyphs that it newly reaches, and a font that's gone for an instant frees nothing.
-import ./glyphs { Glyph, Reading }
+import ./glyphs { DraftCutoff, Glyph, Reading }
 
 pub type Catalog {
   // By path. A flawed manifest is in `flawed_fonts` too.
@@ -17,7 +17,7 @@ pub type Catalog {
   // Those with a hard link. They're apart since each round goes through `unready`, and a snapshot
   // links the whole store.
   pub readonly linked: Set<Text> = Set(),
-  pub readonly drafts_since: Moment,
+  pub readonly drafts_since: DraftCutoff,
 }
   claim every path, font in @fonts { font.flaw is none or @flawed_fonts.has(path) }
   claim every _, font in @fonts { refers_within(font, @wanted) }
@@ -77,7 +77,7 @@ fn mark(
   }
 }
 
-pub fn Catalog.new(drafts_since: Moment) -> Catalog { Catalog { drafts_since } }
+pub fn Catalog.new(drafts_since: DraftCutoff) -> Catalog { Catalog { drafts_since } }
 
 // Records a manifest, or that it's gone.
 pub fn Catalog.set_font(edit self, path: Str, take font: Reading?) {
@@ -126,9 +126,9 @@ pub fn Catalog.set_glyph(edit self, name: Str, take glyph: Glyph) {
   }
 }
 
-// Forgets the glyphs that are no longer wanted. A drawing that was saved after `drafts_since`
-// counts as a draft from now on.
-pub fn Catalog.mark_afresh(edit self, drafts_since: Moment) {
+// Forgets the glyphs that are no longer wanted. A drawing that was saved or arrived after
+// `drafts_since` counts as a draft from now on.
+pub fn Catalog.mark_afresh(edit self, drafts_since: DraftCutoff) {
   claim identical(@fonts, old @fonts) and identical(@glyphs, old @glyphs)
 
   (@wanted, @unready, @linked, @drafts_since) = (Set(), Set(), Set(), drafts_since)

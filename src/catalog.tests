@@ -1,5 +1,5 @@
 import ./glyphs { Flaw }
-import ./samples { at, catalog_of, live, quarantined, reading }
+import ./samples { at, catalog_of, cutoff, live, quarantined, reading }
 
 fn Catalog.wanted_names(self) -> Text { @wanted.keys().sorted().join(" ") }
 
@@ -19,14 +19,14 @@ test "a dropped glyph stays wanted until the next marking" {
   var sample = catalog_of("a b", [])
   sample.set_font("sans.font", reading(:glyph, "a"))
   expect sample.wanted_names() == "a b"
-  sample.mark_afresh(at(100))
+  sample.mark_afresh(cutoff(100))
   expect sample.wanted_names() == "a"
 }
 
 test "a draft keeps its components until it's old" {
   var sample = catalog_of("a", [("draft", live("stem", modified: 150))])
   expect sample.wanted_names() == "a draft stem"
-  sample.mark_afresh(at(150))
+  sample.mark_afresh(cutoff(150))
   expect sample.wanted_names() == "a"
 }
 
@@ -52,7 +52,7 @@ test "a drawing that's open for writing is a draft, however old it is" {
 }
 
 test "nothing is unused in a store with no fonts" {
-  expect not Catalog.new(at(0)).is_surely_unused("a")
+  expect not Catalog.new(cutoff(0)).is_surely_unused("a")
 }
 
 type Name = a | b | c | d | e
@@ -61,7 +61,7 @@ type Save = font(Name, List<Name>?) | drawing(Name, List<Name>?, is_live: Bool)
 fn spelled(names: [Name]) -> Text { names.map(name => name.name).join(" ") }
 
 test "a fresh marking finds exactly what a plain search does" (saves: List<Save>) {
-  var sample = Catalog.new(at(100))
+  var sample = Catalog.new(cutoff(100))
   var fonts = Map<Name, List<Name>>(), links = Map<Name, List<Name>>(), held = Set<Name>()
   for save in saves {
     match save {
@@ -89,7 +89,7 @@ test "a fresh marking finds exactly what a plain search does" (saves: List<Save>
   }
 
   expect reached.all(name => sample.wanted.has(name.name))
-  sample.mark_afresh(at(100))
+  sample.mark_afresh(cutoff(100))
   expect sample.wanted == Set.of(reached.map(name => copy name.name))
   expect sample.unready == Set.of(reached.intersection(held).map(name => copy name.name))
 }

@@ -16,7 +16,8 @@ pub type Gaps { open: Map<Place, Gap> = Map() }
 
 pub fn Gaps.new() -> Gaps { Gaps {} }
 
-// Returns a place whose gap this change has closed, which has to be read again.
+// If this change took a live drawing into quarantine, it closes that gap and returns its place,
+// which has to be read again.
 pub fn Gaps.note(edit self, place: Place, change: unix.Change, now: MonotonicTime) -> Place? {
   if change.kind is :moved_away | :removed and may_be_in_a_save(place, change.is_folder) {
     @open[place] = Gap { until: now + max_gap, move_id: change.move_id }

@@ -26,7 +26,17 @@ pub Flaw is Shown {
 }
 
 // A manifest or a drawing, as it was last read.
-pub data Reading { references: List<Reference> = [], flaw: Flaw? = none, modified: Moment }
+pub data Reading {
+  references: List<Reference> = [],
+  flaw: Flaw? = none,
+  modified: Moment,
+  // When the drawing was last seen to arrive in glyphs/, or to be saved there.
+  arrived: MonotonicTime? = none,
+  inode: Int = 0,
+}
+
+// One draft age ago, by each of the clocks.
+pub data DraftCutoff { date: Moment, time: MonotonicTime }
 
 pub fn Reading.targets(self) -> List<Text> { @references.map(reference => copy reference.name) }
 
@@ -80,13 +90,18 @@ pub fn Glyph.is_linked(self) -> Bool {
 }
 
 // A draft is work in progress, which its designer may not have added to a font yet.
-pub fn Glyph.is_draft(self, drafts_since: Moment) -> Bool {
+pub fn Glyph.is_draft(self, drafts_since: DraftCutoff) -> Bool {
   claim if @live is some(drawing) {
-    result == (drawing.modified > drafts_since or drawing.flaw is some(:open_for_writing))
+    result
+      == (drawing.modified > drafts_since.date
+        or (drawing.arrived is some(time) and time > drafts_since.time)
+        or drawing.flaw is some(:open_for_writing))
   }
 
   drawing = @current() else return false
-  drawing.modified > drafts_since or drawing.flaw is some(:open_for_writing)
+  drawing.modified > drafts_since.date
+    or (drawing.arrived is some(time) and time > drafts_since.time)
+    or drawing.flaw is some(:open_for_writing)
 }
 
 pub fn Glyph.set_quarantined(edit self, since: Moment, take drawing: Reading?) {

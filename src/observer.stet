@@ -5,9 +5,10 @@ import io
 import system
 import tasks
 import unix
+import ./arrivals { Arrivals }
 import ./catalog { Catalog }
 import ./gaps { Gaps }
-import ./glyphs { Flaw, Glyph, Quarantined, Reading }
+import ./glyphs { DraftCutoff, Flaw, Glyph, Quarantined, Reading }
 import ./places { Place, fonts_folder, glyphs_folder, own_folder, quarantine_folder }
 import ./store { Store }
 
@@ -32,6 +33,7 @@ pub type Observer {
   marker: u32,
   changed: Set<Place> = Set(),
   gaps: Gaps = Gaps.new(),
+  arrivals: Arrivals = Arrivals.new(),
   // By path, when each manifest with a hard link had last changed, as of the last retry.
   linked_fonts: Map<Text, system.FileTime> = Map(),
   must_list_fonts: Bool = false,
@@ -40,7 +42,7 @@ pub type Observer {
 }
 
 // The watch begins before the first listing, so that no change can fall between the two.
-pub fn Observer.start(store: Store, drafts_since: Moment) -> Observer {
+pub fn Observer.start(store: Store, drafts_since: DraftCutoff) -> Observer {
   marker = find_marker(store)
   watch = file_watch.watch_tree_filtered(store.path, [], is_unwatched)
   Observer { catalog: Catalog.new(drafts_since), watch, marker }
@@ -83,12 +85,26 @@ fn Observer.note(edit self, change: unix.Change) {
   if change.kind is :events_lost or watched_folders.has(path) {
     if not @may_have_missed_changes { Log.line("changes may have been missed, so rescanning") }
     (@may_have_missed_changes, @must_list_store) = (true, true)
+    @arrivals.forget_rescues()
   } else if places.place_of(path) is some(place) {
     // One event stands for all that's in a folder.
     if place is :font(_) and change.is_folder { @must_list_fonts = true }
-    if @gaps.note(place, change, Clock.monotonic()) is some(closed) { @changed.add(closed) }
+    now = Clock.monotonic()
+    @arrivals.note(place, change, now)
+    if @gaps.note(place, change, now) is some(origin) {
+      @arrivals.follow(origin, place)
+      @changed.add(origin)
+    }
+
     @changed.add(place)
   }
+}
+
+// Keeps the rescue that has just been made from counting as an arrival.
+pub fn Observer.note_rescue(edit self, name: Str) {
+  glyph = @catalog.glyphs.get(name) else panic("a rescued glyph is in the catalog")
+  held = glyph.newest_quarantined() else panic("a rescued glyph was in quarantine")
+  @arrivals.note_rescue(name, held.since, held.drawing.inode)
 }
 
 // Reads what has changed. Returns true if the catalog is then the whole store as it was at one
@@ -170,8 +186,9 @@ fn find_marker(store: Store) -> u32 {
 }
 
 // Begins a sweep's fresh check, which trusts nothing that was read before.
-pub fn Observer.start_afresh(edit self, drafts_since: Moment) {
+pub fn Observer.start_afresh(edit self, drafts_since: DraftCutoff) {
   @catalog.mark_afresh(drafts_since)
+  @arrivals.forget_until(drafts_since.time)
   @must_list_store = true
 }
 
@@ -242,9 +259,11 @@ fn Observer.read(edit self, store: Store, place: Place) {
   // The catalog then has what was read, or a flaw if the file has only just gone.
   claim last Store.read(_, asked) returned found
     and asked == place
-    and @has_recorded(place, @gaps.fill(place, found))
+    and @has_recorded(place, @arrivals.stamp(place, @gaps.fill(place, found)))
 
-  reading = @gaps.fill(place, store.read(place))
+  on_disk = store.read(place)
+  @arrivals.confirm_rescue(place, on_disk, Clock.monotonic())
+  reading = @arrivals.stamp(place, @gaps.fill(place, on_disk))
   match place {
     :font(path) => @catalog.set_font(path, reading)
     :live(name) => @catalog.set_glyph(name, Glyph { ..@glyph(name), live: reading })

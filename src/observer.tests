@@ -16,8 +16,12 @@ with Fs, Disk, Disks, FileInfo, FileControl = sample_disk(),
   Watch = FakeWatch.new(),
   Log = FakeLog.new()
 
+fn no_drafts() -> DraftCutoff {
+  DraftCutoff { date: Clock.now() + 1h, time: Clock.monotonic() + 1h }
+}
+
 fn scanned(store: Store) -> Observer {
-  var observer = Observer.start(store, Clock.now() + 1h)
+  var observer = Observer.start(store, no_drafts())
   expect not observer.catch_up(store)
   observer.continue_rescan(store)
   expect observer.catch_up(store)
@@ -96,7 +100,7 @@ test "a rescan that takes several steps forgets files that are gone" {
   Fs.files["store/quarantine/b.glyph.7"] = []
   for number in 0..files_per_step { Fs.files["store/glyphs/n{number}.glyph"] = [] }
   store = Store.open("store")
-  var observer = Observer.start(store, Clock.now() + 1h)
+  var observer = Observer.start(store, no_drafts())
   observer.continue_rescan(store)
   expect observer.is_rescanning() and not observer.catch_up(store)
   observer.continue_rescan(store)
@@ -104,7 +108,7 @@ test "a rescan that takes several steps forgets files that are gone" {
 
   _ = Fs.files.swap_remove("store/glyphs/b.glyph")
   _ = Fs.files.swap_remove("store/quarantine/b.glyph.7")
-  observer.start_afresh(Clock.now())
+  observer.start_afresh(no_drafts())
   while observer.is_rescanning() { observer.continue_rescan(store) }
   expect not observer.catalog.glyphs.has("b")
 }

@@ -1,9 +1,13 @@
 // Small catalogs for tests. Times are in seconds since 1970.
 import ./catalog { Catalog }
 import ./formats { Reference, Relation }
-import ./glyphs { Glyph, Quarantined, Reading }
+import ./glyphs { DraftCutoff, Glyph, Quarantined, Reading }
 
 pub fn at(seconds: u16) -> Moment { Moment.from_seconds(seconds) }
+
+pub fn cutoff(seconds: u16) -> DraftCutoff {
+  DraftCutoff { date: at(seconds), time: MonotonicTime.distant_past() }
+}
 
 pub fn reading(relation: Relation, names: Str, modified: u16 = 0) -> Reading {
   references = names.words().map(name => Reference { relation, name })
@@ -21,7 +25,7 @@ pub fn quarantined(components: Str, since: u16) -> Glyph {
 
 // It has one font, and a drawing is a draft if it was modified after 100.
 pub fn catalog_of(font: Str, all: [(Str, Glyph)]) -> Catalog {
-  var sample = Catalog.new(at(100))
+  var sample = Catalog.new(cutoff(100))
   sample.set_font("sans.font", reading(:glyph, font))
   for (name, glyph) in all { sample.set_glyph(name, glyph) }
   sample

@@ -2,7 +2,6 @@
 import file_details
 import io
 import system { FileTime }
-import unix
 import ./formats { Format }
 import ./glyphs { Flaw, Reading }
 import ./moves { Move }
@@ -75,44 +74,45 @@ pub fn Store.read(self, place: Place) -> Reading? {
   }
 
   path = place.path()
-  stat = try (file_details.metadata_in(@top, path) catch e { return unreadable(e, Moment.epoch()) })
-  modified = stat.modified.moment()
+  stat = try (file_details.metadata_in(@top, path) catch e {
+    return unreadable(e, Reading { modified: Moment.epoch() })
+  })
+
+  blank = Reading { modified: stat.modified.moment(), inode: stat.inode }
   is_font = place is :font(_)
   if is_font and stat.kind is :folder {
-    _ = @top.list(path) catch e { return unreadable(e, modified) }
+    _ = @top.list(path) catch e { return unreadable(e, blank) }
     return none
   }
 
   if is_font and stat.kind is not :link and not places.is_manifest(path) { return none }
-  if stat.kind is not :file { return Reading { flaw: :not_a_file, modified } }
-  @read_file(path, if is_font { :manifest } else { :drawing }, stat) catch e {
-    unreadable(e, modified)
+  if stat.kind is not :file { return Reading { ..blank, flaw: :not_a_file } }
+  @read_file(path, if is_font { :manifest } else { :drawing }, blank, stat.links > 1) catch e {
+    unreadable(e, blank)
   }
 }
 
 spec fn is_absent(error: io.Error) -> Bool { error.reason is :missing | :not_folder }
 spec fn is_flawed(reading: Reading?) -> Bool { reading is some(found) and found.flaw is not none }
 
-fn Store.read_file(self, path: Str, format: Format, stat: unix.Metadata) -> Reading {
-  modified = stat.modified.moment()
-
+fn Store.read_file(self, path: Str, format: Format, blank: Reading, is_linked: Bool) -> Reading {
   // A file that's being overwritten in place can have its new beginning and its old `end`.
   if @top.is_open_for_writing(path) is some(true) {
-    return Reading { flaw: :open_for_writing, modified }
+    return Reading { ..blank, flaw: :open_for_writing }
   }
 
   contents = @top.read(path, max_file_bytes)
   references = formats.parse(format, contents) catch e {
-    return Reading { flaw: :syntax(e), modified }
+    return Reading { ..blank, flaw: :syntax(e) }
   }
 
   // A linked file's references are kept, so that those glyphs are still rescued.
-  Reading { references, modified, flaw: if stat.links > 1 { :hard_linked } else { none } }
+  Reading { ..blank, references, flaw: if is_linked { :hard_linked } else { none } }
 }
 
-fn unreadable(error: io.Error, modified: Moment) -> Reading? {
+fn unreadable(error: io.Error, blank: Reading) -> Reading? {
   if error.reason is :missing | :not_folder { return none }
-  Reading { flaw: Flaw.unreadable(error.reason), modified }
+  Reading { ..blank, flaw: Flaw.unreadable(error.reason) }
 }
 
 // Returns when a file or its count of names last changed, which no program can set back. It's none

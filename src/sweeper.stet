@@ -3,6 +3,7 @@ import tasks
 import ./answers { Question }
 import ./catalog { Catalog }
 import ./gaps
+import ./glyphs { DraftCutoff }
 import ./grace_clock { GraceClock }
 import ./journal
 import ./moves { Move }
@@ -10,6 +11,10 @@ import ./observer { Observer }
 import ./store { Store }
 
 pub data Policy { interval: Duration, grace: Duration, draft_age: Duration }
+
+fn Policy.drafts_since(self) -> DraftCutoff {
+  DraftCutoff { date: Clock.now() - @draft_age, time: Clock.monotonic() - @draft_age }
+}
 
 // Moves are made in batches, which share their syncs.
 const moves_per_batch = 200
@@ -53,7 +58,7 @@ pub fn Sweeper.start(path: Path, policy: Policy, clock: GraceClock) -> Sweeper {
   store.make_own_folders()
   store.unhide_all()
   journal.recover(store)
-  observer = Observer.start(store, Clock.now() - policy.draft_age)
+  observer = Observer.start(store, policy.drafts_since())
   now = Clock.monotonic()
   Sweeper {
     store,
@@ -105,7 +110,7 @@ pub fn Sweeper.answer(self, question: Question) -> List<Text> {
   terms = answers.Terms {
     now: @clock.earliest(),
     grace: @policy.grace,
-    drafts_since: Clock.now() - @policy.draft_age,
+    drafts_since: @policy.drafts_since(),
   }
 
   lines = answers.answer(@observer.catalog, question, terms)
@@ -151,7 +156,7 @@ fn Sweeper.follow_schedule(edit self, now: MonotonicTime) {
     }
   } else if now >= @next_sweep {
     // This also replaces a sweep that's been suspended for so long that its check isn't fresh.
-    @observer.start_afresh(Clock.now() - @policy.draft_age)
+    @observer.start_afresh(@policy.drafts_since())
     @phase = :checking(now + min_check_time)
   }
 }
@@ -178,6 +183,7 @@ fn Sweeper.rescue_batch(edit self) {
       continue
     }
 
+    @observer.note_rescue(move.name)
     Log.line("rescued {move.name}")
     made.push(move)
   }
