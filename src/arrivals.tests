@@ -1,11 +1,12 @@
 // Drawings that come into glyphs/ with an old date.
 import file_details
 import io
+import system
 import ./scenes {
   as_designer, date_a_year_ago, live_names, quarantined_files, quarantined_names, save_font,
   save_old, save_quarantined, start_brisk_daemon, with_small_store,
 }
-import server/scenarios { run_command, wait }
+import server/scenarios { move_clock, run_command, wait }
 
 with scenarios
 
@@ -88,5 +89,97 @@ test "the date decides for a drawing that's brought in while the daemon is stopp
     _ = start_brisk_daemon()
     wait(3.5s)
     expect quarantined_names() == "aring"
+  })
+}
+
+test "and once the daemon has started over" {
+  with_small_store(() => {
+    _ = start_brisk_daemon()
+    wait(1s)
+    bring_aring(:moved)
+    as_designer(() => io.rename("store/fonts", "store/moved"))
+    wait(1s)
+    as_designer(() => io.rename("store/moved", "store/fonts"))
+    wait(8s)
+    expect quarantined_names() == "aring"
+  })
+}
+
+test "setting the clock doesn't change how long an arrival is a draft" {
+  with_small_store(() => {
+    _ = start_brisk_daemon()
+    wait(1s)
+    bring_aring(:moved)
+    wait(1s)
+    move_clock(each(48h, -48h))
+    wait(18.9s)
+    expect live_names() == "aring z"
+    wait(5s)
+    expect quarantined_names() == "aring"
+  })
+}
+
+test "a date that's later than the arrival still counts" {
+  with_small_store(() => {
+    _ = start_brisk_daemon()
+    wait(1s)
+    bring_aring(:moved)
+    as_designer(() => {
+      date = system.FileTime.of(Clock.now() + 30s)
+      file_details.set_times("store/glyphs/aring.glyph", date, date)
+    })
+
+    wait(49s)
+    expect live_names() == "aring z"
+    wait(6s)
+    expect quarantined_names() == "aring"
+  })
+}
+
+test "a drawing that's taken out of quarantine by hand is a draft, even after an earlier rescue" {
+  with_small_store(() => {
+    save_quarantined("q", "end\n", ago: 1m)
+    save_font("b", "glyph q\nend\n")
+    _ = start_brisk_daemon()
+    wait(1s)
+    save_font("b", "end\n")
+    wait(3s)
+    file = quarantined_files()[0]
+    as_designer(() => io.rename("store/quarantine/{file}", "store/glyphs/q.glyph"))
+    wait(19s)
+    expect live_names() == "q z"
+  })
+}
+
+test "a draft that's removed doesn't make one of an older drawing of its name" {
+  with_small_store(() => {
+    save_quarantined("aring", "end\n", ago: 1m)
+    _ = start_brisk_daemon()
+    wait(500ms)
+    bring_aring(:moved)
+    wait(1s)
+    as_designer(() => io.remove("store/glyphs/aring.glyph"))
+    wait(10s)
+    expect live_names() == "z" and quarantined_names() == "aring"
+  })
+}
+
+test "opening a drawing makes no lasting draft, and nor does touching its folder" {
+  with_small_store(() => {
+    save_old("store/glyphs/u.glyph", "end\n")
+    _ = start_brisk_daemon()
+    wait(1s)
+    step = each(0..3)
+    as_designer(() => match step {
+      0 => io.open_to_write("store/glyphs/u.glyph").close()
+      1 => file_details.chmod("store/glyphs", 0o775)
+      else => {
+        io.rename("store/glyphs", "store/aside", durable: false)
+        io.rename("store/aside", "store/glyphs", durable: false)
+      }
+    })
+
+    wait(12s)
+    expect quarantined_names() == "u"
   })
 }

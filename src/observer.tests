@@ -183,3 +183,63 @@ test "a manifest is watched however deep its folder is" {
   io.save("store/fonts/_client/2027/final/serif.font", "glyph b\nend\n")
   expect observer.catch_up(store) and observer.catalog.wanted.has("b")
 }
+
+// It has a rescan, in which only an arrival since `start` can make a draft.
+fn Observer.is_draft(edit self, store: Store, name: Str, start: MonotonicTime) -> Bool {
+  _ = @catch_up(store)
+  @start_afresh(DraftCutoff { ..no_drafts(), time: start - 1ms })
+  @continue_rescan(store)
+  expect @catch_up(store)
+  @catalog.wanted.has(name)
+}
+
+test "lost events don't undo an arrival that was seen" {
+  store = Store.open("store")
+  var observer = scanned(store)
+  start = Clock.monotonic()
+  io.save("store/glyphs/seen.glyph", "end\n")
+  expect observer.catch_up(store)
+  Fs.files["store/glyphs/unseen.glyph"] = copy "end\n".bytes
+  Watch.emit(-1, :events_lost, false, 0, [])
+  expect observer.is_draft(store, "seen", start) and not observer.is_draft(store, "unseen", start)
+}
+
+test "an arrival isn't taken for a rescue whose event was lost" {
+  Fs.files["store/quarantine/q.glyph.7"] = copy "end\n".bytes
+  store = Store.open("store")
+  var observer = scanned(store)
+  start = Clock.monotonic()
+  observer.note_rescue("q")
+  Watch.emit(-1, :events_lost, false, 0, [])
+  expect not observer.is_draft(store, "q", start)
+  io.rename("store/quarantine/q.glyph.7", "store/glyphs/q.glyph")
+  expect observer.is_draft(store, "q", start)
+}
+
+// Reports two changes in a row as one if only their moves differ, as Linux does.
+type Merging {}
+
+Merging is Watch {
+  forward open, add, add_tree, remove, close
+
+  fn read(self, watcher: unix.Watcher) -> Watch.read {
+    answer = Watch.read(watcher)
+    :ok(changes) = answer else return answer
+    var merged = copy changes
+    merged.dedup_by(change => unix.Change { ..change, move_id: 0 })
+    :ok(merged)
+  }
+}
+
+test "a drawing that's moved over one that has just been rescued is a draft" {
+  Fs.files["store/quarantine/q.glyph.7"] = copy "end\n".bytes
+  Fs.files["laptop.glyph"] = copy "width 2\nend\n".bytes
+  store = Store.open("store")
+  var observer = scanned(store)
+  start = Clock.monotonic()
+  io.rename("store/quarantine/q.glyph.7", "store/glyphs/q.glyph")
+  observer.note_rescue("q")
+  is_replaced = each(false, true)
+  if is_replaced { io.rename("laptop.glyph", "store/glyphs/q.glyph") }
+  with Watch = Merging {} { expect observer.is_draft(store, "q", start) == is_replaced }
+}

@@ -13,9 +13,9 @@ wait_for() {
   done
 }
 
-# start_daemon GRACE [INTERVAL]
+# start_daemon GRACE [INTERVAL [DRAFT_AGE]]
 start_daemon() {
-  "$PROGRAM" serve store --interval "${2:-200ms}" --grace "$1" --draft-age 0s 2>> log &
+  "$PROGRAM" serve store --interval "${2:-200ms}" --grace "$1" --draft-age "${3:-0s}" 2>> log &
   daemon=$!
   trap 'kill -KILL $daemon 2> /dev/null || true' EXIT
 }
