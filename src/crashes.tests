@@ -7,10 +7,11 @@ import ./moves { Action, Move }
 import ./store { Store }
 import ./scenes {
   as_designer, drawing_of, everything, live_names, quarantined_files, quarantined_names,
-  sample_files, save_font, start_daemon, unused, used, with_store,
+  sample_files, save_font, save_old, start_brisk_daemon, start_daemon, unused, used,
+  with_small_store, with_store,
 }
 import server/scenarios {
-  HostProcess, kill, main_host, power_loss, read_file, set_disk_fault, wait, write_file,
+  HostProcess, kill, main_host, move_clock, power_loss, read_file, set_disk_fault, wait, write_file,
 }
 
 with scenarios
@@ -127,6 +128,31 @@ test "the next run tells a drawing that was being moved from the others of its n
 
     restart(quick)
     expect history().ends_with(" recovered the interrupted {action} of {name}: {expected}\n")
+  })
+}
+
+test "the next run finds a drawing in quarantine, however the date was set around its batch" {
+  with_small_store(() => {
+    save_old("store/glyphs/u.glyph", "end\n")
+    _ = start_brisk_daemon()
+    wait(2.5s)
+    (before_batch, before_move) =
+      each((1h, -1h), (-1h, 1h), (1h, 0s), (-1h, 0s), (0s, 1h), (0s, -1h))
+    move_clock(before_batch)
+
+    // On a slow disk, there's time to act between any two steps.
+    set_disk_fault(:slow(100ms))
+    while read_file("store/.sweeper/pending") is none { wait(10ms) }
+    expect drawing_of("u") is not none
+    move_clock(before_move)
+    while drawing_of("u") is not none { wait(10ms) }
+    kill()
+    set_disk_fault(:ok)
+    expect history() == ""
+
+    restart(quick)
+    path = "quarantine/{quarantined_files()[0]}"
+    expect history().ends_with(" recovered the interrupted quarantine of u: it's at {path}\n")
   })
 }
 
