@@ -50,7 +50,7 @@
   fonts/ has a symbolic link or a folder that can't be read.
 - Rescues go on during those suspensions, but wait for the rescan at the start or after lost events.
   A flawed manifest's own glyphs come back once it's whole, and one with a hard link is checked
-  for changes every second. A rescue that fails is retried every 10 s.
+  for changes twice a second. A rescue that fails is retried every 10 s.
 - An answer gives at most 20 reasons for a suspension, in sorted order, and then
   `suspended: and N more`.
 - Hidden names in fonts/ are ignored, and so are files there that don't end in .font, in any case.

@@ -95,11 +95,11 @@ test "a linked manifest is followed between sweeps, however long it has been lef
       date_a_year_ago("mine.font")
     })
 
-    wait(1.1s)
+    wait(600ms)
     expect live_names() == "q z" and status().starts_with("suspended: fonts/a.font has another")
     wait(each(0s, 1m))
     as_designer(() => io.remove("mine.font"))
-    wait(1.1s)
+    wait(600ms)
     expect not status().contains("suspended")
   })
 }

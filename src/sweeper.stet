@@ -24,7 +24,7 @@ const moves_per_batch = 200
 const min_check_time = gaps.max_gap
 
 const rest_between_rounds = 2ms
-const flaw_retry_time = 1s
+const flaw_retry_time = 500ms  // A rescue that waits for a retry still comes within a second.
 const rescue_retry_time = 10s
 
 type Phase =
