@@ -1,16 +1,7 @@
 # Notes
 
 ## Open questions
-- **Should an unused drawing that can't be read hold back deletions?** It doesn't, so its components
-  can be deleted while it stays. The same goes for a symbolic link, and for a drawing with a mistake
-  in it. Otherwise one stray file would stop every deletion.
-- **When is a save too late?** Designers take no lock, so a font can name a glyph at the instant
-  that it's deleted. We hide the drawing, look again, and put it back if it's wanted. A font that's
-  saved after that look has a missing glyph. Only a lock that every editor took could rule that out.
-- **What becomes of a quarantined drawing whose name was reused?** The font may have meant either
-  one, so the older one stays in quarantine for as long as the name is wanted, with its components.
-- **How much has to be rescanned to settle a doubt?** After lost events, the whole store. After a
-  half-written file, just that file, since otherwise busy designers would stop every sweep.
+None.
 
 ## Rules that must always hold
 1. Nothing that a font uses is deleted, whether it's used directly, or through any chain of
@@ -30,6 +21,8 @@
 - A manifest is flawed if it has no `end`, has a line that isn't in the format, is open for writing,
   can't be read, isn't a regular file or has a hard link. Any of those suspends sweeping, and
   `status` names the file.
+- After lost events, the whole store is rescanned before the doubt is settled. After a half-written
+  file, just that file is.
 - A manifest, a folder of them or a drawing that's moved away or removed counts as flawed for a
   second, in case an editor is saving it. So an older drawing isn't rescued in its place until then.
   That needs the watch to have reported it, so not at the start or among lost events.
@@ -58,12 +51,19 @@
   swept.
 - A reference to a glyph that has no drawing isn't an error. `why` reports it.
 - If a name has several drawings in quarantine, a rescue brings the last one to arrive.
+- If a quarantined drawing's name was reused, the older drawing stays in quarantine, with its
+  components, for as long as the name is wanted.
 - A rescue may also bring what an older drawing of a wanted name refers to, or what a font has
   dropped since the last sweep began. The next sweep quarantines that again.
 - An unused drawing's components and alternates stay in quarantine until it can be deleted too, and
   go after it. That goes for each drawing of a name, and for one whose deletion fails, but not for
-  one that's flawed, or that arrives after the sweep was planned. Where glyphs lead to each other,
-  an alternate may go first, but a component only if they do so by components alone.
+  one whose references can't be read, or that turns up after the sweep was planned and isn't a
+  draft. Where glyphs lead to each other, an alternate may go first, but a component only if they do
+  so by components alone.
+- An unused drawing that has a mistake, can't be read or is a symbolic link holds back no deletion,
+  so its components can be deleted while it stays.
+- To delete a drawing, it hides it, looks again, and puts it back if it's wanted. A font that's saved
+  after that look has a missing glyph.
 - Each sweep first reads every file again, and watches for at least a second.
 - Setting the clock while the daemon runs can lengthen a grace period, but never shortens one. It
   trusts the date that it starts with.

@@ -26,7 +26,7 @@ Build it with `stet build`, which writes tmp/main. Then try it:
 |-|-|-|
 | `--interval` | 1h | The pause before each sweep, including the first. Rescues don't wait for one |
 | `--grace` | 168h | How long a drawing stays in quarantine |
-| `--draft-age` | 24h | How long a newly saved drawing, and all that it uses, is kept with no font |
+| `--draft-age` | 24h | How long a drawing that has just been saved or brought in, and all that it uses, is kept with no font |
 
 `simulate` takes `--designers`, `--duration` and `--seed`. It leaves fonts and glyphs named sim1,
 sim2 and so on, so give it a scratch store. It exits with 1 if a drawing in use was lost. Every
@@ -42,26 +42,44 @@ command exits with 1 on a failure, and 2 for a wrong command line.
 | .sweeper/history | A line for each move and deletion, and for each one that a crash interrupted |
 | .sweeper/socket | Send `status`, `preview` or `why NAME` as a line, and read lines up to `end` |
 
-It has to be on one local file system, since Linux doesn't report other machines' writes. Nor does it
-report a save through a hard link from elsewhere (see NOTES.md). If the store's path is over 80
-bytes, give it from /, or it may be too long for the socket.
+It has to be on one local file system, since Linux doesn't report other machines' writes. If the
+store's path is over 80 bytes, give it from /, or it may be too long for the socket.
+
+Nor does Linux report a save through a hard link from elsewhere. So sweeping is suspended while a
+manifest or a drawing in use has a hard link, as they all do after `cp -al`. `status` names the first
+20. Rescues go on, and sweeping resumes once the other names are removed. A power failure in the
+middle of a move can leave such a name in quarantine/, and the history says so.
 
 A manifest has the lines `name TITLE` and `glyph NAME`. A drawing has `width N`, `contour X,Y …`,
 `component NAME`, `component NAME X,Y` and `alternate NAME`. Both finish with `end`, and `#` begins
 a comment. A glyph's name is 1 to 200 ASCII letters, digits, `_`, `.` or `-`, and a file is at most
 64 MiB.
 
+## Limits
+- A hard link that's made after a sweep has read the file may go unseen by that sweep. If you then
+  add a component under the other name, that sweep can still delete it.
+- A drawing that you bring in is a draft, whatever its date, only if the daemon saw it arrive. If the
+  daemon was stopped or events were lost, or it has since been restarted or started over after a
+  failure, the file's date decides. So it does if you replace the whole glyphs/ folder.
+- An unused drawing that has a mistake, can't be read or is a symbolic link doesn't keep its
+  components.
+- A font that's saved after a deletion's confirming look is too late, and that drawing is gone.
+- The daemon trusts the date that it starts with, so a wrong one can shorten a grace period.
+
 ## What's proved
 Most of these are about the daemon's catalog, which is the store as it last read it. That unused
 drawings do get swept is only tested.
 
-**What a font uses is kept.**
-- A glyph that a font reaches, by any chain of components and alternates, is never judged unused.
-- No glyph is judged unused while a manifest is flawed, or while a glyph that a font reaches is
-  flawed or still in quarantine.
+**What a font or a draft uses is kept.**
+- A glyph that a font or a draft reaches, by any chain of components and alternates, is never judged
+  unused, and nor is a draft.
+- A live drawing is a draft if its date, or the arrival that's recorded for it, is after the sweep's
+  cutoff. Recording arrivals, and working out that cutoff from the draft age, are only tested.
+- No glyph is judged unused while a manifest is flawed, or while a draft or a glyph that's reached is
+  flawed, is known to have a hard link or is still in quarantine.
 - Updating one font or glyph in the catalog drops no other. If reading a file fails for any reason
   but its absence, or Linux says that it's open for writing, it counts as flawed. So does a manifest
-  that has a hard link when it's read.
+  or a drawing that has a hard link when it's read.
 
 **Each check is fresh.**
 - A drawing is quarantined or deleted only if the catalog from the latest look at the disk judged
@@ -90,16 +108,19 @@ only tested.
 
 ## What's only tested
 That the catalog matches the disk is only tested: parsing, which paths count and are watched, and
-that each sweep's rescan reads every file. So are drafts, waiting for a file that an editor has moved
+that each sweep's rescan reads every file. So are waiting for a file that an editor has moved
 aside, that an unused drawing's components outlast it, the history, recovery, the options and the
 answers on the socket.
 - The running daemon is compared with a plain model of NOTES.md, on drawn stores with chains,
-  cycles, drafts, torn files and several drawings of one name, through edits, sweeps and restarts.
+  cycles, drafts, old dates, hard links, torn files and several drawings of one name, through edits,
+  sweeps and restarts.
 - On a simulated machine, a designer saves before each of the daemon's file operations in turn, also
   with a failure, a full disk, a signal or a crash just after. And the daemon is killed, loses power
-  or meets a failing disk in each kind of move.
+  or meets a failing disk in each kind of move, and is killed in a move while the date is being set.
 - The scripts in test/ run the real program against simulated designers, overflow the kernel's watch
-  queue, give it a manifest of 64 MiB and one with a hard link, and kill it in the middle of moving
-  20,000 drawings.
+  queue, give it a manifest of 64 MiB, save through hard links, bring in old drawings while it
+  deletes 10,000, snapshot a store of 100,000, and kill it in the middle of moving 20,000.
 
 By hand, a store of 300,000 drawings took 13 s to read and 220 MB of memory, and a rescue took 6 ms.
+With a snapshot of 100,000, of which 60,000 were in use, the daemon used under 3% of a processor
+between sweeps. Its slowest answer took 0.6 s and its slowest rescue 0.8 s, both during a sweep.

@@ -94,7 +94,8 @@ fn whereabouts(store: Store, move: Move, quarantine: [Place]) -> Text {
   if quarantine.first_where(place => is_quarantined_by(move, place)) is some(place) {
     path = place.path()
 
-    // A power failure can keep half of a rename. The spare name expires like any other.
+    // A power failure can keep half of a rename. The spare name expires like any other, unless the
+    // drawing is in use. Then it's a hard link, which suspends sweeping.
     is_both = live is some(one) and store.top.stat(path) is some(other) and one.is_same_file(other)
     return if is_both { "it's at both {live_path(move)} and {path}" } else { "it's at {path}" }
   }
