@@ -23,7 +23,10 @@ cp -al store snapshot
 
 start_daemon 1h 1h
 wait_for status_has 'suspended: and 60080 more'
+
+# The first retry reads each font once more, and the answer comes after that.
 sleep 3
+status_has suspended
 
 # expect_work_under MS COMMAND...: this goes by the daemon's own processor time, since other tests
 # keep the machine busy.
