@@ -16,6 +16,11 @@ None.
 7. Nothing is quarantined or deleted while a drawing in use is known to have a hard link.
 8. A drawing that the daemon saw me bring in is kept, with all that it uses, for the whole draft age,
    whatever its date, unless the daemon has since stopped or started over.
+9. A sweep that finds more than `--hold-over` drawings waiting deletes only drawings that were on a
+   list that I approved.
+10. Once `keep` has answered `keeping`, neither that glyph nor anything it uses is deleted until I
+    release it or remove the record.
+11. A change that has been answered survives a crash or a power failure.
 
 ## Other rules
 - A manifest is flawed if it has no `end`, has a line that isn't in the format, is open for writing,
@@ -70,6 +75,24 @@ None.
 - On a full disk it still moves and deletes, and the history's lines go to standard error. Each move
   is also named there just before it's made, and after a crash that's the only account of it.
 - After any other failure it suspends, and starts over 5 s later. It exits if the store is moved.
-- It runs at niceness 19, and only one runs on a store. The socket is for its user and group, and
-  no question changes anything. If the socket is removed, it's gone until the daemon is restarted.
+- It runs at niceness 19, and only one runs on a store. The socket is for its user and group, any
+  of whom may approve, keep and release. If it's removed, it's gone until the daemon is restarted.
 - The history is never trimmed. It can be moved or removed at any time.
+- A sweep counts the waiting drawings as `review` would at the moment that it plans. What's approved
+  after that waits for the next sweep.
+- While sweeping is suspended, no answer mentions the hold, so `why` gives a drawing's fate as if
+  there were none.
+- A refusal is printed on standard output, like any other answer. An empty list has no ID, so it
+  can't be approved.
+- Either record's flaw refuses every change, even a `keep` of a listed name. `kept` is refused only
+  if the flaw is the keep list's, whose glyphs then come back once it's whole.
+- A record that's moved away or removed counts as flawed for a second, like a manifest. A hard link
+  to one is no flaw. Removing the approvals takes them back, even from a sweep that's holding.
+- `keep` takes a name to have a drawing if `why` does, so keeping a flawed one suspends sweeping.
+  Keeping a name that's already listed adds no line to the history.
+- An approval ends when the daemon finds its drawing gone from quarantine, whoever moved it. One
+  that's put back by hand under the same path, before the daemon could record that, is still approved.
+- A change that's saved stands even if the history can't be written, and its line then goes to
+  standard error. One that a crash left unanswered may have been made, and if so it has its line.
+- If the disk fails during a change, and again as that's undone, the refusal says that the change may
+  stand.
