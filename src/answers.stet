@@ -2,6 +2,7 @@
 import ./catalog { Catalog }
 import ./formats { Relation }
 import ./glyphs { DraftCutoff, Glyph }
+import ./holds
 import ./moves
 import ./places { Place }
 
@@ -27,21 +28,28 @@ pub fn parse_question(line: Str) -> Question? {
 }
 
 // The terms of a sweep that began now.
-pub data Terms { now: Moment, grace: Duration, drafts_since: DraftCutoff }
+pub data Terms { now: Moment, grace: Duration, drafts_since: DraftCutoff, hold_over: holds.Limit? }
 
 pub fn answer(catalog: Catalog, question: Question, terms: Terms) -> List<Text> {
   match question {
-    :status => doubts(catalog) + totals(catalog)
-    :preview => preview(marked_afresh(catalog, terms), terms)
-    :why(name) => why(marked_afresh(catalog, terms), name, terms)
+    :status => warnings(catalog, terms) + totals(catalog)
+    :preview => preview(catalog.marked_afresh(terms.drafts_since), terms)
+    :why(name) => why(catalog.marked_afresh(terms.drafts_since), name, terms)
   }
 }
 
-// It's a copy, since a sweep that's under way relies on no mark being taken off.
-fn marked_afresh(catalog: Catalog, terms: Terms) -> Catalog {
-  var fresh = copy catalog
-  fresh.mark_afresh(terms.drafts_since)
-  fresh
+fn warnings(catalog: Catalog, terms: Terms) -> List<Text> {
+  if terms.hold_over is none or not catalog.is_settled() { return doubts(catalog) }
+  hold_lines(count_held(catalog.marked_afresh(terms.drafts_since), terms))
+}
+
+// During a suspension, it isn't known which drawings are waiting.
+fn count_held(catalog: Catalog, terms: Terms) -> Int {
+  if catalog.is_settled() { holds.count_held(catalog, terms.hold_over) } else { 0 }
+}
+
+fn hold_lines(count: Int) -> List<Text> {
+  if count > 0 { ["{holds.notice(count)}"] } else { [] }
 }
 
 fn doubts(catalog: Catalog) -> List<Text> {
@@ -77,9 +85,11 @@ fn totals(catalog: Catalog) -> List<Text> {
 
 fn preview(catalog: Catalog, terms: Terms) -> List<Text> {
   if not catalog.is_settled() { return doubts(catalog) }
-  plan = moves.plan(catalog, terms.now, terms.grace)
+  held = count_held(catalog, terms)
+  plan = moves.plan(catalog, terms.now, terms.grace, is_holding: held > 0)
   plan.deletions.map(move => "delete {Place.quarantined(move.name, move.since).path()}")
     + plan.unused.map(name => "quarantine {Place.live(name).path()}")
+    + hold_lines(held)
     + ["{plan.deletions.size} to delete, {plan.unused.size} to quarantine"]
 }
 
@@ -108,12 +118,14 @@ fn fate(catalog: Catalog, name: Str, glyph: Glyph, terms: Terms) -> List<Text> {
     })
   }
 
+  is_holding = count_held(catalog, terms) > 0
   is_spared = moves.used_by_survivors(catalog, terms.now, terms.grace).has(name)
   for held in glyph.quarantined {
     outlook: Text = match held.drawing.flaw {
       some(flaw) if not moves.is_sweepable(held.drawing) => "is left alone, because it {flaw}"
       _ if not moves.has_expired(held.since, terms.now, terms.grace) =>
         "can be deleted after {held.since + terms.grace}"
+      _ if is_holding => "is waiting for approval"
       _ if is_spared => "stays until the unused drawings that refer to it can go too"
       else => "the next sweep will delete it"
     }

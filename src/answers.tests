@@ -19,7 +19,12 @@ fn sample() -> Catalog {
 fn ask(catalog: Catalog, line: Str) -> Text {
   question = parse_question(line) else panic("not a question")
   expect question.line() == line
-  answer(catalog, question, Terms { now: at(200), grace: 1m, drafts_since: cutoff(100) }).join("\n")
+  answer(catalog, question, Terms {
+    now: at(200),
+    grace: 1m,
+    drafts_since: cutoff(100),
+    hold_over: none,
+  }).join("\n")
 }
 
 test "a preview lists what a sweep would do" {

@@ -149,6 +149,13 @@ pub fn Catalog.mark_afresh(edit self, drafts_since: DraftCutoff) {
   }
 }
 
+// It's a copy, since a sweep that's under way relies on no mark being taken off.
+pub fn Catalog.marked_afresh(self, drafts_since: DraftCutoff) -> Catalog {
+  var fresh = copy self
+  fresh.mark_afresh(drafts_since)
+  fresh
+}
+
 // Whether every reference that matters is known, and no rescue is outstanding. A store with no
 // fonts is likelier to be in the middle of a restore than to need emptying.
 pub fn Catalog.is_settled(self) -> Bool {

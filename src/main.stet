@@ -9,6 +9,7 @@ import ./control
 import ./daemon
 import ./designers
 import ./formats
+import ./holds
 import ./sweeper { Policy }
 
 const program = "glyph-sweeper"
@@ -28,6 +29,7 @@ data Serve {
   interval: Interval = 1h,  // the pause before each sweep
   grace: Age = 168h,        // keep a drawing in quarantine for this long
   draft_age: Age = 24h,     // keep a drawing for this long after it's saved
+  hold_over: holds.Limit?,  // hold deletions for approval if more than this many are waiting
 }
 
 data Simulate {
@@ -47,7 +49,13 @@ Serve is cli.Cli
 Simulate is cli.Cli
 
 fn serve(store: Path, options: Serve) {
-  policy = Policy { interval: options.interval, grace: options.grace, draft_age: options.draft_age }
+  policy = Policy {
+    interval: options.interval,
+    grace: options.grace,
+    draft_age: options.draft_age,
+    hold_over: options.hold_over,
+  }
+
   _ = sockets.until_signal([:int, :term, :hup], shutdown_time, () => daemon.run(store, policy))
 }
 

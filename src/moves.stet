@@ -25,12 +25,19 @@ pub fn may_quarantine(catalog: Catalog, name: Str) -> Bool {
     and is_sweepable(drawing)
 }
 
-pub fn may_delete(catalog: Catalog, move: Move, now: Moment, grace: Duration) -> Bool {
+pub fn may_delete(
+  catalog: Catalog,
+  move: Move,
+  now: Moment,
+  grace: Duration,
+  is_holding: Bool,
+) -> Bool {
   claim if result { catalog.is_surely_unused(move.name) }
   claim if result { now.micros() >= move.since.micros() + grace.micros() }
 
   catalog.is_surely_unused(move.name)
     and has_expired(move.since, now, grace)
+    and not is_holding
     and catalog.glyphs.get(move.name) is some(glyph)
     and glyph.quarantined.any(held => held.since == move.since and is_sweepable(held.drawing))
 }
@@ -68,9 +75,9 @@ pub fn rescue_of(catalog: Catalog, name: Str) -> Move? {
 // What a sweep proposes. Each move is checked again just before it's made.
 pub data Plan { deletions: List<Move>, unused: List<Text> }
 
-pub fn plan(catalog: Catalog, now: Moment, grace: Duration) -> Plan {
+pub fn plan(catalog: Catalog, now: Moment, grace: Duration, is_holding: Bool) -> Plan {
   Plan {
-    deletions: deletions(catalog, now, grace),
+    deletions: deletions(catalog, now, grace, is_holding),
     unused: catalog.glyphs.keys().filter(name => may_quarantine(catalog, name)).sorted(),
   }
 }
@@ -78,7 +85,7 @@ pub fn plan(catalog: Catalog, now: Moment, grace: Duration) -> Plan {
 // A drawing that's rescued needs its components, so they mustn't go before it does. That spares
 // those of the drawings that stay, and puts the rest after the drawings that use them, in case the
 // sweep is interrupted.
-fn deletions(catalog: Catalog, now: Moment, grace: Duration) -> List<Move> {
+fn deletions(catalog: Catalog, now: Moment, grace: Duration, is_holding: Bool) -> List<Move> {
   spared = used_by_survivors(catalog, now, grace)
   expired = catalog.glyphs.filter_map((name, glyph) => {
     is_due = glyph.quarantined.any(held => has_expired(held.since, now, grace))
@@ -90,7 +97,7 @@ fn deletions(catalog: Catalog, now: Moment, grace: Duration) -> List<Move> {
     glyph = catalog.glyphs.get(name) else panic("an expired glyph is in the catalog")
     for since in glyph.quarantined.map(held => held.since).sorted() {
       move = Move { action: :delete, name, since }
-      if may_delete(catalog, move, now, grace) { ordered.push(move) }
+      if may_delete(catalog, move, now, grace, is_holding) { ordered.push(move) }
     }
   }
 

@@ -3,7 +3,7 @@ import ./glyphs { Flaw, Glyph, Quarantined }
 import ./samples { at, catalog_of, live, quarantined, reading }
 
 fn deleted_at(sample: Catalog, now: u16) -> Text {
-  plan(sample, at(now), 50s).deletions.map(move => copy move.name).join(" ")
+  plan(sample, at(now), 50s, is_holding: false).deletions.map(move => copy move.name).join(" ")
 }
 
 test "only unused live drawings are quarantined" {
@@ -17,13 +17,14 @@ test "only unused live drawings are quarantined" {
     ("draft", live("", modified: 101)),
     ("held", quarantined("", since: 1)),
   ])
-  expect plan(sample, at(200), 50s).unused == ["b", "torn"]
+  expect plan(sample, at(200), 50s, is_holding: false).unused == ["b", "torn"]
 }
 
 test "links and files that can't be read are left alone, in either folder" {
   drawing = Reading { flaw: each(Flaw.not_a_file, Flaw.unreadable(:denied)), modified: at(0) }
   glyph = Glyph { live: drawing, quarantined: [Quarantined { since: at(1), drawing }] }
-  expect plan(catalog_of("a", [("b", glyph)]), at(1000), 50s) == Plan { deletions: [], unused: [] }
+  expect plan(catalog_of("a", [("b", glyph)]), at(1000), 50s, is_holding: false)
+    == Plan { deletions: [], unused: [] }
 }
 
 test "a drawing is deleted once its grace period is over" {
@@ -80,7 +81,7 @@ test "the last drawing to be quarantined is rescued, even if the clock was set b
 test "nothing is planned while a manifest is flawed" {
   var sample = catalog_of("a", [("b", live("")), ("c", quarantined("", since: 1))])
   sample.set_font("serif.font", Reading { flaw: :syntax(:no_end), modified: at(0) })
-  expect plan(sample, at(1000), 50s) == Plan { deletions: [], unused: [] }
+  expect plan(sample, at(1000), 50s, is_holding: false) == Plan { deletions: [], unused: [] }
 }
 
 type Name = a | b | c | d | e

@@ -2,7 +2,7 @@
 import file_details
 import io
 import system
-import server/scenarios { HostProcess, main_host, read_file, start_command, wait }
+import server/scenarios { HostProcess, main_host, read_file, run_command, start_command, wait }
 import ./main
 
 // Sans uses eacute, which is made of e and acute. Nothing uses ntilde or its parts.
@@ -50,6 +50,21 @@ pub fn start_daemon(options: Str = "--interval 10s --grace 30s --draft-age 0s") 
   start_command("serve store {options}")
 }
 
+// Returns once it has read the store, 2.5 s before its first sweep plans.
+pub fn start_holding(over: Int, grace: Duration = 1h) -> HostProcess {
+  daemon = start_daemon("--interval 2s --grace {grace} --draft-age 0s --hold-over {over}")
+  wait(500ms)
+  daemon
+}
+
+// Returns the answer to a command such as `why a`, without its last newline.
+pub fn ask(question: Str) -> Text {
+  (command, operand) = question.cut(' ')
+  reply = run_command("{command} store {operand else ""}")
+  expect reply.exit_code == 0 and reply.stderr == ""
+  reply.stdout.trim_suffix("\n")
+}
+
 // Runs `steps` as another program on the daemon's machine.
 pub fn as_designer<R: Owned>(steps: fn() -> R fails io.Error) -> R {
   main_host().run_function(() => steps() catch e { panic("a designer's step failed: {e}") })
@@ -79,6 +94,14 @@ pub fn date_a_year_ago(path: Path) {
 pub fn save_quarantined(name: Str, contents: Str, ago: Duration) {
   since = as_designer(() => Clock.now()) - ago
   save_old("store/quarantine/{name}.glyph.{since.ms()}", contents)
+}
+
+pub fn save_expired(names: Str) {
+  for name in names.words() { save_quarantined(name, "end\n", 2h) }
+}
+
+pub fn save_recent(names: Str) {
+  for name in names.words() { save_quarantined(name, "end\n", 1m) }
 }
 
 pub fn drawing_of(name: Str) -> Text? { read_file("store/glyphs/{name}.glyph") }

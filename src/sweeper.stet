@@ -5,12 +5,18 @@ import ./catalog { Catalog }
 import ./gaps
 import ./glyphs { DraftCutoff }
 import ./grace_clock { GraceClock }
+import ./holds
 import ./journal
 import ./moves { Move }
 import ./observer { Observer }
 import ./store { Store }
 
-pub data Policy { interval: Duration, grace: Duration, draft_age: Duration }
+pub data Policy {
+  interval: Duration,
+  grace: Duration,
+  draft_age: Duration,
+  hold_over: holds.Limit?,
+}
 
 fn Policy.drafts_since(self) -> DraftCutoff {
   DraftCutoff { date: Clock.now() - @draft_age, time: Clock.monotonic() - @draft_age }
@@ -44,6 +50,8 @@ pub type Sweeper {
   unused: List<Text> = [],
   // What's referred to by the drawings that this sweep planned to delete, and then kept.
   spared: Set<Text> = Set(),
+  // Whether too many drawings were waiting when this sweep planned.
+  is_holding: Bool = false,
   next_sweep: MonotonicTime,
   next_flaw_retry: MonotonicTime,
   rescue_retries: Map<Text, MonotonicTime> = Map(),
@@ -111,6 +119,7 @@ pub fn Sweeper.answer(self, question: Question) -> List<Text> {
     now: @clock.earliest(),
     grace: @policy.grace,
     drafts_since: @policy.drafts_since(),
+    hold_over: @policy.hold_over,
   }
 
   lines = answers.answer(@observer.catalog, question, terms)
@@ -215,15 +224,7 @@ fn Sweeper.advance_sweep(edit self) {
     @phase == old @phase and Store.quarantine never called and Store.delete never called
   }
 
-  if @phase is :due {
-    plan = moves.plan(@observer.catalog, @clock.earliest(), @policy.grace)
-    (@deletions, @unused, @phase) = (plan.deletions.reversed(), plan.unused.reversed(), :moving)
-    @spared = Set()
-    if @deletions.size + @unused.size > 0 {
-      Log.line("sweeping: {@deletions.size} to delete, {@unused.size} to quarantine")
-    }
-  }
-
+  if @phase is :due { @plan_sweep() }
   if @phase is not :moving { return }
   if not @deletions.is_empty() {
     @delete_batch()
@@ -235,6 +236,26 @@ fn Sweeper.advance_sweep(edit self) {
 
   // A long sweep isn't cut short by the next one, for as long as it's getting somewhere.
   @next_sweep = Clock.monotonic() + @policy.interval
+}
+
+fn Sweeper.plan_sweep(edit self) {
+  held = @count_held()
+  @is_holding = held > 0
+  if @is_holding { Log.line(holds.notice(held)) }
+
+  plan = moves.plan(@observer.catalog, @clock.earliest(), @policy.grace, @is_holding)
+  (@deletions, @unused, @phase) = (plan.deletions.reversed(), plan.unused.reversed(), :moving)
+  @spared = Set()
+  if @deletions.size + @unused.size > 0 {
+    Log.line("sweeping: {@deletions.size} to delete, {@unused.size} to quarantine")
+  }
+}
+
+// The sweep's own marks would leave out the names that have been dropped since it began.
+fn Sweeper.count_held(self) -> Int {
+  if @policy.hold_over is none { return 0 }
+  catalog = @observer.catalog
+  holds.count_held(catalog.marked_afresh(catalog.drafts_since), @policy.hold_over)
 }
 
 // Whether sweeping may go on, after reading all that has been saved so far.
@@ -299,7 +320,7 @@ type Deletion = deleted | kept | in_doubt
 // only hide the drawing at first, and put it back unless one more check finds it surely unused.
 fn Sweeper.try_to_delete(edit self, move: Move, record: journal.Batch) -> Deletion {
   if not @has_no_doubt() { return :in_doubt }
-  if not moves.may_delete(@observer.catalog, move, @clock.earliest(), @policy.grace) {
+  if not moves.may_delete(@observer.catalog, move, @clock.earliest(), @policy.grace, @is_holding) {
     return :kept
   }
 

@@ -1,0 +1,75 @@
+import server/scenarios { kill, run_command, wait }
+import ./scenes {
+  ask, quarantined_names, save_expired, save_font, save_old, save_quarantined, save_recent,
+  start_daemon, start_holding, with_small_store,
+}
+
+with scenarios
+
+test "a sweep holds nothing unless more than the limit are waiting" {
+  with_small_store(() => {
+    save_expired("a b")
+    save_old("store/glyphs/u.glyph", "end\n")
+    daemon = start_holding(over: 2)
+    wait(3s)
+    expect quarantined_names() == "u" and not daemon.stderr().contains("held:")
+  })
+}
+
+test "over the limit, all that are waiting are held, until the option is dropped" {
+  with_small_store(() => {
+    save_expired("a b")
+    save_recent("c")
+    save_old("store/glyphs/u.glyph", "end\n")
+    daemon = start_holding(over: 2)
+    expect ask("preview") == """
+      quarantine glyphs/u.glyph
+      held: 3 waiting for approval
+      0 to delete, 1 to quarantine
+      """
+
+    wait(10s)
+    expect quarantined_names() == "a b c u"
+    expect ask("status").starts_with("held: 4 waiting for approval\nfonts: 1\n")
+    expect daemon.stderr().starts_with("held: 3 waiting for approval\n")
+    expect daemon.stderr().count("held: 4 waiting for approval\n") == 2
+    expect ask("why a").ends_with(", and is waiting for approval")
+    expect ask("why c").contains(", and can be deleted after ")
+
+    kill()
+    _ = start_daemon("--interval 2s --grace 1h --draft-age 0s")
+    wait(500ms)
+    expect not (ask("status") + ask("preview")).contains("held:")
+    wait(3s)
+    expect quarantined_names() == "c u"
+  })
+}
+
+test "the limit is a whole number from 0" {
+  with_small_store(() => {
+    expect run_command("serve store --hold-over {each("-1", "1.5", "many")}").exit_code == 2
+  })
+}
+
+test "no answer mentions the hold while sweeping is suspended" {
+  with_small_store(() => {
+    save_expired("a")
+    save_font("b", "gly")
+    _ = start_holding(over: 0)
+    expect not ask(each("status", "preview", "why a")).contains("approval")
+  })
+}
+
+test "a sweep counts the older drawings of a name that was dropped just before it planned" {
+  with_small_store(() => {
+    save_expired("a z")
+    save_quarantined("z", "end\n", 3h)
+    _ = start_holding(over: 2)
+    wait(2s)
+    expect not ask("status").contains("held:")
+    save_font("a", "end\n")
+    expect ask("status").starts_with("held: 3 waiting")
+    wait(1s)
+    expect quarantined_names() == "a z z"
+  })
+}
