@@ -8,13 +8,14 @@ import ./places { Place }
 
 const max_doubts_listed = 20
 
-pub type Question = status | preview | why(name: Text)
+pub type Question = status | preview | why(name: Text) | review
 
 pub fn Question.line(self) -> Text {
   match self {
     :status => "status"
     :preview => "preview"
     :why(name) => "why {name}"
+    :review => "review"
   }
 }
 
@@ -23,6 +24,7 @@ pub fn parse_question(line: Str) -> Question? {
     ["status"] => :status
     ["preview"] => :preview
     ["why", name] if formats.is_glyph_name(name) => :why(name)
+    ["review"] => :review
     else => none
   }
 }
@@ -35,6 +37,7 @@ pub fn answer(catalog: Catalog, question: Question, terms: Terms) -> List<Text> 
     :status => warnings(catalog, terms) + totals(catalog)
     :preview => preview(catalog.marked_afresh(terms.drafts_since), terms)
     :why(name) => why(catalog.marked_afresh(terms.drafts_since), name, terms)
+    :review => review(catalog.marked_afresh(terms.drafts_since), terms)
   }
 }
 
@@ -91,6 +94,15 @@ fn preview(catalog: Catalog, terms: Terms) -> List<Text> {
     + plan.unused.map(name => "quarantine {Place.live(name).path()}")
     + hold_lines(held)
     + ["{plan.deletions.size} to delete, {plan.unused.size} to quarantine"]
+}
+
+fn review(catalog: Catalog, terms: Terms) -> List<Text> {
+  if not catalog.is_settled() { return doubts(catalog) }
+  stays = holds.to_review(catalog)
+  if stays.is_empty() { return ["0 waiting"] }
+  bytes = stays.sum(stay => stay.bytes)
+  stays.map(stay => "{stay.path()} {stay.bytes} {stay.since + terms.grace}")
+    + ["{stays.size} waiting, {bytes} bytes, list {holds.list_id(stays)}"]
 }
 
 fn why(catalog: Catalog, name: Str, terms: Terms) -> List<Text> {

@@ -47,7 +47,7 @@ fn serve_client(client: net.Conn) {
   tasks.limit_waits(answer_timeout, () => {
     answer: List<Text> = match answers.parse_question(lines.line().utf8_lossy()) {
       some(question) => mailbox.call(Questions, question, is_read_only: true)
-      none => ["error: ask `status`, `preview` or `why GLYPH`"]
+      none => ["error: ask `status`, `preview`, `why GLYPH` or `review`"]
     }
 
     // A font's path may have any bytes in it, including a newline.

@@ -33,6 +33,7 @@ pub data Reading {
   // When the drawing was last seen to arrive in glyphs/, or to be saved there.
   arrived: MonotonicTime? = none,
   inode: Int = 0,
+  bytes: Int = 0,
 }
 
 // One draft age ago, by each of the clocks.

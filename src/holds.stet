@@ -1,13 +1,20 @@
 // Which drawings are waiting for approval, and whether a sweep holds them.
+import codec
+import sha256
 import ./catalog { Catalog }
 import ./glyphs { Quarantined }
 import ./moves
+import ./places { Place }
+
+const id_bytes = 12
 
 // How many drawings may be waiting before they're all held.
 pub type Limit = Int where it >= 0, "can't be negative"
 
 // One drawing's time in quarantine.
-pub data Stay { name: Text, since: Moment }
+pub data Stay { name: Text, since: Moment, bytes: Int }
+
+pub fn Stay.path(self) -> Text { Place.quarantined(@name, @since).path() }
 
 fn is_waiting(catalog: Catalog, name: Str, held: Quarantined) -> Bool {
   not catalog.wanted.has(name) and moves.is_sweepable(held.drawing)
@@ -17,11 +24,22 @@ fn waiting(catalog: Catalog) -> List<Stay> {
   var stays = List<Stay>()
   for name, glyph in catalog.glyphs {
     for held in glyph.quarantined {
-      if is_waiting(catalog, name, held) { stays.push(Stay { name, since: held.since }) }
+      if is_waiting(catalog, name, held) {
+        stays.push(Stay { name, since: held.since, bytes: held.drawing.bytes })
+      }
     }
   }
 
   stays
+}
+
+// Returns the waiting drawings by name, and then oldest first.
+pub fn to_review(catalog: Catalog) -> List<Stay> {
+  waiting(catalog).sorted_by(stay => (stay.name[..], stay.since))
+}
+
+pub fn list_id(stays: [Stay]) -> Text {
+  codec.hex(sha256.sha256(stays.map(stay => stay.path()).join("\n"))[..id_bytes])
 }
 
 // Returns how many drawings a sweep would hold, which is all that are waiting or none of them.

@@ -1,7 +1,8 @@
+import file_details
 import server/scenarios { kill, run_command, wait }
 import ./scenes {
-  ask, quarantined_names, save_expired, save_font, save_old, save_quarantined, save_recent,
-  start_daemon, start_holding, with_small_store,
+  as_designer, ask, quarantined_names, reviewed_id, save_expired, save_font, save_old,
+  save_quarantined, save_recent, start_daemon, start_holding, with_small_store,
 }
 
 with scenarios
@@ -71,5 +72,33 @@ test "a sweep counts the older drawings of a name that was dropped just before i
     expect ask("status").starts_with("held: 3 waiting")
     wait(1s)
     expect quarantined_names() == "a z z"
+  })
+}
+
+test "a review lists what's waiting in order, under an ID that outlasts a restart" {
+  with_small_store(() => {
+    save_old("store/quarantine/a.glyph.1000000000123", "end\n")
+    save_old("store/quarantine/B.glyph.1000000000123", "component a\nend\n")
+    save_old("store/quarantine/a.glyph.999999999123", "end\n")
+    _ = start_holding(over: 2)
+    id = reviewed_id()
+    kill()
+    _ = start_holding(over: 2)
+    expect id.words().count() == 1 and ask("review") == """
+      quarantine/B.glyph.1000000000123 16 2001-09-09T02:46:40.123Z
+      quarantine/a.glyph.999999999123 4 2001-09-09T02:46:39.123Z
+      quarantine/a.glyph.1000000000123 4 2001-09-09T02:46:40.123Z
+      3 waiting, 24 bytes, list {id}
+      """
+  })
+}
+
+test "a link and a wanted name's older drawing aren't waiting" {
+  with_small_store(() => {
+    save_expired("z")
+    as_designer(() => file_details.make_symlink("elsewhere", "store/quarantine/link.glyph.5"))
+    wait(1s)
+    _ = start_holding(over: 0)
+    expect ask("review") == "0 waiting" and ask("status").starts_with("fonts: 1")
   })
 }

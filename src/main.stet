@@ -23,6 +23,7 @@ type Command =
   | status(store: cli.File)                 // ask the daemon what it's doing
   | preview(store: cli.File)                // ask what a sweep would do now
   | why(store: cli.File, glyph: GlyphName)  // ask why a glyph is kept
+  | review(store: cli.File)                 // list the drawings that are waiting for approval
   | simulate(store: cli.File, Simulate)     // have simulated designers race the daemon
 
 data Serve {
@@ -75,6 +76,7 @@ fn run(command: Command) {
     :status(store) => ask(store, :status)
     :preview(store) => ask(store, :preview)
     :why(store, glyph) => ask(store, :why(glyph))
+    :review(store) => ask(store, :review)
     :simulate(store, options) => simulate_designers(store.path(), options)
   }
 }

@@ -65,6 +65,10 @@ pub fn ask(question: Str) -> Text {
   reply.stdout.trim_suffix("\n")
 }
 
+pub fn reviewed_id() -> Text {
+  ask("review").cut_text(", list ").1 else panic("there's no list")
+}
+
 // Runs `steps` as another program on the daemon's machine.
 pub fn as_designer<R: Owned>(steps: fn() -> R fails io.Error) -> R {
   main_host().run_function(() => steps() catch e { panic("a designer's step failed: {e}") })

@@ -78,7 +78,7 @@ pub fn Store.read(self, place: Place) -> Reading? {
     return unreadable(e, Reading { modified: Moment.epoch() })
   })
 
-  blank = Reading { modified: stat.modified.moment(), inode: stat.inode }
+  blank = Reading { modified: stat.modified.moment(), inode: stat.inode, bytes: stat.size }
   is_font = place is :font(_)
   if is_font and stat.kind is :folder {
     _ = @top.list(path) catch e { return unreadable(e, blank) }
