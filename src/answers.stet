@@ -4,7 +4,7 @@ import ./formats { Relation }
 import ./glyphs { DraftCutoff, Glyph }
 import ./holds
 import ./moves
-import ./places { Place }
+import ./places { Place, Record }
 
 const max_doubts_listed = 20
 
@@ -56,7 +56,7 @@ fn hold_lines(count: Int) -> List<Text> {
 }
 
 fn doubts(catalog: Catalog) -> List<Text> {
-  var lines = List<Text>()
+  var lines = Record.all.filter_map(record => doubt_about(catalog, record))
   if catalog.fonts.is_empty() { lines.push("there are no fonts") }
   for path, font in catalog.fonts {
     if font.flaw is some(flaw) { lines.push("{path} {flaw}") }
@@ -74,6 +74,10 @@ fn doubts(catalog: Catalog) -> List<Text> {
   lines.truncate(max_doubts_listed)
   if left_out > 0 { lines.push("and {left_out} more") }
   lines.map(line => "suspended: {line}")
+}
+
+fn doubt_about(catalog: Catalog, record: Record) -> Text? {
+  "{Place.record(record).path()} {try catalog.listing(record).flaw}"
 }
 
 fn totals(catalog: Catalog) -> List<Text> {
@@ -149,10 +153,10 @@ fn fate(catalog: Catalog, name: Str, glyph: Glyph, terms: Terms) -> List<Text> {
 }
 
 // How a glyph was first reached.
-type Link = font(path: Text) | draft | glyph(user: Text, Relation)
+type Link = font(path: Text) | keep_list | draft | glyph(user: Text, Relation)
 
-// Returns a shortest chain to the glyph from a font, or else from a draft. It's empty if there's
-// neither.
+// Returns a shortest chain to the glyph from a font, or else from the keep list, or else from a
+// draft. It's empty if there's none.
 fn reasons_to_keep(catalog: Catalog, name: Str) -> List<Text> {
   var links = Map<Text, Link>()
   for path in catalog.fonts.keys().sorted() {
@@ -162,6 +166,14 @@ fn reasons_to_keep(catalog: Catalog, name: Str) -> List<Text> {
   }
 
   follow_links(catalog, edit links)
+  if not links.has(name) and not catalog.keep_list.entries.is_empty() {
+    for kept in catalog.keep_list.entries.keys().sorted() {
+      _ = links.get_or_insert(kept, :keep_list)
+    }
+
+    follow_links(catalog, edit links)
+  }
+
   if not links.has(name) {
     for draft, glyph in catalog.glyphs {
       if glyph.is_draft(catalog.drafts_since) { _ = links.get_or_insert(draft, :draft) }
@@ -174,6 +186,7 @@ fn reasons_to_keep(catalog: Catalog, name: Str) -> List<Text> {
   while next.take() is some(current) and links.get(current) is some(link) {
     lines.push(match link {
       :font(path) => "  {path} has the glyph {current}"
+      :keep_list => "  {current} is on the keep list"
       :draft => "  {current} is a draft, which is open or was saved recently"
       :glyph(user, relation) => "  {user} has the {relation.name} {current}"
     })

@@ -1,15 +1,20 @@
 // What's in the store, and which glyphs are wanted.
 //
 // This is the mark phase of a collector that runs beside its mutators. `mark_afresh` marks what the
-// fonts and drafts lead to. After that, each file that's recorded only adds marks, so a save costs
-// just the glyphs that it newly reaches, and a font that's gone for an instant frees nothing.
+// fonts, the keep list and the drafts lead to. After that, each file that's recorded only adds
+// marks, so a save costs just the glyphs that it newly reaches, and a font that's gone for an
+// instant frees nothing.
 import ./glyphs { DraftCutoff, Glyph, Reading }
+import ./places { Record }
+import ./records { Listing }
 
 pub type Catalog {
   // By path. A flawed manifest is in `flawed_fonts` too.
   pub readonly fonts: Map<Text, Reading> = Map(),
   pub readonly flawed_fonts: Set<Text> = Set(),
   pub readonly glyphs: Map<Text, Glyph> = Map(),
+  pub readonly keep_list: Listing = Listing {},
+  pub readonly approvals: Listing = Listing {},
   // It may have names that have no file, and names that a font has dropped since `mark_afresh`.
   pub readonly wanted: Set<Text> = Set(),
   // The wanted glyphs that are in quarantine or flawed, other than by a hard link.
@@ -21,6 +26,7 @@ pub type Catalog {
 }
   claim every path, font in @fonts { font.flaw is none or @flawed_fonts.has(path) }
   claim every _, font in @fonts { refers_within(font, @wanted) }
+  claim every name in @keep_list.entries { @wanted.has(name) }
   claim every name, glyph in @glyphs {
     if glyph.is_draft(@drafts_since) { @wanted.has(name) }
   }
@@ -126,10 +132,33 @@ pub fn Catalog.set_glyph(edit self, name: Str, take glyph: Glyph) {
   }
 }
 
+pub fn Catalog.listing(self, record: Record) -> read Listing {
+  match record {
+    :keep => @keep_list
+    :approved => @approvals
+  }
+}
+
+pub fn Catalog.set_listing(edit self, record: Record, take listing: Listing) {
+  claim identical(@listing(record), old listing)
+  claim record is :keep or identical(@keep_list, old @keep_list)
+  claim identical(@fonts, old @fonts) and identical(@glyphs, old @glyphs)
+  claim every marked in old @wanted { @wanted.has(marked) }
+
+  match record {
+    :keep => {
+      mark(@glyphs, edit @wanted, edit @unready, edit @linked, listing.entries.keys())
+      @keep_list = listing
+    }
+    :approved => @approvals = listing
+  }
+}
+
 // Forgets the glyphs that are no longer wanted. A drawing that was saved or arrived after
 // `drafts_since` counts as a draft from now on.
 pub fn Catalog.mark_afresh(edit self, drafts_since: DraftCutoff) {
   claim identical(@fonts, old @fonts) and identical(@glyphs, old @glyphs)
+  claim identical(@keep_list, old @keep_list)
 
   (@wanted, @unready, @linked, @drafts_since) = (Set(), Set(), Set(), drafts_since)
   for _, font in @fonts {
@@ -142,6 +171,7 @@ pub fn Catalog.mark_afresh(edit self, drafts_since: DraftCutoff) {
     )
   }
 
+  mark(@glyphs, edit @wanted, edit @unready, edit @linked, @keep_list.entries.keys())
   for name, glyph in @glyphs {
     if glyph.is_draft(drafts_since) {
       mark(@glyphs, edit @wanted, edit @unready, edit @linked, [copy name])
@@ -159,13 +189,18 @@ pub fn Catalog.marked_afresh(self, drafts_since: DraftCutoff) -> Catalog {
 // Whether every reference that matters is known, and no rescue is outstanding. A store with no
 // fonts is likelier to be in the middle of a restore than to need emptying.
 pub fn Catalog.is_settled(self) -> Bool {
-  @flawed_fonts.is_empty() and @unready.is_empty() and @linked.is_empty() and not @fonts.is_empty()
+  @flawed_fonts.is_empty()
+    and @unready.is_empty()
+    and @linked.is_empty()
+    and not @fonts.is_empty()
+    and @keep_list.flaw is none
+    and @approvals.flaw is none
 }
 
 pub fn Catalog.is_surely_unused(self, name: Str) -> Bool { @is_settled() and not @wanted.has(name) }
 
-// The first glyph of `chain` is in a font or is a draft, and each of the others is a component or
-// an alternate of the one before it.
+// The first glyph of `chain` is in a font, is on the keep list or is a draft, and each of the
+// others is a component or an alternate of the one before it.
 pub spec fn Catalog.is_chain(self, chain: [Text]) -> Bool {
   chain.size > 0 and @is_root(chain[0]) and every at in 1..chain.size {
     @glyphs.get(chain[at - 1]) is some(glyph)
@@ -176,7 +211,9 @@ pub spec fn Catalog.is_chain(self, chain: [Text]) -> Bool {
 spec fn Catalog.is_root(self, name: Text) -> Bool {
   (any _, font in @fonts {
     any reference in font.references { reference.name == name }
-  }) or (@glyphs.get(name) is some(glyph) and glyph.is_draft(@drafts_since))
+  })
+    or @keep_list.entries.has(name)
+    or (@glyphs.get(name) is some(glyph) and glyph.is_draft(@drafts_since))
 }
 
 // However long the chain, the glyph at its end is never taken for unused. And while that glyph is
@@ -209,5 +246,10 @@ pub proof fn a_linked_drawing_in_use_suspends_sweeping(
 
 pub proof fn a_flawed_manifest_suspends_sweeping(catalog: Catalog, path: Text, name: Text) {
   require catalog.fonts.get(path) is some(font) and font.flaw is not none
+  claim not catalog.is_surely_unused(name)
+}
+
+pub proof fn a_flawed_record_suspends_sweeping(catalog: Catalog, record: Record, name: Text) {
+  require catalog.listing(record).flaw is not none
   claim not catalog.is_surely_unused(name)
 }

@@ -1,8 +1,8 @@
 // The files that have just gone.
 //
 // Many editors move a file aside, or remove it, before they write its next version. So for a moment
-// a manifest or a drawing that's gone counts as flawed, and not as missing. That holds up a sweep
-// that depends on it, and keeps a rescue from taking its name.
+// a manifest, drawing or record that's gone counts as flawed, and not as missing. That holds up a
+// sweep that depends on it, and keeps a rescue from taking its name.
 import unix
 import ./glyphs { Reading }
 import ./places { Place }
@@ -34,7 +34,7 @@ pub fn Gaps.note(edit self, place: Place, change: unix.Change, now: MonotonicTim
 fn may_be_in_a_save(place: Place, is_folder: Bool) -> Bool {
   match place {
     :font(path) => is_folder or places.is_manifest(path)
-    :live(_) => true
+    :live(_) | :record(_) => true
     :quarantined(_, _) => false
   }
 }
@@ -45,6 +45,8 @@ pub fn Gaps.close_expired(edit self, now: MonotonicTime) -> List<Place> {
   for place in expired { _ = @open.swap_remove(place) }
   expired
 }
+
+pub fn Gaps.has(self, place: Place) -> Bool { @open.has(place) }
 
 // Returns what to record for a place, given what was `found` there.
 pub fn Gaps.fill(self, place: Place, take found: Reading?) -> Reading? {

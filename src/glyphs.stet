@@ -9,6 +9,7 @@ pub type Flaw =
   | just_gone
   | hard_linked
   | not_a_file
+  | damaged
   | unreadable(system.FsError)
 
 pub Flaw is Shown {
@@ -20,6 +21,7 @@ pub Flaw is Shown {
       :just_gone => "has only just gone, and may be in the middle of a save"
       :hard_linked => "has another name, a hard link, so a save could go unnoticed"
       :not_a_file => "isn't a regular file"
+      :damaged => "is damaged"
       :unreadable(reason) => "can't be read ({reason})"
     }
   }

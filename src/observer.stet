@@ -9,7 +9,8 @@ import ./arrivals { Arrivals }
 import ./catalog { Catalog }
 import ./gaps { Gaps }
 import ./glyphs { DraftCutoff, Flaw, Glyph, Quarantined, Reading }
-import ./places { Place, fonts_folder, glyphs_folder, own_folder, quarantine_folder }
+import ./places { Place, Record, fonts_folder, glyphs_folder, own_folder, quarantine_folder }
+import ./records { Listing }
 import ./store { Store }
 
 // A rescan reads this many files at a time, so that rescues and questions don't wait for all of it.
@@ -217,6 +218,7 @@ fn Observer.everything_to_read(self, store: Store) -> List<Place> {
   var all = Set.of(@fonts_to_read(store))
   all.extend(store.list_drawings(glyphs_folder))
   all.extend(store.list_drawings(quarantine_folder))
+  all.extend(Record.all.map(record => Place.record(record)))
   for name, glyph in @catalog.glyphs {
     if glyph.live is not none { all.add(:live(name)) }
     for held in glyph.quarantined { all.add(:quarantined(name, held.since)) }
@@ -244,6 +246,10 @@ pub fn Observer.retry_flawed(edit self, store: Store) {
   for name in @catalog.unready {
     if may_pass(@catalog.glyphs.get(name)?.live?.flaw) { @changed.add(:live(name)) }
   }
+
+  for record in Record.all {
+    if may_pass(@catalog.listing(record).flaw) { @changed.add(:record(record)) }
+  }
 }
 
 // Has `catch_up` read again the files that have been gone for too long to be in a save.
@@ -257,22 +263,41 @@ fn may_pass(flaw: Flaw?) -> Bool {
 
 fn Observer.read(edit self, store: Store, place: Place) {
   // The catalog then has what was read, or a flaw if the file has only just gone.
-  claim last Store.read(_, asked) returned found
-    and asked == place
-    and @has_recorded(place, @arrivals.stamp(place, @gaps.fill(place, found)))
+  claim if place is :record(record) {
+    last Store.read_record(_, asked) returned found
+      and asked == record
+      and if found is some(listing) { identical(@catalog.listing(record), listing) }
+  } else {
+    last Store.read(_, asked) returned found
+      and asked == place
+      and @has_recorded(place, @arrivals.stamp(place, @gaps.fill(place, found)))
+  }
 
-  on_disk = store.read(place)
-  @arrivals.confirm_rescue(place, on_disk, Clock.monotonic())
-  reading = @arrivals.stamp(place, @gaps.fill(place, on_disk))
   match place {
-    :font(path) => @catalog.set_font(path, reading)
-    :live(name) => @catalog.set_glyph(name, Glyph { ..@glyph(name), live: reading })
+    :font(path) => {
+      reading = @look_at(store, place)
+      @catalog.set_font(path, reading)
+    }
+    :live(name) => {
+      reading = @look_at(store, place)
+      @catalog.set_glyph(name, Glyph { ..@glyph(name), live: reading })
+    }
     :quarantined(name, since) => {
       var glyph = @glyph(name)
-      glyph.set_quarantined(since, reading)
+      glyph.set_quarantined(since, @look_at(store, place))
       @catalog.set_glyph(name, glyph)
     }
+    :record(record) => {
+      absent = Listing { flaw: if @gaps.has(place) { :just_gone } else { none } }
+      @catalog.set_listing(record, store.read_record(record) else absent)
+    }
   }
+}
+
+fn Observer.look_at(edit self, store: Store, place: Place) -> Reading? {
+  on_disk = store.read(place)
+  @arrivals.confirm_rescue(place, on_disk, Clock.monotonic())
+  @arrivals.stamp(place, @gaps.fill(place, on_disk))
 }
 
 spec fn Observer.has_recorded(self, place: Place, reading: Reading?) -> Bool {
@@ -283,6 +308,7 @@ spec fn Observer.has_recorded(self, place: Place, reading: Reading?) -> Bool {
       @catalog.glyphs.get(name) is some(glyph)
         and glyph.quarantined.has(Quarantined { since, drawing })
     }
+    :record(_) => false
   }
 }
 

@@ -9,15 +9,23 @@ pub const own_folder = ".sweeper"
 const glyph_suffix = ".glyph"
 const deleting_suffix = ".deleting"
 
+// What staff have decided: the names on the keep list, and the paths of the approved drawings.
+pub type Record = keep | approved
+
 // A quarantined drawing's time is in its name, so that one rename both moves it and starts its
 // grace period, and no crash can separate the two.
-pub type Place = font(path: Text) | live(name: Text) | quarantined(name: Text, since: Moment)
+pub type Place =
+  | font(path: Text)
+  | live(name: Text)
+  | quarantined(name: Text, since: Moment)
+  | record(Record)
 
 pub fn Place.path(self) -> Text {
   match self {
     :font(path) => path
     :live(name) => "{glyphs_folder}/{name}{glyph_suffix}"
     :quarantined(name, since) => "{quarantine_folder}/{name}{glyph_suffix}.{since.ms()}"
+    :record(record) => "{own_folder}/{record.name}"
   }
 }
 
@@ -27,6 +35,7 @@ pub fn place_of(path: Str) -> Place? {
   (folder, some(rest)) = path.cut('/') else return none
   if folder == fonts_folder and not is_hidden(rest) { return :font(path) }
   if folder == glyphs_folder { return :live(try glyph_name(rest)) }
+  if folder == own_folder { return :record(try Record.from_name(rest)) }
   if folder != quarantine_folder { return none }
 
   (file_name, some(digits)) = rest.cut_last('.') else return none
@@ -58,7 +67,7 @@ fn glyph_name(file_name: Str) -> Str? {
 
 test "a place is found again from its path" {
   name = each("a", ".notdef", "a.glyph.7")
-  place = each(Place.live(name), Place.quarantined(name, Moment.from_ms(5)))
+  place = each(Place.live(name), Place.quarantined(name, Moment.from_ms(5)), Place.record(:keep))
   expect place_of(place.path()) == place
 }
 

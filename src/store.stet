@@ -5,7 +5,8 @@ import system { FileTime }
 import ./formats { Format }
 import ./glyphs { Flaw, Reading }
 import ./moves { Move }
-import ./places { Place, fonts_folder, glyphs_folder, own_folder, quarantine_folder }
+import ./places { Place, Record, fonts_folder, glyphs_folder, own_folder, quarantine_folder }
+import ./records { Listing }
 
 // Far more than any real drawing or manifest. It keeps a stray file from using up the memory.
 const max_file_bytes = 64 << 20
@@ -113,6 +114,20 @@ fn Store.read_file(self, path: Str, format: Format, blank: Reading, is_linked: B
 fn unreadable(error: io.Error, blank: Reading) -> Reading? {
   if error.reason is :missing | :not_folder { return none }
   Reading { ..blank, flaw: Flaw.unreadable(error.reason) }
+}
+
+// Returns none only if the record surely isn't there.
+pub fn Store.read_record(self, record: Record) -> Listing? {
+  claim every io.Folder.read failed error {
+    error.reason is :missing or (result is some(listing) and listing.flaw is not none)
+  }
+
+  contents = @top.read(Place.record(record).path()) catch e {
+    if e.reason is :missing { return none }
+    return Listing { flaw: Flaw.unreadable(e.reason) }
+  }
+
+  records.decode(contents)
 }
 
 // Returns when a file or its count of names last changed, which no program can set back. It's none
