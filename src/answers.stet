@@ -7,8 +7,9 @@ import ./moves
 import ./places { Place, Record }
 
 const max_doubts_listed = 20
+const refusal_prefix = "error: "
 
-pub type Question = status | preview | why(name: Text) | review
+pub type Question = status | preview | why(name: Text) | review | kept
 
 pub fn Question.line(self) -> Text {
   match self {
@@ -16,6 +17,7 @@ pub fn Question.line(self) -> Text {
     :preview => "preview"
     :why(name) => "why {name}"
     :review => "review"
+    :kept => "kept"
   }
 }
 
@@ -25,9 +27,14 @@ pub fn parse_question(line: Str) -> Question? {
     ["preview"] => :preview
     ["why", name] if formats.is_glyph_name(name) => :why(name)
     ["review"] => :review
+    ["kept"] => :kept
     else => none
   }
 }
+
+pub fn refusal(reason: Str) -> List<Text> { ["{refusal_prefix}{reason}"] }
+
+pub fn is_refusal(answer: Str) -> Bool { answer.starts_with(refusal_prefix) }
 
 // The terms of a sweep that began now.
 pub data Terms { now: Moment, grace: Duration, drafts_since: DraftCutoff, hold_over: holds.Limit? }
@@ -38,6 +45,7 @@ pub fn answer(catalog: Catalog, question: Question, terms: Terms) -> List<Text> 
     :preview => preview(catalog.marked_afresh(terms.drafts_since), terms)
     :why(name) => why(catalog.marked_afresh(terms.drafts_since), name, terms)
     :review => review(catalog.marked_afresh(terms.drafts_since), terms)
+    :kept => kept(catalog)
   }
 }
 
@@ -76,7 +84,7 @@ fn doubts(catalog: Catalog) -> List<Text> {
   lines.map(line => "suspended: {line}")
 }
 
-fn doubt_about(catalog: Catalog, record: Record) -> Text? {
+pub fn doubt_about(catalog: Catalog, record: Record) -> Text? {
   "{Place.record(record).path()} {try catalog.listing(record).flaw}"
 }
 
@@ -107,6 +115,11 @@ fn review(catalog: Catalog, terms: Terms) -> List<Text> {
   bytes = stays.sum(stay => stay.bytes)
   stays.map(stay => "{stay.path()} {stay.bytes} {stay.since + terms.grace}")
     + ["{stays.size} waiting, {bytes} bytes, list {holds.list_id(stays)}"]
+}
+
+fn kept(catalog: Catalog) -> List<Text> {
+  if doubt_about(catalog, :keep) is some(doubt) { return refusal(doubt) }
+  catalog.keep_list.entries.keys().sorted()
 }
 
 fn why(catalog: Catalog, name: Str, terms: Terms) -> List<Text> {
@@ -167,8 +180,8 @@ fn reasons_to_keep(catalog: Catalog, name: Str) -> List<Text> {
 
   follow_links(catalog, edit links)
   if not links.has(name) and not catalog.keep_list.entries.is_empty() {
-    for kept in catalog.keep_list.entries.keys().sorted() {
-      _ = links.get_or_insert(kept, :keep_list)
+    for listed in catalog.keep_list.entries.keys().sorted() {
+      _ = links.get_or_insert(listed, :keep_list)
     }
 
     follow_links(catalog, edit links)

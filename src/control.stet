@@ -1,7 +1,7 @@
-// The Unix socket that staff ask questions on.
+// The Unix socket that staff send requests on.
 //
 // A client sends one line. The reply is the answer's lines, and then `end`, so that one that's cut
-// short can be told from a whole one. No question changes anything.
+// short can be told from a whole one. So a glyph named `end` has a space after it.
 import error
 import file_details
 import net
@@ -10,16 +10,18 @@ import streams
 import system
 import tasks
 import server/mailbox
-import ./answers { Question }
+import ./answers
+import ./requests { Request }
 
 const max_clients = 32
 const max_question_bytes = 1024
 const question_timeout = 10s
 const answer_timeout = 2m
 const last_line = "end"
+const escaped_last_line = "end "
 
-// Carries each question to the event loop, which owns the catalog.
-pub shared port Questions = mailbox.Mailbox<Question, List<Text>>
+// Carries each request to the event loop, which owns the catalog.
+pub shared port Questions = mailbox.Mailbox<Request, List<Text>>
 
 fn socket_path(store: Path) -> Path { "{store}/.sweeper/socket" }
 
@@ -45,29 +47,37 @@ fn serve_client(client: net.Conn) {
   var lines = streams.LineReader.new_fail_fast(max_question_bytes)
   if not tasks.limit_waits(question_timeout, () => client.next_line(edit lines, true)) { return }
   tasks.limit_waits(answer_timeout, () => {
-    answer: List<Text> = match answers.parse_question(lines.line().utf8_lossy()) {
-      some(question) => mailbox.call(Questions, question, is_read_only: true)
-      none => ["error: ask `status`, `preview`, `why GLYPH` or `review`"]
+    answer: List<Text> = match requests.parse(lines.line().utf8_lossy()) {
+      some(request) => mailbox.call(Questions, request, is_read_only: request is :question(_))
+      none => answers.refusal(requests.usage)
     }
 
-    // A font's path may have any bytes in it, including a newline.
-    client.add(answer.map(line => "{printf.replace_control_chars(line)}\n").join(""))
+    client.add(answer.map(line => "{escaped(line)}\n").join(""))
     client.add("{last_line}\n")
   })
 }
 
+// A font's path may have any bytes in it, including a newline.
+fn escaped(line: Str) -> Text {
+  if line == last_line { escaped_last_line } else { printf.replace_control_chars(line) }
+}
+
+fn unescaped(line: Str) -> Str {
+  if line == escaped_last_line { last_line } else { line }
+}
+
 // Asks the daemon that serves `store`, and returns its answer.
-pub fn ask(store: Path, question: Question) -> Text {
+pub fn ask(store: Path, request: Request) -> Text {
   daemon = net.connect_at(socket_path(store)) catch e {
     fail error.other("can't reach a sweeper for this store: {e}")
   }
 
   tasks.limit_waits(answer_timeout, () => {
-    daemon.add("{question.line()}\n")
+    daemon.add("{request.line()}\n")
     var lines = streams.LineReader.new(system.no_limit), answer = ""
     while daemon.next_line(edit lines) {
       if lines.line() == last_line.bytes { return answer }
-      answer.add("{lines.line().utf8_lossy()}\n")
+      answer.add("{unescaped(lines.line().utf8_lossy())}\n")
     }
 
     fail error.other("the sweeper stopped before it had answered")

@@ -6,7 +6,7 @@ import ./journal
 import ./moves { Action, Move }
 import ./store { Store }
 import ./scenes {
-  as_designer, drawing_of, everything, live_names, quarantined_files, quarantined_names,
+  as_designer, drawing_of, everything, history, live_names, quarantined_files, quarantined_names,
   sample_files, save_font, save_old, start_brisk_daemon, start_daemon, unused, used,
   with_small_store, with_store,
 }
@@ -18,8 +18,6 @@ with scenarios
 
 const quick = "--interval 2s --grace 1h --draft-age 0s"
 const quick_to_delete = "--interval 2s --grace 1s --draft-age 0s"
-
-fn history() -> Text { read_file("store/.sweeper/history") else "" }
 
 fn restart(options: Str) {
   kill()

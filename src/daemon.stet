@@ -5,12 +5,12 @@ import file_watch
 import io
 import tasks
 import server/mailbox
-import ./answers { Question }
 import ./control { Questions }
 import ./grace_clock { GraceClock }
 import ./journal
 import ./moves
 import ./observer { Observer, StoreGone }
+import ./requests { Request }
 import ./store { Store }
 import ./sweeper { Policy, Sweeper }
 
@@ -93,6 +93,7 @@ pub fn run(path: Path, policy: Policy) {
     Store.delete,
     Store.quarantine,
     Store.rescue,
+    Store.save_record,
     Observer.move_marker,
     io.Folder.create_new,
     io.Folder.make_folders,
@@ -102,6 +103,7 @@ pub fn run(path: Path, policy: Policy) {
     io.Folder.sync,
     io.File.close,
     file_details.chmod,
+    journal.add_to_history,
     journal.begin,
     journal.close,
   ]
@@ -140,7 +142,7 @@ fn keep_sweeping(store: Store, policy: Policy) {
 
       // After a failure, what we knew may be wrong, so begin again as we would after a crash.
       Log.line("suspended, and starting over in {restart_delay}: {e}")
-      answer_all_for(restart_delay, "suspended: {e}")
+      answer_all_for(restart_delay, "{e}")
     }
   }
 }
@@ -151,7 +153,7 @@ fn sweep(store: Store, policy: Policy, clock: GraceClock) {
   var sweeper = Sweeper.start(store.path, policy, clock)
   var pause = 0s
   while not tasks.is_canceled() {
-    var call: (mailbox.Ticket, Question)? = none
+    var call: (mailbox.Ticket, Request)? = none
     {
       tasks.cancel_when_with(
         edit call,
@@ -163,17 +165,24 @@ fn sweep(store: Store, policy: Policy, clock: GraceClock) {
 
       // The round comes before the answer, so that it covers every save before the question.
       pause = sweeper.do_round()
+      if call is some((ticket, request)) {
+        Questions.reply(ticket, sweeper.reply(request))
+        if request is :change(_) { pause = 0s }
+      }
     } catch e {
-      if call is some((ticket, _)) { Questions.reply(ticket, ["suspended: {e}"]) }
+      if call is some((ticket, request)) {
+        Questions.reply(ticket, request.reply_if_suspended("{e}"))
+      }
+
       fail e
     }
-
-    if call is some((ticket, question)) { Questions.reply(ticket, sweeper.answer(question)) }
   }
 }
 
-fn answer_all_for(time: Duration, answer: Str) {
+fn answer_all_for(time: Duration, reason: Str) {
   tasks.limit_waits(time, () => {
-    while mailbox.receive(Questions) is some((ticket, _)) { Questions.reply(ticket, [copy answer]) }
+    while mailbox.receive(Questions) is some((ticket, request)) {
+      Questions.reply(ticket, request.reply_if_suspended(reason))
+    }
   })
 }

@@ -112,12 +112,19 @@ fn is_quarantined_by(move: Move, place: Place) -> Bool {
 
 // A crash between these two steps has the next run account for the same moves again.
 fn close(store: Store, entries: [Text]) {
-  claim before io.Folder.append_lines(_, path, _) { path.starts_with(".sweeper/") }
   claim before io.Folder.remove(_, path, _) {
     path.starts_with(".sweeper/") and io.Folder.append_lines called
   }
 
   claim never uses files except [io.Folder.append_lines, io.Folder.remove]
+
+  add_to_history(store, entries)
+  store.top.remove(pending_path)
+}
+
+pub fn add_to_history(store: Store, entries: [Text]) {
+  claim before io.Folder.append_lines(_, path, _) { path.starts_with(".sweeper/") }
+  claim never uses files except [io.Folder.append_lines]
 
   now = Clock.now()
   lines = entries.map(entry => "{now} {entry}\n").join("")
@@ -125,6 +132,4 @@ fn close(store: Store, entries: [Text]) {
     Log.line("can't add to the history, so its entries follow: {e}")
     for entry in entries { Log.line("{entry}") }
   }
-
-  store.top.remove(pending_path)
 }

@@ -4,12 +4,13 @@
 import cli
 import io
 import sockets
-import ./answers { Question }
+import ./answers
 import ./control
 import ./daemon
 import ./designers
 import ./formats
 import ./holds
+import ./requests { Request }
 import ./sweeper { Policy }
 
 const program = "glyph-sweeper"
@@ -19,12 +20,15 @@ const shutdown_time = 30s
 
 // Clears unreferenced glyphs from a store.
 type Command =
-  | serve(store: cli.File, Serve)           // watch the store, and sweep it until stopped
-  | status(store: cli.File)                 // ask the daemon what it's doing
-  | preview(store: cli.File)                // ask what a sweep would do now
-  | why(store: cli.File, glyph: GlyphName)  // ask why a glyph is kept
-  | review(store: cli.File)                 // list the drawings that are waiting for approval
-  | simulate(store: cli.File, Simulate)     // have simulated designers race the daemon
+  | serve(store: cli.File, Serve)               // watch the store, and sweep it until stopped
+  | status(store: cli.File)                     // ask the daemon what it's doing
+  | preview(store: cli.File)                    // ask what a sweep would do now
+  | why(store: cli.File, glyph: GlyphName)      // ask why a glyph is kept
+  | review(store: cli.File)                     // list the drawings that are waiting for approval
+  | keep(store: cli.File, glyph: GlyphName)     // put a glyph on the keep list
+  | release(store: cli.File, glyph: GlyphName)  // take a glyph off the keep list
+  | kept(store: cli.File)                       // show the keep list
+  | simulate(store: cli.File, Simulate)         // have simulated designers race the daemon
 
 data Serve {
   interval: Interval = 1h,  // the pause before each sweep
@@ -60,7 +64,14 @@ fn serve(store: Path, options: Serve) {
   _ = sockets.until_signal([:int, :term, :hup], shutdown_time, () => daemon.run(store, policy))
 }
 
-fn ask(store: cli.File, question: Question) { io.write_stdout(control.ask(store.path(), question)) }
+// The daemon's answer has said why.
+data Refused {}
+
+fn ask(store: cli.File, request: Request) {
+  answer = control.ask(store.path(), request)
+  io.write_stdout(answer)
+  if answers.is_refusal(answer) { fail Refused {} }
+}
 
 fn simulate_designers(store: Path, options: Simulate) {
   tally = designers.run(store, options.designers, options.duration, options.seed)
@@ -73,16 +84,22 @@ fn simulate_designers(store: Path, options: Simulate) {
 fn run(command: Command) {
   match command {
     :serve(store, options) => serve(store.path(), options)
-    :status(store) => ask(store, :status)
-    :preview(store) => ask(store, :preview)
-    :why(store, glyph) => ask(store, :why(glyph))
-    :review(store) => ask(store, :review)
+    :status(store) => ask(store, :question(:status))
+    :preview(store) => ask(store, :question(:preview))
+    :why(store, glyph) => ask(store, :question(:why(glyph)))
+    :review(store) => ask(store, :question(:review))
+    :keep(store, glyph) => ask(store, :change(:keep(glyph)))
+    :release(store, glyph) => ask(store, :change(:release(glyph)))
+    :kept(store) => ask(store, :question(:kept))
     :simulate(store, options) => simulate_designers(store.path(), options)
   }
 }
 
 pub fn main() -> u8 {
   command = cli.read<Command>(program) catch e { return cli.report(e) }
-  run(command) catch e { return io.report(1, "glyph-sweeper: {e}") }
+  run(command) catch e {
+    return if e is Refused(_) { 1 } else { io.report(1, "glyph-sweeper: {e}") }
+  }
+
   0
 }

@@ -2,7 +2,9 @@
 import file_details
 import io
 import system
-import server/scenarios { HostProcess, main_host, read_file, run_command, start_command, wait }
+import server/scenarios {
+  CommandResult, HostProcess, main_host, read_file, run_command, start_command, wait,
+}
 import ./main
 
 // Sans uses eacute, which is made of e and acute. Nothing uses ntilde or its parts.
@@ -57,12 +59,23 @@ pub fn start_holding(over: Int, grace: Duration = 1h) -> HostProcess {
   daemon
 }
 
+fn send(request: Str) -> CommandResult {
+  (command, operand) = request.cut(' ')
+  run_command("{command} store {operand else ""}")
+}
+
 // Returns the answer to a command such as `why a`, without its last newline.
 pub fn ask(question: Str) -> Text {
-  (command, operand) = question.cut(' ')
-  reply = run_command("{command} store {operand else ""}")
+  reply = send(question)
   expect reply.exit_code == 0 and reply.stderr == ""
   reply.stdout.trim_suffix("\n")
+}
+
+// Returns why a command is refused.
+pub fn refusal_of(request: Str) -> Text {
+  reply = send(request)
+  expect reply.exit_code == 1 and reply.stderr == "" and reply.stdout.starts_with("error: ")
+  reply.stdout.trim_prefix("error: ").trim_suffix("\n")
 }
 
 pub fn reviewed_id() -> Text {
@@ -107,6 +120,8 @@ pub fn save_expired(names: Str) {
 pub fn save_recent(names: Str) {
   for name in names.words() { save_quarantined(name, "end\n", 1m) }
 }
+
+pub fn history() -> Text { read_file("store/.sweeper/history") else "" }
 
 pub fn drawing_of(name: Str) -> Text? { read_file("store/glyphs/{name}.glyph") }
 

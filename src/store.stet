@@ -130,6 +130,21 @@ pub fn Store.read_record(self, record: Record) -> Listing? {
   records.decode(contents)
 }
 
+pub fn Store.save_record(self, record: Record, entries: Set<Text>) {
+  claim before io.Folder.save(_, path, _) { path.starts_with(".sweeper/") }
+  claim never uses files except [io.Folder.save]
+  claim if succeeds {
+    any io.Folder.save(_, _, _, _, durable) returned _ { durable }
+  }
+
+  @top.save(Place.record(record).path(), records.encode(entries))
+}
+
+pub fn Store.sync_record(self, record: Record) {
+  @top.sync(Place.record(record).path())
+  @top.sync(own_folder)
+}
+
 // Returns when a file or its count of names last changed, which no program can set back. It's none
 // if that's unknown, or so recent that another change could get the same time.
 pub fn Store.last_change(self, path: Str) -> FileTime? {

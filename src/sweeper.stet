@@ -2,6 +2,7 @@
 import tasks
 import ./answers { Question }
 import ./catalog { Catalog }
+import ./changes { Change }
 import ./gaps
 import ./glyphs { DraftCutoff }
 import ./grace_clock { GraceClock }
@@ -9,6 +10,7 @@ import ./holds
 import ./journal
 import ./moves { Move }
 import ./observer { Observer }
+import ./requests { Request }
 import ./store { Store }
 
 pub data Policy {
@@ -110,11 +112,38 @@ pub fn Sweeper.do_round(edit self) -> Duration {
 // Waits until something in the store changes, or the task is canceled.
 pub fn Sweeper.wait(edit self) { @observer.wait() }
 
-pub fn Sweeper.answer(self, question: Question) -> List<Text> {
-  // Part of a catalog would show glyphs as unused that aren't.
-  claim if @observer.may_have_missed_changes { answers.answer never called }
+// After a change, the next round mustn't wait, since this may have read a save that needs a rescue.
+pub fn Sweeper.reply(edit self, request: Request) -> List<Text> {
+  claim @policy == old @policy
 
-  if @observer.may_have_missed_changes { return ["suspended: the store is being rescanned"] }
+  // Part of a catalog would show glyphs as unused that aren't.
+  claim if @observer.may_have_missed_changes {
+    answers.answer never called and changes.make never called
+  }
+
+  tasks.uncanceled(forever, () => {
+    // The catalog may lack the round's last move, such as a deletion that was undone.
+    if request is :change(_) { _ = @observer.catch_up(@store) }
+    if @observer.may_have_missed_changes {
+      return request.reply_if_suspended("the store is being rescanned")
+    }
+
+    match request {
+      :question(question) => @answer(question)
+      :change(change) => @make(change)
+    }
+  })
+}
+
+fn Sweeper.make(self, change: Change) -> List<Text> {
+  answer = changes.make(@store, @observer.catalog, change) catch e {
+    return answers.refusal(e.reason)
+  }
+
+  [answer]
+}
+
+fn Sweeper.answer(self, question: Question) -> List<Text> {
   terms = answers.Terms {
     now: @clock.earliest(),
     grace: @policy.grace,

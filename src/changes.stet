@@ -1,0 +1,73 @@
+// What staff can change, when that's refused, and how it's saved.
+import io
+import ./answers
+import ./catalog { Catalog }
+import ./journal
+import ./places { Record }
+import ./records { Listing }
+import ./store { Store }
+
+pub type Change = keep(name: Text) | release(name: Text)
+
+pub data Refusal { reason: Text }
+
+// All of a record's entries after a change, and the answer to give once they're saved.
+data Update { record: Record, entries: Set<Text>, answer: Text }
+
+// Returns the answer, once the change is durable. The catalog learns of it from the watch.
+pub fn make(store: Store, catalog: Catalog, change: Change) -> Text {
+  update = decide(catalog, change)
+  save(store, update, catalog.listing(update.record)) catch io.Error(e) {
+    fail Refusal { reason: "the change can't be saved: {e}" }
+  }
+
+  update.answer
+}
+
+fn decide(catalog: Catalog, change: Change) -> Update {
+  for record in Record.all {
+    if answers.doubt_about(catalog, record) is some(reason) { fail Refusal { reason } }
+  }
+
+  match change {
+    :keep(name) => keep(catalog, name)
+    :release(name) => release(catalog, name)
+  }
+}
+
+fn keep(catalog: Catalog, name: Str) -> Update {
+  var entries = catalog.keep_list.entries
+  is_new = entries.add(name)
+  if is_new and not catalog.glyphs.has(name) {
+    fail Refusal { reason: "there's no drawing of {name}" }
+  }
+
+  Update { record: :keep, entries, answer: "keeping {name}" }
+}
+
+fn release(catalog: Catalog, name: Str) -> Update {
+  var entries = catalog.keep_list.entries
+  if not entries.swap_remove(name) { fail Refusal { reason: "{name} isn't on the keep list" } }
+  Update { record: :keep, entries, answer: "released {name}" }
+}
+
+fn save(store: Store, update: Update, earlier: Listing) {
+  // The save that put these entries there may have been interrupted before it was durable.
+  if update.entries == earlier.entries { return store.sync_record(update.record) }
+
+  store.save_record(update.record, update.entries) catch e {
+    restore(store, update.record, earlier) catch _ {
+      fail Refusal { reason: "the change can be neither saved nor undone, so it may stand: {e}" }
+    }
+
+    fail e
+  }
+
+  journal.add_to_history(store, [copy update.answer])
+}
+
+// A save that fails may still have replaced the file.
+fn restore(store: Store, record: Record, earlier: Listing) {
+  found = store.read_record(record) else Listing {}
+  if found != earlier { store.save_record(record, earlier.entries) }
+}

@@ -1,0 +1,141 @@
+import tasks
+import server/scenarios {
+  kill, main_host, read_file, remove_file, run_command, set_disk_fault, wait, write_file,
+}
+import ./scenes {
+  as_designer, ask, history, live_names, quarantined_files, quarantined_names, refusal_of,
+  save_expired, save_font, save_quarantined, start_holding, with_small_store,
+}
+
+with scenarios
+
+test "a kept glyph comes back with its components, and stays until it's released" {
+  with_small_store(() => {
+    save_expired("a b c ring")
+    save_quarantined("aring", "component ring\nend\n", 2h)
+    before = quarantined_files()
+    _ = start_holding(over: 2)
+    expect ask("keep aring") == "keeping aring" and ask("keep aring") == "keeping aring"
+    wait(100ms)
+    expect live_names() == "aring ring z"
+    expect ask("why ring") == """
+      ring is kept:
+        aring is on the keep list
+        aring has the component ring
+      """
+
+    kill()
+    _ = start_holding(over: 2)
+    expect ask("kept") == "aring"
+    wait(10s)
+    expect live_names() == "aring ring z"
+    expect refusal_of("keep nosuch") == "there's no drawing of nosuch"
+    expect refusal_of("release ring") == "ring isn't on the keep list"
+
+    expect ask("release aring") == "released aring" and run_command("kept store").stdout == ""
+    wait(10s)
+    expect quarantined_names() == "a aring b c ring"
+    expect quarantined_files().count(file => not before.has(file)) == 2
+    expect history().count(" keeping aring\n") == 1 and history().count(" released aring\n") == 1
+  })
+}
+
+test "kept gives every name in byte order, even end, and even if its drawing has gone" {
+  with_small_store(() => {
+    save_expired("end a B")
+    _ = start_holding(over: 0)
+    for name in "z end a B".words() { expect ask("keep {name}") == "keeping {name}" }
+    remove_file("store/glyphs/z.glyph")
+    wait(2s)
+    expect ask("keep z") == "keeping z" and ask("kept") == "B\na\nend\nz"
+  })
+}
+
+test "a full disk refuses a keep, and a damaged keep list refuses every change" {
+  with_small_store(() => {
+    save_expired("k q")
+    _ = start_holding(over: 0)
+    main_host().edit_disk(disk => { disk.fullness = :full })
+    expect refusal_of("keep k").starts_with("the change can't be saved: ")
+    expect ask("kept") == "" and history() == ""
+    main_host().edit_disk(disk => { disk.fullness = :not_full })
+    expect ask("keep k") == "keeping k"
+    wait(100ms)
+    expect live_names() == "k z"
+
+    kill()
+    whole = read_file("store/.sweeper/keep") else panic("the keep list was saved")
+    write_file("store/.sweeper/keep", whole.first_bytes(whole.size / 2))
+    _ = start_holding(over: 0)
+    expect ask("status").starts_with("suspended: .sweeper/keep is damaged\n")
+    for request in ["keep z", "release k", "kept"] {
+      expect refusal_of(request) == ".sweeper/keep is damaged"
+    }
+
+    wait(10s)
+    save_font("b", "glyph q\nend\n")
+    wait(100ms)
+    expect live_names() == "k q z"
+
+    remove_file("store/.sweeper/keep")
+    wait(10s)
+    expect not ask("status").contains("suspended") and quarantined_names() == "k"
+  })
+}
+
+test "a change is undone if its save fails at any step, and is made if it's answered" {
+  with_small_store(() => {
+    save_expired("a b")
+    _ = start_holding(over: 0)
+    expect ask("keep a") == "keeping a"
+    wait(100ms)
+    (command, changed) = each(("keep store b", "a\nb"), ("release store a", ""))
+    step = each(0..=40)
+    main_host().edit_disk(disk => { disk.failing_changes = [step] })
+    is_made = run_command(command).exit_code == 0
+    main_host().edit_disk(disk => { disk.failing_changes = [] })
+    wait(6s)
+    expect ask("kept") == if is_made { changed } else { "a" }
+    if step is 0 | 40 { expect is_made == (step == 40) }  // So no step was left out.
+  })
+}
+
+test "the keep list is refused while the daemon waits to start over" {
+  with_small_store(() => {
+    _ = start_holding(over: 0)
+    expect ask("keep z") == "keeping z"
+    as_designer(() => io.rename("store/fonts", "store/moved"))
+    wait(1s)
+    expect refusal_of(each("keep z", "release z", "kept")) == ask("why z")
+    expect ask("review") == ask("why z")
+  })
+}
+
+test "staff who keep and release at once lose none of each other's changes" {
+  with_small_store(() => {
+    save_expired("a b")
+    _ = start_holding(over: 0)
+    expect ask("keep z") == "keeping z"
+    commands: [Str] = ["keep store a", "release store z", "keep store b", "release store z"]
+    replies = simulate(only: [], () => tasks.map(commands, command => run_command(command)))
+    expect replies.count(reply => reply.exit_code == 0) == 3 and ask("kept") == "a\nb"
+  })
+}
+
+test "a keep that comes in the middle of a sweep stops deletions that were already planned" {
+  with_small_store(() => {
+    for number in 0..450 {
+      write_file("store/quarantine/g{number}.glyph.5", "component g{number + 1}\nend\n")
+    }
+
+    wait(1s)
+    daemon = start_holding(over: 450)
+    wait(2.4s)
+    set_disk_fault(:slow(10ms))
+    while not daemon.stderr().contains("450 to delete") { wait(10ms) }
+    expect ask("keep g447") == "keeping g447"
+    set_disk_fault(:ok)
+    wait(5s)
+    expect live_names() == "g447 g448 g449 z" and quarantined_names() == ""
+  })
+}

@@ -1,0 +1,35 @@
+// What staff can send: a question, or a change.
+import ./answers { Question }
+import ./changes { Change }
+import ./formats
+
+pub type Request = question(Question) | change(Change)
+
+pub const usage =
+  "ask `status`, `preview`, `why GLYPH`, `review`, `keep GLYPH`, `release GLYPH` or `kept`"
+
+pub fn Request.line(self) -> Text {
+  match self {
+    :question(question) => question.line()
+    :change(:keep(name)) => "keep {name}"
+    :change(:release(name)) => "release {name}"
+  }
+}
+
+pub fn parse(line: Str) -> Request? {
+  match line.words().list()[..] {
+    ["keep", name] if formats.is_glyph_name(name) => :change(:keep(name))
+    ["release", name] if formats.is_glyph_name(name) => :change(:release(name))
+    else => :question(try answers.parse_question(line))
+  }
+}
+
+// The reply while the daemon has no catalog that it can trust.
+pub fn Request.reply_if_suspended(self, reason: Str) -> List<Text> {
+  line = "suspended: {reason}"
+  if self is :change(_) | :question(:kept) { answers.refusal(line) } else { [line] }
+}
+
+test "other lines aren't requests" {
+  expect parse(each("keep", "keep a b", "keep ../a", "release", "release a/b", "kept a")) is none
+}
