@@ -87,7 +87,8 @@ None.
 - Either record's flaw refuses every change, even a `keep` of a listed name. `kept` is refused only
   if the flaw is the keep list's, whose glyphs then come back once it's whole.
 - A record that's moved away or removed counts as flawed for a second, like a manifest. A hard link
-  to one is no flaw. Removing the approvals takes them back, even from a sweep that's holding.
+  to one is no flaw. Removing the approvals takes them back, except from a sweep that's under way
+  and isn't holding.
 - `keep` takes a name to have a drawing if `why` does, so keeping a flawed one suspends sweeping.
   Keeping a name that's already listed adds no line to the history.
 - An approval ends when the daemon finds its drawing gone from quarantine, whoever moved it. One

@@ -148,13 +148,13 @@ fn fate(catalog: Catalog, name: Str, glyph: Glyph, terms: Terms) -> List<Text> {
   }
 
   is_holding = count_held(catalog, terms) > 0
-  is_spared = moves.used_by_survivors(catalog, terms.now, terms.grace).has(name)
+  is_spared = moves.used_by_survivors(catalog, terms.now, terms.grace, is_holding).has(name)
   for held in glyph.quarantined {
     outlook: Text = match held.drawing.flaw {
       some(flaw) if not moves.is_sweepable(held.drawing) => "is left alone, because it {flaw}"
       _ if not moves.has_expired(held.since, terms.now, terms.grace) =>
         "can be deleted after {held.since + terms.grace}"
-      _ if is_holding => "is waiting for approval"
+      _ if moves.is_held(catalog, name, held.since, is_holding) => "is waiting for approval"
       _ if is_spared => "stays until the unused drawings that refer to it can go too"
       else => "the next sweep will delete it"
     }

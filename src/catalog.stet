@@ -5,7 +5,7 @@
 // marks, so a save costs just the glyphs that it newly reaches, and a font that's gone for an
 // instant frees nothing.
 import ./glyphs { DraftCutoff, Glyph, Reading }
-import ./places { Record }
+import ./places { Place, Record }
 import ./records { Listing }
 
 pub type Catalog {
@@ -198,6 +198,10 @@ pub fn Catalog.is_settled(self) -> Bool {
 }
 
 pub fn Catalog.is_surely_unused(self, name: Str) -> Bool { @is_settled() and not @wanted.has(name) }
+
+pub fn Catalog.is_approved(self, name: Str, since: Moment) -> Bool {
+  @approvals.entries.has(Place.quarantined(name, since).path())
+}
 
 // The first glyph of `chain` is in a font, is on the keep list or is a draft, and each of the
 // others is a component or an alternate of the one before it.

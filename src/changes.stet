@@ -2,21 +2,23 @@
 import io
 import ./answers
 import ./catalog { Catalog }
+import ./glyphs { DraftCutoff }
+import ./holds
 import ./journal
 import ./places { Record }
 import ./records { Listing }
 import ./store { Store }
 
-pub type Change = keep(name: Text) | release(name: Text)
+pub type Change = approve(list_id: Text) | keep(name: Text) | release(name: Text)
 
 pub data Refusal { reason: Text }
 
-// All of a record's entries after a change, and the answer to give once they're saved.
-data Update { record: Record, entries: Set<Text>, answer: Text }
+// All of a record's entries after a change, and what to say once they're saved.
+data Update { record: Record, entries: Set<Text>, answer: Text, history_entry: Text }
 
 // Returns the answer, once the change is durable. The catalog learns of it from the watch.
-pub fn make(store: Store, catalog: Catalog, change: Change) -> Text {
-  update = decide(catalog, change)
+pub fn make(store: Store, catalog: Catalog, change: Change, drafts_since: DraftCutoff) -> Text {
+  update = decide(catalog, change, drafts_since)
   save(store, update, catalog.listing(update.record)) catch io.Error(e) {
     fail Refusal { reason: "the change can't be saved: {e}" }
   }
@@ -24,15 +26,32 @@ pub fn make(store: Store, catalog: Catalog, change: Change) -> Text {
   update.answer
 }
 
-fn decide(catalog: Catalog, change: Change) -> Update {
+fn decide(catalog: Catalog, change: Change, drafts_since: DraftCutoff) -> Update {
   for record in Record.all {
     if answers.doubt_about(catalog, record) is some(reason) { fail Refusal { reason } }
   }
 
   match change {
+    :approve(list_id) => approve(catalog.marked_afresh(drafts_since), list_id)
     :keep(name) => keep(catalog, name)
     :release(name) => release(catalog, name)
   }
+}
+
+fn approve(catalog: Catalog, list_id: Str) -> Update {
+  if not catalog.is_settled() {
+    fail Refusal { reason: "sweeping is suspended, and `review` says why" }
+  }
+
+  stays = holds.to_review(catalog)
+  if stays.is_empty() or holds.list_id(stays) != list_id {
+    fail Refusal { reason: "that isn't the ID of the list that's waiting, so review it again" }
+  }
+
+  var entries = catalog.approvals.entries
+  entries.extend(stays.map(stay => stay.path()))
+  answer = "approved {stays.size}"
+  Update { record: :approved, entries, answer, history_entry: "{answer} on list {list_id}" }
 }
 
 fn keep(catalog: Catalog, name: Str) -> Update {
@@ -42,13 +61,15 @@ fn keep(catalog: Catalog, name: Str) -> Update {
     fail Refusal { reason: "there's no drawing of {name}" }
   }
 
-  Update { record: :keep, entries, answer: "keeping {name}" }
+  answer = "keeping {name}"
+  Update { record: :keep, entries, answer, history_entry: answer }
 }
 
 fn release(catalog: Catalog, name: Str) -> Update {
   var entries = catalog.keep_list.entries
   if not entries.swap_remove(name) { fail Refusal { reason: "{name} isn't on the keep list" } }
-  Update { record: :keep, entries, answer: "released {name}" }
+  answer = "released {name}"
+  Update { record: :keep, entries, answer, history_entry: answer }
 }
 
 fn save(store: Store, update: Update, earlier: Listing) {
@@ -63,7 +84,7 @@ fn save(store: Store, update: Update, earlier: Listing) {
     fail e
   }
 
-  journal.add_to_history(store, [copy update.answer])
+  journal.add_to_history(store, [copy update.history_entry])
 }
 
 // A save that fails may still have replaced the file.

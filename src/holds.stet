@@ -17,7 +17,9 @@ pub data Stay { name: Text, since: Moment, bytes: Int }
 pub fn Stay.path(self) -> Text { Place.quarantined(@name, @since).path() }
 
 fn is_waiting(catalog: Catalog, name: Str, held: Quarantined) -> Bool {
-  not catalog.wanted.has(name) and moves.is_sweepable(held.drawing)
+  not catalog.wanted.has(name)
+    and moves.is_sweepable(held.drawing)
+    and not catalog.is_approved(name, held.since)
 }
 
 fn waiting(catalog: Catalog) -> List<Stay> {

@@ -1,7 +1,7 @@
 import file_details
 import server/scenarios { kill, run_command, wait }
 import ./scenes {
-  as_designer, ask, quarantined_names, reviewed_id, save_expired, save_font, save_old,
+  as_designer, ask, history, quarantined_names, reviewed_id, save_expired, save_font, save_old,
   save_quarantined, save_recent, start_daemon, start_holding, with_small_store,
 }
 
@@ -75,7 +75,7 @@ test "a sweep counts the older drawings of a name that was dropped just before i
   })
 }
 
-test "a review lists what's waiting in order, under an ID that outlasts a restart" {
+test "a review lists what's waiting in order, under an ID that approves it, even after a restart" {
   with_small_store(() => {
     save_old("store/quarantine/a.glyph.1000000000123", "end\n")
     save_old("store/quarantine/B.glyph.1000000000123", "component a\nend\n")
@@ -90,6 +90,11 @@ test "a review lists what's waiting in order, under an ID that outlasts a restar
       quarantine/a.glyph.1000000000123 4 2001-09-09T02:46:40.123Z
       3 waiting, 24 bytes, list {id}
       """
+
+    expect ask("approve {id}") == "approved 3" and ask("review") == "0 waiting"
+    expect history().ends_with(" approved 3 on list {id}\n")
+    wait(3s)
+    expect quarantined_names() == ""
   })
 }
 

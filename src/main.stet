@@ -25,6 +25,7 @@ type Command =
   | preview(store: cli.File)                    // ask what a sweep would do now
   | why(store: cli.File, glyph: GlyphName)      // ask why a glyph is kept
   | review(store: cli.File)                     // list the drawings that are waiting for approval
+  | approve(store: cli.File, id: ListId)        // approve the list that a review gave
   | keep(store: cli.File, glyph: GlyphName)     // put a glyph on the keep list
   | release(store: cli.File, glyph: GlyphName)  // take a glyph off the keep list
   | kept(store: cli.File)                       // show the keep list
@@ -46,6 +47,7 @@ data Simulate {
 // Each designer may have a file open.
 type DesignerCount = Int where 1 <= it <= 1000
 type GlyphName = Text where formats.is_glyph_name(it), "isn't a glyph's name"
+type ListId = Text where it.size > 0 and not it.bytes.any(byte => byte.is_space()), "isn't one word"
 type Interval = Duration where it > 0s, "has to be more than 0s"
 type Age = Duration where it >= 0s, "can't be negative"
 
@@ -88,6 +90,7 @@ fn run(command: Command) {
     :preview(store) => ask(store, :question(:preview))
     :why(store, glyph) => ask(store, :question(:why(glyph)))
     :review(store) => ask(store, :question(:review))
+    :approve(store, id) => ask(store, :change(:approve(id)))
     :keep(store, glyph) => ask(store, :change(:keep(glyph)))
     :release(store, glyph) => ask(store, :change(:release(glyph)))
     :kept(store) => ask(store, :question(:kept))

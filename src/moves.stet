@@ -16,6 +16,11 @@ pub fn is_sweepable(drawing: Reading) -> Bool {
   drawing.flaw is none | some(:syntax(_) | :hard_linked)
 }
 
+// A sweep that's holding deletes only the drawings that staff have approved.
+pub fn is_held(catalog: Catalog, name: Str, since: Moment, is_holding: Bool) -> Bool {
+  is_holding and not catalog.is_approved(name, since)
+}
+
 pub fn may_quarantine(catalog: Catalog, name: Str) -> Bool {
   claim if result { catalog.is_surely_unused(name) }
 
@@ -34,10 +39,11 @@ pub fn may_delete(
 ) -> Bool {
   claim if result { catalog.is_surely_unused(move.name) }
   claim if result { now.micros() >= move.since.micros() + grace.micros() }
+  claim if result and is_holding { catalog.is_approved(move.name, move.since) }
 
   catalog.is_surely_unused(move.name)
     and has_expired(move.since, now, grace)
-    and not is_holding
+    and not is_held(catalog, move.name, move.since, is_holding)
     and catalog.glyphs.get(move.name) is some(glyph)
     and glyph.quarantined.any(held => held.since == move.since and is_sweepable(held.drawing))
 }
@@ -86,7 +92,7 @@ pub fn plan(catalog: Catalog, now: Moment, grace: Duration, is_holding: Bool) ->
 // those of the drawings that stay, and puts the rest after the drawings that use them, in case the
 // sweep is interrupted.
 fn deletions(catalog: Catalog, now: Moment, grace: Duration, is_holding: Bool) -> List<Move> {
-  spared = used_by_survivors(catalog, now, grace)
+  spared = used_by_survivors(catalog, now, grace, is_holding)
   expired = catalog.glyphs.filter_map((name, glyph) => {
     is_due = glyph.quarantined.any(held => has_expired(held.since, now, grace))
     if is_due and not spared.has(name) { copy name } else { none }
@@ -107,13 +113,20 @@ fn deletions(catalog: Catalog, now: Moment, grace: Duration, is_holding: Bool) -
 // Returns all that's led to by the unused drawings which a sweep wouldn't delete yet. A wanted
 // name's drawings in quarantine are among those, since one is rescued if the live drawing is
 // removed.
-pub fn used_by_survivors(catalog: Catalog, now: Moment, grace: Duration) -> Set<Text> {
+pub fn used_by_survivors(
+  catalog: Catalog,
+  now: Moment,
+  grace: Duration,
+  is_holding: Bool,
+) -> Set<Text> {
   var starts = List<Text>()
   for name, glyph in catalog.glyphs {
     is_wanted = catalog.wanted.has(name)
     if not is_wanted and glyph.live is some(drawing) { starts.append(drawing.targets()) }
     for held in glyph.quarantined {
-      if is_wanted or not has_expired(held.since, now, grace) {
+      if is_wanted
+          or not has_expired(held.since, now, grace)
+          or is_held(catalog, name, held.since, is_holding) {
         starts.append(held.drawing.targets())
       }
     }

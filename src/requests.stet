@@ -5,12 +5,13 @@ import ./formats
 
 pub type Request = question(Question) | change(Change)
 
-pub const usage =
-  "ask `status`, `preview`, `why GLYPH`, `review`, `keep GLYPH`, `release GLYPH` or `kept`"
+pub const usage = "ask `status`, `preview`, `why GLYPH`, `review`, `approve ID`, "
+  + "`keep GLYPH`, `release GLYPH` or `kept`"
 
 pub fn Request.line(self) -> Text {
   match self {
     :question(question) => question.line()
+    :change(:approve(list_id)) => "approve {list_id}"
     :change(:keep(name)) => "keep {name}"
     :change(:release(name)) => "release {name}"
   }
@@ -18,6 +19,7 @@ pub fn Request.line(self) -> Text {
 
 pub fn parse(line: Str) -> Request? {
   match line.words().list()[..] {
+    ["approve", list_id] => :change(:approve(list_id))
     ["keep", name] if formats.is_glyph_name(name) => :change(:keep(name))
     ["release", name] if formats.is_glyph_name(name) => :change(:release(name))
     else => :question(try answers.parse_question(line))
@@ -31,5 +33,6 @@ pub fn Request.reply_if_suspended(self, reason: Str) -> List<Text> {
 }
 
 test "other lines aren't requests" {
-  expect parse(each("keep", "keep a b", "keep ../a", "release", "release a/b", "kept a")) is none
+  expect parse(each("keep", "keep a b", "keep ../a", "release", "release a/b", "kept a", "approve"))
+    is none
 }

@@ -136,7 +136,7 @@ pub fn Sweeper.reply(edit self, request: Request) -> List<Text> {
 }
 
 fn Sweeper.make(self, change: Change) -> List<Text> {
-  answer = changes.make(@store, @observer.catalog, change) catch e {
+  answer = changes.make(@store, @observer.catalog, change, @policy.drafts_since()) catch e {
     return answers.refusal(e.reason)
   }
 
