@@ -1,8 +1,13 @@
-import server/scenarios { kill, remove_file, run_command, set_disk_fault, wait, write_file }
+import io
+import server/scenarios {
+  kill, main_host, read_file, remove_file, run_command, set_disk_fault, wait, write_file,
+}
 import ./holds
+import ./records
 import ./scenes {
-  ask, history, live_names, quarantined_files, quarantined_names, refusal_of, reviewed_id,
-  save_expired, save_font, save_quarantined, save_recent, start_holding, with_small_store,
+  as_designer, ask, history, live_names, quarantined_files, quarantined_names, refusal_of,
+  reviewed_id, save_expired, save_font, save_quarantined, save_recent, start_holding,
+  with_small_store,
 }
 
 with scenarios
@@ -144,5 +149,44 @@ test "an ID has to be given, and to be the list's" {
     _ = start_holding(over: 0)
     expect run_command("approve store").exit_code == 2
     expect refusal_of("approve {each("nonsense", holds.list_id([]))}").ends_with("review it again")
+  })
+}
+
+test "a drawing that's put back by hand under its approved path is waiting again" {
+  with_small_store(() => {
+    save_recent("a b")
+    file = quarantined_files()[0]
+    _ = start_holding(over: 0)
+    expect approve_all() == "approved 2"
+    save_font("b", "glyph a\nend\n")
+    wait(100ms)
+
+    kill()
+    save_font("b", "end\n")
+    as_designer(() => io.rename("store/glyphs/a.glyph", "store/quarantine/{file}"))
+    _ = start_holding(over: 0, grace: 0s)
+    wait(10s)
+    expect quarantined_files() == [copy file]
+    expect read_file("store/.sweeper/approved") == records.encode(Set())
+  })
+}
+
+test "a second stay never gets the first one's approval, even if a full disk keeps that on record" {
+  with_small_store(() => {
+    // These times are in the future, so the second is the one that a new stay would be given.
+    write_file("store/quarantine/a.glyph.9000000000000", "end\n")
+    write_file("store/quarantine/a.glyph.9000000000001", "end\n")
+    write_file("store/b.font", "glyph a\nend\n")
+    wait(1s)
+    daemon = start_holding(over: 0)
+    expect approve_all() == "approved 2"
+    main_host().edit_disk(disk => { disk.fullness = :full })
+    as_designer(() => io.rename("store/b.font", "store/fonts/b.font"))
+    wait(1s)
+    expect live_names() == "a z" and daemon.stderr().count("can't drop spent approvals") == 1
+
+    remove_file("store/fonts/b.font")
+    wait(10s)
+    expect quarantined_names() == "a a" and ask("review").contains("\n1 waiting, ")
   })
 }

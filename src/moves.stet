@@ -48,15 +48,18 @@ pub fn may_delete(
     and glyph.quarantined.any(held => held.since == move.since and is_sweepable(held.drawing))
 }
 
-// The time is after that of the name's other drawings, even if the clock has been set back.
+// The time is after that of the name's other drawings, even if the clock has been set back. It
+// isn't one that was approved, since a full disk can leave an earlier stay's approval on record.
 pub fn quarantine_of(catalog: Catalog, name: Str, now: Moment) -> Move {
   claim result.action is :quarantine and result.name == name and result.since >= now
+  claim not catalog.is_approved(name, result.since)
 
   var since = now.round_up(1ms)
   if catalog.glyphs.get(name) is some(glyph) and glyph.newest_quarantined() is some(newest) {
     since = max(since, newest.since + 1ms)
   }
 
+  while catalog.is_approved(name, since) { since += 1ms }
   Move { action: :quarantine, name, since }
 }
 

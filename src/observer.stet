@@ -37,6 +37,8 @@ pub type Observer {
   arrivals: Arrivals = Arrivals.new(),
   // By path, when each manifest with a hard link had last changed, as of the last retry.
   linked_fonts: Map<Text, system.FileTime> = Map(),
+  // Whether an approved drawing may have left quarantine.
+  must_check_approvals: Bool = false,
   must_list_fonts: Bool = false,
   must_list_store: Bool = true,
   left_to_rescan: List<Place> = [],
@@ -257,6 +259,11 @@ pub fn Observer.close_gaps(edit self, now: MonotonicTime) {
   @changed.extend(@gaps.close_expired(now))
 }
 
+// Whether an approval may have been spent since this was last called.
+pub fn Observer.take_approval_check(edit self) -> Bool {
+  replace(edit @must_check_approvals, false)
+}
+
 fn may_pass(flaw: Flaw?) -> Bool {
   flaw is some(:open_for_writing | :hard_linked | :unreadable(_))
 }
@@ -283,11 +290,14 @@ fn Observer.read(edit self, store: Store, place: Place) {
       @catalog.set_glyph(name, Glyph { ..@glyph(name), live: reading })
     }
     :quarantined(name, since) => {
+      reading = @look_at(store, place)
+      if reading is none and @catalog.is_approved(name, since) { @must_check_approvals = true }
       var glyph = @glyph(name)
-      glyph.set_quarantined(since, @look_at(store, place))
+      glyph.set_quarantined(since, reading)
       @catalog.set_glyph(name, glyph)
     }
     :record(record) => {
+      if record is :approved { @must_check_approvals = true }
       absent = Listing { flaw: if @gaps.has(place) { :just_gone } else { none } }
       @catalog.set_listing(record, store.read_record(record) else absent)
     }

@@ -2,8 +2,9 @@
 import io
 import sim
 import ./scenes {
-  as_designer, drawing_of, everything, live_names, quarantined_files, quarantined_names, save_font,
-  save_glyph, save_old, start_daemon, unused, used, with_store,
+  as_designer, ask, drawing_of, everything, live_names, quarantined_files, quarantined_names,
+  reviewed_id, save_expired, save_font, save_glyph, save_old, start_daemon, start_holding, unused,
+  used, with_small_store, with_store,
 }
 import server/scenarios { kill, main_host, power_loss, read_file, set_disk_fault, wait, write_file }
 
@@ -288,5 +289,25 @@ test "a sweep waits for its rescan, however long that takes" {
     (_, stalled) = sim.pause_at_file_operation(100, 1m, () => wait(5s), _ => wait(1.5s))
     expect stalled is not none
     expect live_names().contains("ntilde") and daemon.stderr() == ""
+  })
+}
+
+test "a deletion that's undone at any step keeps its approval, and what's held stays" {
+  with_small_store(() => {
+    save_expired("a b")
+    _ = start_holding(over: 0)
+    expect ask("approve {reviewed_id()}") == "approved 2"
+    kill()
+    save_expired("held")
+    _ = start_holding(over: 0)
+    wait(2.2s)
+    is_killed = each(false, true)
+    interrupt(120, 1s, () => if is_killed { kill() } else { save_font("b", "gly") })
+
+    if is_killed { _ = start_holding(over: 0) }
+    wait(5s)
+    save_font("b", "end\n")
+    wait(5s)
+    expect quarantined_names() == "held"
   })
 }

@@ -102,6 +102,7 @@ pub fn Sweeper.do_round(edit self) -> Duration {
     if @observer.is_rescanning() { @observer.continue_rescan(@store) }
     has_caught_up = @observer.catch_up(@store)
     if not @observer.may_have_missed_changes { @rescue_batch() }
+    if has_caught_up { @drop_spent_approvals() }
     if has_caught_up and @observer.catalog.is_settled() { @advance_sweep() }
     has_caught_up
   })
@@ -246,6 +247,20 @@ fn Sweeper.due_rescues(self) -> List<Move> {
   }
 
   batch
+}
+
+// An approval covers one stay, so it's taken off the record once its drawing has left quarantine.
+fn Sweeper.drop_spent_approvals(edit self) {
+  // The record is saved whole, so this waits for the last of many batches.
+  is_deleting = @phase is :moving and not @deletions.is_empty()
+  if is_deleting or not @due_rescues().is_empty() { return }
+  if not @observer.take_approval_check() { return }
+
+  unspent = holds.unspent_approvals(@observer.catalog)
+  if unspent.size == @observer.catalog.approvals.entries.size { return }
+  @store.save_record(:approved, unspent) catch e {
+    Log.line("can't drop spent approvals, so the next sweep will try again: {e}")
+  }
 }
 
 fn Sweeper.advance_sweep(edit self) {
