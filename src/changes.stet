@@ -76,6 +76,18 @@ fn save(store: Store, update: Update, earlier: Listing) {
   // The save that put these entries there may have been interrupted before it was durable.
   if update.entries == earlier.entries { return store.sync_record(update.record) }
 
+  {
+    journal.begin_change(store, update.record, update.entries, update.history_entry)
+    save_or_restore(store, update, earlier)
+  } catch e {
+    journal.recover_change(store)
+    fail e
+  }
+
+  journal.finish_change(store, [copy update.history_entry])
+}
+
+fn save_or_restore(store: Store, update: Update, earlier: Listing) {
   store.save_record(update.record, update.entries) catch e {
     restore(store, update.record, earlier) catch _ {
       fail Refusal { reason: "the change can be neither saved nor undone, so it may stand: {e}" }
@@ -83,8 +95,6 @@ fn save(store: Store, update: Update, earlier: Listing) {
 
     fail e
   }
-
-  journal.add_to_history(store, [copy update.history_entry])
 }
 
 // A save that fails may still have replaced the file.

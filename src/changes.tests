@@ -1,6 +1,7 @@
 import tasks
 import server/scenarios {
-  kill, main_host, read_file, remove_file, run_command, set_disk_fault, wait, write_file,
+  kill, main_host, power_loss, read_file, remove_file, run_command, set_disk_fault, wait,
+  write_file,
 }
 import ./scenes {
   as_designer, ask, history, live_names, quarantined_files, quarantined_names, refusal_of,
@@ -90,13 +91,14 @@ test "a change is undone if its save fails at any step, and is made if it's answ
     expect ask("keep a") == "keeping a"
     wait(100ms)
     (command, changed) = each(("keep store b", "a\nb"), ("release store a", ""))
-    step = each(0..=40)
+    step = each(0..=60)
     main_host().edit_disk(disk => { disk.failing_changes = [step] })
     is_made = run_command(command).exit_code == 0
     main_host().edit_disk(disk => { disk.failing_changes = [] })
     wait(6s)
     expect ask("kept") == if is_made { changed } else { "a" }
-    if step is 0 | 40 { expect is_made == (step == 40) }  // So no step was left out.
+    expect is_made or not (history().contains("keeping b") or history().contains("released a"))
+    if step is 0 | 60 { expect is_made == (step == 60) }  // So no step was left out.
   })
 }
 
@@ -137,5 +139,22 @@ test "a keep that comes in the middle of a sweep stops deletions that were alrea
     set_disk_fault(:ok)
     wait(5s)
     expect live_names() == "g447 g448 g449 z" and quarantined_names() == ""
+  })
+}
+
+test "if the disk fails for good during a change, a refusal says so whenever it may stand" {
+  with_small_store(() => {
+    _ = start_holding(over: 0)
+    syncs = each(0..=8)
+    set_disk_fault(:error_after(syncs), optional: true)
+    answer = run_command("keep store z").stdout
+    set_disk_fault(:ok)
+    expect (ask("kept") == "z") == (answer == "keeping z\n" or answer.contains("so it may stand"))
+    if syncs == 8 { expect answer == "keeping z\n" }
+
+    expect ask("keep z") == "keeping z"
+    power_loss()
+    _ = start_holding(over: 0)
+    expect ask("kept") == "z"
   })
 }

@@ -6,12 +6,13 @@ import ./journal
 import ./moves { Action, Move }
 import ./store { Store }
 import ./scenes {
-  as_designer, drawing_of, everything, history, live_names, quarantined_files, quarantined_names,
-  sample_files, save_font, save_old, start_brisk_daemon, start_daemon, unused, used,
-  with_small_store, with_store,
+  as_designer, ask, drawing_of, everything, history, live_names, quarantined_files,
+  quarantined_names, reviewed_id, sample_files, save_font, save_old, save_recent,
+  start_brisk_daemon, start_daemon, start_holding, unused, used, with_small_store, with_store,
 }
 import server/scenarios {
-  HostProcess, kill, main_host, move_clock, power_loss, read_file, set_disk_fault, wait, write_file,
+  HostProcess, kill, main_host, move_clock, power_loss, read_file, run_command, set_disk_fault,
+  wait, write_file,
 }
 
 with scenarios
@@ -228,5 +229,27 @@ test "wherever a kill comes, each file that entered or left quarantine is named,
     for file in before.filter(file => not after.has(file)) {
       expect account.contains(file) or account.contains("of {file.cut('.').0}:")
     }
+  })
+}
+
+test "whatever interrupts a change, it stands if it was answered, and has a line if it stands" {
+  with_small_store(() => {
+    save_recent("a")
+    daemon = start_holding(over: 0)
+    expect ask("keep z") == "keeping z"
+    (command, answer, question, changed): (Text, Str, Str, Str) = each(
+      ("keep store a", "keeping a", "kept", "a\nz"),
+      ("release store z", "released z", "kept", ""),
+      ("approve store {reviewed_id()}", "approved 1", "review", "0 waiting"),
+    )
+
+    before = ask(question)
+    reply = simulate(() => run_command(command))
+    power_loss()
+    _ = start_holding(over: 0)
+    after = ask(question)
+    expect after == changed or (after == before and reply.exit_code != 0)
+    expect account(daemon).contains(answer) == (after == changed)
+    expect read_file("store/.sweeper/pending-change") is none
   })
 }

@@ -103,9 +103,10 @@ pub fn run(path: Path, policy: Policy) {
     io.Folder.sync,
     io.File.close,
     file_details.chmod,
-    journal.add_to_history,
     journal.begin,
     journal.close,
+    journal.begin_change,
+    journal.finish_change,
   ]
 
   // Linux derives a thread's disk priority from this too.

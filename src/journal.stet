@@ -1,4 +1,4 @@
-// The account of every move.
+// The account of every move, and of every change that staff make.
 //
 // A batch is written to .sweeper/pending before it's begun, and what came of it goes in
 // .sweeper/history. No drawing's safety depends on either file, since each move is one rename. So
@@ -7,10 +7,12 @@
 import bytes { Bytes }
 import io
 import ./moves { Action, Move }
-import ./places { Place }
+import ./places { Place, Record }
+import ./records
 import ./store { Store, live_path, quarantined_path }
 
 const pending_path = ".sweeper/pending"
+const pending_change_path = ".sweeper/pending-change"
 const history_path = ".sweeper/history"
 
 // A move into quarantine gets its real time as it's made. The one here is no later than that.
@@ -122,7 +124,50 @@ fn close(store: Store, entries: [Text]) {
   store.top.remove(pending_path)
 }
 
-pub fn add_to_history(store: Store, entries: [Text]) {
+// The change was made if the record has this checksum.
+data PendingChange { record: Record, checksum: Text, entry: Text }
+
+PendingChange is Bytes { is_saved = true }
+
+// Comes before a record is saved with `contents`, so that a crash can't leave that with no entry.
+pub fn begin_change(store: Store, record: Record, contents: Set<Text>, entry: Str) {
+  claim before io.Folder.save(_, path, _) { path == ".sweeper/pending-change" }
+  claim never uses files except [io.Folder.save]
+
+  pending = PendingChange { record, checksum: records.checksum(records.encode(contents)), entry }
+  store.top.save(pending_change_path, bytes.encode(pending))
+}
+
+// `entries` is empty if the change wasn't made.
+pub fn finish_change(store: Store, entries: [Text]) {
+  claim before io.Folder.remove(_, path, _) { path == ".sweeper/pending-change" }
+  claim never uses files except [add_to_history, io.Folder.remove]
+
+  if not entries.is_empty() { add_to_history(store, entries) }
+  store.top.remove(pending_change_path) catch e { Log.line("can't tidy up after a change: {e}") }
+}
+
+// Finds whether an interrupted change was made, and if so records it.
+pub fn recover_change(store: Store) {
+  entries = interrupted_change(store) catch e {
+    if e.reason is not :missing { Log.line("the history may lack the last change: {e}") }
+    return
+  }
+
+  finish_change(store, entries)
+}
+
+fn interrupted_change(store: Store) -> List<Text> {
+  pending = bytes.try_decode<PendingChange>(store.top.read(pending_change_path))
+    else return ["recovered from an interruption, but {pending_change_path} was damaged"]
+  listing = store.read_record(pending.record) else return []
+  if listing.flaw is not none { return ["an interrupted change may stand: {pending.entry}"] }
+  if records.checksum(records.encode(listing.entries)) != pending.checksum { return [] }
+  store.sync_record(pending.record)
+  ["recovered an interrupted change: {pending.entry}"]
+}
+
+fn add_to_history(store: Store, entries: [Text]) {
   claim before io.Folder.append_lines(_, path, _) { path.starts_with(".sweeper/") }
   claim never uses files except [io.Folder.append_lines]
 

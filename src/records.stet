@@ -21,4 +21,6 @@ pub fn decode(contents: [u8]) -> Listing {
   Listing { entries: Set.of(body.words().map(entry => copy entry)) }
 }
 
-fn end_line(body: Str) -> Text { "end {codec.hex(sha256.sha256(body))}\n" }
+pub fn checksum(text: Str) -> Text { codec.hex(sha256.sha256(text)) }
+
+fn end_line(body: Str) -> Text { "end {checksum(body)}\n" }

@@ -68,6 +68,7 @@ pub fn Sweeper.start(path: Path, policy: Policy, clock: GraceClock) -> Sweeper {
   store.make_own_folders()
   store.unhide_all()
   journal.recover(store)
+  journal.recover_change(store)
   observer = Observer.start(store, policy.drafts_since())
   now = Clock.monotonic()
   Sweeper {
