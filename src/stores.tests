@@ -4,7 +4,7 @@ import file_details
 import io
 import random
 import server/scenarios { kill, read_file, remove_file, run_command, wait, write_file }
-import ./scenes { as_designer, date_a_year_ago, start_daemon }
+import ./scenes { as_designer, ask, date_a_year_ago, refusal_of, reviewed_id, start_daemon }
 import ./main
 
 with scenarios
@@ -30,10 +30,14 @@ data Drawing {
   dated_in: Int,
   quarantined_in: Int?,
   is_linked: Bool,
+  is_approved: Bool = false,
 }
 
 type Model {
   rng: random.Rng,
+  has_staff: Bool,
+  hold_over: Int? = none,
+  keep_list: Set<Text> = Set(),
   round: Int = 0,
   saves: Int = 0,
   fonts: Map<Text, File> = Map(),
@@ -49,9 +53,9 @@ fn Model.newest(self, name: Str) -> read Drawing? {
   @drawings.last_where(drawing => drawing.name == name)
 }
 
-// Returns what's led to by the fonts and by the drawings saved since `drafts_from`.
+// Returns what's led to by the fonts, the keep list and the drawings saved since `drafts_from`.
 fn Model.reached(self, drafts_from: Int, through_older_drawings: Bool = false) -> Set<Text> {
-  var reached = Set.of(@fonts.values().flat_map(font => copy font.uses))
+  var reached = Set.of(@fonts.values().flat_map(font => copy font.uses)).union(@keep_list)
   for _ in 0..=names.size {
     for drawing in @drawings {
       if not through_older_drawings and @newest(drawing.name) != drawing { continue }
@@ -71,7 +75,7 @@ fn Model.is_suspended(self) -> Bool {
 
 fn Model.rescue(edit self, name: Str) {
   if edit @drawings.last_where(drawing => drawing.name == name) is some(newest) {
-    newest.quarantined_in = none
+    (newest.quarantined_in, newest.is_approved) = (none, false)
   }
 }
 
@@ -80,6 +84,15 @@ fn Model.forget_arrivals(edit self) {
   for edit drawing in @drawings { drawing.saved_in = drawing.dated_in }
 }
 
+fn Model.waiting(self) -> List<Drawing> {
+  wanted = @reached(@round)
+  @drawings.filter(drawing => {
+    drawing.quarantined_in is not none and not wanted.has(drawing.name) and not drawing.is_approved
+  })
+}
+
+fn Model.is_holding(self) -> Bool { @hold_over is some(limit) and @waiting().size > limit }
+
 // Returns how many drawings it deleted, and how many it quarantined.
 fn Model.sweep(edit self) -> (Int, Int) {
   wanted = @reached(@round)
@@ -87,6 +100,7 @@ fn Model.sweep(edit self) -> (Int, Int) {
     drawing.quarantined_in is some(round) and round <= @round - 2 and not wanted.has(drawing.name)
   })
 
+  if @is_holding() { doomed.retain(drawing => drawing.is_approved) }
   for _ in 0..@drawings.size {
     for drawing in @drawings {
       if not doomed.has(drawing) {
@@ -205,6 +219,39 @@ fn Model.make_an_edit(edit self) -> Duration {
   0s
 }
 
+// The staff
+
+fn Model.keep_or_release(edit self) {
+  name = @any_name()
+  if @keep_list.swap_remove(name) {
+    expect ask("release {name}") == "released {name}"
+  } else if @newest(name) is none {
+    expect refusal_of("keep {name}") == "there's no drawing of {name}"
+  } else {
+    expect ask("keep {name}") == "keeping {name}"
+    @keep_list.add(name)
+  }
+
+  expect ask("kept") == @keep_list.keys().sorted().join("\n")
+}
+
+fn Model.review(edit self) {
+  waiting = @waiting()
+  if @is_suspended() {
+    expect ask("review") == ask("preview")
+  } else if waiting.is_empty() {
+    expect ask("review") == "0 waiting"
+  } else {
+    bytes = waiting.sum(drawing => drawing.file.contents.size)
+    expect ask("review").contains("\n{waiting.size} waiting, {bytes} bytes, list ")
+    if @rng.chance(0.6) { return }
+    expect ask("approve {reviewed_id()}") == "approved {waiting.size}"
+    for edit drawing in @drawings {
+      if waiting.has(drawing) { drawing.is_approved = true }
+    }
+  }
+}
+
 // The comparison
 
 // Returns each file's glyph and contents, with a name's files in the order that they arrived.
@@ -255,12 +302,20 @@ fn Model.play_round(edit self) {
     time_left -= gap + 500ms
   }
 
+  if @has_staff and @rng.chance(0.5) {
+    @keep_or_release()
+    @expect_rescues()
+    time_left -= 500ms
+  }
+
   wait(time_left)
+  if @has_staff { @review() }
   preview = run_command("preview store").stdout
   @expect_same_disk()
   if @is_suspended() {
     expect preview.starts_with("suspended: ")
   } else {
+    expect preview.contains("held: {@waiting().size} waiting for approval\n") == @is_holding()
     (deleted, quarantined) = @sweep()
     expect preview.ends_with("{deleted} to delete, {quarantined} to quarantine\n")
   }
@@ -269,9 +324,9 @@ fn Model.play_round(edit self) {
   @expect_same_disk()
 }
 
-fn play(seed: u64) {
+fn play(seed: u64, has_staff: Bool = false) {
   scenarios.run(main.main, autostart: false, () => {
-    var model = Model { rng: random.new(seed) }, must_start = true
+    var model = Model { rng: random.new(seed), has_staff }, must_start = true
     model.fill_store()
     for round in 0..rounds {
       model.round = round
@@ -280,7 +335,8 @@ fn play(seed: u64) {
         kill()
         if model.rng.chance(0.5) { _ = model.make_an_edit() }
         model.forget_arrivals()
-        _ = start_daemon(options)
+        if has_staff { model.hold_over = model.rng.below(4) }
+        _ = start_daemon(options + (model.hold_over.map(limit => " --hold-over {limit}") else ""))
         wait(500ms)
       }
 
@@ -295,3 +351,7 @@ fn play(seed: u64) {
 test "the daemon rescues, keeps and deletes what the rules say" { play(u64(each(0..200))) }
 
 test "it does so on other stores too" (seed: u64) { play(seed) }
+
+test "it holds what the rules say, while staff approve, keep and release" {
+  play(u64(each(0..200)), has_staff: true)
+}

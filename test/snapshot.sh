@@ -28,18 +28,6 @@ wait_for status_has 'suspended: and 60080 more'
 sleep 3
 status_has suspended
 
-# expect_work_under MS COMMAND...: this goes by the daemon's own processor time, since other tests
-# keep the machine busy.
-work_ms() { awk -v hz="$(getconf CLK_TCK)" '{ print int(($14 + $15) * 1000 / hz) }' /proc/$daemon/stat; }
-expect_work_under() {
-  limit=$1 before=$(work_ms)
-  shift
-  "$@" > /dev/null
-  used=$(($(work_ms) - before))
-  echo "$used ms for $*"
-  test $used -lt "$limit"
-}
-
 rescue_q() {
   printf 'glyph q\nend\n' > snapshot/fonts/f0.font
   wait_for test -e store/glyphs/q.glyph
