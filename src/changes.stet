@@ -18,6 +18,18 @@ data Update { record: Record, entries: Set<Text>, answer: Text, history_entry: T
 
 // Returns the answer, once the change is durable. The catalog learns of it from the watch.
 pub fn make(store: Store, catalog: Catalog, change: Change, drafts_since: DraftCutoff) -> Text {
+  claim if succeeds {
+    last decide(_, asked, _) returned decided
+      and asked == change
+      and if decided.entries == catalog.listing(decided.record).entries {
+        Store.sync_record(record: decided.record) returned _
+      } else {
+        last Store.save_record(_, record, saved) returned _
+          and record == decided.record
+          and saved == decided.entries
+      }
+  }
+
   update = decide(catalog, change, drafts_since)
   save(store, update, catalog.listing(update.record)) catch io.Error(e) {
     fail Refusal { reason: "the change can't be saved: {e}" }
@@ -27,6 +39,30 @@ pub fn make(store: Store, catalog: Catalog, change: Change, drafts_since: DraftC
 }
 
 fn decide(catalog: Catalog, change: Change, drafts_since: DraftCutoff) -> Update {
+  // A flawed record's entries are unknown, so a save would lose them.
+  claim if catalog.keep_list.flaw is not none or catalog.approvals.flaw is not none { fails }
+
+  claim if succeeds and change is :keep(kept) {
+    result.record is :keep and result.entries.has(kept)
+  }
+
+  // A name only leaves the keep list by its own release.
+  claim if succeeds and result.record is :keep {
+    every listed in catalog.keep_list.entries {
+      result.entries.has(listed) or change == :release(listed)
+    }
+  }
+
+  // Just the list whose ID was given is added to the approvals.
+  claim if succeeds and result.record is :approved {
+    last holds.list_id(list) returned id
+      and change == :approve(id)
+      and (every stay in list { result.entries.has(stay.path()) })
+      and every path in result.entries {
+        catalog.approvals.entries.has(path) or any stay in list { stay.path() == path }
+      }
+  }
+
   for record in Record.all {
     if answers.doubt_about(catalog, record) is some(reason) { fail Refusal { reason } }
   }

@@ -13,6 +13,7 @@ import ./observer { Observer, StoreGone }
 import ./requests { Request }
 import ./store { Store }
 import ./sweeper { Policy, Sweeper }
+import ./changes
 
 const lowest_priority = 19
 const restart_delay = 5s
@@ -47,6 +48,11 @@ pub fn run(path: Path, policy: Policy) {
   }
 
   claim before moves.may_delete(_, _, _, grace) { grace == policy.grace }
+
+  claim before Sweeper.count_held(sweeper) { sweeper.policy == policy }
+
+  // Only staff change a record, except that spent approvals are dropped.
+  claim never uses Store.save_record except [changes.make, Sweeper.drop_spent_approvals]
 
   // The same goes for a quarantine, whose grace period doesn't begin before that look.
   claim before Store.quarantine(_, moved) {

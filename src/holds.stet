@@ -22,7 +22,17 @@ fn is_waiting(catalog: Catalog, name: Str, held: Quarantined) -> Bool {
     and not catalog.is_approved(name, held.since)
 }
 
+pub spec fn count_waiting(catalog: Catalog) -> Int {
+  catalog.glyphs.entry_list().sum(entry => entry.value.quarantined.count(held => {
+    not catalog.wanted.has(entry.key)
+      and not catalog.is_approved(entry.key, held.since)
+      and moves.is_sweepable(held.drawing)
+  }))
+}
+
 fn waiting(catalog: Catalog) -> List<Stay> {
+  claim result.size == count_waiting(catalog)
+
   var stays = List<Stay>()
   for name, glyph in catalog.glyphs {
     for held in glyph.quarantined {
@@ -60,6 +70,12 @@ pub fn unspent_approvals(catalog: Catalog) -> Set<Text> {
 
 // Returns how many drawings a sweep would hold, which is all that are waiting or none of them.
 pub fn count_held(catalog: Catalog, hold_over: Limit?) -> Int {
+  claim if hold_over is some(most) and count_waiting(catalog) > most {
+    result == count_waiting(catalog)
+  } else {
+    result == 0
+  }
+
   limit = hold_over else return 0
   count = waiting(catalog).size
   if count > limit { count } else { 0 }

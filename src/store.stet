@@ -131,7 +131,10 @@ pub fn Store.read_record(self, record: Record) -> Listing? {
 }
 
 pub fn Store.save_record(self, record: Record, entries: Set<Text>) {
-  claim before io.Folder.save(_, path, _) { path.starts_with(".sweeper/") }
+  claim before io.Folder.save(_, path, saved) {
+    path == ".sweeper/{record.name}" and saved == records.encode(entries).bytes
+  }
+
   claim never uses files except [io.Folder.save]
   claim if succeeds {
     any io.Folder.save(_, _, _, _, durable) returned _ { durable }
@@ -141,6 +144,10 @@ pub fn Store.save_record(self, record: Record, entries: Set<Text>) {
 }
 
 pub fn Store.sync_record(self, record: Record) {
+  claim if succeeds {
+    is_synced(Place.record(record).path()) and is_synced(own_folder)
+  }
+
   @top.sync(Place.record(record).path())
   @top.sync(own_folder)
 }

@@ -43,7 +43,7 @@ type Phase =
 
 pub type Sweeper {
   store: Store,
-  policy: Policy,
+  pub readonly policy: Policy,
   clock: GraceClock,
   observer: Observer,
   phase: Phase = :idle,
@@ -87,6 +87,17 @@ pub fn Sweeper.do_round(edit self) -> Duration {
   claim @policy == old @policy
   claim before moves.may_delete(_, _, _, grace) { grace == old @policy.grace }
 
+  // If too many were waiting when the sweep planned, which may have been in an earlier round, a
+  // deletion begins only if the latest look found the drawing approved.
+  claim @is_holding == is_holding_now(old @is_holding)
+  claim before moves.plan(_, _, _, _) { Sweeper.count_held returned _ }
+  claim before Store.hide(_, deleted) {
+    last Observer.catch_up(looked, _) returned true
+      and if is_holding_now(old @is_holding) {
+        looked.catalog.is_approved(deleted.name, deleted.since)
+      }
+  }
+
   // No drawing is left hidden, where a rescue wouldn't find it.
   claim if succeeds {
     (after Store.hide(_, hidden) returned _ {
@@ -111,12 +122,16 @@ pub fn Sweeper.do_round(edit self) -> Duration {
   @time_to_next_round(is_current)
 }
 
+spec fn is_holding_now(was_holding: Bool) -> Bool {
+  if last Sweeper.count_held returned held { held > 0 } else { was_holding }
+}
+
 // Waits until something in the store changes, or the task is canceled.
 pub fn Sweeper.wait(edit self) { @observer.wait() }
 
 // After a change, the next round mustn't wait, since this may have read a save that needs a rescue.
 pub fn Sweeper.reply(edit self, request: Request) -> List<Text> {
-  claim @policy == old @policy
+  claim @policy == old @policy and @is_holding == old @is_holding
 
   // Part of a catalog would show glyphs as unused that aren't.
   claim if @observer.may_have_missed_changes {
@@ -252,6 +267,11 @@ fn Sweeper.due_rescues(self) -> List<Move> {
 
 // An approval covers one stay, so it's taken off the record once its drawing has left quarantine.
 fn Sweeper.drop_spent_approvals(edit self) {
+  claim before Store.save_record(_, record, saved) {
+    record is :approved
+      and every path in saved { (old @observer).catalog.approvals.entries.has(path) }
+  }
+
   // The record is saved whole, so this waits for the last of many batches.
   is_deleting = @phase is :moving and not @deletions.is_empty()
   if is_deleting or not @due_rescues().is_empty() { return }
@@ -298,6 +318,12 @@ fn Sweeper.plan_sweep(edit self) {
 
 // The sweep's own marks would leave out the names that have been dropped since it began.
 fn Sweeper.count_held(self) -> Int {
+  claim if @policy.hold_over is some(limit) {
+    last Catalog.marked_afresh(counted, _) returned fresh
+      and identical(counted, @observer.catalog)
+      and (result > 0) == (holds.count_waiting(fresh) > limit)
+  }
+
   if @policy.hold_over is none { return 0 }
   catalog = @observer.catalog
   holds.count_held(catalog.marked_afresh(catalog.drafts_since), @policy.hold_over)
@@ -344,6 +370,8 @@ fn Sweeper.delete_batch(edit self) {
   record = journal.begin(@store, batch)
   var made = List<Move>()
   for move in batch {
+    invariant @is_holding == old @is_holding
+
     // These are looked up first, since the catalog forgets a drawing while its deletion is undone.
     targets = moves.targets(@observer.catalog, move.name)
     outcome = if @spared.has(move.name) { :kept } else { @try_to_delete(move, record) }
