@@ -1,7 +1,9 @@
 # Notes
 
 ## Open questions
-None.
+- Should a hold last until its drawings are approved? As the ticket asks, each sweep counts afresh.
+  So if staff keep enough of a held list that `--hold-over` or fewer are left, the next sweep deletes
+  the expired ones unapproved, perhaps while staff are still working through the list.
 
 ## Rules that must always hold
 1. Nothing that a font uses is deleted, whether it's used directly, or through any chain of

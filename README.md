@@ -27,10 +27,34 @@ Build it with `stet build`, which writes tmp/main. Then try it:
 | `--interval` | 1h | The pause before each sweep, including the first. Rescues don't wait for one |
 | `--grace` | 168h | How long a drawing stays in quarantine |
 | `--draft-age` | 24h | How long a drawing that has just been saved or brought in, and all that it uses, is kept with no font |
+| `--hold-over` | none | How many drawings may be waiting for deletion before they're all held for approval |
 
 `simulate` takes `--designers`, `--duration` and `--seed`. It leaves fonts and glyphs named sim1,
 sim2 and so on, so give it a scratch store. It exits with 1 if a drawing in use was lost. Every
-command exits with 1 on a failure, and 2 for a wrong command line.
+command exits with 1 on a failure or a refusal, and 2 for a wrong command line.
+
+## Reviewing large deletions
+A drawing is *waiting* if it's in quarantine, unwanted, unapproved and of a kind that's swept, even
+if its grace period isn't over. If more than `--hold-over` are waiting when a sweep plans, they're
+all held, with their components and alternates, and that sweep deletes only approved drawings.
+`status`, `preview` and the log then say `held: K waiting for approval`. Quarantining and rescues go
+on. These commands work with or without the option:
+
+| Command | What it does |
+|-|-|
+| `review STORE` | Gives each waiting drawing's path, bytes and the end of its grace period, and then the list's ID |
+| `approve STORE ID` | Lifts the hold on that list, if `review` would still give it. Every other rule for deleting applies, and a drawing that's quarantined again is waiting again |
+| `keep STORE NAME` | Puts a name on the keep list, so that it's wanted as if a font had it, whatever was approved |
+| `release STORE NAME` | Takes it off |
+| `kept STORE` | Gives the keep list |
+
+A refusal answers `error: REASON`. While sweeping is suspended, `review` gives only the reasons, and
+`approve` is refused. The other three work, except during the rescan at the start or after lost
+events, and while the daemon waits to start over.
+
+A record that's damaged or unreadable suspends sweeping, and changes are refused until you repair or
+remove it. Removing the keep list releases every name. Each record has an entry on each line, and
+then the line `end SUM`, where SUM is what `sha256sum` gives for the lines above.
 
 ## The store
 | Path | What it has |
@@ -39,8 +63,10 @@ command exits with 1 on a failure, and 2 for a wrong command line.
 | glyphs/NAME.glyph | Drawings |
 | quarantine/NAME.glyph.TIME | Unused drawings, with when each arrived, in milliseconds since 1970 |
 | quarantine/.NAME.glyph.TIME.deleting | A drawing whose deletion is being confirmed. After a crash, the next run puts it back |
-| .sweeper/history | A line for each move and deletion, and for each one that a crash interrupted |
-| .sweeper/socket | Send `status`, `preview` or `why NAME` as a line, and read lines up to `end` |
+| .sweeper/keep | The record of the keep list |
+| .sweeper/approved | The record of the approved paths in quarantine/ |
+| .sweeper/history | A line for each move, deletion, approval, keep and release, and for each move that a crash interrupted |
+| .sweeper/socket | Send `status`, `preview`, `why NAME`, `review`, `approve ID`, `keep NAME`, `release NAME` or `kept` as a line, and read lines up to `end`. In the answer to `kept`, a glyph named `end` has a space after it |
 
 It has to be on one local file system, since Linux doesn't report other machines' writes. If the
 store's path is over 80 bytes, give it from /, or it may be too long for the socket.
@@ -70,13 +96,13 @@ a comment. A glyph's name is 1 to 200 ASCII letters, digits, `_`, `.` or `-`, an
 Most of these are about the daemon's catalog, which is the store as it last read it. That unused
 drawings do get swept is only tested.
 
-**What a font or a draft uses is kept.**
-- A glyph that a font or a draft reaches, by any chain of components and alternates, is never judged
-  unused, and nor is a draft.
+**What a font, the keep list or a draft uses is kept.**
+- A glyph that a font, the keep list or a draft reaches, by any chain of components and alternates,
+  is never judged unused, and nor is a draft.
 - A live drawing is a draft if its date, or the arrival that's recorded for it, is after the sweep's
   cutoff. Recording arrivals, and working out that cutoff from the draft age, are only tested.
-- No glyph is judged unused while a manifest is flawed, or while a draft or a glyph that's reached is
-  flawed, is known to have a hard link or is still in quarantine.
+- No glyph is judged unused while a manifest or a record is flawed, or while a draft or a glyph
+  that's reached is flawed, is known to have a hard link or is still in quarantine.
 - Updating one font or glyph in the catalog drops no other. If reading a file fails for any reason
   but its absence, or Linux says that it's open for writing, it counts as flawed. So does a manifest
   or a drawing that has a hard link when it's read.
@@ -93,6 +119,18 @@ drawings do get swept is only tested.
 **A raced deletion is undone.** A drawing is first hidden, by a rename, and its file is removed only
 if a later look finds that the glyph is still unused. Otherwise it's put back before the round ends,
 unless that round fails. That it's put back after a failure or a crash is only tested.
+
+**Holds and changes.**
+- A sweep counts the waiting drawings before it plans, and is holding just when there are more than
+  `--hold-over`. In each round of a sweep that's holding, a deletion begins only if the latest look
+  found that drawing approved. That the count leaves out no name that's unwanted, and that a held
+  drawing keeps its components, is only tested.
+- An approval adds just the paths of a list that has the given ID, and a drawing is never quarantined
+  under a path that's approved. That this is the list that `review` showed is only tested.
+- `keep` puts its name on the list, and no change takes a name off but its own `release`. Every
+  change is refused while a record is flawed, as one that can't be read is.
+- A change is only accepted once its record has been durably saved. That a record reads back, that
+  damage is noticed and that a refusal changes nothing are only tested.
 
 **Rescues.**
 - Unless a rescan is outstanding for lost events, each round that doesn't fail tries to rescue the
@@ -113,14 +151,18 @@ aside, that an unused drawing's components outlast it, the history, recovery, th
 answers on the socket.
 - The running daemon is compared with a plain model of NOTES.md, on drawn stores with chains,
   cycles, drafts, old dates, hard links, torn files and several drawings of one name, through edits,
-  sweeps and restarts.
+  sweeps, holds, approvals, keeps, releases and restarts.
 - On a simulated machine, a designer saves before each of the daemon's file operations in turn, also
   with a failure, a full disk, a signal or a crash just after. And the daemon is killed, loses power
   or meets a failing disk in each kind of move, and is killed in a move while the date is being set.
+  Each kind of change meets a kill, a power failure and a failing disk too.
 - The scripts in test/ run the real program against simulated designers, overflow the kernel's watch
   queue, give it a manifest of 64 MiB, save through hard links, bring in old drawings while it
-  deletes 10,000, snapshot a store of 100,000, and kill it in the middle of moving 20,000.
+  deletes 10,000, snapshot a store of 100,000, hold and approve 40,000, and kill it in the middle of
+  moving 20,000.
 
 By hand, a store of 300,000 drawings took 13 s to read and 220 MB of memory, and a rescue took 6 ms.
 With a snapshot of 100,000, of which 60,000 were in use, the daemon used under 3% of a processor
 between sweeps. Its slowest answer took 0.6 s and its slowest rescue 0.8 s, both during a sweep.
+With 40,000 of 100,000 waiting, `review` and `approve` each took about 0.1 s, and so did `status`
+with `--hold-over`.
