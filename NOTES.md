@@ -1,9 +1,10 @@
 # Notes
 
 ## Open questions
-- Should a hold last until its drawings are approved? As the ticket asks, each sweep counts afresh.
-  So if staff keep enough of a held list that `--hold-over` or fewer are left, the next sweep deletes
-  the expired ones unapproved, perhaps while staff are still working through the list.
+- What should `restore` do if the name already has a live drawing? The ticket allows any drawing in
+  quarantine, but replacing the live one would break rule 5, and quarantining it could break rules 3
+  and 8. So it's refused. That means that a glyph that's in use can't be taken back to an older
+  drawing, since removing the live one only has the last one rescued.
 
 ## Rules that must always hold
 1. Nothing that a font uses is deleted, whether it's used directly, or through any chain of
@@ -13,7 +14,7 @@
 3. Nothing is quarantined or deleted while a manifest is half written, or while changes may have
    been missed.
 4. If I save a font that needs a quarantined glyph, it comes back, and so do its components.
-5. A rescue never overwrites a drawing that I saved under the same name.
+5. A rescue or a restore never overwrites a drawing that I saved under the same name.
 6. A crash loses no drawing, and the next run says where each one that was being moved ended up.
 7. Nothing is quarantined or deleted while a drawing in use is known to have a hard link.
 8. A drawing that the daemon saw me bring in is kept, with all that it uses, for the whole draft age,
@@ -23,6 +24,9 @@
 10. Once `keep` has answered `keeping`, neither that glyph nor anything it uses is deleted until I
     release it or remove the record.
 11. A change that has been answered survives a crash or a power failure.
+12. When `restore` answers `restored`, the drawing that I named is the live one, and a crash or a
+    power failure doesn't undo that.
+13. A refused `restore` moves nothing.
 
 ## Other rules
 - A manifest is flawed if it has no `end`, has a line that isn't in the format, is open for writing,
@@ -78,16 +82,18 @@
   is also named there just before it's made, and after a crash that's the only account of it.
 - After any other failure it suspends, and starts over 5 s later. It exits if the store is moved.
 - It runs at niceness 19, and only one runs on a store. The socket is for its user and group, any
-  of whom may approve, keep and release. If it's removed, it's gone until the daemon is restarted.
+  of whom may approve, keep, release and restore. If it's removed, it's gone until the daemon is
+  restarted.
 - The history is never trimmed. It can be moved or removed at any time.
 - A sweep counts the waiting drawings as `review` would at the moment that it plans. What's approved
-  after that waits for the next sweep.
+  after that waits for the next sweep. No hold carries over from the sweep before.
 - While sweeping is suspended, no answer mentions the hold, so `why` gives a drawing's fate as if
   there were none.
 - A refusal is printed on standard output, like any other answer. An empty list has no ID, so it
   can't be approved.
-- Either record's flaw refuses every change, even a `keep` of a listed name. `kept` is refused only
-  if the flaw is the keep list's, whose glyphs then come back once it's whole.
+- Either record's flaw refuses every `approve`, `keep` and `release`, even a `keep` of a listed name,
+  but no `restore`. `kept` is refused only if the flaw is the keep list's, whose glyphs then come
+  back once it's whole.
 - A record that's moved away or removed counts as flawed for a second, like a manifest. A hard link
   to one is no flaw. Removing the approvals takes them back, except from a sweep that's under way
   and isn't holding.
@@ -99,3 +105,11 @@
   standard error. One that a crash left unanswered may have been made, and if so it has its line.
 - If the disk fails during a change, and again as that's undone, the refusal says that the change may
   stand.
+- A restored drawing counts as seen to arrive, even if events are then lost.
+- `restore` is refused for a second after the name's live drawing is moved away or removed, in case
+  an editor is saving it.
+- A drawing that has a mistake or a hard link, or is open for writing, can be restored. It then
+  suspends sweeping like any other flawed draft.
+- `restore` works on a full disk, as a rescue does. If its move can't be made durable, the drawing is
+  put back under its old path. If that fails too, or a designer has already opened or saved it, the
+  refusal and the history say that the restore may stand.
