@@ -48,6 +48,10 @@ on. These commands work with or without the option:
 | `release STORE NAME` | Takes it off |
 | `kept STORE` | Gives the keep list |
 
+**A hold ends once `--hold-over` or fewer are waiting, even in the middle of a review.** Each sweep
+counts afresh, so if you take enough drawings off a held list, the next sweep deletes the expired
+ones that are left, unapproved. With `--hold-over 0`, every deletion waits for approval.
+
 A refusal answers `error: REASON`. While sweeping is suspended, `review` gives only the reasons, and
 `approve` is refused. The other three work, except during the rescan at the start or after lost
 events, and while the daemon waits to start over.
