@@ -29,6 +29,8 @@ pub fn Arrivals.note(edit self, place: Place, change: unix.Change, now: Monotoni
   }
 }
 
+pub fn Arrivals.add(edit self, name: Str, now: MonotonicTime) { @times[Place.live(name)] = now }
+
 // A drawing's time goes with it, since one can arrive just as a sweep quarantines its name.
 pub fn Arrivals.follow(edit self, from: Place, to: Place) {
   if @times.swap_remove(from) is some(time) {

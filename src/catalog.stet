@@ -199,6 +199,10 @@ pub fn Catalog.is_settled(self) -> Bool {
 
 pub fn Catalog.is_surely_unused(self, name: Str) -> Bool { @is_settled() and not @wanted.has(name) }
 
+pub fn Catalog.quarantined(self, name: Str, since: Moment) -> read Reading? {
+  (try (try @glyphs.get(name)).quarantined.first_where(held => held.since == since)).drawing
+}
+
 pub fn Catalog.is_approved(self, name: Str, since: Moment) -> Bool {
   @approvals.entries.has(Place.quarantined(name, since).path())
 }

@@ -174,7 +174,7 @@ fn sweep(store: Store, policy: Policy, clock: GraceClock) {
       pause = sweeper.do_round()
       if call is some((ticket, request)) {
         Questions.reply(ticket, sweeper.reply(request))
-        if request is :change(_) { pause = 0s }
+        if request is not :question(_) { pause = 0s }
       }
     } catch e {
       if call is some((ticket, request)) {

@@ -55,7 +55,7 @@ pub fn Batch.announce(self, move: Move) {
 fn files_of(move: Move) -> Text {
   match move.action {
     :quarantine => "{live_path(move)} as {quarantined_path(move)}"
-    :rescue => "{quarantined_path(move)} as {live_path(move)}"
+    :rescue | :restore => "{quarantined_path(move)} as {live_path(move)}"
     :delete => quarantined_path(move)
   }
 }
@@ -67,6 +67,7 @@ pub fn finish(store: Store, action: Action, made: [Move]) {
     :quarantine => "quarantined {files_of(move)}"
     :rescue => "rescued {files_of(move)}"
     :delete => "deleted {files_of(move)}"
+    :restore => "restored {files_of(move)}"
   }))
 }
 

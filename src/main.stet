@@ -11,6 +11,7 @@ import ./designers
 import ./formats
 import ./holds
 import ./requests { Request }
+import ./restores
 import ./sweeper { Policy }
 
 const program = "glyph-sweeper"
@@ -29,6 +30,7 @@ type Command =
   | keep(store: cli.File, glyph: GlyphName)     // put a glyph on the keep list
   | release(store: cli.File, glyph: GlyphName)  // take a glyph off the keep list
   | kept(store: cli.File)                       // show the keep list
+  | restore(store: cli.File, path: Text)        // bring back one drawing from quarantine
   | simulate(store: cli.File, Simulate)         // have simulated designers race the daemon
 
 data Serve {
@@ -66,13 +68,20 @@ fn serve(store: Path, options: Serve) {
   _ = sockets.until_signal([:int, :term, :hup], shutdown_time, () => daemon.run(store, policy))
 }
 
-// The daemon's answer has said why.
+// The answer has said why.
 data Refused {}
 
-fn ask(store: cli.File, request: Request) {
-  answer = control.ask(store.path(), request)
+fn print_answer(answer: Str) {
   io.write_stdout(answer)
   if answers.is_refusal(answer) { fail Refused {} }
+}
+
+fn ask(store: cli.File, request: Request) { print_answer(control.ask(store.path(), request)) }
+
+fn restore(store: cli.File, path: Str) {
+  // A path with a space or a newline in it would reach the daemon as some other request.
+  _ = restores.parse(path) catch e { return print_answer("{answers.refusal(e.reason)[0]}\n") }
+  ask(store, :restore(path))
 }
 
 fn simulate_designers(store: Path, options: Simulate) {
@@ -94,6 +103,7 @@ fn run(command: Command) {
     :keep(store, glyph) => ask(store, :change(:keep(glyph)))
     :release(store, glyph) => ask(store, :change(:release(glyph)))
     :kept(store) => ask(store, :question(:kept))
+    :restore(store, path) => restore(store, path)
     :simulate(store, options) => simulate_designers(store.path(), options)
   }
 }

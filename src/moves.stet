@@ -4,7 +4,7 @@ import ./catalog { Catalog }
 import ./formats { Reference }
 import ./glyphs { Reading }
 
-pub type Action = quarantine | rescue | delete
+pub type Action = quarantine | rescue | delete | restore
 
 // `since` is when the drawing entered quarantine, which also tells it from others of its name.
 pub data Move { action: Action, name: Text, since: Moment }

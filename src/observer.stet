@@ -110,6 +110,9 @@ pub fn Observer.note_rescue(edit self, name: Str) {
   @arrivals.note_rescue(name, held.since, held.drawing.inode)
 }
 
+// Counts a drawing as having just arrived, even if the event that says so is lost.
+pub fn Observer.note_arrival(edit self, name: Str) { @arrivals.add(name, Clock.monotonic()) }
+
 // Reads what has changed. Returns true if the catalog is then the whole store as it was at one
 // instant during this call. Files that are read at different times aren't enough, since a glyph
 // that's moving from one font to another could be seen in neither.

@@ -113,6 +113,19 @@ test "a rescan that takes several steps forgets files that are gone" {
   expect not observer.catalog.glyphs.has("b")
 }
 
+test "a restored drawing is a draft, even if its arrival's event is lost" {
+  store = Store.open("store")
+  var observer = scanned(store)
+  observer.start_afresh(DraftCutoff { date: Clock.now() + 1h, time: Clock.monotonic() - 1s })
+  Fs.files["store/glyphs/q.glyph"] = copy "end\n".bytes
+  observer.note_arrival("q")
+  Watch.emit(-1, :events_lost, false, 0, [])
+  expect not observer.catch_up(store)
+  observer.continue_rescan(store)
+  expect observer.catch_up(store) and observer.catalog.wanted.has("q")
+  expect observer.catalog.is_surely_unused("b")
+}
+
 // Saves a font just before each look at the watch, and names b in the last of those saves.
 type BusyDesigner { saves_left: Int }
 

@@ -1,12 +1,12 @@
-// What staff can send: a question, or a change.
+// What staff can send: a question, a change to a record, or a drawing to restore.
 import ./answers { Question }
 import ./changes { Change }
 import ./formats
 
-pub type Request = question(Question) | change(Change)
+pub type Request = question(Question) | change(Change) | restore(path: Text)
 
 pub const usage = "ask `status`, `preview`, `why GLYPH`, `review`, `approve ID`, "
-  + "`keep GLYPH`, `release GLYPH` or `kept`"
+  + "`keep GLYPH`, `release GLYPH`, `kept` or `restore PATH`"
 
 pub fn Request.line(self) -> Text {
   match self {
@@ -14,6 +14,7 @@ pub fn Request.line(self) -> Text {
     :change(:approve(list_id)) => "approve {list_id}"
     :change(:keep(name)) => "keep {name}"
     :change(:release(name)) => "release {name}"
+    :restore(path) => "restore {path}"
   }
 }
 
@@ -22,6 +23,7 @@ pub fn parse(line: Str) -> Request? {
     ["approve", list_id] => :change(:approve(list_id))
     ["keep", name] if formats.is_glyph_name(name) => :change(:keep(name))
     ["release", name] if formats.is_glyph_name(name) => :change(:release(name))
+    ["restore", path] => :restore(path)
     else => :question(try answers.parse_question(line))
   }
 }
@@ -29,10 +31,11 @@ pub fn parse(line: Str) -> Request? {
 // The reply while the daemon has no catalog that it can trust.
 pub fn Request.reply_if_suspended(self, reason: Str) -> List<Text> {
   line = "suspended: {reason}"
-  if self is :change(_) | :question(:kept) { answers.refusal(line) } else { [line] }
+  if self is :change(_) | :restore(_) | :question(:kept) { answers.refusal(line) } else { [line] }
 }
 
 test "other lines aren't requests" {
   expect parse(each("keep", "keep a b", "keep ../a", "release", "release a/b", "kept a", "approve"))
     is none
+  expect parse(each("restore", "restore quarantine/a.glyph.5 b")) is none
 }

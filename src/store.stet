@@ -250,7 +250,7 @@ pub fn Store.unhide_all(self) {
 // The folder that gained names goes first, so that a power failure can't leave a file with none.
 pub fn Store.sync(self, action: moves.Action) {
   claim before io.Folder.sync(_, folder) {
-    if action is :rescue and folder != glyphs_folder { is_synced(glyphs_folder) }
+    if action is :rescue | :restore and folder != glyphs_folder { is_synced(glyphs_folder) }
   }
 
   claim before io.Folder.sync(_, folder) {
@@ -261,7 +261,7 @@ pub fn Store.sync(self, action: moves.Action) {
     is_synced(quarantine_folder) and (action is :delete or is_synced(glyphs_folder))
   }
 
-  if action is :rescue { @top.sync(glyphs_folder) }
+  if action is :rescue | :restore { @top.sync(glyphs_folder) }
   @top.sync(quarantine_folder)
   if action is :quarantine { @top.sync(glyphs_folder) }
 }

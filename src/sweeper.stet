@@ -11,6 +11,7 @@ import ./journal
 import ./moves { Move }
 import ./observer { Observer }
 import ./requests { Request }
+import ./restores
 import ./store { Store }
 
 pub data Policy {
@@ -135,12 +136,12 @@ pub fn Sweeper.reply(edit self, request: Request) -> List<Text> {
 
   // Part of a catalog would show glyphs as unused that aren't.
   claim if @observer.may_have_missed_changes {
-    answers.answer never called and changes.make never called
+    answers.answer never called and changes.make never called and restores.make never called
   }
 
   tasks.uncanceled(forever, () => {
     // The catalog may lack the round's last move, such as a deletion that was undone.
-    if request is :change(_) { _ = @observer.catch_up(@store) }
+    if request is not :question(_) { _ = @observer.catch_up(@store) }
     if @observer.may_have_missed_changes {
       return request.reply_if_suspended("the store is being rescanned")
     }
@@ -148,6 +149,7 @@ pub fn Sweeper.reply(edit self, request: Request) -> List<Text> {
     match request {
       :question(question) => @answer(question)
       :change(change) => @make(change)
+      :restore(path) => @restore(path)
     }
   })
 }
@@ -157,6 +159,11 @@ fn Sweeper.make(self, change: Change) -> List<Text> {
     return answers.refusal(e.reason)
   }
 
+  [answer]
+}
+
+fn Sweeper.restore(edit self, path: Str) -> List<Text> {
+  answer = restores.make(@store, edit @observer, path) catch e { return answers.refusal(e.reason) }
   [answer]
 }
 
