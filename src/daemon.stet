@@ -68,6 +68,11 @@ pub fn run(path: Path, policy: Policy) {
     after Observer.catch_up returned _ { GraceClock.latest called and moves.may_quarantine called }
   }
 
+  // The only other move into quarantine undoes the restore that has just been tried.
+  claim before Store.put_back(_, undone) {
+    undone.action is :restore and last journal.begin(_, planned) returned _ and planned.has(undone)
+  }
+
   // Each move is in the batch that the journal was last given.
   claim before Store.rescue(_, moved) {
     last journal.begin(_, planned) returned _ and planned.has(moved)
@@ -99,6 +104,7 @@ pub fn run(path: Path, policy: Policy) {
     Store.delete,
     Store.quarantine,
     Store.rescue,
+    Store.put_back,
     Store.save_record,
     Observer.move_marker,
     io.Folder.create_new,

@@ -63,12 +63,29 @@ fn files_of(move: Move) -> Text {
 // Makes a batch's moves durable, and records them.
 pub fn finish(store: Store, action: Action, made: [Move]) {
   store.sync(action)
-  close(store, made.map(move => match move.action {
+  close(store, made.map(move => entry_for(move)))
+}
+
+fn entry_for(move: Move) -> Text {
+  match move.action {
     :quarantine => "quarantined {files_of(move)}"
     :rescue => "rescued {files_of(move)}"
     :delete => "deleted {files_of(move)}"
     :restore => "restored {files_of(move)}"
-  }))
+  }
+}
+
+pub type Outcome = made | not_made | may_stand
+
+// Records how a restore ended. It can't fail, since one that's durable mustn't then be refused.
+pub fn finish_restore(store: Store, move: Move, outcome: Outcome) {
+  entries: List<Text> = match outcome {
+    :made => [entry_for(move)]
+    :not_made => []
+    :may_stand => ["a failed restore may stand: {files_of(move)}"]
+  }
+
+  close(store, entries) catch e { Log.line("can't tidy up after a restore: {e}") }
 }
 
 // Finds each file of a batch that was interrupted, and records where it is. Nothing has to be moved
@@ -86,7 +103,9 @@ pub fn recover(store: Store) {
   if pending.moves.first() is some(move) { store.sync(move.action) }
   quarantine = store.list_drawings(places.quarantine_folder)
   close(store, pending.moves.map(move => {
-    "recovered the interrupted {move.action} of {move.name}: {whereabouts(store, move, quarantine)}"
+    // Staff chose one of the name's drawings, so the history has to say which.
+    subject = if move.action is :restore { quarantined_path(move) } else { copy move.name }
+    "recovered the interrupted {move.action} of {subject}: {whereabouts(store, move, quarantine)}"
   }))
 
   Log.line("accounted for {pending.moves.size} interrupted moves in {history_path}")

@@ -104,10 +104,9 @@ fn Observer.note(edit self, change: unix.Change) {
 }
 
 // Keeps the rescue that has just been made from counting as an arrival.
-pub fn Observer.note_rescue(edit self, name: Str) {
-  glyph = @catalog.glyphs.get(name) else panic("a rescued glyph is in the catalog")
-  held = glyph.newest_quarantined() else panic("a rescued glyph was in quarantine")
-  @arrivals.note_rescue(name, held.since, held.drawing.inode)
+pub fn Observer.note_rescue(edit self, name: Str, since: Moment) {
+  drawing = @catalog.quarantined(name, since) else panic("a rescued drawing was in quarantine")
+  @arrivals.note_rescue(name, since, drawing.inode)
 }
 
 // Counts a drawing as having just arrived, even if the event that says so is lost.

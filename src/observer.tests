@@ -222,7 +222,7 @@ test "an arrival isn't taken for a rescue whose event was lost" {
   store = Store.open("store")
   var observer = scanned(store)
   start = Clock.monotonic()
-  observer.note_rescue("q")
+  observer.note_rescue("q", Moment.from_ms(7))
   Watch.emit(-1, :events_lost, false, 0, [])
   expect not observer.is_draft(store, "q", start)
   io.rename("store/quarantine/q.glyph.7", "store/glyphs/q.glyph")
@@ -251,7 +251,7 @@ test "a drawing that's moved over one that has just been rescued is a draft" {
   var observer = scanned(store)
   start = Clock.monotonic()
   io.rename("store/quarantine/q.glyph.7", "store/glyphs/q.glyph")
-  observer.note_rescue("q")
+  observer.note_rescue("q", Moment.from_ms(7))
   is_replaced = each(false, true)
   if is_replaced { io.rename("laptop.glyph", "store/glyphs/q.glyph") }
   with Watch = Merging {} { expect observer.is_draft(store, "q", start) == is_replaced }

@@ -2,25 +2,23 @@
 import io
 import ./catalog { Catalog }
 import ./changes { Refusal }
-import ./glyphs { Flaw }
+import ./glyphs { Flaw, Reading }
 import ./journal
 import ./moves { Move }
 import ./observer { Observer }
 import ./places
-import ./store { Store, live_path }
+import ./store { Store, live_path, quarantined_path }
 
 // Returns the answer, once the move is durable.
 pub fn make(store: Store, edit observer: Observer, path: Str) -> Text {
   move = decide(observer.catalog, path)
-  {
-    journal.begin(store, [copy move]).announce(move)
-    store.rescue(move)
-    journal.finish(store, :restore, [copy move])
-  } catch io.Error(e) {
+  move_or_undo(store, edit observer, move) catch io.Error(e) {
+    journal.finish_restore(store, move, :not_made)
     fail Refusal { reason: "{path} can't be restored: {e}" }
   }
 
   observer.note_arrival(move.name)
+  journal.finish_restore(store, move, :made)
   "restored {live_path(move)}"
 }
 
@@ -48,4 +46,47 @@ fn decide(catalog: Catalog, path: Str) -> Move {
   }
 
   move
+}
+
+// If it fails with an `io.Error`, nothing has moved.
+fn move_or_undo(store: Store, edit observer: Observer, move: Move) {
+  journal.begin(store, [copy move]).announce(move)
+  {
+    store.rescue(move)
+    store.sync(:restore)
+  } catch e {
+    // Either of these means that someone else got there first. After another, it may have moved.
+    if e.reason is :exists | :missing { fail e }
+    is_undone = undo(store, edit observer, move) catch _ { false }
+    if is_undone { fail e }
+    journal.finish_restore(store, move, :may_stand)
+    fail Refusal { reason: "the restore can be neither saved nor undone, so it may stand: {e}" }
+  }
+}
+
+// Returns whether the drawing is durably at its old path. A designer's save mustn't go there in its
+// place, since that path may be expired and approved. One can come just before the rename, so we
+// look again afterward.
+fn undo(store: Store, edit observer: Observer, move: Move) -> Bool {
+  if store.top.exists(quarantined_path(move)) { return true }
+  drawing = observer.catalog.quarantined(move.name, move.since)
+    else panic("a restored drawing is in the catalog")
+  if not is_untouched(store.read(:live(move.name)), drawing) { return false }
+  store.put_back(move)
+  if not is_untouched(store.read(:quarantined(move.name, move.since)), drawing) {
+    store.rescue(move)
+    return false
+  }
+
+  // If its moment in glyphs/ counted as an arrival, it would be a draft, and be rescued.
+  observer.note_rescue(move.name, move.since)
+  store.sync(:quarantine)
+  true
+}
+
+fn is_untouched(found: Reading?, earlier: Reading) -> Bool {
+  found is some(drawing)
+    and drawing.inode == earlier.inode
+    and drawing.modified == earlier.modified
+    and drawing.flaw is not some(:open_for_writing)
 }

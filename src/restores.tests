@@ -1,7 +1,11 @@
 import file_details
 import io
+import sim
 import tasks
-import server/scenarios { HostProcess, kill, read_file, remove_file, run_command, wait, write_file }
+import server/scenarios {
+  HostProcess, kill, main_host, power_loss, set_disk_fault, read_file, remove_file, run_command,
+  wait, write_file,
+}
 import ./scenes {
   as_designer, ask, drawing_of, history, live_names, quarantined_files, quarantined_names,
   refusal_of, reviewed_id, save_expired, save_font, save_old, save_quarantined, save_recent,
@@ -24,6 +28,9 @@ fn start(interval: Duration = 2s, draft_age: Duration = 1h, hold_over: Int = 0) 
 fn save_two_of_a() {
   save_old("store/quarantine/a.glyph.1000000000123", "width 400\nend\n")
   save_old("store/quarantine/a.glyph.1000000000456", "width 500\nend\n")
+
+  // Otherwise a power failure would take back their old dates, and make drafts of them.
+  as_designer(() => io.sync_tree("store"))
 }
 
 fn has_both_of_a() -> Bool {
@@ -249,5 +256,112 @@ test "a path with more before or after it isn't taken for the drawing's" {
     _ = start()
     path = each("", "{older} ", " {older}", "{older}\nstatus", "{older} {newer}")
     expect refusal_of("restore '{path}'").starts_with("give the drawing's path") and has_both_of_a()
+  })
+}
+
+fn is_older_restored() -> Bool {
+  drawing_of("a") == "width 400\nend\n"
+    and quarantined_names() == "a"
+    and read_file("store/{newer}") == "width 500\nend\n"
+}
+
+fn has_nothing_moved() -> Bool { live_names() == "z" and has_both_of_a() }
+
+test "a restore works on a full disk, and the log has its line" {
+  with_small_store(() => {
+    save_two_of_a()
+    daemon = start()
+    main_host().edit_disk(disk => { disk.fullness = :full })
+    expect ask("restore {older}") == "restored glyphs/a.glyph" and is_older_restored()
+    expect daemon.stderr().contains("restored {older} as glyphs/a.glyph")
+  })
+}
+
+test "if any one step of a restore fails, it's either made for good or leaves no trace" {
+  with_small_store(() => {
+    save_two_of_a()
+    path = each(older, newer)
+    daemon = start()
+    step = each(0..=50)
+    main_host().edit_disk(disk => { disk.failing_changes = [step] })
+    is_made = run_command("restore store {path}").exit_code == 0
+    main_host().edit_disk(disk => { disk.failing_changes = [] })
+    if step is 0 | 50 { expect is_made == (step == 50) }  // So no step was left out.
+
+    // A drawing that's put back isn't a draft, so it isn't rescued later.
+    if not is_made { wait(10s) }
+    power_loss()
+    expect is_made == (history() + daemon.stderr()).contains(path)
+    if is_made {
+      expect live_names() == "a z" and quarantined_names() == "a" and path_of("a") != path
+    } else {
+      expect has_nothing_moved()
+    }
+  })
+}
+
+test "if the disk fails for good during a restore, a refusal says so whenever it may stand" {
+  with_small_store(() => {
+    save_two_of_a()
+    daemon = start()
+    syncs = each(0..=8)
+    set_disk_fault(:error_after(syncs), optional: true)
+    answer = run_command("restore store {older}").stdout
+    set_disk_fault(:ok)
+    if syncs == 8 { expect answer == "restored glyphs/a.glyph\n" }
+    expect if answer.starts_with("restored") { is_older_restored() } else { has_nothing_moved() }
+
+    power_loss()
+    if answer.contains("so it may stand") {
+      expect (history() + daemon.stderr()).contains("a failed restore may stand: {older}")
+    } else {
+      expect if answer.starts_with("restored") { is_older_restored() } else { has_nothing_moved() }
+    }
+  })
+}
+
+test "whatever interrupts a restore, it stands if it was answered, and has a line if it stands" {
+  with_small_store(() => {
+    save_two_of_a()
+    daemon = start(interval: 1h)
+    reply = simulate(() => run_command("restore store {older}"))
+    power_loss()
+    _ = start(interval: 1h)
+    if reply.exit_code == 0 { expect is_older_restored() }
+    if reply.stdout.starts_with("error: ") and not reply.stdout.contains("so it may stand") {
+      expect has_nothing_moved()
+    }
+
+    expect has_nothing_moved()
+      or (drawing_of("a") == "width 400\nend\n" and (history() + daemon.stderr()).contains(older))
+    expect read_file("store/.sweeper/pending") is none
+  })
+}
+
+test "a drawing that's saved at any step of a restore or its undoing stays live" {
+  with_small_store(() => {
+    save_two_of_a()
+    _ = start()
+    (is_in_place, syncs) = (each(false, true), each(2, 3, 9))
+    operation = each(1..=150)
+    (_, saved) = sim.pause_at_file_operation(
+      operation,
+      1m,
+      () => {
+        set_disk_fault(:error_after(syncs), optional: true)
+        _ = run_command("restore store {older}")
+      },
+      _ => as_designer(() => {
+        path: Path = if is_in_place { "store/glyphs/a.glyph" } else { "next" }
+        io.open_to_write(path, durable: false).write_at(0, "width 999\nend\n")
+        if not is_in_place { io.rename(path, "store/glyphs/a.glyph", durable: false) }
+      }),
+    )
+
+    if operation == 150 { expect saved is none }  // So no operation was left out.
+    if saved is none { return }
+    set_disk_fault(:ok)
+    wait(10s)
+    expect drawing_of("a") == "width 999\nend\n"
   })
 }

@@ -199,6 +199,17 @@ pub fn Store.rescue(self, move: Move) {
   @top.rename_new(quarantined_path(move), live_path(move), durable: false)
 }
 
+// Undoes a restore that couldn't be made durable.
+pub fn Store.put_back(self, move: Move) {
+  claim before io.Folder.rename_new(_, source, target) {
+    source == live_path(move) and target == quarantined_path(move)
+  }
+
+  claim never uses files except [io.Folder.rename_new]
+
+  @top.rename_new(live_path(move), quarantined_path(move), durable: false)
+}
+
 // The first step of a deletion, which `unhide` can undo, even in a later run or on a full disk.
 pub fn Store.hide(self, move: Move) {
   claim before io.Folder.rename_new(_, source, target) {

@@ -245,7 +245,7 @@ fn Sweeper.rescue_batch(edit self) {
       continue
     }
 
-    @observer.note_rescue(move.name)
+    @observer.note_rescue(move.name, move.since)
     Log.line("rescued {move.name}")
     made.push(move)
   }
