@@ -365,3 +365,45 @@ test "a drawing that's saved at any step of a restore or its undoing stays live"
     expect drawing_of("a") == "width 999\nend\n"
   })
 }
+
+test "of staff who restore drawings of one name at once, one gets theirs and the rest are refused" {
+  with_small_store(() => {
+    save_two_of_a()
+    _ = start()
+    paths: [Str] = [older, newer, older]
+    replies =
+      simulate(only: [], () => tasks.map(paths, path => run_command("restore store {path}")))
+    expect replies.count(reply => reply.exit_code == 0) == 1
+    expect replies.count(reply => reply.stdout.starts_with("error: ")) == 2
+    expect is_older_restored() == (replies[1].exit_code != 0) and quarantined_names() == "a"
+  })
+}
+
+test "a restore in the middle of a sweep stops deletions that were already planned" {
+  with_small_store(() => {
+    for number in 0..450 {
+      write_file("store/quarantine/g{number}.glyph.5", "component g{number + 1}\nend\n")
+    }
+
+    wait(2h)
+    daemon = start(hold_over: 450)
+    wait(2.4s)
+    set_disk_fault(:slow(10ms))
+    while not daemon.stderr().contains("450 to delete") { wait(10ms) }
+    restore("g447")
+    set_disk_fault(:ok)
+    wait(5s)
+    expect live_names() == "g447 g448 g449 z" and quarantined_names() == ""
+  })
+}
+
+test "a restore is refused until the store has been read" {
+  with_small_store(() => {
+    save_two_of_a()
+    for number in 0..2000 { write_file("store/glyphs/g{number}.glyph", "end\n") }
+    _ = start_daemon()
+    while not as_designer(() => io.exists("store/.sweeper/socket")) { wait(1ms) }
+    expect refusal_of("restore {older}") == "suspended: the store is being rescanned"
+    expect has_both_of_a()
+  })
+}

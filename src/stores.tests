@@ -4,7 +4,9 @@ import file_details
 import io
 import random
 import server/scenarios { kill, read_file, remove_file, run_command, wait, write_file }
-import ./scenes { as_designer, ask, date_a_year_ago, refusal_of, reviewed_id, start_daemon }
+import ./scenes {
+  as_designer, ask, date_a_year_ago, quarantined_files, refusal_of, reviewed_id, start_daemon,
+}
 import ./main
 
 with scenarios
@@ -36,6 +38,7 @@ data Drawing {
 type Model {
   rng: random.Rng,
   has_staff: Bool,
+  staff_restore: Bool,
   hold_over: Int? = none,
   keep_list: Set<Text> = Set(),
   round: Int = 0,
@@ -235,6 +238,23 @@ fn Model.keep_or_release(edit self) {
   expect ask("kept") == @keep_list.keys().sorted().join("\n")
 }
 
+// Any drawing in quarantine will do, unless its name has a live one.
+fn Model.restore(edit self) {
+  held = @drawings.filter(drawing => drawing.quarantined_in is not none)
+  chosen = @rng.choice(held) else return
+  file = quarantined_files().first_where(
+    file => as_designer(() => io.read_text("store/quarantine/{file}")) == chosen.file.contents
+  ) else panic("it isn't in quarantine")
+  if @newest(chosen.name) is some(newest) and newest.quarantined_in is none {
+    expect refusal_of("restore quarantine/{file}") == "glyphs/{chosen.name}.glyph is in the way"
+    return
+  }
+
+  expect ask("restore quarantine/{file}") == "restored glyphs/{chosen.name}.glyph"
+  @drawings.retain(drawing => drawing != chosen)
+  @drawings.push(Drawing { ..chosen, saved_in: @round, quarantined_in: none, is_approved: false })
+}
+
 fn Model.review(edit self) {
   waiting = @waiting()
   if @is_suspended() {
@@ -308,6 +328,12 @@ fn Model.play_round(edit self) {
     time_left -= 500ms
   }
 
+  if @staff_restore and @rng.chance(0.5) {
+    @restore()
+    @expect_rescues()
+    time_left -= 500ms
+  }
+
   wait(time_left)
   if @has_staff { @review() }
   preview = run_command("preview store").stdout
@@ -324,9 +350,9 @@ fn Model.play_round(edit self) {
   @expect_same_disk()
 }
 
-fn play(seed: u64, has_staff: Bool = false) {
+fn play(seed: u64, has_staff: Bool = false, staff_restore: Bool = false) {
   scenarios.run(main.main, autostart: false, () => {
-    var model = Model { rng: random.new(seed), has_staff }, must_start = true
+    var model = Model { rng: random.new(seed), has_staff, staff_restore }, must_start = true
     model.fill_store()
     for round in 0..rounds {
       model.round = round
@@ -354,4 +380,8 @@ test "it does so on other stores too" (seed: u64) { play(seed) }
 
 test "it holds what the rules say, while staff approve, keep and release" {
   play(u64(each(0..200)), has_staff: true)
+}
+
+test "it does so while they restore drawings too" {
+  play(u64(each(0..200)), has_staff: true, staff_restore: true)
 }
