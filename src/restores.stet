@@ -11,6 +11,20 @@ import ./store { Store, live_path, quarantined_path }
 
 // Returns the answer, once the move is durable.
 pub fn make(store: Store, edit observer: Observer, path: Str) -> Text {
+  // The file at that very path was moved, that was then synced, and it wasn't undone.
+  claim if succeeds {
+    last Store.rescue(_, moved) returned _
+      and quarantined_path(moved) == path
+      and result == "restored {live_path(moved)}"
+      and Store.put_back never called
+      and after Store.rescue returned _ { Store.sync(_, :restore) returned _ }
+  }
+
+  // No move is tried if the request is refused for what it asks.
+  claim before Store.rescue(_, moved) {
+    last decide(_, asked) returned decided and asked == path and decided == moved
+  }
+
   move = decide(observer.catalog, path)
   move_or_undo(store, edit observer, move) catch io.Error(e) {
     journal.finish_restore(store, move, :not_made)
@@ -24,6 +38,10 @@ pub fn make(store: Store, edit observer: Observer, path: Str) -> Text {
 
 // Returns the move that's asked for. It fails unless `path` is written as `review` would write it.
 pub fn parse(path: Str) -> Move {
+  claim if succeeds {
+    result.action is :restore and quarantined_path(result) == path
+  }
+
   some(:quarantined(name, since)) = places.place_of(path) else fail Refusal {
     reason: "give the drawing's path as `review` does, quarantine/NAME.glyph.TIME",
   }
@@ -32,6 +50,15 @@ pub fn parse(path: Str) -> Move {
 }
 
 fn decide(catalog: Catalog, path: Str) -> Move {
+  // It's a readable file in quarantine, and its name has no live drawing, not even one in a save.
+  claim if succeeds {
+    catalog.glyphs.get(result.name) is some(glyph)
+      and glyph.live is none
+      and any held in glyph.quarantined {
+        held.since == result.since and held.drawing.flaw is not some(:not_a_file | :unreadable(_))
+      }
+  }
+
   move = parse(path)
   drawing = catalog.quarantined(move.name, move.since)
     else fail Refusal { reason: "there's no drawing at {path}" }
