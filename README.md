@@ -47,18 +47,31 @@ on. These commands work with or without the option:
 | `keep STORE NAME` | Puts a name on the keep list, so that it's wanted as if a font had it, whatever was approved |
 | `release STORE NAME` | Takes it off |
 | `kept STORE` | Gives the keep list |
+| `restore STORE PATH` | Brings back one drawing, by its path as `review` writes it |
 
 **A hold ends once `--hold-over` or fewer are waiting, even in the middle of a review.** Each sweep
 counts afresh, so if you take enough drawings off a held list, the next sweep deletes the expired
 ones that are left, unapproved. With `--hold-over 0`, every deletion waits for approval.
 
 A refusal answers `error: REASON`. While sweeping is suspended, `review` gives only the reasons, and
-`approve` is refused. The other three work, except during the rescan at the start or after lost
+`approve` is refused. The other four work, except during the rescan at the start or after lost
 events, and while the daemon waits to start over.
 
-A record that's damaged or unreadable suspends sweeping, and changes are refused until you repair or
-remove it. Removing the keep list releases every name. Each record has an entry on each line, and
-then the line `end SUM`, where SUM is what `sha256sum` gives for the lines above.
+A record that's damaged or unreadable suspends sweeping, and `approve`, `keep` and `release` are
+refused until you repair or remove it. Removing the keep list releases every name. Each record has an
+entry on each line, and then the line `end SUM`, where SUM is what `sha256sum` gives for the lines
+above.
+
+## Restoring a drawing
+`restore STORE quarantine/a.glyph.1000000000123` moves that very drawing to glyphs/a.glyph, with its
+bytes and date unchanged, and answers `restored glyphs/a.glyph`. It needn't be waiting. It then
+counts as a drawing that you brought in: it's a draft for the draft age, its components and
+alternates come back, and after that it's swept like any other. The name's other drawings stay in
+quarantine, and the keep list is unchanged.
+
+It's refused if no drawing in quarantine has exactly that path, if that's a kind that's never swept,
+or if the name has a live drawing, which is never replaced. A component comes back as its last
+drawing, so to get an older one, restore that first.
 
 ## The store
 | Path | What it has |
@@ -69,8 +82,8 @@ then the line `end SUM`, where SUM is what `sha256sum` gives for the lines above
 | quarantine/.NAME.glyph.TIME.deleting | A drawing whose deletion is being confirmed. After a crash, the next run puts it back |
 | .sweeper/keep | The record of the keep list |
 | .sweeper/approved | The record of the approved paths in quarantine/ |
-| .sweeper/history | A line for each move, deletion, approval, keep and release, and for each move that a crash interrupted |
-| .sweeper/socket | Send `status`, `preview`, `why NAME`, `review`, `approve ID`, `keep NAME`, `release NAME` or `kept` as a line, and read lines up to `end`. In the answer to `kept`, a glyph named `end` has a space after it |
+| .sweeper/history | A line for each move, deletion, approval, keep, release and restore, and for each move that a crash interrupted |
+| .sweeper/socket | Send `status`, `preview`, `why NAME`, `review`, `approve ID`, `keep NAME`, `release NAME`, `kept` or `restore PATH` as a line, and read lines up to `end`. In the answer to `kept`, a glyph named `end` has a space after it |
 
 It has to be on one local file system, since Linux doesn't report other machines' writes. If the
 store's path is over 80 bytes, give it from /, or it may be too long for the socket.
@@ -91,6 +104,10 @@ a comment. A glyph's name is 1 to 200 ASCII letters, digits, `_`, `.` or `-`, an
 - A drawing that you bring in is a draft, whatever its date, only if the daemon saw it arrive. If the
   daemon was stopped or events were lost, or it has since been restarted or started over after a
   failure, the file's date decides. So it does if you replace the whole glyphs/ folder.
+- A restored drawing is still live after a restart, but its date decides then too. So the next sweep
+  may quarantine it, and components that hadn't come back yet stay in quarantine.
+- If the disk fails during a restore, the drawing is put back. If that fails too, or a designer has
+  already opened or saved it, the refusal says that the restore may stand.
 - An unused drawing that has a mistake, can't be read or is a symbolic link doesn't keep its
   components.
 - A font that's saved after a deletion's confirming look is too late, and that drawing is gone.
@@ -113,7 +130,7 @@ drawings do get swept is only tested.
 
 **Each check is fresh.**
 - A drawing is quarantined or deleted only if the catalog from the latest look at the disk judged
-  that glyph unused, after that look.
+  that glyph unused, after that look. The one exception is putting back a restore that failed.
 - That look had no rescan outstanding for lost events. It ended by draining the watch, after the
   last file that it read, and no file was then listed as changed.
 - A deletion also needs the grace period to be over, by a time that was read after that look. A
@@ -132,9 +149,17 @@ unless that round fails. That it's put back after a failure or a crash is only t
 - An approval adds just the paths of a list that has the given ID, and a drawing is never quarantined
   under a path that's approved. That this is the list that `review` showed is only tested.
 - `keep` puts its name on the list, and no change takes a name off but its own `release`. Every
-  change is refused while a record is flawed, as one that can't be read is.
-- A change is only accepted once its record has been durably saved. That a record reads back, that
-  damage is noticed and that a refusal changes nothing are only tested.
+  `approve`, `keep` and `release` is refused while a record is flawed, as one that can't be read is.
+- Each of those is only accepted once its record has been durably saved. That a record reads back,
+  that damage is noticed and that a refusal changes nothing are only tested.
+
+**Restores.**
+- A restore only succeeds once the file at exactly that path has been renamed to glyphs/NAME.glyph,
+  and both folders have then been synced, glyphs/ first.
+- It tries no move unless the catalog has a drawing at that path, which isn't a link, a folder or
+  unreadable, and has no live drawing of its name.
+- That every other restore is accepted, that one that fails midway is undone, and that the drawing
+  becomes a draft are only tested.
 
 **Rescues.**
 - Unless a rescan is outstanding for lost events, each round that doesn't fail tries to rescue the
@@ -142,7 +167,7 @@ unless that round fails. That it's put back after a failure or a crash is only t
   of 200, those whose live drawing has only just gone, and those that failed and are waiting for a
   retry. That rounds keep coming, and that the rescues succeed, is only tested.
 - Outside .sweeper/, it removes only files in quarantine, and it moves and creates files only by
-  calls that refuse to replace one. So a rescue never overwrites a drawing.
+  calls that refuse to replace one. So no rescue or restore overwrites a drawing.
 
 **Crashes.** Each move is in a batch that was durably saved first. If the disk was too full for
 that, a line is logged first. What the line says, and what the next run makes of a saved batch, is
@@ -155,18 +180,19 @@ aside, that an unused drawing's components outlast it, the history, recovery, th
 answers on the socket.
 - The running daemon is compared with a plain model of NOTES.md, on drawn stores with chains,
   cycles, drafts, old dates, hard links, torn files and several drawings of one name, through edits,
-  sweeps, holds, approvals, keeps, releases and restarts.
+  sweeps, holds, approvals, keeps, releases, restores and restarts.
 - On a simulated machine, a designer saves before each of the daemon's file operations in turn, also
   with a failure, a full disk, a signal or a crash just after. And the daemon is killed, loses power
   or meets a failing disk in each kind of move, and is killed in a move while the date is being set.
-  Each kind of change meets a kill, a power failure and a failing disk too.
+  Each kind of change meets a kill, a power failure and a failing disk too. So does a restore, and a
+  designer saves before each step of it and of its undoing.
 - The scripts in test/ run the real program against simulated designers, overflow the kernel's watch
   queue, give it a manifest of 64 MiB, save through hard links, bring in old drawings while it
-  deletes 10,000, snapshot a store of 100,000, hold and approve 40,000, and kill it in the middle of
-  moving 20,000.
+  deletes 10,000, snapshot a store of 100,000, hold and approve 40,000, restore from among 40,000,
+  and kill it in the middle of moving 20,000.
 
 By hand, a store of 300,000 drawings took 13 s to read and 220 MB of memory, and a rescue took 6 ms.
 With a snapshot of 100,000, of which 60,000 were in use, the daemon used under 3% of a processor
 between sweeps. Its slowest answer took 0.6 s and its slowest rescue 0.8 s, both during a sweep.
 With 40,000 of 100,000 waiting, `review` and `approve` each took about 0.1 s, and so did `status`
-with `--hold-over`.
+with `--hold-over`. `restore` took about 10 ms there.
