@@ -194,6 +194,7 @@ pub fn Store.rescue(self, move: Move) {
     source == quarantined_path(move) and target == live_path(move)
   }
 
+  claim if succeeds { io.Folder.rename_new returned _ }
   claim never uses files except [io.Folder.rename_new]
 
   @top.rename_new(quarantined_path(move), live_path(move), durable: false)
