@@ -114,19 +114,21 @@ a comment. A glyph's name is 1 to 200 ASCII letters, digits, `_`, `.` or `-`, an
 - The daemon trusts the date that it starts with, so a wrong one can shorten a grace period.
 
 ## What's proved
-Most of these are about the daemon's catalog, which is the store as it last read it. That unused
-drawings do get swept is only tested.
+Most of these are about the daemon's catalog, which is the store as it last read it. The daemon works
+in short *rounds*, and brings the catalog up to date by a *look* at the disk. A file is *flawed* if
+the daemon can't be sure what it says. That unused drawings do get swept is only tested.
 
 **What a font, the keep list or a draft uses is kept.**
 - A glyph that a font, the keep list or a draft reaches, by any chain of components and alternates,
   is never judged unused, and nor is a draft.
-- A live drawing is a draft if its date, or the arrival that's recorded for it, is after the sweep's
-  cutoff. Recording arrivals, and working out that cutoff from the draft age, are only tested.
+- A drawing in glyphs/ is a draft if its date, or the arrival that's recorded for it, is after the
+  sweep's cutoff. Recording arrivals, and working out that cutoff from the draft age, are only
+  tested. Nothing is proved about a save to a drawing in quarantine.
 - No glyph is judged unused while a manifest or a record is flawed, or while a draft or a glyph
   that's reached is flawed, is known to have a hard link or is still in quarantine.
-- Updating one font or glyph in the catalog drops no other. If reading a file fails for any reason
-  but its absence, or Linux says that it's open for writing, it counts as flawed. So does a manifest
-  or a drawing that has a hard link when it's read.
+- Updating one font or glyph in the catalog drops no other.
+- A file that's there but can't be read counts as flawed. So does a manifest or a drawing that has a
+  hard link when it's read, or that Linux says is open for writing.
 
 **Each check is fresh.**
 - A drawing is quarantined or deleted only if the catalog from the latest look at the disk judged
@@ -134,39 +136,43 @@ drawings do get swept is only tested.
 - That look had no rescan outstanding for lost events. It ended by draining the watch, after the
   last file that it read, and no file was then listed as changed.
 - A deletion also needs the grace period to be over, by a time that was read after that look. A
-  grace period begins no earlier than the look before the drawing's move, and setting the date can't
-  speed up the clock that measures it.
+  grace period begins no earlier than the look before the drawing's move. Setting the date while the
+  daemon runs can't speed up the clock that measures it, but a restart trusts the new date.
 
 **A raced deletion is undone.** A drawing is first hidden, by a rename, and its file is removed only
 if a later look finds that the glyph is still unused. Otherwise it's put back before the round ends,
 unless that round fails. That it's put back after a failure or a crash is only tested.
 
 **Holds and changes.**
-- A sweep counts the waiting drawings before it plans, and is holding just when there are more than
-  `--hold-over`. In each round of a sweep that's holding, a deletion begins only if the latest look
-  found that drawing approved. That the count leaves out no name that's unwanted, and that a held
-  drawing keeps its components, is only tested.
-- An approval adds just the paths of a list that has the given ID, and a drawing is never quarantined
-  under a path that's approved. That this is the list that `review` showed is only tested.
+- A sweep counts the waiting drawings before it plans, and holds just when its count is more than
+  `--hold-over`. It isn't proved that the count matches `review`'s, and it can be lower if a draft
+  age ends after the sweep begins. So a sweep can delete what `status` called held (see REVIEWS.md).
+- A sweep that's holding begins a deletion only if the latest look found that drawing approved. That
+  a held drawing keeps its components is only tested.
+- An approval adds just the paths of a list that has the given ID. That this is the list that
+  `review` showed is only tested.
+- The path that's chosen for a drawing that goes into quarantine is never one that's already
+  approved. That the sweep then uses that path is only tested.
 - `keep` puts its name on the list, and no change takes a name off but its own `release`. Every
   `approve`, `keep` and `release` is refused while a record is flawed, as one that can't be read is.
-- Each of those is only accepted once its record has been durably saved. That a record reads back,
+- Each of those succeeds only after its record has been durably saved. That a record reads back,
   that damage is noticed and that a refusal changes nothing are only tested.
 
 **Restores.**
-- A restore only succeeds once the file at exactly that path has been renamed to glyphs/NAME.glyph,
-  and both folders have then been synced, glyphs/ first.
-- It tries no move unless the catalog has a drawing at that path, which isn't a link, a folder or
-  unreadable, and has no live drawing of its name.
-- That every other restore is accepted, that one that fails midway is undone, and that the drawing
+- A restore succeeds only after the file at exactly the path that you gave has been renamed to
+  glyphs/NAME.glyph, and both folders have then been synced, glyphs/ first.
+- It tries no move if the catalog has no drawing at that path, if that's a symbolic link, a folder
+  or unreadable, or if the name has a live drawing.
+- That a valid request is accepted, that a restore that fails midway is undone, and that the drawing
   becomes a draft are only tested.
 
 **Rescues.**
-- Unless a rescan is outstanding for lost events, each round that doesn't fail tries to rescue the
-  last drawing to arrive of every wanted glyph that has no live one. It leaves those beyond a batch
-  of 200, those whose live drawing has only just gone, and those that failed and are waiting for a
-  retry. That rounds keep coming, and that the rescues succeed, is only tested.
-- Outside .sweeper/, it removes only files in quarantine, and it moves and creates files only by
+- If a wanted glyph has no live drawing, each round that doesn't fail tries to rescue its last
+  drawing in quarantine, up to 200 glyphs a round. A rescue waits during the rescan after lost
+  events, if the live drawing has only just gone, or if it's waiting for a retry.
+- That rounds keep coming, that those waits end and that the rescues succeed are only tested. It
+  isn't proved that nothing else is rescued.
+- Outside .sweeper/, the daemon removes only files in quarantine, and moves and creates files only by
   calls that refuse to replace one. So no rescue or restore overwrites a drawing.
 
 **Crashes.** Each move is in a batch that was durably saved first. If the disk was too full for
