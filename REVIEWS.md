@@ -68,3 +68,82 @@ README.md or NOTES.md names each of these. I saw each happen, and each could hur
 - A cycle of 100,000 components, which came back in 20 s, and 3,000 drawings of one name.
 
 I didn't try a power failure, a full or failing disk, setting the date, or another user's files.
+
+## 2027-01-06, a second look at the same code
+I read the code, and ran the built program where the review above didn't. Its defaults apply here
+too. I didn't try its four bugs again, and the numbers go on from them.
+
+### Bugs, worst first
+**5. A drawing loses its component for good, if a sweep plans while an editor is saving it.**
+- Input: aring is live and unused, and has `component ring`. ring is expired, and `why ring` says
+  that it `stays until the unused drawings that refer to it can go too`. At 2.8 s, rename
+  glyphs/aring.glyph to aring.glyph~. At 3.3 s, write the new aring.glyph, with the same component.
+- Right answer: ring is kept, and comes back now that aring is a draft. NOTES.md says that an unused
+  drawing's components stay until it can be deleted too, and allows an editor a second to save. Both
+  versions of aring are whole and readable. ring survives a save in place at the same times, or none.
+- What it did: it deleted ring. `why ring` then said `there's no drawing of ring, but it's wanted`.
+- The same happens if aring was quarantined a minute ago, and is saved that way where it is.
+
+**6. While font folders keep arriving, a daemon that has just started rescues nothing for minutes.**
+- Input: 100,000 live drawings, 2,000 fonts of 2,000 glyphs each, and b.font, which has c. c is in
+  quarantine. Serve with `--interval 1h`. From the start, make a folder in fonts/ every half second,
+  with a two-line manifest in it, as a slow copy of an archive would.
+- Right answer: c is back in seconds (rule 4, and "nobody will stop working" in SPEC.md). It takes
+  4 s if the same manifests are put straight into fonts/, or if there are none.
+- What it did: after 6 minutes, and 360 s of processor time, c was still in quarantine. `status` took
+  7 s to say `suspended: the store is being rescanned`, and `keep c` took 13 s to be refused. c came
+  back 10 s after I stopped making folders.
+
+**7. A command that's given a snapshot changes the working store.**
+- Input: c is in quarantine, and k is live. Serve with `--interval 1h`, and keep k. Take a snapshot as
+  README.md describes, by `cp -al store snap`. Then run
+  `restore snap quarantine/c.glyph.1000000000123` and `release snap k`.
+- Right answer: both fail and change nothing, since no daemon serves snap. By rule 12, `restored`
+  means that the drawing that I named is the live one.
+- What it did: it answered `restored glyphs/c.glyph` and `released k`, and exited with 0. snap has
+  no live c, and still keeps k. In store, which I didn't name, c was restored and k lost its
+  protection. And `serve snap` fails with `the address is already in use`.
+
+**8. After a crash, the history says that drawings were deleted when they're live.**
+- Input: g0 to g2999 are expired. Kill the daemon with SIGKILL once about 50 have gone, as staff might
+  on seeing a mistake. Move the rest by hand to glyphs/NAME.glyph, and serve with `--interval 1h`.
+- Right answer: the history says that each of those in the interrupted batch is at glyphs/NAME.glyph.
+  By rule 6, the next run says where each one ended up.
+- What it did: it wrote lines like `recovered the interrupted delete of g105: it was deleted` for 142
+  drawings that were in glyphs/. They can't be told from the lines for those that really went.
+
+**9. `status` reports a suspension that's over, and leaves out a hold.**
+- Input: a.font also has x, whose drawing has the line `widht 5`. c is expired. Serve with
+  `--interval 1h --hold-over 0`. Save a.font without x, and ask 3 s later.
+- Right answer: `held: 1 waiting for approval`, and no suspension, as `preview` said at that time.
+  NOTES.md says that a flawed drawing suspends sweeping only if a font or a draft leads to it.
+- What it did: `suspended: glyphs/x.glyph is half written or has a mistake, at line 1`, with no line
+  about the hold.
+
+### For the owner to decide
+I saw each of these. The last three follow from rules that README.md or NOTES.md gives.
+- **Quarantine can be more public than glyphs/.** With glyphs/ at mode 770, in a store at 755, the
+  daemon made quarantine/ at 755 and moved a 644 drawing there. By those modes anyone can now read it,
+  and the designers' group can't move it back. Should quarantine/ take the mode and group of glyphs/?
+- **A Mac's `._z.glyph` stops all sweeping.** A Mac leaves such a file beside one that it saves to a
+  share. It counts as a flawed draft named `._z`, though such names are ignored in fonts/.
+- **A font whose name begins with a dot protects nothing.** `fonts/.SF Text.font` had c, which was
+  expired. c was deleted, and `status` gave no warning.
+- **A save that takes over a second can cost a glyph its older drawings.** With a second font in the
+  store, I moved a.font aside from 1.7 s to 3.5 s. z was quarantined and came back, but an expired
+  older z, which stays while the name is wanted, was deleted.
+- **Replacing the whole glyphs/ folder gives no draft age.** An old drawing that came with the new
+  folder was in quarantine 4 s later.
+
+### What held up
+- 336 bursts of making, moving, exchanging, hiding and removing font folders, many while the daemon
+  was paused, and 16 behind more events than the watch queue holds. A save in each folder was seen.
+- 132 single failures of a rename, sync, removal or listing, injected by `strace` as a failing or a
+  full disk. No wanted or unexpired drawing was lost. It also recovered when a watch couldn't be added.
+- Renaming the store's parent, removing or redirecting a link to the store, replacing .sweeper/, a
+  path of over 150 bytes, and fonts/, glyphs/ or quarantine/ as a symbolic link.
+- Lengths of time up to 99999999h, and extreme file dates and quarantine times.
+- Moving in 50,000 old drawings at once, and `simulate` four times on one store with no grace or
+  draft age, with up to 1,000 designers.
+
+I didn't try a power failure, a disk that stays full, setting the date, or running as another user.
