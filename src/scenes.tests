@@ -52,6 +52,11 @@ pub fn start_daemon(options: Str = "--interval 10s --grace 30s --draft-age 0s") 
   start_command("serve store {options}")
 }
 
+// Its first sweep begins at 2 s and plans at 3 s, and a draft outlasts the test.
+pub fn start_patient_daemon() -> HostProcess {
+  start_daemon("--interval 2s --grace 1h --draft-age 1h")
+}
+
 // Returns once it has read the store, 2.5 s before its first sweep plans.
 pub fn start_holding(over: Int, grace: Duration = 1h) -> HostProcess {
   daemon = start_daemon("--interval 2s --grace {grace} --draft-age 0s --hold-over {over}")
