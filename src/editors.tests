@@ -1,8 +1,9 @@
 // Unused drawings that an editor moves aside, or removes, in order to save them.
 import io
-import server/scenarios { wait }
+import sim
+import server/scenarios { read_file, wait, write_file }
 import ./scenes {
-  as_designer, drawing_of, live_names, quarantined_names, save_expired, save_old,
+  as_designer, drawing_of, live_names, quarantined_names, save_expired, save_old, save_quarantined,
   start_patient_daemon, with_small_store,
 }
 
@@ -44,5 +45,49 @@ test "if it doesn't return, what it used is swept" {
     as_designer(() => io.remove(path))
     wait(9.2s)
     expect live_names() == "z" and quarantined_names() == ""
+  })
+}
+
+// What comes just before the editor takes the drawing away.
+type Prelude =
+  | nothing
+  | stall        // The daemon is held up, so it may plan as soon as it has read the store.
+  | unread_save  // The drawing only now gets its component.
+
+test "whenever a drawing is away for under a second, nothing that it leads to is deleted" {
+  set_time_limit(120s)
+  with_small_store(() => {
+    path = path_of_aring(each(State.all))
+    prelude = each(Prelude.all)
+    contents = "component ring\nend\n"
+    save_old(path, if prelude is :unread_save { "end\n" } else { contents })
+    save_quarantined("ring", "alternate dot\nend\n", 2h)
+    save_expired("dot")
+    _ = start_patient_daemon()
+
+    // The editor acts before each file operation of the sweep's rescan, and then of its moves.
+    wait(each(1.9s, 2.9s))
+    operation = each(1..=160)
+    (_, acted) = sim.pause_at_file_operation(
+      operation,
+      1m,
+      () => wait(400ms),
+      _ => {
+        if prelude is :stall { wait(1.5s) }
+        if not as_designer(() => io.exists(path)) or not quarantined_names().ends_with("dot ring") {
+          return
+        }
+
+        if prelude is :unread_save { write_file("{path}", contents) }
+        as_designer(() => io.rename(path, "aside"))
+      },
+    )
+
+    if operation == 160 { expect acted is none }  // So no operation was left out.
+    if read_file("aside") is none { return }
+    wait(500ms)
+    as_designer(() => io.save(path, contents))
+    wait(2s)
+    expect live_names() == "aring dot ring z"
   })
 }
