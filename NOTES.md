@@ -37,6 +37,9 @@
 - A manifest, a folder of them or a drawing that's moved away or removed counts as flawed for a
   second, in case an editor is saving it. So an older drawing isn't rescued in its place until then.
   That needs the watch to have reported it, so not at the start or among lost events.
+- For a second after a drawing is found gone from glyphs/ or quarantine/, no sweep deletes what it
+  led to, even if it was unused. If its last version was never read whole, a sweep waits out that
+  second, which no answer calls a suspension. Neither applies to a drawing that a sweep moved.
 - A flawed drawing suspends sweeping only if a font or a draft leads to it, or it's a draft itself.
   A drawing that's open for writing counts as a draft.
 - A hard link is such a flaw, whatever made it, even a power failure. What the drawing refers to is

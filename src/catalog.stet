@@ -4,6 +4,7 @@
 // fonts, the keep list and the drafts lead to. After that, each file that's recorded only adds
 // marks, so a save costs just the glyphs that it newly reaches, and a font that's gone for an
 // instant frees nothing.
+import ./departures { Departures }
 import ./glyphs { DraftCutoff, Glyph, Reading }
 import ./places { Place, Record }
 import ./records { Listing }
@@ -23,6 +24,7 @@ pub type Catalog {
   // links the whole store.
   pub readonly linked: Set<Text> = Set(),
   pub readonly drafts_since: DraftCutoff,
+  pub departures: Departures = Departures.new(),
 }
   claim every path, font in @fonts { font.flaw is none or @flawed_fonts.has(path) }
   claim every _, font in @fonts { refers_within(font, @wanted) }
@@ -201,6 +203,14 @@ pub fn Catalog.is_surely_unused(self, name: Str) -> Bool { @is_settled() and not
 
 pub fn Catalog.quarantined(self, name: Str, since: Moment) -> read Reading? {
   (try (try @glyphs.get(name)).quarantined.first_where(held => held.since == since)).drawing
+}
+
+pub fn Catalog.drawing_at(self, place: Place) -> read Reading? {
+  match place {
+    :live(name) => try (try @glyphs.get(name)).live
+    :quarantined(name, since) => @quarantined(name, since)
+    :font(_) | :record(_) => none
+  }
 }
 
 pub fn Catalog.is_approved(self, name: Str, since: Moment) -> Bool {

@@ -43,6 +43,12 @@ pub fn run(path: Path, policy: Policy) {
       and looked.catalog.is_surely_unused(deleted.name)
   }
 
+  // And no drawing that was away for a save at that look could have been using it.
+  claim before Store.delete(_, deleted) {
+    last Observer.catch_up(looked, _) returned true
+      and not looked.catalog.departures.may_use(deleted.name)
+  }
+
   claim before Store.delete(_, _) {
     after Store.hide returned _ { Observer.catch_up called }
   }

@@ -1,10 +1,10 @@
 // Unused drawings that an editor moves aside, or removes, in order to save them.
 import io
 import sim
-import server/scenarios { read_file, wait, write_file }
+import server/scenarios { read_file, set_disk_fault, wait, write_file }
 import ./scenes {
-  as_designer, drawing_of, live_names, quarantined_names, save_expired, save_old, save_quarantined,
-  start_patient_daemon, with_small_store,
+  as_designer, ask, drawing_of, live_names, quarantined_names, save_expired, save_old,
+  save_quarantined, start_patient_daemon, with_small_store,
 }
 
 with scenarios
@@ -89,5 +89,54 @@ test "whenever a drawing is away for under a second, nothing that it leads to is
     as_designer(() => io.save(path, contents))
     wait(2s)
     expect live_names() == "aring dot ring z"
+  })
+}
+
+test "a drawing that's away holds back nothing else, and answers say what it keeps" {
+  with_small_store(() => {
+    path = path_of_aring(each(State.all))
+    save_old(path, "component ring\nend\n")
+    save_expired("ring u")
+    _ = start_patient_daemon()
+    wait(2.8s)
+    as_designer(() => io.remove(path))
+    expect ask("preview").ends_with("\n1 to delete, 0 to quarantine")
+    expect ask("why ring").ends_with("stays until the unused drawings that refer to it can go too")
+    wait(500ms)
+    expect quarantined_names() == "ring"
+  })
+}
+
+test "a drawing that's away for its own turn in a sweep, and returns as it was, keeps what it uses" {
+  with_small_store(() => {
+    path = path_of_aring(:expired)
+    save_old(path, "component ring\nend\n")
+    save_expired("ring")
+    save_quarantined("first", "alternate aring\nend\n", 2h)
+    _ = start_patient_daemon()
+    wait(2.9s)
+    _ = sim.pause_at_file_operation(
+      each(1..=30),
+      1m,
+      () => wait(200ms),
+      _ => {
+        as_designer(() => if io.exists(path) { io.rename(path, "aside") })
+        set_disk_fault(:stalled("store"))
+      },
+    )
+
+    if read_file("aside") is none { return }
+    _ = sim.pause_at_file_operation(
+      each(1..=30),
+      1m,
+      () => {
+        set_disk_fault(:ok)
+        wait(200ms)
+      },
+      _ => as_designer(() => io.rename("aside", path)),
+    )
+
+    wait(400ms)
+    expect quarantined_names() is "" | "aring ring"
   })
 }

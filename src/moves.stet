@@ -115,14 +115,14 @@ fn deletions(catalog: Catalog, now: Moment, grace: Duration, is_holding: Bool) -
 
 // Returns all that's led to by the unused drawings which a sweep wouldn't delete yet. A wanted
 // name's drawings in quarantine are among those, since one is rescued if the live drawing is
-// removed.
+// removed. So are the drawings that an editor may be saving.
 pub fn used_by_survivors(
   catalog: Catalog,
   now: Moment,
   grace: Duration,
   is_holding: Bool,
 ) -> Set<Text> {
-  var starts = List<Text>()
+  var starts = catalog.departures.targets()
   for name, glyph in catalog.glyphs {
     is_wanted = catalog.wanted.has(name)
     if not is_wanted and glyph.live is some(drawing) { starts.append(drawing.targets()) }

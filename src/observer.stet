@@ -94,6 +94,7 @@ fn Observer.note(edit self, change: unix.Change) {
     if place is :font(_) and change.is_folder { @must_list_fonts = true }
     now = Clock.monotonic()
     @arrivals.note(place, change, now)
+    @catalog.departures.note(place, change)
     if @gaps.note(place, change, now) is some(origin) {
       @arrivals.follow(origin, place)
       @changed.add(origin)
@@ -108,6 +109,9 @@ pub fn Observer.note_rescue(edit self, name: Str, since: Moment) {
   drawing = @catalog.quarantined(name, since) else panic("a rescued drawing was in quarantine")
   @arrivals.note_rescue(name, since, drawing.inode)
 }
+
+// Keeps the move that a sweep has just made from counting as part of a save.
+pub fn Observer.note_swept(edit self, place: Place) { @catalog.departures.note_swept(place) }
 
 // Counts a drawing as having just arrived, even if the event that says so is lost.
 pub fn Observer.note_arrival(edit self, name: Str) { @arrivals.add(name, Clock.monotonic()) }
@@ -259,6 +263,7 @@ pub fn Observer.retry_flawed(edit self, store: Store) {
 // Has `catch_up` read again the files that have been gone for too long to be in a save.
 pub fn Observer.close_gaps(edit self, now: MonotonicTime) {
   @changed.extend(@gaps.close_expired(now))
+  @catalog.departures.forget_expired(now)
 }
 
 // Whether an approval may have been spent since this was last called.
@@ -308,7 +313,15 @@ fn Observer.read(edit self, store: Store, place: Place) {
 
 fn Observer.look_at(edit self, store: Store, place: Place) -> Reading? {
   on_disk = store.read(place)
-  @arrivals.confirm_rescue(place, on_disk, Clock.monotonic())
+  now = Clock.monotonic()
+  if on_disk is not none {
+    @catalog.departures.note_found(place)
+  } else if place.is_drawing() {
+    earlier = if @may_have_missed_changes { none } else { copy @catalog.drawing_at(place) }
+    @catalog.departures.note_missing(place, earlier, now)
+  }
+
+  @arrivals.confirm_rescue(place, on_disk, now)
   @arrivals.stamp(place, @gaps.fill(place, on_disk))
 }
 

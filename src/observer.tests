@@ -89,6 +89,18 @@ test "a file that's gone is a doubt for a second, if it's a manifest or a wanted
   expect observer.catch_up(store) and observer.catalog.is_settled()
 }
 
+test "a drawing that goes among lost events may use anything, for a second" {
+  store = Store.open("store")
+  var observer = scanned(store)
+  _ = Fs.files.swap_remove("store/glyphs/b.glyph")
+  Watch.emit(-1, :events_lost, false, 0, [])
+  expect not observer.catch_up(store)
+  observer.continue_rescan(store)
+  expect observer.catch_up(store) and observer.catalog.departures.may_use("ring")
+  observer.close_gaps(Clock.monotonic() + 1s)
+  expect observer.catch_up(store) and not observer.catalog.departures.may_use("ring")
+}
+
 test "a drawing that has just been quarantined can be rescued at once" {
   store = Store.open("store")
   var observer = scanned(store)

@@ -29,6 +29,8 @@ pub fn Place.path(self) -> Text {
   }
 }
 
+pub fn Place.is_drawing(self) -> Bool { self is :live(_) | :quarantined(_, _) }
+
 // Returns none for a path that's no business of the sweeper's. Whatever is visible below fonts/
 // counts, since even a name that isn't a manifest's may be a link to a folder of them.
 pub fn place_of(path: Str) -> Place? {

@@ -116,7 +116,7 @@ pub fn Sweeper.do_round(edit self) -> Duration {
     has_caught_up = @observer.catch_up(@store)
     if not @observer.may_have_missed_changes { @rescue_batch() }
     if has_caught_up { @drop_spent_approvals() }
-    if has_caught_up and @observer.catalog.is_settled() { @advance_sweep() }
+    if has_caught_up and @may_sweep() { @advance_sweep() }
     has_caught_up
   })
 
@@ -337,8 +337,11 @@ fn Sweeper.count_held(self) -> Int {
 }
 
 // Whether sweeping may go on, after reading all that has been saved so far.
-fn Sweeper.has_no_doubt(edit self) -> Bool {
-  @observer.catch_up(@store) and @observer.catalog.is_settled()
+fn Sweeper.has_no_doubt(edit self) -> Bool { @observer.catch_up(@store) and @may_sweep() }
+
+// A drawing that went before it could be read may use anything, so a sweep waits out its second.
+fn Sweeper.may_sweep(self) -> Bool {
+  @observer.catalog.is_settled() and @observer.catalog.departures.are_all_known()
 }
 
 fn Sweeper.quarantine_batch(edit self) {
@@ -366,6 +369,7 @@ fn Sweeper.quarantine_batch(edit self) {
       continue
     }
 
+    @observer.note_swept(:live(name))
     made.push(move)
   }
 
@@ -381,6 +385,7 @@ fn Sweeper.delete_batch(edit self) {
 
     // These are looked up first, since the catalog forgets a drawing while its deletion is undone.
     targets = moves.targets(@observer.catalog, move.name)
+      + @observer.catalog.departures.targets_of(:quarantined(move.name, move.since))
     outcome = if @spared.has(move.name) { :kept } else { @try_to_delete(move, record) }
     match outcome {
       :deleted => made.push(move)
@@ -411,6 +416,7 @@ fn Sweeper.try_to_delete(edit self, move: Move, record: journal.Batch) -> Deleti
     return :kept
   }
 
+  @observer.note_swept(:quarantined(move.name, move.since))
   outcome = @delete_if_still_unused(move) catch e {
     @store.unhide(move)
     fail e
@@ -423,6 +429,7 @@ fn Sweeper.try_to_delete(edit self, move: Move, record: journal.Batch) -> Deleti
 fn Sweeper.delete_if_still_unused(edit self, move: Move) -> Deletion {
   if not @has_no_doubt() { return :in_doubt }
   if not @observer.catalog.is_surely_unused(move.name) { return :kept }
+  if @observer.catalog.departures.may_use(move.name) { return :kept }
   @store.delete(move)
   :deleted
 }
