@@ -101,6 +101,11 @@ pub fn Glyph.is_draft(self, drafts_since: DraftCutoff) -> Bool {
         or drawing.flaw is some(:open_for_writing))
   }
 
+  // In quarantine, only a regular file can be one.
+  claim if result and @live is none {
+    any held in @quarantined { held.drawing.flaw is not some(:not_a_file) }
+  }
+
   drawing = @current() else return false
   drawing.modified > drafts_since.date
     or (drawing.arrived is some(time) and time > drafts_since.time)
