@@ -62,7 +62,8 @@
   `suspended: and N more`.
 - Hidden names in fonts/ are ignored, and so are files there that don't end in .font, in any case.
 - Subfolders, symbolic links, unreadable files and other names in glyphs/ and quarantine/ are never
-  swept.
+  swept. In quarantine, only a regular file can be a draft, so a link or a folder stays there
+  unless something else wants its name.
 - A reference to a glyph that has no drawing isn't an error. `why` reports it.
 - If a name has several drawings in quarantine, a rescue brings the last one to arrive.
 - If a quarantined drawing's name was reused, the older drawing stays in quarantine, with its

@@ -107,6 +107,7 @@ pub fn Glyph.is_draft(self, drafts_since: DraftCutoff) -> Bool {
   }
 
   drawing = @current() else return false
+  if @live is none and drawing.flaw is some(:not_a_file) { return false }
   drawing.modified > drafts_since.date
     or (drawing.arrived is some(time) and time > drafts_since.time)
     or drawing.flaw is some(:open_for_writing)
