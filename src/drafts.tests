@@ -1,10 +1,10 @@
 // Which drawings in quarantine are drafts, and what becomes of them.
 import file_details
 import io
-import server/scenarios { wait }
+import server/scenarios { read_file, wait, write_file }
 import ./scenes {
-  as_designer, ask, live_names, quarantined_files, quarantined_names, save_font, save_old,
-  start_patient_daemon, with_small_store,
+  as_designer, ask, drawing_of, live_names, quarantined_files, quarantined_names, save_expired,
+  save_font, save_old, save_recent, start_daemon, start_patient_daemon, with_small_store,
 }
 
 with scenarios
@@ -26,5 +26,53 @@ test "a new link or folder in quarantine stays there, until something wants its 
     wait(1s)
     expect live_names() == "s z"
     expect ask("status").starts_with("suspended: glyphs/s.glyph isn't a regular file\n")
+  })
+}
+
+const expired_a = "store/quarantine/a.glyph.1000000000123"
+const new_work = "width 7\ncomponent ring\nend\n"
+
+fn expired_path() -> Path { "store/quarantine/a.glyph.1000000000123" }
+
+// There's an expired a and an expired ring, and another a that's either live or recent.
+fn with_two_of_a(is_live: Bool, scene: fn()) {
+  with_small_store(() => {
+    save_old(expired_path(), "end\n")
+    if is_live { save_old("store/glyphs/a.glyph", "end\n") } else { save_recent("a") }
+    save_expired("ring")
+    scene()
+  })
+}
+
+test "a drawing that's saved in quarantine comes back, though its name has a later one" {
+  with_two_of_a(is_live: false, () => {
+    recent = quarantined_files()[1]
+    _ = start_patient_daemon()
+    wait(500ms)
+    write_file(expired_a, new_work)
+    wait(9.5s)
+    expect drawing_of("a") == new_work and live_names() == "a ring z"
+    expect quarantined_files() == [recent] and ask("review") == "0 waiting"
+  })
+}
+
+test "if its name has a live drawing, it stays for the draft age, and gets no new grace period" {
+  with_two_of_a(is_live: true, () => {
+    _ = start_daemon("--interval 2s --grace 1h --draft-age 1m")
+    wait(500ms)
+    write_file(expired_a, new_work)
+    for time in [9.5s, 50s] {
+      wait(time)
+      expect drawing_of("a") == "end\n" and read_file(expired_a) == new_work
+      expect live_names() == "a ring z" and ask("review") == "0 waiting"
+    }
+
+    expect ask("why ring") == """
+      ring is kept:
+        a is a draft, which is open or was saved recently
+        a has the component ring
+      """
+    wait(5s)
+    expect read_file(expired_a) is none and quarantined_names() == "a ring"
   })
 }
