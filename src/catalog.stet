@@ -5,7 +5,7 @@
 // marks, so a save costs just the glyphs that it newly reaches, and a font that's gone for an
 // instant frees nothing.
 import ./departures { Departures }
-import ./glyphs { DraftCutoff, Glyph, Reading }
+import ./glyphs { DraftCutoff, Glyph, Quarantined, Reading }
 import ./places { Place, Record }
 import ./records { Listing }
 
@@ -248,6 +248,25 @@ pub proof fn what_is_in_use_is_kept(catalog: Catalog, chain: [Text], other: Text
   if chain.size > 1 {
     what_is_in_use_is_kept(catalog, chain[..chain.size - 1], other)
   }
+}
+
+// It makes no difference what other drawings the name has.
+pub proof fn a_drawing_saved_in_quarantine_is_kept(
+  catalog: Catalog,
+  name: Text,
+  saved: Quarantined,
+  other: Text,
+) {
+  require catalog.glyphs.get(name) is some(glyph) and glyph.quarantined.has(saved)
+  require saved.drawing.flaw is not some(:not_a_file)
+  require saved.drawing.modified > catalog.drafts_since.date
+    or saved.drawing.flaw is some(:open_for_writing)
+  claim catalog.is_root(name) and not catalog.is_surely_unused(name)
+  claim every reference in saved.drawing.references {
+    catalog.is_chain([name, reference.name]) and not catalog.is_surely_unused(reference.name)
+  }
+
+  claim if saved.drawing.flaw is not none { not catalog.is_surely_unused(other) }
 }
 
 pub proof fn a_linked_drawing_in_use_suspends_sweeping(

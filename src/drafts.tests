@@ -1,6 +1,8 @@
 // Which drawings in quarantine are drafts, and what becomes of them.
 import file_details
 import io
+import sim
+import tasks
 import server/scenarios { read_file, wait, write_file }
 import ./scenes {
   as_designer, ask, drawing_of, live_names, quarantined_files, quarantined_names, save_expired,
@@ -74,5 +76,55 @@ test "if its name has a live drawing, it stays for the draft age, and gets no ne
       """
     wait(5s)
     expect read_file(expired_a) is none and quarantined_names() == "a ring"
+  })
+}
+
+type Save = in_place | renamed_over | opened_then_written
+
+// Returns whether it began while both drawings were still there.
+fn begin_save(save: Save) -> Bool {
+  if read_file(expired_a) is none { return false }
+  match save {
+    :in_place => write_file(expired_a, new_work)
+    :renamed_over => as_designer(() => io.save(expired_path(), new_work))
+    :opened_then_written => {
+      write_file("open_now", "")
+      wait(20ms)
+    }
+  }
+
+  true
+}
+
+// Linux reports nothing when a file is opened, so the daemon has to ask.
+fn save_slowly_when_told() {
+  as_designer(() => {
+    for _ in 0..50 {
+      _ = tasks.sleep(10ms)
+      if not io.exists("open_now") { continue }
+      file = io.open_to_write(expired_path(), durable: false)
+      _ = tasks.sleep(2s)
+      return file.write_at(0, new_work)
+    }
+  })
+}
+
+test "a drawing that's saved in quarantine at any step of a sweep is kept, with what it uses" {
+  set_time_limit(120s)
+  is_live = each(false, true)
+  with_two_of_a(is_live, () => {
+    _ = start_patient_daemon()
+    wait(each(1.9s, 2.9s))
+    (save, operation) = (each(Save.all), each(1..=160))
+    ((_, began), _) = tasks.all(
+      () => sim.pause_at_file_operation(operation, 1m, () => wait(400ms), _ => begin_save(save)),
+      () => if save is :opened_then_written { save_slowly_when_told() },
+    )
+
+    if operation == 160 { expect began is none }  // So no operation was left out.
+    if began != true { return }
+    wait(4s)
+    expect (if is_live { read_file(expired_a) } else { drawing_of("a") }) == new_work
+    expect live_names() == "a ring z"
   })
 }

@@ -56,12 +56,23 @@ fn Model.newest(self, name: Str) -> read Drawing? {
   @drawings.last_where(drawing => drawing.name == name)
 }
 
+// Returns the drawing that a font gets: the live one, or else the last draft, or else the last.
+fn Model.current(self, name: Str, drafts_from: Int) -> read Drawing? {
+  @drawings.last_where(drawing => {
+    drawing.name == name and (drawing.quarantined_in is none or drawing.saved_in >= drafts_from)
+  }) else @newest(name)
+}
+
+fn Model.counts(self, drawing: Drawing, drafts_from: Int) -> Bool {
+  drawing.saved_in >= drafts_from or @current(drawing.name, drafts_from) == drawing
+}
+
 // Returns what's led to by the fonts, the keep list and the drawings saved since `drafts_from`.
 fn Model.reached(self, drafts_from: Int, through_older_drawings: Bool = false) -> Set<Text> {
   var reached = Set.of(@fonts.values().flat_map(font => copy font.uses)).union(@keep_list)
   for _ in 0..=names.size {
     for drawing in @drawings {
-      if not through_older_drawings and @newest(drawing.name) != drawing { continue }
+      if not through_older_drawings and not @counts(drawing, drafts_from) { continue }
       if drawing.saved_in >= drafts_from { reached.add(drawing.name) }
       if reached.has(drawing.name) { reached.extend(drawing.file.uses) }
     }
@@ -71,15 +82,18 @@ fn Model.reached(self, drafts_from: Int, through_older_drawings: Bool = false) -
 }
 
 fn Model.is_suspended(self) -> Bool {
-  @fonts.is_empty() or @fonts.any((_, font) => font.is_torn) or @reached(@round).any(name => {
-    @newest(name) is some(drawing) and (drawing.file.is_torn or drawing.is_linked)
+  wanted = @reached(@round)
+  @fonts.is_empty() or @fonts.any((_, font) => font.is_torn) or @drawings.any(drawing => {
+    wanted.has(drawing.name)
+      and @counts(drawing, @round)
+      and (drawing.file.is_torn or drawing.is_linked)
   })
 }
 
 fn Model.rescue(edit self, name: Str) {
-  if edit @drawings.last_where(drawing => drawing.name == name) is some(newest) {
-    (newest.quarantined_in, newest.is_approved) = (none, false)
-  }
+  chosen = copy @current(name, @round - 1) else return
+  @drawings.retain(drawing => drawing != chosen)
+  @drawings.push(Drawing { ..chosen, quarantined_in: none, is_approved: false })
 }
 
 // A daemon that has just started knows only the files' dates.
@@ -198,11 +212,37 @@ fn Model.fill_store(edit self) {
   wait(1m)
 }
 
+fn file_in_quarantine(drawing: Drawing) -> Text {
+  quarantined_files().first_where(
+    file => as_designer(() => io.read_text("store/quarantine/{file}")) == drawing.file.contents
+  ) else panic("it isn't in quarantine")
+}
+
+// The drawing keeps its path, and so its grace period and any approval.
+fn Model.save_in_quarantine(edit self) {
+  held = @drawings.filter(drawing => drawing.quarantined_in is not none)
+  chosen = @rng.choice(held) else return
+  path: Path = "store/quarantine/{file_in_quarantine(chosen)}"
+  file = @any_file(["component", "alternate"])
+  if chosen.is_linked or @rng.chance(0.5) {
+    write_file("incoming", file.contents)
+    as_designer(() => io.rename("incoming", path))
+  } else {
+    write_file("{path}", file.contents)
+  }
+
+  for edit drawing in @drawings {
+    if drawing == chosen {
+      drawing = Drawing { ..chosen, file, saved_in: @round, dated_in: @round, is_linked: false }
+    }
+  }
+}
+
 // Returns how long the daemon has to allow for the edit to be part of a save.
 fn Model.make_an_edit(edit self) -> Duration {
   path = font_paths[@rng.below(font_paths.size)]
   name = @any_name()
-  match @rng.below(10) {
+  match @rng.below(12) {
     0..=3 => @save_font(path)
     4 => {
       _ = @fonts.swap_remove(path)
@@ -212,6 +252,7 @@ fn Model.make_an_edit(edit self) -> Duration {
     8 => as_designer(() => {
       if io.exists(live_path(name)) { file_details.chmod(live_path(name), 0o664) }
     })
+    9 | 10 => @save_in_quarantine()
     else => {
       @remove_drawing(name)
       as_designer(() => io.remove(live_path(name)))
@@ -242,9 +283,7 @@ fn Model.keep_or_release(edit self) {
 fn Model.restore(edit self) {
   held = @drawings.filter(drawing => drawing.quarantined_in is not none)
   chosen = @rng.choice(held) else return
-  file = quarantined_files().first_where(
-    file => as_designer(() => io.read_text("store/quarantine/{file}")) == chosen.file.contents
-  ) else panic("it isn't in quarantine")
+  file = file_in_quarantine(chosen)
   if @newest(chosen.name) is some(newest) and newest.quarantined_in is none {
     expect refusal_of("restore quarantine/{file}") == "glyphs/{chosen.name}.glyph is in the way"
     return
