@@ -27,6 +27,8 @@
 12. When `restore` answers `restored`, the drawing that I named is the live one, and a crash or a
     power failure doesn't undo that.
 13. A refused `restore` moves nothing.
+14. A drawing that I've just saved isn't deleted during the draft age, and neither is anything that it
+    uses, even if my editor moved it aside for under a second.
 
 ## Other rules
 - A manifest is flawed if it has no `end`, has a line that isn't in the format, is open for writing,
@@ -65,7 +67,11 @@
   swept. In quarantine, only a regular file can be a draft, so a link or a folder stays there
   unless something else wants its name.
 - A reference to a glyph that has no drawing isn't an error. `why` reports it.
-- If a name has several drawings in quarantine, a rescue brings the last one to arrive.
+- Any drawing in quarantine that's recently dated or open for writing is a draft, so its name and all
+  that it uses are wanted. If the name has a live drawing, the draft stays where it is, and if it's
+  flawed it suspends sweeping from there.
+- If a name has several drawings in quarantine, a rescue brings the last draft to arrive there, or
+  with no draft, the last drawing. For this, a draft stays one until the next sweep begins.
 - If a quarantined drawing's name was reused, the older drawing stays in quarantine, with its
   components, for as long as the name is wanted.
 - A rescue may also bring what an older drawing of a wanted name refers to, or what a font has
@@ -77,8 +83,8 @@
   so by components alone.
 - An unused drawing that has a mistake, can't be read or is a symbolic link holds back no deletion,
   so its components can be deleted while it stays.
-- To delete a drawing, it hides it, looks again, and puts it back if it's wanted. A font that's saved
-  after that look has a missing glyph.
+- To delete a drawing, it hides it, looks again, and puts it back if it's wanted, open for writing or
+  newly saved. A font that's saved after that look has a missing glyph.
 - Each sweep first reads every file again, and watches for at least a second.
 - Setting the clock while the daemon runs can lengthen a grace period, but never shortens one. It
   trusts the date that it starts with.

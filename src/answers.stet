@@ -71,10 +71,11 @@ fn doubts(catalog: Catalog) -> List<Text> {
   }
 
   for name in catalog.unready.union(catalog.linked) {
-    lines.push(match catalog.glyphs.get(name)?.live?.flaw {
-      some(flaw) => "{Place.live(name).path()} {flaw}"
-      none => "{name} is waiting to be rescued"
-    })
+    if catalog.glyphs.get(name)?.live is none {
+      lines.push("{name} is waiting to be rescued")
+    } else {
+      for (place, flaw) in catalog.flaws(name) { lines.push("{place.path()} {flaw}") }
+    }
   }
 
   lines.sort()
@@ -217,7 +218,7 @@ fn follow_links(catalog: Catalog, edit links: Map<Text, Link>) {
     user = copy queue[at]
     at += 1
     glyph = catalog.glyphs.get(user) else continue
-    for reference in glyph.references() {
+    for reference in glyph.references(catalog.drafts_since) {
       if links.has(reference.name) { continue }
       links[reference.name] = :glyph(user, reference.relation)
       queue.push(reference.name)

@@ -5,7 +5,7 @@
 // marks, so a save costs just the glyphs that it newly reaches, and a font that's gone for an
 // instant frees nothing.
 import ./departures { Departures }
-import ./glyphs { DraftCutoff, Glyph, Quarantined, Reading }
+import ./glyphs { DraftCutoff, Flaw, Glyph, Quarantined, Reading }
 import ./places { Place, Record }
 import ./records { Listing }
 
@@ -32,7 +32,7 @@ pub type Catalog {
   claim every name, glyph in @glyphs {
     if glyph.is_draft(@drafts_since) { @wanted.has(name) }
   }
-  claim is_closed(@glyphs, @wanted, @unready, @linked, [])
+  claim is_closed(@glyphs, @drafts_since, @wanted, @unready, @linked, [])
 
 spec fn refers_within(font: Reading, wanted: Set<Text>) -> Bool {
   every reference in font.references { wanted.has(reference.name) }
@@ -41,6 +41,7 @@ spec fn refers_within(font: Reading, wanted: Set<Text>) -> Bool {
 // What a wanted glyph refers to is wanted too, unless it's still `pending`.
 spec fn is_closed(
   glyphs: Map<Text, Glyph>,
+  drafts_since: DraftCutoff,
   wanted: Set<Text>,
   unready: Set<Text>,
   linked: Set<Text>,
@@ -48,40 +49,57 @@ spec fn is_closed(
 ) -> Bool {
   every name, glyph in glyphs {
     if wanted.has(name) {
-      is_listed(name, glyph, unready, linked) and every reference in glyph.references() {
-        wanted.has(reference.name) or pending.has(reference.name)
-      }
+      is_listed(name, glyph, drafts_since, unready, linked)
+        and every reference in glyph.references(drafts_since) {
+          wanted.has(reference.name) or pending.has(reference.name)
+        }
     }
   }
 }
 
-spec fn is_listed(name: Text, glyph: Glyph, unready: Set<Text>, linked: Set<Text>) -> Bool {
-  if glyph.is_linked() { linked.has(name) } else { glyph.is_ready() or unready.has(name) }
+spec fn is_listed(
+  name: Text,
+  glyph: Glyph,
+  drafts_since: DraftCutoff,
+  unready: Set<Text>,
+  linked: Set<Text>,
+) -> Bool {
+  if glyph.is_linked() {
+    linked.has(name)
+  } else {
+    glyph.is_ready(drafts_since) or unready.has(name)
+  }
 }
 
 // Marks `starts`, and all that they lead to.
 fn mark(
   glyphs: Map<Text, Glyph>,
+  drafts_since: DraftCutoff,
   edit wanted: Set<Text>,
   edit unready: Set<Text>,
   edit linked: Set<Text>,
   starts: [Text],
 ) {
-  proved require is_closed(glyphs, wanted, unready, linked, starts)
-  claim is_closed(glyphs, wanted, unready, linked, [])
+  proved require is_closed(glyphs, drafts_since, wanted, unready, linked, starts)
+  claim is_closed(glyphs, drafts_since, wanted, unready, linked, [])
   claim every name in starts { wanted.has(name) }
   claim every name in old wanted { wanted.has(name) }
 
   var pending = copy starts
   while pending.pop() is some(name) {
-    invariant is_closed(glyphs, wanted, unready, linked, pending)
+    invariant is_closed(glyphs, drafts_since, wanted, unready, linked, pending)
     invariant every start in starts { wanted.has(start) or pending.has(start) }
     invariant every earlier in old wanted { wanted.has(earlier) }
 
     if not wanted.add(name) { continue }
     glyph = glyphs.get(name) else continue
-    if glyph.is_linked() { linked.add(name) } else if not glyph.is_ready() { unready.add(name) }
-    pending.append(glyph.references().map(reference => copy reference.name))
+    if glyph.is_linked() {
+      linked.add(name)
+    } else if not glyph.is_ready(drafts_since) {
+      unready.add(name)
+    }
+
+    pending.append(glyph.references(drafts_since).map(reference => copy reference.name))
   }
 }
 
@@ -106,6 +124,7 @@ pub fn Catalog.set_font(edit self, path: Str, take font: Reading?) {
   if found.flaw is not none { @flawed_fonts.add(path) }
   mark(
     @glyphs,
+    @drafts_since,
     edit @wanted,
     edit @unready,
     edit @linked,
@@ -130,7 +149,7 @@ pub fn Catalog.set_glyph(edit self, name: Str, take glyph: Glyph) {
   @linked.swap_remove(name)
   if glyph.is_empty() { _ = @glyphs.swap_remove(name) } else { @glyphs[name] = glyph }
   if is_wanted {
-    mark(@glyphs, edit @wanted, edit @unready, edit @linked, [copy name])
+    mark(@glyphs, @drafts_since, edit @wanted, edit @unready, edit @linked, [copy name])
   }
 }
 
@@ -149,7 +168,14 @@ pub fn Catalog.set_listing(edit self, record: Record, take listing: Listing) {
 
   match record {
     :keep => {
-      mark(@glyphs, edit @wanted, edit @unready, edit @linked, listing.entries.keys())
+      mark(
+        @glyphs,
+        @drafts_since,
+        edit @wanted,
+        edit @unready,
+        edit @linked,
+        listing.entries.keys(),
+      )
       @keep_list = listing
     }
     :approved => @approvals = listing
@@ -166,6 +192,7 @@ pub fn Catalog.mark_afresh(edit self, drafts_since: DraftCutoff) {
   for _, font in @fonts {
     mark(
       @glyphs,
+      @drafts_since,
       edit @wanted,
       edit @unready,
       edit @linked,
@@ -173,10 +200,10 @@ pub fn Catalog.mark_afresh(edit self, drafts_since: DraftCutoff) {
     )
   }
 
-  mark(@glyphs, edit @wanted, edit @unready, edit @linked, @keep_list.entries.keys())
+  mark(@glyphs, @drafts_since, edit @wanted, edit @unready, edit @linked, @keep_list.entries.keys())
   for name, glyph in @glyphs {
     if glyph.is_draft(drafts_since) {
-      mark(@glyphs, edit @wanted, edit @unready, edit @linked, [copy name])
+      mark(@glyphs, @drafts_since, edit @wanted, edit @unready, edit @linked, [copy name])
     }
   }
 }
@@ -205,6 +232,10 @@ pub fn Catalog.quarantined(self, name: Str, since: Moment) -> read Reading? {
   (try (try @glyphs.get(name)).quarantined.first_where(held => held.since == since)).drawing
 }
 
+pub fn Catalog.flaws(self, name: Str) -> List<(Place, Flaw)> {
+  @glyphs.get(name)?.flaws(name, @drafts_since) else []
+}
+
 pub fn Catalog.drawing_at(self, place: Place) -> read Reading? {
   match place {
     :live(name) => try (try @glyphs.get(name)).live
@@ -222,7 +253,7 @@ pub fn Catalog.is_approved(self, name: Str, since: Moment) -> Bool {
 pub spec fn Catalog.is_chain(self, chain: [Text]) -> Bool {
   chain.size > 0 and @is_root(chain[0]) and every at in 1..chain.size {
     @glyphs.get(chain[at - 1]) is some(glyph)
-      and any reference in glyph.references() { reference.name == chain[at] }
+      and any reference in glyph.references(@drafts_since) { reference.name == chain[at] }
   }
 }
 
@@ -240,8 +271,9 @@ pub proof fn what_is_in_use_is_kept(catalog: Catalog, chain: [Text], other: Text
   require catalog.is_chain(chain)
   claim catalog.wanted.has(chain[chain.size - 1])
   claim not catalog.is_surely_unused(chain[chain.size - 1])
-  claim if catalog.glyphs.get(chain[chain.size - 1]) is some(glyph) and not glyph.is_ready() {
-    is_listed(chain[chain.size - 1], glyph, catalog.unready, catalog.linked)
+  claim if catalog.glyphs.get(chain[chain.size - 1]) is some(glyph)
+      and not glyph.is_ready(catalog.drafts_since) {
+    is_listed(chain[chain.size - 1], glyph, catalog.drafts_since, catalog.unready, catalog.linked)
       and not catalog.is_surely_unused(other)
   }
 
@@ -263,7 +295,8 @@ pub proof fn a_drawing_saved_in_quarantine_is_kept(
     or saved.drawing.flaw is some(:open_for_writing)
   claim catalog.is_root(name) and not catalog.is_surely_unused(name)
   claim every reference in saved.drawing.references {
-    catalog.is_chain([name, reference.name]) and not catalog.is_surely_unused(reference.name)
+    catalog.glyphs[name].references(catalog.drafts_since).has(reference)
+      and not catalog.is_surely_unused(reference.name)
   }
 
   claim if saved.drawing.flaw is not none { not catalog.is_surely_unused(other) }

@@ -49,6 +49,13 @@ pub fn run(path: Path, policy: Policy) {
       and not looked.catalog.departures.may_use(deleted.name)
   }
 
+  // Nor was a designer found to be saving into it, once it was hidden.
+  claim before Store.delete(_, deleted) {
+    last Store.is_hidden_untouched(_, checked, _) returned true
+      and checked == deleted
+      and after Store.hide returned _ { Store.is_hidden_untouched called }
+  }
+
   claim before Store.delete(_, _) {
     after Store.hide returned _ { Observer.catch_up called }
   }

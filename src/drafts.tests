@@ -79,9 +79,39 @@ test "if its name has a live drawing, it stays for the draft age, and gets no ne
   })
 }
 
+test "of several drafts, the last to arrive comes back, and what each one uses is wanted" {
+  with_two_of_a(is_live: false, () => {
+    save_expired("dot")
+    write_file("store/quarantine/a.glyph.1000000000456", "alternate dot\nend\n")
+    wait(1s)
+    write_file(expired_a, new_work)
+    as_designer(() => io.make_folders("store/quarantine/a.glyph.1000000000789"))
+    _ = start_patient_daemon()
+    wait(10s)
+    expect drawing_of("a") == "alternate dot\nend\n" and live_names() == "a dot ring z"
+    expect read_file(expired_a) == new_work and quarantined_names() == "a a a"
+  })
+}
+
+test "a flawed draft suspends sweeping from quarantine, until its flaw passes" {
+  with_two_of_a(is_live: true, () => {
+    save_expired("u")
+    write_file(expired_a, new_work)
+    as_designer(() => file_details.make_hard_link(expired_path(), "mine"))
+    _ = start_daemon("--interval 10s --grace 1h --draft-age 1h")
+    wait(12s)
+    expect ask("preview")
+      .starts_with("suspended: quarantine/a.glyph.1000000000123 has another name")
+    expect quarantined_names() == "a u"
+    as_designer(() => io.remove("mine"))
+    wait(1s)
+    expect live_names() == "a ring z" and quarantined_names() == "a"
+  })
+}
+
 type Save = in_place | renamed_over | opened_then_written
 
-// Returns whether it began while both drawings were still there.
+// Returns false if the drawing has already gone.
 fn begin_save(save: Save) -> Bool {
   if read_file(expired_a) is none { return false }
   match save {

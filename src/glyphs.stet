@@ -1,6 +1,7 @@
 // What's known about one glyph's files.
 import system
 import ./formats { Reference, SyntaxError }
+import ./places { Place }
 
 // Why a file's references aren't known for sure.
 pub type Flaw =
@@ -43,7 +44,17 @@ pub data DraftCutoff { date: Moment, time: MonotonicTime }
 
 pub fn Reading.targets(self) -> List<Text> { @references.map(reference => copy reference.name) }
 
+fn Reading.is_draft(self, drafts_since: DraftCutoff) -> Bool {
+  @modified > drafts_since.date
+    or (@arrived is some(time) and time > drafts_since.time)
+    or @flaw is some(:open_for_writing)
+}
+
 pub data Quarantined { since: Moment, drawing: Reading }
+
+pub fn Quarantined.is_draft(self, drafts_since: DraftCutoff) -> Bool {
+  @drawing.flaw is not some(:not_a_file) and @drawing.is_draft(drafts_since)
+}
 
 // A name can be drawn again after it's quarantined, so it may have several drawings there.
 pub data Glyph { live: Reading? = none, quarantined: List<Quarantined> = [] }
@@ -57,20 +68,51 @@ pub fn Glyph.newest_quarantined(self) -> read Quarantined? {
   @quarantined.max_by(held => held.since)
 }
 
-// Returns the drawing that a font gets: the live one, or else the one that a rescue would bring.
-pub fn Glyph.current(self) -> read Reading? {
-  if @live is some(drawing) { return drawing }
-  (try @newest_quarantined()).drawing
+// Returns the drawing that a rescue would bring: the last draft to arrive, or else the last of all.
+pub fn Glyph.first_to_return(self, drafts_since: DraftCutoff) -> read Quarantined? {
+  claim (result is none) == @quarantined.is_empty()
+  claim if result is some(chosen) { @returns_first(chosen, drafts_since) }
+
+  @quarantined.max_by(held => (held.is_draft(drafts_since), held.since))
 }
 
-pub fn Glyph.references(self) -> [Reference] {
-  claim if @live is some(drawing) { result == drawing.references }
-  claim if @live is none and @newest_quarantined() is some(newest) {
-    result == newest.drawing.references
+pub spec fn Glyph.returns_first(self, chosen: Quarantined, drafts_since: DraftCutoff) -> Bool {
+  @quarantined.has(chosen) and every held in @quarantined {
+    if held.is_draft(drafts_since) == chosen.is_draft(drafts_since) {
+      held.since <= chosen.since
+    } else {
+      chosen.is_draft(drafts_since)
+    }
+  }
+}
+
+// Returns what's referred to by the drawing that a font gets, and by each draft in quarantine.
+pub fn Glyph.references(self, drafts_since: DraftCutoff) -> List<Reference> {
+  claim every reference: Reference {
+    result.has(reference)
+      == ((any held in @quarantined {
+        held.is_draft(drafts_since) and held.drawing.references.has(reference)
+      })
+        or if @live is some(drawing) {
+          drawing.references.has(reference)
+        } else {
+          @first_to_return(drafts_since) is some(held) and held.drawing.references.has(reference)
+        })
   }
 
-  drawing = @current() else return []
-  drawing.references
+  current = @current(drafts_since) else return []
+  var found = copy current.references
+  for held in @quarantined {
+    if held.is_draft(drafts_since) { found.extend(held.drawing.references) }
+  }
+
+  found
+}
+
+// Returns the drawing that a font gets: the live one, or else the one that a rescue would bring.
+fn Glyph.current(self, drafts_since: DraftCutoff) -> read Reading? {
+  if @live is some(drawing) { return drawing }
+  (try @first_to_return(drafts_since)).drawing
 }
 
 pub fn Glyph.is_empty(self) -> Bool {
@@ -80,10 +122,25 @@ pub fn Glyph.is_empty(self) -> Bool {
 }
 
 // Whether a font could use the glyph as it is, with no rescue and no doubt about its references.
-pub fn Glyph.is_ready(self) -> Bool {
+pub fn Glyph.is_ready(self, drafts_since: DraftCutoff) -> Bool {
   claim if result { @live is some(drawing) and drawing.flaw is none }
 
-  @live is some(drawing) and drawing.flaw is none
+  @live is some(drawing)
+    and drawing.flaw is none
+    and not @quarantined.any(held => held.is_draft(drafts_since) and held.drawing.flaw is not none)
+}
+
+// Returns the flaws that keep the glyph called `name` from being ready, and where each one is.
+pub fn Glyph.flaws(self, name: Str, drafts_since: DraftCutoff) -> List<(Place, Flaw)> {
+  var found = List<(Place, Flaw)>()
+  if @live?.flaw is some(flaw) { found.push((:live(name), flaw)) }
+  for held in @quarantined {
+    if held.is_draft(drafts_since) and held.drawing.flaw is some(flaw) {
+      found.push((:quarantined(name, held.since), flaw))
+    }
+  }
+
+  found
 }
 
 pub fn Glyph.is_linked(self) -> Bool {
@@ -94,20 +151,18 @@ pub fn Glyph.is_linked(self) -> Bool {
 
 // A draft is work in progress, which its designer may not have added to a font yet.
 pub fn Glyph.is_draft(self, drafts_since: DraftCutoff) -> Bool {
-  claim if @live is some(drawing) {
-    result
-      == (drawing.modified > drafts_since.date
-        or (drawing.arrived is some(time) and time > drafts_since.time)
-        or drawing.flaw is some(:open_for_writing))
-  }
+  // Any of the name's drawings can be one, but in quarantine only a regular file.
+  claim result
+    == ((@live is some(drawing) and is_new_work(drawing, drafts_since))
+      or any held in @quarantined {
+        held.drawing.flaw is not some(:not_a_file) and is_new_work(held.drawing, drafts_since)
+      })
 
-  // In quarantine, only a regular file can be one.
-  claim if result and @live is none {
-    any held in @quarantined { held.drawing.flaw is not some(:not_a_file) }
-  }
+  (@live is some(drawing) and drawing.is_draft(drafts_since))
+    or @quarantined.any(held => held.is_draft(drafts_since))
+}
 
-  drawing = @current() else return false
-  if @live is none and drawing.flaw is some(:not_a_file) { return false }
+spec fn is_new_work(drawing: Reading, drafts_since: DraftCutoff) -> Bool {
   drawing.modified > drafts_since.date
     or (drawing.arrived is some(time) and time > drafts_since.time)
     or drawing.flaw is some(:open_for_writing)

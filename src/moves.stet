@@ -68,17 +68,16 @@ pub fn rescue_of(catalog: Catalog, name: Str) -> Move? {
   claim if catalog.glyphs.get(name) is some(held)
       and held.live is none
       and held.quarantined.size > 0 {
-    result is some(move)
-      and move.name == name
-      and (any drawing in held.quarantined { drawing.since == move.since })
-      and every drawing in held.quarantined { drawing.since <= move.since }
+    result is some(move) and move.name == name and any drawing in held.quarantined {
+      drawing.since == move.since and held.returns_first(drawing, catalog.drafts_since)
+    }
   } else {
     result is none
   }
 
   glyph = try catalog.glyphs.get(name)
   if glyph.live is not none { return none }
-  Move { action: :rescue, name, since: (try glyph.newest_quarantined()).since }
+  Move { action: :rescue, name, since: (try glyph.first_to_return(catalog.drafts_since)).since }
 }
 
 // What a sweep proposes. Each move is checked again just before it's made.

@@ -252,7 +252,9 @@ pub fn Observer.retry_flawed(edit self, store: Store) {
   }
 
   for name in @catalog.unready {
-    if may_pass(@catalog.glyphs.get(name)?.live?.flaw) { @changed.add(:live(name)) }
+    for (place, flaw) in @catalog.flaws(name) {
+      if may_pass(flaw) { @changed.add(place) }
+    }
   }
 
   for record in Record.all {

@@ -155,11 +155,12 @@ test "a drawing with a mistake or a hard link, or one that's open, can be restor
   with_small_store(() => {
     save_two_of_a()
     flaw = each("is half written", "has another name", "is open for writing")
-    if flaw == "is half written" { write_file("store/{older}", "width 400\n") }
     file: Path = "store/quarantine/a.glyph.1000000000123"
+    if flaw == "is half written" { save_old(file, "width 400\n") }
     if flaw == "has another name" { as_designer(() => file_details.make_hard_link(file, "mine")) }
     _ = tasks.all(
       () => as_designer(() => {
+        _ = tasks.sleep(400ms)  // If it were open when it's first read, it would be rescued.
         _open: io.File? = if flaw == "is open for writing" { io.open_to_write(file) } else { none }
         _ = tasks.sleep(5s)
       }),

@@ -222,6 +222,14 @@ pub fn Store.hide(self, move: Move) {
   @top.rename_new(quarantined_path(move), hiding_path(move), durable: false)
 }
 
+// Whether a hidden drawing is closed, and still has the date that it was read with. Linux reports
+// no opening, and a later write goes to the hidden name. The date comes second, since a writer may
+// finish in between.
+pub fn Store.is_hidden_untouched(self, move: Move, modified: Moment) -> Bool {
+  @top.is_open_for_writing(hiding_path(move)) is not some(true)
+    and @top.stat(hiding_path(move))?.modified.moment() == modified
+}
+
 pub fn Store.delete(self, move: Move) {
   claim before io.Folder.remove(_, path, _) { path == hiding_path(move) }
   claim never uses files except [io.Folder.remove]

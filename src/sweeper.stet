@@ -409,6 +409,8 @@ fn Sweeper.try_to_delete(edit self, move: Move, record: journal.Batch) -> Deleti
     return :kept
   }
 
+  modified = @observer.catalog.quarantined(move.name, move.since)?.modified
+    else panic("a drawing that may be deleted is in the catalog")
   record.announce(move)
   @store.hide(move) catch e {
     if e.reason is not :missing { Log.line("can't delete {move.name}: {e}") }
@@ -417,7 +419,7 @@ fn Sweeper.try_to_delete(edit self, move: Move, record: journal.Batch) -> Deleti
   }
 
   @observer.note_swept(:quarantined(move.name, move.since))
-  outcome = @delete_if_still_unused(move) catch e {
+  outcome = @delete_if_still_unused(move, modified) catch e {
     @store.unhide(move)
     fail e
   }
@@ -426,7 +428,8 @@ fn Sweeper.try_to_delete(edit self, move: Move, record: journal.Batch) -> Deleti
   outcome
 }
 
-fn Sweeper.delete_if_still_unused(edit self, move: Move) -> Deletion {
+fn Sweeper.delete_if_still_unused(edit self, move: Move, modified: Moment) -> Deletion {
+  if not @store.is_hidden_untouched(move, modified) { return :kept }
   if not @has_no_doubt() { return :in_doubt }
   if not @observer.catalog.is_surely_unused(move.name) { return :kept }
   if @observer.catalog.departures.may_use(move.name) { return :kept }
