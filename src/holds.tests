@@ -107,3 +107,38 @@ test "a link and a wanted name's older drawing aren't waiting" {
     expect ask("review") == "0 waiting" and ask("status").starts_with("fonts: 1")
   })
 }
+
+fn save_three_of_a_with_b_and_c() {
+  for number in 1..=3 {
+    save_old("store/quarantine/a.glyph.100000000000{number}", "end\n")
+  }
+
+  save_expired("b c")
+}
+
+test "a sweep counts the drawings of a name whose draft age ended after it began" {
+  with_small_store(() => {
+    save_three_of_a_with_b_and_c()
+    _ = start_daemon("--interval 5s --grace 1h --draft-age 3s --hold-over 2")
+    wait(2.3s)
+    expect ask("restore quarantine/a.glyph.1000000000001") == "restored glyphs/a.glyph"
+    wait(17.7s)
+    expect quarantined_names() == "a a a b c"
+    expect ask("status").starts_with("held: 5 waiting for approval\n")
+  })
+}
+
+test "it does so after a long suspension too" {
+  with_small_store(() => {
+    save_three_of_a_with_b_and_c()
+    _ = start_daemon("--interval 10s --grace 1h --draft-age 10s --hold-over 2")
+    wait(3s)
+    expect ask("restore quarantine/a.glyph.1000000000001") == "restored glyphs/a.glyph"
+    wait(6s)
+    save_font("b", "glyph z\n")
+    wait(7s)
+    save_font("b", "glyph z\nend\n")
+    wait(16s)
+    expect quarantined_names() == "a a a b c"
+  })
+}
