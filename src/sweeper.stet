@@ -326,14 +326,23 @@ fn Sweeper.plan_sweep(edit self) {
 // The sweep's own marks would leave out the names that have been dropped since it began.
 fn Sweeper.count_held(self) -> Int {
   claim if @policy.hold_over is some(limit) {
-    last Catalog.marked_afresh(counted, _) returned fresh
+    last Catalog.marked_afresh(counted, cutoff) returned fresh
       and identical(counted, @observer.catalog)
+      and is_cutoff_now(cutoff, @policy.draft_age)
       and (result > 0) == (holds.count_waiting(fresh) > limit)
   }
 
   if @policy.hold_over is none { return 0 }
   catalog = @observer.catalog
   holds.count_held(catalog.marked_afresh(catalog.drafts_since), @policy.hold_over)
+}
+
+// It's a draft age before the times that the clocks gave during this call.
+spec fn is_cutoff_now(cutoff: DraftCutoff, draft_age: Duration) -> Bool {
+  last Clock.now returned date
+    and last Clock.monotonic returned time
+    and cutoff.date == date - draft_age
+    and cutoff.time == time - draft_age
 }
 
 // Whether sweeping may go on, after reading all that has been saved so far.
