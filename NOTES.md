@@ -29,6 +29,7 @@
 13. A refused `restore` moves nothing.
 14. A drawing that I've just saved isn't deleted during the draft age, and neither is anything that it
     uses, even if my editor moved it aside for under a second.
+15. While `review` would list more than `--hold-over` drawings, no sweep plans an unapproved deletion.
 
 ## Other rules
 - A manifest is flawed if it has no `end`, has a line that isn't in the format, is open for writing,

@@ -323,7 +323,8 @@ fn Sweeper.plan_sweep(edit self) {
   }
 }
 
-// The sweep's own marks would leave out the names that have been dropped since it began.
+// It counts as `review` does. The sweep's own marks would leave out the names that have been
+// dropped, or whose draft age has ended, since it began.
 fn Sweeper.count_held(self) -> Int {
   claim if @policy.hold_over is some(limit) {
     last Catalog.marked_afresh(counted, cutoff) returned fresh
@@ -333,8 +334,7 @@ fn Sweeper.count_held(self) -> Int {
   }
 
   if @policy.hold_over is none { return 0 }
-  catalog = @observer.catalog
-  holds.count_held(catalog.marked_afresh(catalog.drafts_since), @policy.hold_over)
+  holds.count_held(@observer.catalog.marked_afresh(@policy.drafts_since()), @policy.hold_over)
 }
 
 // It's a draft age before the times that the clocks gave during this call.
