@@ -142,3 +142,18 @@ test "it does so after a long suspension too" {
     expect quarantined_names() == "a a a b c"
   })
 }
+
+test "status gives the hold, and no suspension, once a flawed drawing is dropped from its font" {
+  with_small_store(() => {
+    save_old("store/fonts/a.font", "glyph z\nglyph x\nend\n")
+    save_old("store/glyphs/x.glyph", "widht 5\nend\n")
+    save_expired("c")
+    _ = start_daemon("--interval 1h --grace 1h --draft-age 1h --hold-over 0")
+    wait(1s)
+    expect ask("status").starts_with("suspended: glyphs/x.glyph ")
+    save_font("a", "glyph z\nend\n")
+    wait(3s)
+    answer = ask(each("status", "preview"))
+    expect answer.contains("held: 1 waiting for approval\n") and not answer.contains("suspended:")
+  })
+}
