@@ -1,4 +1,5 @@
-import ./glyphs { Reading }
+import ./glyphs { Flaw, Reading }
+import ./records { Listing }
 import ./samples { at, catalog_of, cutoff, live, quarantined, reading }
 
 fn sample() -> Catalog {
@@ -102,4 +103,73 @@ test "each answer gives the first 20 reasons for a suspension, of any kind, and 
 
 test "other lines aren't questions" {
   expect parse_question(each("", "sweep", "why", "why a b", "why ../a", "status now")) is none
+}
+
+type Name = a | b | c
+type Second = u16 where it <= 3
+
+table Damage | flaw: Flaw {
+  torn       | :syntax(:no_end)
+  open       | :open_for_writing
+  linked     | :hard_linked
+}
+
+data File { uses: Name?, modified: Second, damage: Damage? }
+
+fn File.reading(self) -> Reading {
+  Reading { ..reading(:component, @uses?.name else "", @modified), flaw: @damage?.flaw }
+}
+
+type Step =
+  | font(Name, File?)
+  | live(Name, File?)
+  | quarantined(Name, since: Second, File?)
+  | keep(Name?)
+  | approve(Name, since: Second)
+  | set_clock(Second)
+
+fn take_step(edit catalog: Catalog, edit terms: Terms, step: Step) {
+  match step {
+    :font(name, file) => catalog.set_font(name.name, file?.reading())
+    :live(name, file) => {
+      glyph = copy catalog.glyphs.get(name.name) else Glyph {}
+      catalog.set_glyph(name.name, Glyph { ..glyph, live: file?.reading() })
+    }
+    :quarantined(name, since, file) => {
+      var glyph = copy catalog.glyphs.get(name.name) else Glyph {}
+      glyph.set_quarantined(at(since), file?.reading())
+      catalog.set_glyph(name.name, glyph)
+    }
+    :keep(name) =>
+      catalog.set_listing(:keep, Listing { entries: Set.of([copy name?.name else "z"]) })
+    :approve(name, since) => {
+      path = Place.quarantined(name.name, at(since)).path()
+      catalog.set_listing(:approved, Listing { entries: Set.of([path]) })
+    }
+    :set_clock(second) => terms.drafts_since = cutoff(second)
+  }
+}
+
+fn warnings_in(lines: [Text]) -> List<Text> {
+  lines.filter(line => line.cut(':').0 is "suspended" | "held")
+}
+
+test "status and preview give the same suspension or hold, whatever has changed" (
+  steps: List<Step>,
+  hold_over: Second?,
+) {
+  var catalog = catalog_of("", [])
+  var terms = Terms {
+    now: at(200),
+    grace: 1m,
+    drafts_since: cutoff(1),
+    hold_over: hold_over.map(limit => Int(limit)),
+  }
+
+  catalog.mark_afresh(terms.drafts_since)
+  for step in steps {
+    take_step(edit catalog, edit terms, step)
+    expect warnings_in(answer(catalog, :status, terms))
+      == warnings_in(answer(catalog, :preview, terms))
+  }
 }

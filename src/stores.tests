@@ -331,6 +331,10 @@ fn Model.expect_same_disk(self) {
   for path, font in @fonts { expect read_file(path) == font.contents }
 }
 
+fn warnings_of(question: Str) -> Text {
+  ask(question).lines().filter(line => line.cut(':').0 is "suspended" | "held").join("\n")
+}
+
 // The last round's drafts count until this round's sweep begins.
 fn Model.expect_rescues(edit self) {
   wait(500ms)
@@ -348,6 +352,7 @@ fn Model.expect_rescues(edit self) {
   }
 
   @expect_same_disk()
+  expect warnings_of("status") == warnings_of("preview")
 }
 
 // It begins as the daemon starts, or half a second after a sweep.
@@ -375,6 +380,7 @@ fn Model.play_round(edit self) {
 
   wait(time_left)
   if @has_staff { @review() }
+  expect warnings_of("status") == warnings_of("preview")
   preview = run_command("preview store").stdout
   @expect_same_disk()
   if @is_suspended() {
