@@ -30,6 +30,7 @@
 14. A drawing that I've just saved isn't deleted during the draft age, and neither is anything that it
     uses, even if my editor moved it aside for under a second.
 15. While `review` would list more than `--hold-over` drawings, no sweep plans an unapproved deletion.
+16. `status` and `preview` never disagree about a suspension or a hold.
 
 ## Other rules
 - A manifest is flawed if it has no `end`, has a line that isn't in the format, is open for writing,
@@ -98,6 +99,8 @@
 - The history is never trimmed. It can be moved or removed at any time.
 - A sweep counts the waiting drawings as `review` would at the moment that it plans. What's approved
   after that waits for the next sweep. No hold carries over from the sweep before.
+- Answers describe a sweep that began now. One that's already under way still waits for a flawed
+  drawing that has been wanted since it began, until the next sweep replaces it.
 - While sweeping is suspended, no answer mentions the hold, so `why` gives a drawing's fate as if
   there were none.
 - A refusal is printed on standard output, like any other answer. An empty list has no ID, so it

@@ -39,9 +39,18 @@ pub fn is_refusal(answer: Str) -> Bool { answer.starts_with(refusal_prefix) }
 // The terms of a sweep that began now.
 pub data Terms { now: Moment, grace: Duration, drafts_since: DraftCutoff, hold_over: holds.Limit? }
 
-pub fn answer(catalog: Catalog, question: Question, terms: Terms) -> List<Text> {
+// What `status` last found by marking afresh, which is too slow to repeat on a large store. It's
+// for one catalog and one `hold_over`.
+pub type Memo { revision: u64, drafts_since: DraftCutoff, warnings: List<Text> }
+
+fn Memo.is_current(self, catalog: Catalog, drafts_since: DraftCutoff) -> Bool {
+  @revision == catalog.revision
+    and catalog.glyphs.all((_, glyph) => glyph.has_same_drafts(@drafts_since, drafts_since))
+}
+
+pub fn answer(catalog: Catalog, question: Question, terms: Terms, edit memo: Memo?) -> List<Text> {
   match question {
-    :status => warnings(catalog, terms) + totals(catalog)
+    :status => warnings(catalog, terms, edit memo) + totals(catalog)
     :preview => preview(catalog.marked_afresh(terms.drafts_since), terms)
     :why(name) => why(catalog.marked_afresh(terms.drafts_since), name, terms)
     :review => review(catalog.marked_afresh(terms.drafts_since), terms)
@@ -49,9 +58,17 @@ pub fn answer(catalog: Catalog, question: Question, terms: Terms) -> List<Text> 
   }
 }
 
-fn warnings(catalog: Catalog, terms: Terms) -> List<Text> {
-  if terms.hold_over is none or not catalog.is_settled() { return doubts(catalog) }
-  hold_lines(count_held(catalog.marked_afresh(terms.drafts_since), terms))
+// Returns the suspension or the hold that `preview` would give.
+fn warnings(catalog: Catalog, terms: Terms, edit memo: Memo?) -> List<Text> {
+  drafts_since = terms.drafts_since
+  may_hold = terms.hold_over is not none and catalog.is_settled()
+  if not may_hold and not catalog.may_want_unready(drafts_since) { return doubts(catalog) }
+  if memo is some(known) and known.is_current(catalog, drafts_since) { return known.warnings }
+
+  fresh = catalog.marked_afresh(drafts_since)
+  lines = doubts(fresh) + hold_lines(count_held(fresh, terms))
+  memo = Memo { revision: catalog.revision, drafts_since, warnings: lines }
+  lines
 }
 
 // During a suspension, it isn't known which drawings are waiting.

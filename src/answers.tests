@@ -20,12 +20,9 @@ fn sample() -> Catalog {
 fn ask(catalog: Catalog, line: Str) -> Text {
   question = parse_question(line) else panic("not a question")
   expect question.line() == line
-  answer(catalog, question, Terms {
-    now: at(200),
-    grace: 1m,
-    drafts_since: cutoff(100),
-    hold_over: none,
-  }).join("\n")
+  terms = Terms { now: at(200), grace: 1m, drafts_since: cutoff(100), hold_over: none }
+  var memo: Memo? = none
+  answer(catalog, question, terms, edit memo).join("\n")
 }
 
 test "a preview lists what a sweep would do" {
@@ -158,7 +155,7 @@ test "status and preview give the same suspension or hold, whatever has changed"
   steps: List<Step>,
   hold_over: Second?,
 ) {
-  var catalog = catalog_of("", [])
+  var catalog = catalog_of("", []), memo: Memo? = none
   var terms = Terms {
     now: at(200),
     grace: 1m,
@@ -169,7 +166,7 @@ test "status and preview give the same suspension or hold, whatever has changed"
   catalog.mark_afresh(terms.drafts_since)
   for step in steps {
     take_step(edit catalog, edit terms, step)
-    expect warnings_in(answer(catalog, :status, terms))
-      == warnings_in(answer(catalog, :preview, terms))
+    expect warnings_in(answer(catalog, :status, terms, edit memo))
+      == warnings_in(answer(catalog, :preview, terms, edit memo))
   }
 }

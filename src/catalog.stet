@@ -24,6 +24,8 @@ pub type Catalog {
   // links the whole store.
   pub readonly linked: Set<Text> = Set(),
   pub readonly drafts_since: DraftCutoff,
+  // It changes whenever a font, a glyph or a record does, but not if one is only read again.
+  pub readonly revision: u64 = 0,
   pub departures: Departures = Departures.new(),
 }
   claim every path, font in @fonts { font.flaw is none or @flawed_fonts.has(path) }
@@ -115,6 +117,7 @@ pub fn Catalog.set_font(edit self, path: Str, take font: Reading?) {
   claim identical(@glyphs, old @glyphs)
   claim every marked in old @wanted { @wanted.has(marked) }
 
+  if @fonts.get(path) != font { @revision +%= 1 }
   @flawed_fonts.swap_remove(path)
   some(found) = take font else {
     _ = @fonts.swap_remove(path)
@@ -143,6 +146,8 @@ pub fn Catalog.set_glyph(edit self, name: Str, take glyph: Glyph) {
   claim identical(@fonts, old @fonts)
   claim every marked in old @wanted { @wanted.has(marked) }
 
+  if @glyphs.get(name) != glyph { @revision +%= 1 }
+
   // The mark is taken off and put on again, so that it spreads along the new references.
   is_wanted = @wanted.swap_remove(name) or glyph.is_draft(@drafts_since)
   @unready.swap_remove(name)
@@ -166,6 +171,7 @@ pub fn Catalog.set_listing(edit self, record: Record, take listing: Listing) {
   claim identical(@fonts, old @fonts) and identical(@glyphs, old @glyphs)
   claim every marked in old @wanted { @wanted.has(marked) }
 
+  if @listing(record) != listing { @revision +%= 1 }
   match record {
     :keep => {
       mark(
@@ -213,6 +219,12 @@ pub fn Catalog.marked_afresh(self, drafts_since: DraftCutoff) -> Catalog {
   var fresh = copy self
   fresh.mark_afresh(drafts_since)
   fresh
+}
+
+// Whether a fresh marking might want a glyph that's flawed or in quarantine. It only finds new
+// drafts if the clock has been set back.
+pub fn Catalog.may_want_unready(self, drafts_since: DraftCutoff) -> Bool {
+  not @unready.is_empty() or not @linked.is_empty() or drafts_since.date < @drafts_since.date
 }
 
 // Whether every reference that matters is known, and no rescue is outstanding. A store with no

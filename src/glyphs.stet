@@ -162,6 +162,11 @@ pub fn Glyph.is_draft(self, drafts_since: DraftCutoff) -> Bool {
     or @quarantined.any(held => held.is_draft(drafts_since))
 }
 
+pub fn Glyph.has_same_drafts(self, one: DraftCutoff, other: DraftCutoff) -> Bool {
+  @live?.is_draft(one) == @live?.is_draft(other)
+    and @quarantined.all(held => held.is_draft(one) == held.is_draft(other))
+}
+
 spec fn is_new_work(drawing: Reading, drafts_since: DraftCutoff) -> Bool {
   drawing.modified > drafts_since.date
     or (drawing.arrived is some(time) and time > drafts_since.time)

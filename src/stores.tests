@@ -335,6 +335,13 @@ fn warnings_of(question: Str) -> Text {
   ask(question).lines().filter(line => line.cut(':').0 is "suspended" | "held").join("\n")
 }
 
+// A draft age can end between two questions, so `preview` is asked on each side of `status`.
+fn expect_same_warnings() {
+  before = warnings_of("preview")
+  status = warnings_of("status")
+  expect status == before or status == warnings_of("preview")
+}
+
 // The last round's drafts count until this round's sweep begins.
 fn Model.expect_rescues(edit self) {
   wait(500ms)
@@ -352,7 +359,7 @@ fn Model.expect_rescues(edit self) {
   }
 
   @expect_same_disk()
-  expect warnings_of("status") == warnings_of("preview")
+  expect_same_warnings()
 }
 
 // It begins as the daemon starts, or half a second after a sweep.
@@ -380,7 +387,7 @@ fn Model.play_round(edit self) {
 
   wait(time_left)
   if @has_staff { @review() }
-  expect warnings_of("status") == warnings_of("preview")
+  expect_same_warnings()
   preview = run_command("preview store").stdout
   @expect_same_disk()
   if @is_suspended() {

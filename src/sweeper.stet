@@ -58,6 +58,7 @@ pub type Sweeper {
   next_sweep: MonotonicTime,
   next_flaw_retry: MonotonicTime,
   rescue_retries: Map<Text, MonotonicTime> = Map(),
+  memo: answers.Memo? = none,
 }
 
 // The first sweep comes after one interval, but rescues begin as soon as the store has been read.
@@ -167,7 +168,7 @@ fn Sweeper.restore(edit self, path: Str) -> List<Text> {
   [answer]
 }
 
-fn Sweeper.answer(self, question: Question) -> List<Text> {
+fn Sweeper.answer(edit self, question: Question) -> List<Text> {
   terms = answers.Terms {
     now: @clock.earliest(),
     grace: @policy.grace,
@@ -175,7 +176,7 @@ fn Sweeper.answer(self, question: Question) -> List<Text> {
     hold_over: @policy.hold_over,
   }
 
-  lines = answers.answer(@observer.catalog, question, terms)
+  lines = answers.answer(@observer.catalog, question, terms, edit @memo)
   if question is :status { lines + [@schedule_line()] } else { lines }
 }
 

@@ -36,3 +36,15 @@ wait_for has_files quarantine 0
 has_files glyphs 60001
 test "$("$PROGRAM" kept store)" = g99999
 stop_daemon
+
+# `status` stays quick while a flawed drawing is in use, and once it's dropped.
+poll_status() { for _ in $(seq 50); do "$PROGRAM" status store; done; }
+printf 'widht 5\nend\n' > store/glyphs/x.glyph
+printf 'glyph x\nend\n' > store/fonts/serif.font
+start_daemon 1h 1h
+wait_for status_has 'suspended: glyphs/x.glyph'
+expect_work_under 1000 poll_status
+printf 'end\n' > store/fonts/serif.font
+test "$("$PROGRAM" status store | head -n 1)" = 'fonts: 2'
+expect_work_under 1000 poll_status
+stop_daemon
