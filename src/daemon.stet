@@ -179,6 +179,8 @@ fn sweep(store: Store, policy: Policy, clock: GraceClock) {
   var sweeper = Sweeper.start(store.path, policy, clock)
   var pause = 0s
   while not tasks.is_canceled() {
+    invariant sweeper.policy == policy
+
     var call: (mailbox.Ticket, Request)? = none
     {
       tasks.cancel_when_with(
@@ -190,6 +192,7 @@ fn sweep(store: Store, policy: Policy, clock: GraceClock) {
       )
 
       // The round comes before the answer, so that it covers every save before the question.
+      prove sweeper.policy.grace == policy.grace
       pause = sweeper.do_round()
       if call is some((ticket, request)) {
         Questions.reply(ticket, sweeper.reply(request))
