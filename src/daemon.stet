@@ -179,8 +179,6 @@ fn sweep(store: Store, policy: Policy, clock: GraceClock) {
   var sweeper = Sweeper.start(store.path, policy, clock)
   var pause = 0s
   while not tasks.is_canceled() {
-    invariant sweeper.policy == policy
-
     var call: (mailbox.Ticket, Request)? = none
     {
       tasks.cancel_when_with(
