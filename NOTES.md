@@ -1,10 +1,8 @@
 # Notes
 
 ## Open questions
-- What should `restore` do if the name already has a live drawing? The ticket allows any drawing in
-  quarantine, but replacing the live one would break rule 5, and quarantining it could break rules 3
-  and 8. So it's refused. That means that a glyph that's in use can't be taken back to an older
-  drawing, since removing the live one only has the last one rescued.
+- Should a save into quarantine count if it leaves an old date, as `cp -p` does? The ticket makes a
+  draft there only of what's recently dated or open, so for now rule 14 doesn't cover that save.
 
 ## Rules that must always hold
 1. Nothing that a font uses is deleted, whether it's used directly, or through any chain of
@@ -38,7 +36,7 @@
   `status` names the file.
 - After lost events, the whole store is rescanned before the doubt is settled. After a half-written
   file, just that file is.
-- A manifest, a folder of them or a drawing that's moved away or removed counts as flawed for a
+- A manifest, a folder of them or a live drawing that's moved away or removed counts as flawed for a
   second, in case an editor is saving it. So an older drawing isn't rescued in its place until then.
   That needs the watch to have reported it, so not at the start or among lost events.
 - For a second after a drawing is found gone from glyphs/ or quarantine/, no sweep deletes what it

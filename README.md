@@ -70,8 +70,14 @@ alternates come back, and after that it's swept like any other. The name's other
 quarantine, and the keep list is unchanged.
 
 It's refused if no drawing in quarantine has exactly that path, if that's a kind that's never swept,
-or if the name has a live drawing, which is never replaced. A component comes back as its last
-drawing, so to get an older one, restore that first.
+or if the name has a live drawing, which is never replaced. A component comes back as its last draft,
+or else its last drawing, so to get an older one, restore that first.
+
+To take a live glyph back to an older drawing, save a copy of the live one outside the store, and
+then copy the older one over it:
+
+    cp STORE/glyphs/a.glyph ~/a-before.glyph
+    cp STORE/quarantine/a.glyph.1000000000123 STORE/glyphs/a.glyph
 
 ## The store
 | Path | What it has |
@@ -112,6 +118,20 @@ a comment. A glyph's name is 1 to 200 ASCII letters, digits, `_`, `.` or `-`, an
   components.
 - A font that's saved after a deletion's confirming look is too late, and that drawing is gone.
 - The daemon trusts the date that it starts with, so a wrong one can shorten a grace period.
+- A drawing that you save in quarantine is a draft, and comes back if its name has no live drawing.
+  Otherwise it stays where it is, **with no new grace period**, so it can be deleted as soon as its
+  draft age ends. So can all but the last to arrive, if a name has several drafts there.
+- In quarantine, a save only counts if it leaves a recent date, which `cp -p` may not.
+- A sweep that's under way waits for a flawed drawing even after it's dropped from its font, until
+  the next sweep replaces it. `status` and `preview` describe a sweep that began now, so they don't
+  call that a suspension.
+- Removing a restored drawing can bring back the name's last one.
+- In a large store, font folders that keep arriving can hold up the first rescan, and so rescues.
+- A command that's given a `cp -al` snapshot acts on the working store.
+- After a crash, the history can call a drawing deleted if it was moved back by hand.
+- A font whose name begins with a dot protects nothing.
+- A Mac's `._NAME.glyph` suspends sweeping while it's a draft.
+- quarantine/ isn't made with the permissions of glyphs/.
 
 ## What's proved
 Most of these are about the daemon's catalog, which is the store as it last read it. The daemon works
@@ -121,11 +141,12 @@ the daemon can't be sure what it says. That unused drawings do get swept is only
 **What a font, the keep list or a draft uses is kept.**
 - A glyph that a font, the keep list or a draft reaches, by any chain of components and alternates,
   is never judged unused, and nor is a draft.
-- A drawing in glyphs/ is a draft if its date, or the arrival that's recorded for it, is after the
-  sweep's cutoff. Recording arrivals, and working out that cutoff from the draft age, are only
-  tested. Nothing is proved about a save to a drawing in quarantine.
+- A drawing is a draft just if it's open for writing, or its date or the arrival that's recorded for
+  it is after the sweep's cutoff. In quarantine it also has to be a regular file, and the name's
+  other drawings make no difference. Recording arrivals, and working out that cutoff from the draft
+  age, are only tested.
 - No glyph is judged unused while a manifest or a record is flawed, or while a draft or a glyph
-  that's reached is flawed, is known to have a hard link or is still in quarantine.
+  that's reached is flawed or is known to have a hard link, or its name is waiting to be rescued.
 - Updating one font or glyph in the catalog drops no other.
 - A file that's there but can't be read counts as flawed. So does a manifest or a drawing that has a
   hard link when it's read, or that Linux says is open for writing.
@@ -141,12 +162,14 @@ the daemon can't be sure what it says. That unused drawings do get swept is only
 
 **A raced deletion is undone.** A drawing is first hidden, by a rename, and its file is removed only
 if a later look finds that the glyph is still unused. Otherwise it's put back before the round ends,
-unless that round fails. That it's put back after a failure or a crash is only tested.
+unless that round fails. That it's put back after a failure or a crash is only tested. The file is
+also removed only after two more checks: that it isn't open or newly saved, and that no drawing
+that's away for a save refers to it. That those checks answer rightly is only tested.
 
 **Holds and changes.**
 - A sweep counts the waiting drawings before it plans, and holds just when its count is more than
-  `--hold-over`. It isn't proved that the count matches `review`'s, and it can be lower if a draft
-  age ends after the sweep begins. So a sweep can delete what `status` called held (see REVIEWS.md).
+  `--hold-over`. It counts from fresh marks, by the drafts of that moment. That `review` gives the
+  same count, and that `status` and `preview` agree, are only tested.
 - A sweep that's holding begins a deletion only if the latest look found that drawing approved. That
   a held drawing keeps its components is only tested.
 - An approval adds just the paths of a list that has the given ID. That this is the list that
@@ -167,9 +190,9 @@ unless that round fails. That it's put back after a failure or a crash is only t
   becomes a draft are only tested.
 
 **Rescues.**
-- If a wanted glyph has no live drawing, each round that doesn't fail tries to rescue its last
-  drawing in quarantine, up to 200 glyphs a round. A rescue waits during the rescan after lost
-  events, if the live drawing has only just gone, or if it's waiting for a retry.
+- If a wanted glyph has no live drawing, each round that doesn't fail tries to rescue its last draft
+  in quarantine, or else its last drawing, up to 200 glyphs a round. A rescue waits during the rescan
+  after lost events, if the live drawing has only just gone, or if it's waiting for a retry.
 - That rounds keep coming, that those waits end and that the rescues succeed are only tested. It
   isn't proved that nothing else is rescued.
 - Outside .sweeper/, the daemon removes only files in quarantine, and moves and creates files only by
@@ -182,16 +205,17 @@ only tested.
 ## What's only tested
 That the catalog matches the disk is only tested: parsing, which paths count and are watched, and
 that each sweep's rescan reads every file. So are waiting for a file that an editor has moved
-aside, that an unused drawing's components outlast it, the history, recovery, the options and the
-answers on the socket.
+aside and keeping what it leads to, that an unused drawing's components outlast it, the history,
+recovery, the options and the answers on the socket.
 - The running daemon is compared with a plain model of NOTES.md, on drawn stores with chains,
   cycles, drafts, old dates, hard links, torn files and several drawings of one name, through edits,
-  sweeps, holds, approvals, keeps, releases, restores and restarts.
+  saves in quarantine, sweeps, holds, approvals, keeps, releases, restores and restarts.
 - On a simulated machine, a designer saves before each of the daemon's file operations in turn, also
   with a failure, a full disk, a signal or a crash just after. And the daemon is killed, loses power
   or meets a failing disk in each kind of move, and is killed in a move while the date is being set.
   Each kind of change meets a kill, a power failure and a failing disk too. So does a restore, and a
-  designer saves before each step of it and of its undoing.
+  designer saves before each step of it and of its undoing. Before each step of a sweep, a drawing is
+  also moved aside, or opened or saved in quarantine.
 - The scripts in test/ run the real program against simulated designers, overflow the kernel's watch
   queue, give it a manifest of 64 MiB, save through hard links, bring in old drawings while it
   deletes 10,000, snapshot a store of 100,000, hold and approve 40,000, restore from among 40,000,
@@ -200,5 +224,6 @@ answers on the socket.
 By hand, a store of 300,000 drawings took 13 s to read and 220 MB of memory, and a rescue took 6 ms.
 With a snapshot of 100,000, of which 60,000 were in use, the daemon used under 3% of a processor
 between sweeps. Its slowest answer took 0.6 s and its slowest rescue 0.8 s, both during a sweep.
-With 40,000 of 100,000 waiting, `review` and `approve` each took about 0.1 s, and so did `status`
-with `--hold-over`. `restore` took about 10 ms there.
+With 40,000 of 100,000 waiting, `review` and `approve` each took about 0.1 s, `restore` 10 ms and
+`status` 5 ms. With `--hold-over` or a flawed drawing in use, the first `status` after a change took
+about 0.1 s.

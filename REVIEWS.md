@@ -1,4 +1,5 @@
 # Reviews
+Bugs 1, 2, 4, 5 and 9 have since been fixed. README.md gives the others as limits.
 
 ## 2027-01-06, after `restore` was added
 I read the code, and ran the built program. Unless a case says otherwise, a.font has only z, which
