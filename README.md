@@ -130,6 +130,8 @@ a comment. A glyph's name is 1 to 200 ASCII letters, digits, `_`, `.` or `-`, an
 - A command that's given a `cp -al` snapshot acts on the working store.
 - After a crash, the history can call a drawing deleted if it was moved back by hand.
 - A font whose name begins with a dot protects nothing.
+- A save that leaves its file away for over a second counts as a removal, so a sweep can delete what
+  only that file was keeping.
 - A Mac's `._NAME.glyph` suspends sweeping while it's a draft.
 - quarantine/ isn't made with the permissions of glyphs/.
 
