@@ -5,7 +5,8 @@ import server/scenarios {
 }
 import ./scenes {
   as_designer, ask, history, live_names, quarantined_files, quarantined_names, refusal_of,
-  save_expired, save_font, save_quarantined, start_holding, with_small_store,
+  save_expired, save_font, save_old, start_daemon, save_quarantined, start_holding,
+  with_small_store,
 }
 
 with scenarios
@@ -156,5 +157,41 @@ test "if the disk fails for good during a change, a refusal says so whenever it 
     power_loss()
     _ = start_holding(over: 0)
     expect ask("kept") == "z"
+  })
+}
+
+test "a flawed drawing suspends sweeping for as long as it's on the keep list" {
+  with_small_store(() => {
+    save_old("store/glyphs/x.glyph", "widht 5\nend\n")
+    _ = start_daemon("--interval 1h --grace 1h --draft-age 1h")
+    wait(500ms)
+    expect not ask("status").contains("suspended:")
+    expect ask("keep x") == "keeping x"
+    expect ask("status")
+      .starts_with("suspended: glyphs/x.glyph is half written or has a mistake, at line 1\n")
+    expect ask("release x") == "released x"
+    expect not ask("status").contains("suspended:")
+  })
+}
+
+// Returns the history's lines without their times.
+fn entries_in(path: Str) -> List<Text> {
+  (read_file(path) else "").lines().map(line => copy line.cut(' ').1 else "")
+}
+
+test "a history that's moved elsewhere is left as it was, and a new one is begun" {
+  with_small_store(() => {
+    save_old("store/quarantine/c.glyph.1000000000123", "end\n")
+    save_old("store/glyphs/u.glyph", "end\n")
+    _ = start_daemon("--interval 2s --grace 1h --draft-age 1h")
+    wait(500ms)
+    expect ask("keep z") == "keeping z"
+    as_designer(() => io.rename("store/.sweeper/history", "moved"))
+    wait(4s)
+    expect entries_in("moved") == ["keeping z"]
+    expect entries_in("store/.sweeper/history") == [
+      "deleted quarantine/c.glyph.1000000000123",
+      "quarantined glyphs/u.glyph as quarantine/{quarantined_files()[0]}",
+    ]
   })
 }

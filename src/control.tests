@@ -1,7 +1,9 @@
 import file_details
 import io
 import server/scenarios { CommandResult, main_host, run_command, wait }
-import ./scenes { as_designer, live_names, everything, save_font, start_daemon, used, with_store }
+import ./scenes {
+  as_designer, live_names, everything, save_font, save_old, start_daemon, used, with_store,
+}
 
 with scenarios
 
@@ -82,5 +84,36 @@ test "a client fails if there's no daemon, or the name is invalid" {
     reply = run_command("status store")
     expect reply.exit_code == 1 and reply.stderr.contains("can't reach a sweeper")
     expect run_command("why store a/b").exit_code == 2
+  })
+}
+
+// Returns all that the socket gives in reply to a line.
+fn raw_reply(line: Str) -> Text {
+  main_host().run_function(() => {
+    {
+      daemon = net.connect_at("store/.sweeper/socket")
+      daemon.add("{line}\n")
+      var lines = streams.LineReader.new(system.no_limit), reply = ""
+      while daemon.next_line(edit lines) { reply.add("{lines.line().utf8_lossy()}\n") }
+      reply
+    } catch e {
+      panic("the socket failed: {e}")
+    }
+  })
+}
+
+test "on the socket, a glyph named end has a space after it" {
+  with_daemon(() => {
+    save_old("store/glyphs/end.glyph", "end\n")
+    expect scenes.ask("keep end") == "keeping end"
+    expect raw_reply("kept") == "end \nend\n"
+  })
+}
+
+test "a line that isn't a request is answered with those that are" {
+  with_daemon(() => {
+    expect raw_reply("sweep")
+      == "error: ask `status`, `preview`, `why GLYPH`, `review`, "
+        + "`approve ID`, `keep GLYPH`, `release GLYPH`, `kept` or `restore PATH`\nend\n"
   })
 }

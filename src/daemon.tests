@@ -343,3 +343,12 @@ test "an alternate that's made from its base keeps it, if its own deletion fails
     expect live_names() == "a acute e eacute swash"
   })
 }
+
+test "SIGINT, SIGHUP and SIGTERM each stop the daemon with exit code 0" {
+  with_store(() => {
+    daemon = start_daemon()
+    wait(1s)
+    daemon.signal(each(:int, :hup, :term))
+    expect daemon.wait_for_exit(1s) == 0
+  })
+}

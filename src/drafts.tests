@@ -5,8 +5,9 @@ import sim
 import tasks
 import server/scenarios { read_file, wait, write_file }
 import ./scenes {
-  as_designer, ask, drawing_of, live_names, quarantined_files, quarantined_names, save_expired,
-  save_font, save_old, save_recent, start_daemon, start_patient_daemon, with_small_store,
+  as_designer, ask, date_a_year_ago, drawing_of, live_names, quarantined_files, quarantined_names,
+  save_expired, save_font, save_old, save_recent, start_daemon, start_patient_daemon,
+  with_small_store,
 }
 
 with scenarios
@@ -156,5 +157,77 @@ test "a drawing that's saved in quarantine at any step of a sweep is kept, with 
     wait(4s)
     expect (if is_live { read_file(expired_a) } else { drawing_of("a") }) == new_work
     expect live_names() == "a ring z"
+  })
+}
+
+test "a drawing that's opened after a sweep's rescan, and saved just as it's hidden, comes back" {
+  with_small_store(() => {
+    save_old(expired_path(), "end\n")
+    _ = start_patient_daemon()
+    wait(2.9s)
+    _ = tasks.all(
+      () => as_designer(() => {
+        file = io.open_to_write(expired_path(), durable: false)
+        while not io.exists("write_now") { _ = tasks.sleep(10ms) }
+        file.write_at(0, "width 7\nend\n")
+      }),
+      () => {
+        _ = sim.pause_at_file_operation(
+          each(1..=30),
+          1m,
+          () => wait(200ms),
+          _ => {
+            if read_file("store/quarantine/.a.glyph.1000000000123.deleting") is none { return }
+            write_file("write_now", "")
+            wait(20ms)
+          },
+        )
+
+        write_file("write_now", "")
+      },
+    )
+
+    wait(2s)
+    expect drawing_of("a") == "width 7\nend\n"
+  })
+}
+
+test "a save into quarantine that leaves an old date makes no draft" {
+  with_small_store(() => {
+    save_old(expired_path(), "end\n")
+    save_old("laptop.glyph", "width 7\nend\n")
+    _ = start_daemon("--interval 2s --grace 1h --draft-age 1h --hold-over 0")
+    wait(500ms)
+    as_designer(() => {
+      io.open_to_write(expired_path()).write_at(0, io.read("laptop.glyph"))
+      date_a_year_ago(expired_path())
+    })
+
+    wait(6.5s)
+    expect live_names() == "z"
+      and ask("review").starts_with(
+        "quarantine/a.glyph.1000000000123 12 2001-09-09T02:46:40.123Z\n1 waiting, 12 bytes"
+      )
+  })
+}
+
+test "a half-written draft suspends sweeping from quarantine, and stays there once it's whole" {
+  with_small_store(() => {
+    save_old(expired_path(), "end\n")
+    for name in ["a", "u"] { save_old("store/glyphs/{name}.glyph", "end\n") }
+    _ = start_patient_daemon()
+    wait(500ms)
+    write_file(expired_a, "width 7\n")
+    wait(6.5s)
+    expect live_names() == "a u z"
+    for question in ["status", "preview"] {
+      expect ask(question)
+        .starts_with("suspended: quarantine/a.glyph.1000000000123 is half written")
+    }
+
+    write_file(expired_a, "width 7\nend\n")
+    wait(5s)
+    expect quarantined_names() == "a u" and not ask("status").contains("suspended:")
+    expect drawing_of("a") == "end\n" and read_file(expired_a) == "width 7\nend\n"
   })
 }

@@ -4,7 +4,7 @@ import sim
 import server/scenarios { read_file, set_disk_fault, wait, write_file }
 import ./scenes {
   as_designer, ask, drawing_of, live_names, quarantined_names, save_expired, save_old,
-  save_quarantined, start_patient_daemon, with_small_store,
+  save_quarantined, start_daemon, start_patient_daemon, with_small_store,
 }
 
 with scenarios
@@ -138,5 +138,24 @@ test "a drawing that's away for its own turn in a sweep, and returns as it was, 
 
     wait(400ms)
     expect quarantined_names() is "" | "aring ring"
+  })
+}
+
+test "a sweep waits out the second of a drawing that went unread, and then goes on" {
+  with_small_store(() => {
+    save_expired("c")
+    save_old("store/quarantine/u.glyph.1000000000123", "end\n")
+    daemon = start_daemon("--interval 5s --grace 1h --draft-age 1h")
+    wait(5.6s)
+    daemon.signal(:stop)
+    write_file("store/quarantine/u.glyph.1000000000123", "width 7\nend\n")
+    as_designer(() => io.remove("store/quarantine/u.glyph.1000000000123"))
+    daemon.signal(:cont)
+    wait(700ms)
+    status = ask("status")
+    expect quarantined_names() == "c"
+    expect status.ends_with("sweep: waiting to begin") and not status.contains("suspended:")
+    wait(1.7s)
+    expect quarantined_names() == ""
   })
 }
