@@ -1,4 +1,5 @@
 // What staff can ask, and the answers, each as a list of lines.
+import ./absences { Absences }
 import ./catalog { Catalog }
 import ./formats { Relation }
 import ./glyphs { DraftCutoff, Glyph }
@@ -48,11 +49,17 @@ fn Memo.is_current(self, catalog: Catalog, drafts_since: DraftCutoff) -> Bool {
     and catalog.glyphs.all((_, glyph) => glyph.has_same_drafts(@drafts_since, drafts_since))
 }
 
-pub fn answer(catalog: Catalog, question: Question, terms: Terms, edit memo: Memo?) -> List<Text> {
+pub fn answer(
+  catalog: Catalog,
+  absences: Absences,
+  question: Question,
+  terms: Terms,
+  edit memo: Memo?,
+) -> List<Text> {
   match question {
     :status => warnings(catalog, terms, edit memo) + totals(catalog)
-    :preview => preview(catalog.marked_afresh(terms.drafts_since), terms)
-    :why(name) => why(catalog.marked_afresh(terms.drafts_since), name, terms)
+    :preview => preview(catalog.marked_afresh(terms.drafts_since), absences, terms)
+    :why(name) => why(catalog.marked_afresh(terms.drafts_since), absences, name, terms)
     :review => review(catalog.marked_afresh(terms.drafts_since), terms)
     :kept => kept(catalog)
   }
@@ -116,10 +123,10 @@ fn totals(catalog: Catalog) -> List<Text> {
   ]
 }
 
-fn preview(catalog: Catalog, terms: Terms) -> List<Text> {
+fn preview(catalog: Catalog, absences: Absences, terms: Terms) -> List<Text> {
   if not catalog.is_settled() { return doubts(catalog) }
   held = count_held(catalog, terms)
-  plan = moves.plan(catalog, terms.now, terms.grace, is_holding: held > 0)
+  plan = moves.plan(catalog, absences, terms.now, terms.grace, is_holding: held > 0)
   plan.deletions.map(move => "delete {Place.quarantined(move.name, move.since).path()}")
     + plan.unused.map(name => "quarantine {Place.live(name).path()}")
     + hold_lines(held)
@@ -140,7 +147,7 @@ fn kept(catalog: Catalog) -> List<Text> {
   catalog.keep_list.entries.keys().sorted()
 }
 
-fn why(catalog: Catalog, name: Str, terms: Terms) -> List<Text> {
+fn why(catalog: Catalog, absences: Absences, name: Str, terms: Terms) -> List<Text> {
   reasons = reasons_to_keep(catalog, name)
   some(glyph) = catalog.glyphs.get(name) else {
     if reasons.is_empty() { return ["there's no drawing of {name}"] }
@@ -153,10 +160,12 @@ fn why(catalog: Catalog, name: Str, terms: Terms) -> List<Text> {
     })
   }
 
-  ["no font or draft is known to use {name}"] + fate(catalog, name, glyph, terms) + doubts(catalog)
+  ["no font or draft is known to use {name}"]
+    + fate(catalog, absences, name, glyph, terms)
+    + doubts(catalog)
 }
 
-fn fate(catalog: Catalog, name: Str, glyph: Glyph, terms: Terms) -> List<Text> {
+fn fate(catalog: Catalog, absences: Absences, name: Str, glyph: Glyph, terms: Terms) -> List<Text> {
   var lines = List<Text>()
   if glyph.live is some(drawing) {
     lines.push(match drawing.flaw {
@@ -166,7 +175,8 @@ fn fate(catalog: Catalog, name: Str, glyph: Glyph, terms: Terms) -> List<Text> {
   }
 
   is_holding = count_held(catalog, terms) > 0
-  is_spared = moves.used_by_survivors(catalog, terms.now, terms.grace, is_holding).has(name)
+  is_spared =
+    moves.used_by_survivors(catalog, absences, terms.now, terms.grace, is_holding).has(name)
   for held in glyph.quarantined {
     outlook: Text = match held.drawing.flaw {
       some(flaw) if not moves.is_sweepable(held.drawing) => "is left alone, because it {flaw}"

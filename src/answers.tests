@@ -22,7 +22,7 @@ fn ask(catalog: Catalog, line: Str) -> Text {
   expect question.line() == line
   terms = Terms { now: at(200), grace: 1m, drafts_since: cutoff(100), hold_over: none }
   var memo: Memo? = none
-  answer(catalog, question, terms, edit memo).join("\n")
+  answer(catalog, Absences.new(), question, terms, edit memo).join("\n")
 }
 
 test "a preview lists what a sweep would do" {
@@ -166,7 +166,7 @@ test "status and preview give the same suspension or hold, whatever has changed"
   catalog.mark_afresh(terms.drafts_since)
   for step in steps {
     take_step(edit catalog, edit terms, step)
-    expect warnings_in(answer(catalog, :status, terms, edit memo))
-      == warnings_in(answer(catalog, :preview, terms, edit memo))
+    expect warnings_in(answer(catalog, Absences.new(), :status, terms, edit memo))
+      == warnings_in(answer(catalog, Absences.new(), :preview, terms, edit memo))
   }
 }

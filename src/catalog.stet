@@ -4,7 +4,6 @@
 // fonts, the keep list and the drafts lead to. After that, each file that's recorded only adds
 // marks, so a save costs just the glyphs that it newly reaches, and a font that's gone for an
 // instant frees nothing.
-import ./departures { Departures }
 import ./glyphs { DraftCutoff, Flaw, Glyph, Quarantined, Reading }
 import ./places { Place, Record }
 import ./records { Listing }
@@ -26,7 +25,6 @@ pub type Catalog {
   pub readonly drafts_since: DraftCutoff,
   // It changes whenever a font, a glyph or a record does, but not if one is only read again.
   pub readonly revision: u64 = 0,
-  pub departures: Departures = Departures.new(),
 }
   claim every path, font in @fonts { font.flaw is none or @flawed_fonts.has(path) }
   claim every _, font in @fonts { refers_within(font, @wanted) }

@@ -45,8 +45,7 @@ pub fn run(path: Path, policy: Policy) {
 
   // And no drawing that was away for a save at that look could have been using it.
   claim before Store.delete(_, deleted) {
-    last Observer.catch_up(looked, _) returned true
-      and not looked.catalog.departures.may_use(deleted.name)
+    last Observer.catch_up(looked, _) returned true and not looked.absences.may_use(deleted.name)
   }
 
   // Nor was a designer found to be saving into it, once it was hidden.

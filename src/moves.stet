@@ -1,5 +1,6 @@
 // Which files may be moved or deleted, and in what order.
 import graph
+import ./absences { Absences }
 import ./catalog { Catalog }
 import ./formats { Reference }
 import ./glyphs { Reading }
@@ -83,9 +84,15 @@ pub fn rescue_of(catalog: Catalog, name: Str) -> Move? {
 // What a sweep proposes. Each move is checked again just before it's made.
 pub data Plan { deletions: List<Move>, unused: List<Text> }
 
-pub fn plan(catalog: Catalog, now: Moment, grace: Duration, is_holding: Bool) -> Plan {
+pub fn plan(
+  catalog: Catalog,
+  absences: Absences,
+  now: Moment,
+  grace: Duration,
+  is_holding: Bool,
+) -> Plan {
   Plan {
-    deletions: deletions(catalog, now, grace, is_holding),
+    deletions: deletions(catalog, absences, now, grace, is_holding),
     unused: catalog.glyphs.keys().filter(name => may_quarantine(catalog, name)).sorted(),
   }
 }
@@ -93,8 +100,14 @@ pub fn plan(catalog: Catalog, now: Moment, grace: Duration, is_holding: Bool) ->
 // A drawing that's rescued needs its components, so they mustn't go before it does. That spares
 // those of the drawings that stay, and puts the rest after the drawings that use them, in case the
 // sweep is interrupted.
-fn deletions(catalog: Catalog, now: Moment, grace: Duration, is_holding: Bool) -> List<Move> {
-  spared = used_by_survivors(catalog, now, grace, is_holding)
+fn deletions(
+  catalog: Catalog,
+  absences: Absences,
+  now: Moment,
+  grace: Duration,
+  is_holding: Bool,
+) -> List<Move> {
+  spared = used_by_survivors(catalog, absences, now, grace, is_holding)
   expired = catalog.glyphs.filter_map((name, glyph) => {
     is_due = glyph.quarantined.any(held => has_expired(held.since, now, grace))
     if is_due and not spared.has(name) { copy name } else { none }
@@ -117,11 +130,12 @@ fn deletions(catalog: Catalog, now: Moment, grace: Duration, is_holding: Bool) -
 // removed. So are the drawings that an editor may be saving.
 pub fn used_by_survivors(
   catalog: Catalog,
+  absences: Absences,
   now: Moment,
   grace: Duration,
   is_holding: Bool,
 ) -> Set<Text> {
-  var starts = catalog.departures.targets()
+  var starts = absences.targets()
   for name, glyph in catalog.glyphs {
     is_wanted = catalog.wanted.has(name)
     if not is_wanted and glyph.live is some(drawing) { starts.append(drawing.targets()) }

@@ -2,8 +2,13 @@ import ./formats { Reference }
 import ./glyphs { Flaw, Glyph, Quarantined }
 import ./samples { at, catalog_of, live, quarantined, reading }
 
+// The grace period is 50 s, nothing is held and no file has just gone.
+fn plan_at(sample: Catalog, now: u16) -> Plan {
+  plan(sample, Absences.new(), at(now), 50s, is_holding: false)
+}
+
 fn deleted_at(sample: Catalog, now: u16) -> Text {
-  plan(sample, at(now), 50s, is_holding: false).deletions.map(move => copy move.name).join(" ")
+  plan_at(sample, now).deletions.map(move => copy move.name).join(" ")
 }
 
 test "only unused live drawings are quarantined" {
@@ -17,14 +22,13 @@ test "only unused live drawings are quarantined" {
     ("draft", live("", modified: 101)),
     ("held", quarantined("", since: 1)),
   ])
-  expect plan(sample, at(200), 50s, is_holding: false).unused == ["b", "torn"]
+  expect plan_at(sample, 200).unused == ["b", "torn"]
 }
 
 test "links and files that can't be read are left alone, in either folder" {
   drawing = Reading { flaw: each(Flaw.not_a_file, Flaw.unreadable(:denied)), modified: at(0) }
   glyph = Glyph { live: drawing, quarantined: [Quarantined { since: at(1), drawing }] }
-  expect plan(catalog_of("a", [("b", glyph)]), at(1000), 50s, is_holding: false)
-    == Plan { deletions: [], unused: [] }
+  expect plan_at(catalog_of("a", [("b", glyph)]), 1000) == Plan { deletions: [], unused: [] }
 }
 
 test "a drawing is deleted once its grace period is over" {
@@ -81,7 +85,7 @@ test "the last drawing to be quarantined is rescued, even if the clock was set b
 test "nothing is planned while a manifest is flawed" {
   var sample = catalog_of("a", [("b", live("")), ("c", quarantined("", since: 1))])
   sample.set_font("serif.font", Reading { flaw: :syntax(:no_end), modified: at(0) })
-  expect plan(sample, at(1000), 50s, is_holding: false) == Plan { deletions: [], unused: [] }
+  expect plan_at(sample, 1000) == Plan { deletions: [], unused: [] }
 }
 
 type Name = a | b | c | d | e

@@ -5,9 +5,9 @@ import io
 import system
 import tasks
 import unix
+import ./absences { Absences }
 import ./arrivals { Arrivals }
 import ./catalog { Catalog }
-import ./gaps { Gaps }
 import ./glyphs { DraftCutoff, Flaw, Glyph, Quarantined, Reading }
 import ./places { Place, Record, fonts_folder, glyphs_folder, own_folder, quarantine_folder }
 import ./records { Listing }
@@ -28,12 +28,12 @@ pub data StoreGone {}
 
 pub type Observer {
   pub readonly catalog: Catalog,
+  pub readonly absences: Absences = Absences.new(),
   // It's true at the start and after lost events, until a whole rescan has finished.
   pub readonly may_have_missed_changes: Bool = true,
   watch: file_watch.TreeWatch,
   marker: u32,
   changed: Set<Place> = Set(),
-  gaps: Gaps = Gaps.new(),
   arrivals: Arrivals = Arrivals.new(),
   // By path, when each manifest with a hard link had last changed, as of the last retry.
   linked_fonts: Map<Text, system.FileTime> = Map(),
@@ -94,8 +94,7 @@ fn Observer.note(edit self, change: unix.Change) {
     if place is :font(_) and change.is_folder { @must_list_fonts = true }
     now = Clock.monotonic()
     @arrivals.note(place, change, now)
-    @catalog.departures.note(place, change)
-    if @gaps.note(place, change, now) is some(origin) {
+    if @absences.note_change(place, change, now) is some(origin) {
       @arrivals.follow(origin, place)
       @changed.add(origin)
     }
@@ -111,7 +110,7 @@ pub fn Observer.note_rescue(edit self, name: Str, since: Moment) {
 }
 
 // Keeps the move that a sweep has just made from counting as part of a save.
-pub fn Observer.note_swept(edit self, place: Place) { @catalog.departures.note_swept(place) }
+pub fn Observer.note_swept(edit self, place: Place) { @absences.note_swept(place) }
 
 // Counts a drawing as having just arrived, even if the event that says so is lost.
 pub fn Observer.note_arrival(edit self, name: Str) { @arrivals.add(name, Clock.monotonic()) }
@@ -262,10 +261,9 @@ pub fn Observer.retry_flawed(edit self, store: Store) {
   }
 }
 
-// Has `catch_up` read again the files that have been gone for too long to be in a save.
-pub fn Observer.close_gaps(edit self, now: MonotonicTime) {
-  @changed.extend(@gaps.close_expired(now))
-  @catalog.departures.forget_expired(now)
+// Stops waiting for the files that have been gone for too long to be in a save.
+pub fn Observer.expire_absences(edit self, now: MonotonicTime) {
+  @changed.extend(@absences.expire(now))
 }
 
 // Whether an approval may have been spent since this was last called.
@@ -286,7 +284,7 @@ fn Observer.read(edit self, store: Store, place: Place) {
   } else {
     last Store.read(_, asked) returned found
       and asked == place
-      and @has_recorded(place, @arrivals.stamp(place, @gaps.fill(place, found)))
+      and @has_recorded(place, @arrivals.stamp(place, @absences.fill(place, found)))
   }
 
   match place {
@@ -307,7 +305,7 @@ fn Observer.read(edit self, store: Store, place: Place) {
     }
     :record(record) => {
       if record is :approved { @must_check_approvals = true }
-      absent = Listing { flaw: if @gaps.has(place) { :just_gone } else { none } }
+      absent = Listing { flaw: @absences.flaw_at(place) }
       @catalog.set_listing(record, store.read_record(record) else absent)
     }
   }
@@ -317,14 +315,13 @@ fn Observer.look_at(edit self, store: Store, place: Place) -> Reading? {
   on_disk = store.read(place)
   now = Clock.monotonic()
   if on_disk is not none {
-    @catalog.departures.note_found(place)
+    @absences.note_found(place)
   } else if place.is_drawing() {
-    earlier = if @may_have_missed_changes { none } else { copy @catalog.drawing_at(place) }
-    @catalog.departures.note_missing(place, earlier, now)
+    @absences.note_missing(place, @catalog.drawing_at(place), @may_have_missed_changes, now)
   }
 
   @arrivals.confirm_rescue(place, on_disk, now)
-  @arrivals.stamp(place, @gaps.fill(place, on_disk))
+  @arrivals.stamp(place, @absences.fill(place, on_disk))
 }
 
 spec fn Observer.has_recorded(self, place: Place, reading: Reading?) -> Bool {

@@ -62,7 +62,7 @@ test "a folder of manifests is followed when it's renamed" {
   var observer = scanned(store)
   io.rename("store/fonts/old", "store/fonts/new")
   expect observer.catch_up(store) and not observer.catalog.is_settled()
-  observer.close_gaps(Clock.monotonic() + 1s)
+  observer.expire_absences(Clock.monotonic() + 1s)
   expect observer.catch_up(store) and observer.catalog.fonts.keys() == ["fonts/new/sans.font"]
   io.save("store/fonts/new/sans.font", "glyph b\nend\n")
   expect observer.catch_up(store) and observer.catalog.wanted.has("b")
@@ -83,9 +83,9 @@ test "a file that's gone is a doubt for a second, if it's a manifest or a wanted
   store.top.remove(path)
   removed = Clock.monotonic()
   expect observer.catch_up(store)
-  observer.close_gaps(removed + 999ms)
+  observer.expire_absences(removed + 999ms)
   expect observer.catch_up(store) and observer.catalog.is_settled() != matters
-  observer.close_gaps(Clock.monotonic() + 1s)
+  observer.expire_absences(Clock.monotonic() + 1s)
   expect observer.catch_up(store) and observer.catalog.is_settled()
 }
 
@@ -96,9 +96,19 @@ test "a drawing that goes among lost events may use anything, for a second" {
   Watch.emit(-1, :events_lost, false, 0, [])
   expect not observer.catch_up(store)
   observer.continue_rescan(store)
-  expect observer.catch_up(store) and observer.catalog.departures.may_use("ring")
-  observer.close_gaps(Clock.monotonic() + 1s)
-  expect observer.catch_up(store) and not observer.catalog.departures.may_use("ring")
+  expect observer.catch_up(store) and observer.absences.may_use("ring")
+  observer.expire_absences(Clock.monotonic() + 1s)
+  expect observer.catch_up(store) and not observer.absences.may_use("ring")
+}
+
+test "a live drawing that's removed gets one second, though its place is read again after that" {
+  store = Store.open("store")
+  var observer = scanned(store)
+  io.remove("store/glyphs/a.glyph")
+  expect observer.catch_up(store) and observer.absences.targets() == ["stem"]
+  observer.expire_absences(Clock.monotonic() + 1s)
+  expect observer.catch_up(store) and not observer.catalog.glyphs.has("a")
+  expect not observer.absences.may_use("stem")
 }
 
 test "a drawing that has just been quarantined can be rescued at once" {

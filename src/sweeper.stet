@@ -1,9 +1,9 @@
 // The daemon's work, in short rounds: catch up with the disk, rescue, and advance the sweep.
 import tasks
+import ./absences
 import ./answers { Question }
 import ./catalog { Catalog }
 import ./changes { Change }
-import ./gaps
 import ./glyphs { DraftCutoff }
 import ./grace_clock { GraceClock }
 import ./holds
@@ -30,7 +30,7 @@ const moves_per_batch = 200
 
 // Marks are only added after a sweep begins, so one that watches for this long before it plans sees
 // the return of a file that an editor had moved aside, even if the watch never reported that.
-const min_check_time = gaps.max_gap
+const min_check_time = absences.max_time_away
 
 const rest_between_rounds = 2ms
 const flaw_retry_time = 500ms  // A rescue that waits for a retry still comes within a second.
@@ -92,7 +92,7 @@ pub fn Sweeper.do_round(edit self) -> Duration {
   // If too many were waiting when the sweep planned, which may have been in an earlier round, a
   // deletion begins only if the latest look found the drawing approved.
   claim @is_holding == is_holding_now(old @is_holding)
-  claim before moves.plan(_, _, _, _) { Sweeper.count_held returned _ }
+  claim before moves.plan(_, _, _, _, _) { Sweeper.count_held returned _ }
   claim before Store.hide(_, deleted) {
     last Observer.catch_up(looked, _) returned true
       and if is_holding_now(old @is_holding) {
@@ -176,7 +176,7 @@ fn Sweeper.answer(edit self, question: Question) -> List<Text> {
     hold_over: @policy.hold_over,
   }
 
-  lines = answers.answer(@observer.catalog, question, terms, edit @memo)
+  lines = answers.answer(@observer.catalog, @observer.absences, question, terms, edit @memo)
   if question is :status { lines + [@schedule_line()] } else { lines }
 }
 
@@ -207,7 +207,7 @@ fn Sweeper.follow_schedule(edit self, now: MonotonicTime) {
     }
   }
 
-  @observer.close_gaps(now)
+  @observer.expire_absences(now)
   if now >= @next_flaw_retry {
     @observer.retry_flawed(@store)
     @next_flaw_retry = now + flaw_retry_time
@@ -316,7 +316,8 @@ fn Sweeper.plan_sweep(edit self) {
   @is_holding = held > 0
   if @is_holding { Log.line(holds.notice(held)) }
 
-  plan = moves.plan(@observer.catalog, @clock.earliest(), @policy.grace, @is_holding)
+  plan =
+    moves.plan(@observer.catalog, @observer.absences, @clock.earliest(), @policy.grace, @is_holding)
   (@deletions, @unused, @phase) = (plan.deletions.reversed(), plan.unused.reversed(), :moving)
   @spared = Set()
   if @deletions.size + @unused.size > 0 {
@@ -351,7 +352,7 @@ fn Sweeper.has_no_doubt(edit self) -> Bool { @observer.catch_up(@store) and @may
 
 // A drawing that went before it could be read may use anything, so a sweep waits out its second.
 fn Sweeper.may_sweep(self) -> Bool {
-  @observer.catalog.is_settled() and @observer.catalog.departures.are_all_known()
+  @observer.catalog.is_settled() and @observer.absences.are_all_known()
 }
 
 fn Sweeper.quarantine_batch(edit self) {
@@ -395,7 +396,7 @@ fn Sweeper.delete_batch(edit self) {
 
     // These are looked up first, since the catalog forgets a drawing while its deletion is undone.
     targets = moves.targets(@observer.catalog, move.name)
-      + @observer.catalog.departures.targets_of(:quarantined(move.name, move.since))
+      + @observer.absences.targets_of(:quarantined(move.name, move.since))
     outcome = if @spared.has(move.name) { :kept } else { @try_to_delete(move, record) }
     match outcome {
       :deleted => made.push(move)
@@ -442,7 +443,7 @@ fn Sweeper.delete_if_still_unused(edit self, move: Move, modified: Moment) -> De
   if not @store.is_hidden_untouched(move, modified) { return :kept }
   if not @has_no_doubt() { return :in_doubt }
   if not @observer.catalog.is_surely_unused(move.name) { return :kept }
-  if @observer.catalog.departures.may_use(move.name) { return :kept }
+  if @observer.absences.may_use(move.name) { return :kept }
   @store.delete(move)
   :deleted
 }
