@@ -5,6 +5,9 @@ import file_watch
 import io
 import tasks
 import server/mailbox
+import ./approvals
+import ./changes
+import ./context { Context, Policy }
 import ./control { Questions }
 import ./grace_clock { GraceClock }
 import ./journal
@@ -12,8 +15,7 @@ import ./moves
 import ./observer { Observer, StoreGone }
 import ./requests { Request }
 import ./store { Store }
-import ./sweeper { Policy, Sweeper }
-import ./changes
+import ./sweeper { Sweeper }
 
 const lowest_priority = 19
 const restart_delay = 5s
@@ -61,10 +63,10 @@ pub fn run(path: Path, policy: Policy) {
 
   claim before moves.may_delete(_, _, _, grace) { grace == policy.grace }
 
-  claim before Sweeper.count_held(sweeper) { sweeper.policy == policy }
+  claim before Sweeper.count_held(_, context) { context.policy == policy }
 
   // Only staff change a record, except that spent approvals are dropped.
-  claim never uses Store.save_record except [changes.make, Sweeper.drop_spent_approvals]
+  claim never uses Store.save_record except [changes.make, approvals.drop_spent]
 
   // The same goes for a quarantine, whose grace period doesn't begin before that look.
   claim before Store.quarantine(_, moved) {
@@ -173,9 +175,13 @@ fn keep_sweeping(store: Store, policy: Policy) {
 }
 
 fn sweep(store: Store, policy: Policy, clock: GraceClock) {
+  // The grace clock outlasts a failure, or starting over would trust a date that had been set.
+  claim before Sweeper.do_round(_, context) { context.clock == clock }
+
   // Nothing was watching since the last failure, and our lock wouldn't cover another folder.
   if not store.is_in_place() { fail StoreGone {} }
-  var sweeper = Sweeper.start(store.path, policy, clock)
+  context = Context { store: Store.open(store.path), policy, clock }
+  var sweeper = Sweeper.start(context)
   var pause = 0s
   while not tasks.is_canceled() {
     var call: (mailbox.Ticket, Request)? = none
@@ -189,10 +195,9 @@ fn sweep(store: Store, policy: Policy, clock: GraceClock) {
       )
 
       // The round comes before the answer, so that it covers every save before the question.
-      prove sweeper.policy.grace == policy.grace
-      pause = sweeper.do_round()
+      pause = sweeper.do_round(context)
       if call is some((ticket, request)) {
-        Questions.reply(ticket, sweeper.reply(request))
+        Questions.reply(ticket, sweeper.reply(context, request))
         if request is not :question(_) { pause = 0s }
       }
     } catch e {

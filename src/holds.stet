@@ -54,20 +54,6 @@ pub fn list_id(stays: [Stay]) -> Text {
   codec.hex(sha256.sha256(stays.map(stay => stay.path()).join("\n"))[..id_bytes])
 }
 
-// Returns the approved paths whose drawings are still in quarantine.
-pub fn unspent_approvals(catalog: Catalog) -> Set<Text> {
-  claim every path in result { catalog.approvals.entries.has(path) }
-
-  var paths = catalog.approvals.entries
-  paths.retain(path => {
-    places.place_of(path) is some(:quarantined(name, since))
-      and catalog.glyphs.get(name) is some(glyph)
-      and glyph.quarantined.any(held => held.since == since)
-  })
-
-  paths
-}
-
 // Returns how many drawings a sweep would hold, which is all that are waiting or none of them.
 pub fn count_held(catalog: Catalog, hold_over: Limit?) -> Int {
   claim if hold_over is some(most) and count_waiting(catalog) > most {

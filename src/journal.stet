@@ -15,6 +15,9 @@ const pending_path = ".sweeper/pending"
 const pending_change_path = ".sweeper/pending-change"
 const history_path = ".sweeper/history"
 
+// Moves are made in batches, which share their syncs.
+pub const max_batch_size = 200
+
 // A move into quarantine gets its real time as it's made. The one here is no later than that.
 data Pending { moves: List<Move> }
 

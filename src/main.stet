@@ -5,6 +5,7 @@ import cli
 import io
 import sockets
 import ./answers
+import ./context { Policy }
 import ./control
 import ./daemon
 import ./designers
@@ -12,7 +13,6 @@ import ./formats
 import ./holds
 import ./requests { Request }
 import ./restores
-import ./sweeper { Policy }
 
 const program = "glyph-sweeper"
 

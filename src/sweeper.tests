@@ -2,6 +2,8 @@
 import io
 import system { Disks, FakeDisk, FakeLog }
 import unix { FakeWatch }
+import ./context { Policy }
+import ./grace_clock { GraceClock }
 
 fn sample_disk() -> FakeDisk {
   var disk = FakeDisk.new()
@@ -16,9 +18,9 @@ with Fs, Disk, Disks, FileInfo, FileControl = sample_disk(),
   Watch = FakeWatch.new(),
   Log = FakeLog.new()
 
-fn Sweeper.work_for(edit self, time: Duration) {
+fn Sweeper.work_for(edit self, context: Context, time: Duration) {
   end = Clock.monotonic() + time
-  while Clock.monotonic() < end { _ = tasks.sleep(min(@do_round(), 100ms)) }
+  while Clock.monotonic() < end { _ = tasks.sleep(min(@do_round(context), 100ms)) }
 }
 
 // Its queue fills just before a file is first moved out of quarantine.
@@ -40,13 +42,14 @@ Overflowing is Watch {
 test "a restored drawing stays, with its component, though the event for its rename is lost" {
   _ = tasks.sleep(24h * 365)
   policy = Policy { interval: 5s, grace: 1h, draft_age: 1h, hold_over: 0 }
-  var sweeper = Sweeper.start("store", policy, GraceClock.start())
-  sweeper.work_for(500ms)
-  expect sweeper.reply(:restore("quarantine/aring.glyph.1000000000123"))
+  context = Context { store: Store.open("store"), policy, clock: GraceClock.start() }
+  var sweeper = Sweeper.start(context)
+  sweeper.work_for(context, 500ms)
+  expect sweeper.reply(context, :restore("quarantine/aring.glyph.1000000000123"))
     == ["restored glyphs/aring.glyph"]
-  with Watch = Overflowing {} { sweeper.work_for(13s) }
+  with Watch = Overflowing {} { sweeper.work_for(context, 13s) }
   expect Log.lines.has("changes may have been missed, so rescanning")
   expect io.list_names("store/glyphs") == ["aring.glyph", "ring.glyph", "z.glyph"]
-  expect sweeper.reply(:question(:why("aring")))
+  expect sweeper.reply(context, :question(:why("aring")))
     == ["aring is kept:", "  aring is a draft, which is open or was saved recently"]
 }
