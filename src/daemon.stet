@@ -15,6 +15,7 @@ import ./moves
 import ./observer { Observer, StoreGone }
 import ./requests { Request }
 import ./store { Store }
+import ./sweep { Sweep }
 import ./sweeper { Sweeper }
 
 const lowest_priority = 19
@@ -63,7 +64,7 @@ pub fn run(path: Path, policy: Policy) {
 
   claim before moves.may_delete(_, _, _, grace) { grace == policy.grace }
 
-  claim before Sweeper.count_held(_, context) { context.policy == policy }
+  claim before Sweep.plan(context, _) { context.policy == policy }
 
   // Only staff change a record, except that spent approvals are dropped.
   claim never uses Store.save_record except [changes.make, approvals.drop_spent]
@@ -163,7 +164,7 @@ spec fn is_announced(move: moves.Move) -> Bool {
 fn keep_sweeping(store: Store, policy: Policy) {
   clock = GraceClock.start()
   while not tasks.is_canceled() {
-    sweep(store, policy, clock) catch e {
+    do_rounds(store, policy, clock) catch e {
       if tasks.is_canceled() { return }
       if e is StoreGone(_) { fail error.other("the store was moved or removed") }
 
@@ -174,7 +175,8 @@ fn keep_sweeping(store: Store, policy: Policy) {
   }
 }
 
-fn sweep(store: Store, policy: Policy, clock: GraceClock) {
+// Returns only if the task is canceled.
+fn do_rounds(store: Store, policy: Policy, clock: GraceClock) {
   // The grace clock outlasts a failure, or starting over would trust a date that had been set.
   claim before Sweeper.do_round(_, context) { context.clock == clock }
 

@@ -140,6 +140,19 @@ pub fn Observer.catch_up(edit self, store: Store) -> Bool {
   false
 }
 
+// Whether a sweep has to wait, going by what was last read. It waits during a suspension, and also
+// for the second of a drawing that went before it could be read, since that may use anything.
+pub fn Observer.is_in_doubt(self) -> Bool {
+  not @catalog.is_settled() or not @absences.are_all_known()
+}
+
+pub type Look = clear | in_doubt
+
+// Reads all that has been saved so far, as a sweep does before each of its steps.
+pub fn Observer.look_again(edit self, store: Store) -> Look {
+  if @catch_up(store) and not @is_in_doubt() { :clear } else { :in_doubt }
+}
+
 fn Observer.read_changed(edit self, store: Store) {
   // No change is dropped without reading its file.
   claim if succeeds {

@@ -3,17 +3,14 @@ import tasks
 import ./absences
 import ./answers { Question }
 import ./approvals
-import ./catalog { Catalog }
 import ./changes { Change }
 import ./context { Context }
-import ./glyphs { DraftCutoff }
-import ./holds
 import ./journal
-import ./moves { Move }
 import ./observer { Observer }
 import ./requests { Request }
 import ./rescues { Rescues }
 import ./restores
+import ./sweep { Sweep }
 import ./store { Store }
 
 // Marks are only added after a sweep begins, so one that watches for this long before it plans sees
@@ -27,18 +24,11 @@ type Phase =
   | idle
   | checking(until: MonotonicTime)
   | due  // The check is over, and the plan waits for any doubt to be settled.
-  | moving
+  | moving(Sweep)
 
 pub type Sweeper {
   observer: Observer,
   phase: Phase = :idle,
-  // What's left of the plan, each with its next item last.
-  deletions: List<Move> = [],
-  unused: List<Text> = [],
-  // What's referred to by the drawings that this sweep planned to delete, and then kept.
-  spared: Set<Text> = Set(),
-  // Whether too many drawings were waiting when this sweep planned.
-  is_holding: Bool = false,
   next_sweep: MonotonicTime,
   next_flaw_retry: MonotonicTime,
   rescues: Rescues = Rescues.new(),
@@ -64,13 +54,10 @@ pub fn Sweeper.start(context: Context) -> Sweeper {
 pub fn Sweeper.do_round(edit self, context: Context) -> Duration {
   // If too many were waiting when the sweep planned, which may have been in an earlier round, a
   // deletion begins only if the latest look found the drawing approved.
-  claim @is_holding == is_holding_now(old @is_holding)
-  claim before moves.plan(_, _, _, _, _) { Sweeper.count_held returned _ }
+  claim if @phase is :moving(sweep) { sweep.is_holding == is_holding_now(old @phase) }
   claim before Store.hide(_, deleted) {
     last Observer.catch_up(looked, _) returned true
-      and if is_holding_now(old @is_holding) {
-        looked.catalog.is_approved(deleted.name, deleted.since)
-      }
+      and if is_holding_now(old @phase) { looked.catalog.is_approved(deleted.name, deleted.since) }
   }
 
   // No drawing is left hidden, where a rescue wouldn't find it.
@@ -95,7 +82,7 @@ pub fn Sweeper.do_round(edit self, context: Context) -> Duration {
       approvals.drop_spent(context.store, edit @observer)
     }
 
-    if has_caught_up and @may_sweep() { @advance_sweep(context) }
+    if has_caught_up and not @observer.is_in_doubt() { @advance_sweep(context) }
     has_caught_up
   })
 
@@ -103,12 +90,16 @@ pub fn Sweeper.do_round(edit self, context: Context) -> Duration {
 }
 
 fn Sweeper.is_emptying_quarantine(self) -> Bool {
-  (@phase is :moving and not @deletions.is_empty())
+  (@phase is :moving(sweep) and sweep.is_deleting())
     or not @rescues.due(@observer.catalog).is_empty()
 }
 
-spec fn is_holding_now(was_holding: Bool) -> Bool {
-  if last Sweeper.count_held returned held { held > 0 } else { was_holding }
+spec fn is_holding_now(earlier: Phase) -> Bool {
+  if last Sweep.plan returned planned {
+    planned.is_holding
+  } else {
+    earlier is :moving(sweep) and sweep.is_holding
+  }
 }
 
 // Waits until something in the store changes, or the task is canceled.
@@ -116,7 +107,7 @@ pub fn Sweeper.wait(edit self) { @observer.wait() }
 
 // After a change, the next round mustn't wait, since this may have read a save that needs a rescue.
 pub fn Sweeper.reply(edit self, context: Context, request: Request) -> List<Text> {
-  claim @is_holding == old @is_holding
+  claim identical(@phase, old @phase)
 
   // Part of a catalog would show glyphs as unused that aren't.
   claim if @observer.may_have_missed_changes {
@@ -176,7 +167,8 @@ fn Sweeper.schedule_line(self) -> Text {
     :idle => "sweep: next in {(@next_sweep - Clock.monotonic()).round_up(1s)}"
     :checking(_) => "sweep: checking the store"
     :due => "sweep: waiting to begin"
-    :moving => "sweep: {@deletions.size} left to delete, {@unused.size} to quarantine"
+    :moving(sweep) =>
+      "sweep: {sweep.deletions.left.size} left to delete, {sweep.unused.size} to quarantine"
   }
 }
 
@@ -194,7 +186,7 @@ fn Sweeper.follow_schedule(edit self, context: Context, now: MonotonicTime) {
     match @phase {
       :checking(until) => until == now + min_check_time and @observer.is_rescanning()
       :due => old @phase is :checking(until) and now >= until and not @observer.is_rescanning()
-      :idle | :moving => false
+      :idle | :moving(_) => false
     }
   }
 
@@ -220,179 +212,10 @@ fn Sweeper.advance_sweep(edit self, context: Context) {
     @phase == old @phase and Store.quarantine never called and Store.delete never called
   }
 
-  if @phase is :due { @plan_sweep(context) }
-  if @phase is not :moving { return }
-  if not @deletions.is_empty() {
-    @delete_batch(context)
-  } else if not @unused.is_empty() {
-    @quarantine_batch(context)
-  } else {
-    @phase = :idle
-  }
+  if @phase is :due { @phase = :moving(Sweep.plan(context, @observer)) }
+  :moving(sweep) = edit @phase else return
+  if sweep.is_finished() { @phase = :idle } else { sweep.make_batch(context, edit @observer) }
 
   // A long sweep isn't cut short by the next one, for as long as it's getting somewhere.
   @next_sweep = Clock.monotonic() + context.policy.interval
-}
-
-fn Sweeper.plan_sweep(edit self, context: Context) {
-  held = @count_held(context)
-  @is_holding = held > 0
-  if @is_holding { Log.line(holds.notice(held)) }
-
-  plan = moves.plan(
-    @observer.catalog,
-    @observer.absences,
-    context.clock.earliest(),
-    context.policy.grace,
-    @is_holding,
-  )
-  (@deletions, @unused, @phase) = (plan.deletions.reversed(), plan.unused.reversed(), :moving)
-  @spared = Set()
-  if @deletions.size + @unused.size > 0 {
-    Log.line("sweeping: {@deletions.size} to delete, {@unused.size} to quarantine")
-  }
-}
-
-// It counts as `review` does. The sweep's own marks would leave out the names that have been
-// dropped, or whose draft age has ended, since it began.
-fn Sweeper.count_held(self, context: Context) -> Int {
-  claim if context.policy.hold_over is some(limit) {
-    last Catalog.marked_afresh(counted, cutoff) returned fresh
-      and identical(counted, @observer.catalog)
-      and is_cutoff_now(cutoff, context.policy.draft_age)
-      and (result > 0) == (holds.count_waiting(fresh) > limit)
-  }
-
-  if context.policy.hold_over is none { return 0 }
-  holds.count_held(
-    @observer.catalog.marked_afresh(context.policy.drafts_since()),
-    context.policy.hold_over,
-  )
-}
-
-// It's a draft age before the times that the clocks gave during this call.
-spec fn is_cutoff_now(cutoff: DraftCutoff, draft_age: Duration) -> Bool {
-  last Clock.now returned date
-    and last Clock.monotonic returned time
-    and cutoff.date == date - draft_age
-    and cutoff.time == time - draft_age
-}
-
-// Whether sweeping may go on, after reading all that has been saved so far.
-fn Sweeper.has_no_doubt(edit self, context: Context) -> Bool {
-  @observer.catch_up(context.store) and @may_sweep()
-}
-
-// A drawing that went before it could be read may use anything, so a sweep waits out its second.
-fn Sweeper.may_sweep(self) -> Bool {
-  @observer.catalog.is_settled() and @observer.absences.are_all_known()
-}
-
-fn Sweeper.quarantine_batch(edit self, context: Context) {
-  claim before journal.finish(_, _, recorded) {
-    (every move in recorded { Store.quarantine(move: move) returned _ })
-      and every Store.quarantine(_, move) returned _ { recorded.has(move) }
-  }
-
-  now = context.clock.earliest()
-  batch = @unused.last_items(journal.max_batch_size)
-    .map(name => moves.quarantine_of(@observer.catalog, name, now))
-  record = journal.begin(context.store, batch)
-  var made = List<Move>()
-  for planned in reverse batch {
-    if not @has_no_doubt(context) { break }
-    _ = @unused.pop()
-    name = planned.name
-    if not moves.may_quarantine(@observer.catalog, name) { continue }
-
-    // A save can still come before this rename. Its events then lead to a rescue.
-    move = moves.quarantine_of(@observer.catalog, name, context.clock.latest())
-    record.announce(move)
-    context.store.quarantine(move) catch e {
-      Log.line("can't quarantine {name}: {e}")
-      continue
-    }
-
-    @observer.note_swept(:live(name))
-    made.push(move)
-  }
-
-  journal.finish(context.store, :quarantine, made)
-}
-
-fn Sweeper.delete_batch(edit self, context: Context) {
-  batch = @deletions.last_items(journal.max_batch_size).reversed()
-  record = journal.begin(context.store, batch)
-  var made = List<Move>()
-  for move in batch {
-    invariant @is_holding == old @is_holding
-
-    // These are looked up first, since the catalog forgets a drawing while its deletion is undone.
-    targets = moves.targets(@observer.catalog, move.name)
-      + @observer.absences.targets_of(:quarantined(move.name, move.since))
-    outcome = if @spared.has(move.name) { :kept } else { @try_to_delete(context, move, record) }
-    match outcome {
-      :deleted => made.push(move)
-      :kept => @spared.extend(targets)
-      :in_doubt => break
-    }
-
-    _ = @deletions.pop()
-  }
-
-  journal.finish(context.store, :delete, made)
-}
-
-type Deletion = deleted | kept | in_doubt
-
-// Designers take no lock, so a save can always come between the last check and the deletion. So we
-// only hide the drawing at first, and put it back unless one more check finds it surely unused.
-fn Sweeper.try_to_delete(
-  edit self,
-  context: Context,
-  move: Move,
-  record: journal.Batch,
-) -> Deletion {
-  if not @has_no_doubt(context) { return :in_doubt }
-  if not moves.may_delete(
-    @observer.catalog,
-    move,
-    context.clock.earliest(),
-    context.policy.grace,
-    @is_holding,
-  ) {
-    return :kept
-  }
-
-  modified = @observer.catalog.quarantined(move.name, move.since)?.modified
-    else panic("a drawing that may be deleted is in the catalog")
-  record.announce(move)
-  context.store.hide(move) catch e {
-    if e.reason is not :missing { Log.line("can't delete {move.name}: {e}") }
-    context.store.unhide(move)  // A rename that fails may still have been made.
-    return :kept
-  }
-
-  @observer.note_swept(:quarantined(move.name, move.since))
-  outcome = @delete_if_still_unused(context, move, modified) catch e {
-    context.store.unhide(move)
-    fail e
-  }
-
-  if outcome is not :deleted { context.store.unhide(move) }
-  outcome
-}
-
-fn Sweeper.delete_if_still_unused(
-  edit self,
-  context: Context,
-  move: Move,
-  modified: Moment,
-) -> Deletion {
-  if not context.store.is_hidden_untouched(move, modified) { return :kept }
-  if not @has_no_doubt(context) { return :in_doubt }
-  if not @observer.catalog.is_surely_unused(move.name) { return :kept }
-  if @observer.absences.may_use(move.name) { return :kept }
-  context.store.delete(move)
-  :deleted
 }
