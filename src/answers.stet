@@ -68,19 +68,19 @@ pub fn answer(
 // Returns the suspension or the hold that `preview` would give.
 fn warnings(catalog: Catalog, terms: Terms, edit memo: Memo?) -> List<Text> {
   drafts_since = terms.drafts_since
-  may_hold = terms.hold_over is not none and catalog.is_settled()
+  may_hold = terms.hold_over is not none and not catalog.is_suspended()
   if not may_hold and not catalog.may_want_unready(drafts_since) { return doubts(catalog) }
   if memo is some(known) and known.is_current(catalog, drafts_since) { return known.warnings }
 
   fresh = catalog.marked_afresh(drafts_since)
-  lines = doubts(fresh) + hold_lines(count_held(fresh, terms))
+  lines = doubts(fresh) + hold_lines(count_to_report(fresh, terms))
   memo = Memo { revision: catalog.revision, drafts_since, warnings: lines }
   lines
 }
 
 // During a suspension, it isn't known which drawings are waiting.
-fn count_held(catalog: Catalog, terms: Terms) -> Int {
-  if catalog.is_settled() { holds.count_held(catalog, terms.hold_over) } else { 0 }
+fn count_to_report(catalog: Catalog, terms: Terms) -> Int {
+  if catalog.is_suspended() { 0 } else { holds.count_held(catalog, terms.hold_over) }
 }
 
 fn hold_lines(count: Int) -> List<Text> {
@@ -124,8 +124,8 @@ fn totals(catalog: Catalog) -> List<Text> {
 }
 
 fn preview(catalog: Catalog, absences: Absences, terms: Terms) -> List<Text> {
-  if not catalog.is_settled() { return doubts(catalog) }
-  held = count_held(catalog, terms)
+  if catalog.is_suspended() { return doubts(catalog) }
+  held = count_to_report(catalog, terms)
   plan = moves.plan(catalog, absences, terms.now, terms.grace, is_holding: held > 0)
   plan.deletions.map(move => "delete {Place.quarantined(move.name, move.since).path()}")
     + plan.unused.map(name => "quarantine {Place.live(name).path()}")
@@ -134,12 +134,12 @@ fn preview(catalog: Catalog, absences: Absences, terms: Terms) -> List<Text> {
 }
 
 fn review(catalog: Catalog, terms: Terms) -> List<Text> {
-  if not catalog.is_settled() { return doubts(catalog) }
-  stays = holds.to_review(catalog)
-  if stays.is_empty() { return ["0 waiting"] }
-  bytes = stays.sum(stay => stay.bytes)
-  stays.map(stay => "{stay.path()} {stay.bytes} {stay.since + terms.grace}")
-    + ["{stays.size} waiting, {bytes} bytes, list {holds.list_id(stays)}"]
+  if catalog.is_suspended() { return doubts(catalog) }
+  waiting = holds.to_review(catalog)
+  if waiting.is_empty() { return ["0 waiting"] }
+  bytes = waiting.sum(drawing => drawing.bytes)
+  waiting.map(drawing => "{drawing.path()} {drawing.bytes} {drawing.since + terms.grace}")
+    + ["{waiting.size} waiting, {bytes} bytes, list {holds.list_id(waiting)}"]
 }
 
 fn kept(catalog: Catalog) -> List<Text> {
@@ -155,8 +155,8 @@ fn why(catalog: Catalog, absences: Absences, name: Str, terms: Terms) -> List<Te
   }
 
   if not reasons.is_empty() {
-    return ["{name} is kept:"] + reasons + glyph.quarantined.map(held => {
-      "the drawing that was quarantined at {held.since} won't be deleted while it's wanted"
+    return ["{name} is kept:"] + reasons + glyph.quarantined.map(stay => {
+      "the drawing that was quarantined at {stay.since} won't be deleted while it's wanted"
     })
   }
 
@@ -174,20 +174,20 @@ fn fate(catalog: Catalog, absences: Absences, name: Str, glyph: Glyph, terms: Te
     })
   }
 
-  is_holding = count_held(catalog, terms) > 0
+  is_holding = count_to_report(catalog, terms) > 0
   is_spared =
     moves.used_by_survivors(catalog, absences, terms.now, terms.grace, is_holding).has(name)
-  for held in glyph.quarantined {
-    outlook: Text = match held.drawing.flaw {
-      some(flaw) if not moves.is_sweepable(held.drawing) => "is left alone, because it {flaw}"
-      _ if not moves.has_expired(held.since, terms.now, terms.grace) =>
-        "can be deleted after {held.since + terms.grace}"
-      _ if moves.is_held(catalog, name, held.since, is_holding) => "is waiting for approval"
+  for stay in glyph.quarantined {
+    outlook: Text = match stay.drawing.flaw {
+      some(flaw) if not moves.is_sweepable(stay.drawing) => "is left alone, because it {flaw}"
+      _ if not moves.has_expired(stay.since, terms.now, terms.grace) =>
+        "can be deleted after {stay.since + terms.grace}"
+      _ if moves.is_held(catalog, name, stay.since, is_holding) => "is waiting for approval"
       _ if is_spared => "stays until the unused drawings that refer to it can go too"
       else => "the next sweep will delete it"
     }
 
-    lines.push("it was quarantined at {held.since}, and {outlook}")
+    lines.push("it was quarantined at {stay.since}, and {outlook}")
   }
 
   lines

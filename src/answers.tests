@@ -76,8 +76,8 @@ test "each answer says why sweeping is suspended" {
 
 test "each answer gives the first 20 reasons for a suspension, of any kind, and counts the rest" {
   count = each(19, 20, 21, 30)
-  var catalog = catalog_of("held linked", [
-    ("held", quarantined("", since: 1)),
+  var catalog = catalog_of("linked needed", [
+    ("needed", quarantined("", since: 1)),
     ("linked", Glyph { live: Reading { flaw: :hard_linked, modified: at(0) } }),
   ])
   for number in reverse 3..=count {
@@ -87,7 +87,7 @@ test "each answer gives the first 20 reasons for a suspension, of any kind, and 
   catalog.set_glyph("old", live(""))
   var expected: List<Text> = [
     "suspended: glyphs/linked.glyph has another name, a hard link, so a save could go unnoticed",
-    "suspended: held is waiting to be rescued",
+    "suspended: needed is waiting to be rescued",
   ]
   for number in 3..=min(count, 20) {
     expected.push("suspended: x{number.zero_pad(2)} is half written")

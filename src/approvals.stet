@@ -27,7 +27,7 @@ fn unspent(catalog: Catalog) -> Set<Text> {
   paths.retain(path => {
     places.place_of(path) is some(:quarantined(name, since))
       and catalog.glyphs.get(name) is some(glyph)
-      and glyph.quarantined.any(held => held.since == since)
+      and glyph.quarantined.any(stay => stay.since == since)
   })
 
   paths

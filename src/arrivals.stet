@@ -6,12 +6,12 @@ import unix
 import ./glyphs { Reading }
 import ./places { Place }
 
-data Rescue { inode: Int, is_reported: Bool = false }
+data OwnMove { inode: Int, is_reported: Bool = false }
 
 pub type Arrivals {
   times: Map<Place, MonotonicTime> = Map(),
-  // The daemon's own rescues look like arrivals. Each is here until its drawing is read again.
-  rescues: Map<Text, Rescue> = Map(),
+  // The daemon's own moves into glyphs/ look like arrivals. Each is here until it's read again.
+  own_moves: Map<Text, OwnMove> = Map(),
 }
 
 pub fn Arrivals.new() -> Arrivals { Arrivals {} }
@@ -22,8 +22,8 @@ pub fn Arrivals.note(edit self, place: Place, change: unix.Change, now: Monotoni
   // A file that's only listed came with its folder, so nobody saw it arrive.
   if change.is_folder or change.was_listed { return }
   is_new_file = change.kind is :created | :moved_here
-  if is_new_file and edit @rescues.get(name) is some(rescue) and not rescue.is_reported {
-    rescue.is_reported = true
+  if is_new_file and edit @own_moves.get(name) is some(own_move) and not own_move.is_reported {
+    own_move.is_reported = true
   } else if is_new_file or change.kind is :written {
     @times[place] = now
   }
@@ -41,22 +41,22 @@ pub fn Arrivals.follow(edit self, from: Place, to: Place) {
 }
 
 // It has to come before the watch is next read.
-pub fn Arrivals.note_rescue(edit self, name: Str, since: Moment, inode: Int) {
+pub fn Arrivals.note_own_move(edit self, name: Str, since: Moment, inode: Int) {
   @follow(:quarantined(name, since), :live(name))
-  @rescues[name] = Rescue { inode }
+  @own_moves[name] = OwnMove { inode }
 }
 
 // Linux reports two moves to one name as one, if nothing comes between them. So what was taken for
-// a rescue is also an arrival, if another file is `found` there.
-pub fn Arrivals.confirm_rescue(edit self, place: Place, found: Reading?, now: MonotonicTime) {
+// the daemon's is also an arrival, if another file is `found` there.
+pub fn Arrivals.confirm_own_move(edit self, place: Place, found: Reading?, now: MonotonicTime) {
   :live(name) = place else return
-  some(Rescue { inode, is_reported: true }) = @rescues.get(name) else return
+  some(OwnMove { inode, is_reported: true }) = @own_moves.get(name) else return
   if found is some(drawing) and drawing.inode != inode { @times[place] = now }
-  _ = @rescues.swap_remove(name)
+  _ = @own_moves.swap_remove(name)
 }
 
-// If a rescue's event was lost, the next arrival mustn't be taken for it.
-pub fn Arrivals.forget_rescues(edit self) { @rescues = Map() }
+// If the event for one was lost, the next arrival mustn't be taken for it.
+pub fn Arrivals.forget_own_moves(edit self) { @own_moves = Map() }
 
 pub fn Arrivals.forget_until(edit self, cutoff: MonotonicTime) {
   @times.retain((_, time) => time > cutoff)

@@ -4,7 +4,7 @@
 // fonts, the keep list and the drafts lead to. After that, each file that's recorded only adds
 // marks, so a save costs just the glyphs that it newly reaches, and a font that's gone for an
 // instant frees nothing.
-import ./glyphs { DraftCutoff, Flaw, Glyph, Quarantined, Reading }
+import ./glyphs { DraftCutoff, Flaw, Glyph, Stay, Reading }
 import ./places { Place, Record }
 import ./records { Listing }
 
@@ -225,21 +225,23 @@ pub fn Catalog.may_want_unready(self, drafts_since: DraftCutoff) -> Bool {
   not @unready.is_empty() or not @linked.is_empty() or drafts_since.date < @drafts_since.date
 }
 
-// Whether every reference that matters is known, and no rescue is outstanding. A store with no
-// fonts is likelier to be in the middle of a restore than to need emptying.
-pub fn Catalog.is_settled(self) -> Bool {
-  @flawed_fonts.is_empty()
-    and @unready.is_empty()
-    and @linked.is_empty()
-    and not @fonts.is_empty()
-    and @keep_list.flaw is none
-    and @approvals.flaw is none
+// Whether sweeping is suspended, since a reference that matters isn't known or a rescue is
+// outstanding. A store with no fonts is likelier to be half copied than to need emptying.
+pub fn Catalog.is_suspended(self) -> Bool {
+  not @flawed_fonts.is_empty()
+    or not @unready.is_empty()
+    or not @linked.is_empty()
+    or @fonts.is_empty()
+    or @keep_list.flaw is not none
+    or @approvals.flaw is not none
 }
 
-pub fn Catalog.is_surely_unused(self, name: Str) -> Bool { @is_settled() and not @wanted.has(name) }
+pub fn Catalog.is_surely_unused(self, name: Str) -> Bool {
+  not @is_suspended() and not @wanted.has(name)
+}
 
 pub fn Catalog.quarantined(self, name: Str, since: Moment) -> read Reading? {
-  (try (try @glyphs.get(name)).quarantined.first_where(held => held.since == since)).drawing
+  (try (try @glyphs.get(name)).quarantined.first_where(stay => stay.since == since)).drawing
 }
 
 pub fn Catalog.flaws(self, name: Str) -> List<(Place, Flaw)> {
@@ -296,7 +298,7 @@ pub proof fn what_is_in_use_is_kept(catalog: Catalog, chain: [Text], other: Text
 pub proof fn a_drawing_saved_in_quarantine_is_kept(
   catalog: Catalog,
   name: Text,
-  saved: Quarantined,
+  saved: Stay,
   other: Text,
 ) {
   require catalog.glyphs.get(name) is some(glyph) and glyph.quarantined.has(saved)

@@ -48,7 +48,7 @@ test "a flawed drawing casts doubt only if it's wanted" {
 test "a drawing that's open for writing is a draft, however old it is" {
   open = Glyph { live: Reading { flaw: :open_for_writing, modified: at(0) } }
   sample = catalog_of("a", [("b", open)])
-  expect sample.wanted_names() == "a b" and not sample.is_settled()
+  expect sample.wanted_names() == "a b" and sample.is_suspended()
 }
 
 test "nothing is unused in a store with no fonts" {
@@ -62,7 +62,7 @@ fn spelled(names: [Name]) -> Text { names.map(name => name.name).join(" ") }
 
 test "a fresh marking finds exactly what a plain search does" (saves: List<Save>) {
   var sample = Catalog.new(cutoff(100))
-  var fonts = Map<Name, List<Name>>(), links = Map<Name, List<Name>>(), held = Set<Name>()
+  var fonts = Map<Name, List<Name>>(), links = Map<Name, List<Name>>(), to_rescue = Set<Name>()
   for save in saves {
     match save {
       :font(font, names) => {
@@ -71,7 +71,7 @@ test "a fresh marking finds exactly what a plain search does" (saves: List<Save>
       }
       :drawing(name, names, is_live) => {
         links[name] = copy names else []
-        if names is none or is_live { held.swap_remove(name) } else { held.add(name) }
+        if names is none or is_live { to_rescue.swap_remove(name) } else { to_rescue.add(name) }
         sample.set_glyph(name.name, match names {
           none => Glyph {}
           some(found) if is_live => live(spelled(found))
@@ -91,5 +91,5 @@ test "a fresh marking finds exactly what a plain search does" (saves: List<Save>
   expect reached.all(name => sample.wanted.has(name.name))
   sample.mark_afresh(cutoff(100))
   expect sample.wanted == Set.of(reached.map(name => copy name.name))
-  expect sample.unready == Set.of(reached.intersection(held).map(name => copy name.name))
+  expect sample.unready == Set.of(reached.intersection(to_rescue).map(name => copy name.name))
 }

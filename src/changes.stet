@@ -57,9 +57,9 @@ fn decide(catalog: Catalog, change: Change, drafts_since: DraftCutoff) -> Update
   claim if succeeds and result.record is :approved {
     last holds.list_id(list) returned id
       and change == :approve(id)
-      and (every stay in list { result.entries.has(stay.path()) })
+      and (every drawing in list { result.entries.has(drawing.path()) })
       and every path in result.entries {
-        catalog.approvals.entries.has(path) or any stay in list { stay.path() == path }
+        catalog.approvals.entries.has(path) or any drawing in list { drawing.path() == path }
       }
   }
 
@@ -75,18 +75,18 @@ fn decide(catalog: Catalog, change: Change, drafts_since: DraftCutoff) -> Update
 }
 
 fn approve(catalog: Catalog, list_id: Str) -> Update {
-  if not catalog.is_settled() {
+  if catalog.is_suspended() {
     fail Refusal { reason: "sweeping is suspended, and `review` says why" }
   }
 
-  stays = holds.to_review(catalog)
-  if stays.is_empty() or holds.list_id(stays) != list_id {
+  waiting = holds.to_review(catalog)
+  if waiting.is_empty() or holds.list_id(waiting) != list_id {
     fail Refusal { reason: "that isn't the ID of the list that's waiting, so review it again" }
   }
 
   var entries = catalog.approvals.entries
-  entries.extend(stays.map(stay => stay.path()))
-  answer = "approved {stays.size}"
+  entries.extend(waiting.map(drawing => drawing.path()))
+  answer = "approved {waiting.size}"
   Update { record: :approved, entries, answer, history_entry: "{answer} on list {list_id}" }
 }
 
@@ -114,7 +114,7 @@ fn save(store: Store, update: Update, earlier: Listing) {
 
   {
     journal.begin_change(store, update.record, update.entries, update.history_entry)
-    save_or_restore(store, update, earlier)
+    save_or_roll_back(store, update, earlier)
   } catch e {
     journal.recover_change(store)
     fail e
@@ -123,9 +123,9 @@ fn save(store: Store, update: Update, earlier: Listing) {
   journal.finish_change(store, [copy update.history_entry])
 }
 
-fn save_or_restore(store: Store, update: Update, earlier: Listing) {
+fn save_or_roll_back(store: Store, update: Update, earlier: Listing) {
   store.save_record(update.record, update.entries) catch e {
-    restore(store, update.record, earlier) catch _ {
+    roll_back(store, update.record, earlier) catch _ {
       fail Refusal { reason: "the change can be neither saved nor undone, so it may stand: {e}" }
     }
 
@@ -134,7 +134,7 @@ fn save_or_restore(store: Store, update: Update, earlier: Listing) {
 }
 
 // A save that fails may still have replaced the file.
-fn restore(store: Store, record: Record, earlier: Listing) {
+fn roll_back(store: Store, record: Record, earlier: Listing) {
   found = store.read_record(record) else Listing {}
   if found != earlier { store.save_record(record, earlier.entries) }
 }

@@ -50,36 +50,37 @@ fn Reading.is_draft(self, drafts_since: DraftCutoff) -> Bool {
     or @flaw is some(:open_for_writing)
 }
 
-pub data Quarantined { since: Moment, drawing: Reading }
+// One drawing's time in quarantine.
+pub data Stay { since: Moment, drawing: Reading }
 
-pub fn Quarantined.is_draft(self, drafts_since: DraftCutoff) -> Bool {
+pub fn Stay.is_draft(self, drafts_since: DraftCutoff) -> Bool {
   @drawing.flaw is not some(:not_a_file) and @drawing.is_draft(drafts_since)
 }
 
 // A name can be drawn again after it's quarantined, so it may have several drawings there.
-pub data Glyph { live: Reading? = none, quarantined: List<Quarantined> = [] }
+pub data Glyph { live: Reading? = none, quarantined: List<Stay> = [] }
 
-pub fn Glyph.newest_quarantined(self) -> read Quarantined? {
+pub fn Glyph.newest_quarantined(self) -> read Stay? {
   claim (result is none) == @quarantined.is_empty()
   claim if result is some(newest) {
-    every held in @quarantined { held.since <= newest.since }
+    every stay in @quarantined { stay.since <= newest.since }
   }
 
-  @quarantined.max_by(held => held.since)
+  @quarantined.max_by(stay => stay.since)
 }
 
 // Returns the drawing that a rescue would bring: the last draft to arrive, or else the last of all.
-pub fn Glyph.first_to_return(self, drafts_since: DraftCutoff) -> read Quarantined? {
+pub fn Glyph.first_to_return(self, drafts_since: DraftCutoff) -> read Stay? {
   claim (result is none) == @quarantined.is_empty()
   claim if result is some(chosen) { @returns_first(chosen, drafts_since) }
 
-  @quarantined.max_by(held => (held.is_draft(drafts_since), held.since))
+  @quarantined.max_by(stay => (stay.is_draft(drafts_since), stay.since))
 }
 
-pub spec fn Glyph.returns_first(self, chosen: Quarantined, drafts_since: DraftCutoff) -> Bool {
-  @quarantined.has(chosen) and every held in @quarantined {
-    if held.is_draft(drafts_since) == chosen.is_draft(drafts_since) {
-      held.since <= chosen.since
+pub spec fn Glyph.returns_first(self, chosen: Stay, drafts_since: DraftCutoff) -> Bool {
+  @quarantined.has(chosen) and every stay in @quarantined {
+    if stay.is_draft(drafts_since) == chosen.is_draft(drafts_since) {
+      stay.since <= chosen.since
     } else {
       chosen.is_draft(drafts_since)
     }
@@ -90,20 +91,20 @@ pub spec fn Glyph.returns_first(self, chosen: Quarantined, drafts_since: DraftCu
 pub fn Glyph.references(self, drafts_since: DraftCutoff) -> List<Reference> {
   claim every reference: Reference {
     result.has(reference)
-      == ((any held in @quarantined {
-        held.is_draft(drafts_since) and held.drawing.references.has(reference)
+      == ((any stay in @quarantined {
+        stay.is_draft(drafts_since) and stay.drawing.references.has(reference)
       })
         or if @live is some(drawing) {
           drawing.references.has(reference)
         } else {
-          @first_to_return(drafts_since) is some(held) and held.drawing.references.has(reference)
+          @first_to_return(drafts_since) is some(stay) and stay.drawing.references.has(reference)
         })
   }
 
   current = @current(drafts_since) else return []
   var found = copy current.references
-  for held in @quarantined {
-    if held.is_draft(drafts_since) { found.extend(held.drawing.references) }
+  for stay in @quarantined {
+    if stay.is_draft(drafts_since) { found.extend(stay.drawing.references) }
   }
 
   found
@@ -127,16 +128,16 @@ pub fn Glyph.is_ready(self, drafts_since: DraftCutoff) -> Bool {
 
   @live is some(drawing)
     and drawing.flaw is none
-    and not @quarantined.any(held => held.is_draft(drafts_since) and held.drawing.flaw is not none)
+    and not @quarantined.any(stay => stay.is_draft(drafts_since) and stay.drawing.flaw is not none)
 }
 
 // Returns the flaws that keep the glyph called `name` from being ready, and where each one is.
 pub fn Glyph.flaws(self, name: Str, drafts_since: DraftCutoff) -> List<(Place, Flaw)> {
   var found = List<(Place, Flaw)>()
   if @live?.flaw is some(flaw) { found.push((:live(name), flaw)) }
-  for held in @quarantined {
-    if held.is_draft(drafts_since) and held.drawing.flaw is some(flaw) {
-      found.push((:quarantined(name, held.since), flaw))
+  for stay in @quarantined {
+    if stay.is_draft(drafts_since) and stay.drawing.flaw is some(flaw) {
+      found.push((:quarantined(name, stay.since), flaw))
     }
   }
 
@@ -154,17 +155,17 @@ pub fn Glyph.is_draft(self, drafts_since: DraftCutoff) -> Bool {
   // Any of the name's drawings can be one, but in quarantine only a regular file.
   claim result
     == ((@live is some(drawing) and is_new_work(drawing, drafts_since))
-      or any held in @quarantined {
-        held.drawing.flaw is not some(:not_a_file) and is_new_work(held.drawing, drafts_since)
+      or any stay in @quarantined {
+        stay.drawing.flaw is not some(:not_a_file) and is_new_work(stay.drawing, drafts_since)
       })
 
   (@live is some(drawing) and drawing.is_draft(drafts_since))
-    or @quarantined.any(held => held.is_draft(drafts_since))
+    or @quarantined.any(stay => stay.is_draft(drafts_since))
 }
 
 pub fn Glyph.has_same_drafts(self, one: DraftCutoff, other: DraftCutoff) -> Bool {
   @live?.is_draft(one) == @live?.is_draft(other)
-    and @quarantined.all(held => held.is_draft(one) == held.is_draft(other))
+    and @quarantined.all(stay => stay.is_draft(one) == stay.is_draft(other))
 }
 
 spec fn is_new_work(drawing: Reading, drafts_since: DraftCutoff) -> Bool {
@@ -174,6 +175,6 @@ spec fn is_new_work(drawing: Reading, drafts_since: DraftCutoff) -> Bool {
 }
 
 pub fn Glyph.set_quarantined(edit self, since: Moment, take drawing: Reading?) {
-  @quarantined.retain(held => held.since != since)
-  if take drawing is some(found) { @quarantined.push(Quarantined { since, drawing: found }) }
+  @quarantined.retain(stay => stay.since != since)
+  if take drawing is some(found) { @quarantined.push(Stay { since, drawing: found }) }
 }

@@ -2,7 +2,7 @@
 import codec
 import sha256
 import ./catalog { Catalog }
-import ./glyphs { Quarantined }
+import ./glyphs { Stay }
 import ./moves
 import ./places { Place }
 
@@ -11,47 +11,47 @@ const id_bytes = 12
 // How many drawings may be waiting before they're all held.
 pub type Limit = Int where it >= 0, "can't be negative"
 
-// One drawing's time in quarantine.
-pub data Stay { name: Text, since: Moment, bytes: Int }
+// A drawing that's waiting for approval, as `review` lists it.
+pub data Waiting { name: Text, since: Moment, bytes: Int }
 
-pub fn Stay.path(self) -> Text { Place.quarantined(@name, @since).path() }
+pub fn Waiting.path(self) -> Text { Place.quarantined(@name, @since).path() }
 
-fn is_waiting(catalog: Catalog, name: Str, held: Quarantined) -> Bool {
+fn is_waiting(catalog: Catalog, name: Str, stay: Stay) -> Bool {
   not catalog.wanted.has(name)
-    and moves.is_sweepable(held.drawing)
-    and not catalog.is_approved(name, held.since)
+    and moves.is_sweepable(stay.drawing)
+    and not catalog.is_approved(name, stay.since)
 }
 
 pub spec fn count_waiting(catalog: Catalog) -> Int {
-  catalog.glyphs.entry_list().sum(entry => entry.value.quarantined.count(held => {
+  catalog.glyphs.entry_list().sum(entry => entry.value.quarantined.count(stay => {
     not catalog.wanted.has(entry.key)
-      and not catalog.is_approved(entry.key, held.since)
-      and moves.is_sweepable(held.drawing)
+      and not catalog.is_approved(entry.key, stay.since)
+      and moves.is_sweepable(stay.drawing)
   }))
 }
 
-fn waiting(catalog: Catalog) -> List<Stay> {
+fn waiting(catalog: Catalog) -> List<Waiting> {
   claim result.size == count_waiting(catalog)
 
-  var stays = List<Stay>()
+  var list = List<Waiting>()
   for name, glyph in catalog.glyphs {
-    for held in glyph.quarantined {
-      if is_waiting(catalog, name, held) {
-        stays.push(Stay { name, since: held.since, bytes: held.drawing.bytes })
+    for stay in glyph.quarantined {
+      if is_waiting(catalog, name, stay) {
+        list.push(Waiting { name, since: stay.since, bytes: stay.drawing.bytes })
       }
     }
   }
 
-  stays
+  list
 }
 
 // Returns the waiting drawings by name, and then oldest first.
-pub fn to_review(catalog: Catalog) -> List<Stay> {
-  waiting(catalog).sorted_by(stay => (stay.name[..], stay.since))
+pub fn to_review(catalog: Catalog) -> List<Waiting> {
+  waiting(catalog).sorted_by(drawing => (drawing.name[..], drawing.since))
 }
 
-pub fn list_id(stays: [Stay]) -> Text {
-  codec.hex(sha256.sha256(stays.map(stay => stay.path()).join("\n"))[..id_bytes])
+pub fn list_id(list: [Waiting]) -> Text {
+  codec.hex(sha256.sha256(list.map(drawing => drawing.path()).join("\n"))[..id_bytes])
 }
 
 // Returns how many drawings a sweep would hold, which is all that are waiting or none of them.

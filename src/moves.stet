@@ -46,7 +46,7 @@ pub fn may_delete(
     and has_expired(move.since, now, grace)
     and not is_held(catalog, move.name, move.since, is_holding)
     and catalog.glyphs.get(move.name) is some(glyph)
-    and glyph.quarantined.any(held => held.since == move.since and is_sweepable(held.drawing))
+    and glyph.quarantined.any(stay => stay.since == move.since and is_sweepable(stay.drawing))
 }
 
 // The time is after that of the name's other drawings, even if the clock has been set back. It
@@ -66,11 +66,11 @@ pub fn quarantine_of(catalog: Catalog, name: Str, now: Moment) -> Move {
 
 // Returns none if there's nothing to bring back, or a newer drawing has taken the name.
 pub fn rescue_of(catalog: Catalog, name: Str) -> Move? {
-  claim if catalog.glyphs.get(name) is some(held)
-      and held.live is none
-      and held.quarantined.size > 0 {
-    result is some(move) and move.name == name and any drawing in held.quarantined {
-      drawing.since == move.since and held.returns_first(drawing, catalog.drafts_since)
+  claim if catalog.glyphs.get(name) is some(known)
+      and known.live is none
+      and known.quarantined.size > 0 {
+    result is some(move) and move.name == name and any stay in known.quarantined {
+      stay.since == move.since and known.returns_first(stay, catalog.drafts_since)
     }
   } else {
     result is none
@@ -109,14 +109,14 @@ fn deletions(
 ) -> List<Move> {
   spared = used_by_survivors(catalog, absences, now, grace, is_holding)
   expired = catalog.glyphs.filter_map((name, glyph) => {
-    is_due = glyph.quarantined.any(held => has_expired(held.since, now, grace))
+    is_due = glyph.quarantined.any(stay => has_expired(stay.since, now, grace))
     if is_due and not spared.has(name) { copy name } else { none }
   })
 
   var ordered = List<Move>()
   for name in users_first(catalog, expired) {
     glyph = catalog.glyphs.get(name) else panic("an expired glyph is in the catalog")
-    for since in glyph.quarantined.map(held => held.since).sorted() {
+    for since in glyph.quarantined.map(stay => stay.since).sorted() {
       move = Move { action: :delete, name, since }
       if may_delete(catalog, move, now, grace, is_holding) { ordered.push(move) }
     }
@@ -139,11 +139,11 @@ pub fn used_by_survivors(
   for name, glyph in catalog.glyphs {
     is_wanted = catalog.wanted.has(name)
     if not is_wanted and glyph.live is some(drawing) { starts.append(drawing.targets()) }
-    for held in glyph.quarantined {
+    for stay in glyph.quarantined {
       if is_wanted
-          or not has_expired(held.since, now, grace)
-          or is_held(catalog, name, held.since, is_holding) {
-        starts.append(held.drawing.targets())
+          or not has_expired(stay.since, now, grace)
+          or is_held(catalog, name, stay.since, is_holding) {
+        starts.append(stay.drawing.targets())
       }
     }
   }
@@ -158,7 +158,7 @@ pub fn targets(catalog: Catalog, name: Str) -> List<Text> {
 
 fn references(catalog: Catalog, name: Str) -> List<Reference> {
   glyph = catalog.glyphs.get(name) else return []
-  var found = glyph.quarantined.flat_map(held => copy held.drawing.references)
+  var found = glyph.quarantined.flat_map(stay => copy stay.drawing.references)
   if glyph.live is some(drawing) { found.extend(drawing.references) }
   found
 }

@@ -1,5 +1,5 @@
 import ./formats { Reference }
-import ./glyphs { Flaw, Glyph, Quarantined }
+import ./glyphs { Flaw, Glyph, Stay }
 import ./samples { at, catalog_of, live, quarantined, reading }
 
 // The grace period is 50 s, nothing is held and no file has just gone.
@@ -20,14 +20,14 @@ test "only unused live drawings are quarantined" {
     ("b", live("")),
     ("link", link),
     ("draft", live("", modified: 101)),
-    ("held", quarantined("", since: 1)),
+    ("stored", quarantined("", since: 1)),
   ])
   expect plan_at(sample, 200).unused == ["b", "torn"]
 }
 
 test "links and files that can't be read are left alone, in either folder" {
   drawing = Reading { flaw: each(Flaw.not_a_file, Flaw.unreadable(:denied)), modified: at(0) }
-  glyph = Glyph { live: drawing, quarantined: [Quarantined { since: at(1), drawing }] }
+  glyph = Glyph { live: drawing, quarantined: [Stay { since: at(1), drawing }] }
   expect plan_at(catalog_of("a", [("b", glyph)]), 1000) == Plan { deletions: [], unused: [] }
 }
 
@@ -113,7 +113,7 @@ test "wherever a sweep stops, the drawings that are left have their components" 
     })
 
     drawing = Reading { references, modified: at(0) }
-    sample.set_glyph(name.name, Glyph { quarantined: [Quarantined { since: at(1), drawing }] })
+    sample.set_glyph(name.name, Glyph { quarantined: [Stay { since: at(1), drawing }] })
   }
 
   order = deleted_at(sample, 1000)

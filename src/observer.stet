@@ -8,7 +8,7 @@ import unix
 import ./absences { Absences }
 import ./arrivals { Arrivals }
 import ./catalog { Catalog }
-import ./glyphs { DraftCutoff, Flaw, Glyph, Quarantined, Reading }
+import ./glyphs { DraftCutoff, Flaw, Glyph, Stay, Reading }
 import ./places { Place, Record, fonts_folder, glyphs_folder, own_folder, quarantine_folder }
 import ./records { Listing }
 import ./store { Store }
@@ -88,7 +88,7 @@ fn Observer.note(edit self, change: unix.Change) {
   if change.kind is :events_lost or watched_folders.has(path) {
     if not @may_have_missed_changes { Log.line("changes may have been missed, so rescanning") }
     (@may_have_missed_changes, @must_list_store) = (true, true)
-    @arrivals.forget_rescues()
+    @arrivals.forget_own_moves()
   } else if places.place_of(path) is some(place) {
     // One event stands for all that's in a folder.
     if place is :font(_) and change.is_folder { @must_list_fonts = true }
@@ -103,10 +103,10 @@ fn Observer.note(edit self, change: unix.Change) {
   }
 }
 
-// Keeps the rescue that has just been made from counting as an arrival.
-pub fn Observer.note_rescue(edit self, name: Str, since: Moment) {
-  drawing = @catalog.quarantined(name, since) else panic("a rescued drawing was in quarantine")
-  @arrivals.note_rescue(name, since, drawing.inode)
+// Keeps the daemon's own move of this drawing into glyphs/ from counting as an arrival.
+pub fn Observer.discount_arrival(edit self, name: Str, since: Moment) {
+  drawing = @catalog.quarantined(name, since) else panic("the drawing came from quarantine")
+  @arrivals.note_own_move(name, since, drawing.inode)
 }
 
 // Keeps the move that a sweep has just made from counting as part of a save.
@@ -143,7 +143,7 @@ pub fn Observer.catch_up(edit self, store: Store) -> Bool {
 // Whether a sweep has to wait, going by what was last read. It waits during a suspension, and also
 // for the second of a drawing that went before it could be read, since that may use anything.
 pub fn Observer.is_in_doubt(self) -> Bool {
-  not @catalog.is_settled() or not @absences.are_all_known()
+  @catalog.is_suspended() or not @absences.are_all_known()
 }
 
 pub type Look = clear | in_doubt
@@ -241,7 +241,7 @@ fn Observer.everything_to_read(self, store: Store) -> List<Place> {
   all.extend(Record.all.map(record => Place.record(record)))
   for name, glyph in @catalog.glyphs {
     if glyph.live is not none { all.add(:live(name)) }
-    for held in glyph.quarantined { all.add(:quarantined(name, held.since)) }
+    for stay in glyph.quarantined { all.add(:quarantined(name, stay.since)) }
   }
 
   all.keys()
@@ -333,7 +333,7 @@ fn Observer.look_at(edit self, store: Store, place: Place) -> Reading? {
     @absences.note_missing(place, @catalog.drawing_at(place), @may_have_missed_changes, now)
   }
 
-  @arrivals.confirm_rescue(place, on_disk, now)
+  @arrivals.confirm_own_move(place, on_disk, now)
   @arrivals.stamp(place, @absences.fill(place, on_disk))
 }
 
@@ -342,8 +342,7 @@ spec fn Observer.has_recorded(self, place: Place, reading: Reading?) -> Bool {
     :font(path) => @catalog.fonts.get(path) == reading
     :live(name) => @catalog.glyphs.get(name)?.live == reading
     :quarantined(name, since) => if reading is some(drawing) {
-      @catalog.glyphs.get(name) is some(glyph)
-        and glyph.quarantined.has(Quarantined { since, drawing })
+      @catalog.glyphs.get(name) is some(glyph) and glyph.quarantined.has(Stay { since, drawing })
     }
     :record(_) => false
   }

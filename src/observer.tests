@@ -41,10 +41,10 @@ test "a half-written manifest is a doubt until it's whole" {
   var observer = scanned(store)
   file = io.open_to_write("store/fonts/serif.font")
   file.add("glyph a\n")
-  expect observer.catch_up(store) and not observer.catalog.is_settled()
+  expect observer.catch_up(store) and observer.catalog.is_suspended()
   file.add("end\n")
   file.close()
-  expect observer.catch_up(store) and observer.catalog.is_settled()
+  expect observer.catch_up(store) and not observer.catalog.is_suspended()
 }
 
 test "after lost events, nothing is trusted until a rescan has finished" {
@@ -61,7 +61,7 @@ test "a folder of manifests is followed when it's renamed" {
   store = Store.open("store")
   var observer = scanned(store)
   io.rename("store/fonts/old", "store/fonts/new")
-  expect observer.catch_up(store) and not observer.catalog.is_settled()
+  expect observer.catch_up(store) and observer.catalog.is_suspended()
   observer.expire_absences(Clock.monotonic() + 1s)
   expect observer.catch_up(store) and observer.catalog.fonts.keys() == ["fonts/new/sans.font"]
   io.save("store/fonts/new/sans.font", "glyph b\nend\n")
@@ -84,9 +84,9 @@ test "a file that's gone is a doubt for a second, if it's a manifest or a wanted
   removed = Clock.monotonic()
   expect observer.catch_up(store)
   observer.expire_absences(removed + 999ms)
-  expect observer.catch_up(store) and observer.catalog.is_settled() != matters
+  expect observer.catch_up(store) and observer.catalog.is_suspended() == matters
   observer.expire_absences(Clock.monotonic() + 1s)
-  expect observer.catch_up(store) and observer.catalog.is_settled()
+  expect observer.catch_up(store) and not observer.catalog.is_suspended()
 }
 
 test "a drawing that goes among lost events may use anything, for a second" {
@@ -244,7 +244,7 @@ test "an arrival isn't taken for a rescue whose event was lost" {
   store = Store.open("store")
   var observer = scanned(store)
   start = Clock.monotonic()
-  observer.note_rescue("q", Moment.from_ms(7))
+  observer.discount_arrival("q", Moment.from_ms(7))
   Watch.emit(-1, :events_lost, false, 0, [])
   expect not observer.is_draft(store, "q", start)
   io.rename("store/quarantine/q.glyph.7", "store/glyphs/q.glyph")
@@ -273,7 +273,7 @@ test "a drawing that's moved over one that has just been rescued is a draft" {
   var observer = scanned(store)
   start = Clock.monotonic()
   io.rename("store/quarantine/q.glyph.7", "store/glyphs/q.glyph")
-  observer.note_rescue("q", Moment.from_ms(7))
+  observer.discount_arrival("q", Moment.from_ms(7))
   is_replaced = each(false, true)
   if is_replaced { io.rename("laptop.glyph", "store/glyphs/q.glyph") }
   with Watch = Merging {} { expect observer.is_draft(store, "q", start) == is_replaced }

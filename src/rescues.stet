@@ -34,7 +34,7 @@ pub fn Rescues.make_batch(edit self, store: Store, edit observer: Observer) {
       continue
     }
 
-    observer.note_rescue(move.name, move.since)
+    observer.discount_arrival(move.name, move.since)
     Log.line("rescued {move.name}")
     made.push(move)
   }

@@ -54,8 +54,8 @@ fn decide(catalog: Catalog, path: Str) -> Move {
   claim if succeeds {
     catalog.glyphs.get(result.name) is some(glyph)
       and glyph.live is none
-      and any held in glyph.quarantined {
-        held.since == result.since and held.drawing.flaw is not some(:not_a_file | :unreadable(_))
+      and any stay in glyph.quarantined {
+        stay.since == result.since and stay.drawing.flaw is not some(:not_a_file | :unreadable(_))
       }
   }
 
@@ -106,7 +106,7 @@ fn undo(store: Store, edit observer: Observer, move: Move) -> Bool {
   }
 
   // If its moment in glyphs/ counted as an arrival, it would be a draft, and be rescued.
-  observer.note_rescue(move.name, move.since)
+  observer.discount_arrival(move.name, move.since)
   store.sync(:quarantine)
   true
 }

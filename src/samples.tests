@@ -1,7 +1,7 @@
 // Small catalogs for tests. Times are in seconds since 1970.
 import ./catalog { Catalog }
 import ./formats { Reference, Relation }
-import ./glyphs { DraftCutoff, Glyph, Quarantined, Reading }
+import ./glyphs { DraftCutoff, Glyph, Stay, Reading }
 
 pub fn at(seconds: u16) -> Moment { Moment.from_seconds(seconds) }
 
@@ -20,7 +20,7 @@ pub fn live(components: Str, modified: u16 = 0) -> Glyph {
 
 pub fn quarantined(components: Str, since: u16) -> Glyph {
   drawing = reading(:component, components)
-  Glyph { quarantined: [Quarantined { since: at(since), drawing }] }
+  Glyph { quarantined: [Stay { since: at(since), drawing }] }
 }
 
 // It has one font, and a drawing is a draft if it was modified after 100.

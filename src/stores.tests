@@ -220,8 +220,8 @@ fn file_in_quarantine(drawing: Drawing) -> Text {
 
 // The drawing keeps its path, and so its grace period and any approval.
 fn Model.save_in_quarantine(edit self) {
-  held = @drawings.filter(drawing => drawing.quarantined_in is not none)
-  chosen = @rng.choice(held) else return
+  quarantined = @drawings.filter(drawing => drawing.quarantined_in is not none)
+  chosen = @rng.choice(quarantined) else return
   path: Path = "store/quarantine/{file_in_quarantine(chosen)}"
   file = @any_file(["component", "alternate"])
   if chosen.is_linked or @rng.chance(0.5) {
@@ -281,8 +281,8 @@ fn Model.keep_or_release(edit self) {
 
 // Any drawing in quarantine will do, unless its name has a live one.
 fn Model.restore(edit self) {
-  held = @drawings.filter(drawing => drawing.quarantined_in is not none)
-  chosen = @rng.choice(held) else return
+  quarantined = @drawings.filter(drawing => drawing.quarantined_in is not none)
+  chosen = @rng.choice(quarantined) else return
   file = file_in_quarantine(chosen)
   if @newest(chosen.name) is some(newest) and newest.quarantined_in is none {
     expect refusal_of("restore quarantine/{file}") == "glyphs/{chosen.name}.glyph is in the way"

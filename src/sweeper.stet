@@ -111,7 +111,7 @@ fn Sweeper.time_to_next_round(self, is_current: Bool) -> Duration {
   now = Clock.monotonic()
   if @schedule.phase is :checking(until) { return until - now }
   time_to_sweep = @schedule.next_sweep - now
-  if not @observer.catalog.is_settled() { return min(flaw_retry_time, time_to_sweep) }
+  if @observer.catalog.is_suspended() { return min(flaw_retry_time, time_to_sweep) }
   if @schedule.phase is :idle { time_to_sweep } else { rest_between_rounds }
 }
 
