@@ -12,27 +12,6 @@ const refusal_prefix = "error: "
 
 pub type Question = status | preview | why(name: Text) | review | kept
 
-pub fn Question.line(self) -> Text {
-  match self {
-    :status => "status"
-    :preview => "preview"
-    :why(name) => "why {name}"
-    :review => "review"
-    :kept => "kept"
-  }
-}
-
-pub fn parse_question(line: Str) -> Question? {
-  match line.words().list()[..] {
-    ["status"] => :status
-    ["preview"] => :preview
-    ["why", name] if formats.is_glyph_name(name) => :why(name)
-    ["review"] => :review
-    ["kept"] => :kept
-    else => none
-  }
-}
-
 pub fn refusal(reason: Str) -> List<Text> { ["{refusal_prefix}{reason}"] }
 
 pub fn is_refusal(answer: Str) -> Bool { answer.starts_with(refusal_prefix) }

@@ -1,5 +1,6 @@
 import ./glyphs { Flaw, Reading }
 import ./records { Listing }
+import ./requests { Request }
 import ./samples { at, catalog_of, cutoff, live, quarantined, reading }
 
 fn sample() -> Catalog {
@@ -18,8 +19,8 @@ fn sample() -> Catalog {
 }
 
 fn ask(catalog: Catalog, line: Str) -> Text {
-  question = parse_question(line) else panic("not a question")
-  expect question.line() == line
+  some(:question(question)) = requests.parse(line) else panic("not a question")
+  expect Request.question(question).line() == line
   terms = Terms { now: at(200), grace: 1m, drafts_since: cutoff(100), hold_over: none }
   var memo: Memo? = none
   answer(catalog, Absences.new(), question, terms, edit memo).join("\n")
@@ -96,10 +97,6 @@ test "each answer gives the first 20 reasons for a suspension, of any kind, and 
   if count > 20 { expected.push("suspended: and {count - 20} more") }
   lines = ask(catalog, each("status", "preview", "why old")).lines()
   expect lines.filter(line => line.starts_with("suspended")).join("\n") == expected.join("\n")
-}
-
-test "other lines aren't questions" {
-  expect parse_question(each("", "sweep", "why", "why a b", "why ../a", "status now")) is none
 }
 
 type Name = a | b | c

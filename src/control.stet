@@ -14,14 +14,14 @@ import ./answers
 import ./requests { Request }
 
 const max_clients = 32
-const max_question_bytes = 1024
-const question_timeout = 10s
+const max_request_bytes = 1024
+const request_timeout = 10s
 const answer_timeout = 2m
 const last_line = "end"
 const escaped_last_line = "end "
 
 // Carries each request to the event loop, which owns the catalog.
-pub shared port Questions = mailbox.Mailbox<Request, List<Text>>
+pub shared port Requests = mailbox.Mailbox<Request, List<Text>>
 
 fn socket_path(store: Path) -> Path { "{store}/.sweeper/socket" }
 
@@ -44,11 +44,11 @@ pub fn serve(listener: net.Conn) {
 }
 
 fn serve_client(client: net.Conn) {
-  var lines = streams.LineReader.new_fail_fast(max_question_bytes)
-  if not tasks.limit_waits(question_timeout, () => client.next_line(edit lines, true)) { return }
+  var lines = streams.LineReader.new_fail_fast(max_request_bytes)
+  if not tasks.limit_waits(request_timeout, () => client.next_line(edit lines, true)) { return }
   tasks.limit_waits(answer_timeout, () => {
     answer: List<Text> = match requests.parse(lines.line().utf8_lossy()) {
-      some(request) => mailbox.call(Questions, request, is_read_only: request is :question(_))
+      some(request) => mailbox.call(Requests, request, is_read_only: request is :question(_))
       none => answers.refusal(requests.usage)
     }
 

@@ -8,7 +8,7 @@ import server/mailbox
 import ./approvals
 import ./changes
 import ./context { Context, Policy }
-import ./control { Questions }
+import ./control { Requests }
 import ./grace_clock { GraceClock }
 import ./journal
 import ./moves
@@ -149,7 +149,7 @@ pub fn run(path: Path, policy: Policy) {
 
   store.make_own_folders()
   listener = control.listen(path)
-  with Questions = mailbox.new() {
+  with Requests = mailbox.new() {
     tasks.cancel_when(() => keep_sweeping(store, policy), () => control.serve(listener))
   }
 }
@@ -192,19 +192,19 @@ fn do_rounds(store: Store, policy: Policy, clock: GraceClock) {
         edit call,
         () => sweeper.wait(),
         (edit received) => {
-          received = tasks.limit_waits(pause, () => mailbox.receive(Questions))
+          received = tasks.limit_waits(pause, () => mailbox.receive(Requests))
         },
       )
 
       // The round comes before the answer, so that it covers every save before the question.
       pause = sweeper.do_round(context)
       if call is some((ticket, request)) {
-        Questions.reply(ticket, sweeper.reply(context, request))
+        Requests.reply(ticket, sweeper.reply(context, request))
         if request is not :question(_) { pause = 0s }
       }
     } catch e {
       if call is some((ticket, request)) {
-        Questions.reply(ticket, request.reply_if_suspended("{e}"))
+        Requests.reply(ticket, request.reply_if_suspended("{e}"))
       }
 
       fail e
@@ -214,8 +214,8 @@ fn do_rounds(store: Store, policy: Policy, clock: GraceClock) {
 
 fn answer_all_for(time: Duration, reason: Str) {
   tasks.limit_waits(time, () => {
-    while mailbox.receive(Questions) is some((ticket, request)) {
-      Questions.reply(ticket, request.reply_if_suspended(reason))
+    while mailbox.receive(Requests) is some((ticket, request)) {
+      Requests.reply(ticket, request.reply_if_suspended(reason))
     }
   })
 }
