@@ -73,7 +73,7 @@ fn doubts(catalog: Catalog) -> List<Text> {
     if font.flaw is some(flaw) { lines.push("{path} {flaw}") }
   }
 
-  for name in catalog.unready.union(catalog.linked) {
+  for name in catalog.marks.unready.union(catalog.marks.linked) {
     if catalog.glyphs.get(name)?.live is none {
       lines.push("{name} is waiting to be rescued")
     } else {
@@ -196,7 +196,7 @@ fn reasons_to_keep(catalog: Catalog, name: Str) -> List<Text> {
 
   if not links.has(name) {
     for draft, glyph in catalog.glyphs {
-      if glyph.is_draft(catalog.drafts_since) { _ = links.get_or_insert(draft, :draft) }
+      if glyph.is_draft(catalog.marks.drafts_since) { _ = links.get_or_insert(draft, :draft) }
     }
 
     follow_links(catalog, edit links)
@@ -224,7 +224,7 @@ fn follow_links(catalog: Catalog, edit links: Map<Text, Link>) {
     user = copy queue[at]
     at += 1
     glyph = catalog.glyphs.get(user) else continue
-    for reference in glyph.references(catalog.drafts_since) {
+    for reference in glyph.references(catalog.marks.drafts_since) {
       if links.has(reference.name) { continue }
       links[reference.name] = :glyph(user, reference.relation)
       queue.push(reference.name)

@@ -4,7 +4,8 @@
 // fonts, the keep list and the drafts lead to. After that, each file that's recorded only adds
 // marks, so a save costs just the glyphs that it newly reaches, and a font that's gone for an
 // instant frees nothing.
-import ./glyphs { DraftCutoff, Flaw, Glyph, Stay, Reading }
+import ./glyphs { DraftCutoff, Flaw, Glyph, Reading, Stay }
+import ./marks { Marks }
 import ./places { Place, Record }
 import ./records { Listing }
 
@@ -15,95 +16,24 @@ pub type Catalog {
   pub readonly glyphs: Map<Text, Glyph> = Map(),
   pub readonly keep_list: Listing = Listing {},
   pub readonly approvals: Listing = Listing {},
-  // It may have names that have no file, and names that a font has dropped since `mark_afresh`.
-  pub readonly wanted: Set<Text> = Set(),
-  // The wanted glyphs that are in quarantine or flawed, other than by a hard link.
-  pub readonly unready: Set<Text> = Set(),
-  // Those with a hard link. They're apart since each round goes through `unready`, and a snapshot
-  // links the whole store.
-  pub readonly linked: Set<Text> = Set(),
-  pub readonly drafts_since: DraftCutoff,
+  // They may be on names that a font has dropped since `mark_afresh`.
+  pub readonly marks: Marks,
   // It changes whenever a font, a glyph or a record does, but not if one is only read again.
   pub readonly revision: u64 = 0,
 }
   claim every path, font in @fonts { font.flaw is none or @flawed_fonts.has(path) }
-  claim every _, font in @fonts { refers_within(font, @wanted) }
-  claim every name in @keep_list.entries { @wanted.has(name) }
+  claim every _, font in @fonts { refers_within(font, @marks.wanted) }
+  claim every name in @keep_list.entries { @marks.wanted.has(name) }
   claim every name, glyph in @glyphs {
-    if glyph.is_draft(@drafts_since) { @wanted.has(name) }
+    if glyph.is_draft(@marks.drafts_since) { @marks.wanted.has(name) }
   }
-  claim is_closed(@glyphs, @drafts_since, @wanted, @unready, @linked, [])
+  claim @marks.is_closed(@glyphs, [])
 
 spec fn refers_within(font: Reading, wanted: Set<Text>) -> Bool {
   every reference in font.references { wanted.has(reference.name) }
 }
 
-// What a wanted glyph refers to is wanted too, unless it's still `pending`.
-spec fn is_closed(
-  glyphs: Map<Text, Glyph>,
-  drafts_since: DraftCutoff,
-  wanted: Set<Text>,
-  unready: Set<Text>,
-  linked: Set<Text>,
-  pending: [Text],
-) -> Bool {
-  every name, glyph in glyphs {
-    if wanted.has(name) {
-      is_listed(name, glyph, drafts_since, unready, linked)
-        and every reference in glyph.references(drafts_since) {
-          wanted.has(reference.name) or pending.has(reference.name)
-        }
-    }
-  }
-}
-
-spec fn is_listed(
-  name: Text,
-  glyph: Glyph,
-  drafts_since: DraftCutoff,
-  unready: Set<Text>,
-  linked: Set<Text>,
-) -> Bool {
-  if glyph.is_linked() {
-    linked.has(name)
-  } else {
-    glyph.is_ready(drafts_since) or unready.has(name)
-  }
-}
-
-// Marks `starts`, and all that they lead to.
-fn mark(
-  glyphs: Map<Text, Glyph>,
-  drafts_since: DraftCutoff,
-  edit wanted: Set<Text>,
-  edit unready: Set<Text>,
-  edit linked: Set<Text>,
-  starts: [Text],
-) {
-  proved require is_closed(glyphs, drafts_since, wanted, unready, linked, starts)
-  claim is_closed(glyphs, drafts_since, wanted, unready, linked, [])
-  claim every name in starts { wanted.has(name) }
-  claim every name in old wanted { wanted.has(name) }
-
-  var pending = copy starts
-  while pending.pop() is some(name) {
-    invariant is_closed(glyphs, drafts_since, wanted, unready, linked, pending)
-    invariant every start in starts { wanted.has(start) or pending.has(start) }
-    invariant every earlier in old wanted { wanted.has(earlier) }
-
-    if not wanted.add(name) { continue }
-    glyph = glyphs.get(name) else continue
-    if glyph.is_linked() {
-      linked.add(name)
-    } else if not glyph.is_ready(drafts_since) {
-      unready.add(name)
-    }
-
-    pending.append(glyph.references(drafts_since).map(reference => copy reference.name))
-  }
-}
-
-pub fn Catalog.new(drafts_since: DraftCutoff) -> Catalog { Catalog { drafts_since } }
+pub fn Catalog.new(drafts_since: DraftCutoff) -> Catalog { Catalog { marks: Marks(drafts_since) } }
 
 // Records a manifest, or that it's gone.
 pub fn Catalog.set_font(edit self, path: Str, take font: Reading?) {
@@ -113,7 +43,7 @@ pub fn Catalog.set_font(edit self, path: Str, take font: Reading?) {
   }
 
   claim identical(@glyphs, old @glyphs)
-  claim every marked in old @wanted { @wanted.has(marked) }
+  claim every marked in old @marks.wanted { @marks.wanted.has(marked) }
 
   if @fonts.get(path) != font { @revision +%= 1 }
   @flawed_fonts.swap_remove(path)
@@ -123,14 +53,7 @@ pub fn Catalog.set_font(edit self, path: Str, take font: Reading?) {
   }
 
   if found.flaw is not none { @flawed_fonts.add(path) }
-  mark(
-    @glyphs,
-    @drafts_since,
-    edit @wanted,
-    edit @unready,
-    edit @linked,
-    found.references.map(reference => copy reference.name),
-  )
+  @marks.add(@glyphs, found.targets())
   @fonts[path] = found
 }
 
@@ -142,18 +65,14 @@ pub fn Catalog.set_glyph(edit self, name: Str, take glyph: Glyph) {
   }
 
   claim identical(@fonts, old @fonts)
-  claim every marked in old @wanted { @wanted.has(marked) }
+  claim every marked in old @marks.wanted { @marks.wanted.has(marked) }
 
   if @glyphs.get(name) != glyph { @revision +%= 1 }
 
   // The mark is taken off and put on again, so that it spreads along the new references.
-  is_wanted = @wanted.swap_remove(name) or glyph.is_draft(@drafts_since)
-  @unready.swap_remove(name)
-  @linked.swap_remove(name)
+  is_wanted = @marks.remove(name) or glyph.is_draft(@marks.drafts_since)
   if glyph.is_empty() { _ = @glyphs.swap_remove(name) } else { @glyphs[name] = glyph }
-  if is_wanted {
-    mark(@glyphs, @drafts_since, edit @wanted, edit @unready, edit @linked, [copy name])
-  }
+  if is_wanted { @marks.add(@glyphs, [copy name]) }
 }
 
 pub fn Catalog.listing(self, record: Record) -> read Listing {
@@ -167,19 +86,12 @@ pub fn Catalog.set_listing(edit self, record: Record, take listing: Listing) {
   claim identical(@listing(record), old listing)
   claim record is :keep or identical(@keep_list, old @keep_list)
   claim identical(@fonts, old @fonts) and identical(@glyphs, old @glyphs)
-  claim every marked in old @wanted { @wanted.has(marked) }
+  claim every marked in old @marks.wanted { @marks.wanted.has(marked) }
 
   if @listing(record) != listing { @revision +%= 1 }
   match record {
     :keep => {
-      mark(
-        @glyphs,
-        @drafts_since,
-        edit @wanted,
-        edit @unready,
-        edit @linked,
-        listing.entries.keys(),
-      )
+      @marks.add(@glyphs, listing.entries.keys())
       @keep_list = listing
     }
     :approved => @approvals = listing
@@ -192,23 +104,11 @@ pub fn Catalog.mark_afresh(edit self, drafts_since: DraftCutoff) {
   claim identical(@fonts, old @fonts) and identical(@glyphs, old @glyphs)
   claim identical(@keep_list, old @keep_list)
 
-  (@wanted, @unready, @linked, @drafts_since) = (Set(), Set(), Set(), drafts_since)
-  for _, font in @fonts {
-    mark(
-      @glyphs,
-      @drafts_since,
-      edit @wanted,
-      edit @unready,
-      edit @linked,
-      font.references.map(reference => copy reference.name),
-    )
-  }
-
-  mark(@glyphs, @drafts_since, edit @wanted, edit @unready, edit @linked, @keep_list.entries.keys())
+  @marks = Marks(drafts_since)
+  for _, font in @fonts { @marks.add(@glyphs, font.targets()) }
+  @marks.add(@glyphs, @keep_list.entries.keys())
   for name, glyph in @glyphs {
-    if glyph.is_draft(drafts_since) {
-      mark(@glyphs, @drafts_since, edit @wanted, edit @unready, edit @linked, [copy name])
-    }
+    if glyph.is_draft(drafts_since) { @marks.add(@glyphs, [copy name]) }
   }
 }
 
@@ -222,22 +122,24 @@ pub fn Catalog.marked_afresh(self, drafts_since: DraftCutoff) -> Catalog {
 // Whether a fresh marking might want a glyph that's flawed or in quarantine. It only finds new
 // drafts if the clock has been set back.
 pub fn Catalog.may_want_unready(self, drafts_since: DraftCutoff) -> Bool {
-  not @unready.is_empty() or not @linked.is_empty() or drafts_since.date < @drafts_since.date
+  not @marks.unready.is_empty()
+    or not @marks.linked.is_empty()
+    or drafts_since.date < @marks.drafts_since.date
 }
 
 // Whether sweeping is suspended, since a reference that matters isn't known or a rescue is
 // outstanding. A store with no fonts is likelier to be half copied than to need emptying.
 pub fn Catalog.is_suspended(self) -> Bool {
   not @flawed_fonts.is_empty()
-    or not @unready.is_empty()
-    or not @linked.is_empty()
+    or not @marks.unready.is_empty()
+    or not @marks.linked.is_empty()
     or @fonts.is_empty()
     or @keep_list.flaw is not none
     or @approvals.flaw is not none
 }
 
 pub fn Catalog.is_surely_unused(self, name: Str) -> Bool {
-  not @is_suspended() and not @wanted.has(name)
+  not @is_suspended() and not @marks.wanted.has(name)
 }
 
 pub fn Catalog.quarantined(self, name: Str, since: Moment) -> read Reading? {
@@ -245,7 +147,7 @@ pub fn Catalog.quarantined(self, name: Str, since: Moment) -> read Reading? {
 }
 
 pub fn Catalog.flaws(self, name: Str) -> List<(Place, Flaw)> {
-  @glyphs.get(name)?.flaws(name, @drafts_since) else []
+  @glyphs.get(name)?.flaws(name, @marks.drafts_since) else []
 }
 
 pub fn Catalog.drawing_at(self, place: Place) -> read Reading? {
@@ -265,7 +167,7 @@ pub fn Catalog.is_approved(self, name: Str, since: Moment) -> Bool {
 pub spec fn Catalog.is_chain(self, chain: [Text]) -> Bool {
   chain.size > 0 and @is_root(chain[0]) and every at in 1..chain.size {
     @glyphs.get(chain[at - 1]) is some(glyph)
-      and any reference in glyph.references(@drafts_since) { reference.name == chain[at] }
+      and any reference in glyph.references(@marks.drafts_since) { reference.name == chain[at] }
   }
 }
 
@@ -274,19 +176,18 @@ spec fn Catalog.is_root(self, name: Text) -> Bool {
     any reference in font.references { reference.name == name }
   })
     or @keep_list.entries.has(name)
-    or (@glyphs.get(name) is some(glyph) and glyph.is_draft(@drafts_since))
+    or (@glyphs.get(name) is some(glyph) and glyph.is_draft(@marks.drafts_since))
 }
 
 // However long the chain, the glyph at its end is never taken for unused. And while that glyph is
 // in quarantine or flawed, it's listed for attention, and no other is taken for unused either.
 pub proof fn what_is_in_use_is_kept(catalog: Catalog, chain: [Text], other: Text) {
   require catalog.is_chain(chain)
-  claim catalog.wanted.has(chain[chain.size - 1])
+  claim catalog.marks.wanted.has(chain[chain.size - 1])
   claim not catalog.is_surely_unused(chain[chain.size - 1])
   claim if catalog.glyphs.get(chain[chain.size - 1]) is some(glyph)
-      and not glyph.is_ready(catalog.drafts_since) {
-    is_listed(chain[chain.size - 1], glyph, catalog.drafts_since, catalog.unready, catalog.linked)
-      and not catalog.is_surely_unused(other)
+      and not glyph.is_ready(catalog.marks.drafts_since) {
+    catalog.marks.is_listed(chain[chain.size - 1], glyph) and not catalog.is_surely_unused(other)
   }
 
   if chain.size > 1 {
@@ -303,11 +204,11 @@ pub proof fn a_drawing_saved_in_quarantine_is_kept(
 ) {
   require catalog.glyphs.get(name) is some(glyph) and glyph.quarantined.has(saved)
   require saved.drawing.flaw is not some(:not_a_file)
-  require saved.drawing.modified > catalog.drafts_since.date
+  require saved.drawing.modified > catalog.marks.drafts_since.date
     or saved.drawing.flaw is some(:open_for_writing)
   claim catalog.is_root(name) and not catalog.is_surely_unused(name)
   claim every reference in saved.drawing.references {
-    catalog.glyphs[name].references(catalog.drafts_since).has(reference)
+    catalog.glyphs[name].references(catalog.marks.drafts_since).has(reference)
       and not catalog.is_surely_unused(reference.name)
   }
 

@@ -1,7 +1,7 @@
 import ./glyphs { Flaw }
 import ./samples { at, catalog_of, cutoff, live, quarantined, reading }
 
-fn Catalog.wanted_names(self) -> Text { @wanted.keys().sorted().join(" ") }
+fn Catalog.wanted_names(self) -> Text { @marks.wanted.keys().sorted().join(" ") }
 
 test "an accented letter keeps its base and its accent, and a cycle doesn't keep itself" {
   sample = catalog_of("eacute", [
@@ -88,8 +88,8 @@ test "a fresh marking finds exactly what a plain search does" (saves: List<Save>
     }
   }
 
-  expect reached.all(name => sample.wanted.has(name.name))
+  expect reached.all(name => sample.marks.wanted.has(name.name))
   sample.mark_afresh(cutoff(100))
-  expect sample.wanted == Set.of(reached.map(name => copy name.name))
-  expect sample.unready == Set.of(reached.intersection(to_rescue).map(name => copy name.name))
+  expect sample.marks.wanted == Set.of(reached.map(name => copy name.name))
+  expect sample.marks.unready == Set.of(reached.intersection(to_rescue).map(name => copy name.name))
 }

@@ -17,14 +17,14 @@ pub data Waiting { name: Text, since: Moment, bytes: Int }
 pub fn Waiting.path(self) -> Text { Place.quarantined(@name, @since).path() }
 
 fn is_waiting(catalog: Catalog, name: Str, stay: Stay) -> Bool {
-  not catalog.wanted.has(name)
+  not catalog.marks.wanted.has(name)
     and moves.is_sweepable(stay.drawing)
     and not catalog.is_approved(name, stay.since)
 }
 
 pub spec fn count_waiting(catalog: Catalog) -> Int {
   catalog.glyphs.entry_list().sum(entry => entry.value.quarantined.count(stay => {
-    not catalog.wanted.has(entry.key)
+    not catalog.marks.wanted.has(entry.key)
       and not catalog.is_approved(entry.key, stay.since)
       and moves.is_sweepable(stay.drawing)
   }))

@@ -70,7 +70,7 @@ pub fn rescue_of(catalog: Catalog, name: Str) -> Move? {
       and known.live is none
       and known.quarantined.size > 0 {
     result is some(move) and move.name == name and any stay in known.quarantined {
-      stay.since == move.since and known.returns_first(stay, catalog.drafts_since)
+      stay.since == move.since and known.returns_first(stay, catalog.marks.drafts_since)
     }
   } else {
     result is none
@@ -78,7 +78,11 @@ pub fn rescue_of(catalog: Catalog, name: Str) -> Move? {
 
   glyph = try catalog.glyphs.get(name)
   if glyph.live is not none { return none }
-  Move { action: :rescue, name, since: (try glyph.first_to_return(catalog.drafts_since)).since }
+  Move {
+    action: :rescue,
+    name,
+    since: (try glyph.first_to_return(catalog.marks.drafts_since)).since,
+  }
 }
 
 // What a sweep proposes. Each move is checked again just before it's made.
@@ -137,7 +141,7 @@ pub fn used_by_survivors(
 ) -> Set<Text> {
   var starts = absences.targets()
   for name, glyph in catalog.glyphs {
-    is_wanted = catalog.wanted.has(name)
+    is_wanted = catalog.marks.wanted.has(name)
     if not is_wanted and glyph.live is some(drawing) { starts.append(drawing.targets()) }
     for stay in glyph.quarantined {
       if is_wanted

@@ -8,7 +8,7 @@ import unix
 import ./absences { Absences }
 import ./arrivals { Arrivals }
 import ./catalog { Catalog }
-import ./glyphs { DraftCutoff, Flaw, Glyph, Stay, Reading }
+import ./glyphs { DraftCutoff, Flaw, Glyph, Reading, Stay }
 import ./places { Place, Record, fonts_folder, glyphs_folder, own_folder, quarantine_folder }
 import ./records { Listing }
 import ./store { Store }
@@ -248,7 +248,8 @@ fn Observer.everything_to_read(self, store: Store) -> List<Place> {
 }
 
 // Has `catch_up` read again the files whose flaws may pass with no event. Linux reports a close
-// just before the file stops counting as open, for one. A linked drawing waits for the next sweep.
+// just before the file stops counting as open, for one. A glyph whose live drawing has a hard link
+// waits for the next sweep, but a draft in quarantine that has one is retried like any other.
 pub fn Observer.retry_flawed(edit self, store: Store) {
   earlier = replace(edit @linked_fonts, Map())
   for path in @catalog.flawed_fonts {
@@ -263,7 +264,7 @@ pub fn Observer.retry_flawed(edit self, store: Store) {
     if may_pass(flaw) { @changed.add(:font(path)) }
   }
 
-  for name in @catalog.unready {
+  for name in @catalog.marks.unready {
     for (place, flaw) in @catalog.flaws(name) {
       if may_pass(flaw) { @changed.add(place) }
     }

@@ -31,9 +31,9 @@ fn scanned(store: Store) -> Observer {
 test "a save is seen as soon as it has returned" {
   store = Store.open("store")
   var observer = scanned(store)
-  expect observer.catalog.is_surely_unused("b") and observer.catalog.wanted.has("stem")
+  expect observer.catalog.is_surely_unused("b") and observer.catalog.marks.wanted.has("stem")
   io.save("store/glyphs/stem.glyph", "alternate b\nend\n")
-  expect observer.catch_up(store) and observer.catalog.wanted.has("b")
+  expect observer.catch_up(store) and observer.catalog.marks.wanted.has("b")
 }
 
 test "a half-written manifest is a doubt until it's whole" {
@@ -54,7 +54,7 @@ test "after lost events, nothing is trusted until a rescan has finished" {
   Watch.emit(-1, :events_lost, false, 0, [])
   expect not observer.catch_up(store) and not observer.catch_up(store)
   observer.continue_rescan(store)
-  expect observer.catch_up(store) and observer.catalog.wanted.has("b")
+  expect observer.catch_up(store) and observer.catalog.marks.wanted.has("b")
 }
 
 test "a folder of manifests is followed when it's renamed" {
@@ -65,7 +65,7 @@ test "a folder of manifests is followed when it's renamed" {
   observer.expire_absences(Clock.monotonic() + 1s)
   expect observer.catch_up(store) and observer.catalog.fonts.keys() == ["fonts/new/sans.font"]
   io.save("store/fonts/new/sans.font", "glyph b\nend\n")
-  expect observer.catch_up(store) and observer.catalog.wanted.has("b")
+  expect observer.catch_up(store) and observer.catalog.marks.wanted.has("b")
 }
 
 test "a file that's gone is a doubt for a second, if it's a manifest or a wanted drawing" {
@@ -144,7 +144,7 @@ test "a restored drawing is a draft, even if its arrival's event is lost" {
   Watch.emit(-1, :events_lost, false, 0, [])
   expect not observer.catch_up(store)
   observer.continue_rescan(store)
-  expect observer.catch_up(store) and observer.catalog.wanted.has("q")
+  expect observer.catch_up(store) and observer.catalog.marks.wanted.has("q")
   expect observer.catalog.is_surely_unused("b")
 }
 
@@ -171,7 +171,7 @@ test "it hasn't caught up until a pass finds that nothing more was saved" {
   saves = each(1, max_passes - 1, max_passes, max_passes + 1)
   with Watch = BusyDesigner { saves_left: saves } {
     expect observer.catch_up(store) == (saves < max_passes)
-    expect observer.catch_up(store) and observer.catalog.wanted.has("b")
+    expect observer.catch_up(store) and observer.catalog.marks.wanted.has("b")
   }
 }
 
@@ -198,7 +198,7 @@ test "a save is seen, however many other changes are queued before it" {
   for number in 0..20 { io.save("store/glyphs/notes{number}.txt", "") }
   io.save("store/fonts/serif.font", "glyph b\nend\n")
   with Watch = Trickle {} {
-    expect observer.catch_up(store) and observer.catalog.wanted.has("b")
+    expect observer.catch_up(store) and observer.catalog.marks.wanted.has("b")
   }
 }
 
@@ -216,7 +216,7 @@ test "a manifest is watched however deep its folder is" {
   io.make_folders("store/fonts/_client/2027/final")
   expect observer.catch_up(store)
   io.save("store/fonts/_client/2027/final/serif.font", "glyph b\nend\n")
-  expect observer.catch_up(store) and observer.catalog.wanted.has("b")
+  expect observer.catch_up(store) and observer.catalog.marks.wanted.has("b")
 }
 
 // It has a rescan, in which only an arrival since `start` can make a draft.
@@ -225,7 +225,7 @@ fn Observer.is_draft(edit self, store: Store, name: Str, start: MonotonicTime) -
   @start_afresh(DraftCutoff { ..no_drafts(), time: start - 1ms })
   @continue_rescan(store)
   expect @catch_up(store)
-  @catalog.wanted.has(name)
+  @catalog.marks.wanted.has(name)
 }
 
 test "lost events don't undo an arrival that was seen" {

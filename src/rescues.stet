@@ -20,7 +20,7 @@ pub fn Rescues.make_batch(edit self, store: Store, edit observer: Observer) {
   }
 
   now = Clock.monotonic()
-  @retries.retain((name, at) => now < at and observer.catalog.unready.has(name))
+  @retries.retain((name, at) => now < at and observer.catalog.marks.unready.has(name))
   batch = @due(observer.catalog)
   if batch.is_empty() { return }
   record = journal.begin(store, batch)
@@ -45,12 +45,12 @@ pub fn Rescues.make_batch(edit self, store: Store, edit observer: Observer) {
 pub fn Rescues.due(self, catalog: Catalog) -> List<Move> {
   // Unless the batch is full, it has each wanted glyph in quarantine that isn't waiting for a
   // retry.
-  claim result.size == journal.max_batch_size or every name in catalog.unready {
+  claim result.size == journal.max_batch_size or every name in catalog.marks.unready {
     if moves.rescue_of(catalog, name) is some(move) { result.has(move) or @retries.has(name) }
   }
 
   var batch = List<Move>()
-  for name in catalog.unready {
+  for name in catalog.marks.unready {
     if batch.size == journal.max_batch_size { break }
     if @retries.has(name) { continue }
     if moves.rescue_of(catalog, name) is some(move) { batch.push(move) }

@@ -1,7 +1,7 @@
 // Small catalogs for tests. Times are in seconds since 1970.
 import ./catalog { Catalog }
 import ./formats { Reference, Relation }
-import ./glyphs { DraftCutoff, Glyph, Stay, Reading }
+import ./glyphs { DraftCutoff, Glyph, Reading, Stay }
 
 pub fn at(seconds: u16) -> Moment { Moment.from_seconds(seconds) }
 
