@@ -2,6 +2,8 @@
 There are no open questions. README.md explains the terms, and has the commands and the limits.
 
 ## Rules that must always hold
+The claims in src/daemon.stet and src/sweeper.stet cite these by number.
+
 1. Nothing that a font uses is deleted, whether it's used directly, or through any chain of
    components and alternates.
 2. Nothing is deleted until it has spent the whole grace period in quarantine, and has passed a

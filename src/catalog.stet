@@ -105,9 +105,17 @@ pub fn Catalog.mark_afresh(edit self, drafts_since: DraftCutoff) {
   claim identical(@keep_list, old @keep_list)
 
   @marks = Marks(drafts_since)
-  for _, font in @fonts { @marks.add(@glyphs, font.targets()) }
+  for _, font in @fonts {
+    // Without these invariants, the proof takes a long search.
+    invariant every path, done in @fonts { _rest.has(path) or refers_within(done, @marks.wanted) }
+
+    @marks.add(@glyphs, font.targets())
+  }
+
   @marks.add(@glyphs, @keep_list.entries.keys())
   for name, glyph in @glyphs {
+    invariant every _, font in @fonts { refers_within(font, @marks.wanted) }
+
     if glyph.is_draft(drafts_since) { @marks.add(@glyphs, [copy name]) }
   }
 }

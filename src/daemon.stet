@@ -7,6 +7,7 @@ import tasks
 import server/mailbox
 import ./approvals
 import ./changes
+import ./conditions
 import ./context { Context, Policy }
 import ./control { Requests }
 import ./grace_clock { GraceClock }
@@ -15,103 +16,59 @@ import ./moves
 import ./observer { Observer, StoreGone }
 import ./requests { Request }
 import ./store { Store }
-import ./sweep { Sweep }
+import ./sweep
 import ./sweeper { Sweeper }
 
 const lowest_priority = 19
 const restart_delay = 5s
 
-// Sweeps the store until the task is canceled.
+// Sweeps the store until the task is canceled. Its claims cite the rules in NOTES.md.
 pub fn run(path: Path, policy: Policy) {
-  // A deletion begins only if the latest look at the disk left no doubt, and the catalog from that
-  // look then passed the rule, at a time that the grace clock gave after the look.
-  claim before Store.hide(_, deleted) {
-    last Observer.catch_up(looked, _) returned true
-      and last moves.may_delete(catalog, checked, now, _) returned true
-      and last GraceClock.earliest returned time
-      and identical(catalog, looked.catalog)
-      and checked == deleted
-      and now == time
-  }
+  // Rules 1, 3, 7 and 9: a drawing is only quarantined if a fresh check finds it unused.
+  claim before Store.quarantine(_, move) { conditions.latest_look_allows_quarantine(move) }
+  claim before Store.quarantine(_, _) { conditions.was_quarantine_judged_after_look() }
 
-  claim before Store.hide(_, _) {
-    after Observer.catch_up returned _ { GraceClock.earliest called and moves.may_delete called }
-  }
+  // Rules 1, 2, 3, 7 and 9: a deletion begins, by hiding the drawing, only if a fresh check finds
+  // it unused and its grace period over.
+  claim before Store.hide(_, move) { conditions.latest_look_allows_deletion(move) }
+  claim before Store.hide(_, _) { conditions.was_deletion_judged_after_look() }
 
-  // Its file is removed only if another look, after it was hidden, still found it surely unused.
-  claim before Store.delete(_, deleted) {
-    last Store.hide(_, hidden) returned _
-      and last Observer.catch_up(looked, _) returned true
-      and hidden == deleted
-      and looked.catalog.is_surely_unused(deleted.name)
-  }
+  // Rules 1 and 3: a font that's saved just before the drawing is hidden still stops its deletion.
+  claim before Store.delete(_, move) { conditions.is_unused_since_hidden(move) }
 
-  // And no drawing that was away for a save at that look could have been using it.
-  claim before Store.delete(_, deleted) {
-    last Observer.catch_up(looked, _) returned true and not looked.absences.may_use(deleted.name)
-  }
+  // Rule 7: a deletion is stopped by a save into that drawing, or of one that may use it.
+  claim before Store.delete(_, move) { conditions.is_untouched_since_hidden(move) }
+  claim before Store.delete(_, move) { conditions.is_unused_by_absent_drawings(move) }
 
-  // Nor was a designer found to be saving into it, once it was hidden.
-  claim before Store.delete(_, deleted) {
-    last Store.is_hidden_untouched(_, checked, _) returned true
-      and checked == deleted
-      and after Store.hide returned _ { Store.is_hidden_untouched called }
-  }
-
-  claim before Store.delete(_, _) {
-    after Store.hide returned _ { Observer.catch_up called }
-  }
-
+  // Rule 2: the grace period is the one that `--grace` gave.
   claim before moves.may_delete(_, _, _, grace) { grace == policy.grace }
 
-  claim before Sweep.plan(context, _) { context.policy == policy }
-
-  // Only staff change a record, except that spent approvals are dropped.
-  claim never uses Store.save_record except [changes.make, approvals.drop_spent]
-
-  // The same goes for a quarantine, whose grace period doesn't begin before that look.
-  claim before Store.quarantine(_, moved) {
-    last Observer.catch_up(looked, _) returned true
-      and last moves.may_quarantine(catalog, checked) returned true
-      and last GraceClock.latest returned time
-      and identical(catalog, looked.catalog)
-      and checked == moved.name
-      and moved.since >= time
-  }
-
-  claim before Store.quarantine(_, _) {
-    after Observer.catch_up returned _ { GraceClock.latest called and moves.may_quarantine called }
-  }
-
-  // The only other move into quarantine undoes the restore that has just been tried.
-  claim before Store.put_back(_, undone) {
-    undone.action is :restore and last journal.begin(_, planned) returned _ and planned.has(undone)
-  }
-
-  // Each move is in the batch that the journal was last given.
-  claim before Store.rescue(_, moved) {
-    last journal.begin(_, planned) returned _ and planned.has(moved)
-  }
-
-  claim before Store.hide(_, moved) {
-    last journal.begin(_, planned) returned _ and planned.has(moved)
-  }
-
-  claim before Store.quarantine(_, moved) {
-    last journal.begin(_, planned) returned _
-      and any move in planned { move.action is :quarantine and move.name == moved.name }
-  }
-
-  // If that batch couldn't be saved, the move is logged first.
-  claim before Store.rescue(_, moved) { is_announced(moved) }
-  claim before Store.hide(_, moved) { is_announced(moved) }
-  claim before Store.quarantine(_, moved) { is_announced(moved) }
-
-  // No change is taken from the watch without being noted.
+  // Rule 3: no change is taken from the watch without being noted.
   claim never uses file_watch.TreeWatch.next_skipping except [Observer.note_next_changes]
 
-  // There's no other way for it to move, remove or replace a file. Those that do have claims of
-  // their own.
+  // Rule 6: each move is on record before it's made.
+  claim before Store.quarantine(_, move) { conditions.is_quarantine_in_batch(move) }
+  claim before Store.quarantine(_, move) { conditions.is_announced(move) }
+  claim before Store.hide(_, move) {
+    conditions.is_in_batch(move) and conditions.is_announced(move)
+  }
+
+  claim before Store.rescue(_, move) {
+    conditions.is_in_batch(move) and conditions.is_announced(move)
+  }
+
+  // Rule 8: a sweep counts by the `--hold-over` and `--draft-age` that were given. The claims of
+  // `Sweep.plan` and `Sweeper.do_round` say what follows from its count.
+  claim before sweep.count_for_hold(_, used) { used == policy }
+
+  // Rules 8 and 9: only staff change a record, except that spent approvals are dropped.
+  claim never uses Store.save_record except [changes.make, approvals.drop_spent]
+
+  // Rule 11: a drawing only goes into quarantine unchecked to undo the restore that was just tried.
+  claim before Store.put_back(_, move) { move.action is :restore and conditions.is_in_batch(move) }
+
+  // Rule 5, and all of the above: there's no other way to move, remove or replace a file. Those
+  // that do have claims of their own.
   claim never uses files except [
     files.read,
     Store.hide,
@@ -154,13 +111,6 @@ pub fn run(path: Path, policy: Policy) {
   }
 }
 
-spec fn is_announced(move: moves.Move) -> Bool {
-  last journal.begin returned begun
-    and last journal.Batch.announce(batch, announced) returned _
-    and batch == begun
-    and announced == move
-}
-
 fn keep_sweeping(store: Store, policy: Policy) {
   clock = GraceClock.start()
   while not tasks.is_canceled() {
@@ -177,7 +127,7 @@ fn keep_sweeping(store: Store, policy: Policy) {
 
 // Returns only if the task is canceled.
 fn do_rounds(store: Store, policy: Policy, clock: GraceClock) {
-  // The grace clock outlasts a failure, or starting over would trust a date that had been set.
+  // Rule 2: starting over keeps the grace clock, since a new one would trust a date that was set.
   claim before Sweeper.do_round(_, context) { context.clock == clock }
 
   // Nothing was watching since the last failure, and our lock wouldn't cover another folder.

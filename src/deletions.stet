@@ -25,6 +25,8 @@ pub fn Deletions.make_batch(
   edit observer: Observer,
   is_holding: Bool,
 ) {
+  claim if succeeds { left_nothing_hidden() }
+
   batch = @left.last_items(journal.max_batch_size).reversed()
   record = journal.begin(context.store, batch)
   var made = List<Move>()
@@ -48,6 +50,13 @@ pub fn Deletions.make_batch(
   }
 
   journal.finish(context.store, :delete, made)
+}
+
+// Each drawing that was hidden has since been deleted or put back.
+pub spec fn left_nothing_hidden() -> Bool {
+  (after Store.hide(_, hidden) returned _ {
+    Store.delete(move: hidden) returned _ or Store.unhide(move: hidden) returned _
+  }) and after Store.hide(_, hidden) failed _ { Store.unhide(move: hidden) returned _ }
 }
 
 fn try_to_delete(

@@ -42,7 +42,11 @@ pub data Reading {
 // One draft age ago, by each of the clocks.
 pub data DraftCutoff { date: Moment, time: MonotonicTime }
 
-pub fn Reading.targets(self) -> List<Text> { @references.map(reference => copy reference.name) }
+pub fn Reading.targets(self) -> List<Text> {
+  claim every reference in @references { result.has(reference.name) }
+
+  @references.map(reference => copy reference.name)
+}
 
 fn Reading.is_draft(self, drafts_since: DraftCutoff) -> Bool {
   @modified > drafts_since.date

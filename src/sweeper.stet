@@ -3,6 +3,7 @@ import tasks
 import ./answers
 import ./approvals
 import ./context { Context }
+import ./deletions
 import ./journal
 import ./observer { Observer }
 import ./replies
@@ -25,6 +26,7 @@ pub type Sweeper {
 
 // The first sweep comes after one interval, but rescues begin as soon as the store has been read.
 pub fn Sweeper.start(context: Context) -> Sweeper {
+  // Rule 6: the drawings that an earlier run left hidden are put back.
   claim if succeeds { Store.unhide_all returned _ }
 
   store = context.store
@@ -38,29 +40,26 @@ pub fn Sweeper.start(context: Context) -> Sweeper {
 }
 
 // Does a little of each kind of work, and returns how long the next round can wait if nothing
-// changes. It isn't canceled halfway, so a signal leaves no batch unfinished.
+// changes. It isn't canceled halfway, so a signal leaves no batch unfinished. Its claims cite
+// the rules in NOTES.md.
 pub fn Sweeper.do_round(edit self, context: Context) -> Duration {
-  // If too many were waiting when the sweep planned, which may have been in an earlier round, a
+  // Rule 8: if too many were waiting when the sweep planned, in this round or an earlier one, a
   // deletion begins only if the latest look found the drawing approved.
   claim if @schedule.phase is :moving(sweep) {
     sweep.is_holding == is_holding_now(old @schedule.phase)
   }
 
-  claim before Store.hide(_, deleted) {
+  claim before Store.hide(_, move) {
     last Observer.catch_up(looked, _) returned true
       and if is_holding_now(old @schedule.phase) {
-        looked.catalog.is_approved(deleted.name, deleted.since)
+        looked.catalog.is_approved(move.name, move.since)
       }
   }
 
-  // No drawing is left hidden, where a rescue wouldn't find it.
-  claim if succeeds {
-    (after Store.hide(_, hidden) returned _ {
-      Store.delete(move: hidden) returned _ or Store.unhide(move: hidden) returned _
-    }) and after Store.hide(_, hidden) failed _ { Store.unhide(move: hidden) returned _ }
-  }
+  // Rule 4: no drawing is left hidden, where a rescue wouldn't find it.
+  claim if succeeds { deletions.left_nothing_hidden() }
 
-  // Rescues wait for the rescan after lost events, and for nothing else.
+  // Rule 4: rescues wait for the rescan after lost events, and for nothing else.
   claim if succeeds and not @observer.may_have_missed_changes { Rescues.make_batch returned _ }
   claim before Rescues.make_batch(_, _, observer) { not observer.may_have_missed_changes }
 
@@ -120,7 +119,7 @@ pub fn Sweeper.wait(edit self) { @observer.wait() }
 
 // After a change, the next round mustn't wait, since this may have read a save that needs a rescue.
 pub fn Sweeper.reply(edit self, context: Context, request: Request) -> List<Text> {
-  // No request ends a sweep's hold.
+  // Rule 8: no request ends a sweep's hold.
   claim identical(@schedule, old @schedule)
 
   replies.reply(context, edit @observer, @schedule, request, edit @memo)
