@@ -6,7 +6,7 @@ import ./holds
 import ./records
 import ./scenes {
   as_designer, ask, history, live_names, quarantined_files, quarantined_names, refusal_of,
-  reviewed_id, save_expired, save_font, save_quarantined, save_recent, start_holding,
+  reviewed_id, save_expired, save_font, save_quarantined, save_recent, start_daemon,
   with_small_store,
 }
 
@@ -17,7 +17,8 @@ fn approve_all() -> Text { ask("approve {reviewed_id()}") }
 test "an ID is refused once the list has changed, even if it has the same names again" {
   with_small_store(() => {
     save_expired("a b c d")
-    _ = start_holding(over: 2)
+    _ = start_daemon(hold_over: 2)
+    wait(500ms)
     id = reviewed_id()
     save_font("b", "glyph a\nend\n")
     wait(100ms)
@@ -35,7 +36,8 @@ test "an ID is refused once the list has changed, even if it has the same names 
 test "an approval waits for the grace period, outlasts a kill, and covers one stay" {
   with_small_store(() => {
     save_recent("a b c")
-    _ = start_holding(over: 0)
+    _ = start_daemon(hold_over: 0)
+    wait(500ms)
     expect approve_all() == "approved 3"
     wait(10s)
     expect quarantined_names() == "a b c"
@@ -47,8 +49,8 @@ test "an approval waits for the grace period, outlasts a kill, and covers one st
     expect quarantined_names() == "a b c"
 
     kill()
-    _ = start_holding(over: 0, grace: 0s)
-    wait(10s)
+    _ = start_daemon(grace: 0s, hold_over: 0)
+    wait(10.5s)
     expect quarantined_names() == "a"
     expect ask("review").starts_with("quarantine/a.glyph.")
       and ask("review").contains("\n1 waiting, ")
@@ -58,11 +60,13 @@ test "an approval waits for the grace period, outlasts a kill, and covers one st
 test "a held drawing keeps its components, even approved ones" {
   with_small_store(() => {
     save_recent("ring x")
-    _ = start_holding(over: 0)
+    _ = start_daemon(hold_over: 0)
+    wait(500ms)
     expect approve_all() == "approved 2"
     kill()
     save_quarantined("aring", "component ring\nend\n", 2h)
-    _ = start_holding(over: 0, grace: 0s)
+    _ = start_daemon(grace: 0s, hold_over: 0)
+    wait(500ms)
     expect ask("preview") == """
       delete quarantine/{quarantined_files()[2]}
       held: 1 waiting for approval
@@ -87,7 +91,8 @@ test "a held drawing keeps its components, even approved ones" {
 test "a suspension refuses an approval but not a keep, and the keep list isn't a font" {
   with_small_store(() => {
     save_expired("a b c d")
-    _ = start_holding(over: 2)
+    _ = start_daemon(hold_over: 2)
+    wait(500ms)
     id = reviewed_id()
     save_font("b", "glyph z\n")
     expect ask("review") == "suspended: fonts/b.font is half written"
@@ -106,7 +111,8 @@ test "a suspension refuses an approval but not a keep, and the keep list isn't a
 test "a keep outranks an approval" {
   with_small_store(() => {
     save_expired("a b")
-    _ = start_holding(over: 0)
+    _ = start_daemon(hold_over: 0)
+    wait(500ms)
     expect approve_all() == "approved 2" and ask("keep a") == "keeping a"
     wait(10s)
     expect live_names() == "a z" and quarantined_names() == ""
@@ -116,7 +122,8 @@ test "a keep outranks an approval" {
 test "damaged approvals refuse every change, but the keep list can still be read" {
   with_small_store(() => {
     save_expired("a")
-    _ = start_holding(over: 0)
+    _ = start_daemon(hold_over: 0)
+    wait(500ms)
     expect ask("keep z") == "keeping z"
     id = reviewed_id()
     write_file("store/.sweeper/approved", "nonsense")
@@ -129,12 +136,13 @@ test "removing the approvals takes them back from a sweep that's holding" {
   with_small_store(() => {
     for number in 0..450 { write_file("store/quarantine/g{number}.glyph.5", "end\n") }
     wait(1s)
-    _ = start_holding(over: 0)
+    _ = start_daemon(hold_over: 0)
+    wait(500ms)
     expect approve_all() == "approved 450"
     kill()
     save_expired("a")
-    daemon = start_holding(over: 0)
-    wait(2.3s)
+    daemon = start_daemon(hold_over: 0)
+    wait(2.8s)
     set_disk_fault(:slow(100ms))
     while not daemon.stderr().contains("450 to delete") { wait(10ms) }
     remove_file("store/.sweeper/approved")
@@ -146,7 +154,8 @@ test "removing the approvals takes them back from a sweep that's holding" {
 
 test "an ID has to be given, and to be the list's" {
   with_small_store(() => {
-    _ = start_holding(over: 0)
+    _ = start_daemon(hold_over: 0)
+    wait(500ms)
     expect run_command("approve store").exit_code == 2
     expect refusal_of("approve {each("nonsense", holds.list_id([]))}").ends_with("review it again")
   })
@@ -156,7 +165,8 @@ test "a drawing that's put back by hand under its approved path is waiting again
   with_small_store(() => {
     save_recent("a b")
     file = quarantined_files()[0]
-    _ = start_holding(over: 0)
+    _ = start_daemon(hold_over: 0)
+    wait(500ms)
     expect approve_all() == "approved 2"
     save_font("b", "glyph a\nend\n")
     wait(100ms)
@@ -164,8 +174,8 @@ test "a drawing that's put back by hand under its approved path is waiting again
     kill()
     save_font("b", "end\n")
     as_designer(() => io.rename("store/glyphs/a.glyph", "store/quarantine/{file}"))
-    _ = start_holding(over: 0, grace: 0s)
-    wait(10s)
+    _ = start_daemon(grace: 0s, hold_over: 0)
+    wait(10.5s)
     expect quarantined_files() == [copy file]
     expect read_file("store/.sweeper/approved") == records.encode(Set())
   })
@@ -178,7 +188,8 @@ test "a second stay never gets the first one's approval, even if a full disk kee
     write_file("store/quarantine/a.glyph.9000000000001", "end\n")
     write_file("store/b.font", "glyph a\nend\n")
     wait(1s)
-    daemon = start_holding(over: 0)
+    daemon = start_daemon(hold_over: 0)
+    wait(500ms)
     expect approve_all() == "approved 2"
     main_host().edit_disk(disk => { disk.fullness = :full })
     as_designer(() => io.rename("store/b.font", "store/fonts/b.font"))

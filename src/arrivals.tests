@@ -2,11 +2,11 @@
 import file_details
 import io
 import system
+import server/scenarios { move_clock, run_command, wait }
 import ./scenes {
   as_designer, date_a_year_ago, live_names, quarantined_files, quarantined_names, save_font,
-  save_old, save_quarantined, start_brisk_daemon, with_small_store,
+  save_old, save_quarantined, start_daemon, with_small_store,
 }
-import server/scenarios { move_clock, run_command, wait }
 
 with scenarios
 
@@ -33,7 +33,7 @@ fn date_of_aring() -> Moment? {
 test "a drawing that's brought in with an old date is a draft, and keeps that date" {
   with_small_store(() => {
     save_quarantined("ring", "end\n", ago: 1m)
-    _ = start_brisk_daemon()
+    _ = start_daemon(draft_age: 20s)
     wait(1s)
     bring_aring(each(Way.all))
     date = date_of_aring() else panic("it didn't arrive")
@@ -54,7 +54,7 @@ test "a sweep that's under way keeps the components of a drawing that's brought 
       save_quarantined("u{number}", "component ring\nend\n", ago: 2h)
     }
 
-    daemon = start_brisk_daemon()
+    daemon = start_daemon(draft_age: 20s)
     while not daemon.stderr().contains("sweeping: 451 to delete") { wait(1ms) }
     bring_aring(:moved)
     expect 1 < quarantined_files().size < 451
@@ -67,7 +67,7 @@ test "a rescue makes no draft, and nor does a change of permissions or owner" {
   with_small_store(() => {
     save_quarantined("q", "end\n", ago: 1m)
     save_old("store/glyphs/u.glyph", "end\n")
-    _ = start_brisk_daemon()
+    _ = start_daemon(draft_age: 20s)
     wait(500ms)
     save_font("b", "glyph q\nend\n")
     wait(500ms)
@@ -86,7 +86,7 @@ test "a rescue makes no draft, and nor does a change of permissions or owner" {
 test "the date decides for a drawing that's brought in while the daemon is stopped" {
   with_small_store(() => {
     bring_aring(:moved)
-    _ = start_brisk_daemon()
+    _ = start_daemon(draft_age: 20s)
     wait(3.5s)
     expect quarantined_names() == "aring"
   })
@@ -94,7 +94,7 @@ test "the date decides for a drawing that's brought in while the daemon is stopp
 
 test "and once the daemon has started over" {
   with_small_store(() => {
-    _ = start_brisk_daemon()
+    _ = start_daemon(draft_age: 20s)
     wait(1s)
     bring_aring(:moved)
     as_designer(() => io.rename("store/fonts", "store/moved"))
@@ -107,7 +107,7 @@ test "and once the daemon has started over" {
 
 test "setting the clock doesn't change how long an arrival is a draft" {
   with_small_store(() => {
-    _ = start_brisk_daemon()
+    _ = start_daemon(draft_age: 20s)
     wait(1s)
     bring_aring(:moved)
     wait(1s)
@@ -121,7 +121,7 @@ test "setting the clock doesn't change how long an arrival is a draft" {
 
 test "a date that's later than the arrival still counts" {
   with_small_store(() => {
-    _ = start_brisk_daemon()
+    _ = start_daemon(draft_age: 20s)
     wait(1s)
     bring_aring(:moved)
     as_designer(() => {
@@ -140,7 +140,7 @@ test "a drawing that's taken out of quarantine by hand is a draft, even after an
   with_small_store(() => {
     save_quarantined("q", "end\n", ago: 1m)
     save_font("b", "glyph q\nend\n")
-    _ = start_brisk_daemon()
+    _ = start_daemon(draft_age: 20s)
     wait(1s)
     save_font("b", "end\n")
     wait(3s)
@@ -154,7 +154,7 @@ test "a drawing that's taken out of quarantine by hand is a draft, even after an
 test "a draft that's removed doesn't make one of an older drawing of its name" {
   with_small_store(() => {
     save_quarantined("aring", "end\n", ago: 1m)
-    _ = start_brisk_daemon()
+    _ = start_daemon(draft_age: 20s)
     wait(500ms)
     bring_aring(:moved)
     wait(1s)
@@ -167,7 +167,7 @@ test "a draft that's removed doesn't make one of an older drawing of its name" {
 test "opening a drawing makes no lasting draft, and nor does touching its folder" {
   with_small_store(() => {
     save_old("store/glyphs/u.glyph", "end\n")
-    _ = start_brisk_daemon()
+    _ = start_daemon(draft_age: 20s)
     wait(1s)
     step = each(0..3)
     as_designer(() => match step {

@@ -5,8 +5,7 @@ import server/scenarios {
 }
 import ./scenes {
   as_designer, ask, history, live_names, quarantined_files, quarantined_names, refusal_of,
-  save_expired, save_font, save_old, start_daemon, save_quarantined, start_holding,
-  with_small_store,
+  save_expired, save_font, save_old, save_quarantined, start_daemon, with_small_store,
 }
 
 with scenarios
@@ -16,7 +15,8 @@ test "a kept glyph comes back with its components, and stays until it's released
     save_expired("a b c ring")
     save_quarantined("aring", "component ring\nend\n", 2h)
     before = quarantined_files()
-    _ = start_holding(over: 2)
+    _ = start_daemon(hold_over: 2)
+    wait(500ms)
     expect ask("keep aring") == "keeping aring" and ask("keep aring") == "keeping aring"
     wait(100ms)
     expect live_names() == "aring ring z"
@@ -27,7 +27,8 @@ test "a kept glyph comes back with its components, and stays until it's released
       """
 
     kill()
-    _ = start_holding(over: 2)
+    _ = start_daemon(hold_over: 2)
+    wait(500ms)
     expect ask("kept") == "aring"
     wait(10s)
     expect live_names() == "aring ring z"
@@ -45,7 +46,8 @@ test "a kept glyph comes back with its components, and stays until it's released
 test "kept gives every name in byte order, even end, and even if its drawing has gone" {
   with_small_store(() => {
     save_expired("end a B")
-    _ = start_holding(over: 0)
+    _ = start_daemon(hold_over: 0)
+    wait(500ms)
     for name in "z end a B".words() { expect ask("keep {name}") == "keeping {name}" }
     remove_file("store/glyphs/z.glyph")
     wait(2s)
@@ -56,7 +58,8 @@ test "kept gives every name in byte order, even end, and even if its drawing has
 test "a full disk refuses a keep, and a damaged keep list refuses every change" {
   with_small_store(() => {
     save_expired("k q")
-    _ = start_holding(over: 0)
+    _ = start_daemon(hold_over: 0)
+    wait(500ms)
     main_host().edit_disk(disk => { disk.fullness = :full })
     expect refusal_of("keep k").starts_with("the change can't be saved: ")
     expect ask("kept") == "" and history() == ""
@@ -68,7 +71,8 @@ test "a full disk refuses a keep, and a damaged keep list refuses every change" 
     kill()
     whole = read_file("store/.sweeper/keep") else panic("the keep list was saved")
     write_file("store/.sweeper/keep", whole.first_bytes(whole.size / 2))
-    _ = start_holding(over: 0)
+    _ = start_daemon(hold_over: 0)
+    wait(500ms)
     expect ask("status").starts_with("suspended: .sweeper/keep is damaged\n")
     for request in ["keep z", "release k", "kept"] {
       expect refusal_of(request) == ".sweeper/keep is damaged"
@@ -88,7 +92,8 @@ test "a full disk refuses a keep, and a damaged keep list refuses every change" 
 test "a change is undone if its save fails at any step, and is made if it's answered" {
   with_small_store(() => {
     save_expired("a b")
-    _ = start_holding(over: 0)
+    _ = start_daemon(hold_over: 0)
+    wait(500ms)
     expect ask("keep a") == "keeping a"
     wait(100ms)
     (command, changed) = each(("keep store b", "a\nb"), ("release store a", ""))
@@ -105,7 +110,8 @@ test "a change is undone if its save fails at any step, and is made if it's answ
 
 test "the keep list is refused while the daemon waits to start over" {
   with_small_store(() => {
-    _ = start_holding(over: 0)
+    _ = start_daemon(hold_over: 0)
+    wait(500ms)
     expect ask("keep z") == "keeping z"
     as_designer(() => io.rename("store/fonts", "store/moved"))
     wait(1s)
@@ -117,7 +123,8 @@ test "the keep list is refused while the daemon waits to start over" {
 test "staff who keep and release at once lose none of each other's changes" {
   with_small_store(() => {
     save_expired("a b")
-    _ = start_holding(over: 0)
+    _ = start_daemon(hold_over: 0)
+    wait(500ms)
     expect ask("keep z") == "keeping z"
     commands: [Str] = ["keep store a", "release store z", "keep store b", "release store z"]
     replies = simulate(only: [], () => tasks.map(commands, command => run_command(command)))
@@ -132,8 +139,8 @@ test "a keep that comes in the middle of a sweep stops deletions that were alrea
     }
 
     wait(1s)
-    daemon = start_holding(over: 450)
-    wait(2.4s)
+    daemon = start_daemon(hold_over: 450)
+    wait(2.9s)
     set_disk_fault(:slow(10ms))
     while not daemon.stderr().contains("450 to delete") { wait(10ms) }
     expect ask("keep g447") == "keeping g447"
@@ -145,7 +152,8 @@ test "a keep that comes in the middle of a sweep stops deletions that were alrea
 
 test "if the disk fails for good during a change, a refusal says so whenever it may stand" {
   with_small_store(() => {
-    _ = start_holding(over: 0)
+    _ = start_daemon(hold_over: 0)
+    wait(500ms)
     syncs = each(0..=8)
     set_disk_fault(:error_after(syncs), optional: true)
     answer = run_command("keep store z").stdout
@@ -155,7 +163,8 @@ test "if the disk fails for good during a change, a refusal says so whenever it 
 
     expect ask("keep z") == "keeping z"
     power_loss()
-    _ = start_holding(over: 0)
+    _ = start_daemon(hold_over: 0)
+    wait(500ms)
     expect ask("kept") == "z"
   })
 }
@@ -163,7 +172,7 @@ test "if the disk fails for good during a change, a refusal says so whenever it 
 test "a flawed drawing suspends sweeping for as long as it's on the keep list" {
   with_small_store(() => {
     save_old("store/glyphs/x.glyph", "widht 5\nend\n")
-    _ = start_daemon("--interval 1h --grace 1h --draft-age 1h")
+    _ = start_daemon(interval: 1h, draft_age: 1h)
     wait(500ms)
     expect not ask("status").contains("suspended:")
     expect ask("keep x") == "keeping x"
@@ -183,7 +192,7 @@ test "a history that's moved elsewhere is left as it was, and a new one is begun
   with_small_store(() => {
     save_old("store/quarantine/c.glyph.1000000000123", "end\n")
     save_old("store/glyphs/u.glyph", "end\n")
-    _ = start_daemon("--interval 2s --grace 1h --draft-age 1h")
+    _ = start_daemon(draft_age: 1h)
     wait(500ms)
     expect ask("keep z") == "keeping z"
     as_designer(() => io.rename("store/.sweeper/history", "moved"))

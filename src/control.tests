@@ -1,15 +1,15 @@
 import file_details
 import io
-import server/scenarios { CommandResult, main_host, run_command, wait }
+import server/scenarios { main_host, run_command, wait }
 import ./scenes {
-  as_designer, live_names, everything, save_font, save_old, start_daemon, used, with_store,
+  as_designer, everything, live_names, save_font, save_old, start_daemon, used, with_store,
 }
 
 with scenarios
 
 fn with_daemon(scene: fn()) {
   with_store(() => {
-    _ = start_daemon()
+    _ = start_daemon(interval: 10s, grace: 30s)
     wait(1s)
     scene()
   })

@@ -2,27 +2,24 @@
 import file_details
 import io
 import sim
-import ./journal
-import ./moves { Action, Move }
-import ./store { Store }
-import ./scenes {
-  as_designer, ask, drawing_of, everything, history, live_names, quarantined_files,
-  quarantined_names, reviewed_id, sample_files, save_font, save_old, save_recent,
-  start_brisk_daemon, start_daemon, start_holding, unused, used, with_small_store, with_store,
-}
 import server/scenarios {
   HostProcess, kill, main_host, move_clock, power_loss, read_file, run_command, set_disk_fault,
   wait, write_file,
 }
+import ./journal
+import ./moves { Action, Move }
+import ./store { Store }
+import ./scenes {
+  as_designer, ask, drawing_of, history, live_names, quarantined_files, quarantined_names,
+  reviewed_id, sample_files, save_font, save_old, save_recent, start_daemon, unused, used,
+  with_small_store, with_store,
+}
 
 with scenarios
 
-const quick = "--interval 2s --grace 1h --draft-age 0s"
-const quick_to_delete = "--interval 2s --grace 1s --draft-age 0s"
-
-fn restart(options: Str) {
+fn restart(grace: Duration = 1h) {
   kill()
-  _ = start_daemon(options)
+  _ = start_daemon(grace: grace)
   wait(1s)
   expect read_file("store/.sweeper/pending") is none
 }
@@ -36,10 +33,10 @@ fn expect_sample_intact() {
 
 test "whatever interrupts a quarantine, each drawing is accounted for and can come back" {
   with_store(() => {
-    daemon = start_daemon(quick)
+    daemon = start_daemon()
     wait(2.5s)
     simulate(() => wait(1s))
-    restart(quick)
+    restart()
     for file in quarantined_files() { expect account(daemon).contains("quarantine/{file}") }
 
     save_font("serif", "glyph ntilde\nend\n")
@@ -50,17 +47,17 @@ test "whatever interrupts a quarantine, each drawing is accounted for and can co
 
 test "whatever interrupts a rescue, the next run finishes it" {
   with_store(() => {
-    _ = start_daemon(quick)
+    _ = start_daemon()
     wait(4s)
     kill()
     save_font("serif", "glyph ntilde\nend\n")
     daemon = simulate(() => {
-      started = start_daemon(quick)
+      started = start_daemon()
       wait(1s)
       started
     })
 
-    restart(quick)
+    restart()
     expect_sample_intact()
     for name in unused.words() {
       expect account(daemon).contains("as glyphs/{name}.glyph")
@@ -71,11 +68,11 @@ test "whatever interrupts a rescue, the next run finishes it" {
 
 test "whatever interrupts a deletion, each drawing is accounted for" {
   with_store(() => {
-    daemon = start_daemon(quick_to_delete)
+    daemon = start_daemon(grace: 1s)
     wait(5.5s)
     expect quarantined_names() == unused
     simulate(() => wait(1s))
-    restart(quick_to_delete)
+    restart(grace: 1s)
     wait(3s)
     expect live_names() == used
     expect as_designer(() => io.list_names("store/quarantine")).is_empty()
@@ -89,7 +86,7 @@ test "whatever interrupts a deletion, each drawing is accounted for" {
 
 test "a drawing that a power failure left with both names is reported, and expires" {
   with_store(() => {
-    _ = start_daemon(quick)
+    _ = start_daemon()
     wait(1s)
     kill()
     as_designer(() => {
@@ -98,7 +95,7 @@ test "a drawing that a power failure left with both names is reported, and expir
       file_details.make_hard_link("store/glyphs/n.glyph", "store/quarantine/n.glyph.6")
     })
 
-    restart(quick_to_delete)
+    restart(grace: 1s)
     expect history().contains("it's at both glyphs/n.glyph and quarantine/n.glyph.6")
     wait(10s)
     expect live_names() == used and quarantined_names() == ""
@@ -125,7 +122,7 @@ test "the next run tells a drawing that was being moved from the others of its n
       _ = journal.begin(opened, [Move { action, name, since: Moment.from_ms(since) }])
     })
 
-    restart(quick)
+    restart()
     expect history().ends_with(" recovered the interrupted {action} of {name}: {expected}\n")
   })
 }
@@ -133,7 +130,7 @@ test "the next run tells a drawing that was being moved from the others of its n
 test "the next run finds a drawing in quarantine, however the date was set around its batch" {
   with_small_store(() => {
     save_old("store/glyphs/u.glyph", "end\n")
-    _ = start_brisk_daemon()
+    _ = start_daemon(draft_age: 20s)
     wait(2.5s)
     (before_batch, before_move) =
       each((1h, -1h), (-1h, 1h), (1h, 0s), (-1h, 0s), (0s, 1h), (0s, -1h))
@@ -149,7 +146,7 @@ test "the next run finds a drawing in quarantine, however the date was set aroun
     set_disk_fault(:ok)
     expect history() == ""
 
-    restart(quick)
+    restart()
     path = "quarantine/{quarantined_files()[0]}"
     expect history().ends_with(" recovered the interrupted quarantine of u: it's at {path}\n")
   })
@@ -158,7 +155,7 @@ test "the next run finds a drawing in quarantine, however the date was set aroun
 test "a damaged record of pending moves doesn't stop the work" {
   with_store(() => {
     write_file("store/.sweeper/pending", "nonsense")
-    restart(quick)
+    restart()
     wait(3s)
     expect history().contains("was damaged") and quarantined_names() == unused
   })
@@ -166,7 +163,7 @@ test "a damaged record of pending moves doesn't stop the work" {
 
 test "a full disk stops neither rescues nor deletions, and the log has the account" {
   with_store(() => {
-    daemon = start_daemon(quick_to_delete)
+    daemon = start_daemon(grace: 1s)
     wait(4s)
     main_host().edit_disk(disk => {
       disk.files["store/fonts/serif.font"] = copy "glyph n\nend\n".bytes
@@ -181,11 +178,11 @@ test "a full disk stops neither rescues nor deletions, and the log has the accou
 
 test "a drawing that's quarantined on a full disk just before a kill is accounted for" {
   with_store(() => {
-    daemon = start_daemon(quick)
+    daemon = start_daemon()
     wait(2.5s)
     main_host().edit_disk(disk => { disk.fullness = :full })
     _ = sim.pause_at_file_operation(20, 1m, () => wait(1s), _ => kill())
-    restart(quick)
+    restart()
     expect quarantined_names() == "n"
     expect account(daemon).contains("quarantine/n.glyph.")
   })
@@ -196,7 +193,7 @@ test "wherever a kill comes, each file that entered or left quarantine is named,
     write_file("store/quarantine/old.glyph.5", "end\n")
     write_file("store/quarantine/back.glyph.5", "end\n")
     write_file("store/serif.font", "glyph back\nend\n")
-    first = start_daemon(quick)
+    first = start_daemon()
     wait(2.9s)
     before = quarantined_files()
     is_full = each(false, true)
@@ -221,7 +218,7 @@ test "wherever a kill comes, each file that entered or left quarantine is named,
     }
 
     kill()
-    second = start_daemon(quick)
+    second = start_daemon()
     wait(1s)
     after = quarantined_files()
     account = history() + first.stderr() + second.stderr()
@@ -235,7 +232,8 @@ test "wherever a kill comes, each file that entered or left quarantine is named,
 test "whatever interrupts a change, it stands if it was answered, and has a line if it stands" {
   with_small_store(() => {
     save_recent("a")
-    daemon = start_holding(over: 0)
+    daemon = start_daemon(hold_over: 0)
+    wait(500ms)
     expect ask("keep z") == "keeping z"
     (command, answer, question, changed): (Text, Str, Str, Str) = each(
       ("keep store a", "keeping a", "kept", "a\nz"),
@@ -246,7 +244,8 @@ test "whatever interrupts a change, it stands if it was answered, and has a line
     before = ask(question)
     reply = simulate(() => run_command(command))
     power_loss()
-    _ = start_holding(over: 0)
+    _ = start_daemon(hold_over: 0)
+    wait(500ms)
     after = ask(question)
     expect after == changed or (after == before and reply.exit_code != 0)
     expect account(daemon).contains(answer) == (after == changed)

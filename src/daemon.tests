@@ -1,17 +1,18 @@
 import file_details
+import server/scenarios {
+  becomes_true, main_host, move_clock, read_file, run_command, set_disk_fault, start_command, wait,
+  write_file,
+}
 import ./scenes {
   as_designer, drawing_of, everything, live_names, quarantined_files, quarantined_names, save_font,
   save_glyph, start_daemon, unused, used, with_store,
-}
-import server/scenarios {
-  becomes_true, main_host, move_clock, read_file, run_command, set_disk_fault, wait, write_file,
 }
 
 with scenarios
 
 test "unused drawings are quarantined, and come back with their components" {
   with_store(() => {
-    _ = start_daemon()
+    _ = start_daemon(interval: 10s, grace: 30s)
     wait(9s)
     expect live_names() == everything
     wait(3s)
@@ -26,12 +27,12 @@ test "unused drawings are quarantined, and come back with their components" {
 
 test "what was wanted while the daemon was stopped comes back when it starts" {
   with_store(() => {
-    first = start_daemon()
+    first = start_daemon(interval: 10s, grace: 30s)
     wait(12s)
     first.signal(:term)
     expect first.wait_for_exit(1s) == 0
     save_glyph("e", "alternate n\nend\n")
-    _ = start_daemon()
+    _ = start_daemon(interval: 10s, grace: 30s)
     wait(1s)
     expect live_names() == "acute e eacute n"
   })
@@ -39,7 +40,7 @@ test "what was wanted while the daemon was stopped comes back when it starts" {
 
 test "a rescue leaves a newer drawing alone, and follows its components" {
   with_store(() => {
-    _ = start_daemon()
+    _ = start_daemon(interval: 10s, grace: 30s)
     wait(12s)
     save_glyph("ntilde", "component n\nend\n")
     save_font("serif", "glyph ntilde\nend\n")
@@ -52,7 +53,7 @@ test "a rescue leaves a newer drawing alone, and follows its components" {
 test "a half-written manifest suspends sweeping until it's whole" {
   with_store(() => {
     save_font("serif", "glyph n\ngly")
-    _ = start_daemon()
+    _ = start_daemon(interval: 10s, grace: 30s)
     wait(35s)
     expect live_names() == everything
     save_font("serif", "glyph n\nglyph tilde\nend\n")
@@ -63,7 +64,7 @@ test "a half-written manifest suspends sweeping until it's whole" {
 
 test "rescues go on while sweeping is suspended" {
   with_store(() => {
-    _ = start_daemon()
+    _ = start_daemon(interval: 10s, grace: 30s)
     wait(12s)
     save_font("broken", "gly")
     save_font("serif", "glyph n\nend\n")
@@ -74,7 +75,7 @@ test "rescues go on while sweeping is suspended" {
 
 test "a rescue that fails is tried again, and is only recorded once it's made" {
   with_store(() => {
-    daemon = start_daemon("--interval 1m --draft-age 0s")
+    daemon = start_daemon(interval: 1m)
     wait(62s)
     as_designer(() => file_details.chmod("store/glyphs", 0o555))
     save_font("serif", "glyph n\nend\n")
@@ -92,7 +93,7 @@ test "a rescue that fails is tried again, and is only recorded once it's made" {
 test "a font that's moved aside during a save keeps its glyphs" {
   with_store(() => {
     save_font("serif", "glyph ntilde\nend\n")
-    daemon = start_daemon()
+    daemon = start_daemon(interval: 10s, grace: 30s)
     wait(9.7s)
     as_designer(() => io.rename("store/fonts/serif.font", "store/fonts/serif.font~"))
     wait(800ms)
@@ -107,7 +108,7 @@ test "a drawing that's moved aside during a save doesn't get an older one in its
   with_store(() => {
     write_file("store/quarantine/e.glyph.5", "width 99\nend\n")
     wait(1s)
-    _ = start_daemon()
+    _ = start_daemon(interval: 10s, grace: 30s)
     wait(1s)
     as_designer(() => io.rename("store/glyphs/e.glyph", "store/glyphs/e.glyph~"))
     wait(50ms)
@@ -120,7 +121,7 @@ test "a drawing that's moved aside during a save doesn't get an older one in its
 
 test "a font that's moved aside before the daemon has read its last save keeps its glyphs" {
   with_store(() => {
-    daemon = start_daemon("--interval 3s --grace 1s --draft-age 0s")
+    daemon = start_daemon(interval: 3s, grace: 1s)
     wait(7.7s)
     daemon.signal(:stop)
     save_font("serif", "glyph ntilde\nend\n")
@@ -137,7 +138,7 @@ test "a font that's moved aside before the daemon has read its last save keeps i
 test "a draft stays until it's old" {
   with_store(() => {
     save_glyph("ntilde", "component n\nend\n")
-    _ = start_daemon("--interval 10s --draft-age 30s")
+    _ = start_daemon(interval: 10s, draft_age: 30s)
     wait(25s)
     expect quarantined_names() == "tilde"
     wait(20s)
@@ -147,7 +148,7 @@ test "a draft stays until it's old" {
 
 test "sweeping waits while the fonts folder is away" {
   with_store(() => {
-    daemon = start_daemon()
+    daemon = start_daemon(interval: 10s, grace: 30s)
     wait(1s)
     as_designer(() => io.rename("store/fonts", "store/moved"))
     wait(30s)
@@ -160,7 +161,7 @@ test "sweeping waits while the fonts folder is away" {
 
 test "the daemon refuses a store that's in use, or isn't one" {
   with_store(() => {
-    _ = start_daemon()
+    _ = start_daemon(interval: 10s, grace: 30s)
     wait(1s)
     second = run_command("serve store")
     expect second.exit_code == 1 and second.stderr.contains("another sweeper")
@@ -171,10 +172,10 @@ test "the daemon refuses a store that's in use, or isn't one" {
 
 test "a drawing is deleted only after its whole grace period, even across a restart" {
   with_store(() => {
-    first = start_daemon()
+    first = start_daemon(interval: 10s, grace: 30s)
     wait(12s)
     first.signal(:kill)
-    _ = start_daemon()
+    _ = start_daemon(interval: 10s, grace: 30s)
     wait(28s)
     expect quarantined_names() == unused
     wait(12s)
@@ -184,7 +185,7 @@ test "a drawing is deleted only after its whole grace period, even across a rest
 
 test "setting the clock doesn't shorten a grace period" {
   with_store(() => {
-    _ = start_daemon("--interval 10s --grace 1m --draft-age 0s")
+    _ = start_daemon(interval: 10s, grace: 1m)
     wait(1s)
     move_clock(-45s)
     wait(11s)
@@ -198,7 +199,7 @@ test "setting the clock doesn't shorten a grace period" {
 
 test "nor does it if the daemon then starts over after a failure" {
   with_store(() => {
-    _ = start_daemon("--interval 10s --grace 1h --draft-age 0s")
+    _ = start_daemon(interval: 10s)
     wait(12s)
     move_clock(48h)
     as_designer(() => io.rename("store/fonts", "store/moved"))
@@ -211,7 +212,7 @@ test "nor does it if the daemon then starts over after a failure" {
 
 test "by default a drawing is a draft for a day, and then stays in quarantine for a week" {
   with_store(() => {
-    _ = start_daemon("")
+    _ = start_command("serve store")
     wait(23.9h)
     expect live_names() == everything
     wait(1.2h)
@@ -225,7 +226,7 @@ test "by default a drawing is a draft for a day, and then stays in quarantine fo
 
 test "the fresh check finds a font that the watch never reported" {
   with_store(() => {
-    _ = start_daemon()
+    _ = start_daemon(interval: 10s, grace: 30s)
     wait(40s)
     main_host().edit_disk(disk => {
       disk.files["store/fonts/serif.font"] = copy "glyph ntilde\nend\n".bytes
@@ -241,7 +242,7 @@ test "the fresh check finds a font that the watch never reported" {
 test "a sweep that was suspended for longer than the interval checks again" {
   with_store(() => {
     save_font("broken", "gly")
-    _ = start_daemon()
+    _ = start_daemon(interval: 10s, grace: 30s)
     wait(15s)
     main_host().edit_disk(disk => {
       disk.files["store/fonts/serif.font"] = copy "glyph ntilde\nend\n".bytes
@@ -258,7 +259,7 @@ test "sweeping goes on soon after a file can be read again, though no event says
   with_store(() => {
     is_font = each(true, false)
     path = if is_font { "store/fonts/sans.font" } else { "store/glyphs/e.glyph" }
-    daemon = start_daemon()
+    daemon = start_daemon(interval: 10s, grace: 30s)
     wait(10.5s)
     daemon.signal(:stop)
     if is_font { save_font("sans", "glyph eacute\nend\n") } else { save_glyph("e", "end\n") }
@@ -275,7 +276,7 @@ test "sweeping goes on soon after a file can be read again, though no event says
 
 test "a half-written manifest holds back deletions" {
   with_store(() => {
-    _ = start_daemon()
+    _ = start_daemon(interval: 10s, grace: 30s)
     wait(12s)
     save_font("serif", "glyph nti")
     wait(1m)
@@ -290,7 +291,7 @@ test "a sweep that takes longer than the interval runs to its end" {
   with_store(() => {
     for number in 0..450 { write_file("store/glyphs/n{number}.glyph", "end\n") }
     wait(1s)
-    daemon = start_daemon("--interval 100ms --draft-age 0s")
+    daemon = start_daemon(interval: 100ms)
     wait(1s)
     set_disk_fault(:slow(200ms))
     expect becomes_true(1m, () => live_names() == used)
@@ -300,7 +301,7 @@ test "a sweep that takes longer than the interval runs to its end" {
 
 test "the daemon exits if the store is moved, even while it's suspended" {
   with_store(() => {
-    daemon = start_daemon()
+    daemon = start_daemon(interval: 10s, grace: 30s)
     wait(1s)
     if each(false, true) { as_designer(() => io.rename("store/fonts", "store/moved")) }
     wait(1s)
@@ -313,7 +314,7 @@ test "a drawing that can't be deleted keeps its components, and theirs" {
   with_store(() => {
     save_glyph("tilde", "component wave\nend\n")
     save_glyph("wave", "end\n")
-    daemon = start_daemon("--interval 3s --grace 1s --draft-age 0s")
+    daemon = start_daemon(interval: 3s, grace: 1s)
     wait(7.7s)
     ntilde = quarantined_files()[1]
     main_host().edit_disk(disk => { disk.denied = ["store/quarantine/{ntilde}"] })
@@ -332,7 +333,7 @@ test "an alternate that's made from its base keeps it, if its own deletion fails
     write_file("store/quarantine/a.glyph.5", "alternate swash\nend\n")
     write_file("store/quarantine/swash.glyph.5", "component a\nend\n")
     wait(1s)
-    daemon = start_daemon("--interval 3s --draft-age 0s")
+    daemon = start_daemon(interval: 3s)
     wait(3.7s)
     main_host().edit_disk(disk => { disk.denied = ["store/quarantine/swash.glyph.5"] })
     wait(1s)
@@ -346,7 +347,7 @@ test "an alternate that's made from its base keeps it, if its own deletion fails
 
 test "SIGINT, SIGHUP and SIGTERM each stop the daemon with exit code 0" {
   with_store(() => {
-    daemon = start_daemon()
+    daemon = start_daemon(interval: 10s, grace: 30s)
     wait(1s)
     daemon.signal(each(:int, :hup, :term))
     expect daemon.wait_for_exit(1s) == 0

@@ -12,7 +12,7 @@ fn count_after(report: Str, label: Str) -> Int {
 test "designers who race the sweeper get every drawing back within the grace period" {
   set_time_limit(120s)
   with_store(() => {
-    _ = start_daemon("--interval 500ms --grace 1h --draft-age 0s")
+    _ = start_daemon(interval: 500ms)
     reply = run_command("simulate store --designers 3 --duration 15s --seed {each(1, 2)}")
     expect reply.exit_code == 0
     expect count_after(reply.stdout, "back from quarantine") > 0
@@ -23,7 +23,7 @@ test "designers who race the sweeper get every drawing back within the grace per
 test "designers who race deletions lose nothing that's in use" {
   set_time_limit(120s)
   with_store(() => {
-    _ = start_daemon("--interval 100ms --grace 0s --draft-age 0s")
+    _ = start_daemon(interval: 100ms, grace: 0s)
     reply = run_command("simulate store --designers 3 --duration 15s --seed {each(1, 2)}")
     expect reply.exit_code == 0 and count_after(reply.stdout, "already deleted") > 0
   })

@@ -6,8 +6,7 @@ import tasks
 import server/scenarios { read_file, wait, write_file }
 import ./scenes {
   as_designer, ask, date_a_year_ago, drawing_of, live_names, quarantined_files, quarantined_names,
-  save_expired, save_font, save_old, save_recent, start_daemon, start_patient_daemon,
-  with_small_store,
+  save_expired, save_font, save_old, save_recent, start_daemon, with_small_store,
 }
 
 with scenarios
@@ -20,7 +19,7 @@ test "a new link or folder in quarantine stays there, until something wants its 
       io.make_folders("store/quarantine/d.glyph.1000000000123")
     })
 
-    _ = start_patient_daemon()
+    _ = start_daemon(draft_age: 1h)
     wait(6s)
     expect quarantined_names() == "d s u" and not ask("status").contains("suspended:")
     expect quarantined_files()[..2] == ["d.glyph.1000000000123", "s.glyph.1000000000123"]
@@ -50,7 +49,7 @@ fn with_two_of_a(is_live: Bool, scene: fn()) {
 test "a drawing that's saved in quarantine comes back, though its name has a later one" {
   with_two_of_a(is_live: false, () => {
     recent = quarantined_files()[1]
-    _ = start_patient_daemon()
+    _ = start_daemon(draft_age: 1h)
     wait(500ms)
     write_file(expired_a, new_work)
     wait(9.5s)
@@ -61,7 +60,7 @@ test "a drawing that's saved in quarantine comes back, though its name has a lat
 
 test "if its name has a live drawing, it stays for the draft age, and gets no new grace period" {
   with_two_of_a(is_live: true, () => {
-    _ = start_daemon("--interval 2s --grace 1h --draft-age 1m")
+    _ = start_daemon(draft_age: 1m)
     wait(500ms)
     write_file(expired_a, new_work)
     for time in [9.5s, 50s] {
@@ -87,7 +86,7 @@ test "of several drafts, the last to arrive comes back, and what each one uses i
     wait(1s)
     write_file(expired_a, new_work)
     as_designer(() => io.make_folders("store/quarantine/a.glyph.1000000000789"))
-    _ = start_patient_daemon()
+    _ = start_daemon(draft_age: 1h)
     wait(10s)
     expect drawing_of("a") == "alternate dot\nend\n" and live_names() == "a dot ring z"
     expect read_file(expired_a) == new_work and quarantined_names() == "a a a"
@@ -99,7 +98,7 @@ test "a flawed draft suspends sweeping from quarantine, until its flaw passes" {
     save_expired("u")
     write_file(expired_a, new_work)
     as_designer(() => file_details.make_hard_link(expired_path(), "mine"))
-    _ = start_daemon("--interval 10s --grace 1h --draft-age 1h")
+    _ = start_daemon(interval: 10s, draft_age: 1h)
     wait(12s)
     expect ask("preview")
       .starts_with("suspended: quarantine/a.glyph.1000000000123 has another name")
@@ -144,7 +143,7 @@ test "a drawing that's saved in quarantine at any step of a sweep is kept, with 
   set_time_limit(120s)
   is_live = each(false, true)
   with_two_of_a(is_live, () => {
-    _ = start_patient_daemon()
+    _ = start_daemon(draft_age: 1h)
     wait(each(1.9s, 2.9s))
     (save, operation) = (each(Save.all), each(1..=160))
     ((_, began), _) = tasks.all(
@@ -163,7 +162,7 @@ test "a drawing that's saved in quarantine at any step of a sweep is kept, with 
 test "a drawing that's opened after a sweep's rescan, and saved just as it's hidden, comes back" {
   with_small_store(() => {
     save_old(expired_path(), "end\n")
-    _ = start_patient_daemon()
+    _ = start_daemon(draft_age: 1h)
     wait(2.9s)
     _ = tasks.all(
       () => as_designer(() => {
@@ -196,7 +195,7 @@ test "a save into quarantine that leaves an old date makes no draft" {
   with_small_store(() => {
     save_old(expired_path(), "end\n")
     save_old("laptop.glyph", "width 7\nend\n")
-    _ = start_daemon("--interval 2s --grace 1h --draft-age 1h --hold-over 0")
+    _ = start_daemon(draft_age: 1h, hold_over: 0)
     wait(500ms)
     as_designer(() => {
       io.open_to_write(expired_path()).write_at(0, io.read("laptop.glyph"))
@@ -215,7 +214,7 @@ test "a half-written draft suspends sweeping from quarantine, and stays there on
   with_small_store(() => {
     save_old(expired_path(), "end\n")
     for name in ["a", "u"] { save_old("store/glyphs/{name}.glyph", "end\n") }
-    _ = start_patient_daemon()
+    _ = start_daemon(draft_age: 1h)
     wait(500ms)
     write_file(expired_a, "width 7\n")
     wait(6.5s)

@@ -4,7 +4,7 @@ import sim
 import server/scenarios { read_file, set_disk_fault, wait, write_file }
 import ./scenes {
   as_designer, ask, drawing_of, live_names, quarantined_names, save_expired, save_old,
-  save_quarantined, start_daemon, start_patient_daemon, with_small_store,
+  save_quarantined, start_daemon, with_small_store,
 }
 
 with scenarios
@@ -25,7 +25,7 @@ test "a drawing that's away for a save as a sweep plans gets back what it uses" 
     contents = "{each("component", "alternate")} ring\nend\n"
     save_old(path, contents)
     save_expired("ring")
-    _ = start_patient_daemon()
+    _ = start_daemon(draft_age: 1h)
     wait(2.8s)
     as_designer(() => io.rename(path, "{path}~"))
     wait(500ms)
@@ -40,7 +40,7 @@ test "if it doesn't return, what it used is swept" {
     path = path_of_aring(each(State.all))
     save_old(path, "component ring\nend\n")
     save_expired("ring")
-    _ = start_patient_daemon()
+    _ = start_daemon(draft_age: 1h)
     wait(2.8s)
     as_designer(() => io.remove(path))
     wait(9.2s)
@@ -63,7 +63,7 @@ test "whenever a drawing is away for under a second, nothing that it leads to is
     save_old(path, if prelude is :unread_save { "end\n" } else { contents })
     save_quarantined("ring", "alternate dot\nend\n", 2h)
     save_expired("dot")
-    _ = start_patient_daemon()
+    _ = start_daemon(draft_age: 1h)
 
     // The editor acts before each file operation of the sweep's rescan, and then of its moves.
     wait(each(1.9s, 2.9s))
@@ -97,7 +97,7 @@ test "a drawing that's away holds back nothing else, and answers say what it kee
     path = path_of_aring(each(State.all))
     save_old(path, "component ring\nend\n")
     save_expired("ring u")
-    _ = start_patient_daemon()
+    _ = start_daemon(draft_age: 1h)
     wait(2.8s)
     as_designer(() => io.remove(path))
     expect ask("preview").ends_with("\n1 to delete, 0 to quarantine")
@@ -113,7 +113,7 @@ test "a drawing that's away for its own turn in a sweep, and returns as it was, 
     save_old(path, "component ring\nend\n")
     save_expired("ring")
     save_quarantined("first", "alternate aring\nend\n", 2h)
-    _ = start_patient_daemon()
+    _ = start_daemon(draft_age: 1h)
     wait(2.9s)
     _ = sim.pause_at_file_operation(
       each(1..=30),
@@ -145,7 +145,7 @@ test "a sweep waits out the second of a drawing that went unread, and then goes 
   with_small_store(() => {
     save_expired("c")
     save_old("store/quarantine/u.glyph.1000000000123", "end\n")
-    daemon = start_daemon("--interval 5s --grace 1h --draft-age 1h")
+    daemon = start_daemon(interval: 5s, draft_age: 1h)
     wait(5.6s)
     daemon.signal(:stop)
     write_file("store/quarantine/u.glyph.1000000000123", "width 7\nend\n")

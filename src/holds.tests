@@ -2,7 +2,7 @@ import file_details
 import server/scenarios { kill, run_command, wait }
 import ./scenes {
   as_designer, ask, history, quarantined_names, reviewed_id, save_expired, save_font, save_old,
-  save_quarantined, save_recent, start_daemon, start_holding, with_small_store,
+  save_quarantined, save_recent, start_daemon, with_small_store,
 }
 
 with scenarios
@@ -11,8 +11,8 @@ test "a sweep holds nothing unless more than the limit are waiting" {
   with_small_store(() => {
     save_expired("a b")
     save_old("store/glyphs/u.glyph", "end\n")
-    daemon = start_holding(over: 2)
-    wait(3s)
+    daemon = start_daemon(hold_over: 2)
+    wait(3.5s)
     expect quarantined_names() == "u" and not daemon.stderr().contains("held:")
   })
 }
@@ -22,7 +22,8 @@ test "over the limit, all that are waiting are held, until the option is dropped
     save_expired("a b")
     save_recent("c")
     save_old("store/glyphs/u.glyph", "end\n")
-    daemon = start_holding(over: 2)
+    daemon = start_daemon(hold_over: 2)
+    wait(500ms)
     expect ask("preview") == """
       quarantine glyphs/u.glyph
       held: 3 waiting for approval
@@ -38,7 +39,7 @@ test "over the limit, all that are waiting are held, until the option is dropped
     expect ask("why c").contains(", and can be deleted after ")
 
     kill()
-    _ = start_daemon("--interval 2s --grace 1h --draft-age 0s")
+    _ = start_daemon()
     wait(500ms)
     expect not (ask("status") + ask("preview")).contains("held:")
     wait(3s)
@@ -56,7 +57,8 @@ test "no answer mentions the hold while sweeping is suspended" {
   with_small_store(() => {
     save_expired("a")
     save_font("b", "gly")
-    _ = start_holding(over: 0)
+    _ = start_daemon(hold_over: 0)
+    wait(500ms)
     expect not ask(each("status", "preview", "why a")).contains("approval")
   })
 }
@@ -65,8 +67,8 @@ test "a sweep counts the older drawings of a name that was dropped just before i
   with_small_store(() => {
     save_expired("a z")
     save_quarantined("z", "end\n", 3h)
-    _ = start_holding(over: 2)
-    wait(2s)
+    _ = start_daemon(hold_over: 2)
+    wait(2.5s)
     expect not ask("status").contains("held:")
     save_font("a", "end\n")
     expect ask("status").starts_with("held: 3 waiting")
@@ -80,10 +82,12 @@ test "a review lists what's waiting in order, under an ID that approves it, even
     save_old("store/quarantine/a.glyph.1000000000123", "end\n")
     save_old("store/quarantine/B.glyph.1000000000123", "component a\nend\n")
     save_old("store/quarantine/a.glyph.999999999123", "end\n")
-    _ = start_holding(over: 2)
+    _ = start_daemon(hold_over: 2)
+    wait(500ms)
     id = reviewed_id()
     kill()
-    _ = start_holding(over: 2)
+    _ = start_daemon(hold_over: 2)
+    wait(500ms)
     expect id.words().count() == 1 and ask("review") == """
       quarantine/B.glyph.1000000000123 16 2001-09-09T02:46:40.123Z
       quarantine/a.glyph.999999999123 4 2001-09-09T02:46:39.123Z
@@ -103,7 +107,8 @@ test "a link and a wanted name's older drawing aren't waiting" {
     save_expired("z")
     as_designer(() => file_details.make_symlink("elsewhere", "store/quarantine/link.glyph.5"))
     wait(1s)
-    _ = start_holding(over: 0)
+    _ = start_daemon(hold_over: 0)
+    wait(500ms)
     expect ask("review") == "0 waiting" and ask("status").starts_with("fonts: 1")
   })
 }
@@ -119,7 +124,7 @@ fn save_three_of_a_with_b_and_c() {
 test "a sweep counts the drawings of a name whose draft age ended after it began" {
   with_small_store(() => {
     save_three_of_a_with_b_and_c()
-    _ = start_daemon("--interval 5s --grace 1h --draft-age 3s --hold-over 2")
+    _ = start_daemon(interval: 5s, draft_age: 3s, hold_over: 2)
     wait(2.3s)
     expect ask("restore quarantine/a.glyph.1000000000001") == "restored glyphs/a.glyph"
     wait(17.7s)
@@ -131,7 +136,7 @@ test "a sweep counts the drawings of a name whose draft age ended after it began
 test "it does so after a long suspension too" {
   with_small_store(() => {
     save_three_of_a_with_b_and_c()
-    _ = start_daemon("--interval 10s --grace 1h --draft-age 10s --hold-over 2")
+    _ = start_daemon(interval: 10s, draft_age: 10s, hold_over: 2)
     wait(3s)
     expect ask("restore quarantine/a.glyph.1000000000001") == "restored glyphs/a.glyph"
     wait(6s)
@@ -148,7 +153,7 @@ test "status gives the hold, and no suspension, once a flawed drawing is dropped
     save_old("store/fonts/a.font", "glyph z\nglyph x\nend\n")
     save_old("store/glyphs/x.glyph", "widht 5\nend\n")
     save_expired("c")
-    _ = start_daemon("--interval 1h --grace 1h --draft-age 1h --hold-over 0")
+    _ = start_daemon(interval: 1h, draft_age: 1h, hold_over: 0)
     wait(1s)
     expect ask("status").starts_with("suspended: glyphs/x.glyph ")
     save_font("a", "glyph z\nend\n")

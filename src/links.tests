@@ -1,11 +1,11 @@
 // Files that have another name, a hard link.
 import file_details
 import io
-import ./scenes {
-  as_designer, date_a_year_ago, start_daemon, live_names, quarantined_names, save_old,
-  save_quarantined, start_brisk_daemon, with_small_store,
-}
 import server/scenarios { main_host, run_command, wait }
+import ./scenes {
+  as_designer, date_a_year_ago, live_names, quarantined_names, save_old, save_quarantined,
+  start_daemon, with_small_store,
+}
 
 with scenarios
 
@@ -28,7 +28,7 @@ test "a component that's added under a drawing's other name is kept" {
     for name in ["aring", "u"] { save_old("store/glyphs/{name}.glyph", "end\n") }
     save_quarantined("ring", "end\n", ago: 2h)
     link("aring", "mine.glyph")
-    _ = start_brisk_daemon()
+    _ = start_daemon(draft_age: 20s)
     wait(2.5s)
     save_unreported("aring", "component ring\nend\n")
     expect as_designer(() => io.read_text("mine.glyph")) == "component ring\nend\n"
@@ -46,7 +46,7 @@ test "an unused drawing with a hard link is swept, and its other name is left al
   with_small_store(() => {
     save_old("store/glyphs/u.glyph", "width 1\nend\n")
     link("u", "mine.glyph")
-    _ = start_brisk_daemon()
+    _ = start_daemon(draft_age: 20s)
     wait(1s)
     expect not status().contains("suspended")
     wait(2.5s)
@@ -73,7 +73,7 @@ test "no more than 20 linked drawings are named" {
 
     if linked == 25 { reasons.add("suspended: and 5 more\n") }
     save_old("store/fonts/a.font", "{font}end\n")
-    _ = start_brisk_daemon()
+    _ = start_daemon(draft_age: 20s)
     wait(1.5s)
     expect run_command("preview store").stdout == reasons
     expect status() == "{reasons}fonts: 1\ndrawings: 26\nquarantined: 0\nsweep: next in 1s\n"
@@ -88,7 +88,7 @@ test "a linked manifest is followed between sweeps, however long it has been lef
       file_details.make_hard_link("mine.font", "store/fonts/a.font")
     })
 
-    _ = start_daemon("--interval 1h")
+    _ = start_daemon(interval: 1h, draft_age: 24h)
     wait(each(500ms, 2.5s, 1m))
     as_designer(() => {
       io.open_to_write("mine.font").write_at(0, "glyph q")

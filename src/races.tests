@@ -1,12 +1,12 @@
 // Each test pauses the daemon before each of its file operations in turn, while a designer saves.
 import io
 import sim
+import server/scenarios { kill, main_host, power_loss, read_file, set_disk_fault, wait, write_file }
 import ./scenes {
   as_designer, ask, drawing_of, everything, live_names, quarantined_files, quarantined_names,
-  reviewed_id, save_expired, save_font, save_glyph, save_old, start_daemon, start_holding, unused,
-  used, with_small_store, with_store,
+  reviewed_id, save_expired, save_font, save_glyph, save_old, start_daemon, unused, used,
+  with_small_store, with_store,
 }
-import server/scenarios { kill, main_host, power_loss, read_file, set_disk_fault, wait, write_file }
 
 with scenarios
 
@@ -20,7 +20,7 @@ fn interrupt(operations: Int, time: Duration, save: concurrent fn()) {
 
 test "a font that's saved while its glyphs are being quarantined gets them back" {
   with_store(() => {
-    _ = start_daemon()
+    _ = start_daemon(interval: 10s, grace: 30s)
     wait(10.7s)
     interrupt(120, 1s, () => save_font("serif", "glyph ntilde\nend\n"))
     wait(2s)
@@ -30,7 +30,7 @@ test "a font that's saved while its glyphs are being quarantined gets them back"
 
 test "a font that's saved while a glyph is still on the disk gets it back, with its components" {
   with_store(() => {
-    _ = start_daemon("--interval 3s --grace 1s --draft-age 0s")
+    _ = start_daemon(interval: 3s, grace: 1s)
     wait(7.7s)
     expect quarantined_names() == unused
     interrupt(120, 1s, () => {
@@ -48,7 +48,7 @@ test "a font that's saved while a glyph is still on the disk gets it back, with 
 
 test "a manifest that's begun during the deletions holds up the rest of them until it's whole" {
   with_store(() => {
-    _ = start_daemon("--interval 3s --grace 1s --draft-age 0s")
+    _ = start_daemon(interval: 3s, grace: 1s)
     wait(7.7s)
     interrupt(120, 1s, () => {
       save_font("serif", "gly")
@@ -80,7 +80,7 @@ fn remove_marker() {
 
 test "a deletion that a save raced is undone, even if the daemon then fails" {
   with_store(() => {
-    daemon = start_daemon("--interval 3s --grace 1s --draft-age 0s")
+    daemon = start_daemon(interval: 3s, grace: 1s)
     wait(7.7s)
     mishap = each(Mishap.all)
     interrupt(120, 1s, () => {
@@ -100,7 +100,7 @@ test "a deletion that a save raced is undone, even if the daemon then fails" {
     wait(1.5s)
     expect quarantined_names() == unused  // It hasn't started over yet.
 
-    if mishap is :failed_look_and_signal { _ = start_daemon() }
+    if mishap is :failed_look_and_signal { _ = start_daemon(interval: 10s, grace: 30s) }
     wait(5s)
     expect live_names() == everything
     expect drawing_of("ntilde") == "component n\ncomponent tilde\nend\n"
@@ -109,7 +109,7 @@ test "a deletion that a save raced is undone, even if the daemon then fails" {
 
 test "a raced deletion is undone, even if the daemon has to exit while the disk is full" {
   with_store(() => {
-    daemon = start_daemon("--interval 3s --grace 1s --draft-age 0s")
+    daemon = start_daemon(interval: 3s, grace: 1s)
     wait(7.7s)
     interrupt(120, 1s, () => {
       if not quarantined_names().contains("ntilde") { return }
@@ -122,7 +122,7 @@ test "a raced deletion is undone, even if the daemon has to exit while the disk 
     if read_file("store/fonts/serif.font") is none { return }
     wait(1m)
     main_host().edit_disk(disk => { disk.fullness = :not_full })
-    _ = start_daemon()
+    _ = start_daemon(interval: 10s, grace: 30s)
     wait(1s)
     expect live_names() == everything
   })
@@ -131,7 +131,7 @@ test "a raced deletion is undone, even if the daemon has to exit while the disk 
 test "a drawing that was there when its font was saved survives a crash in the next steps" {
   set_time_limit(120s)
   with_store(() => {
-    _ = start_daemon("--interval 3s --grace 1s --draft-age 0s")
+    _ = start_daemon(interval: 3s, grace: 1s)
     wait(7.7s)
     interrupt(120, 1s, () => {
       if not quarantined_names().contains("ntilde") { return }
@@ -153,7 +153,7 @@ test "a drawing that was there when its font was saved survives a crash in the n
 
     expect crashed is not none
     save_font("serif", "glyph ntilde\nend\n")
-    _ = start_daemon()
+    _ = start_daemon(interval: 10s, grace: 30s)
     wait(1s)
     expect live_names() == everything
     expect drawing_of("ntilde") == "component n\ncomponent tilde\nend\n"
@@ -162,11 +162,11 @@ test "a drawing that was there when its font was saved survives a crash in the n
 
 test "a drawing that's saved during its name's rescue isn't overwritten" {
   with_store(() => {
-    first = start_daemon()
+    first = start_daemon(interval: 10s, grace: 30s)
     wait(12s)
     first.signal(:kill)
     save_font("serif", "glyph n\nend\n")
-    _ = start_daemon()
+    _ = start_daemon(interval: 10s, grace: 30s)
     interrupt(200, 1s, () => save_glyph("n", "width 99\nend\n"))
     wait(2s)
     expect drawing_of("n") == "width 99\nend\n"
@@ -175,7 +175,7 @@ test "a drawing that's saved during its name's rescue isn't overwritten" {
 
 test "a drawing that's saved as its old version is being quarantined is the one that a font gets" {
   with_store(() => {
-    _ = start_daemon()
+    _ = start_daemon(interval: 10s, grace: 30s)
     wait(10.7s)
     interrupt(120, 1s, () => save_glyph("n", "width 99\nend\n"))
     wait(15s)
@@ -195,7 +195,7 @@ test "a drawing that's brought in at any step of a sweep stays, with all that it
   with_store(() => {
     save_old("store/glyphs/sketch.glyph", "end\n")
     wait(1m)
-    _ = start_daemon("--interval 3s --grace 1s --draft-age 1m")
+    _ = start_daemon(interval: 3s, grace: 1s, draft_age: 1m)
     wait(each(3.7s, 7.7s))
     interrupt(150, 1s, () => {
       bring_in("sketch")
@@ -219,7 +219,7 @@ test "a drawing that's brought in at any step of its name's rescue is a draft" {
   with_store(() => {
     write_file("store/quarantine/sketch.glyph.5", "end\n")
     wait(1m)
-    daemon = start_daemon("--interval 3s --draft-age 1m")
+    daemon = start_daemon(interval: 3s, draft_age: 1m)
     wait(1s)
     daemon.signal(:stop)
     save_font("serif", "glyph sketch\nend\n")
@@ -237,7 +237,7 @@ test "a file or folder that's away for under a second loses nothing, and its nam
     write_file("store/quarantine/e.glyph.5", "width 99\nend\n")
     write_file("store/fonts/old/serif.font", "end\n")
     wait(1s)
-    _ = start_daemon("--interval 3s --grace 1s --draft-age 0s")
+    _ = start_daemon(interval: 3s, grace: 1s)
     wait(7.7s)
     (saved, contents, away): (Path, Str, Path) = each(
       ("store/glyphs/e.glyph", "alternate ntilde\nend\n", "store/glyphs/e.glyph"),
@@ -268,7 +268,7 @@ test "a file or folder that's away for under a second loses nothing, and its nam
 
 test "a signal leaves no batch unfinished, and no drawing hidden" {
   with_store(() => {
-    daemon = start_daemon("--interval 3s --grace 1s --draft-age 0s")
+    daemon = start_daemon(interval: 3s, grace: 1s)
     wait(each(3.7s, 7.7s))
     interrupt(120, 1s, () => daemon.signal(:term))
     expect daemon.wait_for_exit(1s) == 0 and read_file("store/.sweeper/pending") is none
@@ -280,7 +280,7 @@ test "a signal leaves no batch unfinished, and no drawing hidden" {
 test "a sweep waits for its rescan, however long that takes" {
   with_store(() => {
     for number in 0..1200 { write_file("store/glyphs/notes{number}.glyph", "end\n") }
-    daemon = start_daemon("--interval 3s --draft-age 1m")
+    daemon = start_daemon(interval: 3s, draft_age: 1m)
     wait(2.5s)
     main_host().edit_disk(disk => {
       disk.files["store/fonts/unreported.font"] = copy "glyph ntilde\nend\n".bytes
@@ -295,16 +295,21 @@ test "a sweep waits for its rescan, however long that takes" {
 test "a deletion that's undone at any step keeps its approval, and what's held stays" {
   with_small_store(() => {
     save_expired("a b")
-    _ = start_holding(over: 0)
+    _ = start_daemon(hold_over: 0)
+    wait(500ms)
     expect ask("approve {reviewed_id()}") == "approved 2"
     kill()
     save_expired("held")
-    _ = start_holding(over: 0)
-    wait(2.2s)
+    _ = start_daemon(hold_over: 0)
+    wait(2.7s)
     is_killed = each(false, true)
     interrupt(120, 1s, () => if is_killed { kill() } else { save_font("b", "gly") })
 
-    if is_killed { _ = start_holding(over: 0) }
+    if is_killed {
+      _ = start_daemon(hold_over: 0)
+      wait(500ms)
+    }
+
     wait(5s)
     save_font("b", "end\n")
     wait(5s)

@@ -2,7 +2,7 @@ import io
 import server/scenarios { main_host, remove_file, wait, write_file }
 import ./scenes {
   as_designer, ask, live_names, quarantined_names, save_expired, save_font, save_glyph, save_old,
-  start_brisk_daemon, start_holding, with_small_store,
+  start_daemon, with_small_store,
 }
 
 with scenarios
@@ -34,7 +34,8 @@ test "a damaged or unreadable record suspends sweeping until it's removed, but n
       main_host().edit_disk(disk => { disk.denied = ["store/{path}"] })
     }
 
-    _ = start_holding(over: 2)
+    _ = start_daemon(hold_over: 2)
+    wait(500ms)
     save_font("b", "glyph q\nend\n")
     wait(10s)
     expect ask("status").starts_with("suspended: {path} {flaw}")
@@ -51,8 +52,8 @@ test "a keep list that's moved aside while it's repaired loses nothing" {
   with_small_store(() => {
     save_expired("a k")
     write_file("store/.sweeper/keep", "k\n")
-    _ = start_holding(over: 2)
-    wait(3s)
+    _ = start_daemon(hold_over: 2)
+    wait(3.5s)
     as_designer(() => io.rename("store/.sweeper/keep", "store/.sweeper/keep~"))
     wait(500ms)
     write_file("store/.sweeper/keep", encode(set_of("k")))
@@ -66,7 +67,7 @@ test "why prefers a font to the keep list, and that to a draft" {
     write_file("store/.sweeper/keep", encode(set_of("z aring")))
     save_old("store/glyphs/aring.glyph", "component ring\nend\n")
     save_glyph("ring", "end\n")
-    _ = start_brisk_daemon()
+    _ = start_daemon(draft_age: 20s)
     wait(1s)
     expect ask("why z") == "z is kept:\n  fonts/a.font has the glyph z"
     expect ask("why ring") == """

@@ -3,8 +3,8 @@ import io
 import sim
 import tasks
 import server/scenarios {
-  HostProcess, kill, main_host, power_loss, set_disk_fault, read_file, remove_file, run_command,
-  wait, write_file,
+  kill, main_host, power_loss, read_file, remove_file, run_command, set_disk_fault, wait,
+  write_file,
 }
 import ./scenes {
   as_designer, ask, drawing_of, history, live_names, quarantined_files, quarantined_names,
@@ -16,14 +16,6 @@ with scenarios
 
 const older = "quarantine/a.glyph.1000000000123"
 const newer = "quarantine/a.glyph.1000000000456"
-
-// Returns once it has read the store.
-fn start(interval: Duration = 2s, draft_age: Duration = 1h, hold_over: Int = 0) -> HostProcess {
-  daemon =
-    start_daemon("--interval {interval} --grace 1h --draft-age {draft_age} --hold-over {hold_over}")
-  wait(500ms)
-  daemon
-}
 
 fn save_two_of_a() {
   save_old("store/quarantine/a.glyph.1000000000123", "width 400\nend\n")
@@ -64,7 +56,8 @@ test "a restored drawing is unchanged, and is a draft that brings back what it u
     save_quarantined("aring", "{relation} ring\nend\n", 2h)
     path = path_of("aring")
     date = date_of(path)
-    _ = start()
+    _ = start_daemon(draft_age: 1h, hold_over: 0)
+    wait(500ms)
     expect ask("restore {path}") == "restored glyphs/aring.glyph"
     expect drawing_of("aring") == "{relation} ring\nend\n" and date_of("glyphs/aring.glyph") == date
     expect history().contains(" restored {path} as glyphs/aring.glyph\n")
@@ -85,7 +78,8 @@ test "a restored drawing is unchanged, and is a draft that brings back what it u
 test "an older drawing can be restored, and the name's other one stays in quarantine" {
   with_small_store(() => {
     save_two_of_a()
-    _ = start()
+    _ = start_daemon(draft_age: 1h, hold_over: 0)
+    wait(500ms)
     expect ask("restore {older}") == "restored glyphs/a.glyph"
     expect drawing_of("a") == "width 400\nend\n"
     wait(10s)
@@ -98,7 +92,8 @@ test "an approved drawing that's restored is swept after the draft age, and is w
   with_small_store(() => {
     save_recent("b")
     path = path_of("b")
-    _ = start(draft_age: 3s)
+    _ = start_daemon(draft_age: 3s, hold_over: 0)
+    wait(500ms)
     expect ask("approve {reviewed_id()}") == "approved 1"
     restore("b")
     wait(2.9s)
@@ -121,7 +116,8 @@ test "only the exact path of a drawing that can be swept is restored" {
 
     wait(2h)  // So that none of them is a draft, which would be rescued.
     before = quarantined_files()
-    _ = start()
+    _ = start_daemon(draft_age: 1h, hold_over: 0)
+    wait(500ms)
     malformed = "give the drawing's path as `review` does, quarantine/NAME.glyph.TIME"
     (path, reason): (Text, Str) = each(
       ("a", malformed),
@@ -165,7 +161,8 @@ test "a drawing with a mistake or a hard link, or one that's open, can be restor
         _ = tasks.sleep(5s)
       }),
       () => {
-        _ = start()
+        _ = start_daemon(draft_age: 1h, hold_over: 0)
+        wait(500ms)
         expect ask("restore {older}") == "restored glyphs/a.glyph"
         expect ask("status").starts_with("suspended: glyphs/a.glyph {flaw}")
       },
@@ -178,7 +175,8 @@ test "a restore never replaces a live drawing, or takes its name in the middle o
     save_two_of_a()
     save_old("store/glyphs/a.glyph", "width 600\nend\n")
     if each(true, false) { save_font("b", "glyph a\nend\n") }
-    _ = start(interval: 1h)
+    _ = start_daemon(interval: 1h, draft_age: 1h, hold_over: 0)
+    wait(500ms)
     expect refusal_of("restore {older}") == "glyphs/a.glyph is in the way"
     expect drawing_of("a") == "width 600\nend\n" and has_both_of_a()
 
@@ -191,7 +189,8 @@ test "a restore never replaces a live drawing, or takes its name in the middle o
 test "a restore works while a manifest is half written, and changes the list's ID" {
   with_small_store(() => {
     save_expired("a b")
-    _ = start()
+    _ = start_daemon(draft_age: 1h, hold_over: 0)
+    wait(500ms)
     id = reviewed_id()
     save_font("b", "glyph z\n")
     restore("a")
@@ -209,7 +208,8 @@ test "a restore works while a record is damaged, and leaves it alone" {
     save_quarantined("aring", "component ring\nend\n", 2h)
     record = each("store/.sweeper/keep", "store/.sweeper/approved")
     write_file(record, "nonsense")
-    _ = start()
+    _ = start_daemon(draft_age: 1h, hold_over: 0)
+    wait(500ms)
     restore("aring")
     wait(100ms)
     expect live_names() == "aring ring z" and read_file(record) == "nonsense"
@@ -219,7 +219,8 @@ test "a restore works while a record is damaged, and leaves it alone" {
 test "a restore is refused while the daemon waits to start over" {
   with_small_store(() => {
     save_two_of_a()
-    _ = start()
+    _ = start_daemon(draft_age: 1h, hold_over: 0)
+    wait(500ms)
     as_designer(() => io.rename("store/fonts", "store/moved"))
     wait(1s)
     expect refusal_of("restore {older}") == ask("why a") and has_both_of_a()
@@ -230,10 +231,12 @@ test "a restore and its line in the history outlast a kill" {
   with_small_store(() => {
     save_expired("a")
     path = path_of("a")
-    _ = start(interval: 1h)
+    _ = start_daemon(interval: 1h, draft_age: 1h, hold_over: 0)
+    wait(500ms)
     restore("a")
     kill()
-    _ = start(interval: 1h)
+    _ = start_daemon(interval: 1h, draft_age: 1h, hold_over: 0)
+    wait(500ms)
     expect live_names() == "a z" and quarantined_names() == "" and history().count(path) == 1
   })
 }
@@ -241,8 +244,8 @@ test "a restore and its line in the history outlast a kill" {
 test "a hold ends once restores leave few enough waiting" {
   with_small_store(() => {
     save_expired("a b c d")
-    _ = start(hold_over: 2)
-    wait(10s)
+    _ = start_daemon(draft_age: 1h, hold_over: 2)
+    wait(10.5s)
     expect quarantined_names() == "a b c d"
     restore("a")
     restore("b")
@@ -254,7 +257,8 @@ test "a hold ends once restores leave few enough waiting" {
 test "a path with more before or after it isn't taken for the drawing's" {
   with_small_store(() => {
     save_two_of_a()
-    _ = start()
+    _ = start_daemon(draft_age: 1h, hold_over: 0)
+    wait(500ms)
     path = each("", "{older} ", " {older}", "{older}\nstatus", "{older} {newer}")
     expect refusal_of("restore '{path}'").starts_with("give the drawing's path") and has_both_of_a()
   })
@@ -271,7 +275,8 @@ fn has_nothing_moved() -> Bool { live_names() == "z" and has_both_of_a() }
 test "a restore works on a full disk, and the log has its line" {
   with_small_store(() => {
     save_two_of_a()
-    daemon = start()
+    daemon = start_daemon(draft_age: 1h, hold_over: 0)
+    wait(500ms)
     main_host().edit_disk(disk => { disk.fullness = :full })
     expect ask("restore {older}") == "restored glyphs/a.glyph" and is_older_restored()
     expect daemon.stderr().contains("restored {older} as glyphs/a.glyph")
@@ -282,7 +287,8 @@ test "if any one step of a restore fails, it's either made for good or leaves no
   with_small_store(() => {
     save_two_of_a()
     path = each(older, newer)
-    daemon = start()
+    daemon = start_daemon(draft_age: 1h, hold_over: 0)
+    wait(500ms)
     step = each(0..=50)
     main_host().edit_disk(disk => { disk.failing_changes = [step] })
     is_made = run_command("restore store {path}").exit_code == 0
@@ -304,7 +310,8 @@ test "if any one step of a restore fails, it's either made for good or leaves no
 test "if the disk fails for good during a restore, a refusal says so whenever it may stand" {
   with_small_store(() => {
     save_two_of_a()
-    daemon = start()
+    daemon = start_daemon(draft_age: 1h, hold_over: 0)
+    wait(500ms)
     syncs = each(0..=8)
     set_disk_fault(:error_after(syncs), optional: true)
     answer = run_command("restore store {older}").stdout
@@ -324,10 +331,12 @@ test "if the disk fails for good during a restore, a refusal says so whenever it
 test "whatever interrupts a restore, it stands if it was answered, and has a line if it stands" {
   with_small_store(() => {
     save_two_of_a()
-    daemon = start(interval: 1h)
+    daemon = start_daemon(interval: 1h, draft_age: 1h, hold_over: 0)
+    wait(500ms)
     reply = simulate(() => run_command("restore store {older}"))
     power_loss()
-    _ = start(interval: 1h)
+    _ = start_daemon(interval: 1h, draft_age: 1h, hold_over: 0)
+    wait(500ms)
     if reply.exit_code == 0 { expect is_older_restored() }
     if reply.stdout.starts_with("error: ") and not reply.stdout.contains("so it may stand") {
       expect has_nothing_moved()
@@ -342,7 +351,8 @@ test "whatever interrupts a restore, it stands if it was answered, and has a lin
 test "a drawing that's saved at any step of a restore or its undoing stays live" {
   with_small_store(() => {
     save_two_of_a()
-    _ = start()
+    _ = start_daemon(draft_age: 1h, hold_over: 0)
+    wait(500ms)
     (is_in_place, syncs) = (each(false, true), each(2, 3, 9))
     operation = each(1..=150)
     (_, saved) = sim.pause_at_file_operation(
@@ -370,7 +380,8 @@ test "a drawing that's saved at any step of a restore or its undoing stays live"
 test "of staff who restore drawings of one name at once, one gets theirs and the rest are refused" {
   with_small_store(() => {
     save_two_of_a()
-    _ = start()
+    _ = start_daemon(draft_age: 1h, hold_over: 0)
+    wait(500ms)
     paths: [Str] = [older, newer, older]
     replies =
       simulate(only: [], () => tasks.map(paths, path => run_command("restore store {path}")))
@@ -387,8 +398,8 @@ test "a restore in the middle of a sweep stops deletions that were already plann
     }
 
     wait(2h)
-    daemon = start(hold_over: 450)
-    wait(2.4s)
+    daemon = start_daemon(draft_age: 1h, hold_over: 450)
+    wait(2.9s)
     set_disk_fault(:slow(10ms))
     while not daemon.stderr().contains("450 to delete") { wait(10ms) }
     restore("g447")
@@ -402,7 +413,7 @@ test "a restore is refused until the store has been read" {
   with_small_store(() => {
     save_two_of_a()
     for number in 0..2000 { write_file("store/glyphs/g{number}.glyph", "end\n") }
-    _ = start_daemon()
+    _ = start_daemon(interval: 10s, grace: 30s)
     while not as_designer(() => io.exists("store/.sweeper/socket")) { wait(1ms) }
     expect refusal_of("restore {older}") == "suspended: the store is being rescanned"
     expect has_both_of_a()

@@ -43,25 +43,16 @@ pub fn with_small_store(scene: fn()) {
   })
 }
 
-// Its sweeps come every 3 s, and each reads the store 1 s before it moves anything.
-pub fn start_brisk_daemon() -> HostProcess {
-  start_daemon("--interval 2s --grace 1h --draft-age 20s")
-}
-
-pub fn start_daemon(options: Str = "--interval 10s --grace 30s --draft-age 0s") -> HostProcess {
-  start_command("serve store {options}")
-}
-
-// Its first sweep begins at 2 s and plans at 3 s, and a draft outlasts the test.
-pub fn start_patient_daemon() -> HostProcess {
-  start_daemon("--interval 2s --grace 1h --draft-age 1h")
-}
-
-// Returns once it has read the store, 2.5 s before its first sweep plans.
-pub fn start_holding(over: Int, grace: Duration = 1h) -> HostProcess {
-  daemon = start_daemon("--interval 2s --grace {grace} --draft-age 0s --hold-over {over}")
-  wait(500ms)
-  daemon
+// It has read a small store within 500 ms. Each sweep begins after `interval`, and checks the store
+// for 1 s before it plans, so by default the first one begins at 2 s and plans at 3 s.
+pub fn start_daemon(
+  interval: Duration = 2s,
+  grace: Duration = 1h,
+  draft_age: Duration = 0s,
+  hold_over: Int? = none,
+) -> HostProcess {
+  hold = hold_over.map(limit => "--hold-over {limit}") else ""
+  start_command("serve store --interval {interval} --grace {grace} --draft-age {draft_age} {hold}")
 }
 
 fn send(request: Str) -> CommandResult {

@@ -14,7 +14,9 @@ with scenarios
 // A round takes about 11 s, and ends with a sweep. So a drawing is a draft for the sweep of the
 // round that it's saved in, and can be deleted by the second sweep after the one that quarantined
 // it.
-const options = "--interval 10s --grace 15s --draft-age 15s"
+const interval = 10s
+const grace = 15s
+const draft_age = 15s
 const rounds = 6
 const long_ago = -9
 
@@ -414,7 +416,7 @@ fn play(seed: u64, has_staff: Bool = false, staff_restore: Bool = false) {
         if model.rng.chance(0.5) { _ = model.make_an_edit() }
         model.forget_arrivals()
         if has_staff { model.hold_over = model.rng.below(4) }
-        _ = start_daemon(options + (model.hold_over.map(limit => " --hold-over {limit}") else ""))
+        _ = start_daemon(interval, grace, draft_age, model.hold_over)
         wait(500ms)
       }
 
