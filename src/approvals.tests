@@ -1,13 +1,11 @@
 import io
-import server/scenarios {
-  kill, main_host, read_file, remove_file, run_command, set_disk_fault, wait, write_file,
-}
+import server/scenarios { kill, main_host, read_file, remove_file, run_command, wait, write_file }
 import ./holds
 import ./records
 import ./scenes {
   as_designer, ask, history, live_names, quarantined_files, quarantined_names, refusal_of,
-  reviewed_id, save_expired, save_font, save_quarantined, save_recent, start_daemon,
-  with_small_store,
+  reviewed_id, save_expired, save_font, save_quarantined, save_recent, slow_down_deletions,
+  start_daemon, with_small_store,
 }
 
 with scenarios
@@ -143,8 +141,7 @@ test "removing the approvals takes them back from a sweep that's holding" {
     save_expired("a")
     daemon = start_daemon(hold_over: 0)
     wait(2.8s)
-    set_disk_fault(:slow(100ms))
-    while not daemon.stderr().contains("450 to delete") { wait(10ms) }
+    slow_down_deletions(daemon, 450, sync_time: 100ms)
     remove_file("store/.sweeper/approved")
     left = quarantined_files()
     wait(10s)

@@ -4,8 +4,8 @@ import io
 import system
 import server/scenarios { move_clock, run_command, wait }
 import ./scenes {
-  as_designer, date_a_year_ago, live_names, quarantined_files, quarantined_names, save_font,
-  save_old, save_quarantined, start_daemon, with_small_store,
+  as_designer, break_store, date_a_year_ago, live_names, quarantined_files, quarantined_names,
+  repair_store, save_font, save_old, save_quarantined, start_daemon, with_small_store,
 }
 
 with scenarios
@@ -97,9 +97,9 @@ test "and once the daemon has started over" {
     _ = start_daemon(draft_age: 20s)
     wait(1s)
     bring_aring(:moved)
-    as_designer(() => io.rename("store/fonts", "store/moved"))
+    break_store()
     wait(1s)
-    as_designer(() => io.rename("store/moved", "store/fonts"))
+    repair_store()
     wait(8s)
     expect quarantined_names() == "aring"
   })

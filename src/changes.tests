@@ -4,8 +4,9 @@ import server/scenarios {
   write_file,
 }
 import ./scenes {
-  as_designer, ask, history, live_names, quarantined_files, quarantined_names, refusal_of,
-  save_expired, save_font, save_old, save_quarantined, start_daemon, with_small_store,
+  as_designer, ask, break_store, history, live_names, quarantined_files, quarantined_names,
+  refusal_of, save_expired, save_expired_chain, save_font, save_old, save_quarantined,
+  slow_down_deletions, start_daemon, with_small_store,
 }
 
 with scenarios
@@ -113,7 +114,7 @@ test "the keep list is refused while the daemon waits to start over" {
     _ = start_daemon(hold_over: 0)
     wait(500ms)
     expect ask("keep z") == "keeping z"
-    as_designer(() => io.rename("store/fonts", "store/moved"))
+    break_store()
     wait(1s)
     expect refusal_of(each("keep z", "release z", "kept")) == ask("why z")
     expect ask("review") == ask("why z")
@@ -134,15 +135,11 @@ test "staff who keep and release at once lose none of each other's changes" {
 
 test "a keep that comes in the middle of a sweep stops deletions that were already planned" {
   with_small_store(() => {
-    for number in 0..450 {
-      write_file("store/quarantine/g{number}.glyph.5", "component g{number + 1}\nend\n")
-    }
-
+    save_expired_chain(450)
     wait(1s)
     daemon = start_daemon(hold_over: 450)
     wait(2.9s)
-    set_disk_fault(:slow(10ms))
-    while not daemon.stderr().contains("450 to delete") { wait(10ms) }
+    slow_down_deletions(daemon, 450, sync_time: 10ms)
     expect ask("keep g447") == "keeping g447"
     set_disk_fault(:ok)
     wait(5s)

@@ -1,8 +1,8 @@
 import file_details
-import io
 import server/scenarios { main_host, run_command, wait }
 import ./scenes {
-  as_designer, everything, live_names, save_font, save_old, start_daemon, used, with_store,
+  as_designer, break_store, everything, live_names, save_font, save_old, start_daemon, used,
+  with_store,
 }
 
 with scenarios
@@ -60,13 +60,13 @@ test "clients that ask at once each get their own answer, beside one that's sile
 test "a font's name can't forge the end of an answer" {
   with_daemon(() => {
     save_font("a\nend\n", "gly")
-    expect run_command("status store").stdout.contains("\nfonts: 2\n")
+    expect scenes.ask("status").contains("\nfonts: 2\n")
   })
 }
 
 test "the daemon says why it's suspended after a failure" {
   with_daemon(() => {
-    as_designer(() => io.rename("store/fonts", "store/moved"))
+    break_store()
     wait(1s)
     reply = run_command("preview store").stdout
     expect reply.starts_with("suspended: ") and reply.contains("no such file or folder")

@@ -1,18 +1,16 @@
 // Each test kills the daemon, cuts the power or breaks the disk at many points in its work.
 import file_details
 import io
-import sim
 import server/scenarios {
-  HostProcess, kill, main_host, move_clock, power_loss, read_file, run_command, set_disk_fault,
-  wait, write_file,
+  kill, main_host, move_clock, power_loss, read_file, run_command, set_disk_fault, wait, write_file,
 }
 import ./journal
 import ./moves { Action, Move }
 import ./store { Store }
 import ./scenes {
-  as_designer, ask, drawing_of, history, live_names, quarantined_files, quarantined_names,
-  reviewed_id, sample_files, save_font, save_old, save_recent, start_daemon, unused, used,
-  with_small_store, with_store,
+  account, as_designer, ask, drawing_of, history, interrupt, interrupt_at, live_names,
+  quarantined_files, quarantined_names, reviewed_id, sample_files, save_font, save_old, save_recent,
+  start_daemon, unused, used, with_small_store, with_store,
 }
 
 with scenarios
@@ -23,9 +21,6 @@ fn restart(grace: Duration = 1h) {
   wait(1s)
   expect read_file("store/.sweeper/pending") is none
 }
-
-// What a full disk keeps out of the history goes to the log.
-fn account(daemon: HostProcess) -> Text { history() + daemon.stderr() }
 
 fn expect_sample_intact() {
   for (path, contents) in sample_files { expect read_file(path)?.bytes == contents }
@@ -181,7 +176,7 @@ test "a drawing that's quarantined on a full disk just before a kill is accounte
     daemon = start_daemon()
     wait(2.5s)
     main_host().edit_disk(disk => { disk.fullness = :full })
-    _ = sim.pause_at_file_operation(20, 1m, () => wait(1s), _ => kill())
+    _ = interrupt_at(20, () => wait(1s), () => kill())
     restart()
     expect quarantined_names() == "n"
     expect account(daemon).contains("quarantine/n.glyph.")
@@ -197,10 +192,8 @@ test "wherever a kill comes, each file that entered or left quarantine is named,
     wait(2.9s)
     before = quarantined_files()
     is_full = each(false, true)
-    operation = each(1..=250)
-    (_, killed) = sim.pause_at_file_operation(
-      operation,
-      1m,
+    killed = interrupt(
+      250,
       () => {
         if is_full {
           main_host().edit_disk(disk => { disk.fullness = :full })
@@ -209,22 +202,22 @@ test "wherever a kill comes, each file that entered or left quarantine is named,
         as_designer(() => io.rename("store/serif.font", "store/fonts/serif.font"))
         wait(1s)
       },
-      _ => kill(),
+      () => kill(),
     )
 
-    // So no operation was left out, and there was a move of each kind.
-    if operation == 250 {
-      expect killed is none and quarantined_names() == unused and live_names().contains("back")
+    // So there was a move of each kind.
+    if killed is none {
+      expect quarantined_names() == unused and live_names().contains("back")
     }
 
     kill()
     second = start_daemon()
     wait(1s)
     after = quarantined_files()
-    account = history() + first.stderr() + second.stderr()
-    for file in after.filter(file => not before.has(file)) { expect account.contains(file) }
+    said = account(first) + second.stderr()
+    for file in after.filter(file => not before.has(file)) { expect said.contains(file) }
     for file in before.filter(file => not after.has(file)) {
-      expect account.contains(file) or account.contains("of {file.cut('.').0}:")
+      expect said.contains(file) or said.contains("of {file.cut('.').0}:")
     }
   })
 }

@@ -4,8 +4,8 @@ import server/scenarios {
   write_file,
 }
 import ./scenes {
-  as_designer, drawing_of, everything, live_names, quarantined_files, quarantined_names, save_font,
-  save_glyph, start_daemon, unused, used, with_store,
+  as_designer, ask, break_store, drawing_of, everything, live_names, quarantined_files,
+  quarantined_names, repair_store, save_font, save_glyph, start_daemon, unused, used, with_store,
 }
 
 with scenarios
@@ -81,7 +81,7 @@ test "a rescue that fails is tried again, and is only recorded once it's made" {
     save_font("serif", "glyph n\nend\n")
     wait(1s)
     expect daemon.stderr().contains("can't rescue n")
-    expect run_command("status store").stdout.starts_with("suspended: n is waiting to be rescued")
+    expect ask("status").starts_with("suspended: n is waiting to be rescued")
 
     as_designer(() => file_details.chmod("store/glyphs", 0o755))
     wait(11s)
@@ -150,10 +150,10 @@ test "sweeping waits while the fonts folder is away" {
   with_store(() => {
     daemon = start_daemon(interval: 10s, grace: 30s)
     wait(1s)
-    as_designer(() => io.rename("store/fonts", "store/moved"))
+    break_store()
     wait(30s)
     expect live_names() == everything and daemon.stderr().contains("suspended")
-    as_designer(() => io.rename("store/moved", "store/fonts"))
+    repair_store()
     wait(20s)
     expect live_names() == used
   })
@@ -202,9 +202,9 @@ test "nor does it if the daemon then starts over after a failure" {
     _ = start_daemon(interval: 10s)
     wait(12s)
     move_clock(48h)
-    as_designer(() => io.rename("store/fonts", "store/moved"))
+    break_store()
     wait(1s)
-    as_designer(() => io.rename("store/moved", "store/fonts"))
+    repair_store()
     wait(1m)
     expect quarantined_names() == unused
   })
@@ -267,7 +267,7 @@ test "sweeping goes on soon after a file can be read again, though no event says
     daemon.signal(:cont)
     wait(3s)
     expect live_names() == everything
-    expect run_command("status store").stdout.contains("can't be read")
+    expect ask("status").contains("can't be read")
     main_host().edit_disk(disk => { disk.denied = [] })
     wait(2s)
     expect live_names() == used
@@ -303,7 +303,7 @@ test "the daemon exits if the store is moved, even while it's suspended" {
   with_store(() => {
     daemon = start_daemon(interval: 10s, grace: 30s)
     wait(1s)
-    if each(false, true) { as_designer(() => io.rename("store/fonts", "store/moved")) }
+    if each(false, true) { break_store() }
     wait(1s)
     as_designer(() => io.rename("store", "elsewhere"))
     expect daemon.wait_for_exit(10s) == 1 and daemon.stderr().contains("moved or removed")

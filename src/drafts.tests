@@ -1,12 +1,11 @@
 // Which drawings in quarantine are drafts, and what becomes of them.
 import file_details
 import io
-import sim
 import tasks
 import server/scenarios { read_file, wait, write_file }
 import ./scenes {
-  as_designer, ask, date_a_year_ago, drawing_of, live_names, quarantined_files, quarantined_names,
-  save_expired, save_font, save_old, save_recent, start_daemon, with_small_store,
+  as_designer, ask, date_a_year_ago, drawing_of, interrupt, live_names, quarantined_files,
+  quarantined_names, save_expired, save_font, save_old, save_recent, start_daemon, with_small_store,
 }
 
 with scenarios
@@ -31,15 +30,13 @@ test "a new link or folder in quarantine stays there, until something wants its 
   })
 }
 
-const expired_a = "store/quarantine/a.glyph.1000000000123"
+const expired_a: Path = "store/quarantine/a.glyph.1000000000123"
 const new_work = "width 7\ncomponent ring\nend\n"
-
-fn expired_path() -> Path { "store/quarantine/a.glyph.1000000000123" }
 
 // There's an expired a and an expired ring, and another a that's either live or recent.
 fn with_two_of_a(is_live: Bool, scene: fn()) {
   with_small_store(() => {
-    save_old(expired_path(), "end\n")
+    save_old(expired_a, "end\n")
     if is_live { save_old("store/glyphs/a.glyph", "end\n") } else { save_recent("a") }
     save_expired("ring")
     scene()
@@ -51,7 +48,7 @@ test "a drawing that's saved in quarantine comes back, though its name has a lat
     recent = quarantined_files()[1]
     _ = start_daemon(draft_age: 1h)
     wait(500ms)
-    write_file(expired_a, new_work)
+    write_file("{expired_a}", new_work)
     wait(9.5s)
     expect drawing_of("a") == new_work and live_names() == "a ring z"
     expect quarantined_files() == [recent] and ask("review") == "0 waiting"
@@ -62,10 +59,10 @@ test "if its name has a live drawing, it stays for the draft age, and gets no ne
   with_two_of_a(is_live: true, () => {
     _ = start_daemon(draft_age: 1m)
     wait(500ms)
-    write_file(expired_a, new_work)
+    write_file("{expired_a}", new_work)
     for time in [9.5s, 50s] {
       wait(time)
-      expect drawing_of("a") == "end\n" and read_file(expired_a) == new_work
+      expect drawing_of("a") == "end\n" and read_file("{expired_a}") == new_work
       expect live_names() == "a ring z" and ask("review") == "0 waiting"
     }
 
@@ -75,7 +72,7 @@ test "if its name has a live drawing, it stays for the draft age, and gets no ne
         a has the component ring
       """
     wait(5s)
-    expect read_file(expired_a) is none and quarantined_names() == "a ring"
+    expect read_file("{expired_a}") is none and quarantined_names() == "a ring"
   })
 }
 
@@ -84,20 +81,20 @@ test "of several drafts, the last to arrive comes back, and what each one uses i
     save_expired("dot")
     write_file("store/quarantine/a.glyph.1000000000456", "alternate dot\nend\n")
     wait(1s)
-    write_file(expired_a, new_work)
+    write_file("{expired_a}", new_work)
     as_designer(() => io.make_folders("store/quarantine/a.glyph.1000000000789"))
     _ = start_daemon(draft_age: 1h)
     wait(10s)
     expect drawing_of("a") == "alternate dot\nend\n" and live_names() == "a dot ring z"
-    expect read_file(expired_a) == new_work and quarantined_names() == "a a a"
+    expect read_file("{expired_a}") == new_work and quarantined_names() == "a a a"
   })
 }
 
 test "a flawed draft suspends sweeping from quarantine, until its flaw passes" {
   with_two_of_a(is_live: true, () => {
     save_expired("u")
-    write_file(expired_a, new_work)
-    as_designer(() => file_details.make_hard_link(expired_path(), "mine"))
+    write_file("{expired_a}", new_work)
+    as_designer(() => file_details.make_hard_link(expired_a, "mine"))
     _ = start_daemon(interval: 10s, draft_age: 1h)
     wait(12s)
     expect ask("preview")
@@ -113,10 +110,10 @@ type Save = in_place | renamed_over | opened_then_written
 
 // Returns false if the drawing has already gone.
 fn begin_save(save: Save) -> Bool {
-  if read_file(expired_a) is none { return false }
+  if read_file("{expired_a}") is none { return false }
   match save {
-    :in_place => write_file(expired_a, new_work)
-    :renamed_over => as_designer(() => io.save(expired_path(), new_work))
+    :in_place => write_file("{expired_a}", new_work)
+    :renamed_over => as_designer(() => io.save(expired_a, new_work))
     :opened_then_written => {
       write_file("open_now", "")
       wait(20ms)
@@ -132,7 +129,7 @@ fn save_slowly_when_told() {
     for _ in 0..50 {
       _ = tasks.sleep(10ms)
       if not io.exists("open_now") { continue }
-      file = io.open_to_write(expired_path(), durable: false)
+      file = io.open_to_write(expired_a, durable: false)
       _ = tasks.sleep(2s)
       return file.write_at(0, new_work)
     }
@@ -145,37 +142,35 @@ test "a drawing that's saved in quarantine at any step of a sweep is kept, with 
   with_two_of_a(is_live, () => {
     _ = start_daemon(draft_age: 1h)
     wait(each(1.9s, 2.9s))
-    (save, operation) = (each(Save.all), each(1..=160))
-    ((_, began), _) = tasks.all(
-      () => sim.pause_at_file_operation(operation, 1m, () => wait(400ms), _ => begin_save(save)),
+    save = each(Save.all)
+    (began, _) = tasks.all(
+      () => interrupt(160, () => wait(400ms), () => begin_save(save)),
       () => if save is :opened_then_written { save_slowly_when_told() },
     )
 
-    if operation == 160 { expect began is none }  // So no operation was left out.
     if began != true { return }
     wait(4s)
-    expect (if is_live { read_file(expired_a) } else { drawing_of("a") }) == new_work
+    expect (if is_live { read_file("{expired_a}") } else { drawing_of("a") }) == new_work
     expect live_names() == "a ring z"
   })
 }
 
 test "a drawing that's opened after a sweep's rescan, and saved just as it's hidden, comes back" {
   with_small_store(() => {
-    save_old(expired_path(), "end\n")
+    save_old(expired_a, "end\n")
     _ = start_daemon(draft_age: 1h)
     wait(2.9s)
     _ = tasks.all(
       () => as_designer(() => {
-        file = io.open_to_write(expired_path(), durable: false)
+        file = io.open_to_write(expired_a, durable: false)
         while not io.exists("write_now") { _ = tasks.sleep(10ms) }
         file.write_at(0, "width 7\nend\n")
       }),
       () => {
-        _ = sim.pause_at_file_operation(
-          each(1..=30),
-          1m,
+        _ = interrupt(
+          160,
           () => wait(200ms),
-          _ => {
+          () => {
             if read_file("store/quarantine/.a.glyph.1000000000123.deleting") is none { return }
             write_file("write_now", "")
             wait(20ms)
@@ -193,13 +188,13 @@ test "a drawing that's opened after a sweep's rescan, and saved just as it's hid
 
 test "a save into quarantine that leaves an old date makes no draft" {
   with_small_store(() => {
-    save_old(expired_path(), "end\n")
+    save_old(expired_a, "end\n")
     save_old("laptop.glyph", "width 7\nend\n")
     _ = start_daemon(draft_age: 1h, hold_over: 0)
     wait(500ms)
     as_designer(() => {
-      io.open_to_write(expired_path()).write_at(0, io.read("laptop.glyph"))
-      date_a_year_ago(expired_path())
+      io.open_to_write(expired_a).write_at(0, io.read("laptop.glyph"))
+      date_a_year_ago(expired_a)
     })
 
     wait(6.5s)
@@ -212,11 +207,11 @@ test "a save into quarantine that leaves an old date makes no draft" {
 
 test "a half-written draft suspends sweeping from quarantine, and stays there once it's whole" {
   with_small_store(() => {
-    save_old(expired_path(), "end\n")
+    save_old(expired_a, "end\n")
     for name in ["a", "u"] { save_old("store/glyphs/{name}.glyph", "end\n") }
     _ = start_daemon(draft_age: 1h)
     wait(500ms)
-    write_file(expired_a, "width 7\n")
+    write_file("{expired_a}", "width 7\n")
     wait(6.5s)
     expect live_names() == "a u z"
     for question in ["status", "preview"] {
@@ -224,9 +219,9 @@ test "a half-written draft suspends sweeping from quarantine, and stays there on
         .starts_with("suspended: quarantine/a.glyph.1000000000123 is half written")
     }
 
-    write_file(expired_a, "width 7\nend\n")
+    write_file("{expired_a}", "width 7\nend\n")
     wait(5s)
     expect quarantined_names() == "a u" and not ask("status").contains("suspended:")
-    expect drawing_of("a") == "end\n" and read_file(expired_a) == "width 7\nend\n"
+    expect drawing_of("a") == "end\n" and read_file("{expired_a}") == "width 7\nend\n"
   })
 }

@@ -1,10 +1,9 @@
 // Unused drawings that an editor moves aside, or removes, in order to save them.
 import io
-import sim
 import server/scenarios { read_file, set_disk_fault, wait, write_file }
 import ./scenes {
-  as_designer, ask, drawing_of, live_names, quarantined_names, save_expired, save_old,
-  save_quarantined, start_daemon, with_small_store,
+  as_designer, ask, drawing_of, interrupt, interrupt_at, live_names, quarantined_names,
+  save_expired, save_old, save_quarantined, start_daemon, with_small_store,
 }
 
 with scenarios
@@ -67,12 +66,10 @@ test "whenever a drawing is away for under a second, nothing that it leads to is
 
     // The editor acts before each file operation of the sweep's rescan, and then of its moves.
     wait(each(1.9s, 2.9s))
-    operation = each(1..=160)
-    (_, acted) = sim.pause_at_file_operation(
-      operation,
-      1m,
+    _ = interrupt(
+      160,
       () => wait(400ms),
-      _ => {
+      () => {
         if prelude is :stall { wait(1.5s) }
         if not as_designer(() => io.exists(path)) or not quarantined_names().ends_with("dot ring") {
           return
@@ -83,7 +80,6 @@ test "whenever a drawing is away for under a second, nothing that it leads to is
       },
     )
 
-    if operation == 160 { expect acted is none }  // So no operation was left out.
     if read_file("aside") is none { return }
     wait(500ms)
     as_designer(() => io.save(path, contents))
@@ -115,25 +111,23 @@ test "a drawing that's away for its own turn in a sweep, and returns as it was, 
     save_quarantined("first", "alternate aring\nend\n", 2h)
     _ = start_daemon(draft_age: 1h)
     wait(2.9s)
-    _ = sim.pause_at_file_operation(
+    _ = interrupt_at(
       each(1..=30),
-      1m,
       () => wait(200ms),
-      _ => {
+      () => {
         as_designer(() => if io.exists(path) { io.rename(path, "aside") })
         set_disk_fault(:stalled("store"))
       },
     )
 
     if read_file("aside") is none { return }
-    _ = sim.pause_at_file_operation(
+    _ = interrupt_at(
       each(1..=30),
-      1m,
       () => {
         set_disk_fault(:ok)
         wait(200ms)
       },
-      _ => as_designer(() => io.rename("aside", path)),
+      () => as_designer(() => io.rename("aside", path)),
     )
 
     wait(400ms)
@@ -144,12 +138,13 @@ test "a drawing that's away for its own turn in a sweep, and returns as it was, 
 test "a sweep waits out the second of a drawing that went unread, and then goes on" {
   with_small_store(() => {
     save_expired("c")
-    save_old("store/quarantine/u.glyph.1000000000123", "end\n")
+    path: Path = "store/quarantine/u.glyph.1000000000123"
+    save_old(path, "end\n")
     daemon = start_daemon(interval: 5s, draft_age: 1h)
     wait(5.6s)
     daemon.signal(:stop)
-    write_file("store/quarantine/u.glyph.1000000000123", "width 7\nend\n")
-    as_designer(() => io.remove("store/quarantine/u.glyph.1000000000123"))
+    write_file("{path}", "width 7\nend\n")
+    as_designer(() => io.remove(path))
     daemon.signal(:cont)
     wait(700ms)
     status = ask("status")

@@ -3,7 +3,7 @@ import file_details
 import io
 import server/scenarios { main_host, run_command, wait }
 import ./scenes {
-  as_designer, date_a_year_ago, live_names, quarantined_names, save_old, save_quarantined,
+  as_designer, ask, date_a_year_ago, live_names, quarantined_names, save_old, save_quarantined,
   start_daemon, with_small_store,
 }
 
@@ -20,8 +20,6 @@ fn save_unreported(name: Str, contents: Str) {
   })
 }
 
-fn status() -> Text { run_command("status store").stdout }
-
 test "a component that's added under a drawing's other name is kept" {
   with_small_store(() => {
     save_old("store/fonts/a.font", "glyph z\nglyph aring\nend\n")
@@ -34,11 +32,11 @@ test "a component that's added under a drawing's other name is kept" {
     expect as_designer(() => io.read_text("mine.glyph")) == "component ring\nend\n"
     wait(10s)
     expect live_names() == "aring ring u z"
-    expect status().starts_with("suspended: glyphs/aring.glyph has another name")
+    expect ask("status").starts_with("suspended: glyphs/aring.glyph has another name")
 
     as_designer(() => io.remove("mine.glyph"))
     wait(10s)
-    expect not status().contains("suspended") and quarantined_names() == "u"
+    expect not ask("status").contains("suspended") and quarantined_names() == "u"
   })
 }
 
@@ -48,9 +46,9 @@ test "an unused drawing with a hard link is swept, and its other name is left al
     link("u", "mine.glyph")
     _ = start_daemon(draft_age: 20s)
     wait(1s)
-    expect not status().contains("suspended")
+    expect not ask("status").contains("suspended")
     wait(2.5s)
-    expect quarantined_names() == "u" and not status().contains("suspended")
+    expect quarantined_names() == "u" and not ask("status").contains("suspended")
     wait(61m)
     expect quarantined_names() == ""
       and as_designer(() => io.read_text("mine.glyph")) == "width 1\nend\n"
@@ -76,7 +74,7 @@ test "no more than 20 linked drawings are named" {
     _ = start_daemon(draft_age: 20s)
     wait(1.5s)
     expect run_command("preview store").stdout == reasons
-    expect status() == "{reasons}fonts: 1\ndrawings: 26\nquarantined: 0\nsweep: next in 1s\n"
+    expect ask("status") == "{reasons}fonts: 1\ndrawings: 26\nquarantined: 0\nsweep: next in 1s"
   })
 }
 
@@ -96,10 +94,11 @@ test "a linked manifest is followed between sweeps, however long it has been lef
     })
 
     wait(600ms)
-    expect live_names() == "q z" and status().starts_with("suspended: fonts/a.font has another")
+    expect live_names() == "q z"
+      and ask("status").starts_with("suspended: fonts/a.font has another")
     wait(each(0s, 1m))
     as_designer(() => io.remove("mine.font"))
     wait(600ms)
-    expect not status().contains("suspended")
+    expect not ask("status").contains("suspended")
   })
 }

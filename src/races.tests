@@ -1,28 +1,24 @@
 // Each test pauses the daemon before each of its file operations in turn, while a designer saves.
 import io
-import sim
 import server/scenarios { kill, main_host, power_loss, read_file, set_disk_fault, wait, write_file }
 import ./scenes {
-  as_designer, ask, drawing_of, everything, live_names, quarantined_files, quarantined_names,
-  reviewed_id, save_expired, save_font, save_glyph, save_old, start_daemon, unused, used,
-  with_small_store, with_store,
+  as_designer, ask, drawing_of, everything, interrupt, interrupt_at, live_names, quarantined_files,
+  quarantined_names, reviewed_id, save_expired, save_font, save_glyph, save_old, start_daemon,
+  unused, used, with_small_store, with_store,
 }
 
 with scenarios
 
-// Runs `save` just before one of the file operations in the next `time`.
-fn interrupt(operations: Int, time: Duration, save: concurrent fn()) {
-  operation = each(1..=operations)
-  (_, saved) = sim.pause_at_file_operation(operation, 1m, () => wait(time), _ => save())
-  if operation == operations { expect saved is none }  // So no operation was left out.
-  if saved is none { save() }
+// Runs `save` just before one of the file operations in the next `time`, or else after them all.
+fn race(operations: Int, time: Duration, save: concurrent fn()) {
+  if interrupt(operations, () => wait(time), save) is none { save() }
 }
 
 test "a font that's saved while its glyphs are being quarantined gets them back" {
   with_store(() => {
     _ = start_daemon(interval: 10s, grace: 30s)
     wait(10.7s)
-    interrupt(120, 1s, () => save_font("serif", "glyph ntilde\nend\n"))
+    race(120, 1s, () => save_font("serif", "glyph ntilde\nend\n"))
     wait(2s)
     expect live_names() == everything and quarantined_names() == ""
   })
@@ -33,7 +29,7 @@ test "a font that's saved while a glyph is still on the disk gets it back, with 
     _ = start_daemon(interval: 3s, grace: 1s)
     wait(7.7s)
     expect quarantined_names() == unused
-    interrupt(120, 1s, () => {
+    race(120, 1s, () => {
       save_font("serif", "glyph ntilde\nend\n")
       if quarantined_names().contains("ntilde") { as_designer(() => io.save("in_time", "")) }
     })
@@ -50,7 +46,7 @@ test "a manifest that's begun during the deletions holds up the rest of them unt
   with_store(() => {
     _ = start_daemon(interval: 3s, grace: 1s)
     wait(7.7s)
-    interrupt(120, 1s, () => {
+    race(120, 1s, () => {
       save_font("serif", "gly")
       write_file("left", quarantined_names())
     })
@@ -83,7 +79,7 @@ test "a deletion that a save raced is undone, even if the daemon then fails" {
     daemon = start_daemon(interval: 3s, grace: 1s)
     wait(7.7s)
     mishap = each(Mishap.all)
-    interrupt(120, 1s, () => {
+    race(120, 1s, () => {
       if not quarantined_names().contains("ntilde") { return }
       save_font("serif", "glyph ntilde\nend\n")
       remove_marker()
@@ -111,7 +107,7 @@ test "a raced deletion is undone, even if the daemon has to exit while the disk 
   with_store(() => {
     daemon = start_daemon(interval: 3s, grace: 1s)
     wait(7.7s)
-    interrupt(120, 1s, () => {
+    race(120, 1s, () => {
       if not quarantined_names().contains("ntilde") { return }
       save_font("serif", "glyph ntilde\nend\n")
       remove_marker()
@@ -133,7 +129,7 @@ test "a drawing that was there when its font was saved survives a crash in the n
   with_store(() => {
     _ = start_daemon(interval: 3s, grace: 1s)
     wait(7.7s)
-    interrupt(120, 1s, () => {
+    race(120, 1s, () => {
       if not quarantined_names().contains("ntilde") { return }
       save_font("serif", each("glyph ntilde\nend\n", "glyph nti"))
       set_disk_fault(:stalled("store"))
@@ -141,14 +137,13 @@ test "a drawing that was there when its font was saved survives a crash in the n
 
     if read_file("store/fonts/serif.font") is none { return }
     is_power_loss = each(false, true)
-    (_, crashed) = sim.pause_at_file_operation(
+    crashed = interrupt_at(
       each(1..=20),
-      1m,
       () => {
         set_disk_fault(:ok)
         wait(5s)
       },
-      _ => if is_power_loss { power_loss() } else { kill() },
+      () => if is_power_loss { power_loss() } else { kill() },
     )
 
     expect crashed is not none
@@ -167,7 +162,7 @@ test "a drawing that's saved during its name's rescue isn't overwritten" {
     first.signal(:kill)
     save_font("serif", "glyph n\nend\n")
     _ = start_daemon(interval: 10s, grace: 30s)
-    interrupt(200, 1s, () => save_glyph("n", "width 99\nend\n"))
+    race(200, 1s, () => save_glyph("n", "width 99\nend\n"))
     wait(2s)
     expect drawing_of("n") == "width 99\nend\n"
   })
@@ -177,7 +172,7 @@ test "a drawing that's saved as its old version is being quarantined is the one 
   with_store(() => {
     _ = start_daemon(interval: 10s, grace: 30s)
     wait(10.7s)
-    interrupt(120, 1s, () => save_glyph("n", "width 99\nend\n"))
+    race(120, 1s, () => save_glyph("n", "width 99\nend\n"))
     wait(15s)
     save_font("serif", "glyph n\nend\n")
     wait(1s)
@@ -197,7 +192,7 @@ test "a drawing that's brought in at any step of a sweep stays, with all that it
     wait(1m)
     _ = start_daemon(interval: 3s, grace: 1s, draft_age: 1m)
     wait(each(3.7s, 7.7s))
-    interrupt(150, 1s, () => {
+    race(150, 1s, () => {
       bring_in("sketch")
       if live_names().contains("ntilde") or quarantined_names().contains("ntilde") {
         write_file("in_time", "")
@@ -224,7 +219,7 @@ test "a drawing that's brought in at any step of its name's rescue is a draft" {
     daemon.signal(:stop)
     save_font("serif", "glyph sketch\nend\n")
     daemon.signal(:cont)
-    interrupt(120, 500ms, () => bring_in("sketch"))
+    race(120, 500ms, () => bring_in("sketch"))
     save_font("serif", "end\n")
     wait(10s)
     expect drawing_of("sketch") == "component ntilde\nend\n"
@@ -246,7 +241,7 @@ test "a file or folder that's away for under a second loses nothing, and its nam
     )
 
     is_moved = each(true, false)
-    interrupt(120, 1s, () => {
+    race(120, 1s, () => {
       if not quarantined_names().contains("ntilde") { return }
       as_designer(() => {
         io.save(saved, contents)
@@ -270,7 +265,7 @@ test "a signal leaves no batch unfinished, and no drawing hidden" {
   with_store(() => {
     daemon = start_daemon(interval: 3s, grace: 1s)
     wait(each(3.7s, 7.7s))
-    interrupt(120, 1s, () => daemon.signal(:term))
+    race(120, 1s, () => daemon.signal(:term))
     expect daemon.wait_for_exit(1s) == 0 and read_file("store/.sweeper/pending") is none
     expect as_designer(() => io.list_names("store/quarantine")) == quarantined_files()
     expect quarantined_names() == unused or quarantined_names() == ""
@@ -286,7 +281,7 @@ test "a sweep waits for its rescan, however long that takes" {
       disk.files["store/fonts/unreported.font"] = copy "glyph ntilde\nend\n".bytes
     })
 
-    (_, stalled) = sim.pause_at_file_operation(100, 1m, () => wait(5s), _ => wait(1.5s))
+    stalled = interrupt_at(100, () => wait(5s), () => wait(1.5s))
     expect stalled is not none
     expect live_names().contains("ntilde") and daemon.stderr() == ""
   })
@@ -303,7 +298,7 @@ test "a deletion that's undone at any step keeps its approval, and what's held s
     _ = start_daemon(hold_over: 0)
     wait(2.7s)
     is_killed = each(false, true)
-    interrupt(120, 1s, () => if is_killed { kill() } else { save_font("b", "gly") })
+    race(120, 1s, () => if is_killed { kill() } else { save_font("b", "gly") })
 
     if is_killed {
       _ = start_daemon(hold_over: 0)

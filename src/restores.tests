@@ -1,15 +1,15 @@
 import file_details
 import io
-import sim
 import tasks
 import server/scenarios {
   kill, main_host, power_loss, read_file, remove_file, run_command, set_disk_fault, wait,
   write_file,
 }
 import ./scenes {
-  as_designer, ask, drawing_of, history, live_names, quarantined_files, quarantined_names,
-  refusal_of, reviewed_id, save_expired, save_font, save_old, save_quarantined, save_recent,
-  start_daemon, with_small_store,
+  account, as_designer, ask, break_store, drawing_of, history, interrupt, live_names,
+  quarantined_files, quarantined_names, refusal_of, reviewed_id, save_expired, save_expired_chain,
+  save_font, save_old, save_quarantined, save_recent, slow_down_deletions, start_daemon,
+  with_small_store,
 }
 
 with scenarios
@@ -221,7 +221,7 @@ test "a restore is refused while the daemon waits to start over" {
     save_two_of_a()
     _ = start_daemon(draft_age: 1h, hold_over: 0)
     wait(500ms)
-    as_designer(() => io.rename("store/fonts", "store/moved"))
+    break_store()
     wait(1s)
     expect refusal_of("restore {older}") == ask("why a") and has_both_of_a()
   })
@@ -298,7 +298,7 @@ test "if any one step of a restore fails, it's either made for good or leaves no
     // A drawing that's put back isn't a draft, so it isn't rescued later.
     if not is_made { wait(10s) }
     power_loss()
-    expect is_made == (history() + daemon.stderr()).contains(path)
+    expect is_made == account(daemon).contains(path)
     if is_made {
       expect live_names() == "a z" and quarantined_names() == "a" and path_of("a") != path
     } else {
@@ -321,7 +321,7 @@ test "if the disk fails for good during a restore, a refusal says so whenever it
 
     power_loss()
     if answer.contains("so it may stand") {
-      expect (history() + daemon.stderr()).contains("a failed restore may stand: {older}")
+      expect account(daemon).contains("a failed restore may stand: {older}")
     } else {
       expect if answer.starts_with("restored") { is_older_restored() } else { has_nothing_moved() }
     }
@@ -343,7 +343,7 @@ test "whatever interrupts a restore, it stands if it was answered, and has a lin
     }
 
     expect has_nothing_moved()
-      or (drawing_of("a") == "width 400\nend\n" and (history() + daemon.stderr()).contains(older))
+      or (drawing_of("a") == "width 400\nend\n" and account(daemon).contains(older))
     expect read_file("store/.sweeper/pending") is none
   })
 }
@@ -354,22 +354,19 @@ test "a drawing that's saved at any step of a restore or its undoing stays live"
     _ = start_daemon(draft_age: 1h, hold_over: 0)
     wait(500ms)
     (is_in_place, syncs) = (each(false, true), each(2, 3, 9))
-    operation = each(1..=150)
-    (_, saved) = sim.pause_at_file_operation(
-      operation,
-      1m,
+    saved = interrupt(
+      150,
       () => {
         set_disk_fault(:error_after(syncs), optional: true)
         _ = run_command("restore store {older}")
       },
-      _ => as_designer(() => {
+      () => as_designer(() => {
         path: Path = if is_in_place { "store/glyphs/a.glyph" } else { "next" }
         io.open_to_write(path, durable: false).write_at(0, "width 999\nend\n")
         if not is_in_place { io.rename(path, "store/glyphs/a.glyph", durable: false) }
       }),
     )
 
-    if operation == 150 { expect saved is none }  // So no operation was left out.
     if saved is none { return }
     set_disk_fault(:ok)
     wait(10s)
@@ -393,15 +390,11 @@ test "of staff who restore drawings of one name at once, one gets theirs and the
 
 test "a restore in the middle of a sweep stops deletions that were already planned" {
   with_small_store(() => {
-    for number in 0..450 {
-      write_file("store/quarantine/g{number}.glyph.5", "component g{number + 1}\nend\n")
-    }
-
+    save_expired_chain(450)
     wait(2h)
     daemon = start_daemon(draft_age: 1h, hold_over: 450)
     wait(2.9s)
-    set_disk_fault(:slow(10ms))
-    while not daemon.stderr().contains("450 to delete") { wait(10ms) }
+    slow_down_deletions(daemon, 450, sync_time: 10ms)
     restore("g447")
     set_disk_fault(:ok)
     wait(5s)

@@ -1,9 +1,11 @@
 // Steps for tests that run the real daemon on a simulated machine.
 import file_details
 import io
+import sim
 import system
 import server/scenarios {
-  CommandResult, HostProcess, main_host, read_file, run_command, start_command, wait,
+  CommandResult, HostProcess, main_host, read_file, run_command, set_disk_fault, start_command,
+  wait, write_file,
 }
 import ./main
 
@@ -54,6 +56,26 @@ pub fn start_daemon(
   hold = hold_over.map(limit => "--hold-over {limit}") else ""
   start_command("serve store --interval {interval} --grace {grace} --draft-age {draft_age} {hold}")
 }
+
+// Runs `work`, and pauses the daemon just before that file operation in order to run `step`.
+// Returns none if `work` ended first.
+pub fn interrupt_at<R>(operation: Int, work: concurrent fn(), step: concurrent fn() -> R) -> R? {
+  sim.pause_at_file_operation(operation, 1m, () => work(), _ => step()).1
+}
+
+// The test runs once for each file operation that the daemon makes during `work`, which has to be
+// fewer than `operations`.
+pub fn interrupt<R>(operations: Int, work: concurrent fn(), step: concurrent fn() -> R) -> R? {
+  operation = each(1..=operations)
+  outcome = interrupt_at(operation, work, step)
+  if operation == operations { expect outcome is none }  // So no operation was left out.
+  outcome
+}
+
+// Without fonts/, the daemon fails, and keeps starting over every 5 s.
+pub fn break_store() { as_designer(() => io.rename("store/fonts", "store/moved")) }
+
+pub fn repair_store() { as_designer(() => io.rename("store/moved", "store/fonts")) }
 
 fn send(request: Str) -> CommandResult {
   (command, operand) = request.cut(' ')
@@ -117,7 +139,24 @@ pub fn save_recent(names: Str) {
   for name in names.words() { save_quarantined(name, "end\n", 1m) }
 }
 
+// Each of g0, g1 and so on has the next as a component. They're dated now, but have long expired.
+pub fn save_expired_chain(length: Int) {
+  for number in 0..length {
+    write_file("store/quarantine/g{number}.glyph.5", "component g{number + 1}\nend\n")
+  }
+}
+
+// Waits for a sweep to plan that many deletions, and leaves the disk slow so that they take a
+// while.
+pub fn slow_down_deletions(daemon: HostProcess, count: Int, sync_time: Duration) {
+  set_disk_fault(:slow(sync_time))
+  while not daemon.stderr().contains("{count} to delete") { wait(10ms) }
+}
+
 pub fn history() -> Text { read_file("store/.sweeper/history") else "" }
+
+// What a full disk keeps out of the history goes to the log.
+pub fn account(daemon: HostProcess) -> Text { history() + daemon.stderr() }
 
 pub fn drawing_of(name: Str) -> Text? { read_file("store/glyphs/{name}.glyph") }
 
