@@ -149,7 +149,7 @@ test "removing the approvals takes them back from a sweep that's holding" {
   })
 }
 
-test "an ID has to be given, and to be the list's" {
+test "approve needs an ID, and it has to be the list's" {
   with_small_store(() => {
     _ = start_daemon(hold_over: 0)
     wait(500ms)

@@ -92,7 +92,7 @@ test "the date decides for a drawing that's brought in while the daemon is stopp
   })
 }
 
-test "and once the daemon has started over" {
+test "the date decides for a drawing that was brought in before the daemon started over" {
   with_small_store(() => {
     _ = start_daemon(draft_age: 20s)
     wait(1s)

@@ -197,7 +197,7 @@ test "setting the clock doesn't shorten a grace period" {
   })
 }
 
-test "nor does it if the daemon then starts over after a failure" {
+test "setting the clock doesn't shorten a grace period, even if the daemon then starts over" {
   with_store(() => {
     _ = start_daemon(interval: 10s)
     wait(12s)

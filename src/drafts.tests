@@ -55,7 +55,7 @@ test "a drawing that's saved in quarantine comes back, though its name has a lat
   })
 }
 
-test "if its name has a live drawing, it stays for the draft age, and gets no new grace period" {
+test "a draft in quarantine whose name is live stays for the draft age, with no new grace period" {
   with_two_of_a(is_live: true, () => {
     _ = start_daemon(draft_age: 1m)
     wait(500ms)

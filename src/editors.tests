@@ -34,7 +34,7 @@ test "a drawing that's away for a save as a sweep plans gets back what it uses" 
   })
 }
 
-test "if it doesn't return, what it used is swept" {
+test "what a removed drawing used is swept, if the drawing doesn't return" {
   with_small_store(() => {
     path = path_of_aring(each(State.all))
     save_old(path, "component ring\nend\n")

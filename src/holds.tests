@@ -17,7 +17,7 @@ test "a sweep holds nothing unless more than the limit are waiting" {
   })
 }
 
-test "over the limit, all that are waiting are held, until the option is dropped" {
+test "over --hold-over, all the waiting drawings are held, until the option is dropped" {
   with_small_store(() => {
     save_expired("a b")
     save_recent("c")
@@ -47,7 +47,7 @@ test "over the limit, all that are waiting are held, until the option is dropped
   })
 }
 
-test "the limit is a whole number from 0" {
+test "--hold-over takes only a whole number from 0" {
   with_small_store(() => {
     expect run_command("serve store --hold-over {each("-1", "1.5", "many")}").exit_code == 2
   })
@@ -133,7 +133,7 @@ test "a sweep counts the drawings of a name whose draft age ended after it began
   })
 }
 
-test "it does so after a long suspension too" {
+test "a sweep counts the drawings of a name whose draft age ended during a long suspension" {
   with_small_store(() => {
     save_three_of_a_with_b_and_c()
     _ = start_daemon(interval: 10s, draft_age: 10s, hold_over: 2)

@@ -165,7 +165,7 @@ BusyDesigner is Watch {
   }
 }
 
-test "it hasn't caught up until a pass finds that nothing more was saved" {
+test "the observer hasn't caught up until a pass finds that nothing more was saved" {
   store = Store.open("store")
   var observer = scanned(store)
   saves = each(1, max_passes - 1, max_passes, max_passes + 1)

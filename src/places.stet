@@ -81,7 +81,7 @@ test "a drawing that's hidden has no place, but its old one is found again" {
     == Place.quarantined(name, Moment.from_ms(5))
 }
 
-test "other files have no place" {
+test "a file that isn't a font, a drawing or a record has no place" {
   expect place_of(
     each(
       "fonts",

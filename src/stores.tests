@@ -430,12 +430,12 @@ fn play(seed: u64, has_staff: Bool = false, staff_restore: Bool = false) {
 
 test "the daemon rescues, keeps and deletes what the rules say" { play(u64(each(0..200))) }
 
-test "it does so on other stores too" (seed: u64) { play(seed) }
+test "the daemon does what the rules say on newly drawn stores" (seed: u64) { play(seed) }
 
-test "it holds what the rules say, while staff approve, keep and release" {
+test "the daemon holds what the rules say, while staff approve, keep and release" {
   play(u64(each(0..200)), has_staff: true)
 }
 
-test "it does so while they restore drawings too" {
+test "the daemon does what the rules say, while staff approve, keep, release and restore" {
   play(u64(each(0..200)), has_staff: true, staff_restore: true)
 }
