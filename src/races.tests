@@ -42,6 +42,26 @@ test "a font that's saved while a glyph is still on the disk gets it back, with 
   })
 }
 
+test "a manifest that's begun at any step of a sweep lets at most one more drawing into quarantine" {
+  with_store(() => {
+    _ = start_daemon(interval: 10s, grace: 30s)
+    wait(10.7s)
+    race(120, 1s, () => {
+      save_font("serif", "gly")
+      write_file("moved", quarantined_names())
+    })
+
+    // That one's look came before the save.
+    wait(2s)
+    moved = read_file("moved") else panic("nothing was saved")
+    expect quarantined_names().words().count() <= moved.words().count() + 1
+
+    save_font("serif", "end\n")
+    wait(500ms)
+    expect quarantined_names() == unused
+  })
+}
+
 test "a manifest that's begun during the deletions holds up the rest of them until it's whole" {
   with_store(() => {
     _ = start_daemon(interval: 3s, grace: 1s)
