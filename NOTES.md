@@ -26,6 +26,8 @@ The claims in src/daemon.stet and src/sweeper.stet cite these by number.
 11. When `restore` answers `restored`, the drawing that I named is the live one. A refused `restore`
     moves nothing, unless the refusal says that it may stand.
 12. `status` and `preview` never disagree about a suspension or a hold.
+13. Before each drawing that a sweep quarantines or begins to delete, it has looked at the disk since
+    its last move.
 
 ## Other rules
 

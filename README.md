@@ -203,6 +203,9 @@ date by a *look* at the disk. The next section has the jobs that these proofs le
   that glyph unused, after that look. The one exception is putting back a restore that failed.
 - That look had no rescan outstanding for lost events. It ended by draining the watch, after the
   last file that it read, and no file was then listed as changed.
+- Before each drawing that a sweep quarantines or begins to delete, it has looked at the disk since
+  its last move, even one that failed. Hiding a drawing, putting it back and removing its file each
+  count as a move. So no two drawings share a look.
 - A deletion also needs the grace period to be over, by a time that was read after that look. A
   grace period begins no earlier than the look before the drawing's move. Setting the date while the
   daemon runs can't speed up the clock that measures it, but a restart trusts the new date.
@@ -250,7 +253,8 @@ for that, a line is logged before the move.
 - **Editors.** They check that the daemon waits for a file that has been moved aside, and keeps what
   it leads to.
 - **Sweeps.** They check that unused drawings do get swept, that an unused drawing's components
-  outlast it, and that the two last checks before a deletion answer rightly.
+  outlast it, and that the two last checks before a deletion answer rightly. They also check that
+  the look between two moves notices a manifest or a drawing that has just been saved.
 - **Holds.** They check that `review` gives the count that a sweep does, that an approved list is the
   one that `review` showed, and that a held drawing keeps its components. They also check that a
   sweep uses the path that was chosen for a drawing, and that `status` and `preview` agree.

@@ -38,6 +38,20 @@ pub spec fn was_deletion_judged_after_look() -> Bool {
   after Observer.catch_up returned _ { GraceClock.earliest called and moves.may_delete called }
 }
 
+// The latest look was complete, and began after each of a sweep's earlier moves had ended. One that
+// failed counts too, since it may still have been made.
+pub spec fn has_looked_since_last_move() -> Bool {
+  last Observer.catch_up returned true
+    and (after Store.quarantine returned _ { Observer.catch_up called })
+    and (after Store.quarantine failed _ { Observer.catch_up called })
+    and (after Store.hide returned _ { Observer.catch_up called })
+    and (after Store.hide failed _ { Observer.catch_up called })
+    and (after Store.unhide returned _ { Observer.catch_up called })
+    and (after Store.unhide failed _ { Observer.catch_up called })
+    and (after Store.delete returned _ { Observer.catch_up called })
+    and (after Store.delete failed _ { Observer.catch_up called })
+}
+
 // It's the drawing that was last hidden, and a look since then has found it surely unused.
 pub spec fn is_unused_since_hidden(move: Move) -> Bool {
   last Store.hide(_, hidden) returned _

@@ -15,6 +15,7 @@ import ./journal
 import ./moves
 import ./observer { Observer, StoreGone }
 import ./requests { Request }
+import ./restores
 import ./store { Store }
 import ./sweep
 import ./sweeper { Sweeper }
@@ -66,6 +67,12 @@ pub fn run(path: Path, policy: Policy) {
 
   // Rule 11: a drawing only goes into quarantine unchecked to undo the restore that was just tried.
   claim before Store.put_back(_, move) { move.action is :restore and conditions.is_in_batch(move) }
+
+  // Rule 13: a sweep looks at the disk between any move and the next drawing that it quarantines or
+  // begins to delete. It can't get around that by the move that undoes a restore.
+  claim before Store.quarantine(_, _) { conditions.has_looked_since_last_move() }
+  claim before Store.hide(_, _) { conditions.has_looked_since_last_move() }
+  claim never uses Store.put_back except [restores.make]
 
   // Rule 5, and all of the above: there's no other way to move, remove or replace a file. Those
   // that do have claims of their own.
